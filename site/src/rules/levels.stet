@@ -1,0 +1,93 @@
+// Finds the two voltages at which a digital signal usually rests.
+import ./edges { DeadBand }
+import ./sample { Sample }
+
+pub type Percent = Int where 0 <= it <= 100
+
+pub data Levels { low: Sample, high: Sample } where low < high
+
+pub fn Levels.swing(self) -> Int { Int(@high) - Int(@low) }
+
+// The voltage that's this far of the way from the low level to the high one.
+pub fn Levels.at(self, percent: Percent) -> Sample {
+  claim @low <= result <= @high
+
+  i32(Int(@low) + @swing() * percent / 100)
+}
+
+// A dead band as a person chooses it, so that it follows the levels.
+pub data BandSetting { bottom: Percent, top: Percent } where 10 <= bottom <= top <= 90
+
+pub fn Levels.dead_band(self, setting: BandSetting) -> DeadBand {
+  DeadBand { bottom: @at(setting.bottom), top: @at(setting.top) }
+}
+
+// If the signal has no two clear levels, as a sine hasn't, these are just its extremes.
+pub data FoundLevels { levels: Levels, is_clear: Bool }
+
+// Returns none if the signal never changes.
+//
+// A few samples that are far from the rest may be a spike, or they may be the only pulses. So this
+// first ignores the outermost twentieth, and looks further out only if what's left isn't two
+// levels.
+pub fn find_levels(samples: [Sample]) -> FoundLevels? {
+  sorted = samples.sorted()
+  (lowest, highest) = (try sorted.first(), try sorted.last())
+  if lowest == highest { return none }
+
+  var flickering: Levels? = none
+  var ignored = sorted.size / 20
+  loop {
+    middle = (Int(sorted[ignored]) + Int(sorted[sorted.size - 1 - ignored])).floor_div(2)
+    if levels_around(sorted, middle) is some(levels) {
+      if is_steady(samples, middle) { return FoundLevels { levels, is_clear: true } }
+      if flickering is none { flickering = levels }
+    }
+
+    if ignored == 0 { break }
+    ignored /= 10
+  }
+
+  FoundLevels {
+    levels: flickering else Levels { low: lowest, high: highest },
+    is_clear: flickering is not none,
+  }
+}
+
+// Returns none unless the samples on each side of `middle` are bunched well away from the others.
+fn levels_around(sorted: [Sample], middle: Int) -> Levels? {
+  split = sorted.partition_point(sample => sample <= middle)
+  if split == 0 or split == sorted.size { return none }
+  (below, above) = (sorted[..split], sorted[split..])
+  levels = Levels { low: most_usual(below), high: most_usual(above) }
+  if levels.swing() > 2 * (scatter(below) + scatter(above)) { levels } else { none }
+}
+
+// The middle of the most crowded quarter. Unlike a mean, it isn't pulled by edges or by ringing.
+fn most_usual(sorted: [Sample]) -> Sample {
+  reach = (sorted.size + 1) / 4
+  var best = 0, narrowest = Int.max_value()
+  for start in 0..sorted.size - reach {
+    spread = Int(sorted[start + reach]) - Int(sorted[start])
+    if spread < narrowest { (best, narrowest) = (start, spread) }
+  }
+
+  sorted[best + reach / 2]
+}
+
+fn scatter(sorted: [Sample]) -> Int {
+  quarter = sorted.size / 4
+  Int(sorted[sorted.size - 1 - quarter]) - Int(sorted[quarter])
+}
+
+// A digitizer that flickers between two codes looks like two levels too. But it seldom stays at the
+// rarer one for three samples together, as a real signal does.
+fn is_steady(samples: [Sample], middle: Int) -> Bool {
+  var above = 0, changes = 0
+  for at, sample in samples {
+    if sample > middle { above += 1 }
+    if at > 0 and (sample > middle) != (samples[at - 1] > middle) { changes += 1 }
+  }
+
+  min(above, samples.size - above) >= 3 * changes.ceil_div(2)
+}

@@ -1,0 +1,41 @@
+import ./waves { plain_levels, repeated, wave }
+
+const clear = FoundLevels { levels: plain_levels, is_clear: true }
+
+test "overshoot and slopes don't move the levels" {
+  cycle = wave([(0, 6), (30, 1), (70, 1), (130, 1), (110, 1), (100, 5), (40, 1), (-20, 1)])
+  expect find_levels(repeated(cycle, 10)) == clear
+}
+
+test "a huge spike or a short surge isn't taken for a level" {
+  clock = repeated(wave([(0, 10), (100, 10)]), 50)
+  expect find_levels(clock + wave([(each(90_000, -90_000), each(1, 10))]) + clock) == clear
+}
+
+test "one rare pulse is the high level, even over a baseline that flickers" {
+  baseline = repeated(wave([(0, 2), (each(0, 1), 1)]), 2000)
+  expect find_levels(baseline + wave([(100, 8)]) + baseline) == clear
+}
+
+test "a signal that changes at every sample still has its levels" {
+  expect find_levels([0, 100, 0, 100, 0]) == clear
+}
+
+test "a ramp has no clear levels, so its extremes stand in" {
+  ramp = List.filled_by(101, at => i32(at))
+  expect find_levels(ramp) == FoundLevels { levels: plain_levels, is_clear: false }
+}
+
+test "there are levels unless the signal is flat, and both are voltages that it has" (
+  samples: List<Sample>,
+) {
+  match find_levels(samples) {
+    some(found) => expect samples.has(found.levels.low) and samples.has(found.levels.high)
+    none => expect samples.min() == samples.max()
+  }
+}
+
+test "a dead band follows the levels" {
+  band = Levels { low: -1000, high: 3000 }.dead_band(BandSetting { bottom: 10, top: 75 })
+  expect band == DeadBand { bottom: -600, top: 2000 }
+}
