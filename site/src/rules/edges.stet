@@ -3,9 +3,9 @@ import ./sample { Sample }
 
 pub type Direction = rising | falling
 
-pub table Direction.opposite(self) -> Direction {
-  :rising  => :falling
-  :falling => :rising
+// Flips a falling signal over, so that one piece of code can serve for both directions.
+pub fn Direction.upright(self, voltage: Sample) -> Int {
+  if self is :rising { Int(voltage) } else { -Int(voltage) }
 }
 
 // Both limits are inside the band.

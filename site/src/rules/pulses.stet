@@ -1,0 +1,82 @@
+// A pulse is what lies between two edges in a row.
+import ./edges { DeadBand, Direction }
+import ./levels { Levels }
+import ./sample { Sample, Ticks }
+import ./transitions { Transition }
+
+pub table Polarity | leading: Direction {
+  high             | :rising
+  low              | :falling
+}
+
+pub fn Polarity.opposite(self) -> Polarity {
+  if self is :high { :low } else { :high }
+}
+
+// A share of the swing between the levels, in hundredths of a percent.
+pub type Share = Int
+pub const whole_swing = 10_000
+
+// `peak` is the furthest voltage that it gets to, and `reach` is how far that is from the level
+// that it left.
+pub data Pulse { leading: Transition, trailing: Transition, peak: Sample, reach: Share }
+
+pub fn Pulse.width(self) -> Ticks { @trailing.time - @leading.time }
+
+pub fn Pulse.overshoot(self) -> Share { max(0, @reach - whole_swing) }
+
+pub fn Pulse.rise_time(self) -> Ticks? {
+  if @leading.edge.direction is :rising { @leading.duration } else { @trailing.duration }
+}
+
+pub fn Pulse.fall_time(self) -> Ticks? {
+  if @leading.edge.direction is :falling { @leading.duration } else { @trailing.duration }
+}
+
+// The capture has the signal crossing the band, and then crossing back, so no end of it is missing.
+pub spec fn Pulse.is_whole(self, samples: [Sample], band: DeadBand) -> Bool {
+  @leading.is_in(samples, band)
+    and @trailing.is_in(samples, band)
+    and @leading.edge.direction != @trailing.edge.direction
+    and @leading.time < @trailing.time
+}
+
+// What comes before the first edge or after the last is cut off by the capture, and isn't a pulse.
+pub fn find_pulses(
+  samples: [Sample],
+  transitions: [Transition],
+  levels: Levels,
+  polarity: Polarity,
+) -> List<Pulse> {
+  claim every pulse in result { pulse.leading.edge.direction == polarity.leading }
+  claim every pulse in result {
+    any i in 1..transitions.size {
+      pulse.leading == transitions[i - 1] and pulse.trailing == transitions[i]
+    }
+  }
+
+  // Each leading edge has its pulse, unless it's the last edge of the capture.
+  claim result.size == transitions[..max(0, transitions.size - 1)].count(
+    it => it.edge.direction == polarity.leading
+  )
+
+  var pulses = List<Pulse>()
+  for i, leading in transitions[..max(0, transitions.size - 1)] {
+    if leading.edge.direction != polarity.leading { continue }
+    trailing = transitions[i + 1]
+    peak = peak_of(samples[leading.edge.to..trailing.edge.to], polarity.leading)
+    pulses.push(Pulse { leading, trailing, peak, reach: reach_of(peak, levels, polarity.leading) })
+  }
+
+  pulses
+}
+
+pub fn peak_of(samples: [Sample], direction: Direction) -> Sample {
+  peak = if direction is :rising { samples.max() } else { samples.min() }
+  peak else panic("a pulse has at least one sample")
+}
+
+pub fn reach_of(peak: Sample, levels: Levels, direction: Direction) -> Share {
+  origin = if direction is :rising { levels.low } else { levels.high }
+  (direction.upright(peak) - direction.upright(origin)) * whole_swing / levels.swing()
+}

@@ -1,0 +1,60 @@
+import ./levels { BandSetting }
+import ./transitions { find_transitions }
+import ./waves { plain_band, plain_levels, wave }
+
+type Reading = i32 where -20 <= it <= 120
+
+fn pulses_in(
+  samples: [Sample],
+  polarity: Polarity = :high,
+  band: BandSetting = plain_band,
+) -> List<Pulse> {
+  transitions = find_transitions(samples, plain_levels, plain_levels.dead_band(band))
+  find_pulses(samples, transitions, plain_levels, polarity)
+}
+
+test "a pulse is measured between its samples" {
+  // It passes 10% at 1.25, 50% at 2.25 and 90% at 3.25, and comes down by them at 6.1, 6.5 and 6.9.
+  [pulse] = pulses_in([0, 0, 40, 80, 120, 100, 100, 0, 0]) else panic("there's one pulse")
+  expect pulse.width() == 4250
+  expect pulse.rise_time() == 2000 and pulse.fall_time() == 800
+  expect pulse.peak == 120 and pulse.overshoot() == 2000
+}
+
+test "a low pulse falls first, and overshoots downward" {
+  [pulse] =
+    pulses_in([100, 100, 60, 20, -20, 0, 0, 100], polarity: :low) else panic("there's one pulse")
+  expect pulse.width() == 4250
+  expect pulse.rise_time() == 800 and pulse.fall_time() == 2000
+  expect pulse.overshoot() == 2000
+}
+
+test "pulses that either end cuts off are left out" {
+  samples = wave([(100, 9), (0, 2), (100, 3), (0, 4), (100, 7)])
+  expect pulses_in(samples).map(pulse => pulse.width()) == [3000]
+  expect pulses_in(samples, polarity: :low).map(pulse => pulse.width()) == [2000, 4000]
+  expect pulses_in([50, 100, 100, 0, 100, 100, 50]).is_empty()
+}
+
+test "a pulse that stops short of 90% doesn't borrow a rise time from the next" {
+  [weak, full] = pulses_in([0, 85, 0, 100, 0]) else panic("there are two pulses")
+  expect weak.rise_time() is none and weak.fall_time() is none and weak.overshoot() == 0
+  expect full.rise_time() == 800
+}
+
+test "a band that leaves out the half-way voltage is timed at its nearest limit" {
+  band = BandSetting { bottom: 10, top: 30 }
+  expect pulses_in([0, 40, 0], band: band).map(pulse => pulse.width()) == [500]
+}
+
+test "any signal can be measured with any band, and no time is negative" (
+  readings: List<Reading>,
+  band: BandSetting,
+  polarity: Polarity,
+) {
+  for pulse in pulses_in(readings.map(reading => i32(reading)), polarity: polarity, band: band) {
+    expect pulse.width() > 0
+    if pulse.rise_time() is some(time) { expect time > 0 }
+    if pulse.fall_time() is some(time) { expect time > 0 }
+  }
+}
