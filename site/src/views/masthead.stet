@@ -1,0 +1,17 @@
+import ../rules/units
+import ../state/bench
+
+pub view Masthead() {
+  capture = bench.capture
+
+  <header>
+    <img src="/icon.svg" alt="" width="34" height="34"/>
+    <hgroup>
+      <h1>"Captured Signal Scope"</h1>
+      <p id="about-capture" class="hint">
+        "{capture.name} · {capture.samples.size.with_commas()} samples"
+        " at {units.round_quantity(capture.rate, "S/s", digits: 4)}"
+      </p>
+    </hgroup>
+  </header>
+}

@@ -1,0 +1,30 @@
+.screen {
+  display: grid;
+  flex: 1;
+  grid-template:
+    ". rail" auto
+    "volts glass" minmax(0, 1fr)
+    ". times" 18px / var(--axis-width) minmax(0, 1fr);
+  min-height: 0;
+  user-select: none;
+}
+
+/* The trace may spill into the padding, so that a spike at the very edge still shows. */
+.glass {
+  position: relative;
+  grid-area: glass;
+  overflow: hidden;
+  padding: 0 var(--bezel);
+  border-radius: 6px;
+  background: radial-gradient(ellipse at center, #0a1618, var(--glass));
+}
+
+.glass > svg { overflow: visible }
+.grid { stroke: var(--grid) }
+.trace.dots { stroke-width: 5 }
+
+.voltage-axis, .time-axis { position: relative; color: var(--muted-foreground); font-size: 0.7rem; white-space: nowrap }
+.voltage-axis { grid-area: volts }
+.voltage-axis span { position: absolute; right: 6px; translate: 0 -50% }
+.time-axis { grid-area: times; margin: 0 var(--bezel) }
+.time-axis span { position: absolute; top: 3px; translate: -50% }
