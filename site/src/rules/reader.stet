@@ -1,0 +1,126 @@
+// Reads samples from text: either plain voltages, or rows that have a time and then a voltage.
+import ./sample { Sample, from_volts, max_volts }
+
+// `rate` comes from the times, if there were any. `channels` is how many voltages each row had, of
+// which only the first is kept.
+pub data Reading {
+  samples: List<Sample>,
+  rate: F64? = none,
+  heading_lines: Size = 0,
+  channels: Size = 1,
+}
+
+pub type ReadError =
+  | too_few
+  | not_a_number(line: Int, cell: Text)
+  | out_of_range(line: Int, cell: Text)
+  | short_row(line: Int)
+  | uneven_times(line: Int)
+
+pub table ReadError.message(self) -> Text {
+  :too_few                  => "There have to be at least two samples."
+  :not_a_number(line, cell) => "Line {line}: “{cell}” isn't a number."
+  :out_of_range(line, cell) => "Line {line}: {cell} isn't within ±{max_volts} V."
+  :short_row(line)          => "Line {line} has fewer columns than the first row."
+  :uneven_times(line)       => "Line {line}: the first column is read as times, which have to rise in even steps."
+}
+
+const separators = ascii_set(" \t\r,;\"[]")
+
+// This many rows are enough to tell whether the first column is times.
+const rows_to_inspect = 20
+
+pub fn read_samples(text: Str) -> Reading {
+  lines = text.lines()
+  first = lines.find_where(line => first_number(line) is not none) else fail ReadError.too_few
+  opening = lines[first..min(lines.size, first + rows_to_inspect)]
+  reading = if has_times(opening) { read_rows(lines, first) } else { read_voltages(lines, first) }
+  if reading.samples.size < 2 { fail ReadError.too_few }
+  reading
+}
+
+// A long list of voltages may be wrapped over several lines, but its first column won't keep
+// rising.
+fn has_times(lines: [Str]) -> Bool {
+  columns = cells_of(lines[0]).size
+  firsts = lines.filter_map(first_number)
+  if columns < 2 or firsts.size < 2 { return false }
+
+  var rises = 0
+  for i in 1..firsts.size {
+    if firsts[i] > firsts[i - 1] { rises += 1 }
+  }
+
+  columns == 2 or (rises >= 2 and 4 * rises >= 3 * (firsts.size - 1))
+}
+
+fn read_voltages(lines: [Str], first: Size) -> Reading {
+  var samples = List<Sample>()
+  for index in first..lines.size {
+    for cell in cells_of(lines[index]) { samples.push(sample_in(cell, index + 1)) }
+  }
+
+  Reading { samples, heading_lines: first }
+}
+
+fn read_rows(lines: [Str], first: Size) -> Reading {
+  columns = cells_of(lines[first]).size
+  var samples = List<Sample>(), times = Times {}
+  for index in first..lines.size {
+    cells = cells_of(lines[index])
+    line = index + 1
+    if cells.is_empty() { continue }
+    time = number_in(cells[0], line)
+    if cells.size < columns { fail ReadError.short_row(line) }
+    if not times.add(time) { fail ReadError.uneven_times(line) }
+    samples.push(sample_in(cells[1], line))
+  }
+
+  Reading { samples, rate: 1.0 / times.mean_step(), heading_lines: first, channels: columns - 1 }
+}
+
+type Times { count: Int = 0, first: F64 = 0.0, last: F64 = 0.0 }
+
+fn Times.mean_step(self) -> F64 { (@last - @first) / F64(@count - 1) }
+
+// Returns false if the time is out of step. Instruments round their times, so this lets a step be
+// off by nearly half, which still catches a missing row.
+fn Times.add(edit self, time: F64) -> Bool {
+  step = time - @last
+  if not time.is_finite() or (@count >= 1 and step <= 0.0) { return false }
+  if @count >= 2 and not step.is_near(@mean_step(), 0.45 * @mean_step()) { return false }
+  if @count == 0 { @first = time }
+  @last = time
+  @count += 1
+  true
+}
+
+fn cells_of(line: Str) -> List<Text> {
+  if line.starts_with("#") { return [] }
+
+  // Where semicolons or tabs part the cells, a comma is a decimal mark.
+  has_decimal_commas = line.has(',') and (line.has(';') or line.trim().has('\t'))
+  split_cells(if has_decimal_commas { line.replace(",", ".") } else { line })
+}
+
+fn split_cells(line: Str) -> List<Text> {
+  var cells = List<Text>()
+  var start = line.skip(0, separators)
+  while start < line.size {
+    end = start + (line[start..].find_in(separators) else line.size - start)
+    cells.push(line[start..end])
+    start = line.skip(end, separators)
+  }
+
+  cells
+}
+
+fn first_number(line: Str) -> F64? { (try cells_of(line).first()).to_float() }
+
+fn number_in(cell: Str, line: Int) -> F64 {
+  cell.to_float() else fail ReadError.not_a_number(line, cell.first_bytes(24))
+}
+
+fn sample_in(cell: Str, line: Int) -> Sample {
+  from_volts(number_in(cell, line)) else fail ReadError.out_of_range(line, cell.first_bytes(24))
+}

@@ -1,0 +1,56 @@
+import ./sample { to_volts }
+
+type Voltage = i32 where -1_000_000_000 <= it <= 1_000_000_000
+
+test "voltages may be on lines of their own, in a row, or wrapped" {
+  text = each(
+    "0\n3.3\n-1e-3\n.5",
+    "0\r\n3.3\r\n\r\n# probe moved\r\n-0.001\r\n+0.5\r\n",
+    "[0, 3.3, -1E-3, 0.5]",
+    "0 3.3 -0.001\n0.5",
+  )
+  expect read_samples(text) == Reading { samples: [0, 3_300_000, -1000, 500_000] }
+}
+
+test "a time column gives the rate, and headings are skipped" {
+  text = each(
+    "Model,DS1054\nTime (µs),CH1,CH2\n-0.25,1.5,9\n0,2,9\n0.25,3,9\n",
+    "Modell;DS1054\nZeit;CH1;CH2\n-0,25;1,5;9\n0;2;9\n0,25;3;9",
+    "\ntime\tone\ttwo\n-0,25\t1,5\t9\n0\t2\t9\n0,25\t3\t9",
+  )
+  expect read_samples(text) == Reading {
+    samples: [1_500_000, 2_000_000, 3_000_000],
+    rate: 4.0,
+    heading_lines: 2,
+    channels: 2,
+  }
+}
+
+test "times may be rounded, but not missing, repeated or out of order" {
+  expect read_samples("0,1\n0.3,1\n0.7,1\n1,1").rate == 3.0
+  expect read_samples("0,1\n1,1\n2,1\n4,1") fails ReadError.uneven_times(4)
+  expect read_samples("0,1\n2,1\n3,1\n4,1") fails ReadError.uneven_times(3)
+  expect read_samples("0,1\n0,1") fails ReadError.uneven_times(2)
+  expect read_samples("0,1,1\n1,1,1\n2,1,1\n3,1,1\n2,1,1") fails ReadError.uneven_times(5)
+}
+
+test "a mistake is refused with its line, and never skipped" {
+  expect read_samples("volts\n1\n2\n3µV\n4") fails ReadError.not_a_number(4, "3µV")
+  expect read_samples("1\n2000") fails ReadError.out_of_range(2, "2000")
+  expect read_samples("0,1,5\n1,1,5\n2,,5") fails ReadError.short_row(3)
+  expect read_samples(each("", "hello", "5")) fails ReadError.too_few
+}
+
+test "voltages read back as they were written" (
+  first: Voltage,
+  second: Voltage,
+  rest: List<Voltage>,
+) {
+  samples = [i32(first), i32(second)] + rest.map(voltage => i32(voltage))
+  text = samples.map(sample => "{to_volts(sample)}").join(each("\n", ", "))
+  expect read_samples(text).samples == samples
+}
+
+test "no text makes it panic" (text: Text) {
+  _ = read_samples(text) catch error { expect not error.message().is_empty() }
+}
