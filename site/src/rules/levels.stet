@@ -1,5 +1,6 @@
 // Finds the two voltages at which a digital signal usually rests.
 import ./edges { DeadBand }
+import ./radix { radix_sorted }
 import ./sample { Sample }
 
 pub type Percent = Int where 0 <= it <= 100
@@ -31,7 +32,7 @@ pub data FoundLevels { levels: Levels, is_clear: Bool }
 // first ignores the outermost twentieth, and looks further out only if what's left isn't two
 // levels.
 pub fn find_levels(samples: [Sample]) -> FoundLevels? {
-  sorted = samples.sorted()
+  sorted = radix_sorted(samples)
   (lowest, highest) = (try sorted.first(), try sorted.last())
   if lowest == highest { return none }
 
