@@ -1,8 +1,18 @@
 import ./sample { Sample, Ticks, ticks_per_sample, time_of }
+import ./units
 
-// `rate` is in samples a second. It takes two samples to draw a line.
-pub data Capture { name: Text, samples: List<Sample>, rate: F64 }
-  where samples.size >= 2 and rate > 0.0
+// Samples a second. The limits are those within which times still have a prefix.
+pub type Rate = F64 where 1e-6 <= it <= 1e12
+
+pub fn read_rate(text: Str) -> Rate? {
+  Rate.of(try units.read_quantity(text.replace("Hz", "S/s").replace("Sa/s", "S/s"), "S/s"))
+}
+
+expect read_rate("48 kHz") == 48e3 and read_rate("1 GSa/s") == 1e9
+expect read_rate("0") is none and read_rate("-5M") is none
+
+// It takes two samples to draw a line.
+pub data Capture { name: Text, samples: List<Sample>, rate: Rate } where samples.size >= 2
 
 // The time from the first sample to the last.
 pub fn Capture.length(self) -> Ticks { time_of(@samples.size - 1) }

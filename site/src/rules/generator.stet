@@ -1,10 +1,10 @@
 // Simulates a board that misbehaves once in a while.
 import math { tau }
 import random
-import ./capture { Capture }
+import ./capture { Capture, Rate }
 import ./sample { Sample, from_volts }
 
-pub table Pattern | label: Str            | volts: F64 | rate: F64 {
+pub table Pattern | label: Str            | volts: F64 | rate: Rate {
   clock           | "3.3 V clock"         | 3.3        | 500e6
   serial          | "5 V serial data"     | 5.0        | 20e6
   motor           | "12 V motor drive"    | 12.0       | 16e6

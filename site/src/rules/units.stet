@@ -30,6 +30,18 @@ fn scaled(value: F64, digits: Int) -> (Text, Text) {
   ((value / (1000.0).powi(thousands)).to_fixed(places), prefixes[thousands + no_prefix])
 }
 
+// Reads text such as "2.5 MS/s", "2.5M" or "2.5e6". The unit may be left out, and u stands for µ.
+pub fn read_quantity(text: Str, unit: Str) -> F64? {
+  respelled = text.trim().replace("u", "µ").replace("K", "k")
+  bare = respelled.strip_suffix(unit) else respelled
+  for place, prefix in prefixes {
+    number = bare.strip_suffix(prefix)?.trim().to_float() else continue
+    return number * (1000.0).powi(place - no_prefix)
+  }
+
+  none
+}
+
 pub fn volts(microvolts: Int) -> Text { quantity(to_volts(microvolts), "V") }
 
 pub fn percent(share: Share) -> Text { "{(F64(share) / 100.0).to_fixed(1)}%" }

@@ -19,3 +19,8 @@ test "a round quantity loses only the zeros after its point" {
 test "steps go 1, 2, 5" {
   expect [1.0, 1.1, 3.0, 60.0].map(round_step) == [1.0, 2.0, 5.0, 100.0]
 }
+
+test "a quantity is read with or without its prefix and unit" {
+  expect read_quantity(each("2.5 MS/s", " 2.5M", "2500K", "2.5e6 S/s"), "S/s") == 2.5e6
+  expect read_quantity(each("", "M", "fast", "2 V"), "S/s") is none
+}

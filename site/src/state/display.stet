@@ -10,3 +10,5 @@ pub live plot = Plot {
   viewport: @viewport,
   scale: Scale.covering(@columns, bench.voltage_range.0, bench.voltage_range.1),
 }
+
+pub fn show_all() { @viewport = bench.whole_view }

@@ -1,5 +1,7 @@
+import icons { Icon }
 import ../rules/units
 import ../state/bench
+import ../state/importing
 
 pub view Masthead() {
   capture = bench.capture
@@ -13,5 +15,8 @@ pub view Masthead() {
         " at {units.round_quantity(capture.rate, "S/s", digits: 4)}"
       </p>
     </hgroup>
+    <button class="primary" on.click={importing.begin()}>
+      <Icon name={icons.clipboard_paste}/>"Paste or open samples"
+    </button>
   </header>
 }

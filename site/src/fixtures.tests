@@ -1,0 +1,30 @@
+// What the page tests share.
+import test_tabs { BrowserTab, css, open_tab }
+
+// Opens the page and pastes these volts, at 1 MS/s, so that a sample is a microsecond.
+pub fn open_with(volts: [F64]) -> BrowserTab {
+  tab = open_tab("/")
+  paste_volts(tab, volts)
+  tab
+}
+
+pub fn paste_volts(tab: BrowserTab, volts: [F64]) {
+  tab.paste(css("h1"), volts.map(value => "{value}").join("\n"))
+  tab.click("Measure")
+}
+
+// The text of the one element that matches.
+pub fn text_of(tab: BrowserTab, selector: Str) -> Text {
+  texts = tab.texts(css(selector))
+  [text] = texts else panic("{texts.size} elements match {selector}")
+  text
+}
+
+// The corners of an SVG path that's made of straight lines.
+pub fn points_of(tab: BrowserTab, selector: Str) -> List<(F64, F64)> {
+  path = tab.attribute(css(selector), "d") else panic("{selector} isn't a path")
+  path.replace("M", " ").replace("Z", " ").words().list().map(point => {
+    (x, y) = point.cut(',')
+    (x.to_float() else panic("no x"), y?.to_float() else panic("no y"))
+  })
+}

@@ -1,0 +1,56 @@
+import test_tabs { css, open_tab, role }
+import ./fixtures { open_with, points_of, text_of }
+
+with test_tabs
+
+test "typed samples are checked, with their rate, before they replace the capture" {
+  tab = open_tab("/")
+  tab.click("Paste or open samples")
+  expect tab.is_disabled("Measure")
+  tab.type("Samples", "0\n5\nfive")
+  expect tab.texts(role(:alert)) == ["Line 3: “five” isn't a number."]
+  expect tab.is_disabled("Measure")
+
+  tab.type("Samples", "0\n5\n5")
+  tab.type("Sample rate", "0")
+  expect tab.is_disabled("Measure") and tab.is_visible("Write a rate such as 500 MS/s, 48k or 2e6.")
+  tab.type("Sample rate", "48k")
+  tab.click("Measure")
+  expect text_of(tab, "#about-capture") == "Pasted samples · 3 samples at 48 kS/s"
+}
+
+test "pasted samples are drawn in proportion" {
+  // The scale runs from -1 V to 17 V.
+  points = points_of(open_with([0.0, 16.0, 8.0]), "#signal")
+  expect points[..3] == [(0.0, 377.8), (500.0, 22.2), (1000.0, 200.0)]
+}
+
+test "a dropped file brings its name and its rate" {
+  tab = open_tab("/")
+  tab.add_file("bus.csv", "text/csv", "t,a,b\n0,0,9\n4e-9,3,9\n8e-9,0,9\n".bytes)
+  tab.drop_files(css("main"), ["bus.csv"])
+  expect text_of(tab, "figcaption")
+    == "Found 3 samples. Skipped 1 line of headings. The first column is taken as seconds."
+      + " Only the first of 2 channels is used."
+  tab.click("Measure")
+  expect text_of(tab, "#about-capture") == "bus.csv · 3 samples at 250 MS/s"
+}
+
+test "a file's byte order mark doesn't cost it its first sample" {
+  tab = open_tab("/")
+  tab.add_file("excel.csv", "text/csv", "\u{feff}1\n2\n3".bytes)
+  tab.click("Paste or open samples")
+  tab.drop_files(css(".drop-zone"), ["excel.csv"])
+  expect text_of(tab, "figcaption") == "Found 3 samples."
+}
+
+test "a long paste stays out of the field, and Cancel forgets it and keeps the capture" {
+  tab = open_with([0.0, 1.0])
+  tab.click("Paste or open samples")
+  tab.paste("Samples", "1.25\n".repeat(5000))
+  expect text_of(tab, "figcaption") == "Found 5,000 samples." and tab.count(css("textarea")) == 0
+  tab.click("Cancel")
+  expect text_of(tab, "#about-capture") == "Pasted samples · 2 samples at 1 MS/s"
+  tab.click("Paste or open samples")
+  expect tab.value("Samples") == "" and tab.is_disabled("Measure")
+}

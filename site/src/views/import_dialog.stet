@@ -1,0 +1,141 @@
+import icons { Icon }
+import uploads
+import widgets/dialog
+import ../rules/capture { Capture, read_rate }
+import ../rules/plot { Plot, Scale, columns_in, plot_height, plot_width }
+import ../rules/reader { Reading }
+import ../rules/sample { time_of }
+import ../rules/units
+import ../rules/viewport { Viewport }
+import ../state/importing { Source }
+import ../state/session
+
+const longest_paste_to_edit = 20_000
+
+pub view ImportDialog() {
+  var typed = ""
+  var rate_text = "1 MS/s"
+
+  live source: Source? = if importing.held is none and not @typed.is_blank() {
+    importing.pasted(@typed)
+  } else {
+    importing.held
+  }
+
+  live rate_from_times = if @source?.outcome is some(:read(reading)) { reading.rate } else { none }
+  live rate = read_rate(@rate_text)
+  live is_ready =
+    @source?.outcome is some(:read(_)) and @rate is not none and not importing.hold_file.running
+
+  task suggest_rate {
+    restart on @rate_from_times
+
+    if @rate_from_times is some(found) {
+      @rate_text = units.round_quantity(found, "S/s", digits: 7)
+    }
+  }
+
+  fn accept() {
+    some(Source { name, outcome: :read(reading) }) = @source else return
+    session.open(Capture { name, samples: reading.samples, rate: @rate else return })
+    importing.close()
+  }
+
+  <dialog.Dialog aria-label="Open samples" on.close={importing.close()}>
+    <form on.submit={accept()}>
+      <h3>"Open samples"</h3>
+      <uploads.DropZone class="stack" on.files={hold_first(value)}>
+        if importing.held is some(held) {
+          <HeldSource name={held.name}/>
+        } else {
+          <SampleField typed={edit @typed}/>
+        }
+      </uploads.DropZone>
+      match @source?.outcome {
+        some(:read(reading)) => <Preview reading={reading}/>
+        some(:refused(message)) => <p class="alert danger" role="alert">{message}</p>
+        none => if importing.hold_file.running { <p role="status">"Reading the file…"</p> }
+      }
+      <label>
+        "Sample rate"
+        <input aria-label="Sample rate" aria-invalid={@rate is none} value={edit @rate_text}/>
+        if @rate is none {
+          <small class="danger">"Write a rate such as 500 MS/s, 48k or 2e6."</small>
+        }
+      </label>
+      <footer>
+        <button type="button" on.click={importing.close()}>"Cancel"</button>
+        <button class="primary" disabled={not @is_ready}>"Measure"</button>
+      </footer>
+    </form>
+  </dialog.Dialog>
+}
+
+pub fn hold_first(files: [File]) {
+  if files.first() is some(file) { importing.hold_file(file) }
+}
+
+view SampleField(edit typed: Text) {
+  fn catch_long_paste(event: TextEvent) {
+    if event.text.size <= longest_paste_to_edit { return }
+    event.prevent_default()
+    importing.hold_text(event.text)
+  }
+
+  <label>
+    "Samples"
+    <textarea
+      aria-label="Samples"
+      autofocus
+      spellcheck="false"
+      placeholder="0.02, 0.01, 1.4, 3.41, 3.29, …"
+      value={edit @typed}
+      on.paste={catch_long_paste(event)}
+    ></textarea>
+    <small>
+      "Volts, parted by lines, commas or spaces. Or a scope's CSV, with seconds and then volts on each row."
+    </small>
+  </label>
+  <div class="row">
+    <uploads.FileButton multiple={false} on.files={hold_first(value)}>
+      <Icon name={icons.folder_open}/>"Choose a file"
+    </uploads.FileButton>
+    <span class="hint">"or drop one here. Nothing leaves your device."</span>
+  </div>
+}
+
+view HeldSource(name: Str) {
+  <div class="row">
+    <Icon name={icons.file_text}/>
+    <strong>{name}</strong>
+    <button type="button" class="small end" on.click={importing.discard()}>
+      "Use something else"
+    </button>
+  </div>
+}
+
+view Preview(reading: Reading) {
+  viewport = Viewport.whole(time_of(reading.samples.size - 1))
+  columns = columns_in(reading.samples, viewport, count: 400)
+  plot = Plot { viewport, scale: Scale.covering(columns, columns[0].low, columns[0].high) }
+
+  <figure>
+    <svg
+      class="stretched"
+      viewBox="0 0 {plot_width} {plot_height}"
+      preserveAspectRatio="none"
+      role="img"
+      aria-label="A preview of the samples"
+    >
+      <path class="trace" d={plot.outline(columns)}/>
+    </svg>
+    <figcaption class="hint">
+      "Found {reading.samples.size.with_commas()} samples."
+      if reading.heading_lines > 0 {
+        " Skipped {reading.heading_lines.with_noun("line", "lines")} of headings."
+      }
+      if reading.rate is not none { " The first column is taken as seconds." }
+      if reading.channels > 1 { " Only the first of {reading.channels} channels is used." }
+    </figcaption>
+  </figure>
+}
