@@ -1,15 +1,26 @@
+import widgets/shortcuts
+import widgets/tooltips
+import ./state/commands
 import ./state/importing
 import ./views/import_dialog { ImportDialog, hold_first }
 import ./views/masthead { Masthead }
 import ./views/scope { Scope }
 
 view Page() {
-  <div class="app dark" on.paste={take_paste(event)} on.drop={hold_first(event.files)}>
+  var listener = shortcuts.Listener()
+
+  <div
+    class="app dark"
+    on.keydown={if @listener.press(event, commands.all) is some(command) { commands.run(command) }}
+    on.paste={take_paste(event)}
+    on.drop={hold_first(event.files)}
+  >
     <Masthead/>
     <main>
       <Scope/>
     </main>
     if importing.is_open { <ImportDialog/> }
+    <tooltips.Tooltips/>
   </div>
 }
 

@@ -28,3 +28,8 @@ pub fn points_of(tab: BrowserTab, selector: Str) -> List<(F64, F64)> {
     (x.to_float() else panic("no x"), y?.to_float() else panic("no y"))
   })
 }
+
+// The times at the two sides of the screen, as in "0 s to 100.0 µs".
+pub fn shown_times(tab: BrowserTab) -> Text {
+  tab.name_of(css("#overview")).replace("The whole capture. On screen: ", "")
+}

@@ -3,6 +3,8 @@ import ../rules/capture { Capture }
 import ../rules/generator { Recipe, generate }
 import ../rules/levels { find_levels }
 import ../rules/plot { columns_in, usual_range }
+import ../rules/sample { Ticks }
+import ../rules/units
 import ../rules/viewport { Viewport }
 
 pub var capture = generate(Recipe {})
@@ -14,3 +16,5 @@ pub live levels = @found?.levels
 pub live voltage_range = usual_range(@whole_columns, @levels)
 
 pub fn load(take opened: Capture) { @capture = opened }
+
+pub fn time_text(time: Ticks) -> Text { units.quantity(@capture.seconds(time), "s") }

@@ -1,6 +1,7 @@
 // What part of the capture the screen shows.
 import ./bench
 import ../rules/plot { Plot, Scale, columns_in }
+import ../rules/sample { Ticks }
 
 pub var viewport = bench.whole_view
 
@@ -12,3 +13,9 @@ pub live plot = Plot {
 }
 
 pub fn show_all() { @viewport = bench.whole_view }
+
+pub fn pan(screens: F64) { @viewport = @viewport.panned(screens) }
+
+pub fn zoom(factor: F64, across: F64 = 0.5) { @viewport = @viewport.zoomed(factor, across: across) }
+
+pub fn center_on(time: Ticks) { pan(@viewport.across(time) - 0.5) }

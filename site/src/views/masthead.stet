@@ -1,6 +1,9 @@
 import icons { Icon }
+import widgets/menus
+import widgets/shortcuts
 import ../rules/units
 import ../state/bench
+import ../state/commands
 import ../state/importing
 
 pub view Masthead() {
@@ -15,6 +18,10 @@ pub view Masthead() {
         " at {units.round_quantity(capture.rate, "S/s", digits: 4)}"
       </p>
     </hgroup>
+    <menus.Popover class="ghost wide-only" popup_label="Keyboard shortcuts">
+      view label() { <Icon name={icons.keyboard}/>"Keys" }
+      <shortcuts.Sheet commands={commands.all}/>
+    </menus.Popover>
     <button class="primary" on.click={importing.begin()}>
       <Icon name={icons.clipboard_paste}/>"Paste or open samples"
     </button>

@@ -19,7 +19,8 @@
   background: radial-gradient(ellipse at center, #0a1618, var(--glass));
 }
 
-.glass > svg { overflow: visible }
+.glass > svg { overflow: visible; cursor: grab; touch-action: pan-y }
+.glass > svg:active { cursor: grabbing }
 .grid { stroke: var(--grid) }
 .trace.dots { stroke-width: 5 }
 

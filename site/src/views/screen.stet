@@ -1,4 +1,5 @@
 // The oscilloscope's screen, with its axes.
+import extra/gestures
 import ../rules/plot { Mark, plot_height, plot_width, time_marks, voltage_marks }
 import ../state/bench
 import ../state/display
@@ -7,6 +8,8 @@ import ../state/display
 const most_dots = 120
 
 pub view Screen() {
+  var pointers = gestures.Pointers()
+
   live times = time_marks(bench.capture, display.viewport)
   live voltages = voltage_marks(display.plot.scale)
 
@@ -24,6 +27,11 @@ pub view Screen() {
         preserveAspectRatio="none"
         role="img"
         aria-label="The signal"
+        on.pointerdown={if event.button == 0 { @pointers.press(event) }}
+        on.pointermove={if @pointers.move(event) is some(motion) { follow(motion, event.width) }}
+        on.pointerup={@pointers.lift(event)}
+        on.pointercancel={@pointers.cancel(event)}
+        on.wheel.prevent={turn_wheel(event)}
       >
         <Grid times={@times} voltages={@voltages}/>
         <path id="signal" class="trace" d={display.plot.outline(display.columns)}/>
@@ -44,6 +52,16 @@ pub view Screen() {
       }
     </div>
   </div>
+}
+
+fn follow(motion: gestures.Motion, width: F64) {
+  display.pan(-motion.dx / width)
+  display.zoom(motion.scale, across: motion.x / width)
+}
+
+// Scrolling up and down zooms, and scrolling sideways pans.
+fn turn_wheel(event: PointerEvent) {
+  follow(gestures.wheel(event, always_zooms: event.dy.abs() > event.dx.abs()), event.width)
 }
 
 view Grid(times: [Mark], voltages: [Mark]) {

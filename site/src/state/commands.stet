@@ -1,0 +1,30 @@
+// What a key or a toolbar's button can do. The keys, the buttons and the help share this one table.
+import widgets/shortcuts
+import ./display
+
+pub table Command | label: Str               | keys: Str {
+  zoom_in         | "Zoom in"                | "plus"
+  zoom_out        | "Zoom out"               | "-"
+  show_all        | "Show the whole capture" | "0"
+  pan_left        | "Pan left"               | ","
+  pan_right       | "Pan right"              | "."
+}
+
+pub live all = Command.all.map(id => shortcuts.Command { id, label: id.label, keys: id.keys })
+
+pub fn is_possible(command: Command) -> Bool {
+  match command {
+    :zoom_in => display.viewport.can_zoom_in()
+    :zoom_out | :show_all | :pan_left | :pan_right => display.viewport.can_zoom_out()
+  }
+}
+
+pub fn run(command: Command) {
+  match command {
+    :zoom_in => display.zoom(2.0)
+    :zoom_out => display.zoom(0.5)
+    :show_all => display.show_all()
+    :pan_left => display.pan(-0.25)
+    :pan_right => display.pan(0.25)
+  }
+}
