@@ -60,3 +60,7 @@ svg.stretched * { vector-effect: non-scaling-stroke }
   stroke-linecap: round;
   stroke-linejoin: round;
 }
+
+/* The page's tables are denser than the package's own. */
+.readings { font-size: 0.85rem }
+.readings table :is(th, td) { height: auto; padding: 4px 8px }

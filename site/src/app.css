@@ -1,3 +1,11 @@
-.app { display: flex; flex-direction: column; gap: 10px; min-height: 100dvh; padding: 10px 14px 14px }
+.app { display: flex; flex-direction: column; gap: 10px; padding: 10px 14px 14px }
 
 main { display: grid; flex: 1; gap: 10px; grid-template-columns: minmax(0, 1fr); min-height: 0 }
+
+.instruments { display: grid; grid-column: 1 / -1; gap: 10px; grid-template-columns: minmax(0, 1fr) }
+
+/* On a desktop the whole instrument fits the window. */
+@media (min-width: 1100px) {
+  .app { height: 100dvh; min-height: 680px }
+  main { grid-template-rows: minmax(0, 1fr) auto }
+}

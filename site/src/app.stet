@@ -5,6 +5,7 @@ import ./state/importing
 import ./views/import_dialog { ImportDialog, hold_first }
 import ./views/masthead { Masthead }
 import ./views/scope { Scope }
+import ./views/statistics { Statistics }
 
 view Page() {
   var listener = shortcuts.Listener()
@@ -18,6 +19,9 @@ view Page() {
     <Masthead/>
     <main>
       <Scope/>
+      <div class="instruments">
+        <Statistics/>
+      </div>
     </main>
     if importing.is_open { <ImportDialog/> }
     <tooltips.Tooltips/>

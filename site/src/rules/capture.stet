@@ -18,3 +18,5 @@ pub data Capture { name: Text, samples: List<Sample>, rate: Rate } where samples
 pub fn Capture.length(self) -> Ticks { time_of(@samples.size - 1) }
 
 pub fn Capture.seconds(self, time: Ticks) -> F64 { F64(time) / (F64(ticks_per_sample) * @rate) }
+
+pub fn Capture.time_text(self, time: Ticks) -> Text { units.quantity(@seconds(time), "s") }

@@ -1,13 +1,16 @@
 // The capture that's on the bench, how it's measured, and all that follows from those.
+import ../rules/analysis { Analysis, analyze }
 import ../rules/capture { Capture }
 import ../rules/generator { Recipe, generate }
-import ../rules/levels { find_levels }
+import ../rules/levels { BandSetting, find_levels }
 import ../rules/plot { columns_in, usual_range }
+import ../rules/pulses { Polarity }
 import ../rules/sample { Ticks }
-import ../rules/units
 import ../rules/viewport { Viewport }
 
 pub var capture = generate(Recipe {})
+pub var polarity = Polarity.high
+pub var band = BandSetting { bottom: 20, top: 80 }
 
 pub live whole_view = Viewport.whole(@capture.length())
 pub live whole_columns = columns_in(@capture.samples, @whole_view)
@@ -15,6 +18,13 @@ pub live found = find_levels(@capture.samples)
 pub live levels = @found?.levels
 pub live voltage_range = usual_range(@whole_columns, @levels)
 
+pub live analysis = match @levels {
+  some(levels) => analyze(@capture.samples, levels, @band, @polarity)
+  none => Analysis {}
+}
+
 pub fn load(take opened: Capture) { @capture = opened }
 
-pub fn time_text(time: Ticks) -> Text { units.quantity(@capture.seconds(time), "s") }
+pub fn set_polarity(chosen: Polarity) { @polarity = chosen }
+
+pub fn time_text(time: Ticks) -> Text { @capture.time_text(time) }

@@ -5,7 +5,8 @@
     ". rail" auto
     "volts glass" minmax(0, 1fr)
     ". times" 18px / var(--axis-width) minmax(0, 1fr);
-  min-height: 0;
+  min-height: 240px;
+  contain: size;
   user-select: none;
 }
 

@@ -1,0 +1,46 @@
+// Everything that's found in a capture, for one choice of levels, dead band and polarity.
+import ./edges { alternate }
+import ./levels { BandSetting, Levels }
+import ./pulses { Polarity, Pulse, find_pulses }
+import ./runts { Gates, Runt, find_runts }
+import ./sample { Sample }
+import ./transitions { Transition, find_transitions }
+
+// `gaps` lie between the pulses, and are measured as pulses of the other polarity.
+pub data Analysis {
+  transitions: List<Transition> = [],
+  pulses: List<Pulse> = [],
+  gaps: List<Pulse> = [],
+  runts: List<Runt> = [],
+  dips: List<Runt> = [],
+}
+
+pub fn analyze(
+  samples: [Sample],
+  levels: Levels,
+  setting: BandSetting,
+  polarity: Polarity,
+) -> Analysis {
+  claim alternate(result.transitions.map(transition => transition.edge))
+
+  // The statistics come from these pulses, and none of them is cut off by an end of the capture.
+  claim every pulse in result.pulses { pulse.is_whole(samples, levels.dead_band(setting)) }
+
+  transitions = find_transitions(samples, levels, levels.dead_band(setting))
+  Analysis {
+    pulses: find_pulses(samples, transitions, levels, polarity),
+    gaps: find_pulses(samples, transitions, levels, polarity.opposite()),
+    runts: find_runts(samples, Gates(:rising, levels, setting)),
+    dips: find_runts(samples, Gates(:falling, levels, setting)),
+    transitions,
+  }
+}
+
+// How many pulses were under way as the capture began or ended.
+pub fn Analysis.cut_off_count(self, polarity: Polarity) -> Int {
+  first = @transitions.first() else return 0
+  last = @transitions[@transitions.size - 1]
+  [first.edge.direction != polarity.leading, last.edge.direction == polarity.leading].count(
+    is_cut => is_cut
+  )
+}

@@ -1,0 +1,56 @@
+import fields
+import extra/data_table
+import ../rules/measures { Measure, summarize }
+import ../rules/pulses { Polarity }
+import ../state/bench
+
+data Line { measure: Text, least: Text, median: Text, most: Text, deviation: Text }
+Line is fields.Fields
+
+const columns = [
+  data_table.column("measure", "Measure", sortable: false),
+  data_table.column("least", "Min", sortable: false, numeric: true),
+  data_table.column("median", "Median", sortable: false, numeric: true),
+  data_table.column("most", "Max", sortable: false, numeric: true),
+  data_table.column("deviation", "Std dev", sortable: false, numeric: true),
+]
+
+fn line_for(measure: Measure) -> Line {
+  summary = summarize(measure.values(bench.analysis.pulses))
+  Line {
+    measure: measure.label,
+    least: measure.show(summary?.least, bench.capture),
+    median: measure.show(summary?.median, bench.capture),
+    most: measure.show(summary?.most, bench.capture),
+    deviation: measure.show(summary?.deviation, bench.capture),
+  }
+}
+
+pub view Statistics() {
+  live lines = Measure.all.map(measure => line_for(measure))
+  live table = data_table.table(@lines, line => line.measure, columns)
+  live cut_off = bench.analysis.cut_off_count(bench.polarity)
+
+  <section id="statistics" class="panel">
+    <header>
+      <h2>"Statistics"</h2>
+      <div class="segmented" role="group" aria-label="Which pulses to measure">
+        for polarity in Polarity.all {
+          <button
+            class="small"
+            aria-pressed={polarity == bench.polarity}
+            on.click={bench.set_polarity(polarity)}
+          >
+            if polarity is :high { "High pulses" } else { "Low pulses" }
+          </button>
+        }
+      </div>
+    </header>
+    <data_table.Table class="readings" table={@table} label="Statistics" cards={false}/>
+    <p id="counts" class="hint">
+      "{bench.analysis.transitions.size.with_noun("edge", "edges")} and "
+      "{bench.analysis.pulses.size.with_noun("whole pulse", "whole pulses")}."
+      if @cut_off > 0 { " Left out: {@cut_off} cut off by the capture." }
+    </p>
+  </section>
+}
