@@ -3,6 +3,7 @@ import widgets/tooltips
 import ./state/commands
 import ./state/importing
 import ./views/import_dialog { ImportDialog, hold_first }
+import ./views/levels_panel { LevelsPanel }
 import ./views/masthead { Masthead }
 import ./views/scope { Scope }
 import ./views/statistics { Statistics }
@@ -21,6 +22,7 @@ view Page() {
       <Scope/>
       <div class="instruments">
         <Statistics/>
+        <LevelsPanel/>
       </div>
     </main>
     if importing.is_open { <ImportDialog/> }

@@ -1,5 +1,5 @@
-import test_tabs { css }
-import ./fixtures { open_with, text_of }
+import test_tabs { css, role }
+import ./fixtures { open_with, paste_volts, text_of }
 
 with test_tabs
 
@@ -36,4 +36,41 @@ test "a flat capture has nothing to measure" {
   tab = open_with([2.0, 2.0, 2.0])
   expect tab.texts(css("#statistics tbody tr"))[0] == "Width – – – –"
   expect text_of(tab, "#counts") == "0 edges and 0 whole pulses."
+  expect tab.is_visible("The signal never changes, so it has no levels to find.")
+}
+
+test "noise on an edge adds edges only once the dead band is narrower than it" {
+  tab = open_with([0.0, 0.0, 0.0, 0.0, 10.0, 6.0, 10.0, 6.0, 16.0, 16.0, 16.0, 16.0, 0.0])
+  expect (tab.value("Low (V)"), tab.value("High (V)")) == ("0", "16")
+  expect text_of(tab, "#counts") == "2 edges and 1 whole pulse."
+  tab.type("Bottom of the dead band", "40")
+  expect text_of(tab, "#counts") == "2 edges and 1 whole pulse."
+  tab.type("Top of the dead band", "50")
+  expect text_of(tab, "#counts") == "6 edges and 3 whole pulses."
+  expect text_of(tab, "#band-volts") == "An edge has to cross all of 6.400 V to 8.000 V."
+
+  // The scale runs from -1 V to 17 V.
+  expect tab.attribute(css(".dead-band"), "y") == "200"
+  expect tab.attribute(css(".dead-band"), "height") == "35.6"
+  expect tab.attribute(css(".level"), "d") == "M0,377.8H1000M0,22.2H1000"
+}
+
+test "a level can be corrected, until it's found again or another capture is opened" {
+  tab = open_with(volts)
+  tab.type("High (V)", "12.5")
+  tab.press("enter")
+  expect text_of(tab, "#counts") == "2 edges and 1 whole pulse."
+  if each(true, false) { tab.click("Find again") } else { paste_volts(tab, volts) }
+  expect tab.value("High (V)") == "10" and tab.is_visible("Found automatically")
+}
+
+test "a low level that isn't under the high one is refused" {
+  tab = open_with(volts)
+  tab.type("Low (V)", "10")
+  tab.press("enter")
+  expect tab.texts(role(:alert)) == ["Low has to be under high, and both within ±1000 V."]
+  expect tab.value("Low (V)") == "0"
+  tab.type("Low (V)", "-1")
+  tab.press("enter")
+  expect tab.texts(role(:alert)).is_empty()
 }

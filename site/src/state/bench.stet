@@ -2,7 +2,7 @@
 import ../rules/analysis { Analysis, analyze }
 import ../rules/capture { Capture }
 import ../rules/generator { Recipe, generate }
-import ../rules/levels { BandSetting, find_levels }
+import ../rules/levels { BandSetting, Levels, find_levels }
 import ../rules/plot { columns_in, usual_range }
 import ../rules/pulses { Polarity }
 import ../rules/sample { Ticks }
@@ -12,10 +12,13 @@ pub var capture = generate(Recipe {})
 pub var polarity = Polarity.high
 pub var band = BandSetting { bottom: 20, top: 80 }
 
+// Levels that were typed in, which take the place of those that were found.
+pub var own_levels: Levels? = none
+
 pub live whole_view = Viewport.whole(@capture.length())
 pub live whole_columns = columns_in(@capture.samples, @whole_view)
 pub live found = find_levels(@capture.samples)
-pub live levels = @found?.levels
+pub live levels = if @own_levels is none { @found?.levels } else { @own_levels }
 pub live voltage_range = usual_range(@whole_columns, @levels)
 
 pub live analysis = match @levels {
@@ -23,7 +26,14 @@ pub live analysis = match @levels {
   none => Analysis {}
 }
 
-pub fn load(take opened: Capture) { @capture = opened }
+pub fn load(take opened: Capture) {
+  @capture = opened
+  @own_levels = none
+}
+
+pub fn set_levels(chosen: Levels?) { @own_levels = chosen }
+
+pub fn set_band(chosen: BandSetting) { @band = chosen }
 
 pub fn set_polarity(chosen: Polarity) { @polarity = chosen }
 

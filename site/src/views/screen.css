@@ -23,6 +23,8 @@
 .glass > svg { overflow: visible; cursor: grab; touch-action: pan-y }
 .glass > svg:active { cursor: grabbing }
 .grid { stroke: var(--grid) }
+.dead-band { fill: var(--band); fill-opacity: 0.07; stroke: var(--band); stroke-opacity: 0.3 }
+.level { stroke: #8fa8ad; stroke-dasharray: 2 5; opacity: 0.7 }
 .trace.dots { stroke-width: 5 }
 
 .voltage-axis, .time-axis { position: relative; color: var(--muted-foreground); font-size: 0.7rem; white-space: nowrap }

@@ -1,5 +1,6 @@
 // The oscilloscope's screen, with its axes.
 import extra/gestures
+import ../rules/levels { Levels }
 import ../rules/plot { Mark, plot_height, plot_width, time_marks, voltage_marks }
 import ../state/bench
 import ../state/display
@@ -34,6 +35,7 @@ pub view Screen() {
         on.wheel.prevent={turn_wheel(event)}
       >
         <Grid times={@times} voltages={@voltages}/>
+        if bench.levels is some(levels) { <LevelLines levels={levels}/> }
         <path id="signal" class="trace" d={display.plot.outline(display.columns)}/>
         if display.columns.size <= most_dots {
           <path class="trace dots" d={display.plot.dots(display.columns)}/>
@@ -69,4 +71,15 @@ view Grid(times: [Mark], voltages: [Mark]) {
     for mark in times { <path d="M{display.plot.x(mark.at)},0V{plot_height}"/> }
     for mark in voltages { <path d="M0,{display.plot.y(mark.at)}H{plot_width}"/> }
   </g>
+}
+
+view LevelLines(levels: Levels) {
+  band = levels.dead_band(bench.band)
+  (top, bottom) = (display.plot.y(band.top), display.plot.y(band.bottom))
+
+  <rect class="dead-band" y={top} width={plot_width} height={(bottom - top).round_to(1)}/>
+  <path
+    class="level"
+    d="M0,{display.plot.y(levels.low)}H{plot_width}M0,{display.plot.y(levels.high)}H{plot_width}"
+  />
 }

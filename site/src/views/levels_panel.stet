@@ -1,0 +1,101 @@
+// The levels that were found, which can be corrected, and the dead band between them.
+import widgets/range_slider
+import ../rules/levels { BandSetting, Levels }
+import ../rules/sample { Sample, from_volts, max_volts, to_volts }
+import ../rules/units
+import ../state/bench
+
+pub view LevelsPanel() {
+  <section id="levels" class="panel">
+    <header>
+      <h2>"Levels"</h2>
+      if bench.own_levels is not none {
+        <button class="small ghost" on.click={bench.set_levels(none)}>"Find again"</button>
+      } else if bench.found is some(found) {
+        if found.is_clear {
+          <span class="badge">"Found automatically"</span>
+        } else {
+          <span class="badge warning">"Unclear, so using the extremes"</span>
+        }
+      }
+    </header>
+    if bench.levels is some(levels) {
+      <LevelFields levels={levels}/>
+      <BandSlider levels={levels}/>
+    } else {
+      <p class="hint">"The signal never changes, so it has no levels to find."</p>
+    }
+  </section>
+}
+
+view LevelFields(levels: Levels) {
+  var is_refused = false
+
+  task forget_refusal {
+    restart on levels
+
+    @is_refused = false
+  }
+
+  fn choose(low: Sample?, high: Sample?) {
+    if low is some(lower) and high is some(higher) and lower < higher {
+      bench.set_levels(Levels { low: lower, high: higher })
+    } else {
+      @is_refused = true
+    }
+  }
+
+  places = if levels.swing() >= 100_000 { 3 } else { 6 }
+
+  <div class="pair">
+    <label>
+      "Low (V)"
+      <input
+        value={to_volts(levels.low).round_to(places)}
+        on.change={choose(from_volts(value), levels.high)}
+      />
+    </label>
+    <label>
+      "High (V)"
+      <input
+        value={to_volts(levels.high).round_to(places)}
+        on.change={choose(levels.low, from_volts(value))}
+      />
+    </label>
+  </div>
+  if @is_refused {
+    <small class="danger" role="alert">
+      "Low has to be under high, and both within ±{max_volts} V."
+    </small>
+  }
+}
+
+view BandSlider(levels: Levels) {
+  var range = range_slider.Range { low: bench.band.bottom, high: bench.band.top }
+
+  task apply_range {
+    restart on @range
+
+    bench.set_band(BandSetting { bottom: @range.low, top: @range.high })
+  }
+
+  band = levels.dead_band(bench.band)
+
+  <div class="band">
+    <div class="row">
+      <span>"Dead band"</span>
+      <span class="end muted">"{bench.band.bottom}% to {bench.band.top}%"</span>
+    </div>
+    <range_slider.Slider
+      aria-label="Dead band"
+      low_label="Bottom of the dead band"
+      high_label="Top of the dead band"
+      min={10}
+      max={90}
+      value={edit @range}
+    />
+    <p id="band-volts" class="hint">
+      "An edge has to cross all of {units.volts(band.bottom)} to {units.volts(band.top)}."
+    </p>
+  </div>
+}
