@@ -1,0 +1,82 @@
+// Decides what's worth a look, and gives pulses, gaps and runts one shape for listing and visiting.
+import ./analysis { Analysis }
+import ./oddities { Oddity, oddities_of }
+import ./pulses { Pulse }
+import ./runts { Runt }
+import ./sample { Ticks, ticks_per_sample, time_of }
+
+pub type Shape = pulse(Pulse) | gap(Pulse) | runt(Runt) | dip(Runt)
+
+// `number` counts from 1 among the shapes of its kind.
+pub data Finding { number: Int, shape: Shape, oddities: List<Oddity> = [] }
+
+pub fn Finding.start(self) -> Ticks {
+  match @shape {
+    :pulse(pulse) | :gap(pulse) => pulse.leading.time
+    :runt(runt) | :dip(runt) => time_of(runt.from)
+  }
+}
+
+pub fn Finding.end(self) -> Ticks {
+  match @shape {
+    :pulse(pulse) | :gap(pulse) => pulse.trailing.time
+    :runt(runt) | :dip(runt) => time_of(runt.to)
+  }
+}
+
+pub fn Finding.is_runt_or_dip(self) -> Bool { @shape is :runt(_) | :dip(_) }
+
+pub fn Finding.is_suspect(self) -> Bool { @is_runt_or_dip() or not @oddities.is_empty() }
+
+// Each list is in order of time.
+pub data Findings { pulses: List<Finding>, runts: List<Finding>, suspects: List<Finding> }
+
+pub fn Findings.new(analysis: Analysis) -> Findings {
+  pulse_oddities = oddities_of(analysis.pulses, (_, _) => true)
+  pulses = List.filled_by(analysis.pulses.size, i => Finding {
+    number: i + 1,
+    shape: :pulse(analysis.pulses[i]),
+    oddities: pulse_oddities[i],
+  })
+
+  runts = List.filled_by(analysis.runts.size, i => Finding {
+    number: i + 1,
+    shape: :runt(analysis.runts[i]),
+  })
+
+  dips = List.filled_by(analysis.dips.size, i => Finding {
+    number: i + 1,
+    shape: :dip(analysis.dips[i]),
+  })
+
+  suspects = in_order(pulses.filter(pulse => pulse.is_suspect()) + runts + dips)
+  Findings { pulses, runts, suspects: in_order(suspects + odd_gaps(analysis.gaps, suspects)) }
+}
+
+fn in_order(findings: [Finding]) -> List<Finding> { findings.sorted_by(finding => finding.start()) }
+
+// A narrow pulse makes the gap after it long, and so does a runt in place of a pulse. Such a gap's
+// width isn't judged, since it would show one fault twice, and make a missing pulse look less rare.
+fn odd_gaps(gaps: [Pulse], suspects: [Finding]) -> List<Finding> {
+  all_oddities = oddities_of(gaps, (gap, measure) => match measure {
+    :width => not touches_any(gap, suspects)
+    :rise | :fall => false
+    :overshoot => true
+  })
+
+  var odd = List<Finding>()
+  for i, found in all_oddities {
+    // The gap after a spike has no edge to set it ringing, and that's no fault of the gap's.
+    oddities = found.filter(oddity => oddity != :under(:overshoot))
+    if not oddities.is_empty() {
+      odd.push(Finding { number: i + 1, shape: :gap(gaps[i]), oddities })
+    }
+  }
+
+  odd
+}
+
+fn touches_any(gap: Pulse, suspects: [Finding]) -> Bool {
+  begun = suspects.partition_point(suspect => suspect.start() <= gap.trailing.time)
+  begun > 0 and suspects[begun - 1].end() >= gap.leading.time
+}

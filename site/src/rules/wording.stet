@@ -1,0 +1,57 @@
+// Puts a finding into words.
+import ./capture { Capture }
+import ./findings { Finding }
+import ./levels { Levels }
+import ./oddities { Oddity }
+import ./pulses { Pulse, reach_of }
+import ./units
+
+pub fn title_of(finding: Finding) -> Str {
+  match (finding.shape, finding.oddities.first()) {
+    (:runt(_), _) => "Runt"
+    (:dip(_), _) => "Dip"
+    (:pulse(_), none) => "Pulse"
+    (:gap(_), none) => "Gap"
+    (:pulse(_), _) if is_spike(finding) => "Spike"
+    (:pulse(_), some(oddity)) => pulse_title(oddity)
+    (:gap(_), some(oddity)) => gap_title(oddity)
+  }
+}
+
+fn is_spike(finding: Finding) -> Bool {
+  :pulse(pulse) = finding.shape else return false
+  pulse.leading.edge.to == pulse.trailing.edge.from and finding.oddities.has(:under(:width))
+}
+
+table pulse_title(oddity: Oddity) -> Str {
+  :weak              => "Weak pulse"
+  :under(:width)     => "Narrow pulse"
+  :over(:width)      => "Wide pulse"
+  :under(:rise)      => "Fast rise"
+  :over(:rise)       => "Slow rise"
+  :under(:fall)      => "Fast fall"
+  :over(:fall)       => "Slow fall"
+  :under(:overshoot) => "Little overshoot"
+  :over(:overshoot)  => "Overshoot"
+}
+
+table gap_title(oddity: Oddity) -> Str {
+  :weak          => "Shallow gap"
+  :under(:width) => "Short gap"
+  :over(:width)  => "Long gap"
+  else           => "Undershoot"
+}
+
+// The figure that backs up the title.
+pub fn evidence_for(finding: Finding, capture: Capture, levels: Levels) -> Text {
+  match finding.shape {
+    :runt(runt) | :dip(runt) =>
+      "{units.percent(reach_of(runt.peak, levels, runt.direction))} of swing"
+    :pulse(pulse) if is_spike(finding) => "one sample, {units.volts(pulse.peak)}"
+    :pulse(pulse) | :gap(pulse) => match finding.oddities.first() {
+      none => capture.time_text(pulse.width())
+      some(:weak) => "{units.percent(pulse.reach)} of swing"
+      some(:under(measure) | :over(measure)) => measure.show(measure.value_of(pulse), capture)
+    }
+  }
+}
