@@ -64,3 +64,6 @@ svg.stretched * { vector-effect: non-scaling-stroke }
 /* The page's tables are denser than the package's own. */
 .readings { font-size: 0.85rem }
 .readings table :is(th, td) { height: auto; padding: 4px 8px }
+
+.odd { --tone: var(--odd) }
+.runt { --tone: var(--runt) }

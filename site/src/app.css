@@ -7,5 +7,6 @@ main { display: grid; flex: 1; gap: 10px; grid-template-columns: minmax(0, 1fr);
 /* On a desktop the whole instrument fits the window. */
 @media (min-width: 1100px) {
   .app { height: 100dvh; min-height: 680px }
-  main { grid-template-rows: minmax(0, 1fr) auto }
+  main { grid-template: minmax(0, 1fr) auto / minmax(0, 1fr) 340px }
+  .instruments { grid-template-columns: minmax(0, 1fr) 340px }
 }

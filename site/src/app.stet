@@ -2,6 +2,7 @@ import widgets/shortcuts
 import widgets/tooltips
 import ./state/commands
 import ./state/importing
+import ./views/finding_list { FindingList }
 import ./views/import_dialog { ImportDialog, hold_first }
 import ./views/levels_panel { LevelsPanel }
 import ./views/masthead { Masthead }
@@ -20,6 +21,7 @@ view Page() {
     <Masthead/>
     <main>
       <Scope/>
+      <FindingList/>
       <div class="instruments">
         <Statistics/>
         <LevelsPanel/>

@@ -33,3 +33,16 @@ pub fn points_of(tab: BrowserTab, selector: Str) -> List<(F64, F64)> {
 pub fn shown_times(tab: BrowserTab) -> Text {
   tab.name_of(css("#overview")).replace("The whole capture. On screen: ", "")
 }
+
+// A 10 V clock that's low for 10 µs and high for 10 µs, 30 times, with four faults:
+// - a runt of 4 V in place of the pulse at 110 µs, and one of 7 V at 510 µs
+// - a pulse of only 4 µs at 210 µs
+// - an overshoot to 15 V in the pulse at 310 µs
+pub fn faulty_clock() -> List<F64> {
+  var volts = List.filled_by(601, at => if at % 20 < 10 { 0.0 } else { 10.0 })
+  volts[110..120].fill(4.0)
+  volts[510..520].fill(7.0)
+  volts[214..220].fill(0.0)
+  volts[312] = 15.0
+  volts
+}

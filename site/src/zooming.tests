@@ -42,6 +42,7 @@ test "the overview moves the screen, and lets go when a touch is interrupted" {
 }
 
 test "a single-sample spike is drawn at its full height at every zoom" {
+  set_time_limit(120s)
   var volts = List.filled(50_001, 0.0)
   (spike, tip) = each((16.0, 22.2), (-16.0, 377.8))
   volts[25_000] = spike

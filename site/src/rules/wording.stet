@@ -45,8 +45,8 @@ table gap_title(oddity: Oddity) -> Str {
 // The figure that backs up the title.
 pub fn evidence_for(finding: Finding, capture: Capture, levels: Levels) -> Text {
   match finding.shape {
-    :runt(runt) | :dip(runt) =>
-      "{units.percent(reach_of(runt.peak, levels, runt.direction))} of swing"
+    :runt(runt) => "{units.percent(reach_of(runt.peak, levels, :rising))} of swing"
+    :dip(dip) => "{units.percent(reach_of(dip.peak, levels, :falling))} deep"
     :pulse(pulse) if is_spike(finding) => "one sample, {units.volts(pulse.peak)}"
     :pulse(pulse) | :gap(pulse) => match finding.oddities.first() {
       none => capture.time_text(pulse.width())

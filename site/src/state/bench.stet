@@ -1,11 +1,13 @@
 // The capture that's on the bench, how it's measured, and all that follows from those.
 import ../rules/analysis { Analysis, analyze }
 import ../rules/capture { Capture }
+import ../rules/findings { Findings }
 import ../rules/generator { Recipe, generate }
 import ../rules/levels { BandSetting, Levels, find_levels }
 import ../rules/plot { columns_in, usual_range }
 import ../rules/pulses { Polarity }
 import ../rules/sample { Ticks }
+import ../rules/stops { typical_pulse }
 import ../rules/viewport { Viewport }
 
 pub var capture = generate(Recipe {})
@@ -25,6 +27,9 @@ pub live analysis = match @levels {
   some(levels) => analyze(@capture.samples, levels, @band, @polarity)
   none => Analysis {}
 }
+
+pub live findings = Findings(@analysis)
+pub live typical = typical_pulse(@findings)
 
 pub fn load(take opened: Capture) {
   @capture = opened

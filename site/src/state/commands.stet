@@ -1,8 +1,11 @@
 // What a key or a toolbar's button can do. The keys, the buttons and the help share this one table.
 import widgets/shortcuts
 import ./display
+import ./tour
 
 pub table Command | label: Str               | keys: Str {
+  next            | "Next"                   | "n"
+  previous        | "Previous"               | "p"
   zoom_in         | "Zoom in"                | "plus"
   zoom_out        | "Zoom out"               | "-"
   show_all        | "Show the whole capture" | "0"
@@ -14,6 +17,7 @@ pub live all = Command.all.map(id => shortcuts.Command { id, label: id.label, ke
 
 pub fn is_possible(command: Command) -> Bool {
   match command {
+    :next | :previous => not tour.route_stops.is_empty()
     :zoom_in => display.viewport.can_zoom_in()
     :zoom_out | :show_all | :pan_left | :pan_right => display.viewport.can_zoom_out()
   }
@@ -21,6 +25,8 @@ pub fn is_possible(command: Command) -> Bool {
 
 pub fn run(command: Command) {
   match command {
+    :next => tour.next()
+    :previous => tour.previous()
     :zoom_in => display.zoom(2.0)
     :zoom_out => display.zoom(0.5)
     :show_all => display.show_all()

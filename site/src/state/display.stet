@@ -19,3 +19,13 @@ pub fn pan(screens: F64) { @viewport = @viewport.panned(screens) }
 pub fn zoom(factor: F64, across: F64 = 0.5) { @viewport = @viewport.zoomed(factor, across: across) }
 
 pub fn center_on(time: Ticks) { pan(@viewport.across(time) - 0.5) }
+
+pub fn frame(from: Ticks, to: Ticks) {
+  @viewport = @viewport.framing(from, to, margin_around(from, to))
+}
+
+// Enough to show a good pulse or two on each side, for comparison.
+pub fn margin_around(from: Ticks, to: Ticks) -> Ticks {
+  usual_width = bench.typical.map(pulse => pulse.end() - pulse.start()) else (to - from)
+  max(usual_width * 5 / 2, to - from)
+}

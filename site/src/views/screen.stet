@@ -4,6 +4,7 @@ import ../rules/levels { Levels }
 import ../rules/plot { Mark, plot_height, plot_width, time_marks, voltage_marks }
 import ../state/bench
 import ../state/display
+import ../state/tour
 
 // With no more samples than this in view, there's room to mark each one.
 const most_dots = 120
@@ -30,7 +31,9 @@ pub view Screen() {
         aria-label="The signal"
         on.pointerdown={if event.button == 0 { @pointers.press(event) }}
         on.pointermove={if @pointers.move(event) is some(motion) { follow(motion, event.width) }}
-        on.pointerup={@pointers.lift(event)}
+        on.pointerup={
+          if @pointers.lift(event) { tour.pick(display.viewport.time_at(event.x / event.width)) }
+        }
         on.pointercancel={@pointers.cancel(event)}
         on.wheel.prevent={turn_wheel(event)}
       >

@@ -1,0 +1,64 @@
+// What's selected, and which findings Next and Previous go through.
+import ./bench
+import ./display
+import ../rules/findings { Finding }
+import ../rules/sample { Ticks }
+import ../rules/stops { Spot, finding_at, next_stop, previous_stop, spot_of, suspect_near }
+
+pub table Route | label: Str | noun: Str {
+  suspects      | "Suspects" | "suspect"
+  runts         | "Runts"    | "runt"
+  pulses        | "Pulses"   | "pulse"
+}
+
+pub var route = Route.suspects
+var spot: Spot? = none
+
+pub live selected = if @spot is some(place) { finding_at(bench.findings, place) } else { none }
+pub live route_stops = stops_on(@route)
+pub live position = if @selected is some(finding) { @route_stops.find(finding) } else { none }
+
+task start_at_first_suspect { start_over() }
+
+pub fn stops_on(wanted: Route) -> List<Finding> {
+  match wanted {
+    :suspects => bench.findings.suspects
+    :runts => bench.findings.runts
+    :pulses => bench.findings.pulses
+  }
+}
+
+pub fn start_over() {
+  @spot = none
+  @route = if bench.findings.suspects.is_empty() { :pulses } else { :suspects }
+  if @route is :suspects { next() }
+}
+
+pub fn choose_route(chosen: Route) { @route = chosen }
+
+pub fn next() {
+  if next_stop(@route_stops, @selected) is some(stop) { visit(stop) }
+}
+
+pub fn previous() {
+  if previous_stop(@route_stops, @selected) is some(stop) { visit(stop) }
+}
+
+pub fn visit(finding: Finding) {
+  @spot = spot_of(finding)
+  display.frame(finding.start(), finding.end())
+}
+
+// A click on the screen selects what's there, and only zooms if that's too small to see.
+pub fn pick(time: Ticks) {
+  slack = display.viewport.size / 150
+  near = suspect_near(bench.findings, time, slack)
+  found = if near is none {
+    finding_at(bench.findings, Spot { time, prefers_runt: true })
+  } else {
+    near
+  }
+
+  @spot = found.map(spot_of)
+  if found is some(finding) and finding.end() - finding.start() < slack { visit(finding) }
+}

@@ -1,0 +1,116 @@
+// The suspects, the runts and the pulses, each in a table whose rows can be visited.
+import fields
+import extra/data_table
+import widgets/tabs
+import ../rules/findings { Finding }
+import ../rules/plot { Plot, Scale, columns_in, plot_height, plot_width }
+import ../rules/sample { Ticks }
+import ../rules/wording { evidence_for, title_of }
+import ../state/bench
+import ../state/display
+import ../state/tour { Route }
+
+// `place` is the finding's position among the tour's stops.
+data Entry { place: Int, title: Text, start: Ticks }
+Entry is fields.Fields
+
+const columns = [
+  data_table.column("title", "What"),
+  data_table.column("start", "At", width: 84, numeric: true),
+]
+
+table empty_message(route: Route) -> Str {
+  :suspects => "Nothing stands out. It takes at least eight pulses to tell what's usual."
+  :runts    => "No runts were found with this dead band."
+  :pulses   => "There are no whole pulses here."
+}
+
+pub view FindingList() {
+  <section id="findings" class="panel" aria-label="Findings">
+    <tabs.Tabs
+      id="routes"
+      aria-label="What to list"
+      items={Route.all}
+      selected={tour.route}
+      on.select={tour.choose_route(value)}
+    >
+      view label(route) {
+        "{route.label} "
+        <span class="count {route.name}">{tour.stops_on(route).size.with_commas()}</span>
+      }
+    </tabs.Tabs>
+    <tabs.Panel id="routes" class="rows"><FindingTable key={tour.route.name}/></tabs.Panel>
+  </section>
+}
+
+view FindingTable() {
+  live entries = entries_for(tour.route_stops)
+  live table = data_table.table(
+    @entries,
+    entry => "{entry.place}",
+    columns,
+    default_sort: "start",
+    is_paged: false,
+  )
+
+  <data_table.Table
+    class="readings"
+    table={@table}
+    label={tour.route.label}
+    empty={empty_message(tour.route)}
+    cards={false}
+  >
+    view cell(entry, field) {
+      if field == "start" {
+        {bench.time_text(entry.start)}
+      } else if tour.route_stops.get(entry.place) is some(finding) {
+        <FindingButton finding={finding} is_current={tour.position == entry.place}/>
+      }
+    }
+  </data_table.Table>
+}
+
+fn entries_for(stops: [Finding]) -> List<Entry> {
+  List.filled_by(stops.size, place => Entry {
+    place,
+    title: title_of(stops[place]),
+    start: stops[place].start(),
+  })
+}
+
+view FindingButton(finding: Finding, is_current: Bool) {
+  levels = bench.levels else return
+
+  <button
+    class="plain row-link finding"
+    class.odd={finding.is_suspect()}
+    class.runt={finding.is_runt_or_dip()}
+    aria-current={if is_current { some("true") } else { none }}
+    on.click={tour.visit(finding)}
+  >
+    <Thumbnail finding={finding}/>
+    <span>
+      <strong>{title_of(finding)}</strong>" "
+      <small>{evidence_for(finding, bench.capture, levels)}</small>
+    </span>
+  </button>
+}
+
+view Thumbnail(finding: Finding) {
+  (start, end) = (finding.start(), finding.end())
+  viewport = bench.whole_view.framing(start, end, display.margin_around(start, end) / 6)
+  shown = columns_in(bench.capture.samples, viewport, count: 64)
+  plot = Plot {
+    viewport,
+    scale: Scale.covering(shown, bench.voltage_range.0, bench.voltage_range.1),
+  }
+
+  <svg
+    class="stretched"
+    viewBox="0 0 {plot_width} {plot_height}"
+    preserveAspectRatio="none"
+    aria-hidden="true"
+  >
+    <path class="trace" d={plot.outline(shown)}/>
+  </svg>
+}

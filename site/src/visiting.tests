@@ -1,0 +1,69 @@
+import test_tabs { css, role }
+import ./fixtures { faulty_clock, open_with, paste_volts, shown_times, text_of }
+
+with test_tabs
+
+test "the suspects are listed, and the runts have a list of their own" {
+  tab = open_with(faulty_clock())
+  expect tab.texts(role(:tab)) == ["Suspects 4", "Runts 2", "Pulses 28"]
+  expect tab.texts(css("#findings tbody tr")) == [
+    "Runt 40.0% of swing 109.0 µs",
+    "Narrow pulse 4.000 µs 209.5 µs",
+    "Overshoot 50.0% 309.5 µs",
+    "Runt 70.0% of swing 509.0 µs",
+  ]
+  tab.click("Runts 2")
+  expect tab.texts(css("#findings tbody tr"))
+    == ["Runt 40.0% of swing 109.0 µs", "Runt 70.0% of swing 509.0 µs"]
+  tab.click("Next")
+  expect text_of(tab, "#stop") == "Runt at 509.0 µs 2 of 2 runts"
+}
+
+test "a capture opens at its first suspect, and Next and Previous go round them" {
+  tab = open_with(faulty_clock())
+  expect text_of(tab, "#stop") == "Runt at 109.0 µs 1 of 4 suspects"
+  tab.press("n")
+  expect text_of(tab, "#stop") == "Narrow pulse at 209.5 µs 2 of 4 suspects"
+  expect shown_times(tab) == "184.5 µs to 238.5 µs"
+  tab.click("Previous")
+  tab.click("Previous")
+  expect text_of(tab, "#stop") == "Runt at 509.0 µs 4 of 4 suspects"
+  tab.click("Next")
+  expect text_of(tab, "#findings [aria-current]") == "Runt 40.0% of swing"
+}
+
+test "a row visits its own finding, however the table is sorted" {
+  tab = open_with(faulty_clock())
+  tab.click("What")
+  tab.click("Overshoot 50.0%")
+  expect text_of(tab, "#stop") == "Overshoot at 309.5 µs 3 of 4 suspects"
+}
+
+test "a selected runt stays selected when a lower dead band makes it a pulse" {
+  tab = open_with(faulty_clock())
+  tab.click("Runt 70.0% of swing")
+  tab.type("Top of the dead band", "60")
+  expect tab.texts(role(:tab)) == ["Suspects 4", "Runts 1", "Pulses 29"]
+  expect text_of(tab, "#stop") == "Weak pulse at 509.7 µs 4 of 4 suspects"
+}
+
+test "a click on the trace selects the pulse there, and one between pulses selects nothing" {
+  tab = open_with(faulty_clock())
+  tab.click("Show the whole capture")
+  tab.point_at(css("#screen"), 58.0, 200.0)
+  tab.pointer_down()
+  tab.pointer_up()
+  expect text_of(tab, "#stop") == "Pulse at 29.50 µs" and shown_times(tab) == "0 s to 600.0 µs"
+  tab.point_at(css("#screen"), 75.0, 200.0)
+  tab.pointer_down()
+  tab.pointer_up()
+  expect text_of(tab, "#stop") == "4 suspects to visit"
+}
+
+test "nothing of the last capture stays selected in one that has no findings" {
+  tab = open_with(faulty_clock())
+  paste_volts(tab, [1.0, 1.0])
+  expect text_of(tab, "#stop") == "0 pulses to visit" and tab.is_disabled("Next")
+  tab.press("n")
+  expect tab.is_visible("There are no whole pulses here.")
+}
