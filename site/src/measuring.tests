@@ -16,10 +16,10 @@ const volts = [
 test "the statistics cover the whole pulses, and leave out those that are cut off" {
   tab = open_with(volts)
   expect tab.texts(css("#statistics tbody tr")) == [
-    "Width 2.000 µs 3.100 µs 4.500 µs 1.023 µs",
-    "Rise time 640.0 ns 800.0 ns 1.600 µs 420.0 ns",
-    "Fall time 800.0 ns 800.0 ns 800.0 ns 0 s",
-    "Overshoot 0.0% 0.0% 25.0% 11.8%",
+    "Width – 2.000 µs 3.100 µs 4.500 µs 1.023 µs",
+    "Rise time – 640.0 ns 800.0 ns 1.600 µs 420.0 ns",
+    "Fall time – 800.0 ns 800.0 ns 800.0 ns 0 s",
+    "Overshoot – 0.0% 0.0% 25.0% 11.8%",
   ]
   expect text_of(tab, "#counts")
     == "8 edges and 3 whole pulses. Left out: 2 cut off by the capture."
@@ -28,13 +28,13 @@ test "the statistics cover the whole pulses, and leave out those that are cut of
 test "low pulses can be measured instead" {
   tab = open_with(volts)
   tab.click("Low pulses")
-  expect tab.texts(css("#statistics tbody tr"))[0] == "Width 2.000 µs 2.450 µs 4.500 µs 1.021 µs"
+  expect tab.texts(css("#statistics tbody tr"))[0] == "Width – 2.000 µs 2.450 µs 4.500 µs 1.021 µs"
   expect text_of(tab, "#counts") == "8 edges and 4 whole pulses."
 }
 
 test "a flat capture has nothing to measure" {
   tab = open_with([2.0, 2.0, 2.0])
-  expect tab.texts(css("#statistics tbody tr"))[0] == "Width – – – –"
+  expect tab.texts(css("#statistics tbody tr"))[0] == "Width – – – – –"
   expect text_of(tab, "#counts") == "0 edges and 0 whole pulses."
   expect tab.is_visible("The signal never changes, so it has no levels to find.")
 }

@@ -1,5 +1,5 @@
 import test_tabs { css, role }
-import ./fixtures { faulty_clock, open_with, paste_volts, shown_times, text_of }
+import ./fixtures { faulty_clock, open_with, paste_volts, points_of, shown_times, text_of }
 
 with test_tabs
 
@@ -66,4 +66,37 @@ test "nothing of the last capture stays selected in one that has no findings" {
   expect text_of(tab, "#stop") == "0 pulses to visit" and tab.is_disabled("Next")
   tab.press("n")
   expect tab.is_visible("There are no whole pulses here.")
+}
+
+// The screen then runs from 0 to 600 µs, and from -0.9375 V to 15.9375 V.
+test "suspects are traced in their own colors, over a typical pulse" {
+  tab = open_with(faulty_clock())
+  tab.click("Narrow pulse 4.000 µs")
+  tab.click("Show the whole capture")
+  runts = points_of(tab, "#screen .runt")
+  expect runts.has((183.3, 283.0)) and runts.has((850.0, 211.9))
+  odd = points_of(tab, "#screen .odd")
+  expect odd.has((350.0, 140.7)) and odd.has((520.0, 22.2))
+  expect odd.all(((x, _)) => 348.0 < x < 357.0 or 514.0 < x < 534.0)
+
+  // The typical pulse is high from 210 µs to 219 µs.
+  tops = points_of(tab, "#ghost").filter(((_, y)) => y == 140.7).map(((x, _)) => x)
+  expect tops.has(350.0) and tops.has(365.0) and tops.all(x => 350.0 <= x <= 365.0)
+  expect text_of(tab, ".selection") == "4.000 µs"
+}
+
+test "a click near a suspect in the overview visits it" {
+  tab = open_with(faulty_clock())
+  tab.point_at(css("#overview"), 528.0, 200.0)
+  tab.pointer_down()
+  tab.pointer_up()
+  expect text_of(tab, "#stop") == "Overshoot at 309.5 µs 3 of 4 suspects"
+}
+
+test "the statistics show the selected pulse beside the rest" {
+  tab = open_with(faulty_clock())
+  expect tab.texts(css("#statistics .selected")) == ["–", "–", "–", "–"]
+  tab.click("Overshoot 50.0%")
+  expect tab.texts(css("#statistics .selected")) == ["10.00 µs", "800.0 ns", "800.0 ns", "50.0%"]
+  expect tab.texts(css("#statistics .odd")) == ["50.0%"]
 }

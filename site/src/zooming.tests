@@ -35,7 +35,8 @@ test "the trace follows a drag until it's let go, and the wheel zooms" {
 test "the overview moves the screen, and lets go when a touch is interrupted" {
   tab = open_flat()
   tab.click("Zoom in")
-  tab.finger_down(css("#overview"), 900.0, 200.0)
+  tab.finger_down(css("#overview"), 500.0, 200.0)
+  tab.finger_move(css("#overview"), 900.0, 200.0)
   tab.cancel_touch()
   tab.point_at(css("#overview"), 100.0, 200.0)
   expect shown_times(tab) == "400.0 µs to 800.0 µs"

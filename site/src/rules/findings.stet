@@ -4,6 +4,7 @@ import ./oddities { Oddity, oddities_of }
 import ./pulses { Pulse }
 import ./runts { Runt }
 import ./sample { Ticks, ticks_per_sample, time_of }
+import ./measures
 
 pub type Shape = pulse(Pulse) | gap(Pulse) | runt(Runt) | dip(Runt)
 
@@ -24,9 +25,22 @@ pub fn Finding.end(self) -> Ticks {
   }
 }
 
+// A pulse starts and ends half way along its edges, and this takes in the rest of them.
+pub fn Finding.extent(self) -> (Ticks, Ticks) {
+  match @shape {
+    :pulse(pulse) | :gap(pulse) =>
+      (time_of(pulse.leading.edge.from), time_of(pulse.trailing.edge.to))
+    :runt(_) | :dip(_) => (@start(), @end())
+  }
+}
+
 pub fn Finding.is_runt_or_dip(self) -> Bool { @shape is :runt(_) | :dip(_) }
 
 pub fn Finding.is_suspect(self) -> Bool { @is_runt_or_dip() or not @oddities.is_empty() }
+
+pub fn Finding.is_odd_in(self, measure: measures.Measure) -> Bool {
+  @oddities.has(:under(measure)) or @oddities.has(:over(measure))
+}
 
 // Each list is in order of time.
 pub data Findings { pulses: List<Finding>, runts: List<Finding>, suspects: List<Finding> }

@@ -71,20 +71,20 @@ pub fn Plot.down(self, voltage: Int) -> F64 {
 
 // An SVG path that goes along the columns' highs and back along their lows. If each column has one
 // sample, that's just the line through them.
-pub fn Plot.outline(self, columns: [Column]) -> Text {
+pub fn Plot.outline(self, columns: [Column], shift: Ticks = 0) -> Text {
   if columns.is_empty() { return "" }
-  highs = columns.map(column => @point(column, column.high))
-  lows = columns.reversed().map(column => @point(column, column.low))
+  highs = columns.map(column => @point(column, column.high, shift))
+  lows = columns.reversed().map(column => @point(column, column.low, shift))
   "M{(highs + lows).join(" ")}Z"
 }
 
 // An SVG path with a dot for each column.
 pub fn Plot.dots(self, columns: [Column]) -> Text {
-  columns.map(column => "M{@point(column, column.high)}h0").join("")
+  columns.map(column => "M{@point(column, column.high, 0)}h0").join("")
 }
 
-fn Plot.point(self, column: Column, voltage: Sample) -> Text {
-  "{@x(time_of(column.start + column.end - 1) / 2)},{@y(voltage)}"
+fn Plot.point(self, column: Column, voltage: Sample, shift: Ticks) -> Text {
+  "{@x(time_of(column.start + column.end - 1) / 2 + shift)},{@y(voltage)}"
 }
 
 // A line of the grid. `number` counts lines from zero, and `at` is a time or a voltage.

@@ -1,6 +1,7 @@
 // Finding the way among findings.
 import ./findings { Finding, Findings }
 import ./sample { Ticks }
+import ./viewport { Viewport }
 
 // A selection is kept as a place in the capture, since a change of dead band renumbers everything.
 // A dip lies inside a pulse, and a runt inside a gap, so it also says which of the two is meant.
@@ -19,11 +20,10 @@ pub fn finding_at(findings: Findings, spot: Spot) -> Finding? {
 
 fn covers(finding: Finding, time: Ticks) -> Bool { finding.start() <= time < finding.end() }
 
-// A suspect may be far thinner than a pointer can aim, so one whose middle is within `slack` will
-// do.
-pub fn suspect_near(findings: Findings, time: Ticks, slack: Ticks) -> Finding? {
+// A suspect may be far thinner than a pointer can aim, so a near miss will do.
+pub fn suspect_near(findings: Findings, time: Ticks, viewport: Viewport) -> Finding? {
   nearest = try findings.suspects.min_by(suspect => (spot_of(suspect).time - time).abs())
-  if (spot_of(nearest).time - time).abs() <= slack { nearest } else { none }
+  if (spot_of(nearest).time - time).abs() <= viewport.slack() { nearest } else { none }
 }
 
 // These two go round from the last stop to the first. `current` needn't be one of the stops.

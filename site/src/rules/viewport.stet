@@ -32,6 +32,9 @@ pub fn Viewport.can_zoom_in(self) -> Bool { @size > least_size }
 
 pub fn Viewport.can_zoom_out(self) -> Bool { @size < @length }
 
+// About how far off a pointer's aim can be.
+pub fn Viewport.slack(self) -> Ticks { @size / 150 }
+
 // How far across the screen a time is, from 0 at the left to 1 at the right.
 pub fn Viewport.across(self, time: Ticks) -> F64 { F64(time - @start) / F64(@size) }
 

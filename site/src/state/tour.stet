@@ -51,8 +51,7 @@ pub fn visit(finding: Finding) {
 
 // A click on the screen selects what's there, and only zooms if that's too small to see.
 pub fn pick(time: Ticks) {
-  slack = display.viewport.size / 150
-  near = suspect_near(bench.findings, time, slack)
+  near = suspect_near(bench.findings, time, display.viewport)
   found = if near is none {
     finding_at(bench.findings, Spot { time, prefers_runt: true })
   } else {
@@ -60,5 +59,7 @@ pub fn pick(time: Ticks) {
   }
 
   @spot = found.map(spot_of)
-  if found is some(finding) and finding.end() - finding.start() < slack { visit(finding) }
+  if found is some(finding) and finding.end() - finding.start() < display.viewport.slack() {
+    visit(finding)
+  }
 }

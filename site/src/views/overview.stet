@@ -1,12 +1,17 @@
 // The whole capture in a strip, with a frame round the part that's on the screen.
+import extra/gestures
+import ./annotations { SuspectTraces }
 import ../rules/plot { Plot, Scale, plot_height, plot_width }
+import ../rules/sample { Ticks }
+import ../rules/stops { suspect_near }
 import ../state/bench
 import ../state/display
+import ../state/tour
 
 const narrowest_frame = 7.0
 
 pub view Overview() {
-  var is_held = false
+  var pointers = gestures.Pointers()
 
   live whole = Plot {
     viewport: bench.whole_view,
@@ -14,12 +19,6 @@ pub view Overview() {
   }
 
   live outline = @whole.outline(bench.whole_columns)
-
-  fn drag(event: PointerEvent) {
-    if @is_held {
-      display.center_on(bench.whole_view.time_at(event.x / event.width))
-    }
-  }
 
   <div class="overview">
     <svg
@@ -29,18 +28,25 @@ pub view Overview() {
       preserveAspectRatio="none"
       role="img"
       aria-label="The whole capture. On screen: {bench.time_text(display.viewport.start)} to {bench.time_text(display.viewport.end())}"
-      on.pointerdown={
-        @is_held = event.button == 0
-        drag(event)
-      }
-      on.pointermove={drag(event)}
-      on.pointerup={@is_held = false}
-      on.pointercancel={@is_held = false}
+      on.pointerdown={if event.button == 0 { @pointers.press(event) }}
+      on.pointermove={if @pointers.move(event) is not none { display.center_on(time_under(event)) }}
+      on.pointerup={if @pointers.lift(event) { go_to(time_under(event)) }}
+      on.pointercancel={@pointers.cancel(event)}
     >
       <path class="trace" d={@outline}/>
+      <SuspectTraces plot={@whole}/>
       <Frame left={@whole.x(display.viewport.start)} right={@whole.x(display.viewport.end())}/>
     </svg>
   </div>
+}
+
+fn time_under(event: PointerEvent) -> Ticks { bench.whole_view.time_at(event.x / event.width) }
+
+fn go_to(time: Ticks) {
+  match suspect_near(bench.findings, time, bench.whole_view) {
+    some(suspect) => tour.visit(suspect)
+    none => display.center_on(time)
+  }
 }
 
 view Frame(left: F64, right: F64) {

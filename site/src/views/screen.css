@@ -22,6 +22,7 @@
 
 .glass > svg { overflow: visible; cursor: grab; touch-action: pan-y }
 .glass > svg:active { cursor: grabbing }
+.overlay { position: absolute; inset: 0 var(--bezel); pointer-events: none }
 .grid { stroke: var(--grid) }
 .dead-band { fill: var(--band); fill-opacity: 0.07; stroke: var(--band); stroke-opacity: 0.3 }
 .level { stroke: #8fa8ad; stroke-dasharray: 2 5; opacity: 0.7 }

@@ -1,5 +1,6 @@
 // The oscilloscope's screen, with its axes.
 import extra/gestures
+import ./annotations { Ghost, Selection, SuspectTraces }
 import ../rules/levels { Levels }
 import ../rules/plot { Mark, plot_height, plot_width, time_marks, voltage_marks }
 import ../state/bench
@@ -39,11 +40,16 @@ pub view Screen() {
       >
         <Grid times={@times} voltages={@voltages}/>
         if bench.levels is some(levels) { <LevelLines levels={levels}/> }
+        <Ghost/>
         <path id="signal" class="trace" d={display.plot.outline(display.columns)}/>
+        <SuspectTraces plot={display.plot}/>
         if display.columns.size <= most_dots {
           <path class="trace dots" d={display.plot.dots(display.columns)}/>
         }
       </svg>
+      <div class="overlay">
+        <Selection/>
+      </div>
     </div>
     <div class="time-axis">
       for mark in @times {

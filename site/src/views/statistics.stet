@@ -3,12 +3,14 @@ import extra/data_table
 import ../rules/measures { Measure, summarize }
 import ../rules/pulses { Polarity }
 import ../state/bench
+import ../state/tour
 
-data Line { measure: Text, least: Text, median: Text, most: Text, deviation: Text }
+data Line { measure: Measure, label: Text, least: Text, median: Text, most: Text, deviation: Text }
 Line is fields.Fields
 
 const columns = [
-  data_table.column("measure", "Measure", sortable: false),
+  data_table.column("label", "Measure", sortable: false),
+  data_table.column("selected", "Selected", numeric: true, has_data: false),
   data_table.column("least", "Min", sortable: false, numeric: true),
   data_table.column("median", "Median", sortable: false, numeric: true),
   data_table.column("most", "Max", sortable: false, numeric: true),
@@ -18,7 +20,8 @@ const columns = [
 fn line_for(measure: Measure) -> Line {
   summary = summarize(measure.values(bench.analysis.pulses))
   Line {
-    measure: measure.label,
+    measure,
+    label: measure.label,
     least: measure.show(summary?.least, bench.capture),
     median: measure.show(summary?.median, bench.capture),
     most: measure.show(summary?.most, bench.capture),
@@ -28,7 +31,7 @@ fn line_for(measure: Measure) -> Line {
 
 pub view Statistics() {
   live lines = Measure.all.map(measure => line_for(measure))
-  live table = data_table.table(@lines, line => line.measure, columns)
+  live table = data_table.table(@lines, line => line.label, columns)
   live cut_off = bench.analysis.cut_off_count(bench.polarity)
 
   <section id="statistics" class="panel">
@@ -46,11 +49,29 @@ pub view Statistics() {
         }
       </div>
     </header>
-    <data_table.Table class="readings" table={@table} label="Statistics" cards={false}/>
+    <data_table.Table class="readings" table={@table} label="Statistics" cards={false}>
+      view cell(line, field) {
+        if field == "selected" {
+          <SelectedValue measure={line.measure}/>
+        } else {
+          {@table.cell_text(line, field)}
+        }
+      }
+    </data_table.Table>
     <p id="counts" class="hint">
       "{bench.analysis.transitions.size.with_noun("edge", "edges")} and "
       "{bench.analysis.pulses.size.with_noun("whole pulse", "whole pulses")}."
       if @cut_off > 0 { " Left out: {@cut_off} cut off by the capture." }
     </p>
   </section>
+}
+
+view SelectedValue(measure: Measure) {
+  if tour.selected is some(finding) and finding.shape is :pulse(pulse) {
+    <strong class="selected" class.odd={finding.is_odd_in(measure)}>
+      {measure.show(measure.value_of(pulse), bench.capture)}
+    </strong>
+  } else {
+    <span class="selected">"–"</span>
+  }
 }

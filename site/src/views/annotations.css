@@ -1,0 +1,22 @@
+.trace.ghost { --tone: #c9d6da; stroke-width: 1; opacity: 0.38 }
+.trace.suspect { stroke-width: 2 }
+
+.selection {
+  position: absolute;
+  inset-block: 0;
+  background: linear-gradient(transparent, color-mix(in srgb, var(--tone, var(--trace)) 14%, transparent));
+  border-bottom: 2px solid var(--tone, var(--trace));
+}
+
+.selection span {
+  position: absolute;
+  bottom: 1px;
+  left: 50%;
+  color: var(--tone, var(--trace));
+  font-size: 0.75rem;
+  white-space: nowrap;
+  translate: -50%;
+}
+
+.legend { position: absolute; top: 6px; right: 8px; display: flex; align-items: center; gap: 6px }
+.legend::before { content: ""; width: 18px; border-top: 2px solid #c9d6da66 }

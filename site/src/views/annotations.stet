@@ -1,0 +1,50 @@
+// Marks on the screen for the suspects and for the selection.
+import ../rules/overlays { ghost_outline, outline_of_each }
+import ../rules/plot { Plot }
+import ../state/bench
+import ../state/display
+import ../state/tour
+
+// A suspect pulse or a runt is compared with a good pulse.
+live ghost = if tour.selected is some(finding)
+    and finding.is_suspect()
+    and finding.shape is :pulse(_) | :runt(_)
+    and bench.typical is some(typical) {
+  ghost_outline(bench.capture.samples, display.plot, typical, finding)
+} else {
+  ""
+}
+
+live odd_pulses = bench.findings.suspects.filter(suspect => not suspect.is_runt_or_dip())
+live runts_and_dips = bench.findings.suspects.filter(suspect => suspect.is_runt_or_dip())
+
+pub view Ghost() {
+  <path id="ghost" class="trace ghost" d={@ghost}/>
+}
+
+// From far out a busy trace is a solid band, and these colors are what shows inside it.
+pub view SuspectTraces(plot: Plot) {
+  <path class="trace suspect odd" d={outline_of_each(bench.capture.samples, plot, @odd_pulses)}/>
+  <path
+    class="trace suspect runt"
+    d={outline_of_each(bench.capture.samples, plot, @runts_and_dips)}
+  />
+}
+
+// This is HTML, since text in the stretched drawing would be stretched too.
+pub view Selection() {
+  finding = tour.selected else return
+  left = display.viewport.across(finding.start()).clamp(-0.1, 1.1)
+  right = display.viewport.across(finding.end()).clamp(-0.1, 1.1)
+
+  <div
+    class="selection"
+    class.odd={finding.is_suspect()}
+    class.runt={finding.is_runt_or_dip()}
+    style.left="{left * 100.0}%"
+    style.width="{(right - left) * 100.0}%"
+  >
+    <span>{bench.time_text(finding.end() - finding.start())}</span>
+  </div>
+  if not @ghost.is_empty() { <p class="legend hint">"A typical pulse"</p> }
+}

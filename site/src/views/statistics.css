@@ -1,0 +1,1 @@
+strong { color: var(--tone, var(--trace)) }
