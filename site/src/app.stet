@@ -3,6 +3,7 @@ import widgets/tooltips
 import ./state/commands
 import ./state/importing
 import ./views/finding_list { FindingList }
+import ./views/histogram_panel { HistogramPanel }
 import ./views/import_dialog { ImportDialog, hold_first }
 import ./views/levels_panel { LevelsPanel }
 import ./views/masthead { Masthead }
@@ -23,6 +24,7 @@ view Page() {
       <Scope/>
       <FindingList/>
       <div class="instruments">
+        <HistogramPanel/>
         <Statistics/>
         <LevelsPanel/>
       </div>

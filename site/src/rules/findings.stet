@@ -4,7 +4,7 @@ import ./oddities { Oddity, oddities_of }
 import ./pulses { Pulse }
 import ./runts { Runt }
 import ./sample { Ticks, ticks_per_sample, time_of }
-import ./measures
+import ./measures { Measure }
 
 pub type Shape = pulse(Pulse) | gap(Pulse) | runt(Runt) | dip(Runt)
 
@@ -38,7 +38,7 @@ pub fn Finding.is_runt_or_dip(self) -> Bool { @shape is :runt(_) | :dip(_) }
 
 pub fn Finding.is_suspect(self) -> Bool { @is_runt_or_dip() or not @oddities.is_empty() }
 
-pub fn Finding.is_odd_in(self, measure: measures.Measure) -> Bool {
+pub fn Finding.is_odd_in(self, measure: Measure) -> Bool {
   @oddities.has(:under(measure)) or @oddities.has(:over(measure))
 }
 

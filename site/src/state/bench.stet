@@ -3,6 +3,7 @@ import ../rules/analysis { Analysis, analyze }
 import ../rules/capture { Capture }
 import ../rules/findings { Findings }
 import ../rules/generator { Recipe, generate }
+import ../rules/histogram { Bin }
 import ../rules/levels { BandSetting, Levels, find_levels }
 import ../rules/plot { columns_in, usual_range }
 import ../rules/pulses { Polarity }
@@ -43,3 +44,8 @@ pub fn set_band(chosen: BandSetting) { @band = chosen }
 pub fn set_polarity(chosen: Polarity) { @polarity = chosen }
 
 pub fn time_text(time: Ticks) -> Text { @capture.time_text(time) }
+
+pub fn bin_text(bin: Bin) -> Text {
+  measure = bin.measure
+  "{measure.label} {measure.show(bin.low, @capture)} to {measure.show(bin.high, @capture)}"
+}

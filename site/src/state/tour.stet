@@ -2,6 +2,7 @@
 import ./bench
 import ./display
 import ../rules/findings { Finding }
+import ../rules/histogram { Bin, pulses_in }
 import ../rules/sample { Ticks }
 import ../rules/stops { Spot, finding_at, next_stop, previous_stop, spot_of, suspect_near }
 
@@ -14,7 +15,17 @@ pub table Route | label: Str | noun: Str {
 pub var route = Route.suspects
 var spot: Spot? = none
 
+// The bar of the histogram that the list of pulses is narrowed to.
+pub var bin: Bin? = none
+
 pub live selected = if @spot is some(place) { finding_at(bench.findings, place) } else { none }
+
+live listed_pulses = if @bin is some(chosen) {
+  pulses_in(chosen, bench.findings.pulses)
+} else {
+  bench.findings.pulses
+}
+
 pub live route_stops = stops_on(@route)
 pub live position = if @selected is some(finding) { @route_stops.find(finding) } else { none }
 
@@ -24,17 +35,28 @@ pub fn stops_on(wanted: Route) -> List<Finding> {
   match wanted {
     :suspects => bench.findings.suspects
     :runts => bench.findings.runts
-    :pulses => bench.findings.pulses
+    :pulses => @listed_pulses
   }
 }
 
 pub fn start_over() {
   @spot = none
+  @bin = none
   @route = if bench.findings.suspects.is_empty() { :pulses } else { :suspects }
   if @route is :suspects { next() }
 }
 
 pub fn choose_route(chosen: Route) { @route = chosen }
+
+// The first click goes to the bar's first pulse, and each further click to its next.
+pub fn visit_bin(chosen: Bin) {
+  if @bin != chosen { @spot = none }
+  @bin = chosen
+  @route = :pulses
+  next()
+}
+
+pub fn clear_bin() { @bin = none }
 
 pub fn next() {
   if next_stop(@route_stops, @selected) is some(stop) { visit(stop) }

@@ -39,7 +39,15 @@ pub view FindingList() {
         <span class="count {route.name}">{tour.stops_on(route).size.with_commas()}</span>
       }
     </tabs.Tabs>
-    <tabs.Panel id="routes" class="rows"><FindingTable key={tour.route.name}/></tabs.Panel>
+    <tabs.Panel id="routes" class="rows">
+      if tour.route is :pulses and tour.bin is some(bin) {
+        <p class="narrowed hint">
+          <span>{bench.bin_text(bin)}</span>
+          <button class="link" on.click={tour.clear_bin()}>"Show all pulses"</button>
+        </p>
+      }
+      <FindingTable key={tour.route.name}/>
+    </tabs.Panel>
   </section>
 }
 
@@ -53,7 +61,14 @@ view FindingTable() {
     is_paged: false,
   )
 
+  task follow_selection {
+    restart on tour.position
+
+    if tour.position is some(place) { Window.reveal_row("finding-rows", "{place}") }
+  }
+
   <data_table.Table
+    id="finding-rows"
     class="readings"
     table={@table}
     label={tour.route.label}

@@ -3,6 +3,7 @@ import extra/data_table
 import ../rules/measures { Measure, summarize }
 import ../rules/pulses { Polarity }
 import ../state/bench
+import ../state/session
 import ../state/tour
 
 data Line { measure: Measure, label: Text, least: Text, median: Text, most: Text, deviation: Text }
@@ -42,7 +43,7 @@ pub view Statistics() {
           <button
             class="small"
             aria-pressed={polarity == bench.polarity}
-            on.click={bench.set_polarity(polarity)}
+            on.click={session.choose_polarity(polarity)}
           >
             if polarity is :high { "High pulses" } else { "Low pulses" }
           </button>
