@@ -1,16 +1,19 @@
 // What a key or a toolbar's button can do. The keys, the buttons and the help share this one table.
 import widgets/shortcuts
+import ./cursors { Cursor }
 import ./display
 import ./tour
 
-pub table Command | label: Str               | keys: Str {
-  next            | "Next"                   | "n"
-  previous        | "Previous"               | "p"
-  zoom_in         | "Zoom in"                | "plus"
-  zoom_out        | "Zoom out"               | "-"
-  show_all        | "Show the whole capture" | "0"
-  pan_left        | "Pan left"               | ","
-  pan_right       | "Pan right"              | "."
+pub table Command | label: Str                     | keys: Str {
+  next            | "Next"                         | "n"
+  previous        | "Previous"                     | "p"
+  zoom_in         | "Zoom in"                      | "plus"
+  zoom_out        | "Zoom out"                     | "-"
+  show_all        | "Show the whole capture"       | "0"
+  pan_left        | "Pan left"                     | ","
+  pan_right       | "Pan right"                    | "."
+  fit_cursors     | "Fit cursors to the selection" | "c"
+  clear_cursors   | "Clear the cursors"            | "x"
 }
 
 pub live all = Command.all.map(id => shortcuts.Command { id, label: id.label, keys: id.keys })
@@ -20,6 +23,8 @@ pub fn is_possible(command: Command) -> Bool {
     :next | :previous => not tour.route_stops.is_empty()
     :zoom_in => display.viewport.can_zoom_in()
     :zoom_out | :show_all | :pan_left | :pan_right => display.viewport.can_zoom_out()
+    :fit_cursors => tour.selected is not none
+    :clear_cursors => Cursor.all.any(cursor => cursors.time_of(cursor) is not none)
   }
 }
 
@@ -32,5 +37,7 @@ pub fn run(command: Command) {
     :show_all => display.show_all()
     :pan_left => display.pan(-0.25)
     :pan_right => display.pan(0.25)
+    :fit_cursors => if tour.selected is some(it) { cursors.put_at(it.start(), it.end()) }
+    :clear_cursors => cursors.clear()
   }
 }

@@ -1,4 +1,5 @@
 import ./bench
+import ./cursors
 import ./display
 import ./tour
 import ../rules/capture { Capture }
@@ -7,6 +8,7 @@ import ../rules/pulses { Polarity }
 // Puts a capture on the bench, and forgets whatever was about the last one.
 pub fn open(take capture: Capture) {
   bench.load(capture)
+  cursors.clear()
   display.show_all()
   tour.start_over()
 }

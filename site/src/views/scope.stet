@@ -1,6 +1,7 @@
 // The panel that has the screen and its controls.
 import icons { Icon }
 import ./command_button { CommandButton }
+import ./cursor_parts { CursorReadout }
 import ./overview { Overview }
 import ./screen { Screen }
 import ../rules/wording { title_of }
@@ -15,6 +16,7 @@ pub view Scope() {
     </header>
     <Screen/>
     <Overview/>
+    <CursorReadout/>
   </section>
 }
 

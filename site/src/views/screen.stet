@@ -1,6 +1,7 @@
 // The oscilloscope's screen, with its axes.
 import extra/gestures
 import ./annotations { Ghost, Selection, SuspectTraces }
+import ./cursor_parts { CursorLines, CursorRail }
 import ../rules/levels { Levels }
 import ../rules/plot { Mark, plot_height, plot_width, time_marks, voltage_marks }
 import ../state/bench
@@ -17,6 +18,7 @@ pub view Screen() {
   live voltages = voltage_marks(display.plot.scale)
 
   <div class="screen">
+    <CursorRail/>
     <div class="voltage-axis">
       for mark in @voltages {
         <span style.top="{display.plot.down(mark.at) * 100.0}%">{mark.label}</span>
@@ -49,6 +51,7 @@ pub view Screen() {
       </svg>
       <div class="overlay">
         <Selection/>
+        <CursorLines/>
       </div>
     </div>
     <div class="time-axis">

@@ -1,0 +1,68 @@
+import test_tabs { BrowserTab, css }
+import ./fixtures { faulty_clock, open_with, paste_volts, shown_times }
+
+with test_tabs
+
+fn readings(tab: BrowserTab) -> List<Text> { tab.texts(css("#cursor-readings dd")) }
+
+fn open_whole_clock() -> BrowserTab {
+  tab = open_with(faulty_clock())
+  tab.click("Show the whole capture")
+  tab
+}
+
+fn rail_x(tab: BrowserTab, microseconds: F64) -> F64 {
+  tab.bounding_box(css("#rail")).width * microseconds / 600.0
+}
+
+fn drag_on_rail(tab: BrowserTab, from: F64, to: F64) {
+  tab.point_at(css("#rail"), rail_x(tab, from), 10.0)
+  tab.pointer_down()
+  tab.point_at(css("#rail"), rail_x(tab, to), 60.0)
+  tab.pointer_up()
+}
+
+test "dragged cursors snap to the nearest edge, and a runt isn't one" {
+  tab = open_whole_clock()
+  drag_on_rail(tab, 1.0, 111.0)
+  drag_on_rail(tab, 599.0, 146.0)
+  expect readings(tab)
+    == ["99.5 µs, falling edge", "149.5 µs, rising edge", "50.00 µs", "20.00 kHz"]
+  left = tab.bounding_box(css("#screen")).x
+  expect tab.bounding_boxes(css(".cursor-line"))[1].x.is_near(left + rail_x(tab, 149.5), 1.0)
+}
+
+test "without snapping, a cursor that's dragged off the end reads the last sample" {
+  tab = open_whole_clock()
+  tab.click("Snap to edges")
+  drag_on_rail(tab, 1.0, 650.0)
+  expect readings(tab) == ["600 µs, 0 V"]
+}
+
+test "a cursor lets go when its touch is interrupted" {
+  tab = open_whole_clock()
+  tab.finger_down(css("#rail"), rail_x(tab, 51.0), 10.0)
+  tab.cancel_touch()
+  tab.point_at(css("#rail"), rail_x(tab, 200.0), 10.0)
+  expect readings(tab) == ["49.5 µs, rising edge"]
+}
+
+test "the arrow keys take a cursor from edge to edge, and the screen follows it" {
+  tab = open_with(faulty_clock())
+  tab.click("Narrow pulse 4.000 µs")
+  tab.press("c")
+  expect readings(tab)
+    == ["209.5 µs, rising edge", "213.5 µs, falling edge", "4.000 µs", "250.0 kHz"]
+  tab.press_in("Cursor B", "left")
+  expect readings(tab)[2..] == ["0 s"]
+  for _ in 0..3 { tab.press("right") }
+  expect readings(tab)[1] == "239.5 µs, falling edge" and shown_times(tab) == "212.5 µs to 266.5 µs"
+}
+
+test "the cursors go when they're cleared, or a shorter capture is opened" {
+  tab = open_with(faulty_clock())
+  tab.click("Fit cursors to the selection")
+  expect readings(tab)[..3] == ["109 µs, 0 V", "120 µs, 0 V", "11.00 µs"]
+  if each(true, false) { tab.click("Clear the cursors") } else { paste_volts(tab, [0.0, 1.0]) }
+  expect readings(tab).is_empty()
+}
