@@ -49,7 +49,7 @@ fn plan_cycles(recipe: Recipe, edit rng: random.Rng) -> List<Cycle> {
     cycle = match recipe.pattern {
       :clock => Cycle { low: 250 - jitter, high: 250 + jitter }
       :serial => Cycle { low: 174 * rng.between(1, 4), high: 174 * rng.between(1, 4) + jitter }
-      :motor => Cycle { low: 400 - sweep, high: 400 + sweep + jitter }
+      :motor => Cycle { low: 400 - sweep - jitter, high: 400 + sweep + jitter }
       :strobe => Cycle { low: rng.between(4800, 5200), high: 160 + jitter }
     }
 

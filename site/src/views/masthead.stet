@@ -1,12 +1,15 @@
 import icons { Icon }
 import widgets/menus
 import widgets/shortcuts
+import ./generator_dialog { GeneratorDialog }
 import ../rules/units
 import ../state/bench
 import ../state/commands
 import ../state/importing
 
 pub view Masthead() {
+  var is_generating = false
+
   capture = bench.capture
 
   <header>
@@ -22,8 +25,10 @@ pub view Masthead() {
       view label() { <Icon name={icons.keyboard}/>"Keys" }
       <shortcuts.Sheet commands={commands.all}/>
     </menus.Popover>
+    <button on.click={@is_generating = true}><Icon name={icons.activity}/>"Generate…"</button>
     <button class="primary" on.click={importing.begin()}>
       <Icon name={icons.clipboard_paste}/>"Paste or open samples"
     </button>
   </header>
+  if @is_generating { <GeneratorDialog on.close={@is_generating = false}/> }
 }
