@@ -29,20 +29,19 @@ pub data FoundLevels { levels: Levels, is_clear: Bool }
 // Returns none if the signal never changes.
 //
 // A few samples that are far from the rest may be a spike, or they may be the only pulses. So this
-// first ignores the outermost twentieth, and looks further out only if what's left isn't two
-// levels.
+// first ignores a twentieth at each end, and then fewer and fewer, and keeps the likeliest answer.
 pub fn find_levels(samples: [Sample]) -> FoundLevels? {
   sorted = radix_sorted(samples)
   (lowest, highest) = (try sorted.first(), try sorted.last())
   if lowest == highest { return none }
 
-  var flickering: Levels? = none
-  var ignored = sorted.size / 20
+  var best: Candidate? = none
+  var ignored = sorted.size.ceil_div(20)
   loop {
     middle = (Int(sorted[ignored]) + Int(sorted[sorted.size - 1 - ignored])).floor_div(2)
     if levels_around(sorted, middle) is some(levels) {
-      if is_steady(samples, middle) { return FoundLevels { levels, is_clear: true } }
-      if flickering is none { flickering = levels }
+      outer = Candidate(levels, samples, middle)
+      if best.map(inner => outer.beats(inner)) else true { best = outer }
     }
 
     if ignored == 0 { break }
@@ -50,8 +49,8 @@ pub fn find_levels(samples: [Sample]) -> FoundLevels? {
   }
 
   FoundLevels {
-    levels: flickering else Levels { low: lowest, high: highest },
-    is_clear: flickering is not none,
+    levels: best?.levels else Levels { low: lowest, high: highest },
+    is_clear: best is not none,
   }
 }
 
@@ -81,14 +80,24 @@ fn scatter(sorted: [Sample]) -> Int {
   Int(sorted[sorted.size - 1 - quarter]) - Int(sorted[quarter])
 }
 
-// A digitizer that flickers between two codes looks like two levels too. But it seldom stays at the
-// rarer one for three samples together, as a real signal does.
-fn is_steady(samples: [Sample], middle: Int) -> Bool {
+// `visits` is how often the signal goes to the rarer level. It's steady if it stays there for three
+// samples on average, which spikes and flicker don't.
+data Candidate { levels: Levels, visits: Int, is_steady: Bool }
+
+fn Candidate.new(levels: Levels, samples: [Sample], middle: Int) -> Candidate {
   var above = 0, changes = 0
   for at, sample in samples {
     if sample > middle { above += 1 }
     if at > 0 and (sample > middle) != (samples[at - 1] > middle) { changes += 1 }
   }
 
-  min(above, samples.size - above) >= 3 * changes.ceil_div(2)
+  visits = changes.ceil_div(2)
+  Candidate { levels, visits, is_steady: min(above, samples.size - above) >= 3 * visits }
+}
+
+// A baseline that wanders between two of the digitizer's codes looks like two levels too. It gives
+// way to pulses that dwarf it, but a real signal doesn't give way to one surge.
+fn Candidate.beats(self, inner: Candidate) -> Bool {
+  dwarfs_it = @visits >= 2 and @levels.swing() >= 10 * inner.levels.swing()
+  @is_steady and (not inner.is_steady or dwarfs_it)
 }

@@ -17,6 +17,15 @@ test "one rare pulse is the high level, even over a baseline that flickers" {
   expect find_levels(baseline + wave([(100, 8)]) + baseline) == clear
 }
 
+test "rare pulses are the high level over a baseline that wanders slowly between two codes" {
+  baseline = repeated(wave([(0, 12), (1, 6)]), 100)
+  expect find_levels(repeated(baseline + wave([(100, 8)]), 3)) == clear
+}
+
+test "a spike isn't taken for a level in a very short capture" {
+  expect find_levels(wave([(0, 4), (100, 4), (0, 2), (900, 1), (0, 2)])) == clear
+}
+
 test "a signal that changes at every sample still has its levels" {
   expect find_levels([0, 100, 0, 100, 0]) == clear
 }
