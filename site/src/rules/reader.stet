@@ -31,17 +31,23 @@ const separators = ascii_set(" \t\r,;\"[]")
 const rows_to_inspect = 20
 
 pub fn read_samples(text: Str) -> Reading {
-  lines = text.lines()
+  lines = if text.has('\n') { text.lines() } else { text.split('\r').list() }
   first = lines.find_where(line => first_number(line) is not none) else fail ReadError.too_few
   opening = lines[first..min(lines.size, first + rows_to_inspect)]
-  reading = if has_times(opening) { read_rows(lines, first) } else { read_voltages(lines, first) }
+  headings = if first == 0 { 0 } else { cells_of(lines[first - 1]).size }
+  reading = if has_times(opening, headings) {
+    read_rows(lines, first)
+  } else {
+    read_voltages(lines, first)
+  }
+
   if reading.samples.size < 2 { fail ReadError.too_few }
   reading
 }
 
-// A long list of voltages may be wrapped over several lines, but its first column won't keep
-// rising.
-fn has_times(lines: [Str]) -> Bool {
+// A long list of voltages may be wrapped over several lines. But then its first column won't keep
+// rising, and its columns won't each have a heading.
+fn has_times(lines: [Str], headings: Size) -> Bool {
   columns = cells_of(lines[0]).size
   firsts = lines.filter_map(first_number)
   if columns < 2 or firsts.size < 2 { return false }
@@ -51,7 +57,7 @@ fn has_times(lines: [Str]) -> Bool {
     if firsts[i] > firsts[i - 1] { rises += 1 }
   }
 
-  columns == 2 or (rises >= 2 and 4 * rises >= 3 * (firsts.size - 1))
+  columns == 2 or columns == headings or (rises >= 2 and 4 * rises >= 3 * (firsts.size - 1))
 }
 
 fn read_voltages(lines: [Str], first: Size) -> Reading {

@@ -34,6 +34,11 @@ test "times may be rounded, but not missing, repeated or out of order" {
   expect read_samples("0,1,1\n1,1,1\n2,1,1\n3,1,1\n2,1,1") fails ReadError.uneven_times(5)
 }
 
+test "a table's columns aren't run together into one signal" {
+  expect read_samples("CH1,CH2,CH3\n0,5,5\n0,5,0\n5,0,0") fails ReadError.uneven_times(3)
+  expect read_samples("0,7\r1,8\r").samples == [7_000_000, 8_000_000]
+}
+
 test "a mistake is refused with its line, and never skipped" {
   expect read_samples("volts\n1\n2\n3µV\n4") fails ReadError.not_a_number(4, "3µV")
   expect read_samples("1\n2000") fails ReadError.out_of_range(2, "2000")
