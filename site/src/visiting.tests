@@ -100,3 +100,17 @@ test "the statistics show the selected pulse beside the rest" {
   expect tab.texts(css("#statistics .selected")) == ["10.00 µs", "800.0 ns", "800.0 ns", "50.0%"]
   expect tab.texts(css("#statistics .odd")) == ["50.0%"]
 }
+
+test "the list that's showing can be downloaded" {
+  tab = open_with(faulty_clock())
+  tab.click("Download this list")
+  [file] = tab.downloads() else panic("there's one download")
+  expect file.name == "suspects.csv"
+  expect file.text().lines() == [
+    "what,start_s,width_s,peak_v,rise_s,fall_s,overshoot_percent",
+    "Runt,0.000109,0.000011,4,,,",
+    "Narrow pulse,0.0002095,0.000004,10,8e-7,8e-7,0",
+    "Overshoot,0.0003095,0.00001,15,8e-7,8e-7,50",
+    "Runt,0.000509,0.000011,7,,,",
+  ]
+}

@@ -1,4 +1,5 @@
-#findings { contain: size; min-height: 340px; padding-top: 4px }
+#findings { position: relative; contain: size; min-height: 340px; padding-top: 4px }
+.download { position: absolute; top: 8px; right: 8px }
 .rows { display: flex; flex: 1; flex-direction: column; min-height: 0; margin: 0; padding: 0 }
 .readings { max-height: 100% }
 .narrowed { display: flex; justify-content: space-between; gap: 8px; padding: 0 4px 6px }

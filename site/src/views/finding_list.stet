@@ -1,9 +1,11 @@
 // The suspects, the runts and the pulses, each in a table whose rows can be visited.
 import fields
+import icons { Icon }
 import extra/data_table
 import widgets/tabs
 import ../rules/findings { Finding }
 import ../rules/plot { Plot, Scale, columns_in, plot_height, plot_width }
+import ../rules/report { report }
 import ../rules/sample { Ticks }
 import ../rules/wording { evidence_for, title_of }
 import ../state/bench
@@ -39,6 +41,15 @@ pub view FindingList() {
         <span class="count {route.name}">{tour.stops_on(route).size.with_commas()}</span>
       }
     </tabs.Tabs>
+    <button
+      class="ghost icon small download"
+      aria-label="Download this list"
+      data-tip="Download this list as CSV"
+      disabled={tour.route_stops.is_empty()}
+      on.click={download_list()}
+    >
+      <Icon name={icons.download}/>
+    </button>
     <tabs.Panel id="routes" class="rows">
       if tour.route is :pulses and tour.bin is some(bin) {
         <p class="narrowed hint">
@@ -49,6 +60,11 @@ pub view FindingList() {
       <FindingTable key={tour.route.name}/>
     </tabs.Panel>
   </section>
+}
+
+fn download_list() {
+  text = report(tour.route_stops, bench.capture)
+  Files.download(Files.from_bytes("{tour.route.name}.csv", "text/csv", text))
 }
 
 view FindingTable() {
