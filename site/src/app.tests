@@ -1,10 +1,11 @@
 import test_tabs { css, open_tab, role }
-import ./fixtures { text_of }
+import ./fixtures { open_small, text_of }
 
 with test_tabs
 
 test "the page opens on a million generated samples" {
-  tab = open_tab("/")
+  set_time_limit(120s)
+  tab = open_tab(each("/", "/?samples=1"))
   expect tab.texts(css("#about-capture"))
     == ["Generated 3.3 V clock · 1,000,000 samples at 500 MS/s"]
   expect tab.texts(css(".voltage-axis span")) == ["0 V", "1 V", "2 V", "3 V", "4 V", "5 V"]
@@ -12,7 +13,7 @@ test "the page opens on a million generated samples" {
 }
 
 test "the generator makes the capture that's asked for" {
-  tab = open_tab("/")
+  tab = open_small()
   tab.click("Generate…")
   tab.type("Signal", "12 V motor drive")
   tab.type("Length", "100,000 samples")

@@ -1,9 +1,12 @@
 // What the page tests share.
 import test_tabs { BrowserTab, css, open_tab }
 
+// The usual million samples would add seconds to every test.
+pub fn open_small() -> BrowserTab { open_tab("/?samples=100") }
+
 // Opens the page and pastes these volts, at 1 MS/s, so that a sample is a microsecond.
 pub fn open_with(volts: [F64]) -> BrowserTab {
-  tab = open_tab("/")
+  tab = open_small()
   paste_volts(tab, volts)
   tab
 }

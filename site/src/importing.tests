@@ -1,10 +1,10 @@
-import test_tabs { css, open_tab, role }
-import ./fixtures { open_with, points_of, text_of }
+import test_tabs { css, role }
+import ./fixtures { open_small, open_with, points_of, text_of }
 
 with test_tabs
 
 test "typed samples are checked, with their rate, before they replace the capture" {
-  tab = open_tab("/")
+  tab = open_small()
   tab.click("Paste or open samples")
   expect tab.is_disabled("Measure")
   tab.type("Samples", "0\n5\nfive")
@@ -26,7 +26,7 @@ test "pasted samples are drawn in proportion" {
 }
 
 test "a dropped file brings its name and its rate" {
-  tab = open_tab("/")
+  tab = open_small()
   tab.add_file("bus.csv", "text/csv", "t,a,b\n0,0,9\n4e-9,3,9\n8e-9,0,9\n".bytes)
   tab.drop_files(css("main"), ["bus.csv"])
   expect text_of(tab, "figcaption")
@@ -37,7 +37,7 @@ test "a dropped file brings its name and its rate" {
 }
 
 test "a file's byte order mark doesn't cost it its first sample" {
-  tab = open_tab("/")
+  tab = open_small()
   tab.add_file("excel.csv", "text/csv", "\u{feff}1\n2\n3".bytes)
   tab.click("Paste or open samples")
   tab.drop_files(css(".drop-zone"), ["excel.csv"])

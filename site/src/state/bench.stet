@@ -1,4 +1,5 @@
 // The capture that's on the bench, how it's measured, and all that follows from those.
+import router
 import ../rules/analysis { Analysis, analyze }
 import ../rules/capture { Capture }
 import ../rules/findings { Findings }
@@ -11,7 +12,15 @@ import ../rules/sample { Ticks }
 import ../rules/stops { typical_pulse }
 import ../rules/viewport { Viewport }
 
-pub var capture = generate(Recipe {})
+// The address can ask for another length of opening capture, as in ?samples=5000.
+type OpeningSize = Size where 2 <= it <= 4_000_000
+
+fn opening_recipe() -> Recipe {
+  asked = router.query("samples")?.to_int() else return Recipe {}
+  Recipe { size: OpeningSize.of(asked) else return Recipe {} }
+}
+
+pub var capture = generate(opening_recipe())
 pub var polarity = Polarity.high
 pub var band = BandSetting { bottom: 20, top: 80 }
 
