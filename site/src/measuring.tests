@@ -36,7 +36,7 @@ test "a flat capture has nothing to measure" {
   tab = open_with([2.0, 2.0, 2.0])
   expect tab.texts(css("#statistics tbody tr"))[0] == "Width – – – – –"
   expect text_of(tab, "#counts") == "0 edges and 0 whole pulses."
-  expect tab.is_visible("The signal never changes, so it has no levels to find.")
+  expect tab.is_visible("The signal is flat to within 0.1 mV, so it has no levels to find.")
 }
 
 test "noise on an edge adds edges only once the dead band is narrower than it" {
@@ -68,7 +68,8 @@ test "a low level that isn't under the high one is refused" {
   tab = open_with(volts)
   tab.type("Low (V)", "10")
   tab.press("enter")
-  expect tab.texts(role(:alert)) == ["Low has to be under high, and both within ±1000 V."]
+  expect tab.texts(role(:alert))
+    == ["Low has to be at least 0.1 mV under high, and both within ±1000 V."]
   expect tab.value("Low (V)") == "0"
   tab.type("Low (V)", "-1")
   tab.press("enter")

@@ -1,15 +1,14 @@
 // Decides what's worth a look, and gives pulses, gaps and runts one shape for listing and visiting.
 import ./analysis { Analysis }
+import ./measures { Measure }
 import ./oddities { Oddity, oddities_of }
 import ./pulses { Pulse }
 import ./runts { Runt }
-import ./sample { Ticks, ticks_per_sample, time_of }
-import ./measures { Measure }
+import ./sample { Ticks, time_of }
 
 pub type Shape = pulse(Pulse) | gap(Pulse) | runt(Runt) | dip(Runt)
 
-// `number` counts from 1 among the shapes of its kind.
-pub data Finding { number: Int, shape: Shape, oddities: List<Oddity> = [] }
+pub data Finding { shape: Shape, oddities: List<Oddity> = [] }
 
 pub fn Finding.start(self) -> Ticks {
   match @shape {
@@ -48,21 +47,12 @@ pub data Findings { pulses: List<Finding>, runts: List<Finding>, suspects: List<
 pub fn Findings.new(analysis: Analysis) -> Findings {
   pulse_oddities = oddities_of(analysis.pulses, (_, _) => true)
   pulses = List.filled_by(analysis.pulses.size, i => Finding {
-    number: i + 1,
     shape: :pulse(analysis.pulses[i]),
     oddities: pulse_oddities[i],
   })
 
-  runts = List.filled_by(analysis.runts.size, i => Finding {
-    number: i + 1,
-    shape: :runt(analysis.runts[i]),
-  })
-
-  dips = List.filled_by(analysis.dips.size, i => Finding {
-    number: i + 1,
-    shape: :dip(analysis.dips[i]),
-  })
-
+  runts = analysis.runts.map(runt => Finding { shape: :runt(runt) })
+  dips = analysis.dips.map(dip => Finding { shape: :dip(dip) })
   suspects = in_order(pulses.filter(pulse => pulse.is_suspect()) + runts + dips)
   Findings { pulses, runts, suspects: in_order(suspects + odd_gaps(analysis.gaps, suspects)) }
 }
@@ -82,9 +72,7 @@ fn odd_gaps(gaps: [Pulse], suspects: [Finding]) -> List<Finding> {
   for i, found in all_oddities {
     // The gap after a spike has no edge to set it ringing, and that's no fault of the gap's.
     oddities = found.filter(oddity => oddity != :under(:overshoot))
-    if not oddities.is_empty() {
-      odd.push(Finding { number: i + 1, shape: :gap(gaps[i]), oddities })
-    }
+    if not oddities.is_empty() { odd.push(Finding { shape: :gap(gaps[i]), oddities }) }
   }
 
   odd

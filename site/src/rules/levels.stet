@@ -5,7 +5,12 @@ import ./sample { Sample }
 
 pub type Percent = Int where 0 <= it <= 100
 
-pub data Levels { low: Sample, high: Sample } where low < high
+// Any closer than this, and rounding to microvolts could put the dead band on a level itself.
+const least_swing = 100
+
+pub fn are_apart(low: Sample, high: Sample) -> Bool { Int(high) - Int(low) >= least_swing }
+
+pub data Levels { low: Sample, high: Sample } where are_apart(low, high)
 
 pub fn Levels.swing(self) -> Int { Int(@high) - Int(@low) }
 
@@ -20,20 +25,23 @@ pub fn Levels.at(self, percent: Percent) -> Sample {
 pub data BandSetting { bottom: Percent, top: Percent } where 10 <= bottom <= top <= 90
 
 pub fn Levels.dead_band(self, setting: BandSetting) -> DeadBand {
+  // A signal that goes from one level to the other always crosses the band.
+  claim @low < result.bottom and result.top < @high
+
   DeadBand { bottom: @at(setting.bottom), top: @at(setting.top) }
 }
 
 // If the signal has no two clear levels, as a sine hasn't, these are just its extremes.
 pub data FoundLevels { levels: Levels, is_clear: Bool }
 
-// Returns none if the signal never changes.
+// Returns none if the signal is flat, or very nearly.
 //
 // A few samples that are far from the rest may be a spike, or they may be the only pulses. So this
 // first ignores a twentieth at each end, and then fewer and fewer, and keeps the likeliest answer.
 pub fn find_levels(samples: [Sample]) -> FoundLevels? {
   sorted = radix_sorted(samples)
   (lowest, highest) = (try sorted.first(), try sorted.last())
-  if lowest == highest { return none }
+  if not are_apart(lowest, highest) { return none }
 
   var best: Candidate? = none
   var ignored = sorted.size.ceil_div(20)
@@ -59,7 +67,9 @@ fn levels_around(sorted: [Sample], middle: Int) -> Levels? {
   split = sorted.partition_point(sample => sample <= middle)
   if split == 0 or split == sorted.size { return none }
   (below, above) = (sorted[..split], sorted[split..])
-  levels = Levels { low: most_usual(below), high: most_usual(above) }
+  (low, high) = (most_usual(below), most_usual(above))
+  if not are_apart(low, high) { return none }
+  levels = Levels { low, high }
   if levels.swing() > 2 * (scatter(below) + scatter(above)) { levels } else { none }
 }
 

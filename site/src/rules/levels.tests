@@ -1,6 +1,7 @@
 import ./waves { plain_levels, repeated, wave }
 
 const clear = FoundLevels { levels: plain_levels, is_clear: true }
+const tall = FoundLevels { levels: Levels { low: 0, high: 10_000 }, is_clear: true }
 
 test "overshoot and slopes don't move the levels" {
   cycle = wave([(0, 6), (30, 1), (70, 1), (130, 1), (110, 1), (100, 5), (40, 1), (-20, 1)])
@@ -13,13 +14,13 @@ test "a huge spike or a short surge isn't taken for a level" {
 }
 
 test "one rare pulse is the high level, even over a baseline that flickers" {
-  baseline = repeated(wave([(0, 2), (each(0, 1), 1)]), 2000)
-  expect find_levels(baseline + wave([(100, 8)]) + baseline) == clear
+  baseline = repeated(wave([(0, 2), (each(0, 100), 1)]), 2000)
+  expect find_levels(baseline + wave([(10_000, 8)]) + baseline) == tall
 }
 
 test "rare pulses are the high level over a baseline that wanders slowly between two codes" {
-  baseline = repeated(wave([(0, 12), (1, 6)]), 100)
-  expect find_levels(repeated(baseline + wave([(100, 8)]), 3)) == clear
+  baseline = repeated(wave([(0, 12), (100, 6)]), 100)
+  expect find_levels(repeated(baseline + wave([(10_000, 8)]), 3)) == tall
 }
 
 test "a spike isn't taken for a level in a very short capture" {
@@ -40,9 +41,11 @@ test "there are levels unless the signal is flat, and both are voltages that it 
 ) {
   match find_levels(samples) {
     some(found) => expect samples.has(found.levels.low) and samples.has(found.levels.high)
-    none => expect samples.min() == samples.max()
+    none => expect samples.all(a => samples.all(b => Int(a) - Int(b) < 100))
   }
 }
+
+test "a few microvolts aren't two levels" { expect find_levels([4, 0, 1, 0, 2]) is none }
 
 test "a dead band follows the levels" {
   band = Levels { low: -1000, high: 3000 }.dead_band(BandSetting { bottom: 10, top: 75 })

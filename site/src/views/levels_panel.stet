@@ -1,6 +1,6 @@
 // The levels that were found, which can be corrected, and the dead band between them.
 import widgets/range_slider
-import ../rules/levels { BandSetting, Levels }
+import ../rules/levels { BandSetting, Levels, are_apart }
 import ../rules/sample { Sample, from_volts, max_volts, to_volts }
 import ../rules/units
 import ../state/bench
@@ -23,7 +23,7 @@ pub view LevelsPanel() {
       <LevelFields levels={levels}/>
       <BandSlider levels={levels}/>
     } else {
-      <p class="hint">"The signal never changes, so it has no levels to find."</p>
+      <p class="hint">"The signal is flat to within 0.1 mV, so it has no levels to find."</p>
     }
   </section>
 }
@@ -38,7 +38,7 @@ view LevelFields(levels: Levels) {
   }
 
   fn choose(low: Sample?, high: Sample?) {
-    if low is some(lower) and high is some(higher) and lower < higher {
+    if low is some(lower) and high is some(higher) and are_apart(lower, higher) {
       bench.set_levels(Levels { low: lower, high: higher })
     } else {
       @is_refused = true
@@ -65,7 +65,7 @@ view LevelFields(levels: Levels) {
   </div>
   if @is_refused {
     <small class="danger" role="alert">
-      "Low has to be under high, and both within ±{max_volts} V."
+      "Low has to be at least 0.1 mV under high, and both within ±{max_volts} V."
     </small>
   }
 }
