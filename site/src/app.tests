@@ -1,5 +1,5 @@
 import test_tabs { css, open_tab, role }
-import ./fixtures { open_small, text_of }
+import ./fixtures { faulty_clock, open_small, open_with, text_of }
 
 with test_tabs
 
@@ -25,4 +25,19 @@ test "the generator makes the capture that's asked for" {
 
   // Of its 125 cycles, one has the runt and the last is cut off.
   expect tab.texts(role(:tab)) == ["Suspects 1", "Runts 1", "Pulses 123"]
+}
+
+test "the page fits a phone, a tablet and a laptop" {
+  tab = open_with(faulty_clock())
+  tab.press("c")
+  for width in [375, 900, 1280] {
+    tab.resize(width, 800)
+    expect not tab.overflows_horizontally(css("html"))
+    expect not tab.overflows_horizontally(css(".readings"))
+  }
+}
+
+test "nothing panics when it's used at random" {
+  set_time_limit(5m)
+  open_with(faulty_clock()).run_random_steps(80)
 }

@@ -41,6 +41,11 @@ pub fn Finding.is_odd_in(self, measure: Measure) -> Bool {
   @oddities.has(:under(measure)) or @oddities.has(:over(measure))
 }
 
+pub fn Finding.is_spike(self) -> Bool {
+  :pulse(pulse) = @shape else return false
+  pulse.leading.edge.to == pulse.trailing.edge.from and @oddities.has(:under(:width))
+}
+
 // Each list is in order of time.
 pub data Findings { pulses: List<Finding>, runts: List<Finding>, suspects: List<Finding> }
 

@@ -46,6 +46,15 @@ pub fn outline_of_each(samples: [Sample], plot: Plot, findings: [Finding]) -> Te
   outlines.join("")
 }
 
+// A suspect pulse or a runt may be a good pulse gone wrong, but a spike was never meant to be one.
+pub fn is_worth_comparing(finding: Finding, typical: Finding, viewport: Viewport) -> Bool {
+  is_large_enough = typical.end() - typical.start() > 2 * viewport.slack()
+  is_large_enough
+    and finding.is_suspect()
+    and not finding.is_spike()
+    and finding.shape is :pulse(_) | :runt(_)
+}
+
 // A good pulse, with its ringing, lined up with the start of a suspect.
 pub fn ghost_outline(samples: [Sample], plot: Plot, typical: Finding, suspect: Finding) -> Text {
   margin = (typical.end() - typical.start()) / 3

@@ -12,15 +12,10 @@ pub fn title_of(finding: Finding) -> Str {
     (:dip(_), _) => "Dip"
     (:pulse(_), none) => "Pulse"
     (:gap(_), none) => "Gap"
-    (:pulse(_), _) if is_spike(finding) => "Spike"
+    (:pulse(_), _) if finding.is_spike() => "Spike"
     (:pulse(_), some(oddity)) => pulse_title(oddity)
     (:gap(_), some(oddity)) => gap_title(oddity)
   }
-}
-
-fn is_spike(finding: Finding) -> Bool {
-  :pulse(pulse) = finding.shape else return false
-  pulse.leading.edge.to == pulse.trailing.edge.from and finding.oddities.has(:under(:width))
 }
 
 table pulse_title(oddity: Oddity) -> Str {
@@ -47,7 +42,7 @@ pub fn evidence_for(finding: Finding, capture: Capture, levels: Levels) -> Text 
   match finding.shape {
     :runt(runt) => "{units.percent(reach_of(runt.peak, levels, :rising))} of swing"
     :dip(dip) => "{units.percent(reach_of(dip.peak, levels, :falling))} deep"
-    :pulse(pulse) if is_spike(finding) => "one sample, {units.volts(pulse.peak)}"
+    :pulse(pulse) if finding.is_spike() => "one sample, {units.volts(pulse.peak)}"
     :pulse(pulse) | :gap(pulse) => match finding.oddities.first() {
       none => capture.time_text(pulse.width())
       some(:weak) => "{units.percent(pulse.reach)} of swing"

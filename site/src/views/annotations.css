@@ -1,4 +1,4 @@
-.trace.ghost { --tone: #c9d6da; stroke-width: 1; opacity: 0.38 }
+.trace.ghost { --tone: #c9d6da; stroke-width: 1; opacity: 0.5 }
 .trace.suspect { stroke-width: 2 }
 
 .selection {
@@ -12,6 +12,10 @@
   position: absolute;
   bottom: 1px;
   left: 50%;
+  padding: 0 4px;
+  border-radius: 3px;
+  background: #050a0cb3;
+  line-height: 1.3;
   color: var(--tone, var(--trace));
   font-size: 0.75rem;
   white-space: nowrap;

@@ -1,18 +1,14 @@
 // Marks on the screen for the suspects and for the selection.
-import ../rules/overlays { ghost_outline, outline_of_each }
+import ../rules/overlays { ghost_outline, is_worth_comparing, outline_of_each }
 import ../rules/plot { Plot }
 import ../state/bench
 import ../state/display
 import ../state/tour
 
-// A suspect pulse or a runt is compared with a good pulse.
-live ghost = if tour.selected is some(finding)
-    and finding.is_suspect()
-    and finding.shape is :pulse(_) | :runt(_)
-    and bench.typical is some(typical) {
-  ghost_outline(bench.capture.samples, display.plot, typical, finding)
-} else {
-  ""
+live ghost = match (bench.typical, tour.selected) {
+  (some(typical), some(finding)) if is_worth_comparing(finding, typical, display.viewport) =>
+    ghost_outline(bench.capture.samples, display.plot, typical, finding)
+  else => ""
 }
 
 live odd_pulses = bench.findings.suspects.filter(suspect => not suspect.is_runt_or_dip())

@@ -1,8 +1,9 @@
 #findings { position: relative; contain: size; min-height: 340px; padding-top: 4px }
+#findings :global([role="tablist"]) { margin-right: 28px }
 .download { position: absolute; top: 8px; right: 8px }
 .rows { display: flex; flex: 1; flex-direction: column; min-height: 0; margin: 0; padding: 0 }
 .readings { max-height: 100% }
-.narrowed { display: flex; justify-content: space-between; gap: 8px; padding: 0 4px 6px }
+.note { display: flex; justify-content: space-between; gap: 8px; padding: 0 4px 6px }
 
 .count { color: var(--trace); font-weight: 600 }
 .count.suspects { color: var(--odd) }

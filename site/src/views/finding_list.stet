@@ -52,9 +52,14 @@ pub view FindingList() {
     </button>
     <tabs.Panel id="routes" class="rows">
       if tour.route is :pulses and tour.bin is some(bin) {
-        <p class="narrowed hint">
+        <p class="note hint">
           <span>{bench.bin_text(bin)}</span>
           <button class="link" on.click={tour.clear_bin()}>"Show all pulses"</button>
+        </p>
+      }
+      if tour.route is :runts and not tour.route_stops.is_empty() {
+        <p class="note hint">
+          "A runt enters the dead band and falls back. If these are only noise, raise the band's bottom."
         </p>
       }
       <FindingTable key={tour.route.name}/>

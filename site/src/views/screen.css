@@ -5,7 +5,7 @@
     ". rail" auto
     "volts glass" minmax(0, 1fr)
     ". times" 18px / var(--axis-width) minmax(0, 1fr);
-  min-height: 240px;
+  min-height: var(--screen-height);
   contain: size;
   user-select: none;
 }
@@ -25,6 +25,7 @@
 .overlay { position: absolute; inset: 0 var(--bezel); pointer-events: none }
 .grid { stroke: var(--grid) }
 .dead-band { fill: var(--band); fill-opacity: 0.07; stroke: var(--band); stroke-opacity: 0.3 }
+.band-label { position: absolute; right: 6px; color: var(--band); font-size: 0.7rem }
 .level { stroke: #8fa8ad; stroke-dasharray: 2 5; opacity: 0.7 }
 .trace.dots { stroke-width: 5 }
 

@@ -50,6 +50,7 @@ pub view Screen() {
         }
       </svg>
       <div class="overlay">
+        if bench.levels is some(levels) { <BandLabel levels={levels}/> }
         <Selection/>
         <CursorLines/>
       </div>
@@ -94,4 +95,13 @@ view LevelLines(levels: Levels) {
     class="level"
     d="M0,{display.plot.y(levels.low)}H{plot_width}M0,{display.plot.y(levels.high)}H{plot_width}"
   />
+}
+
+view BandLabel(levels: Levels) {
+  <span
+    class="band-label"
+    style.top="{display.plot.down(levels.dead_band(bench.band).top) * 100.0}%"
+  >
+    "dead band"
+  </span>
 }

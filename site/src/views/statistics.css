@@ -1,1 +1,7 @@
 strong { color: var(--tone, var(--trace)) }
+
+/* A phone has no room for the standard deviation. */
+@media (max-width: 520px) {
+  #statistics :global(:is(th, td)) { padding-inline: 4px; font-size: 0.78rem }
+  #statistics :global(:is(th, td):last-child) { display: none }
+}
