@@ -54,3 +54,14 @@ test "a long paste stays out of the field, and Cancel forgets it and keeps the c
   tab.click("Paste or open samples")
   expect tab.value("Samples") == "" and tab.is_disabled("Measure")
 }
+
+test "a million pasted samples are measured, and their one spike is found" {
+  set_time_limit(5m)
+  half = ("0\n".repeat(50) + "3.3\n".repeat(50)).repeat(5000)
+  tab = open_small()
+  tab.paste(css("h1"), half + "0\n0\n5\n" + half)
+  tab.click("Measure")
+  expect text_of(tab, "#counts")
+    == "20,001 edges and 10,000 whole pulses. Left out: 1 cut off by the capture."
+  expect tab.texts(css("#findings tbody tr")) == ["Spike one sample, 5.000 V 500.0 ms"]
+}

@@ -12,6 +12,7 @@ pub spec fn Transition.is_in(self, samples: [Sample], band: DeadBand) -> Bool {
 }
 
 pub fn find_transitions(samples: [Sample], levels: Levels, band: DeadBand) -> List<Transition> {
+  claim result.map(transition => transition.edge) == find_edges(samples, band)
   claim alternate(result.map(transition => transition.edge))
   claim every transition in result { transition.is_in(samples, band) }
 
