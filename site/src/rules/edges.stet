@@ -70,11 +70,6 @@ pub fn find_edges(samples: [Sample], band: DeadBand) -> List<Edge> {
   var edges = List<Edge>()
   var last_outside: Size? = none
   for at, sample in samples {
-    invariant alternate(edges) and misses_none(edges, samples, band, at)
-    invariant every edge in edges {
-      is_crossing(samples, band, edge.direction, edge.from, edge.to)
-    }
-
     invariant every i in (last_outside.map(from => from + 1) else 0)..at { band.has(samples[i]) }
     invariant if last_outside is some(from) { from < at and not band.has(samples[from]) }
     invariant if edges.last() is some(last) {

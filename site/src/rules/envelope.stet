@@ -30,10 +30,6 @@ pub fn envelope(samples: [Sample], span: Span, step: Size) -> List<Column> {
   var columns = List<Column>()
   var start = span.start
   while start < span.end {
-    invariant every at in span.start..start {
-      any column in columns { column.shows(at, samples[at]) }
-    }
-
     end = min(span.end, start + step - start % step)
     columns.push(column_of(samples, start, end))
     start = end

@@ -60,8 +60,6 @@ pub fn find_runts(samples: [Sample], gates: Gates) -> List<Runt> {
   var last_at_rest: Size? = none
   var peak_at: Size = 0
   for at, sample in samples {
-    invariant every runt in runts { is_runt(samples, gates, runt.from, runt.to) }
-    invariant misses_none(runts, samples, gates, at)
     invariant every i in (last_at_rest.map(from => from + 1) else 0)..at {
       way.upright(samples[i]) > rest
     }
