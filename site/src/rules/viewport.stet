@@ -44,10 +44,11 @@ pub fn Viewport.panned(self, screens: F64) -> Viewport {
   Viewport(@time_at(screens), @size, @length)
 }
 
-// The time that's `across` the screen stays where it is.
-pub fn Viewport.zoomed(self, factor: F64, across: F64 = 0.5) -> Viewport {
+// The time that's `across` the screen stays where it is. If the fingers have `moved` to get there,
+// it comes with them. Panning first wouldn't do, since there may be no room until after the zoom.
+pub fn Viewport.zoomed(self, factor: F64, across: F64 = 0.5, moved: F64 = 0.0) -> Viewport {
   size = max(least_size, (F64(@size) / factor).to_int_clamped(0, @length))
-  Viewport(@time_at(across) - part_of(size, across), size, @length)
+  Viewport(@time_at(across - moved) - part_of(size, across), size, @length)
 }
 
 // Centers a stretch of the capture, with at least `margin` on each side where there's room.

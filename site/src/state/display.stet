@@ -16,7 +16,9 @@ pub fn show_all() { @viewport = bench.whole_view }
 
 pub fn pan(screens: F64) { @viewport = @viewport.panned(screens) }
 
-pub fn zoom(factor: F64, across: F64 = 0.5) { @viewport = @viewport.zoomed(factor, across: across) }
+pub fn zoom(factor: F64, across: F64 = 0.5, moved: F64 = 0.0) {
+  @viewport = @viewport.zoomed(factor, across: across, moved: moved)
+}
 
 pub fn center_on(time: Ticks) { pan(@viewport.across(time) - 0.5) }
 

@@ -70,8 +70,7 @@ pub view Screen() {
 }
 
 fn follow(motion: gestures.Motion, width: F64) {
-  display.pan(-motion.dx / width)
-  display.zoom(motion.scale, across: motion.x / width)
+  display.zoom(motion.scale, across: motion.x / width, moved: motion.dx / width)
 }
 
 // Scrolling up and down zooms, and scrolling sideways pans.
