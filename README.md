@@ -33,7 +33,7 @@ Samples are kept to a microvolt, within ±1000 V. They have to be evenly spaced,
 
 ## Its rules
 
-These are **proved** for every capture. The proofs are about the functions in site/src/rules, for calls that return, and don't rule out a panic.
+These are **proved** for every capture. The proofs are about the functions in site/src/rules, for calls that return, and don't rule out a panic. The claims share three one-line helpers with the code, which are only tested: `Direction.upright`, `Viewport.has` and `pulses_in`.
 
 - **Rising and falling edges strictly alternate.**
 - **Noise inside the dead band never adds an edge.** Every edge crosses the whole band, and every such crossing is an edge.
