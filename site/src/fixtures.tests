@@ -1,5 +1,6 @@
 // What the page tests share.
 import test_tabs { BrowserTab, css, open_tab }
+import ./rules/paths { corners_of }
 
 // The usual million samples would add seconds to every test.
 pub fn open_small() -> BrowserTab { open_tab("/?samples=100") }
@@ -23,13 +24,12 @@ pub fn text_of(tab: BrowserTab, selector: Str) -> Text {
   text
 }
 
-// The corners of an SVG path that's made of straight lines.
+pub fn path_of(tab: BrowserTab, selector: Str) -> Text {
+  tab.attribute(css(selector), "d") else panic("{selector} isn't a path")
+}
+
 pub fn points_of(tab: BrowserTab, selector: Str) -> List<(F64, F64)> {
-  path = tab.attribute(css(selector), "d") else panic("{selector} isn't a path")
-  path.replace("M", " ").replace("Z", " ").words().list().map(point => {
-    (x, y) = point.cut(',')
-    (x.to_float() else panic("no x"), y?.to_float() else panic("no y"))
-  })
+  corners_of(path_of(tab, selector))
 }
 
 // The times at the two sides of the screen, as in "0 s to 100.0 µs".

@@ -1,0 +1,66 @@
+// What shows of small faults in a capture so busy that, from far out, it's a solid band.
+import test_tabs { BrowserTab, css, role }
+import ./fixtures { open_with, path_of, text_of }
+import ./rules/paths { bars_of, union_of }
+
+with test_tabs
+
+// Shows the whole of a million samples, which are 250 at 0 V and 250 at 3.3 V, but for the changes.
+fn open_clock(changes: [(Int, F64)]) -> BrowserTab {
+  var volts = List.filled_by(1_000_000, at => if at % 500 < 250 { 0.0 } else { 3.3 })
+  for (at, value) in changes { volts[at] = value }
+  tab = open_with(volts)
+  tab.press("0")
+  expect text_of(tab, "#counts")
+    == "3,999 edges and 1,999 whole pulses. Left out: 1 cut off by the capture."
+  tab
+}
+
+// The ranges of volts that a path covers near x, on the clock's scale of -0.20625 V to 3.50625 V.
+fn volts_near(tab: BrowserTab, selector: Str, x: F64) -> List<(F64, F64)> {
+  bars = bars_of(path_of(tab, selector)).filter(bar => bar.x.is_near(x, 1.5))
+  union_of(bars.map(bar => (volts_at(bar.bottom), volts_at(bar.top))))
+}
+
+fn volts_at(y: F64) -> F64 { (3.50625 - 3.7125 * y / 400.0).round_to(2) }
+
+// Zooms in by a step, and keeps what's at x where it is. Returns false at the closest zoom.
+fn zoom_in_at(tab: BrowserTab, x: F64) -> Bool {
+  if tab.is_disabled("Zoom in") { return false }
+  tab.finger_down(css("#screen"), x, 190.0)
+  tab.finger_down(css("#screen"), x, 210.0, finger: 2)
+  tab.finger_move(css("#screen"), x, 230.0, finger: 2)
+  tab.cancel_touch()
+  true
+}
+
+test "a runt is drawn to its peak, though a smaller one comes just before it" {
+  set_time_limit(2m)
+  tab = open_clock([(300_100, 0.7), (300_600, 2.5), (600_600, 2.5)])
+  expect tab.texts(role(:tab)) == ["Suspects 3", "Runts 3", "Pulses 1,999"]
+  for runts in ["#screen .suspect.runt", "#overview .suspect.runt"] {
+    expect volts_near(tab, runts, 300.6) == [(0.0, 2.5)]
+    expect volts_near(tab, runts, 600.6) == [(0.0, 2.5)]
+  }
+}
+
+test "a dip and a runt that are close together both show, and nothing between them is colored" {
+  set_time_limit(2m)
+  tab = open_clock([(300_400, 2.5), (300_600, 1.0)])
+  expect tab.texts(role(:tab)) == ["Suspects 2", "Runts 1", "Pulses 1,999"]
+  for runts in ["#screen .suspect.runt", "#overview .suspect.runt"] {
+    expect volts_near(tab, runts, 300.5) == [(0.0, 1.0), (2.5, 3.3)]
+  }
+}
+
+test "the worst of a burst of runts shows at every zoom" {
+  set_time_limit(2m)
+  tab = open_clock(List.filled_by(50, i => (300_002 + 2 * i, 0.7)) + [(300_050, 2.5)])
+  expect tab.texts(role(:tab)) == ["Suspects 50", "Runts 50", "Pulses 1,999"]
+  x = 300_050.0 / 999.999
+  expect volts_near(tab, "#overview .suspect.runt", x) == [(0.0, 2.5)]
+  loop {
+    expect volts_near(tab, "#screen .suspect.runt", x).last()?.1 == 2.5
+    if not zoom_in_at(tab, x) { break }
+  }
+}
