@@ -34,3 +34,12 @@ pub fn union_of(ranges: [(F64, F64)]) -> List<(F64, F64)> {
 
   joined
 }
+
+// A column's middle is at most half a unit from its samples, and both are rounded to a tenth.
+pub fn Bar.is_at(self, x: F64) -> Bool { @x.is_near(x, 0.61) }
+
+pub fn Bar.reaches(self, x: F64, y: F64) -> Bool { @is_at(x) and @top <= y <= @bottom }
+
+pub fn Bar.is_within(self, ranges: [(F64, F64)]) -> Bool {
+  union_of(ranges).any(((top, bottom)) => top <= @top and @bottom <= bottom)
+}

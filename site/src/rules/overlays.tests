@@ -1,0 +1,39 @@
+import random
+import ./analysis { analyze }
+import ./findings { Findings }
+import ./paths { bars_of }
+import ./plot { Scale }
+import ./sample { time_of }
+import ./waves { glitchy_clock, plain_band, plain_levels, some_views }
+
+const roomy = Scale { bottom: -50, top: 150 }
+
+// Where each of a finding's samples belongs in the drawing.
+fn places_of(samples: [Sample], plot: Plot, finding: Finding) -> List<(F64, F64)> {
+  (from, to) = finding.extent()
+  first = from / ticks_per_sample
+  List.filled_by((to - from) / ticks_per_sample + 1, i => {
+    (plot.x(time_of(first + i)), plot.y(samples[first + i]))
+  })
+}
+
+test "all of every suspect in view is colored, and nothing else is" (seed: u32) {
+  var rng = random.new(seed)
+  samples = glitchy_clock(edit rng)
+  suspects = Findings(analyze(samples, plain_levels, plain_band, :high)).suspects
+  for viewport in some_views(samples, edit rng) {
+    plot = Plot { viewport, scale: roomy }
+    bars = bars_of(outline_of_each(samples, plot, suspects))
+    shapes = suspects.map(suspect => places_of(samples, plot, suspect))
+    for (x, y) in shapes.flatten() {
+      if 0.0 < x < 1000.0 { expect bars.any(bar => bar.reaches(x, y)) }
+    }
+
+    for bar in bars {
+      expect bar.is_within(shapes.filter_map(places => {
+        ys = places.filter(((x, _)) => bar.is_at(x)).map(((_, y)) => y)
+        (try ys.min(), try ys.max())
+      }))
+    }
+  }
+}
