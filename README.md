@@ -38,6 +38,7 @@ These are **proved** for every capture. The proofs are about the functions in si
 - **Rising and falling edges strictly alternate.**
 - **Noise inside the dead band never adds an edge.** Every edge crosses the whole band, and every such crossing is an edge.
 - **A single-sample spike is kept at every zoom.** Every sample in view is within the lowest and highest voltage of one of the columns to be drawn, and the voltage scale has room for them all. Turning those columns into the picture is only tested.
+- **Every suspect in view is drawn out to its peak,** on the screen and the strip. Each of its samples that's in view is within one of the shapes to be colored. Marks that share a column are joined only where their voltages meet, and joining adds no voltage. Where a suspect begins and ends (`Finding.extent`), that nothing else is colored, and turning the shapes into the picture are only tested.
 - **Pulses that either end cuts off are left out.** Every measured pulse has both its edges in the capture, and there are as many pulses as leading edges that have another edge after them. The arithmetic of the statistics is only tested.
 - **Every runt is found, and nothing else is called one,** for the three voltages that define a runt. Working those out from the levels is only tested.
 - **Every measured value is in exactly one bar** of the histogram, and a bar's count is the length of the list that a click visits. Filling that list is only tested.

@@ -1,49 +1,52 @@
 // What's drawn over the trace to point out findings.
-import ./envelope { Span, envelope }
+import ./bars { add_bar }
+import ./envelope { Column, Span, envelope }
 import ./findings { Finding }
-import ./plot { Plot, plot_width, step_for }
+import ./plot { Plot, step_for }
 import ./sample { Sample, Ticks, ticks_per_sample }
 import ./viewport { Viewport }
 
-// The findings in view. Of any that end in the same column, only the first is worth drawing.
-pub fn distinct_in(
-  findings: [Finding],
-  viewport: Viewport,
-  columns: Int = plot_width,
-) -> List<Finding> {
-  var distinct = List<Finding>(), free_from = viewport.start
-  for finding in findings {
-    if finding.end() < free_from or finding.start() > viewport.end() { continue }
-    distinct.push(finding)
-    free_from = finding.end() + viewport.size / columns
-  }
-
-  distinct
-}
-
-// The outline of the signal from one time to another, moved `shift` later and cut to the screen.
-pub fn outline_between(
-  samples: [Sample],
-  plot: Plot,
-  from: Ticks,
-  to: Ticks,
-  shift: Ticks = 0,
-) -> Text {
-  viewport = plot.viewport
+// The samples to draw from one time to another, once they're moved `shift` later and cut to the
+// screen.
+fn span_between(viewport: Viewport, from: Ticks, to: Ticks, shift: Ticks = 0) -> Span? {
   start = max(0, max(from, viewport.start - shift))
   end = min(viewport.length, min(to, viewport.end() - shift))
-  if start > end { return "" }
-  span = Span { start: start / ticks_per_sample, end: end.ceil_div(ticks_per_sample) + 1 }
-  plot.outline(envelope(samples, span, step_for(viewport)), shift: shift)
+  if start > end { return none }
+  Span { start: start / ticks_per_sample, end: end.ceil_div(ticks_per_sample) + 1 }
+}
+
+spec fn is_shown_part(finding: Finding, viewport: Viewport, at: Int) -> Bool {
+  (from, to) = finding.extent()
+  max(from, viewport.start) <= at * ticks_per_sample <= min(to, viewport.start + viewport.size)
+}
+
+// The columns of each outline that it takes to draw the findings in view.
+fn shapes_of(samples: [Sample], viewport: Viewport, findings: [Finding]) -> List<List<Column>> {
+  // All of a finding that's in view is drawn, and so its peak is, whatever is near it.
+  claim every finding in findings {
+    every at in 0..samples.size {
+      if is_shown_part(finding, viewport, at) {
+        any shape in result {
+          any column in shape { column.shows(at, samples[at]) }
+        }
+      }
+    }
+  }
+
+  step = step_for(viewport)
+  var wide = List<List<Column>>(), bars = List<Column>()
+  for finding in findings {
+    (from, to) = finding.extent()
+    span = span_between(viewport, from, to) else continue
+    columns = envelope(samples, span, step)
+    if columns is [bar] { add_bar(edit bars, bar, step) } else { wide.push(columns) }
+  }
+
+  wide + bars.map(bar => [bar].list())
 }
 
 pub fn outline_of_each(samples: [Sample], plot: Plot, findings: [Finding]) -> Text {
-  outlines = distinct_in(findings, plot.viewport).map(finding => {
-    (from, to) = finding.extent()
-    outline_between(samples, plot, from, to)
-  })
-
-  outlines.join("")
+  shapes_of(samples, plot.viewport, findings).map(columns => plot.outline(columns)).join("")
 }
 
 // A suspect pulse or a runt may be a good pulse gone wrong, but a spike was never meant to be one.
@@ -60,5 +63,7 @@ pub fn ghost_outline(samples: [Sample], plot: Plot, typical: Finding, suspect: F
   margin = (typical.end() - typical.start()) / 3
   (from, to) = typical.extent()
   start = if suspect.is_runt_or_dip() { from } else { typical.start() }
-  outline_between(samples, plot, from - margin, to + margin, shift: suspect.start() - start)
+  shift = suspect.start() - start
+  span = span_between(plot.viewport, from - margin, to + margin, shift: shift) else return ""
+  plot.outline(envelope(samples, span, step_for(plot.viewport)), shift: shift)
 }

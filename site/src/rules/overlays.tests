@@ -4,7 +4,7 @@ import ./findings { Findings }
 import ./paths { bars_of }
 import ./plot { Scale }
 import ./sample { time_of }
-import ./waves { glitchy_clock, plain_band, plain_levels, some_views }
+import ./waves { glitchy_clock, plain_band, plain_levels, repeated, some_views }
 
 const roomy = Scale { bottom: -50, top: 150 }
 
@@ -36,4 +36,11 @@ test "all of every suspect in view is colored, and nothing else is" (seed: u32) 
       }))
     }
   }
+}
+
+test "ten thousand runts take no more than a bar for each column" {
+  samples = repeated([0, 50, 0, 0, 0], 10_000)
+  runts = Findings(analyze(samples, plain_levels, plain_band, :high)).runts
+  plot = Plot { viewport: Viewport.whole(time_of(samples.size - 1)), scale: roomy }
+  expect runts.size == 10_000 and bars_of(outline_of_each(samples, plot, runts)).size == 1000
 }
