@@ -1,7 +1,7 @@
 // What shows of small faults in a capture so busy that, from far out, it's a solid band.
 import test_tabs { BrowserTab, css, role }
 import ./fixtures { open_with, path_of, text_of }
-import ./rules/paths { bars_of, union_of }
+import ./rules/paths { Bar, bars_of, union_of }
 
 with test_tabs
 
@@ -16,13 +16,25 @@ fn open_clock(changes: [(Int, F64)]) -> BrowserTab {
   tab
 }
 
+fn bars_in(tab: BrowserTab, selector: Str) -> List<Bar> {
+  if tab.count(css(selector)) == 0 { [] } else { bars_of(path_of(tab, selector)) }
+}
+
 // The ranges of volts that a path covers near x, on the clock's scale of -0.20625 V to 3.50625 V.
 fn volts_near(tab: BrowserTab, selector: Str, x: F64) -> List<(F64, F64)> {
-  bars = bars_of(path_of(tab, selector)).filter(bar => bar.x.is_near(x, 1.5))
+  bars = bars_in(tab, selector).filter(bar => bar.x.is_near(x, 1.5))
   union_of(bars.map(bar => (volts_at(bar.bottom), volts_at(bar.top))))
 }
 
 fn volts_at(y: F64) -> F64 { (3.50625 - 3.7125 * y / 400.0).round_to(2) }
+
+// The kinds of mark that are on the screen.
+fn marks_on(tab: BrowserTab) -> List<Text> {
+  kinds: List<Text> = [
+    "#screen .odd", "#screen .runt", "#odd-tips", "#runt-tips", "#spikes", "#plain-tips",
+  ]
+  kinds.filter(kind => not bars_in(tab, kind).is_empty())
+}
 
 // Zooms in by a step, and keeps what's at x where it is. Returns false at the closest zoom.
 fn zoom_in_at(tab: BrowserTab, x: F64) -> Bool {
@@ -62,5 +74,37 @@ test "the worst of a burst of runts shows at every zoom" {
   loop {
     expect volts_near(tab, "#screen .suspect.runt", x).last()?.1 == 2.5
     if not zoom_in_at(tab, x) { break }
+  }
+}
+
+test "spikes that are too small to be suspects show at every zoom, and join no list" {
+  set_time_limit(3m)
+  tab = open_clock([(100_100, 0.6), (200_400, 2.7)])
+  expect tab.texts(role(:tab)) == ["Suspects 0", "Runts 0", "Pulses 1,999"]
+  (at, volts) = each((100_100.0, (0.0, 0.6)), (200_400.0, (2.7, 3.3)))
+  x = at / 999.999
+  loop {
+    expect volts_near(tab, "#spikes", x) == [volts]
+    expect marks_on(tab) == ["#spikes", "#plain-tips"]
+    if not zoom_in_at(tab, x) { break }
+  }
+}
+
+test "a spike is marked from exactly a tenth of the swing that's in use" {
+  set_time_limit(2m)
+  tab = open_clock([(100_100, 0.33), (200_100, 0.329999)])
+  expect volts_near(tab, "#spikes", 100.1) == [(0.0, 0.33)]
+  expect volts_near(tab, "#spikes", 200.1) == []
+  tab.type("High (V)", "3.2")
+  tab.press("enter")
+  expect volts_near(tab, "#spikes", 200.1) == [(0.0, 0.33)]
+}
+
+test "nothing is marked on a clean clock, at any zoom" {
+  set_time_limit(2m)
+  tab = open_clock([])
+  loop {
+    expect marks_on(tab) == []
+    if not zoom_in_at(tab, 500.0) { break }
   }
 }
