@@ -1,6 +1,6 @@
 // What the page tests share.
 import test_tabs { BrowserTab, css, open_tab }
-import ./rules/paths { corners_of }
+import ./rules/paths { Bar, bars_of, corners_of }
 
 // The usual million samples would add seconds to every test.
 pub fn open_small() -> BrowserTab { open_tab("/?samples=100") }
@@ -30,6 +30,10 @@ pub fn path_of(tab: BrowserTab, selector: Str) -> Text {
 
 pub fn points_of(tab: BrowserTab, selector: Str) -> List<(F64, F64)> {
   corners_of(path_of(tab, selector))
+}
+
+pub fn bars_in(tab: BrowserTab, selector: Str) -> List<Bar> {
+  if tab.count(css(selector)) == 0 { [] } else { bars_of(path_of(tab, selector)) }
 }
 
 // The times at the two sides of the screen, as in "0 s to 100.0 µs".

@@ -1,7 +1,7 @@
 // What shows of small faults in a capture so busy that, from far out, it's a solid band.
 import test_tabs { BrowserTab, css, role }
-import ./fixtures { open_with, path_of, text_of }
-import ./rules/paths { Bar, bars_of, union_of }
+import ./fixtures { bars_in, open_with, text_of }
+import ./rules/paths { union_of }
 
 with test_tabs
 
@@ -14,10 +14,6 @@ fn open_clock(changes: [(Int, F64)]) -> BrowserTab {
   expect text_of(tab, "#counts")
     == "3,999 edges and 1,999 whole pulses. Left out: 1 cut off by the capture."
   tab
-}
-
-fn bars_in(tab: BrowserTab, selector: Str) -> List<Bar> {
-  if tab.count(css(selector)) == 0 { [] } else { bars_of(path_of(tab, selector)) }
 }
 
 // The ranges of volts that a path covers near x, on the clock's scale of -0.20625 V to 3.50625 V.
