@@ -12,6 +12,8 @@
   --trace: #4be3a0;
   --odd: #ffb547;
   --runt: #ff7096;
+  --spike: #3f68ff;
+  --spike-tip: #dbe5ff;
   --band: #a99bff;
   --cursor: #5cc8ff;
 }

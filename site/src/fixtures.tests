@@ -32,9 +32,7 @@ pub fn points_of(tab: BrowserTab, selector: Str) -> List<(F64, F64)> {
   corners_of(path_of(tab, selector))
 }
 
-pub fn bars_in(tab: BrowserTab, selector: Str) -> List<Bar> {
-  if tab.count(css(selector)) == 0 { [] } else { bars_of(path_of(tab, selector)) }
-}
+pub fn bars_in(tab: BrowserTab, selector: Str) -> List<Bar> { bars_of(path_of(tab, selector)) }
 
 // The times at the two sides of the screen, as in "0 s to 100.0 µs".
 pub fn shown_times(tab: BrowserTab) -> Text {

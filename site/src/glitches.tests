@@ -104,3 +104,15 @@ test "nothing is marked on a clean clock, at any zoom" {
     if not zoom_in_at(tab, 500.0) { break }
   }
 }
+
+test "a spike's tip is drawn over a suspect, and takes its color only if it's that suspect's peak" {
+  set_time_limit(2m)
+
+  // A small spike beside a runt, and another in a pulse that overshoots.
+  tab = open_clock([(300_100, 0.6), (300_600, 2.5), (500_300, 2.7), (500_400, 4.0)])
+  expect tab.texts(role(:tab)) == ["Suspects 2", "Runts 1", "Pulses 1,999"]
+  expect bars_in(tab, "#plain-tips").map(bar => bar.x) == [300.1, 500.3]
+  expect bars_in(tab, "#runt-tips").map(bar => bar.x) == [300.6]
+  expect bars_in(tab, "#odd-tips").map(bar => bar.x) == [500.4]
+  expect tab.count(css("#signal ~ #spikes ~ .odd ~ .runt ~ .tips")) == 1
+}

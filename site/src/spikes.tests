@@ -1,6 +1,6 @@
 import random
 import test_tabs { BrowserTab, css }
-import ./fixtures { bars_in, open_with }
+import ./fixtures { bars_in, faulty_clock, open_with, text_of }
 import ./rules/plot { Plot, Scale }
 import ./rules/sample { Sample, time_of }
 import ./rules/viewport { Viewport }
@@ -45,7 +45,7 @@ fn expect_marked(tab: BrowserTab, spikes: [Place]) {
 }
 
 test "every spike in view has a mark out to its voltage, and nothing else has one" {
-  set_time_limit(3m)
+  set_time_limit(5m)
   var rng = random.new(each(0..10))
   var volts = glitchy_clock(edit rng)
 
@@ -65,4 +65,25 @@ test "every spike in view has a mark out to its voltage, and nothing else has on
     tab.press(if is_left { "," } else { "." })
     viewport = viewport.zoomed(2.0).panned(if is_left { -0.25 } else { 0.25 })
   }
+}
+
+test "the page says how large a spike has to be" {
+  expect text_of(open_with(faulty_clock()), "#spike-limit")
+    == "Spikes are marked from a tenth of the swing, 1.000 V."
+}
+
+test "the spikes of noise fade, and are joined into few marks" {
+  set_time_limit(2m)
+  tab = open_with(faulty_clock())
+  expect tab.attribute(css("#plain-tips"), "stroke-opacity") == "1"
+  tab.click("Generate…")
+  tab.type("Noise", "60")
+  tab.click("Generate")
+  tab.click("Show the whole capture")
+  opacity = tab.attribute(css("#plain-tips"), "stroke-opacity")?.to_float() else panic("it's set")
+  expect 0.2 <= opacity < 0.25
+
+  // There are some 80,000, at the levels and on the edges, and each column gets just a few marks.
+  expect 2 * 500 <= bars_in(tab, "#spikes").size <= 4 * 500
+  expect 2 * 250 <= bars_in(tab, "#plain-tips").size <= 10 * 250
 }

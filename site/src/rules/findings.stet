@@ -4,7 +4,7 @@ import ./measures { Measure }
 import ./oddities { Oddity, oddities_of }
 import ./pulses { Pulse }
 import ./runts { Runt }
-import ./sample { Ticks, time_of }
+import ./sample { Sample, Ticks, time_of }
 
 pub type Shape = pulse(Pulse) | gap(Pulse) | runt(Runt) | dip(Runt)
 
@@ -31,6 +31,16 @@ pub fn Finding.extent(self) -> (Ticks, Ticks) {
       (time_of(pulse.leading.edge.from), time_of(pulse.trailing.edge.to))
     :runt(_) | :dip(_) => (@start(), @end())
   }
+}
+
+// The position of the first sample that's at its peak.
+pub fn Finding.peak_at(self, samples: [Sample]) -> Size {
+  (from, peak) = match @shape {
+    :pulse(pulse) | :gap(pulse) => (pulse.leading.edge.to, pulse.peak)
+    :runt(runt) | :dip(runt) => (runt.from, runt.peak)
+  }
+
+  from + (samples[from..].find(peak) else panic("a peak is one of the samples"))
 }
 
 pub fn Finding.is_runt_or_dip(self) -> Bool { @shape is :runt(_) | :dip(_) }

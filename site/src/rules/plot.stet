@@ -83,6 +83,11 @@ pub fn Plot.dots(self, columns: [Column]) -> Text {
   columns.map(column => "M{@point(column, column.high, 0)}h0").join("")
 }
 
+// An SVG path with an upright line for each column, which is much quicker to paint than outlines.
+pub fn Plot.bars(self, columns: [Column]) -> Text {
+  columns.map(bar => "M{@point(bar, bar.high, 0)} {@point(bar, bar.low, 0)}").join("")
+}
+
 fn Plot.point(self, column: Column, voltage: Sample, shift: Ticks) -> Text {
   "{@x(time_of(column.start + column.end - 1) / 2 + shift)},{@y(voltage)}"
 }

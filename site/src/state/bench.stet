@@ -9,6 +9,7 @@ import ../rules/levels { BandSetting, Levels, find_levels }
 import ../rules/plot { columns_in, usual_range }
 import ../rules/pulses { Polarity }
 import ../rules/sample { Ticks }
+import ../rules/spikes { Spikes, find_spikes }
 import ../rules/stops { typical_pulse }
 import ../rules/viewport { Viewport }
 
@@ -40,6 +41,13 @@ pub live analysis = match @levels {
 
 pub live findings = Findings(@analysis)
 pub live typical = typical_pulse(@findings)
+
+live found_spikes = match @levels {
+  some(levels) => find_spikes(@capture.samples, levels)
+  none => List<Size>()
+}
+
+pub live spikes = Spikes(@capture.samples, @found_spikes, @findings.suspects)
 
 pub fn load(take opened: Capture) {
   @capture = opened

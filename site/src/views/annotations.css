@@ -1,6 +1,12 @@
 .trace.ghost { --tone: #c9d6da; stroke-width: 1; opacity: 0.5 }
 .trace.suspect { stroke-width: 2 }
 
+/* Noise makes thousands of these, and round ends or soft edges are slow to paint. */
+.spike { fill: none; stroke: var(--spike); stroke-width: 2; stroke-linecap: square; shape-rendering: crispEdges }
+.spike.tips { stroke: var(--spike-tip); stroke-width: 4; stroke-linecap: butt }
+#odd-tips { stroke: var(--odd) }
+#runt-tips { stroke: var(--runt) }
+
 .selection {
   position: absolute;
   inset-block: 0;

@@ -1,6 +1,7 @@
-// Marks on the screen for the suspects and for the selection.
+// Marks on the screen for the suspects, the spikes and the selection.
 import ../rules/overlays { ghost_outline, is_worth_comparing, outline_of_each }
 import ../rules/plot { Plot }
+import ../rules/spike_marks { brightness_of, stems_of, tips_of }
 import ../state/bench
 import ../state/display
 import ../state/tour
@@ -14,6 +15,9 @@ live ghost = match (bench.typical, tour.selected) {
 live odd_pulses = bench.findings.suspects.filter(suspect => not suspect.is_runt_or_dip())
 live runts_and_dips = bench.findings.suspects.filter(suspect => suspect.is_runt_or_dip())
 
+live plain_tips = tips_of(bench.capture.samples, display.plot, bench.spikes.plain)
+live brightness = brightness_of(@plain_tips, display.plot)
+
 pub view Ghost() {
   <path id="ghost" class="trace ghost" d={@ghost}/>
 }
@@ -25,6 +29,27 @@ pub view SuspectTraces(plot: Plot) {
     class="trace suspect runt"
     d={outline_of_each(bench.capture.samples, plot, @runts_and_dips)}
   />
+}
+
+pub view SpikeStems() {
+  stems = stems_of(bench.capture.samples, display.plot, bench.spikes.plain)
+
+  <path
+    id="spikes"
+    class="spike"
+    stroke-opacity={0.6 + 0.4 * @brightness}
+    d={display.plot.bars(stems)}
+  />
+}
+
+pub view SpikeTips() {
+  (samples, plot) = (bench.capture.samples[..], display.plot)
+
+  <g class="spike tips">
+    <path id="runt-tips" d={plot.bars(tips_of(samples, plot, bench.spikes.runt))}/>
+    <path id="odd-tips" d={plot.bars(tips_of(samples, plot, bench.spikes.odd))}/>
+    <path id="plain-tips" stroke-opacity={0.2 + 0.8 * @brightness} d={plot.bars(@plain_tips)}/>
+  </g>
 }
 
 // This is HTML, since text in the stretched drawing would be stretched too.

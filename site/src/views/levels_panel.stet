@@ -2,6 +2,7 @@
 import widgets/range_slider
 import ../rules/levels { BandSetting, Levels, are_apart }
 import ../rules/sample { Sample, from_volts, max_volts, to_volts }
+import ../rules/spikes { least_spike }
 import ../rules/units
 import ../state/bench
 
@@ -22,6 +23,9 @@ pub view LevelsPanel() {
     if bench.levels is some(levels) {
       <LevelFields levels={levels}/>
       <BandSlider levels={levels}/>
+      <p id="spike-limit" class="hint">
+        "Spikes are marked from a tenth of the swing, {units.volts(least_spike(levels))}."
+      </p>
     } else {
       <p class="hint">"The signal is flat to within 0.1 mV, so it has no levels to find."</p>
     }

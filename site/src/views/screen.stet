@@ -1,6 +1,6 @@
 // The oscilloscope's screen, with its axes.
 import extra/gestures
-import ./annotations { Ghost, Selection, SuspectTraces }
+import ./annotations { Ghost, Selection, SpikeStems, SpikeTips, SuspectTraces }
 import ./cursor_parts { CursorLines, CursorRail }
 import ../rules/levels { Levels }
 import ../rules/plot { Mark, plot_height, plot_width, time_marks, voltage_marks }
@@ -44,10 +44,12 @@ pub view Screen() {
         if bench.levels is some(levels) { <LevelLines levels={levels}/> }
         <Ghost/>
         <path id="signal" class="trace" d={display.plot.outline(display.columns)}/>
+        <SpikeStems/>
         <SuspectTraces plot={display.plot}/>
         if display.columns.size <= most_dots {
           <path class="trace dots" d={display.plot.dots(display.columns)}/>
         }
+        <SpikeTips/>
       </svg>
       <div class="overlay">
         if bench.levels is some(levels) { <BandLabel levels={levels}/> }
