@@ -45,6 +45,14 @@ pub fn add_bar(edit bars: List<Column>, bar: Column, step: Size) {
     other = bars[i]
     if other.start / step != column { break }
     if other.high < joined.low or joined.high < other.low { continue }
+
+    // In noise most bars add no voltage, so it saves time to stop here.
+    if other.low <= joined.low and joined.high <= other.high {
+      bars[i].start = min(joined.start, bars[i].start)
+      bars[i].end = max(joined.end, bars[i].end)
+      return
+    }
+
     joined = Column {
       start: min(joined.start, other.start),
       end: max(joined.end, other.end),

@@ -46,7 +46,8 @@ fn shapes_of(samples: [Sample], viewport: Viewport, findings: [Finding]) -> List
 }
 
 pub fn outline_of_each(samples: [Sample], plot: Plot, findings: [Finding]) -> Text {
-  shapes_of(samples, plot.viewport, findings).map(columns => plot.outline(columns)).join("")
+  shapes = shapes_of(samples, plot.viewport, findings)
+  shapes.map(shape => if shape.size == 1 { plot.bars(shape) } else { plot.outline(shape) }).join("")
 }
 
 // A suspect pulse or a runt may be a good pulse gone wrong, but a spike was never meant to be one.
