@@ -43,14 +43,14 @@ A busy trace becomes a solid band, so suspects and spikes are marked inside it, 
 
 ## Its rules
 
-These are **proved** for every capture. The proofs are about the functions in site/src/rules, for calls that return, and don't rule out a panic. The claims share three one-line helpers with the code, which are only tested: `Direction.upright`, `Viewport.has` and `pulses_in`.
+These are **proved** for every capture. The proofs are about the functions in site/src/rules, for calls that return, and don't rule out a panic. The claims share five small helpers with the code, which are only tested: `Direction.upright`, `Viewport.has`, `Finding.extent`, `step_for` and `pulses_in`.
 
 - **Rising and falling edges strictly alternate.**
 - **Noise inside the dead band never adds an edge.** Every edge crosses the whole band, and every such crossing is an edge.
-- **Every spike is found, and nothing else is marked as one.**
-- **Every spike in view is marked out to its voltage, at every zoom,** and its mark has no voltage that the signal doesn't pass through in that column. Which color a mark gets, which is on top, and turning them into the picture are only tested. That the colors are easy to tell apart was judged by eye.
+- **Every spike is found, and nothing else is taken for one.**
+- **Every spike in view is marked out to its voltage, at every zoom,** and its mark has no voltage that the signal doesn't pass through in that column. How wide a column or a mark is, which color it gets, which is on top, and turning them into the picture are only tested. That the colors are easy to tell apart was judged by eye.
 - **No sample is dropped, at any zoom.** Every sample in view is within the lowest and highest voltage of one of the columns to be drawn, and the voltage scale has room for them all. Turning those columns into the picture is only tested.
-- **Every suspect in view is drawn out to its peak,** on the screen and the strip. Each of its samples that's in view is within one of the shapes to be colored. Marks that share a column are joined only where their voltages meet, and joining adds no voltage. Where a suspect begins and ends (`Finding.extent`), that nothing else is colored, and turning the shapes into the picture are only tested.
+- **Every suspect in view is drawn out to its peak,** on the screen and the strip. Each of its samples that's in view is within one of the shapes to be colored. Marks that share a column are joined only where their voltages meet, and joining adds no voltage. Where a suspect begins and ends, how wide a joined mark is, that nothing else is colored, and turning the shapes into the picture are only tested.
 - **Pulses that either end cuts off are left out.** Every measured pulse has both its edges in the capture, and there are as many pulses as leading edges that have another edge after them. The arithmetic of the statistics is only tested.
 - **Every runt is found, and nothing else is called one,** for the three voltages that define a runt. Working those out from the levels is only tested.
 - **Every measured value is in exactly one bar** of the histogram, and a bar's count is the length of the list that a click visits. Filling that list is only tested.
