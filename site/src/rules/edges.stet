@@ -5,7 +5,26 @@ pub type Direction = rising | falling
 
 // Flips a falling signal over, so that one piece of code can serve for both directions.
 pub fn Direction.upright(self, voltage: Sample) -> Int {
+  claim if self is :rising { result == voltage } else { result + voltage == 0 }
+
   if self is :rising { Int(voltage) } else { -Int(voltage) }
+}
+
+// The furthest that the signal goes in this direction, from `start` up to, but not including,
+// `end`.
+pub spec fn is_peak(
+  peak: Sample,
+  samples: [Sample],
+  direction: Direction,
+  start: Int,
+  end: Int,
+) -> Bool {
+  0 <= start
+    and end <= samples.size
+    and any at in start..end { samples[at] == peak }
+    and every at in start..end {
+      if direction is :rising { samples[at] <= peak } else { samples[at] >= peak }
+    }
 }
 
 // Both limits are inside the band.

@@ -14,9 +14,14 @@ pub data Levels { low: Sample, high: Sample } where are_apart(low, high)
 
 pub fn Levels.swing(self) -> Int { Int(@high) - Int(@low) }
 
-// The voltage that's this far of the way from the low level to the high one.
+// Whether a voltage is this far of the way from the low level to the high one, rounded down.
+pub spec fn Levels.is_at(self, voltage: Int, percent: Int) -> Bool {
+  100 * (voltage - @low) <= percent * (@high - @low) < 100 * (voltage + 1 - @low)
+}
+
 pub fn Levels.at(self, percent: Percent) -> Sample {
   claim @low <= result <= @high
+  claim @is_at(result, percent)
 
   i32(Int(@low) + @swing() * percent / 100)
 }
@@ -27,6 +32,9 @@ pub data BandSetting { bottom: Percent, top: Percent } where 10 <= bottom <= top
 pub fn Levels.dead_band(self, setting: BandSetting) -> DeadBand {
   // A signal that goes from one level to the other always crosses the band.
   claim @low < result.bottom and result.top < @high
+
+  // It's the band that was chosen.
+  claim @is_at(result.bottom, setting.bottom) and @is_at(result.top, setting.top)
 
   DeadBand { bottom: @at(setting.bottom), top: @at(setting.top) }
 }

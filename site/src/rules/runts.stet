@@ -1,6 +1,6 @@
 // A runt starts rising, gets into the dead band, and falls back without crossing it. A dip is the
 // same thing upside down, and is kept here as a runt whose direction is falling.
-import ./edges { Direction }
+import ./edges { Direction, is_peak }
 import ./levels { BandSetting, Levels }
 import ./sample { Sample }
 
@@ -12,6 +12,19 @@ pub data Runt { direction: Direction, from: Size, to: Size, peak: Sample } where
 pub data Gates { direction: Direction, rest: Sample, entry: Sample, exit: Sample }
 
 pub fn Gates.new(direction: Direction, levels: Levels, setting: BandSetting) -> Gates {
+  claim result.direction == direction
+
+  // A level extends half way to the band, to a whole percent.
+  claim if direction is :rising {
+    levels.is_at(result.rest, setting.bottom / 2)
+      and levels.is_at(result.entry, setting.bottom)
+      and levels.is_at(result.exit, setting.top)
+  } else {
+    levels.is_at(result.rest, (setting.top + 100) / 2)
+      and levels.is_at(result.entry, setting.top)
+      and levels.is_at(result.exit, setting.bottom)
+  }
+
   band = levels.dead_band(setting)
   match direction {
     :rising => Gates {
@@ -44,15 +57,25 @@ spec fn misses_none(runts: [Runt], samples: [Sample], gates: Gates, end: Int) ->
   every to in 0..end {
     every from in 0..to {
       if is_runt(samples, gates, from, to) {
-        any runt in runts { runt.to == to }
+        any runt in runts { runt.from == from and runt.to == to }
       }
     }
   }
 }
 
+// These are all the runts and nothing else, each once, in order of time and with its own peak.
+pub spec fn are_the_runts(runts: [Runt], samples: [Sample], gates: Gates) -> Bool {
+  misses_none(runts, samples, gates, samples.size)
+    and every i in 1..runts.size { runts[i - 1].to <= runts[i].from }
+    and every runt in runts {
+      runt.direction == gates.direction
+        and is_runt(samples, gates, runt.from, runt.to)
+        and is_peak(runt.peak, samples, gates.direction, runt.from + 1, runt.to)
+    }
+}
+
 pub fn find_runts(samples: [Sample], gates: Gates) -> List<Runt> {
-  claim every runt in result { is_runt(samples, gates, runt.from, runt.to) }
-  claim misses_none(result, samples, gates, samples.size)
+  claim are_the_runts(result, samples, gates)
 
   way = gates.direction
   (rest, entry, exit) = (way.upright(gates.rest), way.upright(gates.entry), way.upright(gates.exit))
