@@ -1,8 +1,8 @@
 // Everything that's found in a capture, for one choice of levels, dead band and polarity.
-import ./edges { alternate }
+import ./edges { alternate, are_the_edges }
 import ./levels { BandSetting, Levels }
-import ./pulses { Polarity, Pulse, find_pulses }
-import ./runts { Gates, Runt, find_runts }
+import ./pulses { Polarity, Pulse, are_the_pulses, find_pulses }
+import ./runts { Gates, Runt, are_the_runts, find_runts }
 import ./sample { Sample }
 import ./transitions { Transition, find_transitions }
 
@@ -21,10 +21,23 @@ pub fn analyze(
   setting: BandSetting,
   polarity: Polarity,
 ) -> Analysis {
-  claim alternate(result.transitions.map(transition => transition.edge))
+  spec band = levels.dead_band(setting)
+  spec edges = result.transitions.map(transition => transition.edge)
+  claim alternate(edges)
+  claim are_the_edges(edges, samples, band)
+  claim every transition in result.transitions { transition.is_in(samples, band) }
 
-  // The statistics come from these pulses, and none of them is cut off by an end of the capture.
-  claim every pulse in result.pulses { pulse.is_whole(samples, levels.dead_band(setting)) }
+  spec highs = if polarity is :high { result.pulses } else { result.gaps }
+  spec lows = if polarity is :high { result.gaps } else { result.pulses }
+  claim are_the_pulses(highs, samples, result.transitions, :rising)
+  claim are_the_pulses(lows, samples, result.transitions, :falling)
+
+  // None of them is cut off by an end of the capture.
+  claim every pulse in result.pulses { pulse.is_whole(samples, band) }
+  claim every gap in result.gaps { gap.is_whole(samples, band) }
+
+  claim are_the_runts(result.runts, samples, Gates(:rising, levels, setting))
+  claim are_the_runts(result.dips, samples, Gates(:falling, levels, setting))
 
   transitions = find_transitions(samples, levels, levels.dead_band(setting))
   Analysis {

@@ -62,7 +62,9 @@ spec fn misses_none(edges: [Edge], samples: [Sample], band: DeadBand, end: Int) 
     every from in 0..to {
       every direction: Direction {
         if is_crossing(samples, band, direction, from, to) {
-          any edge in edges { edge.to == to }
+          any edge in edges {
+            edge.direction == direction and edge.from == from and edge.to == to
+          }
         }
       }
     }
@@ -76,15 +78,16 @@ pub spec fn alternate(edges: [Edge]) -> Bool {
   }
 }
 
-pub fn find_edges(samples: [Sample], band: DeadBand) -> List<Edge> {
-  claim alternate(result)
-
-  // Every edge crosses the whole band, so noise inside the band never adds one.
-  claim every edge in result {
+// Every crossing of the whole band is an edge. Nothing else is, so noise inside it never adds one.
+pub spec fn are_the_edges(edges: [Edge], samples: [Sample], band: DeadBand) -> Bool {
+  misses_none(edges, samples, band, samples.size) and every edge in edges {
     is_crossing(samples, band, edge.direction, edge.from, edge.to)
   }
+}
 
-  claim misses_none(result, samples, band, samples.size)
+pub fn find_edges(samples: [Sample], band: DeadBand) -> List<Edge> {
+  claim alternate(result)
+  claim are_the_edges(result, samples, band)
 
   var edges = List<Edge>()
   var last_outside: Size? = none

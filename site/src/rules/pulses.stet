@@ -1,5 +1,5 @@
 // A pulse is what lies between two edges in a row.
-import ./edges { DeadBand, Direction }
+import ./edges { DeadBand, Direction, is_peak }
 import ./levels { Levels }
 import ./sample { Sample, Ticks }
 import ./transitions { Transition }
@@ -41,13 +41,30 @@ pub spec fn Pulse.is_whole(self, samples: [Sample], band: DeadBand) -> Bool {
     and @leading.time < @trailing.time
 }
 
-// What comes before the first edge or after the last is cut off by the capture, and isn't a pulse.
+// Each edge in this direction leads one pulse, which ends at the next edge. What comes before the
+// first edge or after the last is cut off by the capture, and isn't a pulse.
+pub spec fn are_the_pulses(
+  pulses: [Pulse],
+  samples: [Sample],
+  transitions: [Transition],
+  direction: Direction,
+) -> Bool {
+  starts = range_list(0, max(0, transitions.size - 1))
+    .filter(i => transitions[i].edge.direction == direction)
+  pulses.size == starts.size and every n, pulse in pulses {
+    pulse.leading == transitions[starts[n]]
+      and pulse.trailing == transitions[starts[n] + 1]
+      and is_peak(pulse.peak, samples, direction, pulse.leading.edge.to, pulse.trailing.edge.to)
+  }
+}
+
 pub fn find_pulses(
   samples: [Sample],
   transitions: [Transition],
   levels: Levels,
   polarity: Polarity,
 ) -> List<Pulse> {
+  claim are_the_pulses(result, samples, transitions, polarity.leading)
   claim every pulse in result { pulse.leading.edge.direction == polarity.leading }
   claim every pulse in result {
     any i in 1..transitions.size {

@@ -1,5 +1,5 @@
 // Times each edge: when it passes half way, and how long it takes from 10% to 90%.
-import ./edges { DeadBand, Edge, alternate, find_edges, is_crossing }
+import ./edges { DeadBand, Edge, alternate, are_the_edges, find_edges, is_crossing }
 import ./levels { Levels }
 import ./sample { Sample, Ticks, ticks_per_sample, time_of }
 
@@ -14,6 +14,7 @@ pub spec fn Transition.is_in(self, samples: [Sample], band: DeadBand) -> Bool {
 pub fn find_transitions(samples: [Sample], levels: Levels, band: DeadBand) -> List<Transition> {
   claim result.map(transition => transition.edge) == find_edges(samples, band)
   claim alternate(result.map(transition => transition.edge))
+  claim are_the_edges(result.map(transition => transition.edge), samples, band)
   claim every transition in result { transition.is_in(samples, band) }
 
   edges = find_edges(samples, band)
