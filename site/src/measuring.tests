@@ -25,6 +25,21 @@ test "the statistics cover the whole pulses, and leave out those that are cut of
     == "8 edges and 3 whole pulses. Left out: 2 cut off by the capture."
 }
 
+test "the list, its download and the histogram leave out the pulses that are cut off" {
+  tab = open_with(volts)
+  expect tab.texts(role(:tab)) == ["Suspects 0", "Runts 0", "Pulses 3"]
+  expect tab.texts(css("#findings tbody tr"))
+    == ["Pulse 2.000 µs 10.50 µs", "Pulse 3.100 µs 15.40 µs", "Pulse 4.500 µs 23.00 µs"]
+  expect tab.count(css("button.slot")) == 3
+  expect tab.count(css("button.slot[aria-label$=': 1 pulse']")) == 3
+  tab.click("Download this list")
+  expect tab.downloads()[0].text().lines()[1..] == [
+    "Pulse,0.0000105,0.000002,10,8e-7,8e-7,0",
+    "Pulse,0.0000154,0.0000031,12.5,6.4e-7,8e-7,25",
+    "Pulse,0.000023,0.0000045,10,0.0000016,8e-7,0",
+  ]
+}
+
 test "low pulses can be measured instead" {
   tab = open_with(volts)
   tab.click("Low pulses")

@@ -1,5 +1,5 @@
 // Everything that's found in a capture, for one choice of levels, dead band and polarity.
-import ./edges { alternate, are_the_edges }
+import ./edges { Direction, alternate, are_the_edges }
 import ./levels { BandSetting, Levels }
 import ./pulses { Polarity, Pulse, are_the_pulses, find_pulses }
 import ./runts { Gates, Runt, are_the_runts, find_runts }
@@ -51,9 +51,28 @@ pub fn analyze(
 
 // How many pulses were under way as the capture began or ended.
 pub fn Analysis.cut_off_count(self, polarity: Polarity) -> Int {
+  // Every edge belongs to one pulse. A whole pulse has two of them, and one that's cut off has one.
+  spec edges = @transitions.map(transition => transition.edge)
+  spec whole =
+    @transitions[..max(0, edges.size - 1)].count(it => it.edge.direction == polarity.leading)
+  claim if alternate(edges) { 2 * whole + result == edges.size }
+
   first = @transitions.first() else return 0
   last = @transitions[@transitions.size - 1]
+  proof every_other_edge_leads(@transitions, polarity.leading, @transitions.size - 1)
   [first.edge.direction != polarity.leading, last.edge.direction == polarity.leading].count(
     is_cut => is_cut
   )
+}
+
+proof fn every_other_edge_leads(transitions: [Transition], direction: Direction, last: Int) {
+  require 0 <= last < transitions.size
+  claim if alternate(transitions.map(transition => transition.edge)) {
+    2 * transitions[..last].count(it => it.edge.direction == direction)
+        + (if transitions[0].edge.direction == direction { 0 } else { 1 })
+        + (if transitions[last].edge.direction == direction { 1 } else { 0 })
+      == last + 1
+  }
+
+  if last > 0 { every_other_edge_leads(transitions, direction, last - 1) }
 }

@@ -56,10 +56,32 @@ pub fn Finding.is_spike(self) -> Bool {
   pulse.leading.edge.to == pulse.trailing.edge.from and @oddities.has(:under(:width))
 }
 
+spec fn Finding.is_from(self, analysis: Analysis) -> Bool {
+  match @shape {
+    :pulse(pulse) => analysis.pulses.has(pulse)
+    :gap(gap) => analysis.gaps.has(gap)
+    :runt(runt) => analysis.runts.has(runt)
+    :dip(dip) => analysis.dips.has(dip)
+  }
+}
+
 // Each list is in order of time.
 pub data Findings { pulses: List<Finding>, runts: List<Finding>, suspects: List<Finding> }
 
 pub fn Findings.new(analysis: Analysis) -> Findings {
+  // The lists have the whole pulses and the runts, each once, and nothing else.
+  claim result.pulses.map(it => it.shape) == analysis.pulses.map(it => Shape.pulse(it))
+  claim result.runts.map(it => it.shape) == analysis.runts.map(it => Shape.runt(it))
+
+  // No suspect is made up, so none is cut off, and no runt, dip or odd pulse is lost.
+  claim every suspect in result.suspects { suspect.is_from(analysis) }
+  claim every runt in analysis.runts { result.suspects.has(Finding { shape: :runt(runt) }) }
+  claim every dip in analysis.dips { result.suspects.has(Finding { shape: :dip(dip) }) }
+  claim every pulse in result.pulses { result.suspects.has(pulse) == (pulse.oddities.size > 0) }
+  claim every i in 1..result.suspects.size {
+    result.suspects[i - 1].start() <= result.suspects[i].start()
+  }
+
   pulse_oddities = oddities_of(analysis.pulses, (_, _) => true)
   pulses = List.filled_by(analysis.pulses.size, i => Finding {
     shape: :pulse(analysis.pulses[i]),
@@ -77,6 +99,8 @@ fn in_order(findings: [Finding]) -> List<Finding> { findings.sorted_by(finding =
 // A narrow pulse makes the gap after it long, and so does a runt in place of a pulse. Such a gap's
 // width isn't judged, since it would show one fault twice, and make a missing pulse look less rare.
 fn odd_gaps(gaps: [Pulse], suspects: [Finding]) -> List<Finding> {
+  claim every finding in result { finding.shape is :gap(gap) and gaps.has(gap) }
+
   all_oddities = oddities_of(gaps, (gap, measure) => match measure {
     :width => not touches_any(gap, suspects)
     :rise | :fall => false

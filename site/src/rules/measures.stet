@@ -1,6 +1,7 @@
 // What's measured on each pulse, and its statistics over all of them.
+import ./analysis { Analysis }
 import ./capture { Capture }
-import ./pulses { Pulse }
+import ./pulses { Pulse, whole_swing }
 import ./units
 
 pub table Measure | label: Str {
@@ -18,8 +19,15 @@ pub table Measure.value_of(self, pulse: Pulse) -> Int? {
   :overshoot | _ => pulse.overshoot()
 }
 
-pub fn Measure.values(self, pulses: [Pulse]) -> List<Int> {
-  pulses.filter_map(pulse => @value_of(pulse))
+// What each measure means. Claims use this, so that a slip in `value_of` can't change them too.
+pub spec fn measured(pulse: Pulse, measure: Measure) -> Int? {
+  is_high = pulse.leading.edge.direction is :rising
+  match measure {
+    :width => pulse.trailing.time - pulse.leading.time
+    :rise => if is_high { pulse.leading.duration } else { pulse.trailing.duration }
+    :fall => if is_high { pulse.trailing.duration } else { pulse.leading.duration }
+    :overshoot => max(0, pulse.reach - whole_swing)
+  }
 }
 
 pub fn Measure.show(self, value: Int?, capture: Capture) -> Text {
@@ -29,7 +37,28 @@ pub fn Measure.show(self, value: Int?, capture: Capture) -> Text {
 
 pub data Summary { least: Int, median: Int, most: Int, deviation: Int }
 
+// The least and the most are among the values, and no more than half are on either side of the
+// median.
+pub spec fn Summary.is_of(self, values: [Int]) -> Bool {
+  values.has(@least)
+    and values.has(@most)
+    and every value in values { @least <= value <= @most }
+    and 2 * values.count(value => value < @median) <= values.size
+    and 2 * values.count(value => value > @median) <= values.size
+}
+
+// A row of the statistics.
+pub fn statistics_of(analysis: Analysis, measure: Measure) -> Summary? {
+  // It covers every whole pulse that has this measure, and nothing else.
+  spec values = analysis.pulses.filter_map(pulse => measured(pulse, measure))
+  claim if result is some(summary) { summary.is_of(values) } else { values.is_empty() }
+
+  summarize(analysis.pulses.filter_map(pulse => measure.value_of(pulse)))
+}
+
 pub fn summarize(values: [Int]) -> Summary? {
+  claim if result is some(summary) { summary.is_of(values) } else { values.is_empty() }
+
   if values.is_empty() { return none }
   sorted = values.sorted()
   mean = F64(values.sum()) / F64(values.size)

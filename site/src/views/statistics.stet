@@ -1,6 +1,6 @@
 import fields
 import extra/data_table
-import ../rules/measures { Measure, summarize }
+import ../rules/measures { Measure, statistics_of }
 import ../rules/pulses { Polarity }
 import ../state/bench
 import ../state/session
@@ -19,7 +19,7 @@ const columns = [
 ]
 
 fn line_for(measure: Measure) -> Line {
-  summary = summarize(measure.values(bench.analysis.pulses))
+  summary = statistics_of(bench.analysis, measure)
   Line {
     measure,
     label: measure.label,
