@@ -1,7 +1,7 @@
 // Sorts pulses into bars by one of their measures.
 import ./capture { Capture }
 import ./findings { Finding }
-import ./measures { Measure }
+import ./measures { Measure, measured }
 import ./units
 
 const most_bars = 44
@@ -11,6 +11,12 @@ pub data Bin { measure: Measure, low: Int, high: Int }
 
 pub data Bar { bin: Bin, count: Int, odd_count: Int }
 
+spec fn Bin.holds(self, finding: Finding) -> Bool {
+  finding.shape is :pulse(pulse)
+    and measured(pulse, @measure) is some(value)
+    and @low <= value < @high
+}
+
 fn value_of(finding: Finding, measure: Measure) -> Int? {
   :pulse(pulse) = finding.shape else return none
   measure.value_of(pulse)
@@ -18,19 +24,44 @@ fn value_of(finding: Finding, measure: Measure) -> Int? {
 
 // These are the pulses that a click on the bin's bar visits.
 pub fn pulses_in(bin: Bin, pulses: [Finding]) -> List<Finding> {
+  claim result == pulses.filter(pulse => bin.holds(pulse))
+
   pulses.filter(
     pulse => value_of(pulse, bin.measure) is some(value) and bin.low <= value < bin.high
   )
 }
 
 pub fn histogram(pulses: [Finding], measure: Measure, capture: Capture) -> List<Bar> {
+  // Every pulse that has this measure is in exactly one bar.
+  claim every finding in pulses {
+    if finding.shape is :pulse(pulse) and measured(pulse, measure) is not none {
+      any bar in result { bar.bin.holds(finding) }
+    }
+  }
+
+  claim every later in 0..result.size {
+    every earlier in 0..later { result[earlier].bin.high <= result[later].bin.low }
+  }
+
+  // A bar counts its own pulses, which are those that a click visits.
+  claim every bar in result {
+    bar.bin.measure == measure and bar.count == pulses.count(pulse => bar.bin.holds(pulse))
+  }
+
   claim every bar in result { bar.count == pulses_in(bar.bin, pulses).size }
+
+  // The page draws them side by side over one axis.
+  claim every i in 1..result.size { follows(result[i - 1].bin, result[i].bin) }
 
   values = pulses.filter_map(pulse => value_of(pulse, measure))
   bins_for(values, measure, capture).map(bin => {
     members = pulses_in(bin, pulses)
     Bar { bin, count: members.size, odd_count: members.count(pulse => pulse.is_odd_in(measure)) }
   })
+}
+
+spec fn follows(before: Bin, after: Bin) -> Bool {
+  after.low == before.high and after.high - after.low == before.high - before.low
 }
 
 fn bins_for(values: [Int], measure: Measure, capture: Capture) -> List<Bin> {
@@ -43,6 +74,9 @@ fn bins_for(values: [Int], measure: Measure, capture: Capture) -> List<Bin> {
     every earlier in 0..later { result[earlier].high <= result[later].low }
   }
 
+  claim every bin in result { bin.measure == measure }
+  claim every i in 1..result.size { follows(result[i - 1], result[i]) }
+
   least = values.min() else return []
   most = values.max() else return []
   step = bin_size(least, most, measure, capture)
@@ -53,6 +87,7 @@ fn bins_for(values: [Int], measure: Measure, capture: Capture) -> List<Bin> {
     }
 
     invariant every bin in bins { bin.high <= low }
+    invariant if bins.last() is some(last) { last.low == low - step and last.high == low }
 
     bins.push(Bin { measure, low, high: low + step })
     low += step
