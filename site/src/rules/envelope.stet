@@ -11,6 +11,18 @@ pub spec fn Column.shows(self, at: Int, sample: Sample) -> Bool {
   @start <= at < @end and @low <= sample <= @high
 }
 
+// Its lowest and highest voltages are those of samples in it.
+pub spec fn Column.is_from(self, samples: [Sample]) -> Bool {
+  @start < @end <= samples.size
+    and samples[@start..@end].has(@low)
+    and samples[@start..@end].has(@high)
+}
+
+// It lies between two multiples of `step` in a row.
+pub spec fn Column.is_in_one_step(self, step: Int) -> Bool {
+  @start < @end and @start / step == (@end - 1) / step
+}
+
 // Columns end at multiples of `step`, so that they don't shimmer as the trace is dragged along.
 pub fn envelope(samples: [Sample], span: Span, step: Size) -> List<Column> {
   require span.end <= samples.size and step >= 1
@@ -23,9 +35,11 @@ pub fn envelope(samples: [Sample], span: Span, step: Size) -> List<Column> {
   // Nor is one smeared over more than a step, or a voltage made up.
   claim every column in result {
     span.start <= column.start < column.end <= min(span.end, column.start + step)
-      and samples[column.start..column.end].has(column.low)
-      and samples[column.start..column.end].has(column.high)
+      and column.is_in_one_step(step)
+      and column.is_from(samples)
   }
+
+  claim every i in 1..result.size { result[i - 1].end == result[i].start }
 
   var columns = List<Column>()
   var start = span.start

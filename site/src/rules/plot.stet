@@ -42,18 +42,36 @@ pub fn usual_range(whole: [Column], levels: Levels?) -> (Int, Int) {
   (lowest.clamp(low - usual.swing(), low), highest.clamp(high, high + usual.swing()))
 }
 
+// Its first and last samples are less than a `count`th of the screen apart, so none of them is
+// drawn far from its time.
+pub spec fn is_narrow(column: Column, viewport: Viewport, count: Int) -> Bool {
+  0 <= (column.end - 1 - column.start) * ticks_per_sample * count < viewport.size
+}
+
 // How many samples go in each column, if there are to be about `count` of them.
 pub fn step_for(viewport: Viewport, count: Int = plot_width) -> Size {
+  require count >= 1
+  claim (result - 1) * ticks_per_sample * count < viewport.size <= result * ticks_per_sample * count
+
   viewport.size.ceil_div(count * ticks_per_sample)
 }
 
 pub fn columns_in(samples: [Sample], viewport: Viewport, count: Int = plot_width) -> List<Column> {
+  require count >= 1
+
   // Every sample that's in view is shown, however far out the zoom is.
   claim every at in 0..samples.size {
     if viewport.start <= at * ticks_per_sample <= viewport.start + viewport.size {
       any column in result { column.shows(at, samples[at]) }
     }
   }
+
+  claim every column in result {
+    is_narrow(column, viewport, count) and column.is_from(samples)
+  }
+
+  // An outline joins them in this order.
+  claim every i in 1..result.size { result[i - 1].end == result[i].start }
 
   envelope(samples, viewport.span(), step_for(viewport, count: count))
 }
