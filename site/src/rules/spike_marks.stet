@@ -2,18 +2,68 @@
 // them, and the tip goes over everything, so that a suspect or a taller spike can't hide it.
 import ./bars { add_bar }
 import ./envelope { Column }
-import ./plot { Plot, plot_width, step_for }
+import ./plot { Plot, is_narrow, plot_width, step_for }
 import ./sample { Sample, ticks_per_sample }
 import ./spikes { height_at }
 import ./viewport { Viewport }
 
+// The signal has this voltage on its way to the sample `at`, and again on its way back.
+spec fn passes(samples: [Sample], at: Int, voltage: Int) -> Bool {
+  0 < at < samples.size - 1
+    and min(samples[at - 1], samples[at]) <= voltage <= max(samples[at - 1], samples[at])
+    and min(samples[at + 1], samples[at]) <= voltage <= max(samples[at + 1], samples[at])
+}
+
+// The bar is at the spike's time, and has its last `length` microvolts, or all of a shorter one.
+spec fn marks(bar: Column, samples: [Sample], at: Int, length: Int) -> Bool {
+  0 < at < samples.size - 1
+    and bar.shows(at, samples[at])
+    and bar.low <= max(samples[at] - length, Int(max(samples[at - 1], samples[at + 1])))
+    and bar.high >= min(samples[at] + length, Int(min(samples[at - 1], samples[at + 1])))
+}
+
+spec fn misses_none(
+  bars: [Column],
+  samples: [Sample],
+  viewport: Viewport,
+  spikes: [Size],
+  length: Int,
+) -> Bool {
+  every at in spikes {
+    if viewport.start <= at * ticks_per_sample <= viewport.start + viewport.size {
+      any bar in bars { marks(bar, samples, at, length) }
+    }
+  }
+}
+
+// Each of the bar's voltages is in the last `length` microvolts of a spike that's within its time.
+spec fn is_all_spike(bar: Column, samples: [Sample], spikes: [Size], length: Int) -> Bool {
+  every voltage in Int(bar.low)..=Int(bar.high) {
+    any at in spikes {
+      bar.start <= at < bar.end
+        and passes(samples, at, voltage)
+        and -length <= voltage - samples[at] <= length
+    }
+  }
+}
+
 // A stem runs from the nearer neighbor's voltage out to the spike's.
 pub fn stems_of(samples: [Sample], plot: Plot, spikes: [Size]) -> List<Column> {
+  spec length = plot.scale.top - plot.scale.bottom
+  claim misses_none(result, samples, plot.viewport, spikes, length)
+  claim every stem in result { is_all_spike(stem, samples, spikes, length) }
+  claim every stem in result { is_narrow(stem, plot.viewport, 500) }
+
   spike_bars(samples, plot.viewport, spikes, plot.scale.top - plot.scale.bottom, plot_width / 2)
 }
 
 // A tip is the far end of a stem. It's drawn wider, so fewer columns will do.
 pub fn tips_of(samples: [Sample], plot: Plot, spikes: [Size]) -> List<Column> {
+  spec length = (plot.scale.top - plot.scale.bottom + 79) / 80
+  claim misses_none(result, samples, plot.viewport, spikes, length)
+  claim every tip in result { is_all_spike(tip, samples, spikes, length) }
+  claim every tip in result { is_narrow(tip, plot.viewport, 250) }
+
   spike_bars(samples, plot.viewport, spikes, tip_length(plot), plot_width / 4)
 }
 
@@ -28,12 +78,6 @@ pub fn brightness_of(tips: [Column], plot: Plot) -> F64 {
   F64(room) / F64(max(room, tips.sum(tip => Int(tip.high) - Int(tip.low))))
 }
 
-// The signal has this voltage on its way to the sample `at`.
-spec fn passes(samples: [Sample], at: Int, voltage: Int) -> Bool {
-  0 < at < samples.size
-    and min(samples[at - 1], samples[at]) <= voltage <= max(samples[at - 1], samples[at])
-}
-
 // The last `length` microvolts of each spike in view, in about `count` columns.
 fn spike_bars(
   samples: [Sample],
@@ -42,26 +86,17 @@ fn spike_bars(
   length: Size,
   count: Int,
 ) -> List<Column> {
-  // Each is marked at its time and out to its voltage, however far out the zoom is.
-  claim every at in spikes {
-    if viewport.start <= at * ticks_per_sample <= viewport.start + viewport.size {
-      at < samples.size and any bar in result { bar.shows(at, samples[at]) }
-    }
-  }
-
-  // No mark shows a voltage that the signal doesn't pass through in that column.
-  spec width = step_for(viewport, count: count)
-  claim every bar in result {
-    every voltage in Int(bar.low)..=Int(bar.high) {
-      any at in spikes {
-        at / width == bar.start / width and passes(samples, at, voltage)
-      }
-    }
-  }
+  require count >= 1
+  claim misses_none(result, samples, viewport, spikes, length)
+  claim every bar in result { is_all_spike(bar, samples, spikes, length) }
+  claim every bar in result { is_narrow(bar, viewport, count) }
+  claim every bar in result { bar.is_in_one_step(step_for(viewport, count: count)) }
 
   (span, step) = (viewport.span(), step_for(viewport, count: count))
   var bars = List<Column>()
   for at in spikes {
+    invariant every bar in bars { bar.is_in_one_step(step) }
+
     if at < span.start or at >= span.end { continue }
     tip = samples[at]
     foot = i32(Int(tip) - height_at(samples, at).clamp(-length, length))

@@ -20,6 +20,8 @@ pub fn find_spikes(samples: [Sample], levels: Levels) -> List<Size> {
     if is_spike(samples, levels, at) { result.has(at) }
   }
 
+  claim every i in 1..result.size { result[i - 1] < result[i] }
+
   least = least_spike(levels)
   var spikes = List<Size>()
   for at in 1..samples.size - 1 {
@@ -42,6 +44,8 @@ pub fn Spikes.new(samples: [Sample], found: [Size], suspects: [Finding]) -> Spik
   claim every at in found {
     result.plain.has(at) or result.odd.has(at) or result.runt.has(at)
   }
+
+  claim every at in result.plain + result.odd + result.runt { found.has(at) }
 
   is_runt_at = Map.of(suspects, suspect => (suspect.peak_at(samples), suspect.is_runt_or_dip()))
   Spikes {
