@@ -2,7 +2,7 @@
 import ./bars { add_bar }
 import ./envelope { Column, Span, envelope }
 import ./findings { Finding }
-import ./plot { Plot, step_for }
+import ./plot { Plot, is_narrow, step_for }
 import ./sample { Sample, Ticks, ticks_per_sample }
 import ./viewport { Viewport }
 
@@ -15,30 +15,77 @@ fn span_between(viewport: Viewport, from: Ticks, to: Ticks, shift: Ticks = 0) ->
   Span { start: start / ticks_per_sample, end: end.ceil_div(ticks_per_sample) + 1 }
 }
 
-spec fn is_shown_part(finding: Finding, viewport: Viewport, at: Int) -> Bool {
-  (from, to) = finding.extent()
-  max(from, viewport.start) <= at * ticks_per_sample <= min(to, viewport.start + viewport.size)
+// A pulse or a gap takes in both its edges, and a runt or a dip the samples at rest on each side.
+spec fn is_part_of(finding: Finding, at: Int) -> Bool {
+  match finding.shape {
+    :pulse(pulse) | :gap(pulse) => pulse.leading.edge.from <= at <= pulse.trailing.edge.to
+    :runt(runt) | :dip(runt) => runt.from <= at <= runt.to
+  }
 }
 
-// The columns of each outline that it takes to draw the findings in view.
-fn shapes_of(samples: [Sample], viewport: Viewport, findings: [Finding]) -> List<List<Column>> {
-  // All of a finding that's in view is drawn, and so its peak is, whatever is near it.
-  claim every finding in findings {
+// All of a finding that's in view is drawn, and so its peak is, whatever is near it.
+spec fn misses_none(
+  shapes: [List<Column>],
+  samples: [Sample],
+  viewport: Viewport,
+  findings: [Finding],
+) -> Bool {
+  every finding in findings {
     every at in 0..samples.size {
-      if is_shown_part(finding, viewport, at) {
-        any shape in result {
+      if is_part_of(finding, at)
+          and viewport.start <= at * ticks_per_sample <= viewport.start + viewport.size {
+        any shape in shapes {
           any column in shape { column.shows(at, samples[at]) }
         }
       }
     }
   }
+}
+
+// One of the findings goes through each of the column's voltages, within the column's time.
+spec fn is_all_found(column: Column, samples: [Sample], findings: [Finding]) -> Bool {
+  every voltage in Int(column.low)..=Int(column.high) {
+    any finding in findings { passes(finding, samples, column, voltage) }
+  }
+}
+
+spec fn passes(finding: Finding, samples: [Sample], column: Column, voltage: Int) -> Bool {
+  end = min(column.end, samples.size)
+  any at in column.start..end { is_part_of(finding, at) and samples[at] <= voltage }
+    and any at in column.start..end { is_part_of(finding, at) and samples[at] >= voltage }
+}
+
+spec fn adds_none(
+  shapes: [List<Column>],
+  samples: [Sample],
+  viewport: Viewport,
+  findings: [Finding],
+) -> Bool {
+  every shape in shapes {
+    every column in shape {
+      is_narrow(column, viewport, 1000) and is_all_found(column, samples, findings)
+    }
+  }
+}
+
+// The columns of each outline that it takes to draw the findings in view.
+fn shapes_of(samples: [Sample], viewport: Viewport, findings: [Finding]) -> List<List<Column>> {
+  claim misses_none(result, samples, viewport, findings)
+  claim adds_none(result, samples, viewport, findings)
 
   step = step_for(viewport)
   var wide = List<List<Column>>(), bars = List<Column>()
   for finding in findings {
+    invariant adds_none(wide, samples, viewport, findings)
+    invariant every bar in bars {
+      bar.is_in_one_step(step) and is_all_found(bar, samples, findings)
+    }
+
     (from, to) = finding.extent()
     span = span_between(viewport, from, to) else continue
     columns = envelope(samples, span, step)
+    prove every at in span.start..span.end { is_part_of(finding, at) }
+    prove every column in columns { is_all_found(column, samples, findings) }
     if columns is [bar] { add_bar(edit bars, bar, step) } else { wide.push(columns) }
   }
 
@@ -46,8 +93,13 @@ fn shapes_of(samples: [Sample], viewport: Viewport, findings: [Finding]) -> List
 }
 
 pub fn outline_of_each(samples: [Sample], plot: Plot, findings: [Finding]) -> Text {
-  shapes = shapes_of(samples, plot.viewport, findings)
-  shapes.map(shape => if shape.size == 1 { plot.bars(shape) } else { plot.outline(shape) }).join("")
+  claim any shapes: List<List<Column>> {
+    result == plot.shapes(shapes)
+      and misses_none(shapes, samples, plot.viewport, findings)
+      and adds_none(shapes, samples, plot.viewport, findings)
+  }
+
+  plot.shapes(shapes_of(samples, plot.viewport, findings))
 }
 
 // A suspect pulse or a runt may be a good pulse gone wrong, but a spike was never meant to be one.

@@ -106,6 +106,11 @@ pub fn Plot.bars(self, columns: [Column]) -> Text {
   columns.map(bar => "M{@point(bar, bar.high, 0)} {@point(bar, bar.low, 0)}").join("")
 }
 
+// One SVG path for several shapes. A shape with just one column is drawn as a bar.
+pub fn Plot.shapes(self, shapes: [List<Column>]) -> Text {
+  shapes.map(shape => if shape.size == 1 { @bars(shape) } else { @outline(shape) }).join("")
+}
+
 fn Plot.point(self, column: Column, voltage: Sample, shift: Ticks) -> Text {
   "{@x(time_of(column.start + column.end - 1) / 2 + shift)},{@y(voltage)}"
 }

@@ -1,3 +1,4 @@
+import ./paths { bars_of }
 import ./waves { plain_levels }
 
 test "an outline goes out along the highs and back along the lows" {
@@ -5,6 +6,47 @@ test "an outline goes out along the highs and back along the lows" {
   plot = Plot { viewport, scale: Scale { bottom: 0, top: 100 } }
   columns = columns_in([0, 50, 100, 25, 75], viewport, count: 2)
   expect plot.outline(columns) == "M125,200 625,0 1000,100 1000,100 625,300 125,400Z"
+}
+
+type Position = Size where it <= 4_000_000
+
+// No claim covers the paths, and the other generated tests take `x` and `y` on trust.
+test "every column is written at its middle, from its highest voltage to its lowest" (
+  drawn: List<List<(Position, u8, Sample, Sample)>>,
+  first: Position,
+  count: Position,
+  offset: u8,
+) {
+  shapes = drawn.map(shape => shape.map(((at, more, a, b)) => Column {
+    start: at,
+    end: at + 1 + Int(more),
+    low: min(a, b),
+    high: max(a, b),
+  }))
+
+  columns = shapes.flatten()
+  viewport = Viewport(first * 1000 + Int(offset), count * 1000, 4_000_000_000)
+  scale = Scale.covering(columns, 0, 0)
+  plot = Plot { viewport, scale }
+  for path in [plot.shapes(shapes), plot.outline(columns), plot.bars(columns)] {
+    bars = bars_of(path)
+    expect bars.size == columns.size
+    for i, column in columns {
+      middle = (column.start + column.end - 1) * 500
+      expect is_rounded(bars[i].x, 1000 * (middle - viewport.start), viewport.size)
+      expect is_rounded(bars[i].top, 400 * (scale.top - Int(column.high)), scale.top - scale.bottom)
+      expect is_rounded(
+        bars[i].bottom,
+        400 * (scale.top - Int(column.low)),
+        scale.top - scale.bottom,
+      )
+    }
+  }
+}
+
+// Whether it's the quotient, to the nearest tenth.
+fn is_rounded(written: F64, dividend: Int, divisor: Int) -> Bool {
+  written.is_near(F64(dividend) / F64(divisor), 0.0501)
 }
 
 test "a huge spike gets no more than one swing of room while it's out of view" {
