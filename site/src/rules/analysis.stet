@@ -25,12 +25,15 @@ pub fn analyze(
   spec edges = result.transitions.map(transition => transition.edge)
   claim alternate(edges)
   claim are_the_edges(edges, samples, band)
-  claim every transition in result.transitions { transition.is_in(samples, band) }
+  claim every transition in result.transitions {
+    transition.is_in(samples, band) and transition.is_timed(samples, levels, band)
+  }
 
   spec highs = if polarity is :high { result.pulses } else { result.gaps }
   spec lows = if polarity is :high { result.gaps } else { result.pulses }
   claim are_the_pulses(highs, samples, result.transitions, :rising)
   claim are_the_pulses(lows, samples, result.transitions, :falling)
+  claim every pulse in result.pulses + result.gaps { pulse.has_true_reach(levels) }
 
   // None of them is cut off by an end of the capture.
   claim every pulse in result.pulses { pulse.is_whole(samples, band) }

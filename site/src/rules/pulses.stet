@@ -41,6 +41,12 @@ pub spec fn Pulse.is_whole(self, samples: [Sample], band: DeadBand) -> Bool {
     and @leading.time < @trailing.time
 }
 
+// Its reach is the distance from the level that it left to its peak, as a share of the swing.
+pub spec fn Pulse.has_true_reach(self, levels: Levels) -> Bool {
+  height = if @leading.edge.direction is :rising { @peak - levels.low } else { levels.high - @peak }
+  @reach == 10_000 * height / (levels.high - levels.low)
+}
+
 // Each edge in this direction leads one pulse, which ends at the next edge. What comes before the
 // first edge or after the last is cut off by the capture, and isn't a pulse.
 pub spec fn are_the_pulses(
@@ -65,6 +71,7 @@ pub fn find_pulses(
   polarity: Polarity,
 ) -> List<Pulse> {
   claim are_the_pulses(result, samples, transitions, polarity.leading)
+  claim every pulse in result { pulse.has_true_reach(levels) }
   claim every pulse in result { pulse.leading.edge.direction == polarity.leading }
   claim every pulse in result {
     any i in 1..transitions.size {

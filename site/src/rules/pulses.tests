@@ -58,3 +58,33 @@ test "any signal can be measured with any band, and no time is negative" (
     if pulse.fall_time() is some(time) { expect time > 0 }
   }
 }
+
+// A slow model of a rise time, in samples. It gets a stretch of signal that has one rising edge,
+// which comes out of the band at `cleared`.
+fn rise_in(stretch: [F64], cleared: Size) -> F64? {
+  left = try stretch[..cleared].find_last_where(voltage => voltage <= 10.0)
+  arrived = left + try stretch[left..].find_where(voltage => voltage >= 90.0)
+  late_start = (10.0 - stretch[left]) / (stretch[left + 1] - stretch[left])
+  early_end = (stretch[arrived] - 90.0) / (stretch[arrived] - stretch[arrived - 1])
+  F64(arrived - left) - late_start - early_end
+}
+
+// In steps of 5%, samples often land just on a limit.
+type Fives = i32 where -2 <= it <= 22
+
+test "rise and fall times agree with a slow model" (fives: List<Fives>, band: BandSetting) {
+  samples = fives.map(it => i32(it) * 5)
+  transitions = find_transitions(samples, plain_levels, plain_levels.dead_band(band))
+  for i, transition in transitions {
+    edge = transition.edge
+    start = if i == 0 { 0 } else { transitions[i - 1].edge.to }
+    end = transitions.get(i + 1)?.edge.to else samples.size
+    upright =
+      samples[start..end].map(it => F64(if edge.direction is :rising { it } else { 100 - it }))
+    match rise_in(upright, edge.to - start) {
+      some(time) =>
+        expect transition.duration is some(ticks) and F64(ticks).is_near(1000.0 * time, 1.0)
+      none => expect transition.duration is none
+    }
+  }
+}

@@ -11,11 +11,31 @@ pub spec fn Transition.is_in(self, samples: [Sample], band: DeadBand) -> Bool {
     and @edge.from * ticks_per_sample < @time <= @edge.to * ticks_per_sample
 }
 
+// A straight line between samples first gets to the voltage at this time, to within a tick.
+spec fn first_passes(samples: [Sample], edge: Edge, voltage: Int, time: Int) -> Bool {
+  before = (time - 1) / ticks_per_sample
+  if not (edge.from <= before < edge.to < samples.size) { return false }
+  sign = if edge.direction is :rising { 1 } else { -1 }
+  needed = sign * (voltage - samples[before])
+  climbed = sign * (samples[before + 1] - samples[before])
+  ticks = time - before * ticks_per_sample
+  needed <= climbed
+    and (ticks - 1) * climbed < needed * ticks_per_sample < (ticks + 1) * climbed
+    and every at in edge.from..=before { sign * (voltage - samples[at]) > 0 }
+}
+
+// An edge is timed half way between the levels, or else at the band's nearest limit.
+pub spec fn Transition.is_timed(self, samples: [Sample], levels: Levels, band: DeadBand) -> Bool {
+  half_way = levels.low + (levels.high - levels.low) / 2
+  first_passes(samples, @edge, max(Int(band.bottom), min(half_way, Int(band.top))), @time)
+}
+
 pub fn find_transitions(samples: [Sample], levels: Levels, band: DeadBand) -> List<Transition> {
   claim result.map(transition => transition.edge) == find_edges(samples, band)
   claim alternate(result.map(transition => transition.edge))
   claim are_the_edges(result.map(transition => transition.edge), samples, band)
   claim every transition in result { transition.is_in(samples, band) }
+  claim every transition in result { transition.is_timed(samples, levels, band) }
 
   edges = find_edges(samples, band)
 
@@ -33,7 +53,15 @@ pub fn find_transitions(samples: [Sample], levels: Levels, band: DeadBand) -> Li
 }
 
 fn time_of_passing(samples: [Sample], edge: Edge, voltage: Sample) -> Ticks {
+  proved require edge.to < samples.size
+  proved require if edge.direction is :rising {
+    samples[edge.from] < voltage < samples[edge.to]
+  } else {
+    samples[edge.from] > voltage > samples[edge.to]
+  }
+
   claim edge.from * ticks_per_sample < result <= edge.to * ticks_per_sample
+  claim first_passes(samples, edge, voltage, result)
 
   goal = edge.direction.upright(voltage)
   var before = edge.from
