@@ -4,13 +4,23 @@ import ./measures { Measure }
 import ./oddities { Oddity, oddities_of }
 import ./pulses { Pulse }
 import ./runts { Runt }
-import ./sample { Sample, Ticks, time_of }
+import ./sample { Sample, Ticks, ticks_per_sample, time_of }
 
 pub type Shape = pulse(Pulse) | gap(Pulse) | runt(Runt) | dip(Runt)
 
 pub data Finding { shape: Shape, oddities: List<Oddity> = [] }
 
+// A pulse or a gap begins at its leading edge's time, and a runt or a dip as it leaves its rest.
+pub spec fn Finding.beginning(self) -> Int {
+  match @shape {
+    :pulse(pulse) | :gap(pulse) => pulse.leading.time
+    :runt(runt) | :dip(runt) => runt.from * ticks_per_sample
+  }
+}
+
 pub fn Finding.start(self) -> Ticks {
+  claim result == @beginning()
+
   match @shape {
     :pulse(pulse) | :gap(pulse) => pulse.leading.time
     :runt(runt) | :dip(runt) => time_of(runt.from)
@@ -79,7 +89,7 @@ pub fn Findings.new(analysis: Analysis) -> Findings {
   claim every dip in analysis.dips { result.suspects.has(Finding { shape: :dip(dip) }) }
   claim every pulse in result.pulses { result.suspects.has(pulse) == (pulse.oddities.size > 0) }
   claim every i in 1..result.suspects.size {
-    result.suspects[i - 1].start() <= result.suspects[i].start()
+    result.suspects[i - 1].beginning() <= result.suspects[i].beginning()
   }
 
   pulse_oddities = oddities_of(analysis.pulses, (_, _) => true)

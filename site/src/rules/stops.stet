@@ -26,13 +26,41 @@ pub fn suspect_near(findings: Findings, time: Ticks, viewport: Viewport) -> Find
   if (spot_of(nearest).time - time).abs() <= viewport.slack() { nearest } else { none }
 }
 
+spec fn are_in_order(stops: [Finding]) -> Bool {
+  every later in 0..stops.size {
+    every earlier in 0..later { stops[earlier].beginning() < stops[later].beginning() }
+  }
+}
+
 // These two go round from the last stop to the first. `current` needn't be one of the stops.
 pub fn next_stop(stops: [Finding], current: Finding?) -> Finding? {
+  claim if current is none { result == stops.first() }
+  claim if are_in_order(stops) {
+    every i, stop in stops {
+      if current == stop {
+        result == stops[if i + 1 < stops.size { i + 1 } else { 0 }]
+      }
+    }
+  }
+
+  claim if result is some(stop) { stops.has(stop) } else { stops.is_empty() }
+
   here = current else return stops.first()
   stops.first_where(stop => stop.start() > here.start()) else try stops.first()
 }
 
 pub fn previous_stop(stops: [Finding], current: Finding?) -> Finding? {
+  claim if current is none { result == stops.last() }
+  claim if are_in_order(stops) {
+    every i, stop in stops {
+      if current == stop {
+        result == stops[if i > 0 { i - 1 } else { stops.size - 1 }]
+      }
+    }
+  }
+
+  claim if result is some(stop) { stops.has(stop) } else { stops.is_empty() }
+
   here = current else return stops.last()
   stops.last_where(stop => stop.start() < here.start()) else try stops.last()
 }

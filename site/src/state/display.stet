@@ -5,6 +5,9 @@ import ../rules/sample { Ticks }
 
 pub var viewport = bench.whole_view
 
+// A Viewport stays within its own length, so that has to be this capture's.
+tested claim @viewport.length == bench.capture.length()
+
 pub live columns = columns_in(bench.capture.samples, @viewport)
 
 pub live plot = Plot {
