@@ -1,4 +1,4 @@
-import test_tabs { css, role }
+import test_tabs { css, open_blank_tab, role }
 import ./fixtures { faulty_clock, open_with, paste_volts, points_of, shown_times, text_of }
 
 with test_tabs
@@ -30,6 +30,30 @@ test "a capture opens at its first suspect, and Next and Previous go round them"
   expect text_of(tab, "#stop") == "Runt at 509.0 µs 4 of 4 suspects"
   tab.click("Next")
   expect text_of(tab, "#findings [aria-current]") == "Runt 40.0% of swing"
+}
+
+test "on a phone, visiting a suspect doesn't scroll the screen out of view" {
+  tab = open_blank_tab()
+  tab.resize(375, 667)
+  tab.visit("/?samples=100")
+  paste_volts(tab, faulty_clock())
+  for _ in 0..4 {
+    tab.press("n")
+    expect tab.bounding_box(css(".app")).y == 0.0
+  }
+
+  expect text_of(tab, "#stop") == "Runt at 109.0 µs 1 of 4 suspects"
+}
+
+test "a list that's beside the screen scrolls to the selection" {
+  tab = open_with(faulty_clock())
+  tab.resize(each(860, 1280), 800)
+  tab.click("Pulses 28")
+  for _ in 0..6 { tab.press("p") }
+  expect text_of(tab, "#stop") == "Pulse at 589.5 µs 28 of 28 pulses"
+  list = tab.bounding_box(css("#findings"))
+  expect list.y == tab.bounding_box(css(".scope")).y
+  expect tab.bounding_box(css("#findings [aria-current]")).overlaps(list)
 }
 
 test "a row visits its own finding, however the table is sorted" {

@@ -85,6 +85,8 @@ view FindingTable() {
   task follow_selection {
     restart on tour.position
 
+    // Where the list is below the screen, revealing a row would scroll the trace out of view.
+    if not Window.matches_media("(min-width: 860px)") { return }
     if tour.position is some(place) { Window.reveal_row("finding-rows", "{place}") }
   }
 
