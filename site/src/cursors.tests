@@ -32,6 +32,18 @@ test "dragged cursors snap to the nearest edge, and a runt isn't one" {
   expect tab.bounding_boxes(css(".cursor-line"))[1].x.is_near(left + rail_x(tab, 149.5), 1.0)
 }
 
+test "a cursor snaps to an edge on the screen, though one off it is nearer" {
+  tab = open_with(faulty_clock())
+  tab.click("Narrow pulse 4.000 µs")
+  expect shown_times(tab) == "184.5 µs to 238.5 µs"
+
+  // There's a falling edge at 239.5 µs.
+  tab.point_at(css("#rail"), tab.bounding_box(css("#rail")).width - 1.0, 10.0)
+  tab.pointer_down()
+  tab.pointer_up()
+  expect readings(tab) == ["229.5 µs, rising edge"]
+}
+
 test "without snapping, a cursor that's dragged off the end reads the last sample" {
   tab = open_whole_clock()
   tab.click("Snap to edges")

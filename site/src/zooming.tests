@@ -48,6 +48,8 @@ test "a single-sample spike is drawn at its full height at every zoom" {
   (spike, tip) = each((16.0, 22.2), (-16.0, 377.8))
   volts[25_000] = spike
   tab = open_with(volts)
+  strip = points_of(tab, "#overview .trace:not(.suspect)")
+  expect strip.any(((x, y)) => x.is_near(500.0, 1.0) and y == tip)
   loop {
     expect points_of(tab, "#signal").any(((x, y)) => x.is_near(500.0, 1.0) and y == tip)
     if tab.is_disabled("Zoom in") { break }
