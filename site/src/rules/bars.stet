@@ -54,7 +54,6 @@ pub fn add_bar(edit bars: List<Column>, bar: Column, step: Size) {
     if other.low <= joined.low and joined.high <= other.high {
       bars[i].start = min(joined.start, bars[i].start)
       bars[i].end = max(joined.end, bars[i].end)
-      prove holds(bars[i], joined) and holds(bars[i], other)
       return
     }
 

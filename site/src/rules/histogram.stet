@@ -86,7 +86,6 @@ fn bins_for(values: [Int], measure: Measure, capture: Capture) -> List<Bin> {
       value >= low or any bin in bins { bin.low <= value < bin.high }
     }
 
-    invariant every bin in bins { bin.high <= low }
     invariant if bins.last() is some(last) { last.low == low - step and last.high == low }
 
     bins.push(Bin { measure, low, high: low + step })

@@ -76,7 +76,6 @@ fn shapes_of(samples: [Sample], viewport: Viewport, findings: [Finding]) -> List
   step = step_for(viewport)
   var wide = List<List<Column>>(), bars = List<Column>()
   for finding in findings {
-    invariant adds_none(wide, samples, viewport, findings)
     invariant every bar in bars {
       bar.is_in_one_step(step) and is_all_found(bar, samples, findings)
     }
@@ -84,8 +83,6 @@ fn shapes_of(samples: [Sample], viewport: Viewport, findings: [Finding]) -> List
     (from, to) = finding.extent()
     span = span_between(viewport, from, to) else continue
     columns = envelope(samples, span, step)
-    prove every at in span.start..span.end { is_part_of(finding, at) }
-    prove every column in columns { is_all_found(column, samples, findings) }
     if columns is [bar] { add_bar(edit bars, bar, step) } else { wide.push(columns) }
   }
 

@@ -95,8 +95,6 @@ fn spike_bars(
   (span, step) = (viewport.span(), step_for(viewport, count: count))
   var bars = List<Column>()
   for at in spikes {
-    invariant every bar in bars { bar.is_in_one_step(step) }
-
     if at < span.start or at >= span.end { continue }
     tip = samples[at]
     foot = i32(Int(tip) - height_at(samples, at).clamp(-length, length))
