@@ -4,15 +4,16 @@ An oscilloscope for a voltage capture that you already have. It finds the usual 
 
 It runs in the browser, and sends and saves nothing, so a reload brings back the generated capture. It's written in Stet, whose pages are experimental, and has been tried only in Chromium.
 
-    stet run --watch    # serves the page, and prints its address
-    stet prove          # proves the claims
-    stet test           # runs the tests, which need Node 22.15 or later, and Chromium
-    stet release        # writes the site to site/dist
+    stet run --watch       # serves the page, and prints its address
+    stet prove             # proves the claims
+    stet test              # runs the tests, which need Node 22.15 or later, and Chromium
+    stet test --scripts    # also checks the page's pixels, which needs Python 3.10 or later
+    stet release           # writes the site to site/dist
 
 ## Using it
 
 - **Bring samples** by pasting them or dropping a file anywhere on the page. They can be plain volts, or a scope's CSV with a column of seconds. **Generate** makes other signals, and `?samples=5000` in the address shortens the opening one.
-- **Visit the suspects** with N and P, or from the list. A suspect pulse is drawn over a typical one. Runts have their own list, and any list can be downloaded as CSV.
+- **Visit the suspects** with N and P, or from the list. A suspect pulse is drawn over a typical one. Runts have their own list, and any list can be downloaded as CSV. The list scrolls to the selection only in a window that's wide enough to have it beside the screen.
 - **Click a bar** of the histogram to visit its pulses.
 - **Zoom** by scrolling or pinching, and **pan** by dragging the trace or the strip under it. Click a pulse to see its measurements.
 - **Slide cursors A and B** in from the top corners. They snap to edges, and the arrow keys take one from edge to edge.
@@ -26,7 +27,7 @@ It runs in the browser, and sends and saves nothing, so a reload brings back the
 | Width | The time between two edges at 50%, or at the band's nearest limit if it leaves out 50% |
 | Rise and fall time | From 10% to 90%, on straight lines between samples. An edge that doesn't cover both has none |
 | Overshoot | How far a pulse's peak is past its level, as a share of the swing |
-| Runt | It leaves the low level, enters the band, and comes back without getting out of the top. "The low level" here extends half way to the band. A *dip* is the same from the high level |
+| Runt | It leaves the low level, enters the band, and comes back without getting out of the top. "The low level" here extends half way to the band, rounded down to a whole percent. A *dip* is the same from the high level |
 | Suspect | A runt, a dip, a pulse that crosses the band but stays short of 90%, or a pulse or gap with a measurement that few others are near. "Few" is one in fifty, or up to three in a short capture, so a fault that's commoner than that shows only in the histogram |
 | Spike | A sample that's above both its neighbors, or below both, by at least a tenth of the swing between the levels in use. Being one puts it in no list. The suspect that's listed as "Spike" is an oddly narrow pulse with one sample past the band |
 
@@ -43,20 +44,34 @@ A busy trace becomes a solid band, so suspects and spikes are marked inside it, 
 
 ## Its rules
 
-These are **proved** for every capture. The proofs are about the functions in site/src/rules, for calls that return, and don't rule out a panic. The claims share five small helpers with the code, which are only tested: `Direction.upright`, `Viewport.has`, `Finding.extent`, `step_for` and `pulses_in`.
+The proofs are about the functions in site/src/rules that the page calls, for every capture. They cover calls that return, and don't rule out a panic. That the page passes those functions the right values, and shows their answers, is only tested.
 
-- **Rising and falling edges strictly alternate.**
-- **Noise inside the dead band never adds an edge.** Every edge crosses the whole band, and every such crossing is an edge.
-- **Every spike is found, and nothing else is taken for one.**
-- **Every spike in view is marked out to its voltage, at every zoom,** and its mark has no voltage that the signal doesn't pass through in that column. How wide a column or a mark is, which color it gets, which is on top, and turning them into the picture are only tested. That the colors are easy to tell apart was judged by eye.
-- **No sample is dropped, at any zoom.** Every sample in view is within the lowest and highest voltage of one of the columns to be drawn, and the voltage scale has room for them all. Turning those columns into the picture is only tested.
-- **Every suspect in view is drawn out to its peak,** on the screen and the strip. Each of its samples that's in view is within one of the shapes to be colored. Marks that share a column are joined only where their voltages meet, and joining adds no voltage. Where a suspect begins and ends, how wide a joined mark is, that nothing else is colored, and turning the shapes into the picture are only tested.
-- **Pulses that either end cuts off are left out.** Every measured pulse has both its edges in the capture, and there are as many pulses as leading edges that have another edge after them. The arithmetic of the statistics is only tested.
-- **Every runt is found, and nothing else is called one,** for the three voltages that define a runt. Working those out from the levels is only tested.
-- **Every measured value is in exactly one bar** of the histogram, and a bar's count is the length of the list that a click visits. Filling that list is only tested.
-- **A cursor snaps to the nearest edge on the screen,** if there is one, and the screen never leaves the capture.
+| Proved | Where it stops, and tests take over |
+|-|-|
+| **Rising and falling edges strictly alternate.** | |
+| **Noise inside the dead band never adds an edge.** Every edge crosses the whole of the chosen band, and every such crossing is an edge | Finding the levels, which the band follows |
+| **Every whole pulse is measured, once and in order,** and so is every gap. Its width and overshoot are as defined above | The values of rise and fall times |
+| **Pulses that either end cuts off are left out.** The statistics and the list of pulses have just the whole ones, no suspect is cut off, and the number that were left out is right. Min and Max are exact, and no more than half the values are on either side of the median | The standard deviation, and that a median is half way between two middle values |
+| **Every runt and dip is found, once and in order, with its peak, and nothing else is called one.** The list of runts has just the runts | |
+| **The suspects are in order of time,** and include every runt, every dip, and just those pulses that were judged odd | Judging a pulse or a gap odd, that every odd gap is listed, and that no suspect is listed twice |
+| **Next and Previous skip nothing, and come round,** if each finding in the list starts after the one before | That no two start at the same time |
+| **Every measured value is in exactly one bar** of the histogram. The bars adjoin and are equally wide. Each counts just its own pulses, which are those that a click lists | How many bars there are, and their amber parts |
+| **No sample is dropped, at any zoom.** Each that's in view is in a column that's under a thousandth of the screen wide, and runs from its lowest sample to its highest. The voltage scale has room for them all | Writing the columns as an SVG path |
+| **Every spike is found, and nothing else is taken for one.** Each goes on to be marked in some color | Which color it gets, and so whether it has a stem |
+| **Every spike in view is marked out to its voltage, at every zoom.** A stem covers the whole spike, up to the screen's height, and a tip as much of its end as fills an eightieth of that height. A stem spans under 1/500 of the screen's time, and a tip under 1/250. Neither has a voltage that no spike has within that time | Writing the path, and which mark is on top |
+| **Every suspect in view is drawn out to its peak, and nothing else is colored.** Each of its samples in view is in a column that's under a thousandth of the screen wide. No column has a voltage that no suspect passes within its time | Writing the path, and which color it gets |
+| **A cursor snaps to the nearest edge on the screen,** if there is one | Turning the pointer's place into a time, and the arrow keys |
+| **Zooming and panning never take the screen off the capture.** | That a new capture resets the screen, which the page tests check after every event |
 
-These are **only tested:** finding the levels, the values of the measurements, choosing the suspects, reading and writing text, and everything that the page draws or does. The page tests read back figures, lists and paths, and compare them with answers that were worked out by hand.
+Where a claim calls a function of the code's, such as `Gates.new` or `Viewport.has`, other claims fix that function's answer. The exception is `Plot.shapes`, which writes a path, and is only tested.
+
+Reading and writing text, the generator, and all else that the page does are **only tested:**
+
+- **Generated tests** compare rise and fall times with a slow model, read paths back, and bound the number of bars.
+- **Page tests** read back figures, lists and paths, and compare them with answers that were worked out by hand.
+- **site/test/painted_marks.py** pastes a million samples into the built page, and reads its pixels. Each kind of mark has to have its color and stand out from the band, on a phone and a laptop. On the laptop it also tries every step of the zoom, heavy noise and a huge surge. It doesn't judge color blindness.
+
+The limits on a type, such as that a capture has two samples and that the levels are 0.1 mV apart, are **checked at run time** wherever the compiler hasn't proved them.
 
 ## The code
 
