@@ -23,6 +23,36 @@ test "rare pulses are the high level over a baseline that wanders slowly between
   expect find_levels(repeated(baseline + wave([(10_000, 8)]), 3)) == tall
 }
 
+const volt = 1_000_000
+const logic = FoundLevels { levels: Levels { low: 0, high: 3_000_000 }, is_clear: true }
+
+test "two surges aren't taken for a clock's high level" {
+  clock = repeated(wave([(0, 10), (3 * volt, 10)]), 50)
+  expect find_levels(repeated(clock + wave([(40 * volt, 5)]) + clock, 2)) == logic
+}
+
+test "a surge isn't taken for a level of a signal whose pulses are two samples wide" {
+  pulses = repeated(wave([(0, each(2, 98)), (3 * volt, 2)]), 100)
+  expect find_levels(pulses + wave([(each(12, -9) * volt, 5)]) + pulses) == logic
+}
+
+test "narrow pulses are the high level over a baseline that flickers" {
+  baseline = repeated(wave([(0, 9), (40_000, 1)]), 50)
+  expect find_levels(repeated(baseline + wave([(3 * volt, 2)]), 20)) == logic
+}
+
+test "one pulse is the high level over a baseline that flickers as it drifts" {
+  flicker = repeated([0, 40_000], 5)
+  baseline = repeated(wave([(0, 200)]) + flicker + wave([(40_000, 200)]) + flicker, 5)
+  expect find_levels(baseline + wave([(3 * volt, 50)]) + baseline) == logic
+}
+
+test "a spike doesn't move the levels of a clock that never rests" {
+  var clock = List.filled_by(4000, at => i32((at % 40 - 20).abs() * 150_000))
+  clock[500] = i32(each(5, 12, -2) * volt)
+  expect find_levels(clock) == FoundLevels { ..logic, is_clear: false }
+}
+
 test "a spike isn't taken for a level in a very short capture" {
   expect find_levels(wave([(0, 4), (100, 4), (0, 2), (900, 1), (0, 2)])) == clear
 }
