@@ -1,0 +1,85 @@
+// Draws boards whose levels are known, captures them as a scope would, and looks for the levels.
+import math { tau }
+import random
+import ./levels { find_levels }
+import ./sample { from_volts, to_volts }
+
+type Shape = clock | fast_clock | sine | strobe | narrow_strobe
+
+const size = 20_000
+
+// These signals run from 0 to 1.
+fn drawn(shape: Shape, edit rng: random.Rng) -> List<F64> {
+  (width, gap) = match shape {
+    :clock | :sine => (rng.between(5, 100), rng.between(5, 100))
+    :fast_clock => (rng.between(1, 2), rng.between(1, 3))
+    :strobe => (rng.between(20, 50), rng.between(500, 1000))
+    :narrow_strobe => (rng.between(1, 2), rng.between(30, 90))
+  }
+
+  period = width + gap
+  List.filled_by(size, at => match shape {
+    :sine => 0.5 + 0.5 * (tau * F64(at) / (F64(period) + 0.37)).sin()
+    else => if at % period < width { 1.0 } else { 0.0 }
+  })
+}
+
+fn add_glitches(edit signal: [F64], tallest: F64, edit rng: random.Rng) {
+  for _ in 0..rng.between(0, 3) {
+    (at, height) = (rng.below(size - 5), tallest * rng.float().powi(2))
+    signal[at..at + rng.between(1, 5)].fill(if rng.chance(0.7) { height } else { -height })
+  }
+}
+
+// It may be upside down or offset, and it gets noise, hum and a digitizer's steps.
+fn expect_levels_found(signal: [F64], swing: F64, edit rng: random.Rng) {
+  (low, is_flipped) = (-swing * rng.float(), rng.chance(0.5))
+  (noise, hum) = (0.015 * rng.float().powi(3), 0.015 * rng.float().powi(3))
+  codes = F64(if rng.chance(0.7) { rng.between(40, 200) } else { 4000 })
+  samples = List.filled_by(size, at => {
+    clean = if is_flipped { 1.0 - signal[at] } else { signal[at] }
+    code =
+      ((low / swing + clean + noise * rng.normal() + hum * (F64(at) / 900.0).sin()) * codes).round()
+    from_volts(swing * code / codes) else panic("it's within 1000 V")
+  })
+
+  found = find_levels(samples) else panic("it isn't flat")
+  expect to_volts(found.levels.low).is_near(low, swing / 10.0)
+  expect to_volts(found.levels.high).is_near(low + swing, swing / 10.0)
+}
+
+test "a board's levels are found, despite a few glitches of up to twenty swings" (
+  shape: Shape,
+  seed: u32,
+) {
+  var rng = random.new(seed)
+  var signal = drawn(shape, edit rng)
+  add_glitches(edit signal, 20.0, edit rng)
+  expect_levels_found(signal, [0.8, 1.8, 3.3, 5.0, 24.0][rng.below(5)], edit rng)
+}
+
+test "a small signal that rests at its levels keeps them, despite glitches of up to eight swings" (
+  seed: u32,
+) {
+  var rng = random.new(seed)
+  var signal = drawn([Shape.clock, :fast_clock, :strobe][rng.below(3)], edit rng)
+  add_glitches(edit signal, 8.0, edit rng)
+  expect_levels_found(signal, 0.35, edit rng)
+}
+
+test "a healthy signal's levels are found at any voltage" (shape: Shape, seed: u32) {
+  var rng = random.new(seed)
+  expect_levels_found(
+    drawn(shape, edit rng),
+    [0.01, 0.35, 3.3, 48.0, 400.0][rng.below(5)],
+    edit rng,
+  )
+}
+
+test "a lone pulse on a quiet line gives its levels, however narrow it is" (seed: u32) {
+  var rng = random.new(seed)
+  var signal = List.filled(size, 0.0)
+  at = rng.below(size - 512)
+  signal[at..at + (1 << rng.below(10))].fill(1.0)
+  expect_levels_found(signal, [0.35, 3.3, 12.0][rng.below(3)], edit rng)
+}
