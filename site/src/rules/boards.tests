@@ -31,11 +31,13 @@ fn add_glitches(edit signal: [F64], tallest: F64, edit rng: random.Rng) {
   }
 }
 
-// It may be upside down or offset, and it gets noise, hum and a digitizer's steps.
-fn expect_levels_found(signal: [F64], swing: F64, edit rng: random.Rng) {
+// It may be upside down or offset, and it gets noise, hum and a digitizer's steps. `dither` is the
+// least noise, in steps. With none, a small clock with one surge has just the same samples as a
+// baseline on two codes with one pulse.
+fn expect_levels_found(signal: [F64], swing: F64, edit rng: random.Rng, dither: F64 = 0.0) {
   (low, is_flipped) = (-swing * rng.float(), rng.chance(0.5))
-  (noise, hum) = (0.015 * rng.float().powi(3), 0.015 * rng.float().powi(3))
   codes = F64(if rng.chance(0.7) { rng.between(40, 200) } else { 4000 })
+  (noise, hum) = (max(0.015 * rng.float().powi(3), dither / codes), 0.015 * rng.float().powi(3))
   samples = List.filled_by(size, at => {
     clean = if is_flipped { 1.0 - signal[at] } else { signal[at] }
     code =
@@ -64,7 +66,7 @@ test "a small signal that rests at its levels keeps them, despite glitches of up
   var rng = random.new(seed)
   var signal = drawn([Shape.clock, :fast_clock, :strobe][rng.below(3)], edit rng)
   add_glitches(edit signal, 8.0, edit rng)
-  expect_levels_found(signal, 0.35, edit rng)
+  expect_levels_found(signal, 0.35, edit rng, dither: 0.4)
 }
 
 test "a healthy signal's levels are found at any voltage" (shape: Shape, seed: u32) {
@@ -81,5 +83,5 @@ test "a lone pulse on a quiet line gives its levels, however narrow it is" (seed
   var signal = List.filled(size, 0.0)
   at = rng.below(size - 512)
   signal[at..at + (1 << rng.below(10))].fill(1.0)
-  expect_levels_found(signal, [0.35, 3.3, 12.0][rng.below(3)], edit rng)
+  expect_levels_found(signal, [0.35, 3.3, 12.0][rng.below(3)], edit rng, dither: 0.4)
 }

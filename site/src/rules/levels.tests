@@ -36,6 +36,19 @@ test "a surge isn't taken for a level of a signal whose pulses are two samples w
   expect find_levels(pulses + wave([(each(12, -9) * volt, 5)]) + pulses) == logic
 }
 
+test "a fast clock keeps its levels under a dozen huge spikes" {
+  clock = repeated(wave([(0, 2), (volt, 1), (3 * volt, 2), (volt / 2, 1)]), 100)
+  expect find_levels(repeated(clock + wave([(90 * volt, 1)]), 12)) == logic
+}
+
+test "rare pulses are the high level over crosstalk or ripple" {
+  ripple = List.filled_by(40, at => i32((at - 20).abs() * 25_000))
+  baseline =
+    repeated(each(wave([(0, 20), (200_000, 20)]), wave([(0, 39), (500_000, 1)]), ripple), 20)
+  found = find_levels(repeated(baseline + wave([(3 * volt, 3)]), 8))
+  expect found?.levels.high == logic.levels.high
+}
+
 test "narrow pulses are the high level over a baseline that flickers" {
   baseline = repeated(wave([(0, 9), (40_000, 1)]), 50)
   expect find_levels(repeated(baseline + wave([(3 * volt, 2)]), 20)) == logic
