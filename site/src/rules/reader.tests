@@ -39,6 +39,26 @@ test "a table's columns aren't run together into one signal" {
   expect read_samples("0,7\r1,8\r").samples == [7_000_000, 8_000_000]
 }
 
+test "nor are they if its headings have units, or are set apart from it" {
+  headings = each("CH1 (V),CH2 (V),CH3 (V)", "CH1,CH2,CH3\n", "# CH1,CH2,CH3")
+  expect read_samples("{headings}\n0,5,5\n0,5,0\n5,0,0") fails ReadError.uneven_times(_)
+}
+
+test "times aren't read as voltages because the first row is blank" {
+  text = "x-axis,1,2\nsecond,Volt,Volt\n-2e-6,,\n-1e-6,0.1,5\n0,3.3,5\n1e-6,3.3,5"
+  expect read_samples(text) fails _
+}
+
+test "a blank cell doesn't bring in the next channel's voltage" {
+  expect read_samples(each("t,a,b\n0,,9\n1,0,9\n2,0,9", "t,a,b\n0,1,\n1,,9\n2,1,")) fails _
+}
+
+test "a decimal comma doesn't split a sample in two, nor does a list's comma join two" {
+  expect read_samples("0\n0,02\n3\n3,3") fails _
+  expect read_samples(each("[0,3,0,\n0,3];", "0.0,\t3,\t0,\n0,\t3")).samples
+    == [0, 3_000_000, 0, 0, 3_000_000]
+}
+
 test "a mistake is refused with its line, and never skipped" {
   expect read_samples("volts\n1\n2\n3µV\n4") fails ReadError.not_a_number(4, "3µV")
   expect read_samples("1\n2000") fails ReadError.out_of_range(2, "2000")
