@@ -1,0 +1,59 @@
+// Writes tables as instruments and spreadsheets do, and reads them back.
+import random
+import ./reader { read_samples }
+import ./sample { Sample, to_volts }
+
+table Style     | separator: Str | point: Str {
+  comma         | ","            | "."
+  spaced        | ", "           | "."
+  tabbed        | ",\t"          | "."
+  tab           | "\t"           | "."
+  tab_and_comma | "\t"           | ","
+  semicolon     | ";"            | ","
+}
+
+type Damage = nothing | blank_start | blank_cells | coarse_times | no_times
+
+fn written(rows: [List<Text>], style: Style, has_headings: Bool, edit rng: random.Rng) -> Text {
+  ending = if rng.chance(0.3) { "{style.separator}\r\n" } else { "\n" }
+  body = rows.map(row => row.join(style.separator).replace(".", style.point) + ending).join("")
+  if not has_headings { return body }
+
+  [mark, unit, space] = ["# ", " (V)", "\n"].map(it => if rng.chance(0.5) { it } else { "" })
+    else panic("there are three")
+  headings = List.filled_by(rows[0].size, i => "CH{i}{unit}").join(style.separator)
+  "Scope 1\n{mark}{headings}{ending}{space}{body}"
+}
+
+test "a table gives just its first channel, or is refused if it's damaged" (
+  style: Style,
+  damage: Damage,
+  seed: u32,
+) {
+  var rng = random.new(seed)
+  (count, channels) =
+    (rng.between(100, 300), rng.between(if damage is :no_times { 2 } else { 1 }, 4))
+  voltages =
+    List.filled_by(count, _ => List.filled_by(channels, _ => i32(rng.between(-4, 12) * 250_000)))
+  var rows = voltages.map(row => row.map(voltage => "{to_volts(voltage)}"))
+  blank_rows = rng.between(1, 30)
+  for at, edit row in rows {
+    if damage is :blank_start and at < blank_rows { row.fill("") }
+    if damage is :blank_cells and (at == 0 or (channels > 1 and seed % 2 == 0)) {
+      row[at % channels] = ""
+    }
+
+    time = if damage is :coarse_times { at - at % 3 } else { at }
+    if damage is not :no_times { row.insert(0, "{F64(time - 50) / 1000.0}") }
+  }
+
+  // Without times or headings, a table looks just like a list that's wrapped.
+  text = written(rows, style, damage is :no_times or rng.chance(0.7), edit rng)
+  reading = read_samples(text) catch _ {
+    expect damage is not :nothing
+    return
+  }
+
+  expect reading.samples == voltages.map(row => row[0])
+  expect reading.rate is some(rate) and rate.is_near(1000.0, 1e-6)
+}
