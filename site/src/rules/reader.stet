@@ -15,13 +15,15 @@ pub type ReadError =
   | not_a_number(line: Int, cell: Text)
   | out_of_range(line: Int, cell: Text)
   | short_row(line: Int)
+  | shifted_row(line: Int)
   | uneven_times(line: Int)
 
 pub table ReadError.message(self) -> Text {
   :too_few                  => "There have to be at least two samples."
   :not_a_number(line, cell) => "Line {line}: “{cell}” isn't a number."
   :out_of_range(line, cell) => "Line {line}: {cell} isn't within ±{max_volts} V."
-  :short_row(line)          => "Line {line} has fewer columns than the first row."
+  :short_row(line)          => "Line {line} has a value missing."
+  :shifted_row(line)        => "Line {line} doesn't have its values in the same columns as the first row."
   :uneven_times(line)       => "Line {line}: the first column is read as times, which have to rise in even steps."
 }
 
@@ -33,56 +35,89 @@ const rows_to_inspect = 20
 pub fn read_samples(text: Str) -> Reading {
   lines = if text.has('\n') { text.lines() } else { text.split('\r').list() }
   first = lines.find_where(line => first_number(line) is not none) else fail ReadError.too_few
-  opening = lines[first..min(lines.size, first + rows_to_inspect)]
-  headings = if first == 0 { 0 } else { cells_of(lines[first - 1]).size }
-  reading = if has_times(opening, headings) {
+  rows = lines[first..]
+
+  // A scope may leave its first rows blank, or round its times so that neighbors are equal.
+  opening = rows[..min(rows.size, rows_to_inspect)]
+  spread = rows.chunks(rows.size.ceil_div(rows_to_inspect)).map(chunk => chunk[0])
+  inspected = opening + spread
+
+  // A row with blank cells may not show by itself that its comma is a decimal mark.
+  if inspected.any(has_decimal_commas) { return read_samples(text.replace(",", ".")) }
+  columns = inspected.map(count_numbers).max() else panic("there's a first row")
+
+  // A long list of voltages may be wrapped over several lines. But then its first column won't keep
+  // rising, and its columns won't each have a heading.
+  has_headings = lines[..first].any(line => is_heading_for(line, columns))
+  is_table = columns == 2
+    or (columns > 2 and (has_headings or keeps_rising(opening) or keeps_rising(spread)))
+  reading = if is_table and rows[1..].any(row => first_number(row) is not none) {
     read_rows(lines, first)
   } else {
-    read_voltages(lines, first)
+    read_voltages(lines, first, is_wrapped: columns > 1)
   }
 
   if reading.samples.size < 2 { fail ReadError.too_few }
   reading
 }
 
-// A long list of voltages may be wrapped over several lines. But then its first column won't keep
-// rising, and its columns won't each have a heading.
-fn has_times(lines: [Str], headings: Size) -> Bool {
-  columns = cells_of(lines[0]).size
-  firsts = lines.filter_map(first_number)
-  if columns < 2 or firsts.size < 2 { return false }
+// A heading may be several words, as in "CH1 (V)".
+fn is_heading_for(line: Str, columns: Size) -> Bool {
+  names = line.strip_prefix("#") else line
+  fields = names.replace(";", ",").replace("\t", ",").split(',').list()
+  columns == split_cells(names).size or columns == fields.count(field => not field.is_blank())
+}
 
+fn keeps_rising(lines: [Str]) -> Bool {
+  firsts = lines.filter_map(first_number)
   var rises = 0
   for i in 1..firsts.size {
     if firsts[i] > firsts[i - 1] { rises += 1 }
   }
 
-  columns == 2 or columns == headings or (rises >= 2 and 4 * rises >= 3 * (firsts.size - 1))
+  rises >= 2 and 4 * rises >= 3 * (firsts.size - 1)
 }
 
-fn read_voltages(lines: [Str], first: Size) -> Reading {
+fn read_voltages(lines: [Str], first: Size, is_wrapped: Bool) -> Reading {
   var samples = List<Sample>()
   for index in first..lines.size {
-    for cell in cells_of(lines[index]) { samples.push(sample_in(cell, index + 1)) }
+    cells = cells_of(lines[index])
+    for cell in cells { samples.push(sample_in(cell, index + 1)) }
+    if cells.size > 1 and not is_wrapped { fail ReadError.shifted_row(index + 1) }
   }
 
   Reading { samples, heading_lines: first }
 }
 
 fn read_rows(lines: [Str], first: Size) -> Reading {
-  columns = cells_of(lines[first]).size
+  (columns, place) = (count_numbers(lines[first]), voltage_place(lines[first]))
   var samples = List<Sample>(), times = Times {}
   for index in first..lines.size {
-    cells = cells_of(lines[index])
-    line = index + 1
+    (row, line) = (lines[index], index + 1)
+    cells = cells_of(row)
     if cells.is_empty() { continue }
     time = number_in(cells[0], line)
-    if cells.size < columns { fail ReadError.short_row(line) }
+    if cells.size < max(2, columns) { fail ReadError.short_row(line) }
+    if voltage_place(row) != place { fail ReadError.shifted_row(line) }
     if not times.add(time) { fail ReadError.uneven_times(line) }
     samples.push(sample_in(cells[1], line))
   }
 
   Reading { samples, rate: 1.0 / times.mean_step(), heading_lines: first, channels: columns - 1 }
+}
+
+// How many columns after the time the next value is, which is more than one if a cell is blank.
+fn voltage_place(row: Str) -> Size {
+  var place = 0, cells = 0, was_in_cell = false
+  for byte in with_points(row).bytes {
+    is_in_cell = not separators.has(byte)
+    if is_in_cell and not was_in_cell { cells += 1 }
+    if cells == 2 { break }
+    if cells == 1 and byte is ',' | ';' | '\t' { place += 1 }
+    was_in_cell = is_in_cell
+  }
+
+  place
 }
 
 type Times { count: Int = 0, first: F64 = 0.0, last: F64 = 0.0 }
@@ -102,11 +137,18 @@ fn Times.add(edit self, time: F64) -> Bool {
 }
 
 fn cells_of(line: Str) -> List<Text> {
-  if line.starts_with("#") { return [] }
+  if line.starts_with("#") { [] } else { split_cells(with_points(line)) }
+}
 
-  // Where semicolons or tabs part the cells, a comma is a decimal mark.
-  has_decimal_commas = line.has(',') and (line.has(';') or line.trim().has('\t'))
-  split_cells(if has_decimal_commas { line.replace(",", ".") } else { line })
+fn with_points(line: Str) -> Text {
+  if has_decimal_commas(line) { line.replace(",", ".") } else { line }
+}
+
+// Where semicolons or tabs part the cells, a comma is a decimal mark.
+fn has_decimal_commas(line: Str) -> Bool {
+  line.has(',')
+    and (line.has(';') or line.trim().has('\t'))
+    and not (line.starts_with("#") or line.contains(",\t") or line.contains("];"))
 }
 
 fn split_cells(line: Str) -> List<Text> {
@@ -122,6 +164,8 @@ fn split_cells(line: Str) -> List<Text> {
 }
 
 fn first_number(line: Str) -> F64? { (try cells_of(line).first()).to_float() }
+
+fn count_numbers(line: Str) -> Size { cells_of(line).count(cell => cell.to_float() is not none) }
 
 fn number_in(cell: Str, line: Int) -> F64 {
   cell.to_float() else fail ReadError.not_a_number(line, cell.first_bytes(24))

@@ -46,15 +46,17 @@ test "nor are they if its headings have units, or are set apart from it" {
 
 test "times aren't read as voltages because the first row is blank" {
   text = "x-axis,1,2\nsecond,Volt,Volt\n-2e-6,,\n-1e-6,0.1,5\n0,3.3,5\n1e-6,3.3,5"
-  expect read_samples(text) fails _
+  expect read_samples(text) fails ReadError.short_row(3)
 }
 
 test "a blank cell doesn't bring in the next channel's voltage" {
-  expect read_samples(each("t,a,b\n0,,9\n1,0,9\n2,0,9", "t,a,b\n0,1,\n1,,9\n2,1,")) fails _
+  expect read_samples(
+    each("t,a,b\n0,,9\n1,0,9\n2,0,9", "t,a,b\n0,1,\n1,,9\n2,1,")
+  ) fails ReadError.shifted_row(3)
 }
 
 test "a decimal comma doesn't split a sample in two, nor does a list's comma join two" {
-  expect read_samples("0\n0,02\n3\n3,3") fails _
+  expect read_samples(each("0\n0,02\n3\n3,3", "0,5\t\n1\t3,3\n1,5\t0")) fails ReadError.short_row(1)
   expect read_samples(each("[0,3,0,\n0,3];", "0.0,\t3,\t0,\n0,\t3")).samples
     == [0, 3_000_000, 0, 0, 3_000_000]
 }
