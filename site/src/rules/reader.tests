@@ -34,6 +34,11 @@ test "times may be rounded, but not missing, repeated or out of order" {
   expect read_samples("0,1,1\n1,1,1\n2,1,1\n3,1,1\n2,1,1") fails ReadError.uneven_times(5)
 }
 
+test "times whose step changes part way are refused" {
+  times = List.filled_by(100, i => 10 * i) + List.filled_by(100, i => 1000 + 14 * i)
+  expect read_samples(times.map(time => "{time},0").join("\n")) fails ReadError.uneven_times(_)
+}
+
 test "a table's columns aren't run together into one signal" {
   expect read_samples("CH1,CH2,CH3\n0,5,5\n0,5,0\n5,0,0") fails ReadError.uneven_times(3)
   expect read_samples("0,7\r1,8\r").samples == [7_000_000, 8_000_000]
