@@ -57,3 +57,40 @@ test "a table gives just its first channel, or is refused if it's damaged" (
   expect reading.samples == voltages.map(row => row[0])
   expect reading.rate is some(rate) and rate.is_near(1000.0, 1e-6)
 }
+
+// For a stretch of the capture, each step is this percentage of the usual one.
+type Pace = Int where 50 <= it <= 150
+
+test "if times are accepted, every width is right to a sample and 1%" (pace: Pace, seed: u32) {
+  var rng = random.new(seed)
+  (start, length) = (rng.below(150), rng.below(150))
+  var times: List<Int> = [0]
+  for at in 0..200 {
+    times.push(times[at] + if start <= at < start + length { pace } else { 100 })
+  }
+
+  reading = read_samples(times.map(time => "{time},0").join("\n")) catch _ {
+    expect (pace - 100).abs() * length >= 45
+    return
+  }
+
+  rate = reading.rate else panic("it has times")
+  for to in 0..times.size {
+    for from in 0..to {
+      expect (F64(times[to] - times[from]) * rate).is_near(
+        F64(to - from),
+        1.001 + 0.01 * F64(to - from),
+      )
+    }
+  }
+}
+
+type Tenths = Int where 30 <= it <= 300
+
+test "even times are accepted, though they're rounded to a third of a step" (
+  step: Tenths,
+  start: u16,
+) {
+  text = List.filled_by(500, at => "{(Int(start) + at * step) / 10},0").join("\n")
+  expect read_samples(text).rate is some(rate) and (rate * F64(step)).is_near(10.0, 0.01)
+}
