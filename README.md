@@ -32,7 +32,7 @@ It runs in the browser, and sends and saves nothing, so a reload brings back the
 | Suspect | A runt, a dip, a pulse that crosses the band but stays short of 90%, or a pulse or gap with a measurement that few others are near. "Few" is one in fifty, or up to three in a short capture, so a fault that's commoner than that shows only in the histogram |
 | Spike | A sample that's above both its neighbors, or below both, by at least a tenth of the swing between the levels in use. Being one puts it in no list. The suspect that's listed as "Spike" is an oddly narrow pulse with one sample past the band |
 
-Samples are kept to a microvolt, within ±1000 V. They have to be evenly spaced, and times count from the first. A CSV's first channel is the one that's read, in seconds and volts whatever its headings say, and a row with a value missing is refused. Three or more columns with neither headings nor rising times are read as one list that's wrapped.
+Samples are kept to a microvolt, within ±1000 V. They have to be evenly spaced, so that no stretch is off by more than a sample and 1%. Times count from the first. A CSV's first channel is the one that's read, in seconds and volts whatever its headings say, and a row with a value missing is refused. Three or more columns with neither headings nor rising times are read as one list that's wrapped.
 
 ## What shows from far out
 

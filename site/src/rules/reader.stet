@@ -91,7 +91,7 @@ fn read_voltages(lines: [Str], first: Size, is_wrapped: Bool) -> Reading {
 
 fn read_rows(lines: [Str], first: Size) -> Reading {
   (columns, place) = (count_numbers(lines[first]), voltage_place(lines[first]))
-  var samples = List<Sample>(), times = Times {}
+  var samples = List<Sample>(), times = Times {}, stamps = List<Stamp>()
   for index in first..lines.size {
     (row, line) = (lines[index], index + 1)
     cells = cells_of(row)
@@ -101,8 +101,10 @@ fn read_rows(lines: [Str], first: Size) -> Reading {
     if voltage_place(row) != place { fail ReadError.shifted_row(line) }
     if not times.add(time) { fail ReadError.uneven_times(line) }
     samples.push(sample_in(cells[1], line))
+    stamps.push(Stamp { line, time })
   }
 
+  if first_adrift(stamps, times.mean_step()) is some(line) { fail ReadError.uneven_times(line) }
   Reading { samples, rate: 1.0 / times.mean_step(), heading_lines: first, channels: columns - 1 }
 }
 
@@ -134,6 +136,22 @@ fn Times.add(edit self, time: F64) -> Bool {
   @last = time
   @count += 1
   true
+}
+
+data Stamp { line: Int, time: F64 }
+
+// Steps that are each nearly right can add up. This finds the line by which some stretch of the
+// capture would be measured wrongly, by more than a sample and 1%.
+fn first_adrift(stamps: [Stamp], step: F64) -> Int? {
+  var ahead = 0.0, behind = 0.0
+  for i in 1..stamps.size {
+    gained = (stamps[i].time - stamps[i - 1].time) / step - 1.0
+    ahead = max(0.0, ahead + gained - 0.01)
+    behind = max(0.0, behind - gained - 0.01)
+    if max(ahead, behind) > 1.0 { return stamps[i].line }
+  }
+
+  none
 }
 
 fn cells_of(line: Str) -> List<Text> {
