@@ -38,6 +38,15 @@ test "runts in place of pulses don't hide a pulse that's simply missing" {
   expect suspects_with(steps) == ["Runt", "Runt", "Runt", "Long gap"]
 }
 
+test "a clock that stalls is a suspect, even after an overshoot or with a runt in the stall" {
+  expect suspects_with([(140, 1), (100, 19), (0, 2000)]) == ["Overshoot", "Long gap"]
+  expect suspects_with([(25, 1), (0, 2000)]) == ["Long gap", "Runt"]
+}
+
+test "a dip in a wide pulse doesn't make a third suspect of the gap after it" {
+  expect suspects_with([(100, 10), (50, 2), (100, 20), (0, 8)]) == ["Wide pulse", "Dip"]
+}
+
 test "a pulse that's cut short by the capture isn't a suspect" {
   clock = repeated(wave([(0, 20), (100, 20)]), 15)
   expect suspects_in(wave([(100, 2)]) + clock + wave([(0, 20), (100, 3)])).is_empty()
