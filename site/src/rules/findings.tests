@@ -1,8 +1,9 @@
 import ./analysis { analyze }
 import ./generator { Pattern, Recipe, generate }
 import ./levels { find_levels }
+import ./pulses { Polarity }
 import ./sample { Sample }
-import ./waves { plain_band, repeated, wave }
+import ./waves { plain_band, plain_levels, repeated, wave }
 import ./wording { title_of }
 
 fn suspects_in(samples: [Sample]) -> List<Text> {
@@ -45,6 +46,37 @@ test "a clock that stalls is a suspect, even after an overshoot or with a runt i
 
 test "a dip in a wide pulse doesn't make a third suspect of the gap after it" {
   expect suspects_with([(100, 10), (50, 2), (100, 20), (0, 8)]) == ["Wide pulse", "Dip"]
+}
+
+type Cycle = good | narrow | wide | late | runt | weak | ringing | wide_with_dip | spike | slow
+
+// Each takes the clock's 40 samples.
+table steps_of(cycle: Cycle) -> List<(Int, Int)> {
+  :good          => [(100, 20), (0, 20)]
+  :narrow        => [(100, 3), (0, 37)]
+  :wide          => [(100, 32), (0, 8)]
+  :late          => [(0, 17), (100, 3), (0, 20)]
+  :runt          => [(50, 20), (0, 20)]
+  :weak          => [(85, 20), (0, 20)]
+  :ringing       => [(140, 1), (100, 19), (0, 20)]
+  :wide_with_dip => [(100, 10), (50, 2), (100, 20), (0, 8)]
+  :spike         => [(100, 20), (0, 9), (150, 1), (0, 10)]
+  :slow          => [(40, 5), (100, 15), (0, 20)]
+}
+
+type Stall = Int where it == 0 or 2 <= it <= 50
+
+test "among any other faults, a gap is listed just if the clock stalls for some cycles" (
+  cycles: (Cycle, Cycle, Cycle),
+  stall: Stall,
+  polarity: Polarity,
+) {
+  clock = repeated(wave(steps_of(:good)), 200)
+  steps = steps_of(cycles.0) + [(0, 40 * stall)] + steps_of(cycles.1) + steps_of(cycles.2)
+  samples = (clock + wave(steps) + clock).map(it => if polarity is :high { it } else { 100 - it })
+  suspects = Findings(analyze(samples, plain_levels, plain_band, polarity)).suspects
+  gaps = suspects.filter(it => it.shape is :gap(_)).map(gap => "{title_of(gap)}")
+  expect gaps == List.filled(min(stall, 1), "Long gap")
 }
 
 test "a pulse that's cut short by the capture isn't a suspect" {
