@@ -29,7 +29,7 @@ It runs in the browser, and sends and saves nothing, so a reload brings back the
 | Rise and fall time | From 10% to 90%, on straight lines between samples. An edge that doesn't cover both has none |
 | Overshoot | How far a pulse's peak is past its level, as a share of the swing |
 | Runt | It leaves the low level, enters the band, and comes back without getting out of the top. "The low level" here extends half way to the band, rounded down to a whole percent. A *dip* is the same from the high level |
-| Suspect | A runt, a dip, a pulse that crosses the band but stays short of 90%, or a pulse or gap with a measurement that few others are near. "Few" is one in fifty, or up to three in a short capture, so a fault that's commoner than that shows only in the histogram |
+| Suspect | A runt, a dip, a pulse that crosses the band but stays short of 90%, or a pulse or gap with a measurement that few others are near. "Few" is one in fifty, or up to three in a short capture, so a fault that's commoner than that shows only in the histogram. A gap's width isn't judged if an odd pulse beside it, or the runts in it, could account for that width |
 | Spike | A sample that's above both its neighbors, or below both, by at least a tenth of the swing between the levels in use. Being one puts it in no list. The suspect that's listed as "Spike" is an oddly narrow pulse with one sample past the band |
 
 Samples are kept to a microvolt, within ±1000 V. They have to be evenly spaced, so that no stretch is off by more than a sample and 1%. Times count from the first. A CSV's first channel is the one that's read, in seconds and volts whatever its headings say, and a row with a value missing is refused. Three or more columns with neither headings nor rising times are read as one list that's wrapped.

@@ -2,6 +2,7 @@
 import ./analysis { Analysis }
 import ./measures { Measure }
 import ./oddities { Oddity, oddities_of }
+import ./outliers { usual_most }
 import ./pulses { Pulse }
 import ./runts { Runt }
 import ./sample { Sample, Ticks, ticks_per_sample, time_of }
@@ -101,18 +102,20 @@ pub fn Findings.new(analysis: Analysis) -> Findings {
   runts = analysis.runts.map(runt => Finding { shape: :runt(runt) })
   dips = analysis.dips.map(dip => Finding { shape: :dip(dip) })
   suspects = in_order(pulses.filter(pulse => pulse.is_suspect()) + runts + dips)
-  Findings { pulses, runts, suspects: in_order(suspects + odd_gaps(analysis.gaps, suspects)) }
+  Findings { pulses, runts, suspects: in_order(suspects + odd_gaps(analysis, suspects)) }
 }
 
 fn in_order(findings: [Finding]) -> List<Finding> { findings.sorted_by(finding => finding.start()) }
 
 // A narrow pulse makes the gap after it long, and so does a runt in place of a pulse. Such a gap's
 // width isn't judged, since it would show one fault twice, and make a missing pulse look less rare.
-fn odd_gaps(gaps: [Pulse], suspects: [Finding]) -> List<Finding> {
-  claim every finding in result { finding.shape is :gap(gap) and gaps.has(gap) }
+fn odd_gaps(analysis: Analysis, suspects: [Finding]) -> List<Finding> {
+  claim every finding in result { finding.shape is :gap(gap) and analysis.gaps.has(gap) }
 
+  gaps = analysis.gaps
+  excuses = Excuses(analysis, suspects)
   all_oddities = oddities_of(gaps, (gap, measure) => match measure {
-    :width => not touches_any(gap, suspects)
+    :width => not excuses.explain(gap)
     :rise | :fall => false
     :overshoot => true
   })
@@ -127,7 +130,32 @@ fn odd_gaps(gaps: [Pulse], suspects: [Finding]) -> List<Finding> {
   odd
 }
 
-fn touches_any(gap: Pulse, suspects: [Finding]) -> Bool {
-  begun = suspects.partition_point(suspect => suspect.start() <= gap.trailing.time)
-  begun > 0 and suspects[begun - 1].end() >= gap.leading.time
+// The suspects that may account for a gap's width, and the longest that a good pulse and gap are.
+type Excuses {
+  odd_edges: Set<Ticks>,
+  runt_starts: List<Ticks>,
+  pulse_width: Ticks,
+  gap_width: Ticks,
+}
+
+fn Excuses.new(analysis: Analysis, suspects: [Finding]) -> Excuses {
+  odd_pulses = suspects.filter(suspect => not suspect.is_runt_or_dip())
+  Excuses {
+    odd_edges: Set.of(
+      odd_pulses.map(pulse => pulse.start()) + odd_pulses.map(pulse => pulse.end())
+    ),
+    runt_starts: suspects.filter(suspect => suspect.is_runt_or_dip()).map(runt => runt.start()),
+    pulse_width: usual_most(analysis.pulses.map(pulse => pulse.width())) else 0,
+    gap_width: usual_most(analysis.gaps.map(gap => gap.width())) else 0,
+  }
+}
+
+// An odd pulse beside a gap can give it up to a pulse's width, and a runt inside it a whole cycle.
+fn Excuses.explain(self, gap: Pulse) -> Bool {
+  (start, end) = (gap.leading.time, gap.trailing.time)
+  beside = [start, end].count(time => @odd_edges.has(time))
+  inside = @runt_starts.partition_point(time => time <= end)
+    - @runt_starts.partition_point(time => time < start)
+  longest = @gap_width + beside * @pulse_width + inside * (@pulse_width + @gap_width)
+  beside + inside > 0 and gap.width() <= longest + longest / 10
 }

@@ -28,6 +28,9 @@ fn is_rare(value: Int, sorted: [Int], nearness: Nearness) -> Bool {
   end_of_near - first_near <= few_out_of(sorted.size)
 }
 
+// The greatest of the values, apart from a few.
+pub fn usual_most(values: [Int]) -> Int? { values.sorted().get(values.size - 1 - few_out_of(values.size)) }
+
 // One in fifty, though a short capture may have up to three. Under eight values are too few to
 // judge.
 fn few_out_of(count: Size) -> Size { max(count / 50, min(3, count / 8)) }
