@@ -19,6 +19,12 @@ test "buttons and keys zoom and pan" {
   expect shown_times(tab) == "0 s to 800.0 µs"
 }
 
+test "+ zooms in on a keyboard where it takes Shift" {
+  tab = open_flat()
+  tab.press("+")
+  expect shown_times(tab) == "200.0 µs to 600.0 µs"
+}
+
 test "the trace follows a drag until it's let go, and the wheel zooms" {
   tab = open_flat()
   tab.click("Zoom in")
