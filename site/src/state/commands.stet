@@ -18,6 +18,9 @@ pub table Command | label: Str                     | keys: Str {
 
 pub live all = Command.all.map(id => shortcuts.Command { id, label: id.label, keys: id.keys })
 
+// Many keyboards type + with Shift, which the listener takes for another shortcut.
+pub live heard = @all + [shortcuts.Command { id: Command.zoom_in, label: "", keys: "shift+plus" }]
+
 pub fn is_possible(command: Command) -> Bool {
   match command {
     :next | :previous => not tour.route_stops.is_empty()
