@@ -71,6 +71,14 @@ test "the arrow keys take a cursor from edge to edge, and the screen follows it"
   expect readings(tab)[1] == "239.5 µs, falling edge" and shown_times(tab) == "212.5 µs to 266.5 µs"
 }
 
+test "without snapping, the arrow keys take a cursor onto a runt" {
+  tab = open_with(faulty_clock())
+  tab.press("c")
+  tab.click("Snap to edges")
+  for _ in 0..10 { tab.press_in("Cursor A", "right") }
+  expect readings(tab)[0] == "110 µs, 4.000 V"
+}
+
 test "the cursors go when they're cleared, or a shorter capture is opened" {
   tab = open_with(faulty_clock())
   tab.click("Fit cursors to the selection")
