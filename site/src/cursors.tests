@@ -79,6 +79,23 @@ test "without snapping, the arrow keys take a cursor onto a runt" {
   expect readings(tab)[0] == "110 µs, 4.000 V"
 }
 
+test "without snapping, the keys read every sample either way, and stop at the ends" {
+  set_time_limit(2m)
+  volts = each([1, 9, 5, 2], [3, 3, 3, 3])
+  tab = open_with(volts.map(value => F64(value)))
+  tab.click("Snap to edges")
+  wanted = List.filled_by(4, at => "{at} {if at == 0 { "s" } else { "µs" }}, {volts[at]}.000 V")
+  for (arrow, passed) in [("right", wanted[1..].list()), ("left", wanted[..3].reversed())] {
+    var seen = List<Text>()
+    for _ in 0..32 {
+      tab.press_in("Cursor A", arrow)
+      if readings(tab) is [reading] and seen.last() != reading { seen.push(reading) }
+    }
+
+    expect seen.filter(reading => wanted.has(reading)) == passed and seen.last() == passed.last()
+  }
+}
+
 test "the cursors go when they're cleared, or a shorter capture is opened" {
   tab = open_with(faulty_clock())
   tab.click("Fit cursors to the selection")
