@@ -16,7 +16,7 @@ It runs in the browser, and sends and saves nothing, so a reload brings back the
 - **Visit the suspects** with N and P, or from the list. A suspect pulse is drawn over a typical one. Runts have their own list, and any list can be downloaded as CSV. The list scrolls to the selection only in a window that's wide enough to have it beside the screen.
 - **Click a bar** of the histogram to visit its pulses.
 - **Zoom** by scrolling or pinching, and **pan** by dragging the trace or the strip under it. Click a pulse to see its measurements.
-- **Slide cursors A and B** in from the top corners. They snap to edges, and the arrow keys take one from edge to edge.
+- **Slide cursors A and B** in from the top corners. They snap to edges, and the arrow keys take one from edge to edge, or in small steps if snapping is off.
 - **Set the dead band,** correct the levels, or measure the low pulses instead.
 
 ## What the words mean

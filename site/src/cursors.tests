@@ -81,7 +81,7 @@ test "without snapping, the arrow keys take a cursor onto a runt" {
 
 test "without snapping, the keys read every sample either way, and stop at the ends" {
   set_time_limit(2m)
-  volts = each([1, 9, 5, 2], [3, 3, 3, 3])
+  volts = each([1, 9, 8, 2], [3, 3, 3, 3])
   tab = open_with(volts.map(value => F64(value)))
   tab.click("Snap to edges")
   wanted = List.filled_by(4, at => "{at} {if at == 0 { "s" } else { "µs" }}, {volts[at]}.000 V")

@@ -3,7 +3,7 @@
 import ./bench
 import ./display
 import ../rules/sample { Ticks }
-import ../rules/snapping { snapped }
+import ../rules/snapping { nudged, snapped }
 
 // While a cursor isn't on the screen, its handle waits at `home`, ready to be dragged in.
 pub table Cursor | label: Str | home: F64 {
@@ -37,23 +37,16 @@ pub fn drag(cursor: Cursor, place: F64) {
   }
 }
 
-pub fn step_forward(cursor: Cursor) {
-  from = handle_time(cursor)
-  if bench.analysis.transitions.first_where(edge => edge.time > from) is some(next) {
-    show_at(cursor, next.time)
+pub fn step(cursor: Cursor, is_forward: Bool) {
+  from = display.viewport.time_at(handle_across(cursor))
+  time = if not @snaps {
+    nudged(from, display.viewport, is_forward)
+  } else if is_forward {
+    bench.analysis.transitions.first_where(edge => edge.time > from)?.time else return
+  } else {
+    bench.analysis.transitions.last_where(edge => edge.time < from)?.time else return
   }
-}
 
-pub fn step_back(cursor: Cursor) {
-  from = handle_time(cursor)
-  if bench.analysis.transitions.last_where(edge => edge.time < from) is some(previous) {
-    show_at(cursor, previous.time)
-  }
-}
-
-fn handle_time(cursor: Cursor) -> Ticks { display.viewport.time_at(handle_across(cursor)) }
-
-fn show_at(cursor: Cursor, time: Ticks) {
   @times[cursor] = time
   if not display.viewport.has(time) { display.center_on(time) }
 }

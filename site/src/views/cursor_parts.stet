@@ -42,8 +42,8 @@ view Handle(cursor: Cursor) {
     aria-label="Cursor {cursor.label}"
     aria-valuenow={percent.round()}
     aria-valuetext={reading_of(cursor) else "not placed"}
-    on.keydown.left.prevent={cursors.step_back(cursor)}
-    on.keydown.right.prevent={cursors.step_forward(cursor)}
+    on.keydown.left.prevent={cursors.step(cursor, is_forward: false)}
+    on.keydown.right.prevent={cursors.step(cursor, is_forward: true)}
   >
     {cursor.label}
   </span>
