@@ -1,4 +1,4 @@
-import test_tabs { css, role }
+import test_tabs { BrowserTab, css, role }
 import ./fixtures { open_small, open_with, points_of, text_of }
 
 with test_tabs
@@ -53,6 +53,21 @@ test "a long paste stays out of the field, and Cancel forgets it and keeps the c
   expect text_of(tab, "#about-capture") == "Pasted samples · 2 samples at 1 MS/s"
   tab.click("Paste or open samples")
   expect tab.value("Samples") == "" and tab.is_disabled("Measure")
+}
+
+fn click_outside_dialog(tab: BrowserTab) {
+  tab.point_at(css("dialog"), -20.0, 20.0)
+  tab.pointer_down()
+  tab.pointer_up()
+}
+
+test "a stray click outside the dialog doesn't lose the samples that were typed" {
+  tab = open_small()
+  tab.click("Paste or open samples")
+  tab.type("Samples", "0, 5, 0")
+  click_outside_dialog(tab)
+  tab.click("Paste or open samples")
+  expect tab.value("Samples") == "0, 5, 0"
 }
 
 test "a million pasted samples are measured, and their one spike is found" {
