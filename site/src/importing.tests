@@ -70,6 +70,34 @@ test "a stray click outside the dialog doesn't lose the samples that were typed"
   expect tab.value("Samples") == "0, 5, 0"
 }
 
+test "only Cancel and Measure empty the dialog, however its samples came" {
+  set_time_limit(2m)
+  tab = open_small()
+  tab.add_file("bus.csv", "text/csv", "0,0\n1,5\n2,0\n".bytes)
+  source = each("typed", "file")
+  tab.click("Paste or open samples")
+  for button in ["Cancel", "Measure"] {
+    if source == "typed" {
+      tab.type("Samples", "0, 5, 0")
+    } else {
+      tab.drop_files(css(".drop-zone"), ["bus.csv"])
+    }
+
+    tab.type("Sample rate", "48k")
+    for is_by_key in [true, false] {
+      if is_by_key { tab.press("escape") } else { click_outside_dialog(tab) }
+      expect tab.count(css("dialog form")) == 0
+      tab.click("Paste or open samples")
+      expect tab.texts(css("figcaption")) is [caption] and caption.starts_with("Found 3 samples.")
+      expect tab.value("Sample rate") == "48k"
+    }
+
+    tab.click(button)
+    tab.click("Paste or open samples")
+    expect (tab.value("Samples"), tab.value("Sample rate")) == ("", "1 MS/s")
+  }
+}
+
 test "a million pasted samples are measured, and their one spike is found" {
   set_time_limit(5m)
   half = ("0\n".repeat(50) + "3.3\n".repeat(50)).repeat(5000)
