@@ -12,7 +12,7 @@ It runs in the browser, and sends and saves nothing, so a reload brings back the
 
 ## Using it
 
-- **Bring samples** by pasting them or dropping a file anywhere on the page. They can be plain volts, or a scope's CSV with a column of seconds. **Generate** makes other signals, and `?samples=5000` in the address shortens the opening one.
+- **Bring samples** by pasting them or dropping a file anywhere on the page. They can be plain volts, or a scope's CSV with a column of seconds. The dialog keeps them until you press Measure or Cancel. **Generate** makes other signals, and `?samples=5000` in the address shortens the opening one.
 - **Visit the suspects** with N and P, or from the list. A suspect pulse is drawn over a typical one. Runts have their own list, and any list can be downloaded as CSV. The list scrolls to the selection only in a window that's wide enough to have it beside the screen.
 - **Click a bar** of the histogram to visit its pulses.
 - **Zoom** by scrolling or pinching, and **pan** by dragging the trace or the strip under it. Click a pulse to see its measurements.

@@ -46,7 +46,4 @@ pub fn discard() {
   @held = none
 }
 
-pub fn close() {
-  discard()
-  @is_open = false
-}
+pub fn hide() { @is_open = false }

@@ -11,37 +11,46 @@ import ../state/importing { Source }
 import ../state/session
 
 const longest_paste_to_edit = 20_000
+const usual_rate = "1 MS/s"
+
+// These outlast the dialog, so that Escape or a stray click outside it loses nothing.
+var typed = ""
+var rate_text = usual_rate
+
+live source: Source? = if importing.held is none and not @typed.is_blank() {
+  importing.pasted(@typed)
+} else {
+  importing.held
+}
+
+live rate_from_times = if @source?.outcome is some(:read(reading)) { reading.rate } else { none }
+live rate = read_rate(@rate_text)
+live is_ready =
+  @source?.outcome is some(:read(_)) and @rate is not none and not importing.hold_file.running
+
+task suggest_rate {
+  restart on @rate_from_times
+
+  if @rate_from_times is some(found) {
+    @rate_text = units.round_quantity(found, "S/s", digits: 7)
+  }
+}
+
+fn accept() {
+  some(Source { name, outcome: :read(reading) }) = @source else return
+  session.open(Capture { name, samples: reading.samples, rate: @rate else return })
+  finish()
+}
+
+fn finish() {
+  @typed = ""
+  @rate_text = usual_rate
+  importing.discard()
+  importing.hide()
+}
 
 pub view ImportDialog() {
-  var typed = ""
-  var rate_text = "1 MS/s"
-
-  live source: Source? = if importing.held is none and not @typed.is_blank() {
-    importing.pasted(@typed)
-  } else {
-    importing.held
-  }
-
-  live rate_from_times = if @source?.outcome is some(:read(reading)) { reading.rate } else { none }
-  live rate = read_rate(@rate_text)
-  live is_ready =
-    @source?.outcome is some(:read(_)) and @rate is not none and not importing.hold_file.running
-
-  task suggest_rate {
-    restart on @rate_from_times
-
-    if @rate_from_times is some(found) {
-      @rate_text = units.round_quantity(found, "S/s", digits: 7)
-    }
-  }
-
-  fn accept() {
-    some(Source { name, outcome: :read(reading) }) = @source else return
-    session.open(Capture { name, samples: reading.samples, rate: @rate else return })
-    importing.close()
-  }
-
-  <dialog.Dialog aria-label="Open samples" on.close={importing.close()}>
+  <dialog.Dialog aria-label="Open samples" on.close={importing.hide()}>
     <form on.submit={accept()}>
       <h3>"Open samples"</h3>
       <uploads.DropZone class="stack" on.files={hold_first(value)}>
@@ -64,7 +73,7 @@ pub view ImportDialog() {
         }
       </label>
       <footer>
-        <button type="button" on.click={importing.close()}>"Cancel"</button>
+        <button type="button" on.click={finish()}>"Cancel"</button>
         <button class="primary" disabled={not @is_ready}>"Measure"</button>
       </footer>
     </form>
