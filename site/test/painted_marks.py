@@ -75,14 +75,14 @@ class Scope:
             yield
         assert self.zooms == 17, self.zooms
 
-    def expect(self, color, volts, at=MIDDLE, on="#screen", contrast=CLEAR):
+    def expect(self, color, volts, at=MIDDLE, on="#screen", contrast=CLEAR, rows=3):
         """Within a few pixels, there's one of that color, unlike most at that height."""
         box = self.tab.run(element(on) + ".getBoundingClientRect().toJSON()")
         in_view = max(10, LAST / 2**self.zooms)
         x = round(box["x"] + box["width"] * (0.5 + (at - MIDDLE) / in_view))
         y = int(box["y"] + box["height"] * (self.top - volts) / (self.top - self.bottom))
         seen = set()
-        for row in self.tab.pixels(0, y - 1, round(box["right"]) + 3, 3):
+        for row in self.tab.pixels(0, y - rows // 2, round(box["right"]) + 3, rows):
             [(usual, _)] = collections.Counter(row[round(box["x"]) :]).most_common(1)
             seen |= {pixel for pixel in row[x - 3 : x + 3] if math.dist(pixel, usual) >= contrast}
         if not any(color in ("any mark", name_of(pixel)) for pixel in seen):
@@ -130,6 +130,13 @@ def a_suspect_shows_at_every_zoom(tab):
             scope.expect(color, peak, at=MIDDLE + 0.5)
 
 
+def a_dip_does_not_hide_an_odd_peak(tab):
+    faults = {**three_wide(MIDDLE + 10, 2.8), **three_wide(MIDDLE + 130, 1.3)}
+    scope = Scope(tab, "Under a dip", 0, faults)
+    for on in ["#screen", "#overview"]:
+        scope.expect("amber", 2.8, on=on, rows=5)
+
+
 def a_spike_shows_though_a_surge_flattens_it(tab):
     scope = Scope(tab, "A surge", 0, {200_000: 500.0, MIDDLE: 0.6})
     scope.expect("blue", 0.3)
@@ -155,6 +162,7 @@ with open_tab("/?samples=100") as tab:
 
     a_spike_shows_at_every_zoom(tab)
     a_suspect_shows_at_every_zoom(tab)
+    a_dip_does_not_hide_an_odd_peak(tab)
     a_spike_shows_though_a_surge_flattens_it(tab)
     noise_fades_the_spikes_but_none_vanishes(tab)
 
