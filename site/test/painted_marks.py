@@ -137,6 +137,20 @@ def a_dip_does_not_hide_an_odd_peak(tab):
         scope.expect("amber", 2.8, on=on, rows=5)
 
 
+def neither_color_hides_the_other(tab):
+    amber = three_wide(10, 2.8)
+    pink = {**three_wide(100, 2.0), **three_wide(130, 1.3)}  # These two cover every voltage.
+    for lone, burst in [(amber, pink), (pink, amber)]:
+        faults = {MIDDLE + at: volts for at, volts in lone.items()}
+        for cycle in range(MIDDLE - 8000, MIDDLE + 8000, 500):
+            faults |= {cycle + at: volts for at, volts in burst.items()}
+        scope = Scope(tab, "In a burst of the other color", 0, faults)
+        for on in ["#screen", "#overview"]:
+            for volts in [0.5, 1.3, 2.0, 2.8]:
+                scope.expect("amber", volts, on=on, rows=5)
+                scope.expect("pink", volts, on=on, rows=5)
+
+
 def a_spike_shows_though_a_surge_flattens_it(tab):
     scope = Scope(tab, "A surge", 0, {200_000: 500.0, MIDDLE: 0.6})
     scope.expect("blue", 0.3)
@@ -159,6 +173,7 @@ with open_tab("/?samples=100") as tab:
         tab.resize(width, 800)
         tab.set_dark_mode(is_dark)
         each_mark_stands_out_from_the_band(tab)
+        neither_color_hides_the_other(tab)
 
     a_spike_shows_at_every_zoom(tab)
     a_suspect_shows_at_every_zoom(tab)
