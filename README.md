@@ -38,7 +38,7 @@ Samples are kept to a microvolt, within ±1000 V. They have to be evenly spaced,
 
 A busy trace becomes a solid band, so suspects and spikes are marked inside it, at every zoom.
 
-- **Runts and dips are pink, and other suspects amber,** on the screen and the strip. Where they overlap, pink is on top.
+- **Runts and dips are pink, and other suspects amber,** on the screen and the strip. Where they overlap, they alternate in stripes.
 - **A spike is a blue stem with a white tip,** on the screen only. The stem starts at its nearer neighbor's voltage and goes under the suspects, and the tip goes over them. A spike that's a suspect's peak has just a tip, in that suspect's color.
 - **Blue and white fade once there are over a hundred tips in view,** so that suspects stand out from noise. They never vanish.
 - **A sample that sticks out by less than a tenth of the swing isn't marked,** so the band can hide it until you zoom in. The Levels panel gives that limit in volts. Nor are the first and last samples marked, or any in a flat capture.

@@ -15,7 +15,9 @@ view Page() {
 
   <div
     class="app dark"
-    on.keydown={if @listener.press(event, commands.heard) is some(command) { commands.run(command) }}
+    on.keydown={
+      if @listener.press(event, commands.heard) is some(command) { commands.run(command) }
+    }
     on.paste={take_paste(event)}
     on.drop={hold_first(event.files)}
   >

@@ -29,7 +29,9 @@ fn is_rare(value: Int, sorted: [Int], nearness: Nearness) -> Bool {
 }
 
 // The greatest of the values, apart from a few.
-pub fn usual_most(values: [Int]) -> Int? { values.sorted().get(values.size - 1 - few_out_of(values.size)) }
+pub fn usual_most(values: [Int]) -> Int? {
+  values.sorted().get(values.size - 1 - few_out_of(values.size))
+}
 
 // One in fifty, though a short capture may have up to three. Under eight values are too few to
 // judge.

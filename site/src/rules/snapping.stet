@@ -19,12 +19,16 @@ pub fn snapped(time: Ticks, edges: [Transition], viewport: Viewport) -> Ticks {
   in_view.min_by(edge => (edge.time - time).abs())?.time else time
 }
 
-// Where an arrow key takes a cursor that isn't snapping. A step is about a hundredth of the screen in
-// whole samples, or from close up a tenth of a sample, so that it lands on each one.
+// Where an arrow key takes a cursor that isn't snapping. A step is about a hundredth of the screen
+// in whole samples, or from close up a tenth of a sample, so that it lands on each one.
 pub fn nudged(time: Ticks, viewport: Viewport, is_forward: Bool) -> Ticks {
   require 0 <= time <= viewport.length
   claim 0 <= result <= viewport.length
-  claim if is_forward { result > time or result == viewport.length } else { result < time or result == 0 }
+  claim if is_forward {
+    result > time or result == viewport.length
+  } else {
+    result < time or result == 0
+  }
 
   step = max(viewport.size / (100 * ticks_per_sample) * ticks_per_sample, ticks_per_sample / 10)
   steps = if is_forward { time / step + 1 } else { time.ceil_div(step) - 1 }

@@ -1,6 +1,13 @@
 .trace.ghost { --tone: #c9d6da; stroke-width: 1; opacity: 0.5 }
 .trace.suspect { stroke-width: 2 }
 
+/* Amber is painted again over pink, in stripes, so that both show wherever they overlap. */
+.trace.stripes {
+  --tone: var(--odd);
+  fill: none;
+  mask: repeating-linear-gradient(#000 0 var(--stripe, 3px), #0000 0 calc(2 * var(--stripe, 3px))) view-box no-clip;
+}
+
 /* Noise makes thousands of these, and round ends or soft edges are slow to paint. */
 .spike { fill: none; stroke: var(--spike); stroke-width: 2; stroke-linecap: square; shape-rendering: crispEdges }
 .spike.tips { stroke: var(--spike-tip); stroke-width: 4; stroke-linecap: butt }

@@ -24,11 +24,12 @@ pub view Ghost() {
 
 // From far out a busy trace is a solid band, and these colors are what shows inside it.
 pub view SuspectTraces(plot: Plot) {
-  <path class="trace suspect odd" d={outline_of_each(bench.capture.samples, plot, @odd_pulses)}/>
-  <path
-    class="trace suspect runt"
-    d={outline_of_each(bench.capture.samples, plot, @runts_and_dips)}
-  />
+  odd = outline_of_each(bench.capture.samples, plot, @odd_pulses)
+  runts = outline_of_each(bench.capture.samples, plot, @runts_and_dips)
+
+  <path class="trace suspect odd" d={odd}/>
+  <path class="trace suspect runt" d={runts}/>
+  if not runts.is_empty() { <path class="trace suspect stripes" d={odd}/> }
 }
 
 pub view SpikeStems() {

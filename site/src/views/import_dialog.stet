@@ -25,15 +25,14 @@ live source: Source? = if importing.held is none and not @typed.is_blank() {
 
 live rate_from_times = if @source?.outcome is some(:read(reading)) { reading.rate } else { none }
 live rate = read_rate(@rate_text)
+
 live is_ready =
   @source?.outcome is some(:read(_)) and @rate is not none and not importing.hold_file.running
 
 task suggest_rate {
   restart on @rate_from_times
 
-  if @rate_from_times is some(found) {
-    @rate_text = units.round_quantity(found, "S/s", digits: 7)
-  }
+  if @rate_from_times is some(found) { @rate_text = units.round_quantity(found, "S/s", digits: 7) }
 }
 
 fn accept() {

@@ -10,3 +10,6 @@
 svg { overflow: visible; cursor: ew-resize; touch-action: pan-y; user-select: none }
 .trace { stroke-width: 1; opacity: 0.7 }
 .frame { fill: #ffffff14; stroke: #ffffffcc }
+
+/* The strip squashes its drawing to a tenth of the height. */
+#overview { --stripe: 20px }
