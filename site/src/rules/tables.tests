@@ -94,3 +94,14 @@ test "even times are accepted, though they're rounded to a third of a step" (
   text = List.filled_by(500, at => "{(Int(start) + at * step) / 10},0").join("\n")
   expect read_samples(text).rate is some(rate) and (rate * F64(step)).is_near(10.0, 0.01)
 }
+
+test "a noisy list that's wrapped isn't taken for a table" {
+  var rng = random.new(1)
+  for _ in 0..3000 {
+    (width, count) = (rng.between(3, 10), rng.between(20, 30))
+    samples = List.filled_by(width * count, _ => i32(rng.below(3_300_000)))
+    text = samples.chunks(width).map(row => row.map(it => "{to_volts(it)}").join(", ")).join("\n")
+    expect read_samples(text) succeeds
+    expect read_samples(text).samples == samples
+  }
+}
