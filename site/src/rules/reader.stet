@@ -50,7 +50,8 @@ pub fn read_samples(text: Str) -> Reading {
   // rising, and its columns won't each have a heading.
   has_headings = lines[..first].any(line => is_heading_for(line, columns))
   is_table = columns == 2
-    or (columns > 2 and (has_headings or keeps_rising(opening) or keeps_rising(spread)))
+    or (columns > 2
+      and (has_headings or keeps_rising(opening, lapses: 1) or keeps_rising(spread, lapses: 0)))
   reading = if is_table and rows[1..].any(row => first_number(row) is not none) {
     read_rows(lines, first)
   } else {
@@ -68,14 +69,16 @@ fn is_heading_for(line: Str, columns: Size) -> Bool {
   columns == split_cells(names).size or columns == fields.count(field => not field.is_blank())
 }
 
-fn keeps_rising(lines: [Str]) -> Bool {
+// Whether the first column rises in most of its steps, and fails to in no more than `lapses`.
+fn keeps_rising(lines: [Str], lapses: Size) -> Bool {
   firsts = lines.filter_map(first_number)
   var rises = 0
   for i in 1..firsts.size {
     if firsts[i] > firsts[i - 1] { rises += 1 }
   }
 
-  rises >= 2 and 4 * rises >= 3 * (firsts.size - 1)
+  steps = firsts.size - 1
+  rises >= 2 and 4 * rises >= 3 * steps and steps - rises <= lapses
 }
 
 fn read_voltages(lines: [Str], first: Size, is_wrapped: Bool) -> Reading {
