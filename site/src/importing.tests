@@ -98,6 +98,24 @@ test "only Cancel and Measure empty the dialog, however its samples came" {
   }
 }
 
+test "a file's rate goes with the file, but a rate that was typed stays" {
+  tab = open_small()
+  tab.add_file("bus.csv", "text/csv", "0,0\n4e-9,3\n".bytes)
+  tab.drop_files(css("main"), ["bus.csv"])
+  expect tab.value("Sample rate") == "250 MS/s"
+  is_typed = each(false, true)
+  if is_typed { tab.type("Sample rate", "48k") }
+  if each(true, false) {
+    tab.click("Use something else")
+    tab.type("Samples", "0, 5, 0")
+  } else {
+    tab.press("escape")
+    tab.paste(css("h1"), "0, 5, 0")
+  }
+
+  expect tab.value("Sample rate") == if is_typed { "48k" } else { "1 MS/s" }
+}
+
 test "a million pasted samples are measured, and their one spike is found" {
   set_time_limit(5m)
   half = ("0\n".repeat(50) + "3.3\n".repeat(50)).repeat(5000)
