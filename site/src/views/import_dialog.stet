@@ -16,6 +16,7 @@ const usual_rate = "1 MS/s"
 // These outlast the dialog, so that Escape or a stray click outside it loses nothing.
 var typed = ""
 var rate_text = usual_rate
+var suggested_rate = usual_rate
 
 live source: Source? = if importing.held is none and not @typed.is_blank() {
   importing.pasted(@typed)
@@ -32,7 +33,10 @@ live is_ready =
 task suggest_rate {
   restart on @rate_from_times
 
-  if @rate_from_times is some(found) { @rate_text = units.round_quantity(found, "S/s", digits: 7) }
+  was_typed = @rate_text != @suggested_rate
+  @suggested_rate =
+    @rate_from_times.map(found => units.round_quantity(found, "S/s", digits: 7)) else usual_rate
+  if @rate_from_times is not none or not was_typed { @rate_text = @suggested_rate }
 }
 
 fn accept() {
