@@ -10,6 +10,17 @@ It runs in the browser, and sends and saves nothing, so a reload brings back the
     stet test --scripts    # also checks the page's pixels, which needs Python 3.10 or later
     stet release           # writes the site to site/dist
 
+## Questions for the owner
+
+The brief is silent on these, and each says what the page does today.
+
+1. **Should a capture outlast a reload?** A reload or Generate replaces it without asking, along with corrected levels and the cursors.
+2. **Should a CSV's units be read, and its channel be chosen?** Under headings such as "(us)" and "(mV)", 900 is taken as 900 V, and only the rate can be corrected.
+3. **Should a common fault be a suspect, or the histogram zoom in?** If one pulse in twenty is narrow, none is listed. One very long pulse then puts them in the same bar as the good ones, so that only Min hints at them.
+4. **Should a clock that stops for good be a suspect?** Its last gap is cut off by the capture, so it isn't listed.
+5. **Should noise that just reaches the dead band count as runts?** It does, until the band is raised.
+6. **When low pulses are measured, what's a peak above the high level called?** It's listed as "Undershoot", since it's in a gap.
+
 ## Using it
 
 - **Bring samples** by pasting them or dropping a file anywhere on the page. They can be plain volts, or a scope's CSV with a column of seconds. The dialog keeps them until you press Measure or Cancel. **Generate** makes other signals, and `?samples=5000` in the address shortens the opening one.
@@ -50,9 +61,9 @@ The proofs are about the functions in site/src/rules that the page calls, for ev
 | Proved | Where it stops, and tests take over |
 |-|-|
 | **Rising and falling edges strictly alternate.** | |
-| **Noise inside the dead band never adds an edge.** Every edge crosses the whole of the chosen band, and every such crossing is an edge | Finding the levels, which the band follows |
+| **Noise inside the dead band never adds an edge.** Every edge crosses the whole of the chosen band, and every such crossing is an edge | Finding the levels, which the band follows. With wrong levels every claim here still holds, of the wrong pulses |
 | **Every whole pulse is measured, once and in order,** and so is every gap. Its width and overshoot are as defined above | The values of rise and fall times |
-| **Pulses that either end cuts off are left out.** The statistics and the list of pulses have just the whole ones, no suspect is cut off, and the number that were left out is right. Min and Max are exact, and no more than half the values are on either side of the median | The standard deviation, and that a median is half way between two middle values |
+| **Pulses that either end cuts off are left out.** The statistics and the list of pulses have just the whole ones, no suspect is cut off, and the number that were left out counts just those with one edge in the capture. Min and Max are exact, and no more than half the values are on either side of the median | The standard deviation, and that a median is half way between two middle values |
 | **Every runt and dip is found, once and in order, with its peak, and nothing else is called one.** The list of runts has just the runts | |
 | **The suspects are in order of time,** and include every runt, every dip, and just those pulses that were judged odd | Judging a pulse or a gap odd, that every odd gap is listed, and that no suspect is listed twice |
 | **Next and Previous skip nothing, and come round,** if each finding in the list starts after the one before | That no two start at the same time |
@@ -61,16 +72,17 @@ The proofs are about the functions in site/src/rules that the page calls, for ev
 | **Every spike is found, and nothing else is taken for one.** Each goes on to be marked in some color | Which color it gets, and so whether it has a stem |
 | **Every spike in view is marked out to its voltage, at every zoom.** A stem covers the whole spike, up to the screen's height, and a tip as much of its end as fills an eightieth of that height. A stem spans under 1/500 of the screen's time, and a tip under 1/250. Neither has a voltage that no spike has within that time | Writing the path, and which mark is on top |
 | **Every suspect in view is drawn out to its peak, and nothing else is colored.** Each of its samples in view is in a column that's under a thousandth of the screen wide. No column has a voltage that no suspect passes within its time | Writing the path, and which color it gets |
-| **A cursor snaps to the nearest edge on the screen,** if there is one | Turning the pointer's place into a time, and the arrow keys |
+| **A cursor snaps to the nearest edge on the screen,** if there is one | Turning the pointer's place into a time, and the arrow keys' steps from edge to edge |
+| **Without snapping, an arrow key moves a cursor its own way,** until it stops at the capture's end | The size of the step |
 | **Zooming and panning never take the screen off the capture.** | That a new capture resets the screen, which the page tests check after every event |
 
 Where a claim calls a function of the code's, such as `Gates.new` or `Viewport.has`, other claims fix that function's answer. The exception is `Plot.shapes`, which writes a path, and is only tested.
 
 Reading and writing text, the generator, and all else that the page does are **only tested:**
 
-- **Generated tests** compare rise and fall times with a slow model, read paths back, and bound the number of bars.
+- **Generated tests** compare rise and fall times with a slow model, read paths and CSV files back, and bound the number of bars. They also look for the levels of simulated boards, and for a stalled clock among other faults.
 - **Page tests** read back figures, lists and paths, and compare them with answers that were worked out by hand.
-- **site/test/painted_marks.py** pastes a million samples into the built page, and reads its pixels. Each kind of mark has to have its color and stand out from the band, on a phone and a laptop. On the laptop it also tries every step of the zoom, heavy noise and a huge surge. It doesn't judge color blindness.
+- **site/test/painted_marks.py** pastes a million samples into the built page, and reads its pixels. Each kind of mark has to have its color and stand out from the band, on a phone and a laptop, and pink and amber mustn't hide each other. On the laptop it also tries every step of the zoom, heavy noise and a huge surge. It doesn't judge color blindness.
 
 The limits on a type, such as that a capture has two samples and that the levels are 0.1 mV apart, are **checked at run time** wherever the compiler hasn't proved them.
 
