@@ -10,22 +10,13 @@ It runs in the browser, and sends and saves nothing, so a reload brings back the
     stet test --scripts    # also checks the page's pixels, which needs Python 3.10 or later
     stet release           # writes the site to site/dist
 
-## Questions for the owner
-
-The brief is silent on these, and each says what the page does today.
-
-1. **Should a capture outlast a reload?** A reload or Generate replaces it without asking, along with corrected levels and the cursors.
-2. **Should a CSV's units be read, and its channel be chosen?** Under headings such as "(us)" and "(mV)", 900 is taken as 900 V, and only the rate can be corrected.
-3. **Should a common fault be a suspect, or the histogram zoom in?** If one pulse in twenty is narrow, none is listed. One very long pulse then puts them in the same bar as the good ones, so that only Min hints at them.
-4. **Should a clock that stops for good be a suspect?** Its last gap is cut off by the capture, so it isn't listed.
-5. **Should noise that just reaches the dead band count as runts?** It does, until the band is raised.
-6. **When low pulses are measured, what's a peak above the high level called?** It's listed as "Undershoot", since it's in a gap.
-
 ## Using it
 
 - **Bring samples** by pasting them or dropping a file anywhere on the page. They can be plain volts, or a scope's CSV with a column of seconds. The dialog keeps them until you press Measure or Cancel. **Generate** makes other signals, and `?samples=5000` in the address shortens the opening one.
-- **Visit the suspects** with N and P, or from the list. A suspect pulse is drawn over a typical one. Runts have their own list, and any list can be downloaded as CSV. The list scrolls to the selection only in a window that's wide enough to have it beside the screen.
+- **Choose a channel** in the dialog, if the table has several. Each goes by its heading, or by its number if it has none, and each new file starts at its first. If one is refused, another can still be chosen.
+- **Visit the suspects** with N and P, or from the list. A suspect pulse is drawn over a typical one. Runts have their own list, and any list can be downloaded as CSV.
 - **Click a bar** of the histogram to visit its pulses.
+- **Zoom in on the chosen bar** with its button or Z, as often as that parts its pulses. They're drawn as if they were all there were, and the panel counts those outside. Suspects, amber parts and statistics still come from the whole capture. **Whole histogram** or H goes back, and so does a new capture, another measure, other levels, another dead band, or switching between high and low pulses.
 - **Zoom** by scrolling or pinching, and **pan** by dragging the trace or the strip under it. Click a pulse to see its measurements.
 - **Slide cursors A and B** in from the top corners. They snap to edges, and the arrow keys take one from edge to edge, or in small steps if snapping is off.
 - **Set the dead band,** correct the levels, or measure the low pulses instead.
@@ -43,7 +34,17 @@ The brief is silent on these, and each says what the page does today.
 | Suspect | A runt, a dip, a pulse that crosses the band but stays short of 90%, or a pulse or gap with a measurement that few others are near. "Few" is one in fifty, or up to three in a short capture, so a fault that's commoner than that shows only in the histogram. A gap's width isn't judged if an odd pulse beside it, or the runts in it, could account for that width |
 | Spike | A sample that's above both its neighbors, or below both, by at least a tenth of the swing between the levels in use. Being one puts it in no list. The suspect that's listed as "Spike" is an oddly narrow pulse with one sample past the band |
 
-Samples are kept to a microvolt, within ±1000 V. They have to be evenly spaced, so that no stretch is off by more than a sample and 1%. Times count from the first. A CSV's first channel is the one that's read, in seconds and volts whatever its headings say, and a row with a value missing is refused. Three or more columns with neither headings nor rising times are read as one list that's wrapped.
+Samples are kept to a microvolt, within ±1000 V. They have to be evenly spaced, so that no stretch is off by more than a sample and 1%. Times count from the first. A CSV is read in seconds and volts whatever its headings say, and a row with a value missing is refused. Three or more columns with neither headings nor rising times are read as one list that's wrapped, and the dialog says so.
+
+## Limits that the owner has accepted
+
+- **Nothing outlasts a reload or Generate.** Either replaces the capture without asking, along with corrected levels and the cursors.
+- **A fault as common as one in twenty isn't a suspect.** Look for it in the histogram.
+- **Nor is a clock that stops for good,** since an idle line looks the same.
+- **Noise that reaches the dead band counts as runts,** until the band is raised.
+- **Spikes' tips are faint in heavy noise.**
+- **A phone's list doesn't follow the selection.** It scrolls there only in a window that's wide enough to have it beside the screen.
+- **Very busy captures are slower.** 500,000 pulses take about 2 s to open, and with 112,000 suspects a frame takes about 50 ms.
 
 ## What shows from far out
 
