@@ -1,0 +1,71 @@
+// A file's units and channels, from the dialog to the measurements.
+import test_tabs { BrowserTab, css, role }
+import ./fixtures { open_small, text_of }
+
+with test_tabs
+
+// Five pulses of three samples.
+fn clock(high: Str) -> List<Text> {
+  List.filled_by(33, at => if at % 6 < 3 { "0" } else { "{high}" })
+}
+
+// The times are 0, 0.5, 1 and so on.
+fn csv(headings: Str, channels: [List<Text>]) -> Text {
+  rows = List.filled_by(33, at => "{F64(at) / 2.0},{channels.map(cells => cells[at]).join(",")}")
+  "{headings}\n{rows.join("\n")}"
+}
+
+fn drop_file(tab: BrowserTab, bytes: [u8]) {
+  tab.add_file("scope.csv", "text/csv", bytes)
+  tab.drop_files(css(".drop-zone"), ["scope.csv"])
+}
+
+fn open_dialog() -> BrowserTab {
+  tab = open_small()
+  tab.click("Paste or open samples")
+  tab
+}
+
+fn open_file(bytes: [u8]) -> BrowserTab {
+  tab = open_dialog()
+  drop_file(tab, bytes)
+  tab
+}
+
+// Presses Measure, and gives the levels and each pulse's width.
+fn measure(tab: BrowserTab) -> (Text, List<Text>) {
+  tab.click("Measure")
+  ("{tab.value("Low (V)")} V to {tab.value("High (V)")} V", tab.texts(css(".finding small")))
+}
+
+fn five(width: Str) -> List<Text> { List.filled(5, "{width}") }
+
+test "a table is measured in the units of its headings" {
+  headings = each("Time (us),CH1 (mV)", "Time,Channel A\n(us),(mV)\n")
+  tab = open_file(csv(headings, [clock("900")]))
+  expect tab.value("Sample rate") == "2 MS/s"
+  expect text_of(tab, "#units") == "Times are taken as microseconds, and voltages as millivolts."
+  expect measure(tab) == ("0 V to 0.9 V", five("1.500 µs"))
+}
+
+test "the limit of 1000 V applies after converting, and the rate can still be corrected" {
+  tab = open_file(csv("Time (us),CH1 (mV)", [clock("1000001")]))
+  expect tab.texts(role(:alert)) == ["Line 5: 1000001 mV isn't within ±1000 V."]
+  drop_file(tab, csv("Time (us),CH1 (mV)", [clock("3300")]))
+  tab.type("Sample rate", "1k")
+  expect measure(tab) == ("0 V to 3.3 V", five("3.000 ms"))
+}
+
+test "a single column has a unit too, which is volts unless it's a listed one" {
+  (heading, unit, high) =
+    each(("Voltage [mV]", "millivolts", "0.9"), ("Voltage (raw)", "volts", "900"))
+  tab = open_file("{heading}\n{clock("900").join("\n")}")
+  expect text_of(tab, "#units") == "Voltages are taken as {unit}."
+  expect measure(tab) == ("0 V to {high} V", five("3.000 µs"))
+}
+
+test "an old instrument's µ is read, though it isn't in UTF-8" {
+  text = csv("Time (µs),CH1 (µV)", [clock("900000")])
+  tab = open_file(text.bytes.replace("µ", [0xb5]))
+  expect measure(tab) == ("0 V to 0.9 V", five("1.500 µs"))
+}
