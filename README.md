@@ -12,7 +12,7 @@ It runs in the browser, and sends and saves nothing, so a reload brings back the
 
 ## Using it
 
-- **Bring samples** by pasting them or dropping a file anywhere on the page. They can be plain volts, or a scope's CSV with a column of seconds. The dialog keeps them until you press Measure or Cancel. **Generate** makes other signals, and `?samples=5000` in the address shortens the opening one.
+- **Bring samples** by pasting them or dropping a file anywhere on the page. They can be plain voltages, or a scope's CSV with a column of times. The dialog says which units it took, and keeps the samples until you press Measure or Cancel. **Generate** makes other signals, and `?samples=5000` in the address shortens the opening one.
 - **Choose a channel** in the dialog, if the table has several. Each goes by its heading, or by its number if it has none, and each new file starts at its first. If one is refused, another can still be chosen.
 - **Visit the suspects** with N and P, or from the list. A suspect pulse is drawn over a typical one. Runts have their own list, and any list can be downloaded as CSV.
 - **Click a bar** of the histogram to visit its pulses.
@@ -34,7 +34,14 @@ It runs in the browser, and sends and saves nothing, so a reload brings back the
 | Suspect | A runt, a dip, a pulse that crosses the band but stays short of 90%, or a pulse or gap with a measurement that few others are near. "Few" is one in fifty, or up to three in a short capture, so a fault that's commoner than that shows only in the histogram. A gap's width isn't judged if an odd pulse beside it, or the runts in it, could account for that width |
 | Spike | A sample that's above both its neighbors, or below both, by at least a tenth of the swing between the levels in use. Being one puts it in no list. The suspect that's listed as "Spike" is an oddly narrow pulse with one sample past the band |
 
-Samples are kept to a microvolt, within ±1000 V. They have to be evenly spaced, so that no stretch is off by more than a sample and 1%. Times count from the first. A CSV is read in seconds and volts whatever its headings say, and a row with a value missing is refused. Three or more columns with neither headings nor rising times are read as one list that's wrapped, and the dialog says so.
+Samples are kept to a microvolt, within ±1000 V after converting their unit. They have to be evenly spaced, so that no stretch is off by more than a sample and 1%. Times count from the first. A row with a value missing is refused. Three or more columns with neither headings nor rising times are read as one list that's wrapped, and the dialog says so.
+
+## A file's units
+
+- **Only the last line of headings that isn't blank gives units.** A unit is in round or square brackets at the end of its column's heading, as in "CH1 (mV)" or just "[us]". A list of voltages can have one too.
+- **Times may be in s, ms, us, µs, ns or ps, and voltages in V, mV, uV or µV,** with capitals as shown. With anything else, such as "(kV)", "(mv)" or "mV" without brackets, or with nothing, a column is in seconds or volts.
+- A µ may also be the Greek letter, and a file that isn't in UTF-8 is read as Latin-1.
+- Headings that only spaces part are split at wide gaps, after brackets or between words, whichever first gives one for each column. If none does, the voltages are taken as volts.
 
 ## Limits that the owner has accepted
 

@@ -30,7 +30,8 @@ test "a dropped file brings its name and its rate" {
   tab.add_file("bus.csv", "text/csv", "t,a,b\n0,0,9\n4e-9,3,9\n8e-9,0,9\n".bytes)
   tab.drop_files(css("main"), ["bus.csv"])
   expect text_of(tab, "figcaption")
-    == "Found 3 samples. Skipped 1 line of headings. The first column is taken as seconds."
+    == "Found 3 samples. Skipped 1 line of headings."
+      + " Times are taken as seconds, and voltages as volts."
       + " Only the first of 2 channels is used."
   tab.click("Measure")
   expect text_of(tab, "#about-capture") == "bus.csv · 3 samples at 250 MS/s"
@@ -41,14 +42,15 @@ test "a file's byte order mark doesn't cost it its first sample" {
   tab.add_file("excel.csv", "text/csv", "\u{feff}1\n2\n3".bytes)
   tab.click("Paste or open samples")
   tab.drop_files(css(".drop-zone"), ["excel.csv"])
-  expect text_of(tab, "figcaption") == "Found 3 samples."
+  expect text_of(tab, "figcaption") == "Found 3 samples. Voltages are taken as volts."
 }
 
 test "a long paste stays out of the field, and Cancel forgets it and keeps the capture" {
   tab = open_with([0.0, 1.0])
   tab.click("Paste or open samples")
   tab.paste("Samples", "1.25\n".repeat(5000))
-  expect text_of(tab, "figcaption") == "Found 5,000 samples." and tab.count(css("textarea")) == 0
+  expect text_of(tab, "figcaption") == "Found 5,000 samples. Voltages are taken as volts."
+  expect tab.count(css("textarea")) == 0
   tab.click("Cancel")
   expect text_of(tab, "#about-capture") == "Pasted samples · 2 samples at 1 MS/s"
   tab.click("Paste or open samples")

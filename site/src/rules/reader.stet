@@ -1,4 +1,6 @@
 // Reads samples from text: either plain voltages, or rows that have a time and then a voltage.
+import ./file_units { TimeUnit, VoltageUnit, read_scaled, time_unit_of, voltage_unit_of }
+import ./headings { list_headings, table_headings }
 import ./sample { Sample, from_volts, max_volts }
 
 // `rate` comes from the times, if there were any. `channels` is how many voltages each row had, of
@@ -6,6 +8,8 @@ import ./sample { Sample, from_volts, max_volts }
 pub data Reading {
   samples: List<Sample>,
   rate: F64? = none,
+  time_unit: TimeUnit? = none,
+  voltage_unit: VoltageUnit = :volts,
   heading_lines: Size = 0,
   channels: Size = 1,
 }
@@ -43,7 +47,11 @@ pub fn read_samples(text: Str) -> Reading {
   inspected = opening + spread
 
   // A row with blank cells may not show by itself that its comma is a decimal mark.
-  if inspected.any(has_decimal_commas) { return read_samples(text.replace(",", ".")) }
+  if inspected.any(has_decimal_commas) {
+    headings = lines[..first].map(line => "{line}\n").join("")
+    return read_samples(headings + rows.join("\n").replace(",", "."))
+  }
+
   columns = inspected.map(count_numbers).max() else panic("there's a first row")
 
   // A long list of voltages may be wrapped over several lines. But then its first column won't keep
@@ -82,33 +90,45 @@ fn keeps_rising(lines: [Str], lapses: Size) -> Bool {
 }
 
 fn read_voltages(lines: [Str], first: Size, is_wrapped: Bool) -> Reading {
+  units = list_headings(lines[..first]).filter_map(heading => voltage_unit_of(heading.unit))
+  voltage_unit = units.first() else :volts
   var samples = List<Sample>()
   for index in first..lines.size {
     cells = cells_of(lines[index])
-    for cell in cells { samples.push(sample_in(cell, index + 1)) }
+    for cell in cells { samples.push(sample_in(cell, voltage_unit, index + 1)) }
     if cells.size > 1 and not is_wrapped { fail ReadError.shifted_row(index + 1) }
   }
 
-  Reading { samples, heading_lines: first }
+  Reading { samples, voltage_unit, heading_lines: first }
 }
 
 fn read_rows(lines: [Str], first: Size) -> Reading {
   (columns, place) = (count_numbers(lines[first]), voltage_place(lines[first]))
+  headings = table_headings(lines[..first], lines[first], max(2, cells_of(lines[first]).size))
+  time_unit = time_unit_of(headings[0].unit) else :seconds
+  voltage_unit = voltage_unit_of(headings[1].unit) else :volts
   var samples = List<Sample>(), times = Times {}, stamps = List<Stamp>()
   for index in first..lines.size {
     (row, line) = (lines[index], index + 1)
     cells = cells_of(row)
     if cells.is_empty() { continue }
-    time = number_in(cells[0], line)
+    time = number_in(cells[0], time_unit.power, line)
     if cells.size < max(2, columns) { fail ReadError.short_row(line) }
     if voltage_place(row) != place { fail ReadError.shifted_row(line) }
     if not times.add(time) { fail ReadError.uneven_times(line) }
-    samples.push(sample_in(cells[1], line))
+    samples.push(sample_in(cells[1], voltage_unit, line))
     stamps.push(Stamp { line, time })
   }
 
   if first_adrift(stamps, times.mean_step()) is some(line) { fail ReadError.uneven_times(line) }
-  Reading { samples, rate: 1.0 / times.mean_step(), heading_lines: first, channels: columns - 1 }
+  Reading {
+    samples,
+    rate: 1.0 / times.mean_step(),
+    time_unit,
+    voltage_unit,
+    heading_lines: first,
+    channels: columns - 1,
+  }
 }
 
 // How many columns after the time the next value is, which is more than one if a cell is blank.
@@ -188,10 +208,13 @@ fn first_number(line: Str) -> F64? { (try cells_of(line).first()).to_float() }
 
 fn count_numbers(line: Str) -> Size { cells_of(line).count(cell => cell.to_float() is not none) }
 
-fn number_in(cell: Str, line: Int) -> F64 {
-  cell.to_float() else fail ReadError.not_a_number(line, cell.first_bytes(24))
+fn number_in(cell: Str, power: Int, line: Int) -> F64 {
+  read_scaled(cell, power) else fail ReadError.not_a_number(line, cell.first_bytes(24))
 }
 
-fn sample_in(cell: Str, line: Int) -> Sample {
-  from_volts(number_in(cell, line)) else fail ReadError.out_of_range(line, cell.first_bytes(24))
+fn sample_in(cell: Str, unit: VoltageUnit, line: Int) -> Sample {
+  from_volts(number_in(cell, unit.power, line)) else {
+    suffix = if unit is :volts { "" } else { " {unit.symbol}" }
+    fail ReadError.out_of_range(line, "{cell.first_bytes(24)}{suffix}")
+  }
 }

@@ -14,16 +14,42 @@ test "voltages may be on lines of their own, in a row, or wrapped" {
 
 test "a time column gives the rate, and headings are skipped" {
   text = each(
-    "Model,DS1054\nTime (µs),CH1,CH2\n-0.25,1.5,9\n0,2,9\n0.25,3,9\n",
+    "Model,DS1054\nTime (s),CH1,CH2\n-0.25,1.5,9\n0,2,9\n0.25,3,9\n",
     "Modell;DS1054\nZeit;CH1;CH2\n-0,25;1,5;9\n0;2;9\n0,25;3;9",
     "\ntime\tone\ttwo\n-0,25\t1,5\t9\n0\t2\t9\n0,25\t3\t9",
   )
   expect read_samples(text) == Reading {
     samples: [1_500_000, 2_000_000, 3_000_000],
     rate: 4.0,
+    time_unit: :seconds,
     heading_lines: 2,
     channels: 2,
   }
+}
+
+fn units_of(headings: Str, rows: Str) -> Text {
+  reading = read_samples("{headings}\n{rows}")
+  "{reading.time_unit?.symbol else "-"} {reading.voltage_unit.symbol}"
+}
+
+test units_of {
+  "t (ms),v (mV)\nt,v", "0,1\n1,1"             => "s V"
+  "t (ms),v (mV)\n,\n", "0,1\n1,1"             => "ms mV"
+  "ms,mV", "0,1\n1,1"                          => "s V"
+  "(ms) t,v (mV]", "0,1\n1,1"                  => "s V"
+  ",( mV )", "0,1\n1,1"                        => "s mV"
+  "t (ns)", "0,1\n1,1"                         => "ns V"
+  "t (ps),v (uV),start,step (mV)", "0,1\n1,1"  => "ps µV"
+  "t (ms),a (V),b (mV)", "0,,1\n1,,1"          => "ms mV"
+  ",t (ms),v (mV)", ",0,1\n,1,1"               => "ms mV"
+  "t (ms),a; b (mV)", "0,1\n1,1"               => "ms mV"
+  "t, rel (ms);v (mV)", "0,5;1\n1,5;1"         => "ms mV"
+  "t (ms),v (mV)", "0,5;1\n1,5;1"              => "ms mV"
+  "t (ms),5\" lead (mV),b (V)", "0,1,2\n1,1,2" => "ms mV"
+  "# t (ms) v (mV)", "0\t1\n1\t1"              => "ms mV"
+  "Time CH1 (mV)", "0 1\n1 1"                  => "s mV"
+  "Voltage, probe 1 (mV)", "0\n1"              => "- mV"
+  "Voltage (mV)", "0,9,0\n0,9,0"               => "- mV"
 }
 
 test "times may be rounded, but not missing, repeated or out of order" {

@@ -33,13 +33,15 @@ pub action hold_file(file: File) {
   @is_open = true
   @held = none
   outcome = match await Files.read_bytes(file) {
-    // Old instruments don't write their headings in UTF-8, but their numbers are still good.
-    some(bytes) => outcome_of((bytes.strip_prefix(byte_order_mark) else bytes).utf8_lossy())
+    some(bytes) => outcome_of(decoded(bytes.strip_prefix(byte_order_mark) else bytes))
     none => Outcome.refused("That file couldn't be read.")
   }
 
   @held = Source { name: Files.name(file), outcome }
 }
+
+// Old instruments write the µ of their headings in Latin-1.
+fn decoded(bytes: [u8]) -> Text { bytes.utf8() else Text.from_latin1(bytes) }
 
 pub fn discard() {
   hold_file.stop()

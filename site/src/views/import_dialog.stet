@@ -105,7 +105,8 @@ view SampleField(edit typed: Text) {
       on.paste={catch_long_paste(event)}
     ></textarea>
     <small>
-      "Volts, parted by lines, commas or spaces. Or a scope's CSV, with seconds and then volts on each row."
+      "Voltages, parted by lines, commas or spaces. Or a scope's CSV, with the time first on each row."
+      " They're in volts and seconds, unless a heading gives a unit such as (mV) or [µs]."
     </small>
   </label>
   <div class="row">
@@ -146,7 +147,14 @@ view Preview(reading: Reading) {
       if reading.heading_lines > 0 {
         " Skipped {reading.heading_lines.with_noun("line", "lines")} of headings."
       }
-      if reading.rate is not none { " The first column is taken as seconds." }
+      " "
+      <span id="units">
+        if reading.time_unit is some(unit) {
+          "Times are taken as {unit.name}, and voltages as {reading.voltage_unit.name}."
+        } else {
+          "Voltages are taken as {reading.voltage_unit.name}."
+        }
+      </span>
       if reading.channels > 1 { " Only the first of {reading.channels} channels is used." }
     </figcaption>
   </figure>
