@@ -1,0 +1,43 @@
+// Above the high level is overshoot, and below the low level is undershoot.
+import test_tabs { BrowserTab, css, role }
+import ./fixtures { open_with, text_of }
+
+with test_tabs
+
+fn open_ringing() -> BrowserTab {
+  var volts = List.filled_by(10_050, at => if at % 100 < 50 { 0.0 } else { 1.0 })
+  volts[2075] = 1.5
+  volts[6025] = -0.4
+  open_with(volts)
+}
+
+test "a peak has one name in the list, on the screen and in a download, for either polarity" {
+  tab = open_ringing()
+  tab.click(each("High pulses", "Low pulses"))
+  expect tab.texts(css(".finding")) == ["Overshoot 50.0%", "Undershoot 40.0%"]
+  tab.click("Undershoot 40.0%")
+  expect text_of(tab, "#stop strong") == "Undershoot"
+  tab.click("Download this list")
+  expect tab.downloads()[0].text().lines() == [
+    "what,start_s,width_s,peak_v,rise_s,fall_s,overshoot_percent,undershoot_percent",
+    "Overshoot,0.0020495,0.00005,1.5,8e-7,8e-7,50,",
+    "Undershoot,0.0059995,0.00005,-0.4,8e-7,8e-7,,40",
+  ]
+}
+
+test "the statistics, the histogram and its download name their measure by the pulses' side" {
+  (pulses, name, most, bar) = each(
+    ("High pulses", "Overshoot", "50.0%", "50.0% to 52.0%"),
+    ("Low pulses", "Undershoot", "40.0%", "40.0% to 41.0%"),
+  )
+  tab = open_ringing()
+  tab.click(pulses)
+  cells = tab.texts(css("#statistics tbody tr"))[3].words().list()
+  expect (cells[0], cells[4]) == (name, most)
+  tab.click(role(:button, name))
+  tab.click("{name} {bar}: 1 pulse")
+  expect text_of(tab, ".note span") == "{name} {bar}"
+  tab.click("Download this list")
+  expect tab.downloads()[0].text().lines()[0]
+    == "what,start_s,width_s,peak_v,rise_s,fall_s,{name.lower_ascii()}_percent"
+}
