@@ -29,7 +29,7 @@ It runs in the browser, and sends and saves nothing, so a reload brings back the
 | Edge | The signal goes from one side of the dead band to the other. The band starts out as 20% to 80% of the swing between the levels |
 | Width | The time between two edges at 50%, or at the band's nearest limit if it leaves out 50% |
 | Rise and fall time | From 10% to 90%, on straight lines between samples. An edge that doesn't cover both has none |
-| Overshoot | How far a pulse's peak is past its level, as a share of the swing |
+| Overshoot and undershoot | How far a peak is above the high level, or below the low one, as a share of the swing. High pulses are measured for overshoot, and low ones for undershoot. A download has the column `overshoot_percent` or `undershoot_percent`, or both if its list has both |
 | Runt | It leaves the low level, enters the band, and comes back without getting out of the top. "The low level" here extends half way to the band, rounded down to a whole percent. A *dip* is the same from the high level |
 | Suspect | A runt, a dip, a pulse that crosses the band but stays short of 90%, or a pulse or gap with a measurement that few others are near. "Few" is one in fifty, or up to three in a short capture, so a fault that's commoner than that shows only in the histogram. A gap's width isn't judged if an odd pulse beside it, or the runts in it, could account for that width |
 | Spike | A sample that's above both its neighbors, or below both, by at least a tenth of the swing between the levels in use. Being one puts it in no list. The suspect that's listed as "Spike" is an oddly narrow pulse with one sample past the band |

@@ -1,14 +1,18 @@
 // What's measured on each pulse, and its statistics over all of them.
 import ./analysis { Analysis }
 import ./capture { Capture }
-import ./pulses { Pulse, whole_swing }
+import ./pulses { Polarity, Pulse, whole_swing }
 import ./units
 
-pub table Measure | label: Str {
-  width           | "Width"
-  rise            | "Rise time"
-  fall            | "Fall time"
-  overshoot       | "Overshoot"
+pub type Measure = width | rise | fall | overshoot
+
+// To the code, any pulse that goes past its level overshoots. To a user, a low one undershoots.
+pub table Measure.label(self, polarity: Polarity) -> Str {
+  :width     | _     => "Width"
+  :rise      | _     => "Rise time"
+  :fall      | _     => "Fall time"
+  :overshoot | :high => "Overshoot"
+  :overshoot | :low  => "Undershoot"
 }
 
 // Overshoot is a Share, and the others are Ticks.

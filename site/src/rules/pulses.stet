@@ -23,6 +23,10 @@ pub data Pulse { leading: Transition, trailing: Transition, peak: Sample, reach:
 
 pub fn Pulse.width(self) -> Ticks { @trailing.time - @leading.time }
 
+pub fn Pulse.polarity(self) -> Polarity {
+  if @leading.edge.direction is :rising { :high } else { :low }
+}
+
 pub fn Pulse.overshoot(self) -> Share { max(0, @reach - whole_swing) }
 
 pub fn Pulse.rise_time(self) -> Ticks? {

@@ -2,8 +2,9 @@
 import ./capture { Capture }
 import ./findings { Finding }
 import ./levels { Levels }
+import ./measures { Measure }
 import ./oddities { Oddity }
-import ./pulses { Pulse, reach_of }
+import ./pulses { Polarity, Pulse, reach_of }
 import ./units
 
 pub fn title_of(finding: Finding) -> Str {
@@ -13,28 +14,29 @@ pub fn title_of(finding: Finding) -> Str {
     (:pulse(_), none) => "Pulse"
     (:gap(_), none) => "Gap"
     (:pulse(_), _) if finding.is_spike() => "Spike"
-    (:pulse(_), some(oddity)) => pulse_title(oddity)
-    (:gap(_), some(oddity)) => gap_title(oddity)
+    (:pulse(pulse), some(oddity)) => pulse_title(oddity, pulse.polarity())
+    (:gap(gap), some(oddity)) => gap_title(oddity, gap.polarity())
   }
 }
 
-table pulse_title(oddity: Oddity) -> Str {
-  :weak              => "Weak pulse"
-  :under(:width)     => "Narrow pulse"
-  :over(:width)      => "Wide pulse"
-  :under(:rise)      => "Fast rise"
-  :over(:rise)       => "Slow rise"
-  :under(:fall)      => "Fast fall"
-  :over(:fall)       => "Slow fall"
-  :under(:overshoot) => "Little overshoot"
-  :over(:overshoot)  => "Overshoot"
+table pulse_title(oddity: Oddity, polarity: Polarity) -> Str {
+  :weak              | _     => "Weak pulse"
+  :under(:width)     | _     => "Narrow pulse"
+  :over(:width)      | _     => "Wide pulse"
+  :under(:rise)      | _     => "Fast rise"
+  :over(:rise)       | _     => "Slow rise"
+  :under(:fall)      | _     => "Fast fall"
+  :over(:fall)       | _     => "Slow fall"
+  :under(:overshoot) | :high => "Little overshoot"
+  :under(:overshoot) | :low  => "Little undershoot"
+  :over(:overshoot)  | _     => Measure.overshoot.label(polarity)
 }
 
-table gap_title(oddity: Oddity) -> Str {
-  :weak          => "Shallow gap"
-  :under(:width) => "Short gap"
-  :over(:width)  => "Long gap"
-  else           => "Undershoot"
+table gap_title(oddity: Oddity, polarity: Polarity) -> Str {
+  :weak          | _ => "Shallow gap"
+  :under(:width) | _ => "Short gap"
+  :over(:width)  | _ => "Long gap"
+  _              | _ => Measure.overshoot.label(polarity)
 }
 
 // The figure that backs up the title.

@@ -64,5 +64,6 @@ pub fn time_text(time: Ticks) -> Text { @capture.time_text(time) }
 
 pub fn bin_text(bin: Bin) -> Text {
   measure = bin.measure
-  "{measure.label} {measure.show(bin.low, @capture)} to {measure.show(bin.high, @capture)}"
+  label = measure.label(@polarity)
+  "{label} {measure.show(bin.low, @capture)} to {measure.show(bin.high, @capture)}"
 }

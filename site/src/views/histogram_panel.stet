@@ -14,7 +14,7 @@ pub view HistogramPanel() {
       <div class="segmented" role="group" aria-label="What to count pulses by">
         for choice in Measure.all {
           <button class="small" aria-pressed={choice == @measure} on.click={@measure = choice}>
-            {choice.label}
+            {choice.label(bench.polarity)}
           </button>
         }
       </div>

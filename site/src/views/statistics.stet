@@ -22,7 +22,7 @@ fn line_for(measure: Measure) -> Line {
   summary = statistics_of(bench.analysis, measure)
   Line {
     measure,
-    label: measure.label,
+    label: measure.label(bench.polarity),
     least: measure.show(summary?.least, bench.capture),
     median: measure.show(summary?.median, bench.capture),
     most: measure.show(summary?.most, bench.capture),
