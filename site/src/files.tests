@@ -69,3 +69,11 @@ test "an old instrument's µ is read, though it isn't in UTF-8" {
   tab = open_file(text.bytes.replace("µ", [0xb5]))
   expect measure(tab) == ("0 V to 0.9 V", five("1.500 µs"))
 }
+
+test "the dialog says when it has run columns together" {
+  tab = open_file(clock("3.3").map(cell => "{cell},1,5").join("\n"))
+  expect text_of(tab, "figcaption") == "Found 99 samples. Voltages are taken as volts."
+  expect text_of(tab, "#wrapped").starts_with("The columns were read as one list")
+  drop_file(tab, csv("", [clock("3.3"), clock("1")]))
+  expect tab.count(css("#wrapped")) == 0
+}

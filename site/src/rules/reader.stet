@@ -4,7 +4,7 @@ import ./headings { list_headings, table_headings }
 import ./sample { Sample, from_volts, max_volts }
 
 // `rate` comes from the times, if there were any. `channels` is how many voltages each row had, of
-// which only the first is kept.
+// which only the first is kept. `is_wrapped` says that several rows of columns became one list.
 pub data Reading {
   samples: List<Sample>,
   rate: F64? = none,
@@ -12,6 +12,7 @@ pub data Reading {
   voltage_unit: VoltageUnit = :volts,
   heading_lines: Size = 0,
   channels: Size = 1,
+  is_wrapped: Bool = false,
 }
 
 pub type ReadError =
@@ -60,10 +61,12 @@ pub fn read_samples(text: Str) -> Reading {
   is_table = columns == 2
     or (columns > 2
       and (has_headings or keeps_rising(opening, lapses: 1) or keeps_rising(spread, lapses: 0)))
-  reading = if is_table and rows[1..].any(row => first_number(row) is not none) {
+  has_several_rows = rows[1..].any(row => first_number(row) is not none)
+  reading = if is_table and has_several_rows {
     read_rows(lines, first)
   } else {
-    read_voltages(lines, first, is_wrapped: columns > 1)
+    list = read_voltages(lines, first, has_columns: columns > 1)
+    Reading { ..list, is_wrapped: columns > 1 and has_several_rows }
   }
 
   if reading.samples.size < 2 { fail ReadError.too_few }
@@ -89,14 +92,14 @@ fn keeps_rising(lines: [Str], lapses: Size) -> Bool {
   rises >= 2 and 4 * rises >= 3 * steps and steps - rises <= lapses
 }
 
-fn read_voltages(lines: [Str], first: Size, is_wrapped: Bool) -> Reading {
+fn read_voltages(lines: [Str], first: Size, has_columns: Bool) -> Reading {
   units = list_headings(lines[..first]).filter_map(heading => voltage_unit_of(heading.unit))
   voltage_unit = units.first() else :volts
   var samples = List<Sample>()
   for index in first..lines.size {
     cells = cells_of(lines[index])
     for cell in cells { samples.push(sample_in(cell, voltage_unit, index + 1)) }
-    if cells.size > 1 and not is_wrapped { fail ReadError.shifted_row(index + 1) }
+    if cells.size > 1 and not has_columns { fail ReadError.shifted_row(index + 1) }
   }
 
   Reading { samples, voltage_unit, heading_lines: first }

@@ -9,7 +9,8 @@ test "voltages may be on lines of their own, in a row, or wrapped" {
     "[0, 3.3, -1E-3, 0.5]",
     "0 3.3 -0.001\n0.5",
   )
-  expect read_samples(text) == Reading { samples: [0, 3_300_000, -1000, 500_000] }
+  expect read_samples(text)
+    == Reading { samples: [0, 3_300_000, -1000, 500_000], is_wrapped: text.starts_with("0 3.3") }
 }
 
 test "a time column gives the rate, and headings are skipped" {

@@ -1,6 +1,6 @@
 // Writes tables as instruments and spreadsheets do, and reads them back.
 import random
-import ./reader { read_samples }
+import ./reader { Reading, read_samples }
 import ./sample { Sample, to_volts }
 
 table Style     | separator: Str | point: Str {
@@ -102,6 +102,6 @@ test "a noisy list that's wrapped isn't taken for a table" {
     samples = List.filled_by(width * count, _ => i32(rng.below(3_300_000)))
     text = samples.chunks(width).map(row => row.map(it => "{to_volts(it)}").join(", ")).join("\n")
     expect read_samples(text) succeeds
-    expect read_samples(text).samples == samples
+    expect read_samples(text) == Reading { samples, is_wrapped: true }
   }
 }

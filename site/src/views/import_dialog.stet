@@ -158,4 +158,9 @@ view Preview(reading: Reading) {
       if reading.channels > 1 { " Only the first of {reading.channels} channels is used." }
     </figcaption>
   </figure>
+  if reading.is_wrapped {
+    <p id="wrapped" class="alert warning" role="status">
+      "The columns were read as one list, row after row, since they have neither a heading each nor rising times."
+    </p>
+  }
 }
