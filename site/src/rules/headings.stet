@@ -1,39 +1,62 @@
 // Matches a line of headings to the columns under it.
 
-// `unit` is whatever is in the round or square brackets at the heading's end.
-pub data Heading { unit: Text }
+// `unit` is whatever is in the round or square brackets at the heading's end, and `name` is what
+// comes before them.
+pub data Heading { text: Text, name: Text, unit: Text }
 
-const padding = ascii_set(" \t\r,;\"#")
+const padding = ascii_set(" \t\r,;\"")
 
 fn Heading.new(field: Str) -> Heading {
   text = field.trim_chars(padding)
   for (opening, closing) in [("(", ")"), ("[", "]")] {
-    if text.strip_suffix(closing)?.cut_last_text(opening) is some((_, some(unit))) {
-      return Heading { unit: unit.trim() }
+    if text.strip_suffix(closing)?.cut_last_text(opening) is some((name, some(unit))) {
+      return Heading { text, name: name.trim(), unit: unit.trim() }
     }
   }
 
-  Heading { unit: "" }
+  Heading { text, name: text, unit: "" }
+}
+
+// A channel goes by its number, unless its heading names it and tells it from the others.
+pub fn Heading.label(self, number: Int, all: [Heading]) -> Text {
+  if @text.is_empty() { return "Channel {number}" }
+  is_own = not @name.is_empty() and all.count(other => other.text == @text) == 1
+  if is_own { @text } else { "Channel {number} {@text}" }
 }
 
 // A heading for each of the `count` values in `row`, from the last of `lines` that isn't blank.
-pub fn table_headings(lines: [Str], row: Str, count: Size) -> List<Heading> {
+pub fn table_headings(lines: [Text], row: Str, count: Size) -> List<Heading> {
   claim result.size == count
 
-  fields = fields_over(last_filled(lines), row, count)
+  last = lines.find_last_where(line => is_filled(line)) else return headings_over("", row, count)
+  own = headings_over(lines[last], row, count)
+
+  // A line such as "(us),(mV),(V)" or "second,Volt,Volt" leaves the names to the line above it.
+  above = headings_over(last_filled(lines[..last]), row, count)
+  is_named_above = own[1..].all(heading => heading.name == own[1].name)
+    and above[1..].all(heading => not heading.name.is_empty())
+  if not is_named_above { return own }
+  List.filled_by(count, i => {
+    (name, unit) = (above[i].name, own[i].unit)
+    Heading { text: if unit.is_empty() { name } else { "{name} ({unit})" }, name, unit }
+  })
+}
+
+fn headings_over(line: Str, row: Str, count: Size) -> List<Heading> {
+  fields = fields_over(line, row, count)
   List.filled_by(count, column => Heading(fields.get(column) else ""))
 }
 
-// A list has no columns to match, so these are all the headings on that line.
-pub fn list_headings(lines: [Str]) -> List<Heading> {
+// A list has no columns to match, so these are all the headings on the last line that isn't blank.
+pub fn list_headings(lines: [Text]) -> List<Heading> {
   line = last_filled(lines)
   split_where(line, at => line[at] is ',' | ';' | '\t').map(field => Heading(field))
 }
 
-fn last_filled(lines: [Str]) -> Text { lines.last_where(is_filled) else "" }
+fn last_filled(lines: [Text]) -> Text { lines.last_where(line => is_filled(line)) else "" }
 
 // A spreadsheet writes a blank line as just its commas.
-fn is_filled(text: Str) -> Bool { not text.trim_chars(padding).is_empty() }
+fn is_filled(text: Str) -> Bool { not text.trim_prefix("#").trim_chars(padding).is_empty() }
 
 // These are in order of precedence, since a name may have a comma where the others part the cells.
 const separators: List<u8> = [';', '\t', ',']
@@ -41,7 +64,7 @@ const separators: List<u8> = [';', '\t', ',']
 fn fields_over(line: Str, row: Str, count: Size) -> List<Text> {
   used = separators.filter(mark => split_at(line, mark).size > 1)
   separator = used.first_where(mark => row.has(mark))
-    else (used.first() else return split_at_spaces(line, count))
+    else (used.first() else return split_at_spaces(line, row, count))
   fields = split_at(line, separator)
 
   // Tabs may be doubled just to line things up. Otherwise a blank column keeps its own heading.
@@ -56,8 +79,11 @@ fn fields_over(line: Str, row: Str, count: Size) -> List<Text> {
 }
 
 // A heading may have spaces of its own, so this looks for a way to get one for each column.
-fn split_at_spaces(marked: Str, count: Size) -> List<Text> {
+fn split_at_spaces(marked: Str, row: Str, count: Size) -> List<Text> {
   line = marked.trim_prefix("#").trim()
+
+  // Plain words over a CSV are its title, however many there are.
+  if (row.has(',') or row.has(';')) and not (line.has('(') or line.has('[')) { return [line] }
   at_wide_gaps = split_where(line, at => line[at] == ' ' and line.get(at + 1) == ' ')
   after_units = split_where(line, at => line[at] == ' ' and line.get(at - 1) is some(')' | ']' | '"'))
   before_names = split_where(line, at => line[at] == ' ' and line.get(at + 1) is not some('(' | '['))

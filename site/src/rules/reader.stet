@@ -1,6 +1,6 @@
-// Reads samples from text: either plain voltages, or rows that have a time and then a voltage.
+// Reads samples from text: either plain voltages, or rows that have a time and then their channels.
 import ./file_units { TimeUnit, VoltageUnit, read_scaled, time_unit_of, voltage_unit_of }
-import ./headings { list_headings, table_headings }
+import ./headings { Heading, list_headings, table_headings }
 import ./sample { Sample, from_volts, max_volts }
 
 // `rate` comes from the times, if there were any. `channels` is how many voltages each row had, of
@@ -37,7 +37,29 @@ const separators = ascii_set(" \t\r,;\"[]")
 // This many rows are enough to tell whether the first column is times.
 const rows_to_inspect = 20
 
-pub fn read_samples(text: Str) -> Reading {
+type Layout = one_column | one_row | wrapped | table
+
+// The lines before `first` are headings. A table's columns are those of its `fullest` row.
+type Sheet { lines: List<Text>, first: Size, layout: Layout, fullest: Text }
+
+// `channel` is a position in `channels_in(text)`, or 0 for a list.
+pub fn read_samples(text: Str, channel: Size = 0) -> Reading {
+  sheet = Sheet(text)
+  reading = if sheet.layout is :table { sheet.read_rows(channel) } else { sheet.read_voltages() }
+  if reading.samples.size < 2 { fail ReadError.too_few }
+  reading
+}
+
+// The names of a table's channels, no matter whether they can be read. Any other text has none.
+pub fn channels_in(text: Str) -> List<Text> {
+  sheet = Sheet(text) catch _ { return [] }
+  if sheet.layout is not :table { return [] }
+  headings = sheet.headings()
+  channels = sheet.channel_cells().map(cell => headings[cell])
+  List.filled_by(channels.size, i => channels[i].label(i + 1, channels))
+}
+
+fn Sheet.new(text: Str) -> Sheet {
   lines = if text.has('\n') { text.lines() } else { text.split('\r').list() }
   first = lines.find_where(line => first_number(line) is not none) else fail ReadError.too_few
   rows = lines[first..]
@@ -50,10 +72,11 @@ pub fn read_samples(text: Str) -> Reading {
   // A row with blank cells may not show by itself that its comma is a decimal mark.
   if inspected.any(has_decimal_commas) {
     headings = lines[..first].map(line => "{line}\n").join("")
-    return read_samples(headings + rows.join("\n").replace(",", "."))
+    return Sheet(headings + rows.join("\n").replace(",", "."))
   }
 
-  columns = inspected.map(count_numbers).max() else panic("there's a first row")
+  fullest = inspected.max_by(count_numbers) else panic("there's a first row")
+  columns = count_numbers(fullest)
 
   // A long list of voltages may be wrapped over several lines. But then its first column won't keep
   // rising, and its columns won't each have a heading.
@@ -62,15 +85,33 @@ pub fn read_samples(text: Str) -> Reading {
     or (columns > 2
       and (has_headings or keeps_rising(opening, lapses: 1) or keeps_rising(spread, lapses: 0)))
   has_several_rows = rows[1..].any(row => first_number(row) is not none)
-  reading = if is_table and has_several_rows {
-    read_rows(lines, first)
-  } else {
-    list = read_voltages(lines, first, has_columns: columns > 1)
-    Reading { ..list, is_wrapped: columns > 1 and has_several_rows }
+  Sheet {
+    lines: lines.map(line => "{line}"),
+    first,
+    layout: layout_of(columns, has_several_rows, is_table),
+    fullest,
+  }
+}
+
+table layout_of(columns: Size, has_several_rows: Bool, is_table: Bool) -> Layout {
+  1 | _     | _     => :one_column
+  _ | false | _     => :one_row
+  _ | true  | false => :wrapped
+  _ | true  | true  => :table
+}
+
+fn Sheet.headings(self) -> List<Heading> {
+  table_headings(@lines[..@first], @fullest, cells_of(@fullest).size)
+}
+
+// Which of a row's cells are channels: the one after the time, and any other that's a number.
+fn Sheet.channel_cells(self) -> List<Size> {
+  var found = List<Size>()
+  for i, cell in cells_of(@fullest) {
+    if i == 1 or (i > 1 and cell.to_float() is not none) { found.push(i) }
   }
 
-  if reading.samples.size < 2 { fail ReadError.too_few }
-  reading
+  found
 }
 
 // A heading may be several words, as in "CH1 (V)".
@@ -92,34 +133,35 @@ fn keeps_rising(lines: [Str], lapses: Size) -> Bool {
   rises >= 2 and 4 * rises >= 3 * steps and steps - rises <= lapses
 }
 
-fn read_voltages(lines: [Str], first: Size, has_columns: Bool) -> Reading {
-  units = list_headings(lines[..first]).filter_map(heading => voltage_unit_of(heading.unit))
+fn Sheet.read_voltages(self) -> Reading {
+  units = list_headings(@lines[..@first]).filter_map(heading => voltage_unit_of(heading.unit))
   voltage_unit = units.first() else :volts
   var samples = List<Sample>()
-  for index in first..lines.size {
-    cells = cells_of(lines[index])
+  for index in @first..@lines.size {
+    cells = cells_of(@lines[index])
     for cell in cells { samples.push(sample_in(cell, voltage_unit, index + 1)) }
-    if cells.size > 1 and not has_columns { fail ReadError.shifted_row(index + 1) }
+    if cells.size > 1 and @layout is :one_column { fail ReadError.shifted_row(index + 1) }
   }
 
-  Reading { samples, voltage_unit, heading_lines: first }
+  Reading { samples, voltage_unit, heading_lines: @first, is_wrapped: @layout is :wrapped }
 }
 
-fn read_rows(lines: [Str], first: Size) -> Reading {
-  (columns, place) = (count_numbers(lines[first]), voltage_place(lines[first]))
-  headings = table_headings(lines[..first], lines[first], max(2, cells_of(lines[first]).size))
+fn Sheet.read_rows(self, channel: Size) -> Reading {
+  cell = @channel_cells()[channel]
+  (columns, place) = (count_numbers(@lines[@first]), place_of(cell, @lines[@first]))
+  headings = @headings()
   time_unit = time_unit_of(headings[0].unit) else :seconds
-  voltage_unit = voltage_unit_of(headings[1].unit) else :volts
+  voltage_unit = voltage_unit_of(headings[cell].unit) else :volts
   var samples = List<Sample>(), times = Times {}, stamps = List<Stamp>()
-  for index in first..lines.size {
-    (row, line) = (lines[index], index + 1)
+  for index in @first..@lines.size {
+    (row, line) = (@lines[index], index + 1)
     cells = cells_of(row)
     if cells.is_empty() { continue }
     time = number_in(cells[0], time_unit.power, line)
-    if cells.size < max(2, columns) { fail ReadError.short_row(line) }
-    if voltage_place(row) != place { fail ReadError.shifted_row(line) }
+    if cells.size < max(cell + 1, columns) { fail ReadError.short_row(line) }
+    if place_of(cell, row) != place { fail ReadError.shifted_row(line) }
     if not times.add(time) { fail ReadError.uneven_times(line) }
-    samples.push(sample_in(cells[1], voltage_unit, line))
+    samples.push(sample_in(cells[cell], voltage_unit, line))
     stamps.push(Stamp { line, time })
   }
 
@@ -129,19 +171,19 @@ fn read_rows(lines: [Str], first: Size) -> Reading {
     rate: 1.0 / times.mean_step(),
     time_unit,
     voltage_unit,
-    heading_lines: first,
+    heading_lines: @first,
     channels: columns - 1,
   }
 }
 
-// How many columns after the time the next value is, which is more than one if a cell is blank.
-fn voltage_place(row: Str) -> Size {
+// How many columns after the time a cell is, counting the blank ones that `cells_of` leaves out.
+fn place_of(cell: Size, row: Str) -> Size {
   var place = 0, cells = 0, was_in_cell = false
   for byte in with_points(row).bytes {
     is_in_cell = not separators.has(byte)
     if is_in_cell and not was_in_cell { cells += 1 }
-    if cells == 2 { break }
-    if cells == 1 and byte is ',' | ';' | '\t' { place += 1 }
+    if cells > cell { break }
+    if cells >= 1 and byte is ',' | ';' | '\t' { place += 1 }
     was_in_cell = is_in_cell
   }
 

@@ -53,6 +53,35 @@ test units_of {
   "Voltage (mV)", "0,9,0\n0,9,0"               => "- mV"
 }
 
+fn names_under(headings: Str) -> Text { channels_in("{headings}\n0,1,2\n1,1,2\n2,1,2").join("|") }
+
+test names_under {
+  "t,CLK (V),RESET# [mV]"       => "CLK (V)|RESET# [mV]"
+  "t,\"CLK, pin 3\",RESET#"     => "CLK, pin 3|RESET#"
+  ""                            => "Channel 1|Channel 2"
+  "My third capture"            => "Channel 1|Channel 2"
+  "a,b,c\nt,,RESET"             => "Channel 1|RESET"
+  "t,A,B (uV)\n(us),(mV),\n"    => "A (mV)|B"
+  "Model,DS1054\n(us),(mV),(V)" => "Channel 1 (mV)|Channel 2 (V)"
+  "X,CH1,CH2\nsecond,Volt,Volt" => "CH1|CH2"
+  "second,Volt,Volt"            => "Channel 1 Volt|Channel 2 Volt"
+}
+
+test "only a table has channels, and a column of words isn't one" {
+  expect channels_in(each("", "a,b,c", "0\n1", "0,1,5", "0,1,5\n0,1,5")).is_empty()
+  text = "t,a,state,b (mV)\n0,1,ok,2\n1,1,ok,3\n2,1,ok,4"
+  expect channels_in(text) == ["a", "b (mV)"]
+  expect read_samples(text, channel: 1).samples == [2000, 3000, 4000]
+}
+
+test "a row with a value missing is refused, whichever channel is read" {
+  channel = each(0, 1)
+  text = "t,a,b\n0,1,2\n{each("1,,2", "1,1,")}\n2,1,2"
+  expect read_samples(text, channel: channel) fails ReadError.short_row(3)
+  expect read_samples("t,a,b\n0,1,\n1,1,2", channel: 1) fails ReadError.short_row(2)
+  expect read_samples("t,a,b,c\n0,1,,3\n1,1,2,3", channel: 1) fails ReadError.shifted_row(3)
+}
+
 test "times may be rounded, but not missing, repeated or out of order" {
   expect read_samples("0,1\n0.3,1\n0.7,1\n1,1").rate == 3.0
   expect read_samples("0,1\n1,1\n2,1\n4,1") fails ReadError.uneven_times(4)
@@ -111,5 +140,7 @@ test "voltages read back as they were written" (
 }
 
 test "no text makes it panic" (text: Text) {
-  _ = read_samples(text) catch error { expect not error.message().is_empty() }
+  for channel in 0..max(1, channels_in(text).size) {
+    _ = read_samples(text, channel: channel) catch error { expect not error.message().is_empty() }
+  }
 }

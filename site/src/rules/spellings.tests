@@ -79,7 +79,7 @@ fn some_nanovolts(edit rng: random.Rng) -> List<Int> {
     + [-1_000_000_000_000, 1_000_000_000_000]
 }
 
-test "a table reads the same in any of the listed units" (style: Style, seed: u32) {
+test "a table reads the same in any column and any listed units" (style: Style, seed: u32) {
   var rng = random.new(seed)
   nanovolts = some_nanovolts(edit rng)
   step = rng.between(1, 5_000_000)
@@ -89,10 +89,15 @@ test "a table reads the same in any of the listed units" (style: Style, seed: u3
   )
 
   times = column(picoseconds, -12, time_units, style, edit rng)
-  voltages = column(nanovolts, -9, voltage_units, style, edit rng)
-  text = file_of([times, voltages], style, edit rng)
-  expect read_samples(text) succeeds
-  reading = read_samples(text)
+  var channels = List.filled_by(
+    rng.below(4),
+    _ => column(some_nanovolts(edit rng), -9, voltage_units, style, edit rng),
+  )
+  channel = rng.below(channels.size + 1)
+  channels.insert(channel, column(nanovolts, -9, voltage_units, style, edit rng))
+  text = file_of([times] + channels, style, edit rng)
+  expect read_samples(text, channel: channel) succeeds
+  reading = read_samples(text, channel: channel)
   expect (reading.samples, reading.rate) == (plain.samples, plain.rate)
 }
 

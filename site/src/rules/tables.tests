@@ -1,6 +1,6 @@
 // Writes tables as instruments and spreadsheets do, and reads them back.
 import random
-import ./reader { Reading, read_samples }
+import ./reader { Reading, channels_in, read_samples }
 import ./sample { Sample, to_volts }
 
 table Style     | separator: Str | point: Str {
@@ -25,7 +25,7 @@ fn written(rows: [List<Text>], style: Style, has_headings: Bool, edit rng: rando
   "Scope 1\n{mark}{headings}{ending}{space}{body}"
 }
 
-test "a table gives just its first channel, or is refused if it's damaged" (
+test "a table gives just the chosen channel, or is refused if it's damaged" (
   style: Style,
   damage: Damage,
   seed: u32,
@@ -49,13 +49,17 @@ test "a table gives just its first channel, or is refused if it's damaged" (
 
   // Without times or headings, a table looks just like a list that's wrapped.
   text = written(rows, style, damage is :no_times or rng.chance(0.7), edit rng)
-  reading = read_samples(text) catch _ {
-    expect damage is not :nothing
-    return
-  }
+  offered = channels_in(text).size
+  expect offered == channels or damage is not :nothing
+  for channel in 0..max(1, offered) {
+    reading = read_samples(text, channel: channel) catch _ {
+      expect damage is not :nothing
+      continue
+    }
 
-  expect reading.samples == voltages.map(row => row[0])
-  expect reading.rate is some(rate) and rate.is_near(1000.0, 1e-6)
+    expect reading.samples == voltages.map(row => row[channel])
+    expect reading.rate is some(rate) and rate.is_near(1000.0, 1e-6)
+  }
 }
 
 // For a stretch of the capture, each step is this percentage of the usual one.
