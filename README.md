@@ -13,7 +13,7 @@ It runs in the browser, and sends and saves nothing, so a reload brings back the
 ## Using it
 
 - **Bring samples** by pasting them or dropping a file anywhere on the page. They can be plain voltages, or a scope's CSV with a column of times. The dialog says which units it took, and keeps the samples until you press Measure or Cancel. **Generate** makes other signals, and `?samples=5000` in the address shortens the opening one.
-- **Choose a channel** in the dialog, if the table has several. Each goes by its heading, or by its number if it has none, and each new file starts at its first. If one is refused, another can still be chosen.
+- **Choose a channel** in the dialog, if the table has several. Each goes by its heading, or by its number if it has none. Each new file starts at its first, and so does typed text if several of its lines change at once. If one is refused, another can still be chosen, and a corrected rate stays.
 - **Visit the suspects** with N and P, or from the list. A suspect pulse is drawn over a typical one. Runts have their own list, and any list can be downloaded as CSV.
 - **Click a bar** of the histogram to visit its pulses.
 - **Zoom in on the chosen bar** with its button or Z, as often as that parts its pulses. They're drawn as if they were all there were, and the panel counts those outside. Suspects, amber parts and statistics still come from the whole capture. **Whole histogram** or H goes back, and so does a new capture, another measure, other levels, another dead band, or switching between high and low pulses.
@@ -40,6 +40,7 @@ Samples are kept to a microvolt, within ±1000 V after converting their unit. Th
 
 - **Only the last line of headings that isn't blank gives units.** A unit is in round or square brackets at the end of its column's heading, as in "CH1 (mV)" or just "[us]". A list of voltages can have one too.
 - **Times may be in s, ms, us, µs, ns or ps, and voltages in V, mV, uV or µV,** with capitals as shown. With anything else, such as "(kV)", "(mv)" or "mV" without brackets, or with nothing, a column is in seconds or volts.
+- If that line doesn't tell the channels apart by name, as with "(us),(mV),(V)", their names come from the line above.
 - A µ may also be the Greek letter, and a file that isn't in UTF-8 is read as Latin-1.
 - Headings that only spaces part are split at wide gaps, after brackets or between words, whichever first gives one for each column. If none does, the voltages are taken as volts.
 

@@ -77,3 +77,80 @@ test "the dialog says when it has run columns together" {
   drop_file(tab, csv("", [clock("3.3"), clock("1")]))
   expect tab.count(css("#wrapped")) == 0
 }
+
+// One pulse of twelve samples.
+fn reset() -> List<Text> {
+  List.filled_by(33, at => if 10 <= at < 22 { "900" } else { "0" })
+}
+
+const two_headings = "Time (us),CLK (V),RESET (mV)"
+
+fn two_channels() -> Text { csv(two_headings, [clock("3.3"), reset()]) }
+
+// The scope's mark for a voltage that was off its screen is on line 5.
+fn overloaded() -> Text { two_channels().replace("\n1.5,3.3,", "\n1.5,9.9e37,") }
+
+fn chosen(tab: BrowserTab) -> Text {
+  tab.texts(css("option"))[tab.value("Channel").to_int() else panic("it's a position")]
+}
+
+test "each channel can be measured, in its own unit" {
+  set_time_limit(2m)
+  tab = open_file(two_channels())
+  expect tab.texts(css("option")) == ["CLK (V)", "RESET (mV)"]
+  tab.type("Channel", "RESET (mV)")
+  expect text_of(tab, "#units") == "Times are taken as microseconds, and voltages as millivolts."
+  expect measure(tab) == ("0 V to 0.9 V", ["6.000 µs"])
+
+  tab.paste(css("h1"), two_channels())
+  expect chosen(tab) == "CLK (V)"
+  expect text_of(tab, "#units") == "Times are taken as microseconds, and voltages as volts."
+  expect measure(tab) == ("0 V to 3.3 V", five("1.500 µs"))
+}
+
+test "another channel can be chosen when one is out of range" {
+  tab = open_file(overloaded())
+  expect tab.texts(role(:alert)) == ["Line 5: 9.9e37 isn't within ±1000 V."]
+  expect tab.is_disabled("Measure")
+  tab.type("Channel", "RESET (mV)")
+  expect measure(tab) == ("0 V to 0.9 V", ["6.000 µs"])
+}
+
+test "a corrected rate outlasts a change of channel, even to one that's refused" {
+  tab = open_file(overloaded())
+  tab.type("Channel", "RESET (mV)")
+  tab.type("Sample rate", "1 MS/s")
+  tab.type("Channel", "CLK (V)")
+  tab.type("Channel", "RESET (mV)")
+  expect tab.value("Sample rate") == "1 MS/s"
+}
+
+test "the choice outlasts Escape, but each new file starts at its first channel" {
+  tab = open_file(two_channels())
+  tab.type("Channel", "RESET (mV)")
+  tab.press("escape")
+  tab.click("Paste or open samples")
+  expect chosen(tab) == "RESET (mV)"
+  drop_file(tab, csv("", [clock("3.3"), reset()]))
+  expect chosen(tab) == "Channel 1"
+  tab.type("Channel", "Channel 2")
+  drop_file(tab, csv("", [clock("3.3")]))
+  expect tab.count(css("dialog select")) == 0 and not tab.is_disabled("Measure")
+}
+
+test "a typed table keeps its channel when a line is corrected, but not when it's replaced" {
+  tab = open_dialog()
+  tab.paste("Samples", two_channels())
+  tab.type("Channel", "RESET (mV)")
+  tab.press_in("Samples", "backspace")
+  expect tab.texts(role(:alert)) == ["Line 34 has a value missing."]
+  tab.press_in("Samples", "1")
+  expect chosen(tab) == "RESET (mV)" and not tab.is_disabled("Measure")
+
+  tab.press_in("Samples", "ctrl+a")
+  tab.paste("Samples", csv(two_headings, [clock("5"), reset()]))
+  expect chosen(tab) == "CLK (V)" and not tab.is_disabled("Measure")
+  tab.type("Channel", "RESET (mV)")
+  tab.type("Samples", "0, 5, 0")
+  expect text_of(tab, "figcaption") == "Found 3 samples. Voltages are taken as volts."
+}

@@ -32,7 +32,7 @@ test "a dropped file brings its name and its rate" {
   expect text_of(tab, "figcaption")
     == "Found 3 samples. Skipped 1 line of headings."
       + " Times are taken as seconds, and voltages as volts."
-      + " Only the first of 2 channels is used."
+  expect tab.texts(css("option")) == ["a", "b"]
   tab.click("Measure")
   expect text_of(tab, "#about-capture") == "bus.csv · 3 samples at 250 MS/s"
 }

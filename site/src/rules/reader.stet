@@ -3,15 +3,14 @@ import ./file_units { TimeUnit, VoltageUnit, read_scaled, time_unit_of, voltage_
 import ./headings { Heading, list_headings, table_headings }
 import ./sample { Sample, from_volts, max_volts }
 
-// `rate` comes from the times, if there were any. `channels` is how many voltages each row had, of
-// which only the first is kept. `is_wrapped` says that several rows of columns became one list.
+// `rate` comes from the times, if there were any. `is_wrapped` says that several rows of columns
+// became one list.
 pub data Reading {
   samples: List<Sample>,
   rate: F64? = none,
   time_unit: TimeUnit? = none,
   voltage_unit: VoltageUnit = :volts,
   heading_lines: Size = 0,
-  channels: Size = 1,
   is_wrapped: Bool = false,
 }
 
@@ -166,14 +165,7 @@ fn Sheet.read_rows(self, channel: Size) -> Reading {
   }
 
   if first_adrift(stamps, times.mean_step()) is some(line) { fail ReadError.uneven_times(line) }
-  Reading {
-    samples,
-    rate: 1.0 / times.mean_step(),
-    time_unit,
-    voltage_unit,
-    heading_lines: @first,
-    channels: columns - 1,
-  }
+  Reading { samples, rate: 1.0 / times.mean_step(), time_unit, voltage_unit, heading_lines: @first }
 }
 
 // How many columns after the time a cell is, counting the blank ones that `cells_of` leaves out.

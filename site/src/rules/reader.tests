@@ -24,8 +24,9 @@ test "a time column gives the rate, and headings are skipped" {
     rate: 4.0,
     time_unit: :seconds,
     heading_lines: 2,
-    channels: 2,
   }
+
+  expect channels_in(text).size == 2
 }
 
 fn units_of(headings: Str, rows: Str) -> Text {

@@ -1,51 +1,80 @@
 // Samples that are on their way in. The capture on the bench stays until they're accepted.
-import ../rules/reader { Reading, read_samples }
+import ../rules/reader { Reading, channels_in, read_samples }
 
 const byte_order_mark = "\u{feff}"
 
 pub type Outcome = read(Reading) | refused(message: Text)
 
-pub data Source { name: Text, outcome: Outcome }
+// A file that couldn't be read has no text.
+pub data Source { name: Text, text: Text? }
 
 pub var is_open = false
+
+// This outlasts the dialog, so that Escape or a stray click outside it loses nothing.
+pub var typed = ""
 
 // A file or a long paste is held here, since a text field with a million lines would hang the page.
 pub var held: Source? = none
 
-pub fn pasted(text: Str) -> Source { Source { name: "Pasted samples", outcome: outcome_of(text) } }
+// Each source starts with none chosen, and its first channel is read.
+pub var chosen_channel: Size? = none
 
-fn outcome_of(text: Str) -> Outcome {
-  reading = read_samples(text) catch error { return :refused(error.message()) }
+pub live source: Source? = if @held is none and not @typed.is_blank() { pasted(@typed) } else { @held }
+pub live channels = channels_in(@source?.text else "")
+pub live channel: Size = @chosen_channel else 0
+pub live outcome: Outcome? = if @source is some(source) { outcome_of(source, @channel) } else { none }
+
+tested claim @channel == 0 or @channel < @channels.size
+
+fn pasted(text: Str) -> Source { Source { name: "Pasted samples", text } }
+
+fn outcome_of(source: Source, channel: Size) -> Outcome {
+  text = source.text else return :refused("That file couldn't be read.")
+  reading = read_samples(text, channel: channel) catch error { return :refused(error.message()) }
   :read(reading)
 }
 
 pub fn begin() { @is_open = true }
 
+pub fn choose_channel(chosen: Size) { @chosen_channel = chosen }
+
+// Correcting a line keeps the chosen channel, but several new lines at once are a new table.
+pub fn set_typed(text: Str) {
+  known = Set.of(@typed.lines().map(line => "{line}"))
+  is_new = text.lines().count(line => not known.has(line)) > 1
+  if is_new or @channel >= channels_in(text).size { @chosen_channel = none }
+  @typed = text
+}
+
 pub fn hold_text(text: Str) {
   discard()
   @is_open = true
-  @held = pasted(text)
+  hold(pasted(text))
 }
 
 pub action hold_file(file: File) {
   restart if running
 
   @is_open = true
-  @held = none
-  outcome = match await Files.read_bytes(file) {
-    some(bytes) => outcome_of(decoded(bytes.strip_prefix(byte_order_mark) else bytes))
-    none => Outcome.refused("That file couldn't be read.")
-  }
+  hold(none)
+  bytes = await Files.read_bytes(file)
+  hold(Source { name: Files.name(file), text: bytes.map(it => decoded(it)) })
+}
 
-  @held = Source { name: Files.name(file), outcome }
+fn hold(next: Source?) {
+  @held = next
+  @chosen_channel = none
 }
 
 // Old instruments write the µ of their headings in Latin-1.
-fn decoded(bytes: [u8]) -> Text { bytes.utf8() else Text.from_latin1(bytes) }
+fn decoded(file: [u8]) -> Text {
+  bytes = file.strip_prefix(byte_order_mark) else file
+  bytes.utf8() else Text.from_latin1(bytes)
+}
 
 pub fn discard() {
   hold_file.stop()
-  @held = none
+  hold(none)
 }
 
 pub fn hide() { @is_open = false }

@@ -7,46 +7,42 @@ import ../rules/reader { Reading }
 import ../rules/sample { time_of }
 import ../rules/units
 import ../rules/viewport { Viewport }
-import ../state/importing { Source }
+import ../state/importing
 import ../state/session
 
 const longest_paste_to_edit = 20_000
 const usual_rate = "1 MS/s"
 
 // These outlast the dialog, so that Escape or a stray click outside it loses nothing.
-var typed = ""
 var rate_text = usual_rate
 var suggested_rate = usual_rate
 
-live source: Source? = if importing.held is none and not @typed.is_blank() {
-  importing.pasted(@typed)
-} else {
-  importing.held
-}
-
-live rate_from_times = if @source?.outcome is some(:read(reading)) { reading.rate } else { none }
+live reading: Reading? = if importing.outcome is some(:read(found)) { found } else { none }
+live rate_from_times = @reading?.rate
 live rate = read_rate(@rate_text)
+live is_ready = @reading is not none and @rate is not none and not importing.hold_file.running
 
-live is_ready =
-  @source?.outcome is some(:read(_)) and @rate is not none and not importing.hold_file.running
-
+// A rate that was typed gives way to a new table's times, but not to another of its channels.
 task suggest_rate {
-  restart on @rate_from_times
+  restart on @rate_from_times, importing.chosen_channel
 
+  is_same_table = importing.chosen_channel is not none
   was_typed = @rate_text != @suggested_rate
+  if is_same_table and was_typed { return }
   @suggested_rate =
     @rate_from_times.map(found => units.round_quantity(found, "S/s", digits: 7)) else usual_rate
   if @rate_from_times is not none or not was_typed { @rate_text = @suggested_rate }
 }
 
 fn accept() {
-  some(Source { name, outcome: :read(reading) }) = @source else return
-  session.open(Capture { name, samples: reading.samples, rate: @rate else return })
+  name = importing.source?.name else return
+  samples = @reading?.samples else return
+  session.open(Capture { name, samples, rate: @rate else return })
   finish()
 }
 
 fn finish() {
-  @typed = ""
+  importing.set_typed("")
   @rate_text = usual_rate
   importing.discard()
   importing.hide()
@@ -60,10 +56,11 @@ pub view ImportDialog() {
         if importing.held is some(held) {
           <HeldSource name={held.name}/>
         } else {
-          <SampleField typed={edit @typed}/>
+          <SampleField/>
         }
       </uploads.DropZone>
-      match @source?.outcome {
+      if importing.channels.size > 1 { <ChannelField/> }
+      match importing.outcome {
         some(:read(reading)) => <Preview reading={reading}/>
         some(:refused(message)) => <p class="alert danger" role="alert">{message}</p>
         none => if importing.hold_file.running { <p role="status">"Reading the file…"</p> }
@@ -87,7 +84,7 @@ pub fn hold_first(files: [File]) {
   if files.first() is some(file) { importing.hold_file(file) }
 }
 
-view SampleField(edit typed: Text) {
+view SampleField() {
   fn catch_long_paste(event: TextEvent) {
     if event.text.size <= longest_paste_to_edit { return }
     event.prevent_default()
@@ -101,7 +98,8 @@ view SampleField(edit typed: Text) {
       autofocus
       spellcheck="false"
       placeholder="0.02, 0.01, 1.4, 3.41, 3.29, …"
-      value={edit @typed}
+      value={importing.typed}
+      on.input={importing.set_typed(value)}
       on.paste={catch_long_paste(event)}
     ></textarea>
     <small>
@@ -125,6 +123,15 @@ view HeldSource(name: Str) {
       "Use something else"
     </button>
   </div>
+}
+
+view ChannelField() {
+  <label>
+    "Channel"
+    <select aria-label="Channel" value={importing.channel} on.change={importing.choose_channel(value)}>
+      for channel, name in importing.channels key channel { <option value={channel}>{name}</option> }
+    </select>
+  </label>
 }
 
 view Preview(reading: Reading) {
@@ -155,7 +162,6 @@ view Preview(reading: Reading) {
           "Voltages are taken as {reading.voltage_unit.name}."
         }
       </span>
-      if reading.channels > 1 { " Only the first of {reading.channels} channels is used." }
     </figcaption>
   </figure>
   if reading.is_wrapped {
