@@ -11,13 +11,13 @@ pub data Bin { measure: Measure, low: Int, high: Int }
 
 pub data Bar { bin: Bin, count: Int, odd_count: Int }
 
-spec fn Bin.holds(self, finding: Finding) -> Bool {
+pub spec fn Bin.holds(self, finding: Finding) -> Bool {
   finding.shape is :pulse(pulse)
     and measured(pulse, @measure) is some(value)
     and @low <= value < @high
 }
 
-fn value_of(finding: Finding, measure: Measure) -> Int? {
+pub fn value_of(finding: Finding, measure: Measure) -> Int? {
   :pulse(pulse) = finding.shape else return none
   measure.value_of(pulse)
 }
@@ -64,7 +64,7 @@ spec fn follows(before: Bin, after: Bin) -> Bool {
   after.low == before.high and after.high - after.low == before.high - before.low
 }
 
-fn bins_for(values: [Int], measure: Measure, capture: Capture) -> List<Bin> {
+pub fn bins_for(values: [Int], measure: Measure, capture: Capture) -> List<Bin> {
   // Every value has a bin, however far out it is, and no two bins overlap.
   claim every value in values {
     any bin in result { bin.low <= value < bin.high }
