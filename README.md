@@ -16,7 +16,7 @@ It runs in the browser, and sends and saves nothing, so a reload brings back the
 - **Choose a channel** in the dialog, if the table has several. Each goes by its heading, or by its number if it has none. Each new file starts at its first, and so does typed text if several of its lines change at once. If one is refused, another can still be chosen, and a corrected rate stays.
 - **Visit the suspects** with N and P, or from the list. A suspect pulse is drawn over a typical one. Runts have their own list, and any list can be downloaded as CSV.
 - **Click a bar** of the histogram to visit its pulses.
-- **Zoom in on the chosen bar** with its button or Z, as often as that parts its pulses. They're drawn as if they were all there were, and the panel counts those outside. Suspects, amber parts and statistics still come from the whole capture. **Whole histogram** or H goes back, and so does a new capture, another measure, other levels, another dead band, or switching between high and low pulses.
+- **Zoom in on the chosen bar** with its button or Z, as often as that parts its pulses. They're drawn as if they were all there were, and the panel counts those outside. Suspects, amber parts and statistics still come from the whole capture. **Whole** or H goes back, and so does a new capture, another measure, other levels, another dead band, or switching between high and low pulses.
 - **Zoom** by scrolling or pinching, and **pan** by dragging the trace or the strip under it. Click a pulse to see its measurements.
 - **Slide cursors A and B** in from the top corners. They snap to edges, and the arrow keys take one from edge to edge, or in small steps if snapping is off.
 - **Set the dead band,** correct the levels, or measure the low pulses instead.

@@ -7,15 +7,18 @@ with test_tabs
 // The screen and the first cursor after each command. They start out on the narrow pulse, which is
 // shown from 184.5 µs to 238.5 µs, and on the runt at 109 µs.
 table outcome_of(command: Command) -> (Str, Str?) {
-  :next          => ("284.5 µs to 344.5 µs", "109 µs, 0 V")
-  :previous      => ("84.00 µs to 145.0 µs", "109 µs, 0 V")
-  :zoom_in       => ("198.0 µs to 225.0 µs", "109 µs, 0 V")
-  :zoom_out      => ("157.5 µs to 265.5 µs", "109 µs, 0 V")
-  :show_all      => ("0 s to 600.0 µs", "109 µs, 0 V")
-  :pan_left      => ("171.0 µs to 225.0 µs", "109 µs, 0 V")
-  :pan_right     => ("198.0 µs to 252.0 µs", "109 µs, 0 V")
-  :fit_cursors   => ("184.5 µs to 238.5 µs", "209.5 µs, rising edge")
-  :clear_cursors => ("184.5 µs to 238.5 µs", none)
+  :next                            => ("284.5 µs to 344.5 µs", "109 µs, 0 V")
+  :previous                        => ("84.00 µs to 145.0 µs", "109 µs, 0 V")
+  :zoom_in                         => ("198.0 µs to 225.0 µs", "109 µs, 0 V")
+  :zoom_out                        => ("157.5 µs to 265.5 µs", "109 µs, 0 V")
+  :show_all                        => ("0 s to 600.0 µs", "109 µs, 0 V")
+  :pan_left                        => ("171.0 µs to 225.0 µs", "109 µs, 0 V")
+  :pan_right                       => ("198.0 µs to 252.0 µs", "109 µs, 0 V")
+  :fit_cursors                     => ("184.5 µs to 238.5 µs", "209.5 µs, rising edge")
+  :clear_cursors                   => ("184.5 µs to 238.5 µs", none)
+
+  // These leave the screen alone, and histogram_zoom.tests has what they do.
+  :zoom_on_bar or :whole_histogram => ("184.5 µs to 238.5 µs", "109 µs, 0 V")
 }
 
 test "every command is run by typing the key that the help gives" {

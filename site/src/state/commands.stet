@@ -1,5 +1,6 @@
 // What a key or a toolbar's button can do. The keys, the buttons and the help share this one table.
 import widgets/shortcuts
+import ./chart
 import ./cursors { Cursor }
 import ./display
 import ./tour
@@ -14,6 +15,8 @@ pub table Command | label: Str                     | keys: Str {
   pan_right       | "Pan right"                    | "."
   fit_cursors     | "Fit cursors to the selection" | "c"
   clear_cursors   | "Clear the cursors"            | "x"
+  zoom_on_bar | "Zoom in on bar" | "z"
+  whole_histogram | "Whole histogram" | "h"
 }
 
 pub live all = Command.all.map(id => shortcuts.Command { id, label: id.label, keys: id.keys })
@@ -28,6 +31,8 @@ pub fn is_possible(command: Command) -> Bool {
     :zoom_out | :show_all | :pan_left | :pan_right => display.viewport.can_zoom_out()
     :fit_cursors => tour.selected is not none
     :clear_cursors => Cursor.all.any(cursor => cursors.time_of(cursor) is not none)
+    :zoom_on_bar => chart.is_zoomable
+    :whole_histogram => chart.zoom is :inside(_)
   }
 }
 
@@ -42,5 +47,7 @@ pub fn run(command: Command) {
     :pan_right => display.pan(0.25)
     :fit_cursors => if tour.selected is some(it) { cursors.put_at(it.start(), it.end()) }
     :clear_cursors => cursors.clear()
+    :zoom_on_bar => chart.zoom_in()
+    :whole_histogram => chart.show_whole()
   }
 }

@@ -9,3 +9,6 @@ button.slot[aria-pressed="true"] { background: #ffffff24; box-shadow: inset 0 0 
 .bar { position: absolute; inset: auto 0 0; border-radius: 2px 2px 0 0; background: var(--tone, var(--trace)) }
 
 .axis { display: flex; justify-content: space-between; margin-top: -5px; color: var(--muted-foreground); font-size: 0.7rem }
+
+.zoom { display: flex; align-items: center; justify-content: space-between; gap: 8px }
+.zoom-buttons { display: flex; flex: none; gap: 6px }

@@ -5,13 +5,14 @@ import ../rules/sample { Sample, from_volts, max_volts, to_volts }
 import ../rules/spikes { least_spike }
 import ../rules/units
 import ../state/bench
+import ../state/session
 
 pub view LevelsPanel() {
   <section id="levels" class="panel">
     <header>
       <h2>"Levels"</h2>
       if bench.own_levels is not none {
-        <button class="small ghost" on.click={bench.set_levels(none)}>"Find again"</button>
+        <button class="small ghost" on.click={session.choose_levels(none)}>"Find again"</button>
       } else if bench.found is some(found) {
         if found.is_clear {
           <span class="badge">"Found automatically"</span>
@@ -43,7 +44,7 @@ view LevelFields(levels: Levels) {
 
   fn choose(low: Sample?, high: Sample?) {
     if low is some(lower) and high is some(higher) and are_apart(lower, higher) {
-      bench.set_levels(Levels { low: lower, high: higher })
+      session.choose_levels(Levels { low: lower, high: higher })
     } else {
       @is_refused = true
     }
@@ -80,7 +81,7 @@ view BandSlider(levels: Levels) {
   task apply_range {
     restart on @range
 
-    bench.set_band(BandSetting { bottom: @range.low, top: @range.high })
+    session.choose_band(BandSetting { bottom: @range.low, top: @range.high })
   }
 
   band = levels.dead_band(bench.band)
