@@ -39,27 +39,29 @@ const rows_to_inspect = 20
 type Layout = one_column | one_row | wrapped | table
 
 // The lines before `first` are headings. A table's columns are those of its `fullest` row.
-type Sheet { lines: List<Text>, first: Size, layout: Layout, fullest: Text }
+pub type Sheet { lines: List<Text>, first: Size, layout: Layout, fullest: Text }
 
-// `channel` is a position in `channels_in(text)`, or 0 for a list.
-pub fn read_samples(text: Str, channel: Size = 0) -> Reading {
-  sheet = Sheet(text)
-  reading = if sheet.layout is :table { sheet.read_rows(channel) } else { sheet.read_voltages() }
+pub fn Sheet.new(text: Str) -> Sheet {
+  lines = if text.has('\n') { text.lines() } else { text.split('\r').list() }
+  sheet_of(lines.map(line => "{line}"))
+}
+
+// `channel` is a position in `channels()`, or 0 for a list.
+pub fn Sheet.reading(self, channel: Size) -> Reading {
+  reading = if @layout is :table { @read_rows(channel) } else { @read_voltages() }
   if reading.samples.size < 2 { fail ReadError.too_few }
   reading
 }
 
-// The names of a table's channels, no matter whether they can be read. Any other text has none.
-pub fn channels_in(text: Str) -> List<Text> {
-  sheet = Sheet(text) catch _ { return [] }
-  if sheet.layout is not :table { return [] }
-  headings = sheet.headings()
-  channels = sheet.channel_cells().map(cell => headings[cell])
+// The names of a table's channels, no matter whether they can be read. A list has none.
+pub fn Sheet.channels(self) -> List<Text> {
+  if @layout is not :table { return [] }
+  headings = @headings()
+  channels = @channel_cells().map(cell => headings[cell])
   List.filled_by(channels.size, i => channels[i].label(i + 1, channels))
 }
 
-fn Sheet.new(text: Str) -> Sheet {
-  lines = if text.has('\n') { text.lines() } else { text.split('\r').list() }
+fn sheet_of(take lines: List<Text>) -> Sheet {
   first = lines.find_where(line => first_number(line) is not none) else fail ReadError.too_few
   rows = lines[first..]
 
@@ -70,8 +72,7 @@ fn Sheet.new(text: Str) -> Sheet {
 
   // A row with blank cells may not show by itself that its comma is a decimal mark.
   if inspected.any(has_decimal_commas) {
-    headings = lines[..first].map(line => "{line}\n").join("")
-    return Sheet(headings + rows.join("\n").replace(",", "."))
+    return sheet_of(lines[..first] + rows.map(row => row.replace(",", ".")))
   }
 
   fullest = inspected.max_by(count_numbers) else panic("there's a first row")
@@ -84,12 +85,7 @@ fn Sheet.new(text: Str) -> Sheet {
     or (columns > 2
       and (has_headings or keeps_rising(opening, lapses: 1) or keeps_rising(spread, lapses: 0)))
   has_several_rows = rows[1..].any(row => first_number(row) is not none)
-  Sheet {
-    lines: lines.map(line => "{line}"),
-    first,
-    layout: layout_of(columns, has_several_rows, is_table),
-    fullest,
-  }
+  Sheet { lines, first, layout: layout_of(columns, has_several_rows, is_table), fullest }
 }
 
 table layout_of(columns: Size, has_several_rows: Bool, is_table: Bool) -> Layout {

@@ -1,7 +1,7 @@
 // Writes one signal in many ways. Its measurements follow from its samples and its rate, so those
 // have to come back exactly the same.
 import random
-import ./reader { read_samples }
+import ./sheets { read_samples }
 
 // Each unit has its power of ten. Those that aren't listed count as seconds or volts.
 const time_units: List<(Text, Int)> = [

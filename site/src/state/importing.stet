@@ -1,12 +1,13 @@
 // Samples that are on their way in. The capture on the bench stays until they're accepted.
-import ../rules/reader { Reading, channels_in, read_samples }
+import ../rules/reader { Reading, Sheet }
 
 const byte_order_mark = "\u{feff}"
 
 pub type Outcome = read(Reading) | refused(message: Text)
 
-// A file that couldn't be read has no text.
-pub data Source { name: Text, text: Text? }
+pub type Content = sheet(Sheet) | refused(message: Text)
+
+pub data Source { name: Text, content: Content }
 
 pub var is_open = false
 
@@ -20,18 +21,24 @@ pub var held: Source? = none
 pub var chosen_channel: Size? = none
 
 pub live source: Source? = if @held is none and not @typed.is_blank() { pasted(@typed) } else { @held }
-pub live channels = channels_in(@source?.text else "")
+pub live channels = if @source?.content is some(:sheet(sheet)) { sheet.channels() } else { List<Text>() }
 pub live channel: Size = @chosen_channel else 0
 pub live outcome: Outcome? = if @source is some(source) { outcome_of(source, @channel) } else { none }
 
 tested claim @channel == 0 or @channel < @channels.size
 
-fn pasted(text: Str) -> Source { Source { name: "Pasted samples", text } }
+fn pasted(text: Str) -> Source { Source { name: "Pasted samples", content: content_of(text) } }
+
+fn content_of(text: Str) -> Content {
+  sheet = Sheet(text) catch error { return :refused(error.message()) }
+  :sheet(sheet)
+}
 
 fn outcome_of(source: Source, channel: Size) -> Outcome {
-  text = source.text else return :refused("That file couldn't be read.")
-  reading = read_samples(text, channel: channel) catch error { return :refused(error.message()) }
-  :read(reading)
+  match source.content {
+    :sheet(sheet) => :read(sheet.reading(channel) catch error { return :refused(error.message()) })
+    :refused(message) => :refused(message)
+  }
 }
 
 pub fn begin() { @is_open = true }
@@ -42,8 +49,8 @@ pub fn choose_channel(chosen: Size) { @chosen_channel = chosen }
 pub fn set_typed(text: Str) {
   known = Set.of(@typed.lines().map(line => "{line}"))
   is_new = text.lines().count(line => not known.has(line)) > 1
-  if is_new or @channel >= channels_in(text).size { @chosen_channel = none }
   @typed = text
+  if is_new or @channel >= @channels.size { @chosen_channel = none }
 }
 
 pub fn hold_text(text: Str) {
@@ -57,11 +64,15 @@ pub action hold_file(file: File) {
 
   @is_open = true
   hold(none)
-  bytes = await Files.read_bytes(file)
-  hold(Source { name: Files.name(file), text: bytes.map(it => decoded(it)) })
+  content = match await Files.read_bytes(file) {
+    some(bytes) => content_of(decoded(bytes))
+    none => Content.refused("That file couldn't be read.")
+  }
+
+  hold(Source { name: Files.name(file), content })
 }
 
-fn hold(next: Source?) {
+fn hold(take next: Source?) {
   @held = next
   @chosen_channel = none
 }

@@ -1,0 +1,6 @@
+// What the reader's tests share.
+import ./reader { Reading, Sheet }
+
+pub fn read_samples(text: Str, channel: Size = 0) -> Reading { Sheet(text).reading(channel) }
+
+pub fn channels_in(text: Str) -> List<Text> { Sheet(text).channels() catch _ { return [] } }
