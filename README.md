@@ -71,12 +71,13 @@ The proofs are about the functions in site/src/rules that the page calls, for ev
 |-|-|
 | **Rising and falling edges strictly alternate.** | |
 | **Noise inside the dead band never adds an edge.** Every edge crosses the whole of the chosen band, and every such crossing is an edge | Finding the levels, which the band follows. With wrong levels every claim here still holds, of the wrong pulses |
-| **Every whole pulse is measured, once and in order,** and so is every gap. Its width and overshoot are as defined above | The values of rise and fall times |
+| **Every whole pulse is measured, once and in order,** and so is every gap. Its width and its overshoot or undershoot are as defined above | The values of rise and fall times |
 | **Pulses that either end cuts off are left out.** The statistics and the list of pulses have just the whole ones, no suspect is cut off, and the number that were left out counts just those with one edge in the capture. Min and Max are exact, and no more than half the values are on either side of the median | The standard deviation, and that a median is half way between two middle values |
 | **Every runt and dip is found, once and in order, with its peak, and nothing else is called one.** The list of runts has just the runts | |
 | **The suspects are in order of time,** and include every runt, every dip, and just those pulses that were judged odd | Judging a pulse or a gap odd, that every odd gap is listed, and that no suspect is listed twice |
 | **Next and Previous skip nothing, and come round,** if each finding in the list starts after the one before | That no two start at the same time |
 | **Every measured value is in exactly one bar** of the histogram. The bars adjoin and are equally wide. Each counts just its own pulses, which are those that a click lists | How many bars there are, and their amber parts |
+| **At any zoom of the histogram, every measured pulse is in exactly one bar or is counted as outside,** and never both. Each bar counts just the pulses that a click lists | That the bars are sized for just the chosen bar's pulses, when zooming in is disabled, what ends a zoom, and that it changes no statistic or suspect |
 | **No sample is dropped, at any zoom.** Each that's in view is in a column that's under a thousandth of the screen wide, and runs from its lowest sample to its highest. The voltage scale has room for them all | Writing the columns as an SVG path |
 | **Every spike is found, and nothing else is taken for one.** Each goes on to be marked in some color | Which color it gets, and so whether it has a stem |
 | **Every spike in view is marked out to its voltage, at every zoom.** A stem covers the whole spike, up to the screen's height, and a tip as much of its end as fills an eightieth of that height. A stem spans under 1/500 of the screen's time, and a tip under 1/250. Neither has a voltage that no spike has within that time | Writing the path, and which mark is on top |
@@ -89,7 +90,7 @@ Where a claim calls a function of the code's, such as `Gates.new` or `Viewport.h
 
 Reading and writing text, the generator, and all else that the page does are **only tested:**
 
-- **Generated tests** compare rise and fall times with a slow model, read paths and CSV files back, and bound the number of bars. They also look for the levels of simulated boards, and for a stalled clock among other faults.
+- **Generated tests** compare rise and fall times with a slow model, read paths and CSV files back, and bound the number of bars. They also look for the levels of simulated boards, and for a stalled clock among other faults. They write one signal in any column and listed units, and want exactly the same samples and rate back. They check each "overshoot" and "undershoot" against its peak's voltage, and try every zoom of a histogram.
 - **Page tests** read back figures, lists and paths, and compare them with answers that were worked out by hand.
 - **site/test/painted_marks.py** pastes a million samples into the built page, and reads its pixels. Each kind of mark has to have its color and stand out from the band, on a phone and a laptop, and pink and amber mustn't hide each other. On the laptop it also tries every step of the zoom, heavy noise and a huge surge. It doesn't judge color blindness.
 

@@ -77,6 +77,15 @@ test "it zooms in again for as long as that parts the pulses, and one press goes
   expect has_bars(tab, [199, 1]) and not is_zoomed(tab)
 }
 
+test "a bar that sticks out of the zoom visits no pulse that's outside" {
+  tab = open_with(pulses_of([(1, 1500), (2, 1504), (4, 1505), (1, 1700)]))
+  zoom_in_on(tab, 3)
+  tab.click("Width 1.504 ms to 1.506 ms: 2 pulses")
+  expect tab.texts(css(".finding small")) == ["1.504 ms", "1.504 ms"]
+  expect tab.attribute(bar_of(2), "aria-pressed") == "true"
+  expect text_of(tab, "#outside") == "Zoomed in, with 5 of 8 pulses outside."
+}
+
 test "the keyboard zooms in and out, and keeps its place among the bars" {
   tab = open_with(short_stall())
   tab.press_in(bar_of(21), "enter")

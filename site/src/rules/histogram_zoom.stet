@@ -15,6 +15,13 @@ pub table Zoom.measure(self) -> Measure {
 // What a click on this bar visits, and what zooming in on it keeps. A bar has round limits, so it
 // may stick out of the zoom, and the pulses out there aren't its own.
 pub fn Zoom.part_of(self, bar: Bar) -> Bin {
+  claim result.measure == bar.bin.measure
+  claim every value: Int {
+    (result.low <= value < result.high)
+      == (bar.bin.low <= value < bar.bin.high
+        and if self is :inside(kept) { kept.low <= value < kept.high })
+  }
+
   :inside(kept) = self else return bar.bin
   Bin { ..bar.bin, low: max(bar.bin.low, kept.low), high: min(bar.bin.high, kept.high) }
 }
@@ -29,9 +36,14 @@ spec fn Zoom.leaves_out(self, finding: Finding) -> Bool {
 
 pub fn Zoom.bars(self, pulses: [Finding], capture: Capture) -> List<Bar> {
   // A pulse is in a bar just if it has this measure and isn't outside, and none is in two.
+  spec counted_by = match self {
+    :whole(measure) => measure
+    :inside(kept) => kept.measure
+  }
+
   claim every pulse in pulses {
     (any bar in result { @part_of(bar).holds(pulse) })
-      == (is_measured(pulse, @measure()) and not @leaves_out(pulse))
+      == (is_measured(pulse, counted_by) and not @leaves_out(pulse))
   }
 
   claim every later in 0..result.size {
