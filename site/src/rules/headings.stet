@@ -85,11 +85,14 @@ fn split_at_spaces(marked: Str, row: Str, count: Size) -> List<Text> {
   // Plain words over a CSV are its title, however many there are.
   if (row.has(',') or row.has(';')) and not (line.has('(') or line.has('[')) { return [line] }
   at_wide_gaps = split_where(line, at => line[at] == ' ' and line.get(at + 1) == ' ')
-  after_units = split_where(line, at => line[at] == ' ' and line.get(at - 1) is some(')' | ']' | '"'))
-  before_names = split_where(line, at => line[at] == ' ' and line.get(at + 1) is not some('(' | '['))
+  after_units =
+    split_where(line, at => line[at] == ' ' and line.get(at - 1) is some(')' | ']' | '"'))
+  before_names =
+    split_where(line, at => line[at] == ' ' and line.get(at + 1) is not some('(' | '['))
   [at_wide_gaps, after_units, before_names]
-    .map(parts => parts.filter(part => not part.is_blank()))
-    .first_where(parts => parts.size == count) else [line]
+      .map(parts => parts.filter(part => not part.is_blank()))
+      .first_where(parts => parts.size == count)
+    else [line]
 }
 
 // Splits the line at each ASCII character that's chosen, unless that's between quotes.
@@ -106,4 +109,6 @@ fn split_where(line: Str, is_cut: fn(Size) -> Bool) -> List<Text> {
   parts + [line[start..]]
 }
 
-fn split_at(line: Str, separator: u8) -> List<Text> { split_where(line, at => line[at] == separator) }
+fn split_at(line: Str, separator: u8) -> List<Text> {
+  split_where(line, at => line[at] == separator)
+}

@@ -3,4 +3,6 @@ import ./reader { Reading, Sheet }
 
 pub fn read_samples(text: Str, channel: Size = 0) -> Reading { Sheet(text).reading(channel) }
 
-pub fn channels_in(text: Str) -> List<Text> { Sheet(text).channels() catch _ { return [] } }
+pub fn channels_in(text: Str) -> List<Text> {
+  Sheet(text).channels() catch _ { return [] }
+}

@@ -12,10 +12,14 @@ pub live bars = @zoom.bars(bench.findings.pulses, bench.capture)
 pub live outside = @zoom.outside_count(bench.findings.pulses)
 
 // The list may still be narrowed to a bar of another measure or zoom, which doesn't count.
-pub live chosen: Bin? =
-  if @bars.any(bar => bar.count > 0 and tour.bin == @zoom.part_of(bar)) { tour.bin } else { none }
+pub live chosen: Bin? = if @bars.any(bar => bar.count > 0 and tour.bin == @zoom.part_of(bar)) {
+  tour.bin
+} else {
+  none
+}
 
-pub live is_zoomable = @chosen is some(bin) and can_zoom_in(bin, bench.findings.pulses, bench.capture)
+pub live is_zoomable =
+  @chosen is some(bin) and can_zoom_in(bin, bench.findings.pulses, bench.capture)
 
 pub fn choose_measure(wanted: Measure) {
   if wanted != @measure { @zoom = :whole(wanted) }

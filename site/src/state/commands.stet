@@ -15,8 +15,8 @@ pub table Command | label: Str                     | keys: Str {
   pan_right       | "Pan right"                    | "."
   fit_cursors     | "Fit cursors to the selection" | "c"
   clear_cursors   | "Clear the cursors"            | "x"
-  zoom_on_bar | "Zoom in on bar" | "z"
-  whole_histogram | "Whole histogram" | "h"
+  zoom_on_bar     | "Zoom in on bar"               | "z"
+  whole_histogram | "Whole histogram"              | "h"
 }
 
 pub live all = Command.all.map(id => shortcuts.Command { id, label: id.label, keys: id.keys })

@@ -20,10 +20,25 @@ pub var held: Source? = none
 // Each source starts with none chosen, and its first channel is read.
 pub var chosen_channel: Size? = none
 
-pub live source: Source? = if @held is none and not @typed.is_blank() { pasted(@typed) } else { @held }
-pub live channels = if @source?.content is some(:sheet(sheet)) { sheet.channels() } else { List<Text>() }
+pub live source: Source? = if @held is none and not @typed.is_blank() {
+  pasted(@typed)
+} else {
+  @held
+}
+
+pub live channels = if @source?.content is some(:sheet(sheet)) {
+  sheet.channels()
+} else {
+  List<Text>()
+}
+
 pub live channel: Size = @chosen_channel else 0
-pub live outcome: Outcome? = if @source is some(source) { outcome_of(source, @channel) } else { none }
+
+pub live outcome: Outcome? = if @source is some(source) {
+  outcome_of(source, @channel)
+} else {
+  none
+}
 
 tested claim @channel == 0 or @channel < @channels.size
 

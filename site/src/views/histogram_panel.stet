@@ -12,7 +12,11 @@ pub view HistogramPanel() {
       <h2>"Histogram"</h2>
       <div class="segmented" role="group" aria-label="What to count pulses by">
         for choice in Measure.all {
-          <button class="small" aria-pressed={choice == chart.measure} on.click={chart.choose_measure(choice)}>
+          <button
+            class="small"
+            aria-pressed={choice == chart.measure}
+            on.click={chart.choose_measure(choice)}
+          >
             {choice.label(bench.polarity)}
           </button>
         }
@@ -43,7 +47,9 @@ view ZoomControls() {
       }
     </p>
     <div class="zoom-buttons">
-      <CommandButton class="small" command={:zoom_on_bar}><Icon name={icons.zoom_in}/>"Zoom in"</CommandButton>
+      <CommandButton class="small" command={:zoom_on_bar}>
+        <Icon name={icons.zoom_in}/>"Zoom in"
+      </CommandButton>
       <CommandButton class="small" command={:whole_histogram}>"Whole"</CommandButton>
     </div>
   </div>

@@ -128,8 +128,14 @@ view HeldSource(name: Str) {
 view ChannelField() {
   <label>
     "Channel"
-    <select aria-label="Channel" value={importing.channel} on.change={importing.choose_channel(value)}>
-      for channel, name in importing.channels key channel { <option value={channel}>{name}</option> }
+    <select
+      aria-label="Channel"
+      value={importing.channel}
+      on.change={importing.choose_channel(value)}
+    >
+      for channel, name in importing.channels key channel {
+        <option value={channel}>{name}</option>
+      }
     </select>
   </label>
 }
