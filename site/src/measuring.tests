@@ -90,3 +90,12 @@ test "a low level that isn't under the high one is refused" {
   tab.press("enter")
   expect tab.texts(role(:alert)).is_empty()
 }
+
+test "a click isn't lost when it leaves a level that's refused" {
+  tab = open_with(volts)
+  tab.resize(1280, 800)
+  tab.click("Next")
+  tab.type("High (V)", "9000000000000000")
+  tab.click("Fit cursors to the selection")
+  expect tab.count(role(:alert)) == 1 and not tab.is_disabled("Clear the cursors")
+}
