@@ -1,4 +1,4 @@
-import test_tabs { css, role }
+import test_tabs { BrowserTab, css, role }
 import ./fixtures { open_with, paste_volts, text_of }
 
 with test_tabs
@@ -98,4 +98,22 @@ test "a click isn't lost when it leaves a level that's refused" {
   tab.type("High (V)", "9000000000000000")
   tab.click("Fit cursors to the selection")
   expect tab.count(role(:alert)) == 1 and not tab.is_disabled("Clear the cursors")
+}
+
+test "no panel or control moves when a level is refused, in any window" {
+  set_time_limit(2m)
+  tab = open_with(volts)
+  tab.resize(each(320, 900, 1280), 800)
+  parts = [".scope", "#findings", "#histogram", "#statistics", "#levels", "#levels .band"]
+  before = parts.map(part => place_of(tab, part))
+  tab.type("Low (V)", "10")
+  tab.press("enter")
+  expect tab.count(role(:alert)) == 1
+  expect parts.map(part => place_of(tab, part)) == before
+}
+
+// Its top on the page, however that's scrolled, and its height.
+fn place_of(tab: BrowserTab, selector: Str) -> (F64, F64) {
+  box = tab.bounding_box(css(selector))
+  ((box.y - tab.bounding_box(css("main")).y).round(), box.height.round())
 }
