@@ -24,9 +24,6 @@ pub view LevelsPanel() {
     if bench.levels is some(levels) {
       <LevelFields levels={levels}/>
       <BandSlider levels={levels}/>
-      <p id="spike-limit" class="hint">
-        "Spikes are marked from a tenth of the swing, {units.volts(least_spike(levels))}."
-      </p>
     } else {
       <p class="hint">"The signal is flat to within 0.1 mV, so it has no levels to find."</p>
     }
@@ -68,11 +65,17 @@ view LevelFields(levels: Levels) {
       />
     </label>
   </div>
-  if @is_refused {
-    <small class="danger" role="alert">
-      "Low has to be at least 0.1 mV under high, and both within ±{max_volts} V."
-    </small>
-  }
+  <div class="remark">
+    if @is_refused {
+      <p class="danger" role="alert">
+        "Low has to be at least 0.1 mV under high, and both within ±{max_volts} V."
+      </p>
+    } else {
+      <p id="spike-limit" class="hint">
+        "Spikes are marked from a tenth of the swing, {units.volts(least_spike(levels))}."
+      </p>
+    }
+  </div>
 }
 
 view BandSlider(levels: Levels) {
