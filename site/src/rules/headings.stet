@@ -33,9 +33,8 @@ pub fn table_headings(lines: [Text], row: Str, count: Size) -> List<Heading> {
 
   // A line such as "(us),(mV),(V)" or "second,Volt,Volt" leaves the names to the line above it.
   above = headings_over(last_filled(lines[..last]), row, count)
-  is_named_above = own[1..].all(heading => heading.name == own[1].name)
-    and above[1..].all(heading => not heading.name.is_empty())
-  if not is_named_above { return own }
+  are_unnamed = own[1..].all(it => it.name.is_empty()) or own[1..].all(it => it == own[1])
+  if not are_unnamed or above[1..].any(it => it.name.is_empty()) { return own }
   List.filled_by(count, i => {
     (name, unit) = (above[i].name, own[i].unit)
     Heading { text: if unit.is_empty() { name } else { "{name} ({unit})" }, name, unit }

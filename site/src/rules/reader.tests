@@ -58,6 +58,7 @@ test units_of {
 fn names_under(headings: Str) -> Text { channels_in("{headings}\n0,1,2\n1,1,2\n2,1,2").join("|") }
 
 test names_under {
+  "Run,1,2\nt,V(in),V(out)"     => "V(in)|V(out)"
   "t,CLK (V),RESET# [mV]"       => "CLK (V)|RESET# [mV]"
   "t,\"CLK, pin 3\",RESET#"     => "CLK, pin 3|RESET#"
   ""                            => "Channel 1|Channel 2"
