@@ -7,7 +7,7 @@ It runs in the browser, and sends and saves nothing, so a reload brings back the
     stet run --watch       # serves the page, and prints its address
     stet prove             # proves the claims
     stet test              # runs the tests, which need Node 22.15 or later, and Chromium
-    stet test --scripts    # also checks the page's pixels, which needs Python 3.10 or later
+    stet test --scripts    # also checks the built page, which needs Python 3.10 or later
     stet release           # writes the site to site/dist
 
 ## Using it
@@ -16,7 +16,7 @@ It runs in the browser, and sends and saves nothing, so a reload brings back the
 - **Choose a channel** in the dialog, if the table has several. Each goes by its heading, or by its number if it has none. Each new file starts at its first, and so does typed text if several of its lines change at once. If one is refused, another can still be chosen, and a corrected rate stays.
 - **Visit the suspects** with N and P, or from the list. A suspect pulse is drawn over a typical one. Runts have their own list, and any list can be downloaded as CSV.
 - **Click a bar** of the histogram to visit its pulses.
-- **Zoom in on the chosen bar** with its button or Z, as often as that parts its pulses. They're drawn as if they were all there were, and the panel counts those outside. Suspects, amber parts and statistics still come from the whole capture. **Whole** or H goes back, and so does a new capture, another measure, other levels, another dead band, or switching between high and low pulses.
+- **Zoom in on the chosen bar** with its button or Z, as often as that parts its pulses, down to bars that span about a thousandth of their value. They're drawn as if they were all there were, and the panel counts those outside. Suspects, amber parts and statistics still come from the whole capture. **Whole** or H goes back, and so does a new capture, another measure, other levels, another dead band, or switching between high and low pulses.
 - **Zoom** by scrolling or pinching, and **pan** by dragging the trace or the strip under it. Click a pulse to see its measurements.
 - **Slide cursors A and B** in from the top corners. They snap to edges, and the arrow keys take one from edge to edge, or in small steps if snapping is off.
 - **Set the dead band,** correct the levels, or measure the low pulses instead.
@@ -93,6 +93,7 @@ Reading and writing text, the generator, and all else that the page does are **o
 - **Generated tests** compare rise and fall times with a slow model, read paths and CSV files back, and bound the number of bars. They also look for the levels of simulated boards, and for a stalled clock among other faults. They write one signal in any column and listed units, and want exactly the same samples and rate back. They check each "overshoot" and "undershoot" against its peak's voltage, and try every zoom of a histogram.
 - **Page tests** read back figures, lists and paths, and compare them with answers that were worked out by hand.
 - **site/test/painted_marks.py** pastes a million samples into the built page, and reads its pixels. Each kind of mark has to have its color and stand out from the band, on a phone and a laptop, and pink and amber mustn't hide each other. On the laptop it also tries every step of the zoom, heavy noise and a huge surge. It doesn't judge color blindness.
+- **site/test/million_rows.py** takes a million rows through the built page, with their units, a second channel and a bar's zoom.
 
 The limits on a type, such as that a capture has two samples and that the levels are 0.1 mV apart, are **checked at run time** wherever the compiler hasn't proved them.
 

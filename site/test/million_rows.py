@@ -1,0 +1,41 @@
+#!/usr/bin/env python3
+"""Takes a million rows through the built page: their units, a second channel and a bar's zoom."""
+import sys
+
+sys.dont_write_bytecode = True
+from support.chromium import open_tab
+
+# Each pulse follows 50 samples at 0 V, and there are two samples to a microsecond.
+WIDTHS = [50] * 9200 + [10] * 1000 + [20_000]
+millivolts = [value for width in WIDTHS for value in [0] * 50 + [900] * width] + [0]
+text = "Time (µs),CLK (V),DATA (mV)\n" + "\n".join(
+    f"{at / 2},9.9e37,{value}" for at, value in enumerate(millivolts)
+)
+
+with open_tab("/?samples=100") as tab:
+
+    def use(selector, script):
+        element = f"document.querySelector({selector!r})"
+        tab.wait_until(element)
+        return tab.run(f"(it => {script})({element})")
+
+    def click(selector):
+        use(selector, "(it.click(), new Promise(requestAnimationFrame))")
+
+    def expect(selector, wanted):
+        shown = use(selector, "it.textContent")
+        assert shown == wanted, shown
+
+    use("h1", f"""{{
+        const clipboardData = new DataTransfer()
+        clipboardData.setData("text/plain", {text!r})
+        it.dispatchEvent(new ClipboardEvent("paste", {{ clipboardData, bubbles: true }}))
+    }}""")
+    use("dialog select", "{ it.value = 1; it.dispatchEvent(new Event('change', { bubbles: true })) }")
+    click("dialog .primary:enabled")
+    expect("#band-volts", "An edge has to cross all of 180.0 mV to 720.0 mV.")
+    click("[aria-label$=': 10,200 pulses']")
+    click("[aria-label='Zoom in on bar']")
+    expect("#outside", "Zoomed in, with 1 of 10,201 pulses outside.")
+    click("[aria-label='Width 5.000 µs to 5.500 µs: 1,000 pulses']")
+    expect("#stop", "Pulse at 460.0 ms 1 of 1,000 pulses")
