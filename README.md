@@ -15,6 +15,7 @@ It runs in the browser, and sends and saves nothing, so a reload brings back the
 - **Bring samples** by pasting them or dropping a file anywhere on the page. They can be plain voltages, or a scope's CSV with a column of times. The dialog says which units it took, and keeps the samples until you press Measure or Cancel. **Generate** makes other signals, and `?samples=5000` in the address shortens the opening one.
 - **Choose a channel** in the dialog, if the table has several. Each goes by its heading, or by its number if it has none. Each new file starts at its first, and so does typed text if several of its lines change at once. If one is refused, another can still be chosen, and a corrected rate stays.
 - **Visit the suspects** with N and P, or from the list. A suspect pulse is drawn over a typical one. Runts have their own list, and any list can be downloaded as CSV.
+- **Judge by your own limits** by switching from Automatic to **My limits**, and entering those of the datasheet. The page then says whether the board passes.
 - **Click a bar** of the histogram to visit its pulses.
 - **Zoom in on the chosen bar** with its button or Z, as often as that parts its pulses, down to bars that span about a thousandth of their value. They're drawn as if they were all there were, and the panel counts those outside. Suspects, amber parts and statistics still come from the whole capture. **Whole** or H goes back, and so does a new capture, another measure, other levels, another dead band, or switching between high and low pulses.
 - **Zoom** by scrolling or pinching, and **pan** by dragging the trace or the strip under it. Click a pulse to see its measurements.
@@ -28,13 +29,31 @@ It runs in the browser, and sends and saves nothing, so a reload brings back the
 | Levels | The two voltages where the signal usually rests, or the usual extremes of one that doesn't rest, such as a sine. Rare excursions are glitches, unless what's under them looks like a noisy baseline. That's a guess, which can be corrected. For example, two surges of 25 swings, or of ten on a signal under 0.7 V, are taken for its pulses, as are eight smaller ones on a signal that hardly rests |
 | Edge | The signal goes from one side of the dead band to the other. The band starts out as 20% to 80% of the swing between the levels |
 | Width | The time between two edges at 50%, or at the band's nearest limit if it leaves out 50% |
+| Period | From a pulse's leading edge to the next leading edge, timed as widths are, even if that next pulse is cut off. Without that edge it has none. The *frequency* is one over the median period |
+| Duty cycle | A pulse's width as a percentage of its period. Every download ends with `period_s` and `duty_percent`, which are empty for gaps, runts, dips and a pulse with no period |
 | Rise and fall time | From 10% to 90%, on straight lines between samples. An edge that doesn't cover both has none |
 | Overshoot and undershoot | How far a peak is above the high level, or below the low one, as a share of the swing. High pulses are measured for overshoot, and low ones for undershoot. A download has the column `overshoot_percent` or `undershoot_percent`, or both if its list has both |
 | Runt | It leaves the low level, enters the band, and comes back without getting out of the top. "The low level" here extends half way to the band, rounded down to a whole percent. A *dip* is the same from the high level |
-| Suspect | A runt, a dip, a pulse that crosses the band but stays short of 90%, or a pulse or gap with a measurement that few others are near. "Few" is one in fifty, or up to three in a short capture, so a fault that's commoner than that shows only in the histogram. A gap's width isn't judged if an odd pulse beside it, or the runts in it, could account for that width |
+| Suspect | Under Automatic, a runt, a dip, a pulse that crosses the band but stays short of 90%, or a pulse or gap with a measurement that few others are near. "Few" is one in fifty, or up to three in a short capture, so a fault that's commoner than that shows only in the histogram. A gap's width isn't judged if an odd pulse beside it, or the runts in it, could account for that width. Periods and duty cycles aren't judged |
 | Spike | A sample that's above both its neighbors, or below both, by at least a tenth of the swing between the levels in use. Being one puts it in no list. The suspect that's listed as "Spike" is an oddly narrow pulse with one sample past the band |
 
 Samples are kept to a microvolt, within ±1000 V after converting their unit. They have to be evenly spaced, so that no stretch is off by more than a sample and 1%. Times count from the first. A row with a value missing is refused. Three or more columns with neither headings nor rising times are read as one list that's wrapped, and the dialog says so.
+
+## My limits
+
+- **Each limit is optional.** Width, Period, Duty cycle, Rise time and Fall time have a Min and a Max, which judge the High or Low pulses that are chosen. Gap width has both too, for the gaps between those. Overshoot, Undershoot and Runt size have just a Max. The first two cover pulses and gaps alike, and Runt size is how far a runt or dip gets from its level, as a percentage of the swing.
+- **Type a time** as "45 ns", "1.2u" or "2e-6", where a bare number is seconds, and a percentage with or without "%". It counts once you press Enter or leave the field, and an empty field has no limit. Unreadable text, a negative value, or a Min above its Max is refused beside the field, which goes back to the limit that's still in force.
+- **The suspects** are each whole pulse or gap that breaks a limit, weak pulses, shallow gaps, and each runt or dip that's over the Max for Runt size, or all of them if there's none. The Runts list keeps every runt.
+- **A value equal to its limit passes.** Values are judged before they're rounded for display. A missing measure isn't judged, nor is a pulse or gap that the capture cuts off.
+- **A suspect's row** gives the first limit that it broke, in the order above, and selecting it shows them all. A bar's amber part is its pulses that break a limit on that measure.
+- **The verdict** is "Fail" if there's any suspect. Otherwise it's "Pass", or "Nothing to judge" if there's no whole pulse. Each limit shows how many broke it, of how many it judged.
+- **Limits and the way of judging outlast** a new capture, Generate, and any change of levels, dead band or polarity, but not a reload. A time stays the same time at another sample rate. Changing either keeps the view, the cursors and the histogram's zoom.
+
+These must always hold:
+
+- Under My limits, everything that breaks a limit is a suspect exactly once, and nothing else is, apart from the weak pulses, shallow gaps, runts and dips named above.
+- Raising a Min or lowering a Max never removes a suspect.
+- Limits change no edge, measurement, statistic or list of runts.
 
 ## A file's units
 
@@ -46,8 +65,8 @@ Samples are kept to a microvolt, within ±1000 V after converting their unit. Th
 
 ## Limits that the owner has accepted
 
-- **Nothing outlasts a reload or Generate.** Either replaces the capture without asking, along with corrected levels and the cursors.
-- **A fault as common as one in twenty isn't a suspect.** Look for it in the histogram.
+- **Nothing outlasts a reload, and no capture outlasts Generate.** Either replaces the capture without asking, along with corrected levels and the cursors.
+- **A fault as common as one in twenty isn't an automatic suspect.** Look for it in the histogram, or set a limit.
 - **Nor is a clock that stops for good,** since an idle line looks the same.
 - **Noise that reaches the dead band counts as runts,** until the band is raised.
 - **Spikes' tips are faint in heavy noise.**
