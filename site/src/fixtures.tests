@@ -51,3 +51,8 @@ pub fn faulty_clock() -> List<F64> {
   volts[312] = 15.0
   volts
 }
+
+// Each pulse is at 1 V and follows `gap` samples at 0 V, and there's one more gap at the end.
+pub fn pulse_train(widths: [Int], gap: Int) -> List<F64> {
+  widths.flat_map(width => List.filled(gap, 0.0) + List.filled(width, 1.0)) + List.filled(gap, 0.0)
+}

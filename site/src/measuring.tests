@@ -17,6 +17,8 @@ test "the statistics cover the whole pulses, and leave out those that are cut of
   tab = open_with(volts)
   expect tab.texts(css("#statistics tbody tr")) == [
     "Width – 2.000 µs 3.100 µs 4.500 µs 1.023 µs",
+    "Period – 4.900 µs 6.500 µs 7.600 µs 1.109 µs",
+    "Duty cycle – 40.8% 40.8% 69.2% 13.4%",
     "Rise time – 640.0 ns 800.0 ns 1.600 µs 420.0 ns",
     "Fall time – 800.0 ns 800.0 ns 800.0 ns 0 s",
     "Overshoot – 0.0% 0.0% 25.0% 11.8%",

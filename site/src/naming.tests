@@ -32,7 +32,7 @@ test "the statistics, the histogram and its download name their measure by the p
   )
   tab = open_ringing()
   tab.click(pulses)
-  cells = tab.texts(css("#statistics tbody tr"))[3].words().list()
+  cells = tab.texts(css("#statistics tbody tr"))[5].words().list()
   expect (cells[0], cells[4]) == (name, most)
   tab.click(role(:button, name))
   tab.click("{name} {bar}: 1 pulse")

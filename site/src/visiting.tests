@@ -119,9 +119,10 @@ test "a click near a suspect in the overview visits it" {
 
 test "the statistics show the selected pulse beside the rest" {
   tab = open_with(faulty_clock())
-  expect tab.texts(css("#statistics .selected")) == ["–", "–", "–", "–"]
+  expect tab.texts(css("#statistics .selected")) == List.filled(6, "–")
   tab.click("Overshoot 50.0%")
-  expect tab.texts(css("#statistics .selected")) == ["10.00 µs", "800.0 ns", "800.0 ns", "50.0%"]
+  expect tab.texts(css("#statistics .selected"))
+    == ["10.00 µs", "20.00 µs", "50.0%", "800.0 ns", "800.0 ns", "50.0%"]
   expect tab.texts(css("#statistics .odd")) == ["50.0%"]
 }
 

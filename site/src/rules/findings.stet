@@ -116,7 +116,7 @@ fn odd_gaps(analysis: Analysis, suspects: [Finding]) -> List<Finding> {
   excuses = Excuses(analysis, suspects)
   all_oddities = oddities_of(gaps, (gap, measure) => match measure {
     :width => not excuses.explain(gap)
-    :rise | :fall => false
+    :period | :duty | :rise | :fall => false
     :overshoot => true
   })
 

@@ -99,7 +99,7 @@ pub fn bins_for(values: [Int], measure: Measure, capture: Capture) -> List<Bin> 
 fn bin_size(least: Int, most: Int, measure: Measure, capture: Capture) -> Int {
   claim result >= 1
 
-  unit = if measure is :overshoot { 1.0 } else { capture.seconds(1) }
+  unit = if measure.is_share() { 1.0 } else { capture.seconds(1) }
   smallest = max(max((most - least) / most_bars, most / 1000), 10)
   (units.round_step(F64(smallest) * unit) / unit).round().to_int_clamped(low: 1)
 }

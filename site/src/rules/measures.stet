@@ -2,22 +2,29 @@
 import ./analysis { Analysis }
 import ./capture { Capture }
 import ./pulses { Polarity, Pulse, whole_swing }
+import ./sample { Ticks }
 import ./units
 
-pub type Measure = width | rise | fall | overshoot
+pub type Measure = width | period | duty | rise | fall | overshoot
 
 // To the code, any pulse that goes past its level overshoots. To a user, a low one undershoots.
 pub table Measure.label(self, polarity: Polarity) -> Str {
   :width     | _     => "Width"
+  :period    | _     => "Period"
+  :duty      | _     => "Duty cycle"
   :rise      | _     => "Rise time"
   :fall      | _     => "Fall time"
   :overshoot | :high => "Overshoot"
   :overshoot | :low  => "Undershoot"
 }
 
-// Overshoot is a Share, and the others are Ticks.
+// The others are Ticks.
+pub fn Measure.is_share(self) -> Bool { self is :duty | :overshoot }
+
 pub table Measure.value_of(self, pulse: Pulse) -> Int? {
   :width     | _ => pulse.width()
+  :period    | _ => pulse.period
+  :duty      | _ => pulse.duty()
   :rise      | _ => pulse.rise_time()
   :fall      | _ => pulse.fall_time()
   :overshoot | _ => pulse.overshoot()
@@ -28,6 +35,8 @@ pub spec fn measured(pulse: Pulse, measure: Measure) -> Int? {
   is_high = pulse.leading.edge.direction is :rising
   match measure {
     :width => pulse.trailing.time - pulse.leading.time
+    :period => pulse.period
+    :duty => 10_000 * (pulse.trailing.time - pulse.leading.time) / try pulse.period
     :rise => if is_high { pulse.leading.duration } else { pulse.trailing.duration }
     :fall => if is_high { pulse.trailing.duration } else { pulse.leading.duration }
     :overshoot => max(0, pulse.reach - whole_swing)
@@ -36,7 +45,16 @@ pub spec fn measured(pulse: Pulse, measure: Measure) -> Int? {
 
 pub fn Measure.show(self, value: Int?, capture: Capture) -> Text {
   known = value else return "–"
-  if self is :overshoot { units.percent(known) } else { capture.time_text(known) }
+  match self {
+    // It was rounded down to a hundredth, so what looks like a tie is at least half way.
+    :duty => units.percent((known + 5) / 10 * 10)
+    :overshoot => units.percent(known)
+    :width | :period | :rise | :fall => capture.time_text(known)
+  }
+}
+
+pub fn frequency_text(period: Ticks?, capture: Capture) -> Text {
+  period.map(ticks => units.quantity(1.0 / capture.seconds(ticks), "Hz")) else "–"
 }
 
 pub data Summary { least: Int, median: Int, most: Int, deviation: Int }

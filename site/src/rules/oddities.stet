@@ -15,10 +15,10 @@ pub fn oddities_of(pulses: [Pulse], is_judged: fn(Pulse, Measure) -> Bool) -> Li
   }
 
   for measure in Measure.all {
+    nearness = nearness_for(measure) else continue
     values =
       pulses.map(pulse => if is_judged(pulse, measure) { measure.value_of(pulse) } else { none })
     usual = summarize(values.filter_map(value => value)) else continue
-    nearness = nearness_for(measure)
     for i, is_odd in find_odd(values, nearness) {
       if is_odd and values[i] is some(value) {
         oddity: Oddity = if value < usual.median { :under(measure) } else { :over(measure) }
@@ -40,11 +40,13 @@ fn times_apart(a: Int, b: Int, slack: Int) -> F64 {
 // A time can be off by a sample just from where the samples happened to fall.
 const sampling_error = ticks_per_sample * 3 / 2
 
-// Noise moves an edge's 10% and 90% points much further than its middle.
-table nearness_for(measure: Measure) -> Nearness {
-  :width         => time_nearness(2, 10)
-  :rise or :fall => time_nearness(25, 50)
-  :overshoot     => Nearness { least: Limit { fixed: whole_swing / 16 }, most: Limit { fixed: whole_swing / 5 } }
+// Noise moves an edge's 10% and 90% points much further than its middle. An odd period or duty
+// cycle comes from an odd pulse or gap, so neither is judged.
+table nearness_for(measure: Measure) -> Nearness? {
+  :period or :duty => none
+  :width           => time_nearness(2, 10)
+  :rise or :fall   => time_nearness(25, 50)
+  :overshoot       => Nearness { least: Limit { fixed: whole_swing / 16 }, most: Limit { fixed: whole_swing / 5 } }
 }
 
 fn time_nearness(least_percent: Int, most_percent: Int) -> Nearness {

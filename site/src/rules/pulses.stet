@@ -13,15 +13,25 @@ pub fn Polarity.opposite(self) -> Polarity {
   if self is :high { :low } else { :high }
 }
 
-// A share of the swing between the levels, in hundredths of a percent.
+// A share of the swing between the levels, or of a period, in hundredths of a percent.
 pub type Share = Int
 pub const whole_swing = 10_000
 
+pub type Period = Ticks where it > 0
+
 // `peak` is the furthest voltage that it gets to, and `reach` is how far that is from the level
-// that it left.
-pub data Pulse { leading: Transition, trailing: Transition, peak: Sample, reach: Share }
+// that it left. It has no `period` if the capture ends before the next leading edge.
+pub data Pulse {
+  leading: Transition,
+  trailing: Transition,
+  peak: Sample,
+  reach: Share,
+  period: Period?,
+}
 
 pub fn Pulse.width(self) -> Ticks { @trailing.time - @leading.time }
+
+pub fn Pulse.duty(self) -> Share? { @width() * whole_swing / try @period }
 
 pub fn Pulse.polarity(self) -> Polarity {
   if @leading.edge.direction is :rising { :high } else { :low }
@@ -52,7 +62,8 @@ pub spec fn Pulse.has_true_reach(self, levels: Levels) -> Bool {
 }
 
 // Each edge in this direction leads one pulse, which ends at the next edge. What comes before the
-// first edge or after the last is cut off by the capture, and isn't a pulse.
+// first edge or after the last is cut off by the capture, and isn't a pulse. Edges alternate, so
+// the one after a pulse's own two is the next leading edge, and ends its period.
 pub spec fn are_the_pulses(
   pulses: [Pulse],
   samples: [Sample],
@@ -65,6 +76,10 @@ pub spec fn are_the_pulses(
     pulse.leading == transitions[starts[n]]
       and pulse.trailing == transitions[starts[n] + 1]
       and is_peak(pulse.peak, samples, direction, pulse.leading.edge.to, pulse.trailing.edge.to)
+      and match pulse.period {
+        some(period) => transitions.get(starts[n] + 2)?.time == pulse.leading.time + period
+        none => starts[n] + 2 == transitions.size
+      }
   }
 }
 
@@ -93,7 +108,14 @@ pub fn find_pulses(
     if leading.edge.direction != polarity.leading { continue }
     trailing = transitions[i + 1]
     peak = peak_of(samples[leading.edge.to..trailing.edge.to], polarity.leading)
-    pulses.push(Pulse { leading, trailing, peak, reach: reach_of(peak, levels, polarity.leading) })
+    reach = reach_of(peak, levels, polarity.leading)
+    period: Period? = if transitions.get(i + 2) is some(next) {
+      next.time - leading.time
+    } else {
+      none
+    }
+
+    pulses.push(Pulse { leading, trailing, peak, reach, period })
   }
 
   pulses

@@ -88,3 +88,11 @@ test "rise and fall times agree with a slow model" (fives: List<Fives>, band: Ba
     }
   }
 }
+
+test "a period ends at the next leading edge, even that of a pulse that's cut off" {
+  samples = wave([(100, 9), (0, 2), (100, 3), (0, 4), (100, 1), (0, 5), (100, 7)])
+  expect pulses_in(samples).map(pulse => (pulse.period, pulse.duty()))
+    == [(7000, 4285), (6000, 1666)]
+  expect pulses_in(samples, polarity: :low).map(pulse => (pulse.period, pulse.duty()))
+    == [(5000, 4000), (5000, 8000), (none, none)]
+}

@@ -23,6 +23,10 @@ table pulse_title(oddity: Oddity, polarity: Polarity) -> Str {
   :weak              | _     => "Weak pulse"
   :under(:width)     | _     => "Narrow pulse"
   :over(:width)      | _     => "Wide pulse"
+  :under(:period)    | _     => "Short period"
+  :over(:period)     | _     => "Long period"
+  :under(:duty)      | _     => "Low duty cycle"
+  :over(:duty)       | _     => "High duty cycle"
   :under(:rise)      | _     => "Fast rise"
   :over(:rise)       | _     => "Slow rise"
   :under(:fall)      | _     => "Fast fall"

@@ -12,3 +12,10 @@ button.slot[aria-pressed="true"] { background: #ffffff24; box-shadow: inset 0 0 
 
 .zoom { display: flex; align-items: center; justify-content: space-between; gap: 8px }
 .zoom-buttons { display: flex; flex: none; gap: 6px }
+
+.segmented { flex-wrap: wrap; max-width: 100% }
+.segmented button { padding-inline: 6px }
+
+@media (max-width: 520px) {
+  .segmented { display: grid; grid-template-columns: repeat(3, 1fr); width: 100% }
+}

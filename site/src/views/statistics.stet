@@ -1,6 +1,6 @@
 import fields
 import extra/data_table
-import ../rules/measures { Measure, statistics_of }
+import ../rules/measures { Measure, Summary, frequency_text, statistics_of }
 import ../rules/pulses { Polarity }
 import ../state/bench
 import ../state/session
@@ -18,8 +18,12 @@ const columns = [
   data_table.column("deviation", "Std dev", sortable: false, numeric: true),
 ]
 
+live summaries = Measure.all.map(measure => statistics_of(bench.analysis, measure))
+
+fn summary_of(measure: Measure) -> Summary? { @summaries[Int(measure)] }
+
 fn line_for(measure: Measure) -> Line {
-  summary = statistics_of(bench.analysis, measure)
+  summary = summary_of(measure)
   Line {
     measure,
     label: measure.label(bench.polarity),
@@ -38,6 +42,9 @@ pub view Statistics() {
   <section id="statistics" class="panel">
     <header>
       <h2>"Statistics"</h2>
+      <p id="frequency" class="hint">
+        "Frequency " <b>{frequency_text(summary_of(:period)?.median, bench.capture)}</b>
+      </p>
       <div class="segmented" role="group" aria-label="Which pulses to measure">
         for polarity in Polarity.all {
           <button
