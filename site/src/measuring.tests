@@ -36,9 +36,9 @@ test "the list, its download and the histogram leave out the pulses that are cut
   expect tab.count(css("button.slot[aria-label$=': 1 pulse']")) == 3
   tab.click("Download this list")
   expect tab.downloads()[0].text().lines()[1..] == [
-    "Pulse,0.0000105,0.000002,10,8e-7,8e-7,0",
-    "Pulse,0.0000154,0.0000031,12.5,6.4e-7,8e-7,25",
-    "Pulse,0.000023,0.0000045,10,0.0000016,8e-7,0",
+    "Pulse,0.0000105,0.000002,10,8e-7,8e-7,0,0.0000049,40.816326530612244",
+    "Pulse,0.0000154,0.0000031,12.5,6.4e-7,8e-7,25,0.0000076,40.78947368421053",
+    "Pulse,0.000023,0.0000045,10,0.0000016,8e-7,0,0.0000065,69.23076923076923",
   ]
 }
 

@@ -13,15 +13,19 @@ fn open_ringing() -> BrowserTab {
 
 test "a peak has one name in the list, on the screen and in a download, for either polarity" {
   tab = open_ringing()
-  tab.click(each("High pulses", "Low pulses"))
+
+  // Only a pulse has a period, and the other suspect is a gap.
+  (pulses, high_cycle, low_cycle) =
+    each(("High pulses", "0.0001,50", ","), ("Low pulses", ",", "0.0001,50"))
+  tab.click(pulses)
   expect tab.texts(css(".finding")) == ["Overshoot 50.0%", "Undershoot 40.0%"]
   tab.click("Undershoot 40.0%")
   expect text_of(tab, "#stop strong") == "Undershoot"
   tab.click("Download this list")
   expect tab.downloads()[0].text().lines() == [
-    "what,start_s,width_s,peak_v,rise_s,fall_s,overshoot_percent,undershoot_percent",
-    "Overshoot,0.0020495,0.00005,1.5,8e-7,8e-7,50,",
-    "Undershoot,0.0059995,0.00005,-0.4,8e-7,8e-7,,40",
+    "what,start_s,width_s,peak_v,rise_s,fall_s,overshoot_percent,undershoot_percent,period_s,duty_percent",
+    "Overshoot,0.0020495,0.00005,1.5,8e-7,8e-7,50,,{high_cycle}",
+    "Undershoot,0.0059995,0.00005,-0.4,8e-7,8e-7,,40,{low_cycle}",
   ]
 }
 
@@ -39,5 +43,5 @@ test "the statistics, the histogram and its download name their measure by the p
   expect text_of(tab, ".note span") == "{name} {bar}"
   tab.click("Download this list")
   expect tab.downloads()[0].text().lines()[0]
-    == "what,start_s,width_s,peak_v,rise_s,fall_s,{name.lower_ascii()}_percent"
+    == "what,start_s,width_s,peak_v,rise_s,fall_s,{name.lower_ascii()}_percent,period_s,duty_percent"
 }

@@ -51,3 +51,14 @@ test "the histogram zooms in on periods" {
   tab.click("Period 42.00 µs to 42.05 µs: 1 pulse")
   expect text_of(tab, "#stop") == "Pulse at 109.5 µs 1 of 1 pulse"
 }
+
+test "a download has a period and a duty cycle for each pulse but the last" {
+  tab = open_with(pulse_train([10, 20, 10], 30))
+  tab.click("Download this list")
+  expect tab.downloads()[0].text().lines() == [
+    "what,start_s,width_s,peak_v,rise_s,fall_s,overshoot_percent,period_s,duty_percent",
+    "Pulse,0.0000295,0.00001,1,8e-7,8e-7,0,0.00004,25",
+    "Pulse,0.0000695,0.00002,1,8e-7,8e-7,0,0.00005,40",
+    "Pulse,0.0001195,0.00001,1,8e-7,8e-7,0,,",
+  ]
+}

@@ -132,10 +132,10 @@ test "the list that's showing can be downloaded" {
   [file] = tab.downloads() else panic("there's one download")
   expect file.name == "suspects.csv"
   expect file.text().lines() == [
-    "what,start_s,width_s,peak_v,rise_s,fall_s,overshoot_percent",
-    "Runt,0.000109,0.000011,4,,,",
-    "Narrow pulse,0.0002095,0.000004,10,8e-7,8e-7,0",
-    "Overshoot,0.0003095,0.00001,15,8e-7,8e-7,50",
-    "Runt,0.000509,0.000011,7,,,",
+    "what,start_s,width_s,peak_v,rise_s,fall_s,overshoot_percent,period_s,duty_percent",
+    "Runt,0.000109,0.000011,4,,,,,",
+    "Narrow pulse,0.0002095,0.000004,10,8e-7,8e-7,0,0.00002,20",
+    "Overshoot,0.0003095,0.00001,15,8e-7,8e-7,50,0.00002,50",
+    "Runt,0.000509,0.000011,7,,,,,",
   ]
 }

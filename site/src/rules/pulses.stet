@@ -33,6 +33,9 @@ pub fn Pulse.width(self) -> Ticks { @trailing.time - @leading.time }
 
 pub fn Pulse.duty(self) -> Share? { @width() * whole_swing / try @period }
 
+// The same, but not rounded to a hundredth.
+pub fn Pulse.duty_percent(self) -> F64? { 100.0 * F64(@width()) / F64(try @period) }
+
 pub fn Pulse.polarity(self) -> Polarity {
   if @leading.edge.direction is :rising { :high } else { :low }
 }

@@ -12,11 +12,15 @@ pub fn report(findings: [Finding], capture: Capture) -> Text {
   names: List<Text> = ["what", "start_s", "width_s", "peak_v", "rise_s", "fall_s"]
   var writer = csv.Writer.for_programs(',', line_ending: :lf)
   writer.write_row(
-    names + polarities.map(it => "{Measure.overshoot.label(it).lower_ascii()}_percent")
+    names
+      + polarities.map(it => "{Measure.overshoot.label(it).lower_ascii()}_percent")
+      + ["period_s", "duty_percent"]
   )
   for finding in findings {
     writer.write_row(
-      cells_for(finding, capture) + polarities.map(it => percent_past_level(finding, it))
+      cells_for(finding, capture)
+        + polarities.map(it => percent_past_level(finding, it))
+        + cycle_cells(finding, capture)
     )
   }
 
@@ -54,6 +58,11 @@ fn cells_for(finding: Finding, capture: Capture) -> List<Text> {
   }
 
   place + measured
+}
+
+fn cycle_cells(finding: Finding, capture: Capture) -> List<Text> {
+  :pulse(pulse) = finding.shape else return ["", ""]
+  [seconds(pulse.period, capture), pulse.duty_percent().map(percent => "{percent}") else ""]
 }
 
 fn seconds(time: Ticks?, capture: Capture) -> Text {

@@ -36,7 +36,8 @@ test "what's above the high level is only called overshoot, and below the low on
 
       expect ["pulse", "{name}", "little {name}"].has(row[0].lower_ascii())
       expect row.size == rows[0].size and rows[0].has("{name}_percent")
-      for column in 6..row.size {
+      expect rows[0][row.size - 2..] == ["period_s", "duty_percent"]
+      for column in 6..row.size - 2 {
         expect row[column] == if rows[0][column] == "{name}_percent" { "{percent}" } else { "" }
       }
     }
