@@ -9,7 +9,8 @@ import ./sample { Sample, Ticks, ticks_per_sample, time_of }
 
 pub type Shape = pulse(Pulse) | gap(Pulse) | runt(Runt) | dip(Runt)
 
-pub data Finding { shape: Shape, oddities: List<Oddity> = [] }
+// A runt or a dip is a suspect unless it's allowed, by being within the Max for Runt size.
+pub data Finding { shape: Shape, oddities: List<Oddity> = [], is_allowed: Bool = false }
 
 // A pulse or a gap begins at its leading edge's time, and a runt or a dip as it leaves its rest.
 pub spec fn Finding.beginning(self) -> Int {
@@ -56,7 +57,9 @@ pub fn Finding.peak_at(self, samples: [Sample]) -> Size {
 
 pub fn Finding.is_runt_or_dip(self) -> Bool { @shape is :runt(_) | :dip(_) }
 
-pub fn Finding.is_suspect(self) -> Bool { @is_runt_or_dip() or not @oddities.is_empty() }
+pub fn Finding.is_suspect(self) -> Bool {
+  if @is_runt_or_dip() { not @is_allowed } else { not @oddities.is_empty() }
+}
 
 pub fn Finding.is_odd_in(self, measure: Measure) -> Bool {
   @oddities.has(:under(measure)) or @oddities.has(:over(measure))
@@ -105,7 +108,9 @@ pub fn Findings.new(analysis: Analysis) -> Findings {
   Findings { pulses, runts, suspects: in_order(suspects + odd_gaps(analysis, suspects)) }
 }
 
-fn in_order(findings: [Finding]) -> List<Finding> { findings.sorted_by(finding => finding.start()) }
+pub fn in_order(findings: [Finding]) -> List<Finding> {
+  findings.sorted_by(finding => finding.start())
+}
 
 // A narrow pulse makes the gap after it long, and so does a runt in place of a pulse. Such a gap's
 // width isn't judged, since it would show one fault twice, and make a missing pulse look less rare.

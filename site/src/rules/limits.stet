@@ -1,4 +1,5 @@
 // The limits that a person enters from a datasheet.
+import ./measures { Measure }
 import ./units
 
 // They're in the order that the page lists them, and that a suspect's broken limits are given in.
@@ -12,6 +13,17 @@ pub table Quantity | label: Str   | is_time: Bool | has_min: Bool {
   overshoot        | "Overshoot"  | false         | false
   undershoot       | "Undershoot" | false         | false
   runt_size        | "Runt size"  | false         | false
+}
+
+// The measure of a pulse or a gap that it limits.
+pub table Quantity.measure(self) -> Measure? {
+  :width or :gap_width      => :width
+  :period                   => :period
+  :duty                     => :duty
+  :rise                     => :rise
+  :fall                     => :fall
+  :overshoot or :undershoot => :overshoot
+  :runt_size                => none
 }
 
 pub table Side | label: Str {

@@ -4,14 +4,13 @@ import ./outliers { Limit, Nearness, find_odd }
 import ./pulses { Pulse, whole_swing }
 import ./sample { ticks_per_sample }
 
-// A weak pulse crosses the dead band, but doesn't get 90% of the way to its level.
 pub type Oddity = weak | under(Measure) | over(Measure)
 
 // Gives each pulse's oddities, with the most striking first.
 pub fn oddities_of(pulses: [Pulse], is_judged: fn(Pulse, Measure) -> Bool) -> List<List<Oddity>> {
   var scored = List.filled(pulses.size, List<(F64, Oddity)>())
   for i, pulse in pulses {
-    if pulse.reach < whole_swing * 9 / 10 { scored[i].push((F64.infinity(), :weak)) }
+    if pulse.is_weak() { scored[i].push((F64.infinity(), :weak)) }
   }
 
   for measure in Measure.all {

@@ -42,6 +42,9 @@ pub fn Pulse.polarity(self) -> Polarity {
 
 pub fn Pulse.overshoot(self) -> Share { max(0, @reach - whole_swing) }
 
+// A weak pulse crosses the dead band, but doesn't get 90% of the way to its level.
+pub fn Pulse.is_weak(self) -> Bool { @reach < whole_swing * 9 / 10 }
+
 pub fn Pulse.rise_time(self) -> Ticks? {
   if @leading.edge.direction is :rising { @leading.duration } else { @trailing.duration }
 }

@@ -14,6 +14,12 @@ pub fn spot_of(finding: Finding) -> Spot {
 pub fn finding_at(findings: Findings, spot: Spot) -> Finding? {
   here = findings.suspects.filter(suspect => covers(suspect, spot.time))
   if spot.prefers_runt and here.first_where(it => it.is_runt_or_dip()) is some(runt) { return runt }
+
+  // A runt that a limit allows is no suspect, but can still be visited from its own list.
+  if spot.prefers_runt and findings.runts.first_where(it => covers(it, spot.time)) is some(runt) {
+    return runt
+  }
+
   if here.first_where(it => not it.is_runt_or_dip()) is some(suspect) { return suspect }
   findings.pulses.first_where(pulse => covers(pulse, spot.time))
 }
