@@ -1,11 +1,13 @@
 import widgets/shortcuts
 import widgets/tooltips
 import ./state/commands
+import ./state/criteria
 import ./state/importing
 import ./views/finding_list { FindingList }
 import ./views/histogram_panel { HistogramPanel }
 import ./views/import_dialog { ImportDialog, hold_first }
 import ./views/levels_panel { LevelsPanel }
+import ./views/limits_panel { LimitsPanel }
 import ./views/masthead { Masthead }
 import ./views/scope { Scope }
 import ./views/statistics { Statistics }
@@ -22,8 +24,9 @@ view Page() {
     on.drop={hold_first(event.files)}
   >
     <Masthead/>
-    <main>
+    <main class.by-limits={criteria.way is :by_limits}>
       <Scope/>
+      <LimitsPanel/>
       <FindingList/>
       <div class="instruments">
         <HistogramPanel/>

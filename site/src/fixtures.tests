@@ -56,3 +56,17 @@ pub fn faulty_clock() -> List<F64> {
 pub fn pulse_train(widths: [Int], gap: Int) -> List<F64> {
   widths.flat_map(width => List.filled(gap, 0.0) + List.filled(width, 1.0)) + List.filled(gap, 0.0)
 }
+
+// The tickets' clock C, which is at 0 V for 50 samples and at 1 V for 50, a hundred times over.
+pub fn plain_clock() -> List<F64> { pulse_train(List.filled(100, 50), 50) }
+
+pub fn open_with_limits(volts: [F64]) -> BrowserTab {
+  tab = open_with(volts)
+  tab.click("My limits")
+  tab
+}
+
+pub fn enter_limit(tab: BrowserTab, field: Str, text: Str) {
+  tab.type(field, text)
+  tab.press("enter")
+}

@@ -52,7 +52,9 @@ test "a list that's beside the screen scrolls to the selection" {
   for _ in 0..6 { tab.press("p") }
   expect text_of(tab, "#stop") == "Pulse at 589.5 µs 28 of 28 pulses"
   list = tab.bounding_box(css("#findings"))
-  expect list.y == tab.bounding_box(css(".scope")).y
+  scope = tab.bounding_box(css(".scope"))
+  expect tab.bounding_box(css("#limits")).y == scope.y
+  expect (list.y + list.height).round() == (scope.y + scope.height).round()
   expect tab.bounding_box(css("#findings [aria-current]")).overlaps(list)
 }
 

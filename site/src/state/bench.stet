@@ -1,10 +1,13 @@
 // The capture that's on the bench, how it's measured, and all that follows from those.
 import router
+import ./criteria
 import ../rules/analysis { Analysis, analyze }
 import ../rules/capture { Capture }
 import ../rules/findings { Findings }
+import ../rules/gauge { Gauge }
 import ../rules/generator { Recipe, generate }
 import ../rules/histogram { Bin }
+import ../rules/judging { judge }
 import ../rules/levels { BandSetting, Levels, find_levels }
 import ../rules/plot { columns_in, usual_range }
 import ../rules/pulses { Polarity }
@@ -39,7 +42,15 @@ pub live analysis = match @levels {
   none => Analysis {}
 }
 
-pub live findings = Findings(@analysis)
+pub live gauge = @levels.map(levels => Gauge { levels, rate: @capture.rate })
+
+// A flat capture has no gauge, and nothing to find either way.
+pub live findings = if criteria.way is :by_limits and @gauge is some(gauge) {
+  judge(@analysis, criteria.in_force, gauge)
+} else {
+  Findings(@analysis)
+}
+
 pub live typical = typical_pulse(@findings)
 
 live found_spikes = match @levels {

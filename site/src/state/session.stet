@@ -1,10 +1,12 @@
 import ./bench
 import ./chart
+import ./criteria { Way }
 import ./cursors
 import ./display
 import ./tour
 import ../rules/capture { Capture }
 import ../rules/levels { BandSetting, Levels }
+import ../rules/limits { Quantity, Side }
 import ../rules/pulses { Polarity }
 
 // Puts a capture on the bench, and forgets whatever was about the last one.
@@ -34,4 +36,14 @@ pub fn choose_band(band: BandSetting) {
   if band == bench.band { return }
   bench.set_band(band)
   chart.show_whole()
+}
+
+pub fn choose_way(way: Way) {
+  criteria.set_way(way)
+  tour.notice_suspects()
+}
+
+pub fn enter_limit(quantity: Quantity, side: Side, text: Str) {
+  criteria.enter(quantity, side, text)
+  tour.notice_suspects()
 }

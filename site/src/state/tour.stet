@@ -15,6 +15,9 @@ pub table Route | label: Str | noun: Str {
 pub var route = Route.suspects
 var spot: Spot? = none
 
+// The pulses are listed only because the capture opened with no suspects.
+var lacks_suspects = false
+
 // The bar of the histogram that the list of pulses is narrowed to.
 pub var bin: Bin? = none
 
@@ -42,17 +45,26 @@ pub fn stops_on(wanted: Route) -> List<Finding> {
 pub fn start_over() {
   @spot = none
   @bin = none
-  @route = if bench.findings.suspects.is_empty() { :pulses } else { :suspects }
+  @lacks_suspects = bench.findings.suspects.is_empty()
+  @route = if @lacks_suspects { :pulses } else { :suspects }
   if @route is :suspects { next() }
 }
 
-pub fn choose_route(chosen: Route) { @route = chosen }
+pub fn choose_route(chosen: Route) {
+  @route = chosen
+  @lacks_suspects = false
+}
+
+// Once a limit makes some suspects, Next and Previous go to those. The screen stays where it is.
+pub fn notice_suspects() {
+  if @lacks_suspects and not bench.findings.suspects.is_empty() { choose_route(:suspects) }
+}
 
 // The first click goes to the bar's first pulse, and each further click to its next.
 pub fn visit_bin(chosen: Bin) {
   if @bin != chosen { @spot = none }
   @bin = chosen
-  @route = :pulses
+  choose_route(:pulses)
   next()
 }
 

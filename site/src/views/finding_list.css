@@ -1,4 +1,4 @@
-#findings { position: relative; contain: size; min-height: 340px; padding-top: 4px }
+#findings { grid-area: findings; position: relative; contain: size; min-height: 340px; padding-top: 4px }
 #findings :global([role="tablist"]) { margin-right: 28px }
 .download { position: absolute; top: 8px; right: 8px }
 .rows { display: flex; flex: 1; flex-direction: column; min-height: 0; margin: 0; padding: 0 }

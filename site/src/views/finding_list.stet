@@ -9,6 +9,7 @@ import ../rules/report { report }
 import ../rules/sample { Ticks }
 import ../rules/wording { evidence_for, title_of }
 import ../state/bench
+import ../state/criteria { Way }
 import ../state/display
 import ../state/tour { Route }
 
@@ -21,10 +22,11 @@ const columns = [
   data_table.column("start", "At", width: 84, numeric: true),
 ]
 
-table empty_message(route: Route) -> Str {
-  :suspects => "Nothing stands out. It takes at least eight pulses to tell what's usual."
-  :runts    => "No runts were found with this dead band."
-  :pulses   => "There are no whole pulses here."
+table empty_message(route: Route, way: Way) -> Str {
+  :suspects | :automatic => "Nothing stands out. It takes at least eight pulses to tell what's usual."
+  :suspects | :by_limits => "Nothing breaks your limits."
+  :runts    | _          => "No runts were found with this dead band."
+  :pulses   | _          => "There are no whole pulses here."
 }
 
 pub view FindingList() {
@@ -86,7 +88,13 @@ view FindingTable() {
     restart on tour.position
 
     // Where the list is below the screen, revealing a row would scroll the trace out of view.
-    if not Window.matches_media("(min-width: 860px)") { return }
+    is_beside = if criteria.way is :by_limits {
+      Window.matches_media("(min-width: 1240px)")
+    } else {
+      Window.matches_media("(min-width: 860px)")
+    }
+
+    if not is_beside { return }
     if tour.position is some(place) { Window.reveal_row("finding-rows", "{place}") }
   }
 
@@ -95,7 +103,7 @@ view FindingTable() {
     class="readings"
     table={@table}
     label={tour.route.label}
-    empty={empty_message(tour.route)}
+    empty={empty_message(tour.route, criteria.way)}
     cards={false}
   >
     view cell(entry, field) {

@@ -1,4 +1,4 @@
-.scope { --axis-width: 46px; --bezel: 4px; gap: 6px }
+.scope { --axis-width: 46px; --bezel: 4px; grid-area: scope; gap: 6px }
 .buttons { display: flex; align-items: center; gap: 4px }
 .tour { flex: 1 1 0 }
 #stop { margin: 0 0 0 8px; line-height: 1.2 }
