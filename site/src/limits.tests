@@ -11,6 +11,8 @@ fn judgment(tab: BrowserTab) -> List<Text> {
   tab.texts(css("#verdict")) + tab.texts(css(".count.suspects")) + tab.texts(css("#limits small"))
 }
 
+fn rows(tab: BrowserTab) -> List<Text> { tab.texts(css(".finding")) }
+
 fn titles(tab: BrowserTab) -> List<Text> { tab.texts(css(".finding strong")) }
 
 test "a duty cycle that equals its Max passes, and the limit follows the polarity" {
@@ -22,7 +24,7 @@ test "a duty cycle that equals its Max passes, and the limit follows the polarit
   expect tab.is_visible("Nothing breaks your limits.")
   tab.click("Low pulses")
   expect judgment(tab) == ["Fail", "9", "9 of 9 broke it"]
-  expect titles(tab) == List.filled(9, "High duty cycle")
+  expect rows(tab) == List.filled(9, "High duty cycle Duty cycle 75.0%, over Max 25%")
 }
 
 fn some_narrow() -> List<F64> {
@@ -47,8 +49,11 @@ test "a limit finds a fault that's too common for Automatic" {
 
   enter_limit(tab, "Period Min", "90e-6")
   expect judgment(tab) == both_broken
+  expect Set.of(rows(tab)) == Set.of(["Narrow pulse Width 10.00 µs, under Min 45 µs"])
+  expect tab.texts(css("#breaches li"))
+    == ["Width 10.00 µs, under Min 45 µs", "Period 60.00 µs, under Min 90 µs"]
   tab.click("Automatic")
-  expect judgment(tab) == ["0"] and tab.count(css(".bar.odd")) == 0
+  expect judgment(tab) == ["0"] and tab.count(css(".bar.odd, #breaches")) == 0
   tab.click("My limits")
   expect judgment(tab) == both_broken
   expect (tab.value("Width Min"), tab.value("Period Min")) == ("45u", "90e-6")
@@ -95,6 +100,7 @@ test "pauses between bursts pass if they're within the Max for Gap width" {
   expect judgment(tab) == ["Fail", "1", "1 of 159 broke it"]
   tab.click("Next")
   expect text_of(tab, "#stop") == "Long gap at 24.62 ms 1 of 1 suspect"
+  expect text_of(tab, "#breaches") == "Gap width 2.000 ms, over Max 1.9 ms"
 }
 
 test "small runts are let off, but stay in their list and are still marked as spikes" {
@@ -115,7 +121,9 @@ test "small runts are let off, but stay in their list and are still marked as sp
     expect (bars_in(tab, "#runt-tips").size, bars_in(tab, "#plain-tips").size) == (pink, 102 - pink)
   }
 
-  expect titles(tab) == ["Dip"]
+  expect rows(tab) == ["Dip Runt size 70.0%, over Max 60%"]
+  enter_limit(tab, "Runt size Max", "25%")
+  expect rows(tab) == ["Runt Runt size 60.0%, over Max 25%", "Dip Runt size 70.0%, over Max 25%"]
   tab.click("Runts 101")
   tab.click("Next")
   expect text_of(tab, "#stop") == "Runt at 124.0 µs 2 of 101 runts"
@@ -131,11 +139,11 @@ test "overshoot and undershoot are judged in pulses and gaps alike" {
   enter_limit(tab, "Overshoot Max", "45")
   enter_limit(tab, "Undershoot Max", "45")
   expect judgment(tab) == ["Fail", "1", "1 of 100 broke it", "0 of 99 broke it"]
-  expect titles(tab) == ["Overshoot"]
+  expect rows(tab) == ["Overshoot Overshoot 50.0%, over Max 45%"]
   enter_limit(tab, "Overshoot Max", "50")
   enter_limit(tab, "Undershoot Max", "30")
   expect judgment(tab) == ["Fail", "1", "0 of 100 broke it", "1 of 99 broke it"]
-  expect titles(tab) == ["Undershoot"]
+  expect rows(tab) == ["Undershoot Undershoot 40.0%, over Max 30%"]
 }
 
 test "a weak pulse fails the board, though it has no rise time to judge" {
@@ -144,7 +152,8 @@ test "a weak pulse fails the board, though it has no rise time to judge" {
   volts[2050..2100].fill(0.85)
   tab = open_with_limits(volts)
   enter_limit(tab, "Rise time Max", "800 ns")
-  expect judgment(tab) == ["Fail", "1", "0 of 99 broke it"] and titles(tab) == ["Weak pulse"]
+  expect judgment(tab) == ["Fail", "1", "0 of 99 broke it"]
+    and rows(tab) == ["Weak pulse 85.0% of swing"]
   enter_limit(tab, "Rise time Max", "799 ns")
   expect judgment(tab) == ["Fail", "100", "99 of 99 broke it"]
 }

@@ -2,8 +2,9 @@
 import router
 import ./criteria
 import ../rules/analysis { Analysis, analyze }
+import ../rules/breaches { breaches_of }
 import ../rules/capture { Capture }
-import ../rules/findings { Findings }
+import ../rules/findings { Finding, Findings }
 import ../rules/gauge { Gauge }
 import ../rules/generator { Recipe, generate }
 import ../rules/histogram { Bin }
@@ -72,6 +73,15 @@ pub fn set_band(chosen: BandSetting) { @band = chosen }
 pub fn set_polarity(chosen: Polarity) { @polarity = chosen }
 
 pub fn time_text(time: Ticks) -> Text { @capture.time_text(time) }
+
+// The limits that a finding broke, in words. Under Automatic there are none.
+pub fn breaches(finding: Finding) -> List<Text> {
+  if criteria.way is :by_limits and @gauge is some(gauge) {
+    breaches_of(finding, criteria.in_force, gauge, @capture)
+  } else {
+    []
+  }
+}
 
 pub fn bin_text(bin: Bin) -> Text {
   measure = bin.measure

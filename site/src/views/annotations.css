@@ -37,3 +37,20 @@
 
 .legend { position: absolute; top: 6px; right: 8px; display: flex; align-items: center; gap: 6px }
 .legend::before { content: ""; width: 18px; border-top: 2px solid #c9d6da66 }
+
+/* It takes its room from the trace, so that nothing around the screen moves. */
+#breaches { display: flex; grid-area: breaches; flex-wrap: wrap; gap: 2px 4px; margin: 0 0 4px; padding: 0; list-style: none }
+
+#breaches li {
+  max-width: 100%;
+  margin: 0;
+  padding: 1px 6px;
+  overflow: hidden;
+  border-radius: 4px;
+  background: color-mix(in srgb, var(--tone) 14%, transparent);
+  color: var(--tone);
+  font-size: 0.75rem;
+  line-height: 1.25;
+  text-overflow: ellipsis;
+  white-space: nowrap;
+}

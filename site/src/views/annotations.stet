@@ -53,6 +53,22 @@ pub view SpikeTips() {
   </g>
 }
 
+pub view Breaches() {
+  finding = tour.selected else return
+  breaches = bench.breaches(finding)
+
+  if breaches.is_empty() { return }
+
+  <ul
+    id="breaches"
+    class="odd"
+    class.runt={finding.is_runt_or_dip()}
+    aria-label="Limits that it broke"
+  >
+    for breach in breaches { <li>{breach}</li> }
+  </ul>
+}
+
 // This is HTML, since text in the stretched drawing would be stretched too.
 pub view Selection() {
   finding = tour.selected else return

@@ -12,5 +12,6 @@
 .finding { display: flex; align-items: center; gap: 10px; text-align: start; white-space: nowrap }
 .finding strong { font-weight: 500 }
 .finding small { display: block; color: var(--muted-foreground) }
+.finding small.breach { line-height: 1.15; white-space: normal }
 .finding svg.stretched { flex: none; width: 64px; height: 32px; border-radius: 4px; background: var(--glass) }
 .finding .trace { stroke-width: 1.2 }

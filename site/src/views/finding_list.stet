@@ -137,7 +137,11 @@ view FindingButton(finding: Finding, is_current: Bool) {
     <Thumbnail finding={finding}/>
     <span>
       <strong>{title_of(finding)}</strong>" "
-      <small>{evidence_for(finding, bench.capture, levels)}</small>
+      if bench.breaches(finding).first() is some(breach) {
+        <small class="breach">{breach}</small>
+      } else {
+        <small>{evidence_for(finding, bench.capture, levels)}</small>
+      }
     </span>
   </button>
 }

@@ -2,6 +2,7 @@
   display: grid;
   flex: 1;
   grid-template:
+    "breaches breaches" auto
     ". rail" auto
     "volts glass" minmax(0, 1fr)
     ". times" 18px / var(--axis-width) minmax(0, 1fr);

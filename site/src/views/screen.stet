@@ -1,6 +1,6 @@
 // The oscilloscope's screen, with its axes.
 import extra/gestures
-import ./annotations { Ghost, Selection, SpikeStems, SpikeTips, SuspectTraces }
+import ./annotations { Breaches, Ghost, Selection, SpikeStems, SpikeTips, SuspectTraces }
 import ./cursor_parts { CursorLines, CursorRail }
 import ../rules/levels { Levels }
 import ../rules/plot { Mark, plot_height, plot_width, time_marks, voltage_marks }
@@ -18,6 +18,7 @@ pub view Screen() {
   live voltages = voltage_marks(display.plot.scale)
 
   <div class="screen">
+    <Breaches/>
     <CursorRail/>
     <div class="voltage-axis">
       for mark in @voltages {
