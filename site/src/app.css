@@ -26,6 +26,7 @@ main {
 /* On a desktop the whole instrument fits the window. */
 @media (min-width: 1240px) {
   .app { height: 100dvh; min-height: 680px }
+  .app:has(.by-limits) { min-height: 740px }
   main { --screen-height: 200px; grid-template-rows: auto minmax(0, 1fr) auto }
   main.by-limits { grid-template: "scope findings limits" minmax(0, 1fr) "instruments instruments instruments" auto / minmax(0, 1fr) 340px 340px }
   main > :global(#findings) { min-height: 0 }
