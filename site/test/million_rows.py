@@ -1,5 +1,5 @@
 #!/usr/bin/env python3
-"""Takes a million rows through the built page: their units, a second channel and a bar's zoom."""
+"""Takes a million rows through the built page: their units, a channel, a bar's zoom and limits."""
 import sys
 
 sys.dont_write_bytecode = True
@@ -39,3 +39,19 @@ with open_tab("/?samples=100") as tab:
     expect("#outside", "Zoomed in, with 1 of 10,201 pulses outside.")
     click("[aria-label='Width 5.000 µs to 5.500 µs: 1,000 pulses']")
     expect("#stop", "Pulse at 460.0 ms 1 of 1,000 pulses")
+
+    def enter_limit(field, text):
+        change = "it.dispatchEvent(new Event('change', { bubbles: true }))"
+        use(f"[aria-label='{field}']", f"{{ it.value = {text!r}; {change} }}")
+        tab.run("new Promise(requestAnimationFrame)")
+
+    click("[aria-label='How to judge'] button:last-child")
+    expect("#verdict", "Pass")
+    enter_limit("Width Min", "25 µs")
+    enter_limit("Period Max", "50u")
+    expect("#tally-width-min", "1,000 of 10,201 broke it")
+    expect("#tally-period-max", "0 of 10,200 broke it")
+    expect(".count.suspects", "1,000")
+    expect("#breaches", "Width 5.000 µs, under Min 25 µs")
+    expect("#verdict", "Fail")
+    expect("#outside", "Zoomed in, with 1 of 10,201 pulses outside.")

@@ -14,12 +14,12 @@
 .name { grid-area: 1 / 1; font-weight: 500 }
 .refusal { grid-area: 1 / 1 / 2 / 3; margin: 0; font-size: 0.72rem; text-align: right; white-space: nowrap }
 
-.field { display: flex; grid-row: 2; align-items: center; gap: 5px; min-width: 0 }
+.field { display: flex; grid-row: 2; align-items: center; gap: 4px; min-width: 0 }
 .field.min { grid-column: 1 }
 .field.max { grid-column: 2 }
-.field input { flex: none; width: 70px; height: 26px; min-height: 0; padding: 0 5px }
+.field input { flex: none; width: 68px; height: 26px; min-height: 0; padding: 0 5px }
 .field input::placeholder { opacity: 0.6; text-align: right }
-.field small { color: var(--tone, var(--muted-foreground)); font-size: 0.72rem; line-height: 1.1 }
+.field small { color: var(--tone, var(--muted-foreground)); font-size: 0.68rem; line-height: 1.1 }
 
 /* Fingers need larger fields, and a phone has no room for a tally beside one. */
 @media (max-width: 520px) {
