@@ -4,6 +4,7 @@ import ./capture { Rate }
 import ./findings { Shape }
 import ./levels { Levels }
 import ./limits { Quantity }
+import ./measures { measured }
 import ./pulses { Pulse }
 import ./sample { Ticks, ticks_per_sample }
 
@@ -14,11 +15,11 @@ pub spec fn Gauge.true_value(self, shape: Shape, quantity: Quantity) -> F64? {
   (low, high) = (Int(@levels.low), Int(@levels.high))
   (per_second, swing) = (1000.0 * @rate, F64(high - low))
   match (quantity, shape) {
-    (:width, :pulse(it)) | (:gap_width, :gap(it)) => F64(it.width()) / per_second
+    (:width, :pulse(it)) | (:gap_width, :gap(it)) => F64(try measured(it, :width)) / per_second
     (:period, :pulse(it)) => F64(try it.period) / per_second
-    (:duty, :pulse(it)) => 100.0 * F64(it.width()) / F64(try it.period)
-    (:rise, :pulse(it)) => F64(try it.rise_time()) / per_second
-    (:fall, :pulse(it)) => F64(try it.fall_time()) / per_second
+    (:duty, :pulse(it)) => 100.0 * F64(try measured(it, :width)) / F64(try it.period)
+    (:rise, :pulse(it)) => F64(try measured(it, :rise)) / per_second
+    (:fall, :pulse(it)) => F64(try measured(it, :fall)) / per_second
     (:overshoot, :pulse(it) | :gap(it)) if it.leading.edge.direction is :rising =>
       100.0 * F64(max(0, it.peak - high)) / swing
     (:undershoot, :pulse(it) | :gap(it)) if it.leading.edge.direction is :falling =>

@@ -25,6 +25,16 @@ spec fn shapes_in(analysis: Analysis) -> [Shape] {
     + analysis.dips.map(it => Shape.dip(it))
 }
 
+fn shapes_of(analysis: Analysis) -> List<Shape> {
+  claim result == shapes_in(analysis)
+
+  var shapes = analysis.pulses.map(pulse => Shape.pulse(pulse))
+  shapes.append(analysis.gaps.map(gap => Shape.gap(gap)))
+  shapes.append(analysis.runts.map(runt => Shape.runt(runt)))
+  shapes.append(analysis.dips.map(dip => Shape.dip(dip)))
+  shapes
+}
+
 pub fn broken_by(shape: Shape, limits: [Limit], gauge: Gauge) -> List<Limit> {
   claim result == limits.filter(limit => breaks(shape, limit, gauge))
 
@@ -35,10 +45,14 @@ pub fn broken_by(shape: Shape, limits: [Limit], gauge: Gauge) -> List<Limit> {
 
 pub fn judge(analysis: Analysis, limits: [Limit], gauge: Gauge) -> Findings {
   // Whatever is faulty is a suspect exactly once, and nothing else is.
-  claim is_permutation(
-    result.suspects.map(it => it.shape),
-    shapes_in(analysis).filter(shape => is_faulty(shape, limits, gauge)),
-  )
+  claim every shape: Shape {
+    result.suspects.count(it => it.shape == shape)
+      == if is_faulty(shape, limits, gauge) {
+        shapes_in(analysis).count(it => it == shape)
+      } else {
+        0
+      }
+  }
 
   claim every i in 1..result.suspects.size {
     result.suspects[i - 1].beginning() <= result.suspects[i].beginning()
@@ -48,12 +62,43 @@ pub fn judge(analysis: Analysis, limits: [Limit], gauge: Gauge) -> Findings {
   claim result.pulses.map(it => it.shape) == analysis.pulses.map(it => Shape.pulse(it))
   claim result.runts.map(it => it.shape) == analysis.runts.map(it => Shape.runt(it))
 
-  pulses = analysis.pulses.map(pulse => finding_for(:pulse(pulse), limits, gauge))
-  gaps = analysis.gaps.map(gap => finding_for(:gap(gap), limits, gauge))
-  runts = analysis.runts.map(runt => finding_for(:runt(runt), limits, gauge))
-  dips = analysis.dips.map(dip => finding_for(:dip(dip), limits, gauge))
-  suspects = in_order((pulses + gaps + runts + dips).filter(finding => finding.is_suspect()))
-  Findings { pulses, runts, suspects }
+  shapes = shapes_of(analysis)
+  all = shapes.map(shape => finding_for(shape, limits, gauge))
+  proof suspects_are_faulty(all, shapes, limits, gauge)
+  first_runt = analysis.pulses.size + analysis.gaps.size
+  Findings {
+    pulses: all[..analysis.pulses.size],
+    runts: all[first_runt..first_runt + analysis.runts.size],
+    suspects: suspects_among(all),
+  }
+}
+
+fn suspects_among(findings: [Finding]) -> List<Finding> {
+  claim every shape: Shape {
+    result.count(it => it.shape == shape)
+      == findings.count(it => it.is_suspect() and it.shape == shape)
+  }
+
+  claim every i in 1..result.size { result[i - 1].beginning() <= result[i].beginning() }
+
+  in_order(findings.filter(finding => finding.is_suspect()))
+}
+
+proof fn suspects_are_faulty(findings: [Finding], shapes: [Shape], limits: [Limit], gauge: Gauge) {
+  require findings.size == shapes.size
+  require every i, finding in findings {
+    finding.shape == shapes[i] and finding.is_suspect() == is_faulty(shapes[i], limits, gauge)
+  }
+
+  claim every shape: Shape {
+    findings.count(it => it.is_suspect() and it.shape == shape)
+      == if is_faulty(shape, limits, gauge) { shapes.count(it => it == shape) } else { 0 }
+  }
+
+  last = shapes.size - 1
+  if last >= 0 {
+    suspects_are_faulty(findings[..last], shapes[..last], limits, gauge)
+  }
 }
 
 fn finding_for(shape: Shape, limits: [Limit], gauge: Gauge) -> Finding {
@@ -117,12 +162,14 @@ pub fn tally_of(limit: Limit, analysis: Analysis, gauge: Gauge) -> Tally {
   claim result.broke == shapes.count(shape => breaks(shape, limit, gauge))
   claim result.judged == shapes.count(shape => gauge.true_value(shape, limit.quantity) is not none)
 
-  quantity = limit.quantity
-  values = analysis.pulses.filter_map(pulse => gauge.value(:pulse(pulse), quantity))
-    + analysis.gaps.filter_map(gap => gauge.value(:gap(gap), quantity))
-    + analysis.runts.filter_map(runt => gauge.value(:runt(runt), quantity))
-    + analysis.dips.filter_map(dip => gauge.value(:dip(dip), quantity))
-  Tally { broke: values.count(value => limit.is_broken_by(value)), judged: values.size }
+  var broke = 0, judged = 0
+  for shape in shapes_of(analysis) {
+    value = gauge.value(shape, limit.quantity) else continue
+    judged += 1
+    if limit.is_broken_by(value) { broke += 1 }
+  }
+
+  Tally { broke, judged }
 }
 
 pub table Verdict | label: Str {
