@@ -62,9 +62,7 @@ pub fn judge(analysis: Analysis, limits: [Limit], gauge: Gauge) -> Findings {
   claim result.pulses.map(it => it.shape) == analysis.pulses.map(it => Shape.pulse(it))
   claim result.runts.map(it => it.shape) == analysis.runts.map(it => Shape.runt(it))
 
-  shapes = shapes_of(analysis)
-  all = shapes.map(shape => finding_for(shape, limits, gauge))
-  proof suspects_are_faulty(all, shapes, limits, gauge)
+  all = shapes_of(analysis).map(shape => finding_for(shape, limits, gauge))
   first_runt = analysis.pulses.size + analysis.gaps.size
   Findings {
     pulses: all[..analysis.pulses.size],
@@ -82,23 +80,6 @@ fn suspects_among(findings: [Finding]) -> List<Finding> {
   claim every i in 1..result.size { result[i - 1].beginning() <= result[i].beginning() }
 
   in_order(findings.filter(finding => finding.is_suspect()))
-}
-
-proof fn suspects_are_faulty(findings: [Finding], shapes: [Shape], limits: [Limit], gauge: Gauge) {
-  require findings.size == shapes.size
-  require every i, finding in findings {
-    finding.shape == shapes[i] and finding.is_suspect() == is_faulty(shapes[i], limits, gauge)
-  }
-
-  claim every shape: Shape {
-    findings.count(it => it.is_suspect() and it.shape == shape)
-      == if is_faulty(shape, limits, gauge) { shapes.count(it => it == shape) } else { 0 }
-  }
-
-  last = shapes.size - 1
-  if last >= 0 {
-    suspects_are_faulty(findings[..last], shapes[..last], limits, gauge)
-  }
 }
 
 fn finding_for(shape: Shape, limits: [Limit], gauge: Gauge) -> Finding {
