@@ -44,10 +44,12 @@ Samples are kept to a microvolt, within ±1000 V after converting their unit. Th
 - **Each limit is optional.** Width, Period, Duty cycle, Rise time and Fall time have a Min and a Max, which judge the High or Low pulses that are chosen. Gap width has both too, for the gaps between those. Overshoot, Undershoot and Runt size have just a Max. The first two cover pulses and gaps alike, and Runt size is how far a runt or dip gets from its level, as a percentage of the swing.
 - **Type a time** as "45 ns", "1.2u" or "2e-6", where a bare number is seconds, and a percentage with or without "%". It counts once you press Enter or leave the field, and an empty field has no limit. Unreadable text, a negative value, or a Min above its Max is refused beside the field, which goes back to the limit that's still in force.
 - **The suspects** are each whole pulse or gap that breaks a limit, weak pulses, shallow gaps, and each runt or dip that's over the Max for Runt size, or all of them if there's none. The Runts list keeps every runt.
-- **A value equal to its limit passes.** Values are judged before they're rounded for display. A missing measure isn't judged, nor is a pulse or gap that the capture cuts off.
-- **A suspect's row** gives the first limit that it broke, in the order above, and selecting it shows them all. A bar's amber part is its pulses that break a limit on that measure.
+- **A value equal to its limit passes.** Values are judged before they're rounded for display, and one that would look equal to its limit gets more digits. A missing measure isn't judged, nor is a pulse or gap that the capture cuts off.
+- **A suspect's row** gives the first limit that it broke, in the order above, and selecting it shows them all above the screen. A weak pulse or a shallow gap is called that only if it breaks none. A bar's amber part is its pulses that break a limit on that measure.
 - **The verdict** is "Fail" if there's any suspect. Otherwise it's "Pass", or "Nothing to judge" if there's no whole pulse. Each limit shows how many broke it, of how many it judged.
 - **Limits and the way of judging outlast** a new capture, Generate, and any change of levels, dead band or polarity, but not a reload. A time stays the same time at another sample rate. Changing either keeps the view, the cursors and the histogram's zoom.
+- **A capture with no suspects opens on its list of pulses.** If a limit or the switch then makes some, the list goes to them, unless you've chosen a list or a bar since.
+- **Times are measured to a thousandth of a sample, at the rate that the dialog showed.** A file's rate is suggested to seven digits, so ten steps of 3 µs are 30.000003 µs, which breaks a Max of 30 µs. Typing more digits of the rate mends that.
 
 These must always hold:
 
@@ -70,14 +72,14 @@ These must always hold:
 - **Nor is a clock that stops for good,** since an idle line looks the same.
 - **Noise that reaches the dead band counts as runts,** until the band is raised.
 - **Spikes' tips are faint in heavy noise.**
-- **A phone's list doesn't follow the selection.** It scrolls there only in a window that's wide enough to have it beside the screen.
-- **Very busy captures are slower.** 500,000 pulses take about 2 s to open, and with 112,000 suspects a frame takes about 50 ms.
+- **A phone's list doesn't follow the selection.** It scrolls there only in a window that's wide enough to have it beside the screen, which under My limits takes 1,240 pixels.
+- **Very busy captures are slower.** 500,000 pulses take about 2 s to open, and with 112,000 suspects a frame takes about 50 ms. Changing a limit on so many pulses takes from a third as long as opening them, to half as long again if every pulse and gap breaks it.
 
 ## What shows from far out
 
 A busy trace becomes a solid band, so suspects and spikes are marked inside it, at every zoom.
 
-- **Runts and dips are pink, and other suspects amber,** on the screen and the strip. Where they overlap, they alternate in stripes.
+- **Runts and dips are pink, and other suspects amber,** on the screen and the strip. Where they overlap, they alternate in stripes. A runt or dip that's within the Max for Runt size isn't a suspect, and is marked only if it's a spike.
 - **A spike is a blue stem with a white tip,** on the screen only. The stem starts at its nearer neighbor's voltage and goes under the suspects, and the tip goes over them. A spike that's a suspect's peak has just a tip, in that suspect's color.
 - **Blue and white fade once there are over a hundred tips in view,** so that suspects stand out from noise. They never vanish.
 - **A sample that sticks out by less than a tenth of the swing isn't marked,** so the band can hide it until you zoom in. The Levels panel gives that limit in volts. Nor are the first and last samples marked, or any in a flat capture.
@@ -90,10 +92,15 @@ The proofs are about the functions in site/src/rules that the page calls, for ev
 |-|-|
 | **Rising and falling edges strictly alternate.** | |
 | **Noise inside the dead band never adds an edge.** Every edge crosses the whole of the chosen band, and every such crossing is an edge | Finding the levels, which the band follows. With wrong levels every claim here still holds, of the wrong pulses |
-| **Every whole pulse is measured, once and in order,** and so is every gap. Its width and its overshoot or undershoot are as defined above | The values of rise and fall times |
-| **Pulses that either end cuts off are left out.** The statistics and the list of pulses have just the whole ones, no suspect is cut off, and the number that were left out counts just those with one edge in the capture. Min and Max are exact, and no more than half the values are on either side of the median | The standard deviation, and that a median is half way between two middle values |
+| **Every whole pulse is measured, once and in order,** and so is every gap. Its width, period, duty cycle and overshoot or undershoot are as defined above | The values of rise and fall times |
+| **Pulses that either end cuts off are left out.** The statistics and the list of pulses have just the whole ones, no suspect is cut off, and the number that were left out counts just those with one edge in the capture. Min and Max are exact, and no more than half the values are on either side of the median | The standard deviation, the frequency, and that a median is half way between two middle values |
 | **Every runt and dip is found, once and in order, with its peak, and nothing else is called one.** The list of runts has just the runts | |
-| **The suspects are in order of time,** and include every runt, every dip, and just those pulses that were judged odd | Judging a pulse or a gap odd, that every odd gap is listed, and that no suspect is listed twice |
+| **Under Automatic, the suspects are in order of time,** and include every runt, every dip, and just those pulses that were judged odd | Judging a pulse or a gap odd, that every odd gap is listed, and that no suspect is listed twice |
+| **Under My limits, whatever breaks a limit is a suspect exactly once,** and so is each weak pulse and shallow gap, and each runt or dip if Runt size has no Max. Nothing else is, and they're in order of time. A value that equals its limit passes, and one that's beyond it by a part in a trillion doesn't | Reading a typed limit, and that floats keep a tie a tie. A suspect's name, the order and wording of its broken limits, and the amber parts |
+| **Raising a Min or lowering a Max never removes a suspect.** Nor does adding a limit, except a first Max for Runt size | |
+| **Limits change neither the list of runts nor that of pulses.** Edges, measurements and statistics come from functions that aren't given the limits | That the view, the cursors and the zoom stay |
+| **Each limit's tally counts just what it judged and what broke it.** The verdict is "Fail" just if there's a suspect, and "Pass" just if there's none and a whole pulse | |
+| **A Min that's above its Max is refused,** which changes no limit. Setting one limit changes no other | Refusing unreadable or negative text |
 | **Next and Previous skip nothing, and come round,** if each finding in the list starts after the one before | That no two start at the same time |
 | **Every measured value is in exactly one bar** of the histogram. The bars adjoin and are equally wide. Each counts just its own pulses, which are those that a click lists | How many bars there are, and their amber parts |
 | **At any zoom of the histogram, every measured pulse is in exactly one bar or is counted as outside,** and never both. Each bar counts just the pulses that a click lists | That the bars are sized for just the chosen bar's pulses, when zooming in is disabled, what ends a zoom, and that it changes no statistic or suspect |
@@ -109,10 +116,10 @@ Where a claim calls a function of the code's, such as `Gates.new` or `Viewport.h
 
 Reading and writing text, the generator, and all else that the page does are **only tested:**
 
-- **Generated tests** compare rise and fall times with a slow model, read paths and CSV files back, and bound the number of bars. They also look for the levels of simulated boards, and for a stalled clock among other faults. They write one signal in any column and listed units, and want exactly the same samples and rate back. They check each "overshoot" and "undershoot" against its peak's voltage, and try every zoom of a histogram.
+- **Generated tests** compare rise and fall times with a slow model, and the suspects and tallies under My limits with one that has no floats and is given many ties. They read paths and CSV files back, and bound the number of bars. They also look for the levels of simulated boards, and for a stalled clock among other faults. They write one signal in any column and listed units, and want exactly the same samples and rate back. They check each "overshoot" and "undershoot" against its peak's voltage, and try every zoom of a histogram.
 - **Page tests** read back figures, lists and paths, and compare them with answers that were worked out by hand.
 - **site/test/painted_marks.py** pastes a million samples into the built page, and reads its pixels. Each kind of mark has to have its color and stand out from the band, on a phone and a laptop, and pink and amber mustn't hide each other. On the laptop it also tries every step of the zoom, heavy noise and a huge surge. It doesn't judge color blindness.
-- **site/test/million_rows.py** takes a million rows through the built page, with their units, a second channel and a bar's zoom.
+- **site/test/million_rows.py** takes a million rows through the built page, with their units, a second channel, a bar's zoom and two limits.
 
 The limits on a type, such as that a capture has two samples and that the levels are 0.1 mV apart, are **checked at run time** wherever the compiler hasn't proved them.
 
@@ -124,4 +131,5 @@ The page uses Stet's look, data tables, gestures, dialogs, tabs, popover, toolti
 
 - extra/zoomable, which enlarges a finished picture both ways. A trace has to be redrawn from its samples, and zooms only in time.
 - extra/panes, since the panels rearrange for a phone or a tablet, and panes keep their direction.
+- extra/data_table for the limits, which are a form's fields and not rows to sort or select.
 - toasts, since each message belongs beside the field that it's about.
