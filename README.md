@@ -49,7 +49,9 @@ Samples are kept to a microvolt, within ±1000 V after converting their unit. Th
 - **The verdict** is "Fail" if there's any suspect. Otherwise it's "Pass", or "Nothing to judge" if there's no whole pulse. Each limit shows how many broke it, of how many it judged.
 - **Limits and the way of judging outlast** a new capture, Generate, and any change of levels, dead band or polarity, but not a reload. A time stays the same time at another sample rate. Changing either keeps the view, the cursors and the histogram's zoom.
 - **A capture with no suspects opens on its list of pulses.** If a limit or the switch then makes some, the list goes to them, unless you've chosen a list or a bar since.
-- **Times are measured to a thousandth of a sample, at the rate that the dialog showed.** A file's rate is suggested to seven digits, so ten steps of 3 µs are 30.000003 µs, which breaks a Max of 30 µs. Typing more digits of the rate mends that.
+- **Times are measured to a thousandth of a sample, at the rate that the dialog showed.** A file's rate is suggested to seven digits, so ten steps of 3 µs are 30.000003 µs, which breaks a Max of 30 µs. Typing the rate to fifteen digits mends that.
+- **In a window under 1,240 pixels wide, the list goes below the screen,** to leave room for the limits.
+- **A change of limit judges the whole capture again.** That takes under 0.2 s for 10,000 pulses. For 500,000 it takes 1 to 3 s, or 6 s if every pulse and gap is a suspect.
 
 These must always hold:
 
@@ -72,8 +74,8 @@ These must always hold:
 - **Nor is a clock that stops for good,** since an idle line looks the same.
 - **Noise that reaches the dead band counts as runts,** until the band is raised.
 - **Spikes' tips are faint in heavy noise.**
-- **A phone's list doesn't follow the selection.** It scrolls there only in a window that's wide enough to have it beside the screen, which under My limits takes 1,240 pixels.
-- **Very busy captures are slower.** 500,000 pulses take about 2 s to open, and with 112,000 suspects a frame takes about 50 ms. Changing a limit on so many pulses takes from a third as long as opening them, to half as long again if every pulse and gap breaks it.
+- **A phone's list doesn't follow the selection.** It scrolls there only in a window that's wide enough to have it beside the screen.
+- **Very busy captures are slower.** 500,000 pulses take about 2 s to open, and with 112,000 suspects a frame takes about 50 ms.
 
 ## What shows from far out
 
