@@ -1,7 +1,7 @@
 #limits { grid-area: limits; gap: 4px; padding-block: 6px }
 #limits > header { flex-wrap: nowrap }
 
-#verdict { color: var(--muted-foreground); line-height: 1.1 }
+#verdict { display: block; color: var(--muted-foreground); line-height: 1 }
 #verdict.passed { color: var(--trace); font-size: 1.3rem }
 #verdict.failed { color: var(--odd); font-size: 1.3rem }
 
@@ -13,6 +13,7 @@
 .quantity { grid-template-rows: 15px 26px }
 .name { grid-area: 1 / 1; font-weight: 500 }
 .refusal { grid-area: 1 / 1 / 2 / 3; margin: 0; font-size: 0.72rem; text-align: right; white-space: nowrap }
+.refusal.min { margin-left: 4.9rem; text-align: left }
 
 .field { display: flex; grid-row: 2; align-items: center; gap: 4px; min-width: 0 }
 .field.min { grid-column: 1 }

@@ -65,7 +65,7 @@ view QuantityFields(quantity: Quantity) {
   <div id="limit-{quantity.name}" class="quantity" class.max-only={not quantity.has_min}>
     <span class="name">{quantity.label}</span>
     if @refused is some((side, refusal)) {
-      <p class="refusal danger" role="alert">
+      <p class="refusal danger {side.name}" role="alert">
         "{side.label} refused: {reason_for(refusal, side, quantity.is_time)}."
       </p>
     }
