@@ -17,10 +17,11 @@ It runs in the browser, and sends and saves nothing, so a reload brings back the
 - **Visit the suspects** with N and P, or from the list. A suspect pulse is drawn over a typical one. Runts have their own list, and any list can be downloaded as CSV.
 - **Judge by your own limits** by switching from Automatic to **My limits**, and entering those of the datasheet. The page then says whether the board passes.
 - **Click a bar** of the histogram to visit its pulses.
-- **Zoom in on the chosen bar** with its button or Z, as often as that parts its pulses, down to bars that span about a thousandth of their value. They're drawn as if they were all there were, and the panel counts those outside. Suspects, amber parts and statistics still come from the whole capture. **Whole** or H goes back, and so does a new capture, another measure, other levels, another dead band, or switching between high and low pulses.
+- **Zoom in on the chosen bar** with its button or Z, as often as that parts its pulses, down to bars that span about a thousandth of their value. They're drawn as if they were all there were, and the panel counts those outside. Suspects, amber parts and statistics still come from the whole capture. **Whole** or H goes back, and so does a new capture, another measure, other levels, another dead band, another choice of Smooth, or switching between high and low pulses.
 - **Zoom** by scrolling or pinching, and **pan** by dragging the trace or the strip under it. Click a pulse to see its measurements.
 - **Slide cursors A and B** in from the top corners. They snap to edges, and the arrow keys take one from edge to edge, or in small steps if snapping is off.
 - **Set the dead band,** correct the levels, or measure the low pulses instead.
+- **Smooth a noisy capture** over 3, 5 or 9 samples, in the Levels panel.
 
 ## What the words mean
 
@@ -35,9 +36,23 @@ It runs in the browser, and sends and saves nothing, so a reload brings back the
 | Overshoot and undershoot | How far a peak is above the high level, or below the low one, as a share of the swing. High pulses are measured for overshoot, and low ones for undershoot. A download has the column `overshoot_percent` or `undershoot_percent`, or both if its list has both |
 | Runt | It leaves the low level, enters the band, and comes back without getting out of the top. "The low level" here extends half way to the band, rounded down to a whole percent. A *dip* is the same from the high level |
 | Suspect | Under Automatic, a runt, a dip, a pulse that crosses the band but stays short of 90%, or a pulse or gap with a measurement that few others are near. "Few" is one in fifty, or up to three in a short capture, so a fault that's commoner than that shows only in the histogram. A gap's width isn't judged if an odd pulse beside it, or the runts in it, could account for that width. Periods and duty cycles aren't judged |
-| Spike | A sample that's above both its neighbors, or below both, by at least a tenth of the swing between the levels in use. Being one puts it in no list. The suspect that's listed as "Spike" is an oddly narrow pulse with one sample past the band |
+| Spike | A captured sample that's above both its neighbors, or below both, by at least a tenth of the swing between the levels in use. Being one puts it in no list. The suspect that's listed as "Spike" is an oddly narrow pulse with one sample past the band |
 
 Samples are kept to a microvolt, within ±1000 V after converting their unit. They have to be evenly spaced, so that no stretch is off by more than a sample and 1%. Times count from the first. A row with a value missing is refused. Three or more columns with neither headings nor rising times are read as one list that's wrapped, and the dialog says so.
+
+## Smooth
+
+- **Each sample becomes the mean of 3, 5 or 9 captured samples,** centered on it, to the nearest microvolt. Beyond the ends of the capture, its first and last samples stand in for the missing ones. That slows the edges.
+- **The trace and the cursors' voltages show the smoothed signal.** The levels that are found, the edges, measurements, runts, suspects, verdict and downloads come from it too, by the same rules. The line that describes the capture then says so, as in "smoothed over 5 samples".
+- **Spikes are still marked as they were captured,** since a single-sample spike has to show at every zoom. Each is a blue stem with a white tip that stands out of the smoothed trace, and the voltage scale keeps room for it. So the larger specks of heavy noise stay too, faded.
+- **Changing it keeps** the view, the cursors' times, the dead band, the limits and each level that was typed. It ends the histogram's zoom.
+- **A level that wasn't typed is found again,** even if the other was typed. If that would leave Low less than 0.1 mV under High, or none is found, it's what it was when the other was typed.
+- **The page opens on Off.** The choice outlasts a new capture and Generate, but not a reload.
+
+These must always hold:
+
+- With Smooth off, every result is exactly what it would be if Smooth had never been on.
+- Smoothing changes neither the number of samples nor their times.
 
 ## My limits
 
@@ -49,7 +64,7 @@ Samples are kept to a microvolt, within ±1000 V after converting their unit. Th
 - **The verdict** is "Fail" if there's any suspect. Otherwise it's "Pass", or "Nothing to judge" if there's no whole pulse. Each limit shows how many broke it, of how many it judged.
 - **Limits and the way of judging outlast** a new capture, Generate, and any change of levels, dead band or polarity, but not a reload. A time stays the same time at another sample rate. Changing either keeps the view, the cursors and the histogram's zoom.
 - **A capture with no suspects opens on its list of pulses.** If a limit or the switch then makes some, the list goes to them, unless you've chosen a list or a bar since.
-- **Times are measured to a thousandth of a sample, at the rate that the dialog showed.** A file's rate is suggested to seven digits, so ten steps of 3 µs are 30.000003 µs, which breaks a Max of 30 µs. Typing the rate to fifteen digits mends that.
+- **Times are measured to a thousandth of a sample, at the rate that the dialog showed.**
 - **In a window under 1,240 pixels wide, the list goes below the screen,** to leave room for the limits.
 - **A change of limit judges the whole capture again.** That takes under 0.2 s for 10,000 pulses. For 500,000 it takes 1 to 3 s, or 6 s if every pulse and gap is a suspect.
 
@@ -75,6 +90,8 @@ These must always hold:
 - **Noise that reaches the dead band counts as runts,** until the band is raised.
 - **Spikes' tips are faint in heavy noise.**
 - **A phone's list doesn't follow the selection.** It scrolls there only in a window that's wide enough to have it beside the screen.
+- **A file's rate is suggested to seven digits,** so ten steps of 3 µs are 30.000003 µs, which breaks a Max of 30 µs. Typing the rate to fifteen digits mends that.
+- **The choices under My limits** stand as they're described above.
 - **Very busy captures are slower.** 500,000 pulses take about 2 s to open, and with 112,000 suspects a frame takes about 50 ms.
 
 ## What shows from far out
