@@ -116,7 +116,7 @@ test "a finger zooms in on a phone, by another measure" {
   expect not tab.overflows_horizontally(css("html"))
 }
 
-type Change = capture | levels | found_levels | band | polarity
+type Change = capture | levels | found_levels | band | smoothing | polarity
 
 test "whatever measures the pulses anew brings back the whole histogram" {
   set_time_limit(2m)
@@ -127,6 +127,7 @@ test "whatever measures the pulses anew brings back the whole histogram" {
     // Choosing what's already chosen is no change.
     tab.click(role(:button, "Width"))
     tab.click("High pulses")
+    tab.click(css(".smooth [aria-pressed=true]"))
     expect is_zoomed(tab)
     match change {
       :capture => paste_volts(tab, short_stall())
@@ -136,6 +137,7 @@ test "whatever measures the pulses anew brings back the whole histogram" {
       }
       :found_levels => tab.click("Find again")
       :band => tab.type("Top of the dead band", "70")
+      :smoothing => tab.click("3 samples")
       :polarity => tab.click("Low pulses")
     }
 

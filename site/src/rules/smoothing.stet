@@ -10,6 +10,8 @@ pub table Smoothing | label: Str | reach: Size {
   nine              | "9"        | 4
 }
 
+pub fn Smoothing.count(self) -> Int { 2 * @reach + 1 }
+
 pub fn smoothed(capture: Capture, smoothing: Smoothing) -> Capture {
   if smoothing is :off { return capture }
   samples =

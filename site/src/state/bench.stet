@@ -13,6 +13,7 @@ import ../rules/levels { BandSetting, Levels, find_levels }
 import ../rules/plot { columns_in, usual_range }
 import ../rules/pulses { Polarity }
 import ../rules/sample { Ticks }
+import ../rules/smoothing { Smoothing, smoothed }
 import ../rules/spikes { Spikes, find_spikes }
 import ../rules/stops { typical_pulse }
 import ../rules/viewport { Viewport }
@@ -25,14 +26,18 @@ fn opening_recipe() -> Recipe {
   Recipe { size: OpeningSize.of(asked) else return Recipe {} }
 }
 
-pub var capture = generate(opening_recipe())
+pub var captured = generate(opening_recipe())
+pub var smoothing = Smoothing.off
 pub var polarity = Polarity.high
 pub var band = BandSetting { bottom: 20, top: 80 }
 
 // Levels that were typed in, which take the place of those that were found.
 pub var own_levels: Levels? = none
 
-pub live whole_view = Viewport.whole(@capture.length())
+// This is what's drawn and measured.
+pub live capture = smoothed(@captured, @smoothing)
+
+pub live whole_view = Viewport.whole(@captured.length())
 pub live whole_columns = columns_in(@capture.samples, @whole_view)
 pub live found = find_levels(@capture.samples)
 pub live levels = if @own_levels is none { @found?.levels } else { @own_levels }
@@ -62,13 +67,15 @@ live found_spikes = match @levels {
 pub live spikes = Spikes(@capture.samples, @found_spikes, @findings.suspects)
 
 pub fn load(take opened: Capture) {
-  @capture = opened
+  @captured = opened
   @own_levels = none
 }
 
 pub fn set_levels(chosen: Levels?) { @own_levels = chosen }
 
 pub fn set_band(chosen: BandSetting) { @band = chosen }
+
+pub fn set_smoothing(chosen: Smoothing) { @smoothing = chosen }
 
 pub fn set_polarity(chosen: Polarity) { @polarity = chosen }
 

@@ -8,6 +8,7 @@ import ../rules/capture { Capture }
 import ../rules/levels { BandSetting, Levels }
 import ../rules/limits { Quantity, Side }
 import ../rules/pulses { Polarity }
+import ../rules/smoothing { Smoothing }
 
 // Puts a capture on the bench, and forgets whatever was about the last one.
 pub fn open(take capture: Capture) {
@@ -35,6 +36,12 @@ pub fn choose_levels(levels: Levels?) {
 pub fn choose_band(band: BandSetting) {
   if band == bench.band { return }
   bench.set_band(band)
+  chart.show_whole()
+}
+
+pub fn choose_smoothing(smoothing: Smoothing) {
+  if smoothing == bench.smoothing { return }
+  bench.set_smoothing(smoothing)
   chart.show_whole()
 }
 

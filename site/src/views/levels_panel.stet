@@ -1,7 +1,8 @@
-// The levels that were found, which can be corrected, and the dead band between them.
+// The levels that were found, which can be corrected, the dead band between them, and Smooth.
 import widgets/range_slider
 import ../rules/levels { BandSetting, Levels, are_apart }
 import ../rules/sample { Sample, from_volts, max_volts, to_volts }
+import ../rules/smoothing { Smoothing }
 import ../rules/spikes { least_spike }
 import ../rules/units
 import ../state/bench
@@ -21,6 +22,7 @@ pub view LevelsPanel() {
         }
       }
     </header>
+    <SmoothChoice/>
     if bench.levels is some(levels) {
       <LevelFields levels={levels}/>
       <BandSlider levels={levels}/>
@@ -28,6 +30,26 @@ pub view LevelsPanel() {
       <p class="hint">"The signal is flat to within 0.1 mV, so it has no levels to find."</p>
     }
   </section>
+}
+
+// This shows even without levels, since it may be the smoothing that made the signal flat.
+view SmoothChoice() {
+  <div class="smooth">
+    <span>"Smooth"</span>
+    <div class="segmented" role="group" aria-label="Smooth">
+      for smoothing in Smoothing.all {
+        <button
+          class="small"
+          aria-label={if smoothing is :off { "Off" } else { "{smoothing.label} samples" }}
+          aria-pressed={smoothing == bench.smoothing}
+          on.click={session.choose_smoothing(smoothing)}
+        >
+          {smoothing.label}
+        </button>
+      }
+    </div>
+    <span class="muted">"samples"</span>
+  </div>
 }
 
 view LevelFields(levels: Levels) {

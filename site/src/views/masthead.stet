@@ -19,6 +19,7 @@ pub view Masthead() {
       <p id="about-capture" class="hint">
         "{capture.name} · {capture.samples.size.with_commas()} samples"
         " at {units.round_quantity(capture.rate, "S/s", digits: 4)}"
+        if bench.smoothing is not :off { " · smoothed over {bench.smoothing.count()} samples" }
       </p>
     </hgroup>
     <menus.Popover class="ghost wide-only" popup_label="Keyboard shortcuts">
