@@ -1,6 +1,6 @@
 import random
 import test_tabs { BrowserTab, css }
-import ./fixtures { bars_in, faulty_clock, open_with, text_of }
+import ./fixtures { bars_in, enter_limit, faulty_clock, open_with, plain_clock, points_of, text_of }
 import ./rules/plot { Plot, Scale }
 import ./rules/sample { Sample, time_of }
 import ./rules/viewport { Viewport }
@@ -46,7 +46,17 @@ fn expect_marked(tab: BrowserTab, spikes: [Place]) {
 
 test "every spike in view has a mark out to its voltage, and nothing else has one" {
   set_time_limit(5m)
-  var rng = random.new(each(0..10))
+  follow_spikes_in(each(0..10), "Off")
+}
+
+test "the spikes of a smoothed trace are marked just as they were captured" {
+  set_time_limit(5m)
+  (seed, smoothing) = each((0, "3 samples"), (1, "5 samples"), (2, "9 samples"))
+  follow_spikes_in(seed, smoothing)
+}
+
+fn follow_spikes_in(seed: Int, smoothing: Str) {
+  var rng = random.new(seed)
   var volts = glitchy_clock(edit rng)
 
   // These fix the scale at -40 V to 140 V, and are as near the ends as a spike can be.
@@ -55,8 +65,15 @@ test "every spike in view has a mark out to its voltage, and nothing else has on
   scale = Scale { bottom: -40_000_001, top: 140_000_001 }
 
   tab = open_with(volts.map(value => F64(value)))
+  if smoothing != "Off" {
+    // A fast clock is smoothed into a triangle, whose levels would be its extremes.
+    tab.click(smoothing)
+    enter_limit(tab, "Low (V)", "0")
+    enter_limit(tab, "High (V)", "100")
+  }
+
   expect (tab.value("Low (V)"), tab.value("High (V)")) == ("0", "100")
-  tab.press("0")
+  tab.click("Show the whole capture")
   var viewport = Viewport.whole(time_of(volts.size - 1))
   for _ in 0..6 {
     expect_marked(tab, spikes_in(volts, Plot { viewport, scale }))
@@ -67,9 +84,33 @@ test "every spike in view has a mark out to its voltage, and nothing else has on
   }
 }
 
-test "the page says how large a spike has to be" {
-  expect text_of(open_with(faulty_clock()), "#spike-limit")
-    == "Spikes are marked from a tenth of the swing, 1.000 V."
+test "a surge that's smoothed into a suspect keeps a stem, and room on the screen" {
+  var volts = plain_clock()
+  volts[5025] = 15.0
+  tab = open_with(volts)
+  expect tab.count(css(".finding")) == 1 and bars_in(tab, "#spikes").is_empty()
+  tab.click("5 samples")
+  tab.press("0")
+
+  // The scale runs from a sixteenth under 0 V to a sixteenth over 15 V, and the trace gets to 3 V.
+  expect bars_in(tab, "#spikes").map(bar => (bar.x, bar.top, bar.bottom)) == [(500.0, 22.2, 377.8)]
+  expect points_of(tab, "#signal").map(((_, y)) => y).min() == 306.7
+}
+
+test "spikes show though smoothing leaves no levels" {
+  tab = open_with([0.0, 1.0, 0.0, 0.0, 1.0, 0.0])
+  tab.click("3 samples")
+  expect not tab.is_visible("High (V)")
+  expect bars_in(tab, "#spikes").map(bar => (bar.x, bar.top, bar.bottom))
+    == [(200.0, 22.2, 377.8), (800.0, 22.2, 377.8)]
+}
+
+test "the page says how large a spike has to be, and that its mark isn't smoothed" {
+  tab = open_with(faulty_clock())
+  limit = "Spikes are marked from a tenth of the swing, 1.000 V."
+  expect text_of(tab, "#spike-limit") == limit
+  tab.click("3 samples")
+  expect text_of(tab, "#spike-limit") == "{limit} Their blue marks aren't smoothed."
 }
 
 test "the spikes of noise fade, and are joined into few marks" {

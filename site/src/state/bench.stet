@@ -41,7 +41,13 @@ pub live whole_view = Viewport.whole(@captured.length())
 pub live whole_columns = columns_in(@capture.samples, @whole_view)
 pub live found = find_levels(@capture.samples)
 pub live levels = if @own_levels is none { @found?.levels } else { @own_levels }
-pub live voltage_range = usual_range(@whole_columns, @levels)
+
+// This leaves room for the spikes, which are marked as they were captured.
+pub live voltage_range = if @smoothing is :off {
+  usual_range(@whole_columns, @levels)
+} else {
+  usual_range(columns_in(@captured.samples, @whole_view), @levels)
+}
 
 pub live analysis = match @levels {
   some(levels) => analyze(@capture.samples, levels, @band, @polarity)
@@ -59,12 +65,24 @@ pub live findings = if criteria.way is :by_limits and @gauge is some(gauge) {
 
 pub live typical = typical_pulse(@findings)
 
-live found_spikes = match @levels {
-  some(levels) => find_spikes(@capture.samples, levels)
+// A spike has to show even if smoothing has flattened the whole signal.
+live spike_levels = if @levels is none and @smoothing is not :off {
+  find_levels(@captured.samples)?.levels
+} else {
+  @levels
+}
+
+live found_spikes = match @spike_levels {
+  some(levels) => find_spikes(@captured.samples, levels)
   none => List<Size>()
 }
 
-pub live spikes = Spikes(@capture.samples, @found_spikes, @findings.suspects)
+// No smoothed suspect is drawn out to a captured spike, so then each needs a stem of its own.
+pub live spikes = if @smoothing is :off {
+  Spikes(@captured.samples, @found_spikes, @findings.suspects)
+} else {
+  Spikes(@captured.samples, @found_spikes, [])
+}
 
 pub fn load(take opened: Capture) {
   @captured = opened

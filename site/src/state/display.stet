@@ -10,9 +10,16 @@ tested claim @viewport.length == bench.capture.length()
 
 pub live columns = columns_in(bench.capture.samples, @viewport)
 
+// The captured spikes stand out of a smoothed trace, and mustn't be off the screen.
+live covered = if bench.smoothing is :off {
+  @columns
+} else {
+  @columns + columns_in(bench.captured.samples, @viewport)
+}
+
 pub live plot = Plot {
   viewport: @viewport,
-  scale: Scale.covering(@columns, bench.voltage_range.0, bench.voltage_range.1),
+  scale: Scale.covering(@covered, bench.voltage_range.0, bench.voltage_range.1),
 }
 
 pub fn show_all() { @viewport = bench.whole_view }

@@ -15,7 +15,7 @@ live ghost = match (bench.typical, tour.selected) {
 live odd_pulses = bench.findings.suspects.filter(suspect => not suspect.is_runt_or_dip())
 live runts_and_dips = bench.findings.suspects.filter(suspect => suspect.is_runt_or_dip())
 
-live plain_tips = tips_of(bench.capture.samples, display.plot, bench.spikes.plain)
+live plain_tips = tips_of(bench.captured.samples, display.plot, bench.spikes.plain)
 live brightness = brightness_of(@plain_tips, display.plot)
 
 pub view Ghost() {
@@ -33,7 +33,7 @@ pub view SuspectTraces(plot: Plot) {
 }
 
 pub view SpikeStems() {
-  stems = stems_of(bench.capture.samples, display.plot, bench.spikes.plain)
+  stems = stems_of(bench.captured.samples, display.plot, bench.spikes.plain)
 
   <path
     id="spikes"
@@ -44,7 +44,7 @@ pub view SpikeStems() {
 }
 
 pub view SpikeTips() {
-  (samples, plot) = (bench.capture.samples[..], display.plot)
+  (samples, plot) = (bench.captured.samples[..], display.plot)
 
   <g class="spike tips">
     <path id="runt-tips" d={plot.bars(tips_of(samples, plot, bench.spikes.runt))}/>

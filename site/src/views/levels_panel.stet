@@ -95,6 +95,7 @@ view LevelFields(levels: Levels) {
     } else {
       <p id="spike-limit" class="hint">
         "Spikes are marked from a tenth of the swing, {units.volts(least_spike(levels))}."
+        if bench.smoothing is not :off { " Their blue marks aren't smoothed." }
       </p>
     }
   </div>
