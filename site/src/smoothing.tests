@@ -2,7 +2,7 @@
 import test_tabs { BrowserTab, css, role }
 import ./fixtures {
   enter_limit, faulty_clock, open_with, open_with_limits, paste_volts, path_of, plain_clock,
-  shown_times, text_of,
+  pulse_train, shown_times, text_of,
 }
 
 with test_tabs
@@ -157,4 +157,48 @@ test "it can be turned off when it has made the signal flat" {
   expect text_of(tab, "#counts") == "0 edges and 0 whole pulses." and not tab.is_visible("High (V)")
   tab.click("Off")
   expect text_of(tab, "#counts") == "4 edges and 2 whole pulses." and tab.value("High (V)") == "1"
+}
+
+// Every third sample is 0.09 V too high, so a mean of three has levels of 0.03 V and 1.03 V.
+fn rippled_clock() -> List<F64> {
+  clock = pulse_train(List.filled(10, 60), 60)
+  List.filled_by(clock.size, at => clock[at] + if at % 3 == 1 { 0.09 } else { 0.0 })
+}
+
+fn levels(tab: BrowserTab) -> (Text, Text) { (tab.value("Low (V)"), tab.value("High (V)")) }
+
+test "only a level that was typed stays, so the other leaves nothing smoothed behind" {
+  set_time_limit(2m)
+  (field, typed, smoothed, plain) = each(
+    ("High (V)", "1.1", ("0.03", "1.1"), ("0", "1.1")),
+    ("Low (V)", "-0.1", ("-0.1", "1.03"), ("-0.1", "1")),
+  )
+  tab = open_with(rippled_clock())
+  enter_limit(tab, field, typed)
+  never_smoothed = download(tab, "pulses")
+  tab.click("3 samples")
+  expect levels(tab) == smoothed
+  tab.click("Find again")
+  expect levels(tab) == ("0.03", "1.03")
+  enter_limit(tab, field, typed)
+  tab.click("Off")
+  expect levels(tab) == plain and download(tab, "pulses") == never_smoothed
+}
+
+test "two typed levels both stay" {
+  tab = open_with(rippled_clock())
+  enter_limit(tab, "Low (V)", "-0.1")
+  tab.click("3 samples")
+  enter_limit(tab, "High (V)", "1.1")
+  for choice in ["Off", "9 samples"] {
+    tab.click(choice)
+    expect levels(tab) == ("-0.1", "1.1")
+  }
+}
+
+test "a typed level keeps its partner if the one that's found would cross it" {
+  tab = open_with(rippled_clock())
+  enter_limit(tab, "High (V)", "0.02")
+  tab.click("3 samples")
+  expect levels(tab) == ("0", "0.02")
 }

@@ -9,7 +9,8 @@ import ../rules/gauge { Gauge }
 import ../rules/generator { Recipe, generate }
 import ../rules/histogram { Bin }
 import ../rules/judging { judge }
-import ../rules/levels { BandSetting, Levels, find_levels }
+import ../rules/levels { BandSetting, find_levels }
+import ../rules/own_levels { OwnLevels, levels_in_use }
 import ../rules/plot { columns_in, usual_range }
 import ../rules/pulses { Polarity }
 import ../rules/sample { Ticks }
@@ -32,7 +33,7 @@ pub var polarity = Polarity.high
 pub var band = BandSetting { bottom: 20, top: 80 }
 
 // Levels that were typed in, which take the place of those that were found.
-pub var own_levels: Levels? = none
+pub var own_levels: OwnLevels? = none
 
 // This is what's drawn and measured.
 pub live capture = smoothed(@captured, @smoothing)
@@ -40,7 +41,7 @@ pub live capture = smoothed(@captured, @smoothing)
 pub live whole_view = Viewport.whole(@captured.length())
 pub live whole_columns = columns_in(@capture.samples, @whole_view)
 pub live found = find_levels(@capture.samples)
-pub live levels = if @own_levels is none { @found?.levels } else { @own_levels }
+pub live levels = levels_in_use(@own_levels, @found?.levels)
 
 // This leaves room for the spikes, which are marked as they were captured.
 pub live voltage_range = if @smoothing is :off {
@@ -89,7 +90,7 @@ pub fn load(take opened: Capture) {
   @own_levels = none
 }
 
-pub fn set_levels(chosen: Levels?) { @own_levels = chosen }
+pub fn set_levels(chosen: OwnLevels?) { @own_levels = chosen }
 
 pub fn set_band(chosen: BandSetting) { @band = chosen }
 

@@ -5,8 +5,9 @@ import ./cursors
 import ./display
 import ./tour
 import ../rules/capture { Capture }
-import ../rules/levels { BandSetting, Levels }
+import ../rules/levels { BandSetting }
 import ../rules/limits { Quantity, Side }
+import ../rules/own_levels { OwnLevels }
 import ../rules/pulses { Polarity }
 import ../rules/smoothing { Smoothing }
 
@@ -27,7 +28,7 @@ pub fn choose_polarity(polarity: Polarity) {
   tour.clear_bin()
 }
 
-pub fn choose_levels(levels: Levels?) {
+pub fn choose_levels(levels: OwnLevels?) {
   before = bench.levels
   bench.set_levels(levels)
   if bench.levels != before { chart.show_whole() }

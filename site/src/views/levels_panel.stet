@@ -1,6 +1,7 @@
 // The levels that were found, which can be corrected, the dead band between them, and Smooth.
 import widgets/range_slider
 import ../rules/levels { BandSetting, Levels, are_apart }
+import ../rules/own_levels { Level, after_typing }
 import ../rules/sample { Sample, from_volts, max_volts, to_volts }
 import ../rules/smoothing { Smoothing }
 import ../rules/spikes { least_spike }
@@ -61,9 +62,10 @@ view LevelFields(levels: Levels) {
     @is_refused = false
   }
 
-  fn choose(low: Sample?, high: Sample?) {
+  fn choose(typed: Level, low: Sample?, high: Sample?) {
     if low is some(lower) and high is some(higher) and are_apart(lower, higher) {
-      session.choose_levels(Levels { low: lower, high: higher })
+      chosen = Levels { low: lower, high: higher }
+      session.choose_levels(after_typing(bench.own_levels, typed, chosen))
     } else {
       @is_refused = true
     }
@@ -76,14 +78,14 @@ view LevelFields(levels: Levels) {
       "Low (V)"
       <input
         value={to_volts(levels.low).round_to(places)}
-        on.change={choose(from_volts(value), levels.high)}
+        on.change={choose(:low, from_volts(value), levels.high)}
       />
     </label>
     <label>
       "High (V)"
       <input
         value={to_volts(levels.high).round_to(places)}
-        on.change={choose(levels.low, from_volts(value))}
+        on.change={choose(:high, levels.low, from_volts(value))}
       />
     </label>
   </div>
