@@ -1,5 +1,5 @@
 // The cases in the ticket for Smooth, and what the choice outlasts.
-import test_tabs { BrowserTab, css, role }
+import test_tabs { BrowserTab, css, open_blank_tab, role }
 import ./fixtures {
   enter_limit, faulty_clock, open_with, open_with_limits, paste_volts, path_of, plain_clock,
   pulse_train, shown_times, text_of,
@@ -201,4 +201,48 @@ test "a typed level keeps its partner if the one that's found would cross it" {
   enter_limit(tab, "High (V)", "0.02")
   tab.click("3 samples")
   expect levels(tab) == ("0", "0.02")
+}
+
+test "the keyboard chooses, and the shortcuts still work from there" {
+  set_time_limit(2m)
+  tab = open_with(furry_clock())
+  tab.focus("Low (V)")
+  for key in ["shift+tab", "shift+tab", "enter"] { tab.press(key) }
+  expect chosen(tab) == "5" and tab.is_focused("5 samples")
+  tab.press("n")
+  expect text_of(tab, "#stop") == "Runt at 3.007 ms 1 of 1 suspect"
+  for key in ["shift+tab", "shift+tab", "space"] { tab.press(key) }
+  expect chosen(tab) == "Off" and text_of(tab, ".count.runts") == "101"
+}
+
+test "a finger chooses on a small phone, straight from typing a level" {
+  set_time_limit(2m)
+  tab = open_blank_tab()
+  tab.add_touch_screen()
+  tab.resize(320, 667)
+  tab.visit("/?samples=100")
+  paste_volts(tab, furry_clock())
+  tab.type("High (V)", "1.02")
+  tab.tap("5 samples")
+  expect chosen(tab) == "5" and text_of(tab, ".count.runts") == "1"
+  expect tab.value("High (V)") == "1.02"
+  expect not tab.overflows_horizontally(css("html"))
+    and not tab.overflows_horizontally(css("#levels"))
+}
+
+test "the panel keeps its height when a level is refused while smoothing, in any window" {
+  set_time_limit(2m)
+  tab = open_with(faulty_clock())
+  tab.resize(each(320, 900, 1280), 800)
+  tab.click("9 samples")
+  before = tab.bounding_box(css("#levels")).height
+  enter_limit(tab, "Low (V)", "99")
+  expect tab.count(role(:alert)) == 1 and tab.bounding_box(css("#levels")).height == before
+}
+
+test "nothing panics when it's used at random while smoothing" {
+  set_time_limit(5m)
+  tab = open_with(faulty_clock())
+  tab.click("9 samples")
+  tab.run_random_steps(60)
 }

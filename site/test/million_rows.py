@@ -1,5 +1,5 @@
 #!/usr/bin/env python3
-"""Takes a million rows through the built page: their units, a channel, a bar's zoom and limits."""
+"""Takes a million rows through the built page: their units, a channel, a zoom, limits and Smooth."""
 import sys
 
 sys.dont_write_bytecode = True
@@ -55,3 +55,13 @@ with open_tab("/?samples=100") as tab:
     expect("#breaches", "Width 5.000 µs, under Min 25 µs")
     expect("#verdict", "Fail")
     expect("#outside", "Zoomed in, with 1 of 10,201 pulses outside.")
+
+    # The capture ends a sample after its last pulse, which then has no time to fall, and is cut off.
+    click("[aria-label='9 samples']")
+    expect("#about-capture", "Pasted samples · 1,000,051 samples at 2 MS/s · smoothed over 9 samples")
+    expect("#outside", "Click a bar to visit its pulses. Heights are logarithmic.")
+    expect("#statistics tbody tr:nth-child(4) > :nth-child(4)", "3.600 µs")
+    expect("#tally-width-min", "1,000 of 10,200 broke it")
+    click("[aria-label='Off']")
+    expect("#statistics tbody tr:nth-child(4) > :nth-child(4)", "400.0 ns")
+    expect("#tally-width-min", "1,000 of 10,201 broke it")

@@ -122,6 +122,15 @@ def a_spike_shows_at_every_zoom(tab):
             scope.expect("white", tip)
 
 
+def a_spike_shows_at_every_zoom_of_a_smoothed_trace(tab):
+    scope = Scope(tab, "A smoothed spike", 0, {MIDDLE: 0.6})
+    assert scope.press("9 samples")
+    for _ in scope.every_zoom():
+        scope.expect("blue", 0.3)
+        scope.expect("white", 0.58)
+    assert scope.press("Off")
+
+
 def a_suspect_shows_at_every_zoom(tab):
     for title, peak, color in [("A runt", 2.0, "pink"), ("An odd pulse", 2.8, "amber")]:
         scope = Scope(tab, title, 0, three_wide(MIDDLE, peak))
@@ -176,6 +185,7 @@ with open_tab("/?samples=100") as tab:
         neither_color_hides_the_other(tab)
 
     a_spike_shows_at_every_zoom(tab)
+    a_spike_shows_at_every_zoom_of_a_smoothed_trace(tab)
     a_suspect_shows_at_every_zoom(tab)
     a_dip_does_not_hide_an_odd_peak(tab)
     a_spike_shows_though_a_surge_flattens_it(tab)
