@@ -10,6 +10,10 @@ It runs in the browser, and sends and saves nothing, so a reload brings back the
     stet test --scripts    # also checks the built page, which needs Python 3.10 or later
     stet release           # writes the site to site/dist
 
+## A question for the owner
+
+**Should Smooth hide the marks of single-sample spikes too?** The brief says that such a spike shows at every zoom, and the ticket for Smooth doesn't lift that, so they're still marked as captured. In heavy noise that leaves blue specks around the smoothed trace. They change no result.
+
 ## Using it
 
 - **Bring samples** by pasting them or dropping a file anywhere on the page. They can be plain voltages, or a scope's CSV with a column of times. The dialog says which units it took, and keeps the samples until you press Measure or Cancel. **Generate** makes other signals, and `?samples=5000` in the address shortens the opening one.
@@ -44,10 +48,11 @@ Samples are kept to a microvolt, within ±1000 V after converting their unit. Th
 
 - **Each sample becomes the mean of 3, 5 or 9 captured samples,** centered on it, to the nearest microvolt. Beyond the ends of the capture, its first and last samples stand in for the missing ones. That slows the edges.
 - **The trace and the cursors' voltages show the smoothed signal.** The levels that are found, the edges, measurements, runts, suspects, verdict and downloads come from it too, by the same rules. The line that describes the capture then says so, as in "smoothed over 5 samples".
-- **Spikes are still marked as they were captured,** since a single-sample spike has to show at every zoom. Each is a blue stem with a white tip that stands out of the smoothed trace, and the voltage scale keeps room for it. So the larger specks of heavy noise stay too, faded.
-- **Changing it keeps** the view, the cursors' times, the dead band, the limits and each level that was typed. It ends the histogram's zoom.
+- **Spikes are still marked as they were captured,** since a single-sample spike has to show at every zoom. Each is a blue stem with a white tip that stands out of the smoothed trace, and the voltage scale keeps room for it. If smoothing leaves no levels, the swing that sizes a spike is the one that's found without it.
+- **Changing it keeps** the view, the cursors' times, the dead band, the limits and each level that was typed. It ends the histogram's zoom. As with another dead band, a list that's narrowed to a bar stays so until **Show all pulses**.
 - **A level that wasn't typed is found again,** even if the other was typed. If that would leave Low less than 0.1 mV under High, or none is found, it's what it was when the other was typed.
 - **The page opens on Off.** The choice outlasts a new capture and Generate, but not a reload.
+- **A change measures the whole capture again,** which takes about as long as pressing Measure does: some 0.15 s for a million samples, and 0.5 s for four million.
 
 These must always hold:
 
@@ -99,7 +104,7 @@ These must always hold:
 A busy trace becomes a solid band, so suspects and spikes are marked inside it, at every zoom.
 
 - **Runts and dips are pink, and other suspects amber,** on the screen and the strip. Where they overlap, they alternate in stripes. A runt or dip that's within the Max for Runt size isn't a suspect, and is marked only if it's a spike.
-- **A spike is a blue stem with a white tip,** on the screen only. The stem starts at its nearer neighbor's voltage and goes under the suspects, and the tip goes over them. A spike that's a suspect's peak has just a tip, in that suspect's color.
+- **A spike is a blue stem with a white tip,** on the screen only. The stem starts at its nearer neighbor's voltage and goes under the suspects, and the tip goes over them. A spike that's a suspect's peak has just a tip, in that suspect's color, unless Smooth is on.
 - **Blue and white fade once there are over a hundred tips in view,** so that suspects stand out from noise. They never vanish.
 - **A sample that sticks out by less than a tenth of the swing isn't marked,** so the band can hide it until you zoom in. The Levels panel gives that limit in volts. Nor are the first and last samples marked, or any in a flat capture.
 
@@ -109,6 +114,9 @@ The proofs are about the functions in site/src/rules that the page calls, for ev
 
 | Proved | Where it stops, and tests take over |
 |-|-|
+| **Each smoothed sample is the mean that's described above,** to the nearest microvolt, and is never beyond all the samples that went into it. **Smoothing changes neither the number of samples nor the rate,** which give their times | That the trace, the cursors and the results use the smoothed samples, and the spikes' marks the captured ones. What a change of Smooth keeps and ends |
+| **With Smooth off, the capture is handed on unchanged** | That no earlier choice leaves anything behind in the page |
+| **A typed level stays, whatever levels are found.** One that wasn't typed is the one that's found, if that leaves Low at least 0.1 mV under High | Its value otherwise |
 | **Rising and falling edges strictly alternate.** | |
 | **Noise inside the dead band never adds an edge.** Every edge crosses the whole of the chosen band, and every such crossing is an edge | Finding the levels, which the band follows. With wrong levels every claim here still holds, of the wrong pulses |
 | **Every whole pulse is measured, once and in order,** and so is every gap. Its width, period, duty cycle and overshoot or undershoot are as defined above | The values of rise and fall times |
@@ -135,10 +143,10 @@ Where a claim calls a function of the code's, such as `Gates.new` or `Viewport.h
 
 Reading and writing text, the generator, and all else that the page does are **only tested:**
 
-- **Generated tests** compare rise and fall times with a slow model, and the suspects and tallies under My limits with one that has no floats and is given many ties. They read paths and CSV files back, and bound the number of bars. They also look for the levels of simulated boards, and for a stalled clock among other faults. They write one signal in any column and listed units, and want exactly the same samples and rate back. They check each "overshoot" and "undershoot" against its peak's voltage, and try every zoom of a histogram.
+- **Generated tests** compare smoothed samples and rise and fall times with slow models, and the suspects and tallies under My limits with one that has no floats and is given many ties. They read paths and CSV files back, and bound the number of bars. They also look for the levels of simulated boards, and for a stalled clock among other faults. They write one signal in any column and listed units, and want exactly the same samples and rate back. They check each "overshoot" and "undershoot" against its peak's voltage, and try every zoom of a histogram.
 - **Page tests** read back figures, lists and paths, and compare them with answers that were worked out by hand.
-- **site/test/painted_marks.py** pastes a million samples into the built page, and reads its pixels. Each kind of mark has to have its color and stand out from the band, on a phone and a laptop, and pink and amber mustn't hide each other. On the laptop it also tries every step of the zoom, heavy noise and a huge surge. It doesn't judge color blindness.
-- **site/test/million_rows.py** takes a million rows through the built page, with their units, a second channel, a bar's zoom and two limits.
+- **site/test/painted_marks.py** pastes a million samples into the built page, and reads its pixels. Each kind of mark has to have its color and stand out from the band, on a phone and a laptop, and pink and amber mustn't hide each other. On the laptop it also tries every step of the zoom, a smoothed spike, heavy noise and a huge surge. It doesn't judge color blindness.
+- **site/test/million_rows.py** takes a million rows through the built page, with their units, a second channel, a bar's zoom, two limits and Smooth.
 
 The limits on a type, such as that a capture has two samples and that the levels are 0.1 mV apart, are **checked at run time** wherever the compiler hasn't proved them.
 
