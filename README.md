@@ -110,40 +110,45 @@ A busy trace becomes a solid band, so suspects and spikes are marked inside it, 
 
 ## Its rules
 
-The proofs are about the functions in site/src/rules that the page calls, for every capture. They cover calls that return, and don't rule out a panic. That the page passes those functions the right values, and shows their answers, is only tested.
+The proofs are about the functions in site/src/rules that the page calls, and hold for every capture. They share these limits:
+
+- **Finding the levels isn't proved,** and it's known to go wrong, mostly with Smooth on (see REVIEWS.md). The edges, measurements, runts, suspects and verdict all follow the levels. So with wrong levels, every rule below still holds, but a bad board can pass.
+- **With Smooth on, the rules are about the smoothed samples,** apart from those on spikes. A short fault that smoothing removes isn't listed or judged.
+- **The page itself is only tested:** that it gives those functions the right values, shows their answers, and draws each mark in its place and color.
+- **They don't rule out a panic.**
 
 | Proved | Where it stops, and tests take over |
 |-|-|
-| **Each smoothed sample is the mean that's described above,** to the nearest microvolt, and is never beyond all the samples that went into it. **Smoothing changes neither the number of samples nor the rate,** which give their times | That the trace, the cursors and the results use the smoothed samples, and the spikes' marks the captured ones. What a change of Smooth keeps and ends |
-| **With Smooth off, the capture is handed on unchanged** | That no earlier choice leaves anything behind in the page |
-| **A typed level stays, whatever levels are found.** One that wasn't typed is the one that's found, if that leaves Low at least 0.1 mV under High | Its value otherwise |
+| **Each smoothed sample is the mean that's described above,** to the nearest microvolt. It's never above the highest sample that went into it, or below the lowest. **Smoothing changes neither the number of samples nor the rate,** so their times stay | That the trace, the cursors and the results use the smoothed samples, and the spikes' marks the captured ones. What a change of Smooth keeps and ends |
+| **Off leaves every sample as it was captured** | That going back to Off brings back the earlier results. It may keep a smoothed level, if a typed level would cross the one that Off finds |
+| **A typed level stays, whatever levels are found.** One that wasn't typed is the one that's found, if that leaves Low at least 0.1 mV under High | Which level is used when the found one is too close, or none is found |
 | **Rising and falling edges strictly alternate.** | |
-| **Noise inside the dead band never adds an edge.** Every edge crosses the whole of the chosen band, and every such crossing is an edge | Finding the levels, which the band follows. With wrong levels every claim here still holds, of the wrong pulses |
+| **Noise inside the dead band never adds an edge.** Every edge crosses the whole of the chosen band, and every such crossing is an edge | |
 | **Every whole pulse is measured, once and in order,** and so is every gap. Its width, period, duty cycle and overshoot or undershoot are as defined above | The values of rise and fall times |
-| **Pulses that either end cuts off are left out.** The statistics and the list of pulses have just the whole ones, no suspect is cut off, and the number that were left out counts just those with one edge in the capture. Min and Max are exact, and no more than half the values are on either side of the median | The standard deviation, the frequency, and that a median is half way between two middle values |
+| **Pulses that either end cuts off are left out.** The statistics and the list of pulses have just the whole ones, and no suspect is cut off. The count of those left out is the number with just one edge in the capture. The statistics' Min and Max are the least and greatest values, and no more than half the values are on either side of the median | The standard deviation, the frequency, and that a median is half way between two middle values |
 | **Every runt and dip is found, once and in order, with its peak, and nothing else is called one.** The list of runts has just the runts | |
 | **Under Automatic, the suspects are in order of time,** and include every runt, every dip, and just those pulses that were judged odd | Judging a pulse or a gap odd, that every odd gap is listed, and that no suspect is listed twice |
-| **Under My limits, whatever breaks a limit is a suspect exactly once,** and so is each weak pulse and shallow gap, and each runt or dip if Runt size has no Max. Nothing else is, and they're in order of time. A value that equals its limit passes, and one that's beyond it by a part in a trillion doesn't | Reading a typed limit, and that floats keep a tie a tie. A suspect's name, the order and wording of its broken limits, and the amber parts |
+| **Under My limits, whatever breaks a limit is a suspect exactly once,** and so is each weak pulse and shallow gap, and each runt or dip if Runt size has no Max. Nothing else is, and they're in order of time. A value that equals its limit passes, and one that's beyond it by a part in a trillion doesn't | Reading a typed limit, and that rounding never makes an equal value break it. A suspect's name, the order and wording of its broken limits, and the amber parts |
 | **Raising a Min or lowering a Max never removes a suspect.** Nor does adding a limit, except a first Max for Runt size | |
 | **Limits change neither the list of runts nor that of pulses.** Edges, measurements and statistics come from functions that aren't given the limits | That the view, the cursors and the zoom stay |
 | **Each limit's tally counts just what it judged and what broke it.** The verdict is "Fail" just if there's a suspect, and "Pass" just if there's none and a whole pulse | |
-| **A Min that's above its Max is refused,** which changes no limit. Setting one limit changes no other | Refusing unreadable or negative text |
-| **Next and Previous skip nothing, and come round,** if each finding in the list starts after the one before | That no two start at the same time |
+| **Setting one limit changes no other, and a refusal changes none** | What's refused: a Min above its Max, and unreadable or negative text |
+| **Next and Previous skip nothing, and go round from one end of the list to the other,** if no two of its entries start at the same time | That no two do, and that the one they go to becomes the selection |
 | **Every measured value is in exactly one bar** of the histogram. The bars adjoin and are equally wide. Each counts just its own pulses, which are those that a click lists | How many bars there are, and their amber parts |
 | **At any zoom of the histogram, every measured pulse is in exactly one bar or is counted as outside,** and never both. Each bar counts just the pulses that a click lists | That the bars are sized for just the chosen bar's pulses, when zooming in is disabled, what ends a zoom, and that it changes no statistic or suspect |
-| **No sample is dropped, at any zoom.** Each that's in view is in a column that's under a thousandth of the screen wide, and runs from its lowest sample to its highest. The voltage scale has room for them all | Writing the columns as an SVG path |
+| **No sample in view is dropped, at any zoom.** The trace is made of columns, each under a thousandth of the screen wide, that run from their lowest sample to their highest. The voltage scale has room for them all | |
 | **Every spike is found, and nothing else is taken for one.** Each goes on to be marked in some color | Which color it gets, and so whether it has a stem |
-| **Every spike in view is marked out to its voltage, at every zoom.** A stem covers the whole spike, up to the screen's height, and a tip as much of its end as fills an eightieth of that height. A stem spans under 1/500 of the screen's time, and a tip under 1/250. Neither has a voltage that no spike has within that time | Writing the path, and which mark is on top |
-| **Every suspect in view is drawn out to its peak, and nothing else is colored.** Each of its samples in view is in a column that's under a thousandth of the screen wide. No column has a voltage that no suspect passes within its time | Writing the path, and which color it gets |
+| **Every spike in view is marked out to its voltage, at every zoom.** A stem covers the whole spike, up to the screen's height, and a tip as much of its end as fills an eightieth of that height. A stem spans under 1/500 of the screen's time, and a tip under 1/250. Both cover only voltages that a spike passes within that time | Which mark is on top |
+| **Every suspect in view is drawn out to its peak,** in columns that are under a thousandth of the screen wide. Those columns cover only voltages that a suspect passes at that time | |
 | **A cursor snaps to the nearest edge on the screen,** if there is one | Turning the pointer's place into a time, and the arrow keys' steps from edge to edge |
 | **Without snapping, an arrow key moves a cursor its own way,** until it stops at the capture's end | The size of the step |
 | **Zooming and panning never take the screen off the capture.** | That a new capture resets the screen, which the page tests check after every event |
 
-Where a claim calls a function of the code's, such as `Gates.new` or `Viewport.has`, other claims fix that function's answer. The exception is `Plot.shapes`, which writes a path, and is only tested.
+Where a claim calls a function of the code's, such as `Gates.new` or `Viewport.has`, other claims fix that function's answer. The two exceptions are only tested: `Plot.shapes`, which writes a path, and `are_crossed`, which compares a Min with its Max.
 
 Reading and writing text, the generator, and all else that the page does are **only tested:**
 
-- **Generated tests** compare smoothed samples and rise and fall times with slow models, and the suspects and tallies under My limits with one that has no floats and is given many ties. They read paths and CSV files back, and bound the number of bars. They also look for the levels of simulated boards, and for a stalled clock among other faults. They write one signal in any column and listed units, and want exactly the same samples and rate back. They check each "overshoot" and "undershoot" against its peak's voltage, and try every zoom of a histogram.
+- **Generated tests** compare smoothed samples and rise and fall times with slow models, and the suspects and tallies under My limits with one that has no floats and is given many ties. They read paths and CSV files back, and bound the number of bars. They also look for the levels of simulated boards, though only with Smooth off, and for a stalled clock among other faults. They write one signal in any column and listed units, and want exactly the same samples and rate back. They check each "overshoot" and "undershoot" against its peak's voltage, and try every zoom of a histogram.
 - **Page tests** read back figures, lists and paths, and compare them with answers that were worked out by hand.
 - **site/test/painted_marks.py** pastes a million samples into the built page, and reads its pixels. Each kind of mark has to have its color and stand out from the band, on a phone and a laptop, and pink and amber mustn't hide each other. On the laptop it also tries every step of the zoom, a smoothed spike, heavy noise and a huge surge. It doesn't judge color blindness.
 - **site/test/million_rows.py** takes a million rows through the built page, with their units, a second channel, a bar's zoom, two limits and Smooth.
