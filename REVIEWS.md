@@ -1,5 +1,65 @@
 # Reviews
 
+## 2027-01-08, a second look at the same code (07d39fc)
+
+I drove the built page in Chromium, with Smooth off throughout, and looked where the review below didn't. Its five bugs are still open. Captures are at 1 MS/s, and samples count from 0. Clock C is 50 samples at 0 V and 50 at 1 V, 100 times over, and then 50 at 0 V.
+
+**What I tried.** About 20 signals with a third level, droop, ringing or slow tails, each also upside down. About 30 odd files, among them several in the style of scopes' own, and files of up to ten million rows. The real clipboard, dropped files, odd text in the fields, a pinch on a phone, and some 7,500 random clicks and keys on tiny and extreme captures.
+
+**What held.** On 12 random captures with typed levels, other dead bands and both polarities, five limits' tallies matched a model of my own. Each bar listed what it counted, and Next reached every suspect. A list of 500,000 pulses could be followed to its end, and downloaded whole. A million rows were read in 2 to 4 s, and ten million in 27 s. Nothing panicked.
+
+### Bugs, worst first
+
+In the first two the panel says "Found automatically", with no warning. README.md calls the levels a guess, but they're to be "where the signal usually rests", and here it plainly rests elsewhere. Typing High gives the right verdict for both inputs.
+
+**1. Once over a quarter of the pulses are runts, they become the high level, and the board passes.**
+
+- *Input:* C, with its first 26 pulses at 0.7 V. Choose My limits, and enter none.
+- *Right:* High is 1 V, where the other 74 pulses rest, so there are 26 runts and it's a Fail. With 25 such pulses the page does say Fail, with 25 runts. A worse board mustn't get a better verdict.
+- *Seen:* High is 0.7 V, there are no runts or suspects, and it's a **Pass**.
+- *Also:* it happened with 30 runts in 100 on a 3.3 V clock, with 8 mV of noise rounded to steps of 40 mV, in six tries of six. And pulses of 15 samples at 0.85 V and then 35 at 1 V, as a reflection makes, get a High of 0.85 V and a false **Fail** under an Overshoot Max of 10. Upside down, those get the right levels.
+
+**2. A large excursion that takes up over a twentieth of the capture becomes a level, which hides it.**
+
+- *Input:* a relay's drive, with 50 samples at 0 V, 6 at 40 V and 44 at 12 V, 100 times over, and then 50 at 0 V. Enter an Overshoot Max of 100.
+- *Right:* High is 12 V, widths are about 50 µs, overshoot is 233.3%, and it's a Fail. The page says just that if the kick lasts 5 samples.
+- *Seen:* High is 40 V, widths are 6.214 µs, overshoot is 0.0%, and it's a **Pass**.
+- *Also:* take C from 3.3 V to 4.1 V, then 1,100 samples at 0 V, and then that clock again. The levels are 0 V and 3.3 V, with no whole pulse and no suspect. With a dropout of 1,000 samples there are 200 pulses, and the dropout is the one suspect.
+
+**3. A space inside a cell makes the page measure another channel than the one that's chosen.**
+
+- *Input:* a CSV under `Time (us),Logged,CH1 (V),CH2 (V)`, with rows such as `50,2027-01-08 12:00:00,3.3,0`. CH1 is C at 3.3 V, and CH2 is a 1.8 V clock with pulses of 20 µs. Choose "CH2 (V)".
+- *Right:* 1.8 V and 20 µs, or a refusal. Every row has four cells, under four headings.
+- *Seen:* CH1's 3.3 V and 50.00 µs, with no warning. The choices are "Logged", "CH2 (V)" and "Channel 3".
+- *Also:* under `Time (us),CH1 (V),Note,CH2 (V),CH3 (mV)`, with `Run 1` as each note, "CH3 (mV)" measures CH2, and makes its 3.3 V into 3.3 mV.
+
+**4. A unit after a table's value is ignored.**
+
+- *Input:* C under `Time (us),CH1`, with low rows such as `0,20 mV` and high rows such as `50,3.3 V`.
+- *Right:* levels of 0.02 V and 3.3 V, or a refusal. The page does refuse `0,20mV`, and `20 mV` in a list.
+- *Seen:* the dialog says only that voltages are taken as volts. The levels are 3.3 V and 20 V, so the signal is upside down, with 99 whole pulses.
+
+**5. A long paste into the Samples field drops what's already there.**
+
+- *Input:* in the dialog, type `CH1 (mV)` and Enter, since its hint says that a heading gives the unit. Then paste C as lines of `20` and `900`.
+- *Right:* levels of 0.02 V and 0.9 V, as a paste of just 20 pulses gives. README.md says that the dialog keeps the samples until Measure or Cancel.
+- *Seen:* the field and its heading vanish, the dialog says volts, and the levels are 20 V and 900 V.
+- *Also:* paste 3,050 samples, and then 10,050 after them. It finds 10,050, and doesn't say that it left out the first part.
+
+**6. Three more kinds of bad row get through without a refusal.** README.md says that a row with a value missing is refused. Mending bug 5 of the review below may not mend these.
+
+- *A spreadsheet's error.* Write C one sample to a line under `CH1 (V)`, with samples 2,059 to 2,068 as `#N/A`. It finds 10,040 samples, and makes up a "Narrow pulse" of 40.00 µs.
+- *A blank in columns that spaces line up.* Under `Time (us)   CH1 (V)   CH2 (V)`, CH1 is C and CH2 is always 5. Leave CH1 blank in the first ten rows. Those get CH2's 5 V, which makes up an edge and a "Short gap".
+- *A typographic minus sign.* Write C at 900 mV under `Time (us);CH1 (mV)`, with times from `−5025` that use U+2212. It should be read or refused. The first half is dropped, as "Skipped 5,026 lines of headings", and the units go with it, so the pulses are 900 V high and 50.00 s wide.
+
+### For the owner to decide
+
+- **Should a runt count if it starts on a slow edge's tail?** By README.md it has to leave the low level first. Take 50 samples at 1 V and 50 of exp(−k/12) V, for k from 1, 100 times over. Set samples 2,071 to 2,075 to 0.7 V, which is just after the signal has left the band, at 0.17 V. That's in no list under either way of judging, and it's a Pass. The same runt 14 samples later is a Fail.
+- **Should undershoot be judged after the last edge?** A gap that's cut off isn't judged, even for what the capture does show. Take ten pulses of C, with samples 1,000 to 1,004 at −0.8 V. Under an Undershoot Max of 10 it's a Pass, with "0 of 9 broke it".
+- **May rounding break a limit that's met exactly?** C at 3.287109 V fails a Width Max of 50 µs on all 100 pulses, at "50.001 µs". At 3.287110 V it passes. That's within the thousandth of a sample that README.md gives, but it also says that an equal value passes.
+- **Should coarsely rounded times be accepted?** Times of 0, 2, 5, 8, 10 ns and so on, for 400 MS/s, are refused at line 4, though none is off by over a fifth of a sample. So are a million rows at 3 MS/s with six digits to a time, at line 300,003. The only way in is to remove the column.
+- **Should one long line get the warning that a wrapped list does?** C as JSON pairs, `[[0.0, 0], [1e-06, 0], …]`, is read as 20,100 voltages, with 5,000 pulses. So is `0,02 0,02 3,30 …`, with decimal commas.
+
 ## 2027-01-08, after Smooth was added (6f72e1c)
 
 I drove the built page in Chromium. Captures below are pasted at 1 MS/s, and samples count from 0. Clock C is 50 samples at 0 V and 50 at 1 V, 100 times over, and then 50 at 0 V.
