@@ -38,7 +38,7 @@ fn expect_levels_found(signal: [F64], swing: F64, edit rng: random.Rng, dither: 
   (low, is_flipped) = (-swing * rng.float(), rng.chance(0.5))
   codes = F64(if rng.chance(0.7) { rng.between(40, 200) } else { 4000 })
   (noise, hum) = (max(0.015 * rng.float().powi(3), dither / codes), 0.015 * rng.float().powi(3))
-  samples = List.filled_by(size, at => {
+  samples = List.filled_by(signal.size, at => {
     clean = if is_flipped { 1.0 - signal[at] } else { signal[at] }
     code =
       ((low / swing + clean + noise * rng.normal() + hum * (F64(at) / 900.0).sin()) * codes).round()
@@ -84,4 +84,24 @@ test "a lone pulse on a quiet line gives its levels, however narrow it is" (seed
   at = rng.below(size - 512)
   signal[at..at + (1 << rng.below(10))].fill(1.0)
   expect_levels_found(signal, [0.35, 3.3, 12.0][rng.below(3)], edit rng, dither: 0.4)
+}
+
+// A hundred pulses, of which `runts` are only `height` tall.
+fn runty(runts: Int, height: F64, width: Int, gap: Int, edit rng: random.Rng) -> List<F64> {
+  var heights = List.filled(runts, height) + List.filled(100 - runts, 1.0)
+  rng.shuffle(edit heights)
+  heights.flat_map(top => List.filled(gap, 0.0) + List.filled(width, top))
+}
+
+type Minority = Int where 0 <= it < 50
+
+test "the levels are where most pulses rest, however many are runts and however narrow" (
+  runts: Minority,
+  seed: u32,
+) {
+  var rng = random.new(seed)
+  width = [1, 2, 3, 10, 50][rng.below(5)]
+  height = if rng.chance(0.7) { 0.62 + 0.23 * rng.float() } else { 0.25 + 0.15 * rng.float() }
+  signal = runty(runts, height, width, width * rng.between(2, 20), edit rng)
+  expect_levels_found(signal, [0.8, 3.3, 24.0][rng.below(3)], edit rng)
 }

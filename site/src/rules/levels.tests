@@ -8,6 +8,24 @@ test "overshoot and slopes don't move the levels" {
   expect find_levels(repeated(cycle, 10)) == clear
 }
 
+type Stay = Int where 1 <= it <= 40
+
+test "a level is where its side rests longest, whichever way up" (stepped: Stay, full: Stay) {
+  (step, sign) = (each(850, 950), each(1, -1))
+  cycle = wave([(0, 50), (sign * step, stepped), (sign * 1000, full)])
+  level = i32(sign * if stepped > full { step } else { 1000 })
+  found = find_levels(repeated(cycle, 20))?.levels
+  if stepped != full {
+    expect found == Levels { low: min(level, 0), high: max(level, 0) }
+  }
+}
+
+test "a narrow pulse's level is its top, and not its slope" {
+  slope = wave([(2500, 1), (5000, 1), (7500, 1)])
+  cycle = wave([(0, 90)]) + slope + wave([(10_000, 3)]) + slope.reversed()
+  expect find_levels(repeated(cycle, 100)) == tall
+}
+
 test "a huge spike or a short surge isn't taken for a level" {
   clock = repeated(wave([(0, 10), (100, 10)]), 50)
   expect find_levels(clock + wave([(each(90_000, -90_000), each(1, 10))]) + clock) == clear
