@@ -31,7 +31,7 @@ It runs in the browser, and sends and saves nothing, so a reload brings back the
 
 | | |
 |-|-|
-| Levels | The two voltages where the signal usually rests, or the usual extremes of one that doesn't rest, such as a sine. Rare excursions are glitches, unless what's under them looks like a noisy baseline. That's a guess, which can be corrected. For example, two surges of 25 swings, or of ten on a signal under 0.7 V, are taken for its pulses, as are eight smaller ones on a signal that hardly rests |
+| Levels | The two voltages where the signal rests longest, high and low, however narrow its pulses, or the usual extremes of one that doesn't rest, such as a sine. Rare excursions are glitches, unless what's under them looks like a noisy baseline. That's a guess, which can be corrected. For example, two surges of 25 swings, or of ten on a signal under 0.7 V, are taken for its pulses, as are eight smaller ones on a signal that hardly rests |
 | Edge | The signal goes from one side of the dead band to the other. The band starts out as 20% to 80% of the swing between the levels |
 | Width | The time between two edges at 50%, or at the band's nearest limit if it leaves out 50% |
 | Period | From a pulse's leading edge to the next leading edge, timed as widths are, even if that next pulse is cut off. Without that edge it has none. The *frequency* is one over the median period |

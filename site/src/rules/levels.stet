@@ -1,4 +1,5 @@
 // Finds the two voltages at which a digital signal usually rests.
+import ./crowds { most_usual, past_runts }
 import ./edges { DeadBand }
 import ./radix { radix_sorted }
 import ./sample { Sample }
@@ -72,26 +73,21 @@ pub fn find_levels(samples: [Sample]) -> FoundLevels? {
 
 // Returns none unless the samples on each side of the middle are bunched well away from the others.
 fn clear_levels(sorted: [Sample], ignored: Size) -> Levels? {
-  middle = (Int(sorted[ignored]) + Int(sorted[sorted.size - 1 - ignored])).floor_div(2)
+  (bottom, top) = (Int(sorted[ignored]), Int(sorted[sorted.size - 1 - ignored]))
+  middle = (bottom + top).floor_div(2)
   split = sorted.partition_point(sample => sample <= middle)
   if min(split, sorted.size - split) <= ignored { return none }
   (below, above) = (sorted[..split], sorted[split..])
   (low, high) = (most_usual(below), most_usual(above))
-  if not are_apart(low, high) { return none }
-  levels = Levels { low, high }
-  if levels.swing() > 2 * (scatter(below) + scatter(above)) { levels } else { none }
-}
-
-// The middle of the most crowded quarter. Unlike a mean, it isn't pulled by edges or by ringing.
-fn most_usual(sorted: [Sample]) -> Sample {
-  reach = (sorted.size + 1) / 4
-  var best = 0, narrowest = Int.max_value()
-  for start in 0..sorted.size - reach {
-    spread = Int(sorted[start + reach]) - Int(sorted[start])
-    if spread < narrowest { (best, narrowest) = (start, spread) }
+  if not are_apart(low, high) or Int(high) - low <= 2 * (scatter(below) + scatter(above)) {
+    return none
   }
 
-  sorted[best + reach / 2]
+  width = (top - bottom) / 10
+  Levels {
+    low: past_runts(below, low, :falling, width),
+    high: past_runts(above, high, :rising, width),
+  }
 }
 
 fn scatter(sorted: [Sample]) -> Int {
