@@ -1,4 +1,5 @@
 // What the page tests share.
+import math { tau }
 import test_tabs { BrowserTab, css, open_tab }
 import ./rules/paths { Bar, bars_of, corners_of }
 
@@ -22,6 +23,12 @@ pub fn text_of(tab: BrowserTab, selector: Str) -> Text {
   texts = tab.texts(css(selector))
   [text] = texts else panic("{texts.size} elements match {selector}")
   text
+}
+
+// A measure's Min, Median and Max. The rows count from 1.
+pub fn statistics(tab: BrowserTab, row: Int) -> List<Text> {
+  cells = tab.texts(css("#statistics tbody tr:nth-child({row}) > *"))
+  cells[2..5].list()
 }
 
 pub fn path_of(tab: BrowserTab, selector: Str) -> Text {
@@ -59,6 +66,13 @@ pub fn pulse_train(widths: [Int], gap: Int) -> List<F64> {
 
 // The tickets' clock C, which is at 0 V for 50 samples and at 1 V for 50, a hundred times over.
 pub fn plain_clock() -> List<F64> { pulse_train(List.filled(100, 50), 50) }
+
+// A hundred cycles from 0 V to 0.5 V, with a spike of 3 V on one crest.
+pub fn spiked_sine() -> List<F64> {
+  var volts = List.filled_by(10_000, at => 0.25 + 0.25 * (tau * F64(at) / 100.0).sin())
+  volts[5025] = 3.0
+  volts
+}
 
 pub fn open_with_limits(volts: [F64]) -> BrowserTab {
   tab = open_with(volts)

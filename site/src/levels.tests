@@ -1,6 +1,8 @@
 // The levels that are found on faulty boards, and the verdicts that follow from them.
-import test_tabs { BrowserTab, role }
-import ./fixtures { open_with_limits, text_of }
+import test_tabs { BrowserTab, css, open_tab, role }
+import ./fixtures {
+  enter_limit, open_with, open_with_limits, plain_clock, spiked_sine, statistics, text_of,
+}
 
 with test_tabs
 
@@ -27,4 +29,62 @@ test "upside down, it has the same levels, and as many dips" {
   tab = open_with_limits(runty_clock(26).map(volts => 1.0 - volts))
   expect levels(tab) == ("0", "1") and text_of(tab, "#verdict") == "Fail"
   expect text_of(tab, "#stop") == "Dip at 49.00 µs 1 of 26 suspects"
+}
+
+// Each step is a voltage, and how many samples it lasts.
+fn cycles(steps: [(F64, Int)], times: Int = 1) -> List<F64> {
+  cycle = steps.flat_map(((volts, count)) => List.filled(count, volts))
+  List.filled_by(times * cycle.size, at => cycle[at % cycle.size])
+}
+
+// Whether the Levels panel and the verdict say that the signal rests elsewhere too.
+fn warnings(tab: BrowserTab) -> List<Bool> {
+  ["#levels", "#limits [role=status]"].map(part => tab.has_text(css(part), "rests elsewhere too"))
+}
+
+fn relay_drive() -> List<F64> {
+  cycles([(0.0, 50), (40.0, 6), (12.0, 44)], times: 100) + cycles([(0.0, 50)])
+}
+
+test "a relay's kick is overshoot, and there are warnings until a level is typed" {
+  set_time_limit(3m)
+  tab = open_with_limits(relay_drive())
+  enter_limit(tab, "Overshoot Max", "100")
+  expect levels(tab) == ("0", "12") and text_of(tab, "#verdict") == "Fail"
+  expect statistics(tab, 1) == List.filled(3, "50.35 µs")
+  expect statistics(tab, 6) == List.filled(3, "233.3%")
+  expect warnings(tab) == [true, true] and not tab.is_visible("Found automatically")
+  enter_limit(tab, each("Low (V)", "High (V)"), "11")
+  expect warnings(tab) == [false, false]
+  tab.click("Find again")
+  expect warnings(tab) == [true, true]
+}
+
+test "a long dropout isn't the low level" {
+  set_time_limit(2m)
+  clock = cycles([(1.0, 50), (1.4, 50)], times: 400)
+  tab = open_with(cycles([(0.0, 10_000)]) + clock + cycles([(1.0, 50)]))
+  expect levels(tab) == ("1", "1.4") and text_of(tab, ".count.pulses") == "400"
+
+  // Under Automatic there's no verdict to doubt.
+  expect warnings(tab) == [true, false]
+}
+
+test "a board that's mostly runts passes, but with both warnings" {
+  set_time_limit(2m)
+  tab = open_with_limits(runty_clock(74))
+  expect levels(tab) == ("0", "0.7") and text_of(tab, "#verdict") == "Pass"
+  expect warnings(tab) == [true, true]
+}
+
+test "a clock, a sine and the opening capture get no warning" {
+  set_time_limit(3m)
+  tab = match each("clock", "sine", "opening") {
+    "clock" => open_with(plain_clock())
+    "sine" => open_with(spiked_sine())
+    else => open_tab("/")
+  }
+
+  tab.click("My limits")
+  expect warnings(tab) == [false, false]
 }

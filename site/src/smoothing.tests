@@ -2,18 +2,12 @@
 import test_tabs { BrowserTab, css, open_blank_tab, role }
 import ./fixtures {
   enter_limit, faulty_clock, open_with, open_with_limits, paste_volts, path_of, plain_clock,
-  pulse_train, shown_times, text_of,
+  pulse_train, shown_times, statistics, text_of,
 }
 
 with test_tabs
 
 fn chosen(tab: BrowserTab) -> Text { text_of(tab, ".smooth [aria-pressed=true]") }
-
-// A measure's Min, Median and Max. The rows count from 1.
-fn statistics(tab: BrowserTab, row: Int) -> List<Text> {
-  cells = tab.texts(css("#statistics tbody tr:nth-child({row}) > *"))
-  cells[2..5].list()
-}
 
 test "a clean clock keeps its samples, edges and widths, and only rises more slowly" {
   set_time_limit(3m)
