@@ -64,11 +64,12 @@ fn commonest(sorted: [Sample]) -> Sample {
 
 // `usual` may be the height of runts that share one of a digitizer's codes, where more pulses
 // straddle two. So this gives the largest crowd's voltage instead, if that's further `outward`.
-pub fn past_runts(side: [Sample], usual: Sample, outward: Direction, width: Int) -> Sample {
-  crowds = crowds_in(side, side[0], side[side.size - 1], width)
+pub fn past_runts(side: [Sample], usual: Sample, outward: Direction, swing: Int) -> Sample {
+  (near, width) = (Crowd(side, usual - swing, usual + swing), swing / 10)
+  crowds = crowds_in(near.samples, near.lowest(), near.highest(), width)
   largest = crowds.max_by(
     crowd => (crowd.size(), Int(crowd.lowest()) - crowd.highest(), outward.upright(crowd.lowest()))
-  ) else panic("a side has a sample")
+  ) else panic("`usual` is in one")
 
   is_beyond = outward.upright(largest.lowest()) > outward.upright(usual)
   if is_beyond and not largest.is_within(width / 2, usual) { largest.voltage() } else { usual }

@@ -73,20 +73,16 @@ pub fn find_levels(samples: [Sample]) -> FoundLevels? {
 
 // Returns none unless the samples on each side of the middle are bunched well away from the others.
 fn clear_levels(sorted: [Sample], ignored: Size) -> Levels? {
-  (bottom, top) = (Int(sorted[ignored]), Int(sorted[sorted.size - 1 - ignored]))
-  middle = (bottom + top).floor_div(2)
+  middle = (Int(sorted[ignored]) + Int(sorted[sorted.size - 1 - ignored])).floor_div(2)
   split = sorted.partition_point(sample => sample <= middle)
   if min(split, sorted.size - split) <= ignored { return none }
   (below, above) = (sorted[..split], sorted[split..])
   (low, high) = (most_usual(below), most_usual(above))
-  if not are_apart(low, high) or Int(high) - low <= 2 * (scatter(below) + scatter(above)) {
-    return none
-  }
-
-  width = (top - bottom) / 10
+  swing = Int(high) - low
+  if not are_apart(low, high) or swing <= 2 * (scatter(below) + scatter(above)) { return none }
   Levels {
-    low: past_runts(below, low, :falling, width),
-    high: past_runts(above, high, :rising, width),
+    low: past_runts(below, low, :falling, swing),
+    high: past_runts(above, high, :rising, swing),
   }
 }
 

@@ -31,6 +31,11 @@ test "a huge spike or a short surge isn't taken for a level" {
   expect find_levels(clock + wave([(each(90_000, -90_000), each(1, 10))]) + clock) == clear
 }
 
+test "nor is a surge so tall that the rest of its side is a speck" {
+  clock = repeated(wave([(0, 100), (6000, 1), (10_000, 100)]), 5)
+  expect find_levels(clock + wave([(9_000_000, 20)]) + clock) == tall
+}
+
 test "one rare pulse is the high level, even over a baseline that flickers" {
   baseline = repeated(wave([(0, 2), (each(0, 100), 1)]), 2000)
   expect find_levels(baseline + wave([(10_000, 8)]) + baseline) == tall
