@@ -6,7 +6,7 @@ test "a capture has the size and the levels that were asked for" {
   capture = generate(Recipe { pattern, size: 30_000 })
   expect capture.samples.size == 30_000
   found = find_levels(capture.samples) else panic("it isn't flat")
-  expect found.is_clear
+  expect found.is_clear and not found.rests_elsewhere
   expect to_volts(found.levels.low).is_near(0.0, pattern.volts / 200.0)
   expect to_volts(found.levels.high).is_near(pattern.volts, pattern.volts / 200.0)
 }

@@ -2,6 +2,7 @@
 import ./crowds { most_usual, past_runts }
 import ./edges { DeadBand }
 import ./radix { radix_sorted }
+import ./rests { longest_rests }
 import ./sample { Sample }
 
 pub type Percent = Int where 0 <= it <= 100
@@ -40,8 +41,9 @@ pub fn Levels.dead_band(self, setting: BandSetting) -> DeadBand {
   DeadBand { bottom: @at(setting.bottom), top: @at(setting.top) }
 }
 
-// If the signal has no two clear levels, as a sine hasn't, these are just its usual extremes.
-pub data FoundLevels { levels: Levels, is_clear: Bool }
+// If the signal has no two clear levels, as a sine hasn't, these are just its usual extremes. If it
+// rests elsewhere too, they're the two voltages where it rests longest.
+pub data FoundLevels { levels: Levels, is_clear: Bool, rests_elsewhere: Bool = false }
 
 // Returns none if the signal is flat, or very nearly.
 //
@@ -53,21 +55,38 @@ pub fn find_levels(samples: [Sample]) -> FoundLevels? {
   if not are_apart(lowest, highest) { return none }
 
   var ignored = sorted.size.ceil_div(20)
-  var best = match clear_levels(sorted, ignored) {
-    some(levels) => some(Candidate(levels, samples, sorted))
-    none =>
-      extremes_of_wave(sorted).map(levels => Candidate(levels, samples, sorted, is_clear: false))
+  var best = candidate_ignoring(ignored, samples, sorted, 0)
+  if best is none and extremes_of_wave(sorted) is some(levels) {
+    best = Candidate(levels, samples, sorted, is_clear: false)
   }
 
   while ignored > 0 {
     ignored /= 10
-    outer = Candidate(clear_levels(sorted, ignored) else continue, samples, sorted)
+    outer = candidate_ignoring(ignored, samples, sorted, best?.levels.swing() else 0) else continue
     if best.map(inner => outer.beats(inner)) else true { best = outer }
   }
 
   FoundLevels {
     levels: best?.levels else Levels { low: lowest, high: highest },
     is_clear: best?.is_clear else false,
+    rests_elsewhere: best?.rests_elsewhere else false,
+  }
+}
+
+// `inner_swing` is that of the best answer so far, which this one treats as a baseline's noise.
+fn candidate_ignoring(
+  ignored: Size,
+  samples: [Sample],
+  sorted: [Sample],
+  inner_swing: Int,
+) -> Candidate? {
+  sides = clear_levels(sorted, ignored)
+  rests = longest_rests(samples, sorted, min(ignored, sorted.size / 20), inner_swing, sides)
+    else return Candidate(try sides, samples, sorted)
+  Candidate {
+    ..Candidate(rests.levels, samples, sorted),
+    is_scattered: sides is none,
+    rests_elsewhere: rests.rests_elsewhere,
   }
 }
 
@@ -118,7 +137,8 @@ fn has_voltages(sorted: [Sample], low: Int, high: Int, count: Size) -> Bool {
 
 // `visits` is how often the signal goes to the rarer level. It's steady if it stays there for three
 // samples on average, which spikes don't. It flickers if it often changes back after one sample, as
-// a digitizer does when it's between two of its codes.
+// a digitizer does when it's between two of its codes. It's scattered if the samples aren't bunched
+// on each side of the middle, so that only its rests gave it levels.
 data Candidate {
   levels: Levels,
   is_clear: Bool,
@@ -126,6 +146,8 @@ data Candidate {
   is_steady: Bool,
   flickers: Bool,
   has_few_codes: Bool,
+  is_scattered: Bool = false,
+  rests_elsewhere: Bool = false,
 }
 
 fn Candidate.new(
@@ -170,8 +192,11 @@ fn Candidate.beats(self, inner: Candidate) -> Bool {
 
   is_small = inner.levels.swing() < large_swing
   times_taller = @levels.swing() / inner.levels.swing()
+
+  // Rests that were told apart stand, unless they count as one voltage beside these levels.
+  if (inner.rests_elsewhere or inner.is_scattered) and times_taller < 10 { return false }
   is_flicker = inner.flickers and (inner.has_few_codes or (is_small and times_taller >= 25))
-  may_be_noise = is_flicker or not inner.is_clear
+  may_be_noise = is_flicker or inner.is_scattered or not inner.is_clear
   are_pulses = @is_steady or @visits >= max(many_visits, inner.visits / 2)
   dwarfs_it = are_pulses and times_taller >= if is_small { 10 } else { 25 }
 

@@ -42,6 +42,7 @@ pub live whole_view = Viewport.whole(@captured.length())
 pub live whole_columns = columns_in(@capture.samples, @whole_view)
 pub live found = find_levels(@capture.samples)
 pub live levels = levels_in_use(@own_levels, @found?.levels)
+pub live are_levels_in_doubt = @own_levels is none and @found?.rests_elsewhere == true
 
 // This leaves room for the spikes, which are marked as they were captured.
 pub live voltage_range = if @smoothing is :off {

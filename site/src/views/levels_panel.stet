@@ -15,6 +15,8 @@ pub view LevelsPanel() {
       <h2>"Levels"</h2>
       if bench.own_levels is not none {
         <button class="small ghost" on.click={session.choose_levels(none)}>"Find again"</button>
+      } else if bench.are_levels_in_doubt {
+        <span class="badge warning">"A guess: it rests elsewhere too"</span>
       } else if bench.found is some(found) {
         if found.is_clear {
           <span class="badge">"Found automatically"</span>

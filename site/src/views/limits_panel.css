@@ -1,5 +1,9 @@
 #limits { grid-area: limits; gap: 4px; padding-block: 6px }
-#limits > header { flex-wrap: nowrap }
+#limits > header { display: grid; grid-template: minmax(28px, auto) / minmax(0, 1fr) auto; row-gap: 0 }
+
+/* The verdict shares a row with the switch, and its warning goes under both. */
+#limits [role="status"] { display: contents }
+.doubt { grid-area: 2 / 1 / 3 / 3; margin: 2px 0; color: var(--odd); font-size: 0.78rem; line-height: 1.25 }
 
 #verdict { display: block; color: var(--muted-foreground); line-height: 1 }
 #verdict.passed { color: var(--trace); font-size: 1.3rem }
@@ -35,6 +39,7 @@
 @media (width < 860px) {
   #limits > header { position: sticky; top: 0; z-index: 1; background: var(--card) }
   .field input { scroll-margin-top: 60px }
+  #limits:has(.doubt) .field input { scroll-margin-top: 95px }
 }
 
 /* Beside the screen, the fields scroll under the verdict. */

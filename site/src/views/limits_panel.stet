@@ -20,6 +20,9 @@ pub view LimitsPanel() {
         if criteria.way is :by_limits {
           verdict = verdict_on(bench.findings)
           <strong id="verdict" class={verdict.name}>{verdict.label}</strong>
+          if bench.are_levels_in_doubt {
+            <p class="doubt">"The signal rests elsewhere too, so check the levels."</p>
+          }
         } else {
           <h2>"Judging"</h2>
         }
