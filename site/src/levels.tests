@@ -60,6 +60,22 @@ test "a relay's kick is overshoot, and there are warnings until a level is typed
   expect warnings(tab) == [true, true]
 }
 
+test "typing the level that was found ends the warnings too, but passing through its field doesn't" {
+  set_time_limit(3m)
+  key = each("enter", "tab")
+  tab = open_with_limits(relay_drive())
+  tab.press_in("High (V)", key)
+  for refused in ["twelve", "-1"] {
+    tab.type("High (V)", refused)
+    tab.press(key)
+  }
+
+  expect warnings(tab) == [true, true]
+  tab.press_in("High (V)", "ctrl+a")
+  for pressed in ["1", "2", key] { tab.press(pressed) }
+  expect warnings(tab) == [false, false] and levels(tab) == ("0", "12")
+}
+
 test "a long dropout isn't the low level" {
   set_time_limit(2m)
   clock = cycles([(1.0, 50), (1.4, 50)], times: 400)

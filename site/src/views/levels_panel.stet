@@ -76,20 +76,16 @@ view LevelFields(levels: Levels) {
   places = if levels.swing() >= 100_000 { 3 } else { 6 }
 
   <div class="pair">
-    <label>
-      "Low (V)"
-      <input
-        value={to_volts(levels.low).round_to(places)}
-        on.change={choose(:low, from_volts(value), levels.high)}
-      />
-    </label>
-    <label>
-      "High (V)"
-      <input
-        value={to_volts(levels.high).round_to(places)}
-        on.change={choose(:high, levels.low, from_volts(value))}
-      />
-    </label>
+    <LevelField
+      label="Low (V)"
+      volts={to_volts(levels.low).round_to(places)}
+      on.enter={choose(:low, from_volts(value), levels.high)}
+    />
+    <LevelField
+      label="High (V)"
+      volts={to_volts(levels.high).round_to(places)}
+      on.enter={choose(:high, levels.low, from_volts(value))}
+    />
   </div>
   <div class="remark">
     if @is_refused {
@@ -103,6 +99,26 @@ view LevelFields(levels: Levels) {
       </p>
     }
   </div>
+}
+
+// A browser reports no change if what's typed is what was there, though that confirms a guess.
+view LevelField(label: Str, volts: F64, on.enter: F64) {
+  var is_typing = false
+
+  fn confirm() {
+    if @is_typing { on.enter(volts) }
+    @is_typing = false
+  }
+
+  <label
+    on.input={@is_typing = true}
+    on.change={@is_typing = false}
+    on.keyup.enter={confirm()}
+    on.focusout={confirm()}
+  >
+    {label}
+    <input value={volts} on.change={on.enter(value)}/>
+  </label>
 }
 
 view BandSlider(levels: Levels) {
