@@ -2,7 +2,7 @@
 import test_tabs { BrowserTab, css, open_blank_tab, role }
 import ./fixtures {
   enter_limit, faulty_clock, open_with, open_with_limits, paste_volts, path_of, plain_clock,
-  pulse_train, shown_times, statistics, text_of,
+  pulse_train, shown_times, spiked_sine, statistics, text_of,
 }
 
 with test_tabs
@@ -160,6 +160,48 @@ fn rippled_clock() -> List<F64> {
 }
 
 fn levels(tab: BrowserTab) -> (Text, Text) { (tab.value("Low (V)"), tab.value("High (V)")) }
+
+test "narrow pulses keep their levels and widths, and still break a limit" {
+  set_time_limit(2m)
+  tab = open_with_limits(pulse_train(List.filled(100, 10), 90))
+  tab.click("9 samples")
+  expect levels(tab) == ("0", "1") and text_of(tab, ".count.pulses") == "100"
+  expect statistics(tab, 1) == List.filled(3, "10.00 µs") and statistics(tab, 6)[2] == "0.0%"
+  enter_limit(tab, "Width Min", "12 µs")
+  expect text_of(tab, "#verdict") == "Fail" and text_of(tab, ".count.suspects") == "100"
+}
+
+test "a sine with a spike keeps its levels" {
+  set_time_limit(2m)
+  tab = open_with(spiked_sine())
+  for choice in ["Off", "3 samples"] {
+    tab.click(choice)
+    expect levels(tab) == ("0", "0.5")
+    expect tab.texts(css(".count.runts, .count.pulses")) == ["0", "99"]
+  }
+}
+
+test "pulses that are flattened become runts" {
+  tab = open_with(pulse_train(List.filled(10, 3), 30))
+  tab.click("9 samples")
+  expect levels(tab) == ("0", "1")
+  expect tab.texts(role(:tab)) == ["Suspects 10", "Runts 10", "Pulses 0"]
+}
+
+// It's too noisy for Off, but the noise cancels over any nine samples.
+fn drowned_clock() -> List<F64> {
+  (clock, noise) = (plain_clock(), [0.6, -0.6, 0.3, -0.3, 0.0, 0.45, -0.45, 0.15, -0.15])
+  List.filled_by(clock.size, at => clock[at] + noise[at % 9])
+}
+
+test "under heavy noise, the levels come from the smoothed samples" {
+  set_time_limit(2m)
+  tab = open_with(drowned_clock())
+  expect tab.is_visible("Unclear, so using the extremes")
+  tab.click("9 samples")
+  expect levels(tab) == ("0", "1") and tab.is_visible("Found automatically")
+  expect tab.texts(css(".count.runts, .count.pulses")) == ["0", "100"]
+}
 
 test "only a level that was typed stays, so the other leaves nothing smoothed behind" {
   set_time_limit(2m)
