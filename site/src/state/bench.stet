@@ -14,6 +14,7 @@ import ../rules/own_levels { OwnLevels, levels_in_use }
 import ../rules/plot { columns_in, usual_range }
 import ../rules/pulses { Polarity }
 import ../rules/sample { Ticks }
+import ../rules/smoothed_levels { levels_when_smoothed }
 import ../rules/smoothing { Smoothing, smoothed }
 import ../rules/spikes { Spikes, find_spikes }
 import ../rules/stops { typical_pulse }
@@ -40,7 +41,15 @@ pub live capture = smoothed(@captured, @smoothing)
 
 pub live whole_view = Viewport.whole(@captured.length())
 pub live whole_columns = columns_in(@capture.samples, @whole_view)
-pub live found = find_levels(@capture.samples)
+
+live found_when_off = find_levels(@captured.samples)
+
+pub live found = if @smoothing is :off {
+  @found_when_off
+} else {
+  levels_when_smoothed(@found_when_off, @captured.samples, @capture.samples)
+}
+
 pub live levels = levels_in_use(@own_levels, @found?.levels)
 pub live are_levels_in_doubt = @own_levels is none and @found?.rests_elsewhere == true
 
