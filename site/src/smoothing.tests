@@ -148,15 +148,9 @@ test "the choice outlasts Generate, but not a reload" {
 test "it can be turned off when it has made the signal flat" {
   tab = open_with([0.0, 1.0, 0.0, 0.0, 1.0, 0.0])
   tab.click("3 samples")
-  expect text_of(tab, "#counts") == "0 edges and 0 whole pulses." and not tab.is_visible("High (V)")
+  expect text_of(tab, "#counts") == "0 edges and 0 whole pulses." and tab.value("High (V)") == "1"
   tab.click("Off")
   expect text_of(tab, "#counts") == "4 edges and 2 whole pulses." and tab.value("High (V)") == "1"
-}
-
-// Every third sample is 0.09 V too high, so a mean of three has levels of 0.03 V and 1.03 V.
-fn rippled_clock() -> List<F64> {
-  clock = pulse_train(List.filled(10, 60), 60)
-  List.filled_by(clock.size, at => clock[at] + if at % 3 == 1 { 0.09 } else { 0.0 })
 }
 
 fn levels(tab: BrowserTab) -> (Text, Text) { (tab.value("Low (V)"), tab.value("High (V)")) }
@@ -189,14 +183,17 @@ test "pulses that are flattened become runts" {
 }
 
 // It's too noisy for Off, but the noise cancels over any nine samples.
-fn drowned_clock() -> List<F64> {
-  (clock, noise) = (plain_clock(), [0.6, -0.6, 0.3, -0.3, 0.0, 0.45, -0.45, 0.15, -0.15])
+fn drowned_clock(pulses: Int = 10) -> List<F64> {
+  (clock, noise) = (
+    pulse_train(List.filled(pulses, 50), 50),
+    [0.6, -0.6, 0.3, -0.3, 0.0, 0.45, -0.45, 0.15, -0.15],
+  )
   List.filled_by(clock.size, at => clock[at] + noise[at % 9])
 }
 
 test "under heavy noise, the levels come from the smoothed samples" {
   set_time_limit(2m)
-  tab = open_with(drowned_clock())
+  tab = open_with(drowned_clock(pulses: 100))
   expect tab.is_visible("Unclear, so using the extremes")
   tab.click("9 samples")
   expect levels(tab) == ("0", "1") and tab.is_visible("Found automatically")
@@ -206,37 +203,37 @@ test "under heavy noise, the levels come from the smoothed samples" {
 test "only a level that was typed stays, so the other leaves nothing smoothed behind" {
   set_time_limit(2m)
   (field, typed, smoothed, plain) = each(
-    ("High (V)", "1.1", ("0.03", "1.1"), ("0", "1.1")),
-    ("Low (V)", "-0.1", ("-0.1", "1.03"), ("-0.1", "1")),
+    ("High (V)", "1.1", ("0", "1.1"), ("-0.6", "1.1")),
+    ("Low (V)", "-0.1", ("-0.1", "1"), ("-0.1", "1.6")),
   )
-  tab = open_with(rippled_clock())
+  tab = open_with(drowned_clock())
   enter_limit(tab, field, typed)
   never_smoothed = download(tab, "pulses")
-  tab.click("3 samples")
+  tab.click("9 samples")
   expect levels(tab) == smoothed
   tab.click("Find again")
-  expect levels(tab) == ("0.03", "1.03")
+  expect levels(tab) == ("0", "1")
   enter_limit(tab, field, typed)
   tab.click("Off")
   expect levels(tab) == plain and download(tab, "pulses") == never_smoothed
 }
 
 test "two typed levels both stay" {
-  tab = open_with(rippled_clock())
+  tab = open_with(drowned_clock())
   enter_limit(tab, "Low (V)", "-0.1")
-  tab.click("3 samples")
+  tab.click("9 samples")
   enter_limit(tab, "High (V)", "1.1")
-  for choice in ["Off", "9 samples"] {
+  for choice in ["Off", "3 samples"] {
     tab.click(choice)
     expect levels(tab) == ("-0.1", "1.1")
   }
 }
 
 test "a typed level keeps its partner if the one that's found would cross it" {
-  tab = open_with(rippled_clock())
-  enter_limit(tab, "High (V)", "0.02")
-  tab.click("3 samples")
-  expect levels(tab) == ("0", "0.02")
+  tab = open_with(drowned_clock())
+  enter_limit(tab, "High (V)", "-0.02")
+  tab.click("9 samples")
+  expect levels(tab) == ("-0.6", "-0.02")
 }
 
 test "the keyboard chooses, and the shortcuts still work from there" {

@@ -65,13 +65,7 @@ fn follow_spikes_in(seed: Int, smoothing: Str) {
   scale = Scale { bottom: -40_000_001, top: 140_000_001 }
 
   tab = open_with(volts.map(value => F64(value)))
-  if smoothing != "Off" {
-    // A fast clock is smoothed into a triangle, whose levels would be its extremes.
-    tab.click(smoothing)
-    enter_limit(tab, "Low (V)", "0")
-    enter_limit(tab, "High (V)", "100")
-  }
-
+  if smoothing != "Off" { tab.click(smoothing) }
   expect (tab.value("Low (V)"), tab.value("High (V)")) == ("0", "100")
   tab.click("Show the whole capture")
   var viewport = Viewport.whole(time_of(volts.size - 1))
@@ -97,10 +91,10 @@ test "a surge that's smoothed into a suspect keeps a stem, and room on the scree
   expect points_of(tab, "#signal").map(((_, y)) => y).min() == 306.7
 }
 
-test "spikes show though smoothing leaves no levels" {
+test "spikes show though smoothing has made the signal flat" {
   tab = open_with([0.0, 1.0, 0.0, 0.0, 1.0, 0.0])
   tab.click("3 samples")
-  expect not tab.is_visible("High (V)")
+  expect text_of(tab, "#counts") == "0 edges and 0 whole pulses."
   expect bars_in(tab, "#spikes").map(bar => (bar.x, bar.top, bar.bottom))
     == [(200.0, 22.2, 377.8), (800.0, 22.2, 377.8)]
 }

@@ -76,14 +76,7 @@ pub live findings = if criteria.way is :by_limits and @gauge is some(gauge) {
 
 pub live typical = typical_pulse(@findings)
 
-// A spike has to show even if smoothing has flattened the whole signal.
-live spike_levels = if @levels is none and @smoothing is not :off {
-  find_levels(@captured.samples)?.levels
-} else {
-  @levels
-}
-
-live found_spikes = match @spike_levels {
+live found_spikes = match @levels {
   some(levels) => find_spikes(@captured.samples, levels)
   none => List<Size>()
 }

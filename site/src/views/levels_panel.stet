@@ -35,7 +35,6 @@ pub view LevelsPanel() {
   </section>
 }
 
-// This shows even without levels, since it may be the smoothing that made the signal flat.
 view SmoothChoice() {
   <div class="smooth">
     <span>"Smooth"</span>
