@@ -1,6 +1,6 @@
 // A file's units and channels, from the dialog to the measurements.
 import test_tabs { BrowserTab, css, role }
-import ./fixtures { open_small, text_of }
+import ./fixtures { open_small, statistics, text_of }
 
 with test_tabs
 
@@ -153,4 +153,34 @@ test "a typed table keeps its channel when a line is corrected, but not when it'
   tab.type("Channel", "RESET (mV)")
   tab.type("Samples", "0, 5, 0")
   expect text_of(tab, "figcaption") == "Found 3 samples. Voltages are taken as volts."
+}
+
+// CH1 is a 3.3 V clock, and CH2 is at 1.8 V for the last 20 samples of each hundred.
+fn logged_table() -> Text {
+  rows = List.filled_by(10_050, at => {
+    (one, two) = (if at % 100 < 50 { 0.0 } else { 3.3 }, if at % 100 < 80 { 0.0 } else { 1.8 })
+    "{at},2027-01-08 12:00:00,{one},{two}"
+  })
+
+  "Time (us),Logged,CH1 (V),CH2 (V)\n{rows.join("\n")}"
+}
+
+test "a column of dates is no channel, and doesn't shift the others" {
+  set_time_limit(2m)
+  tab = open_file(logged_table())
+  expect tab.texts(css("option")) == ["CH1 (V)", "CH2 (V)"]
+  tab.type("Channel", "CH2 (V)")
+  expect measure(tab).0 == "0 V to 1.8 V" and text_of(tab, ".count.pulses") == "100"
+  expect statistics(tab, 1) == List.filled(3, "20.00 µs")
+}
+
+test "a cell has to be one number and nothing else, though it may be in quotes" {
+  tab = open_dialog()
+  for (cell, shown) in [(`"3,300"`, "3,300"), ("3.3 V", "3.3 V")] {
+    tab.type("Samples", "Time (us),CH1 (mV)\n0,20\n1,{cell}\n2,20")
+    expect tab.texts(role(:alert)) == ["Line 3: “{shown}” isn't a number."]
+  }
+
+  tab.type("Samples", "Time (us),CH1 (mV)\n0,20\n1,\"3300\"\n2,20")
+  expect measure(tab) == ("0.02 V to 3.3 V", ["1.000 µs"])
 }
