@@ -174,6 +174,13 @@ test "a column of dates is no channel, and doesn't shift the others" {
   expect statistics(tab, 1) == List.filled(3, "20.00 µs")
 }
 
+test "the dialog names the one channel that's left when the other is text" {
+  tab = open_file(csv(two_headings, [List.filled(33, "NaN"), reset()]))
+  expect text_of(tab, "#only-channel") == "The only column of voltages is RESET (mV)."
+  drop_file(tab, csv("Time (us),RESET (mV)", [reset()]))
+  expect tab.count(css("#only-channel")) == 0
+}
+
 test "a cell has to be one number and nothing else, though it may be in quotes" {
   tab = open_dialog()
   for (cell, shown) in [(`"3,300"`, "3,300"), ("3.3 V", "3.3 V")] {

@@ -1,4 +1,5 @@
 // Matches a line of headings to the columns under it.
+import ./cells { Columns, Separator }
 
 // `unit` is whatever is in the round or square brackets at the heading's end, and `name` is what
 // comes before them.
@@ -24,26 +25,26 @@ pub fn Heading.label(self, number: Int, all: [Heading]) -> Text {
   if is_own { @text } else { "Channel {number} {@text}" }
 }
 
-// A heading for each of the `count` values in `row`, from the last of `lines` that isn't blank.
-pub fn table_headings(lines: [Text], row: Str, count: Size) -> List<Heading> {
-  claim result.size == count
+// A heading for each column that's filled, from the last of `lines` that isn't blank.
+pub fn table_headings(lines: [Text], columns: Columns) -> List<Heading> {
+  claim result.size == columns.filled.size
 
-  last = lines.find_last_where(line => is_filled(line)) else return headings_over("", row, count)
-  own = headings_over(lines[last], row, count)
+  last = lines.find_last_where(line => is_filled(line)) else return headings_over("", columns)
+  own = headings_over(lines[last], columns)
 
   // A line such as "(us),(mV),(V)" or "second,Volt,Volt" leaves the names to the line above it.
-  above = headings_over(last_filled(lines[..last]), row, count)
+  above = headings_over(last_filled(lines[..last]), columns)
   are_unnamed = own[1..].all(it => it.name.is_empty()) or own[1..].all(it => it == own[1])
   if not are_unnamed or above[1..].any(it => it.name.is_empty()) { return own }
-  List.filled_by(count, i => {
+  List.filled_by(own.size, i => {
     (name, unit) = (above[i].name, own[i].unit)
     Heading { text: if unit.is_empty() { name } else { "{name} ({unit})" }, name, unit }
   })
 }
 
-fn headings_over(line: Str, row: Str, count: Size) -> List<Heading> {
-  fields = fields_over(line, row, count)
-  List.filled_by(count, column => Heading(fields.get(column) else ""))
+fn headings_over(line: Str, columns: Columns) -> List<Heading> {
+  fields = fields_over(line.trim_prefix("#"), columns)
+  List.filled_by(columns.filled.size, column => Heading(fields.get(column) else ""))
 }
 
 // A list has no columns to match, so these are all the headings on the last line that isn't blank.
@@ -57,32 +58,25 @@ fn last_filled(lines: [Text]) -> Text { lines.last_where(line => is_filled(line)
 // A spreadsheet writes a blank line as just its commas.
 fn is_filled(text: Str) -> Bool { not text.trim_prefix("#").trim_chars(padding).is_empty() }
 
-// These are in order of precedence, since a name may have a comma where the others part the cells.
-const separators: List<u8> = [';', '\t', ',']
-
-fn fields_over(line: Str, row: Str, count: Size) -> List<Text> {
-  used = separators.filter(mark => split_at(line, mark).size > 1)
-  separator = used.first_where(mark => row.has(mark))
-    else (used.first() else return split_at_spaces(line, row, count))
-  fields = split_at(line, separator)
+fn fields_over(line: Str, columns: Columns) -> List<Text> {
+  used = Separator.all.filter(it => it is not :spaces and it.split(line).size > 1)
+  separator = used.first_where(it => it == columns.separator)
+    else (used.first() else return split_at_spaces(line.trim(), columns))
+  fields = separator.split(line)
 
   // Tabs may be doubled just to line things up. Otherwise a blank column keeps its own heading.
-  filled = fields.filter(field => not field.is_blank())
-  if separator == '\t' and filled.size == count { return filled }
-  var over_values = List<Text>()
-  for place, cell in split_at(row, separator) {
-    if is_filled(cell) { over_values.push(fields.get(place) else "") }
-  }
-
-  if over_values.size == count { over_values } else { fields }
+  is_in_step =
+    separator == columns.separator and (separator is not :tab or fields.size == columns.count)
+  named = fields.filter(field => not field.is_empty())
+  if not is_in_step and named.size == columns.filled.size { return named.map(field => "{field}") }
+  columns.filled.map(place => "{fields.get(place) else ""}")
 }
 
 // A heading may have spaces of its own, so this looks for a way to get one for each column.
-fn split_at_spaces(marked: Str, row: Str, count: Size) -> List<Text> {
-  line = marked.trim_prefix("#").trim()
-
+fn split_at_spaces(line: Str, columns: Columns) -> List<Text> {
   // Plain words over a CSV are its title, however many there are.
-  if (row.has(',') or row.has(';')) and not (line.has('(') or line.has('[')) { return [line] }
+  is_csv = columns.separator is :comma | :semicolon
+  if is_csv and not (line.has('(') or line.has('[')) { return [line] }
   at_wide_gaps = split_where(line, at => line[at] == ' ' and line.get(at + 1) == ' ')
   after_units =
     split_where(line, at => line[at] == ' ' and line.get(at - 1) is some(')' | ']' | '"'))
@@ -90,7 +84,7 @@ fn split_at_spaces(marked: Str, row: Str, count: Size) -> List<Text> {
     split_where(line, at => line[at] == ' ' and line.get(at + 1) is not some('(' | '['))
   [at_wide_gaps, after_units, before_names]
       .map(parts => parts.filter(part => not part.is_blank()))
-      .first_where(parts => parts.size == count)
+      .first_where(parts => parts.size == columns.filled.size)
     else [line]
 }
 
@@ -106,8 +100,4 @@ fn split_where(line: Str, is_cut: fn(Size) -> Bool) -> List<Text> {
   }
 
   parts + [line[start..]]
-}
-
-fn split_at(line: Str, separator: u8) -> List<Text> {
-  split_where(line, at => line[at] == separator)
 }

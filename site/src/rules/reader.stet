@@ -1,4 +1,5 @@
 // Reads samples from text: either plain voltages, or rows that have a time and then their channels.
+import ./cells { Columns, Separator, is_numeric, separator_of }
 import ./file_units { TimeUnit, VoltageUnit, read_scaled, time_unit_of, voltage_unit_of }
 import ./headings { Heading, list_headings, table_headings }
 import ./sample { Sample, from_volts, max_volts }
@@ -31,15 +32,22 @@ pub table ReadError.message(self) -> Text {
   :uneven_times(line)       => "Line {line}: the first column is read as times, which have to rise in even steps."
 }
 
-const separators = ascii_set(" \t\r,;\"[]")
+const word_breaks = ascii_set(" \t\r,;\"[]")
 
 // This many rows are enough to tell whether the first column is times.
 const rows_to_inspect = 20
 
 type Layout = one_column | one_row | wrapped | table
 
-// The lines before `first` are headings. A table's columns are those of its `fullest` row.
-pub type Sheet { lines: List<Text>, first: Size, layout: Layout, fullest: Text }
+// The lines before `first` are headings. A table's first filled column is its times, and `numeric`
+// says which of the others are channels, by their positions among those that are filled.
+pub type Sheet {
+  lines: List<Text>,
+  first: Size,
+  layout: Layout,
+  columns: Columns,
+  numeric: List<Int>,
+}
 
 pub fn Sheet.new(text: Str) -> Sheet {
   lines = if text.has('\n') { text.lines() } else { text.split('\r').list() }
@@ -57,68 +65,79 @@ pub fn Sheet.reading(self, channel: Size) -> Reading {
 pub fn Sheet.channels(self) -> List<Text> {
   if @layout is not :table { return [] }
   headings = @headings()
-  channels = @channel_cells().map(cell => headings[cell])
+  channels = @numeric.map(column => headings[column])
   List.filled_by(channels.size, i => channels[i].label(i + 1, channels))
 }
 
+pub fn Sheet.leaves_out_text(self) -> Bool {
+  @layout is :table and 1 + @numeric.size < @columns.filled.size
+}
+
 fn sheet_of(take lines: List<Text>) -> Sheet {
-  first = lines.find_where(line => first_number(line) is not none) else fail ReadError.too_few
+  first = lines.find_where(line => starts_with_number(line)) else fail ReadError.too_few
   rows = lines[first..]
 
   // A scope may leave its first rows blank, or round its times so that neighbors are equal.
   opening = rows[..min(rows.size, rows_to_inspect)]
   spread = rows.chunks(rows.size.ceil_div(rows_to_inspect)).map(chunk => chunk[0])
-  inspected = opening + spread
-
-  // A row with blank cells may not show by itself that its comma is a decimal mark.
-  if inspected.any(has_decimal_commas) {
-    return sheet_of(lines[..first] + rows.map(row => row.replace(",", ".")))
-  }
-
-  fullest = inspected.max_by(count_numbers) else panic("there's a first row")
-  columns = count_numbers(fullest)
+  inspected = (opening + spread).filter(row => not is_comment(row))
+  separator = separator_of(inspected)
+  cells = inspected.map(row => separator.cells(row))
+  filled = places_where(cells, cell => not cell.is_empty())
+  numbered = places_where(cells, is_numeric)
+  fullest = cells.max_by(row => row.count(is_numeric)) else panic("there's a first row")
+  numbers = fullest.count(is_numeric)
 
   // A long list of voltages may be wrapped over several lines. But then its first column won't keep
-  // rising, and its columns won't each have a heading.
-  has_headings = lines[..first].any(line => is_heading_for(line, columns))
-  is_table = columns == 2
-    or (columns > 2
-      and (has_headings or keeps_rising(opening, lapses: 1) or keeps_rising(spread, lapses: 0)))
-  has_several_rows = rows[1..].any(row => first_number(row) is not none)
-  Sheet { lines, first, layout: layout_of(columns, has_several_rows, is_table), fullest }
+  // rising, its columns won't each have a heading, and none will be text.
+  is_table = numbers == 2
+    or numbered.size < filled.size
+    or lines[..first].any(line => is_heading_for(line, numbers))
+    or keeps_rising(opening, separator, lapses: 1)
+    or keeps_rising(spread, separator, lapses: 0)
+  layout = layout_of(numbers, rows[1..].any(row => starts_with_number(row)), is_table)
+  Sheet {
+    lines,
+    first,
+    layout,
+    columns: Columns { separator, count: cells[0].size, filled: copy filled },
+    numeric: List.filled_by(filled.size, i => i).filter(i => i > 0 and numbered.has(filled[i])),
+  }
 }
 
-table layout_of(columns: Size, has_several_rows: Bool, is_table: Bool) -> Layout {
-  1 | _     | _     => :one_column
-  _ | false | _     => :one_row
-  _ | true  | false => :wrapped
-  _ | true  | true  => :table
-}
-
-fn Sheet.headings(self) -> List<Heading> {
-  table_headings(@lines[..@first], @fullest, cells_of(@fullest).size)
-}
-
-// Which of a row's cells are channels: the one after the time, and any other that's a number.
-fn Sheet.channel_cells(self) -> List<Size> {
-  var found = List<Size>()
-  for i, cell in cells_of(@fullest) {
-    if i == 1 or (i > 1 and cell.to_float() is not none) { found.push(i) }
+// The places at which some row has such a cell.
+fn places_where(rows: [List<Text>], is_wanted: fn(Str) -> Bool) -> List<Size> {
+  var places = List<Size>()
+  for place in 0..(rows.map(cells => cells.size).max() else 0) {
+    if rows.any(cells => cells.get(place) is some(cell) and is_wanted(cell)) { places.push(place) }
   }
 
-  found
+  places
 }
+
+table layout_of(numbers: Size, has_several_rows: Bool, is_table: Bool) -> Layout {
+  0..=1 | _     | _     => :one_column
+  _     | false | _     => :one_row
+  _     | true  | false => :wrapped
+  _     | true  | true  => :table
+}
+
+fn Sheet.headings(self) -> List<Heading> { table_headings(@lines[..@first], @columns) }
 
 // A heading may be several words, as in "CH1 (V)".
 fn is_heading_for(line: Str, columns: Size) -> Bool {
   names = line.strip_prefix("#") else line
   fields = names.replace(";", ",").replace("\t", ",").split(',').list()
-  columns == split_cells(names).size or columns == fields.count(field => not field.is_blank())
+  columns == words_of(names).size or columns == fields.count(field => not field.is_blank())
 }
 
 // Whether the first column rises in most of its steps, and fails to in no more than `lapses`.
-fn keeps_rising(lines: [Str], lapses: Size) -> Bool {
-  firsts = lines.filter_map(first_number)
+fn keeps_rising(rows: [Text], separator: Separator, lapses: Size) -> Bool {
+  firsts = rows.filter_map(
+    row => separator.with_point(try separator.cells(row).first_where(it => not it.is_empty()))
+      .to_float()
+  )
+
   var rises = 0
   for i in 1..firsts.size {
     if firsts[i] > firsts[i - 1] { rises += 1 }
@@ -133,8 +152,9 @@ fn Sheet.read_voltages(self) -> Reading {
   voltage_unit = units.first() else :volts
   var samples = List<Sample>()
   for index in @first..@lines.size {
-    cells = cells_of(@lines[index])
-    for cell in cells { samples.push(sample_in(cell, voltage_unit, index + 1)) }
+    if is_comment(@lines[index]) { continue }
+    cells = words_of(@columns.separator.with_point(@lines[index]))
+    for cell in cells { samples.push(@sample_in(cell, voltage_unit, index + 1)) }
     if cells.size > 1 and @layout is :one_column { fail ReadError.shifted_row(index + 1) }
   }
 
@@ -142,40 +162,40 @@ fn Sheet.read_voltages(self) -> Reading {
 }
 
 fn Sheet.read_rows(self, channel: Size) -> Reading {
-  cell = @channel_cells()[channel]
-  (columns, place) = (count_numbers(@lines[@first]), place_of(cell, @lines[@first]))
-  headings = @headings()
+  (column, headings, separator) = (@numeric[channel], @headings(), @columns.separator)
+  (time_place, place) = (@columns.filled[0], @columns.filled[column])
   time_unit = time_unit_of(headings[0].unit) else :seconds
-  voltage_unit = voltage_unit_of(headings[cell].unit) else :volts
+  voltage_unit = voltage_unit_of(headings[column].unit) else :volts
+  first_numbers = places_where([separator.cells(@lines[@first])], is_numeric)
+  needed = first_numbers + [time_place, place]
   var samples = List<Sample>(), times = Times {}, stamps = List<Stamp>()
   for index in @first..@lines.size {
     (row, line) = (@lines[index], index + 1)
-    cells = cells_of(row)
-    if cells.is_empty() { continue }
-    time = number_in(cells[0], time_unit.power, line)
-    if cells.size < max(cell + 1, columns) { fail ReadError.short_row(line) }
-    if place_of(cell, row) != place { fail ReadError.shifted_row(line) }
+    cells = separator.cells(row)
+    if is_comment(row) or cells.all(cell => cell.is_empty()) { continue }
+    if cells.get(time_place) is none | some("") { fail ReadError.short_row(line) }
+    time = @number_in(cells[time_place], time_unit.power, line)
+    if needed.any(it => cells.get(it) is none | some("")) { fail ReadError.short_row(line) }
+
+    // A row with a cell more or less is trusted only if its numbers have stayed in their columns.
+    if cells.size != @columns.count and places_where([copy cells], is_numeric) != first_numbers {
+      fail ReadError.shifted_row(line)
+    }
+
+    // Where spaces part the cells, they also part 20 mV.
+    if separator is :spaces
+        and cells.get(place + 1) is some(next)
+        and (voltage_unit_of(next) else voltage_unit) != voltage_unit {
+      fail ReadError.not_a_number(line, "{cells[place].first_bytes(24)} {next}")
+    }
+
     if not times.add(time) { fail ReadError.uneven_times(line) }
-    samples.push(sample_in(cells[cell], voltage_unit, line))
+    samples.push(@sample_in(cells[place], voltage_unit, line))
     stamps.push(Stamp { line, time })
   }
 
   if first_adrift(stamps, times.mean_step()) is some(line) { fail ReadError.uneven_times(line) }
   Reading { samples, rate: 1.0 / times.mean_step(), time_unit, voltage_unit, heading_lines: @first }
-}
-
-// How many columns after the time a cell is, counting the blank ones that `cells_of` leaves out.
-fn place_of(cell: Size, row: Str) -> Size {
-  var place = 0, cells = 0, was_in_cell = false
-  for byte in with_points(row).bytes {
-    is_in_cell = not separators.has(byte)
-    if is_in_cell and not was_in_cell { cells += 1 }
-    if cells > cell { break }
-    if cells >= 1 and byte is ',' | ';' | '\t' { place += 1 }
-    was_in_cell = is_in_cell
-  }
-
-  place
 }
 
 type Times { count: Int = 0, first: F64 = 0.0, last: F64 = 0.0 }
@@ -210,43 +230,25 @@ fn first_adrift(stamps: [Stamp], step: F64) -> Int? {
   none
 }
 
-fn cells_of(line: Str) -> List<Text> {
-  if line.starts_with("#") { [] } else { split_cells(with_points(line)) }
+fn is_comment(line: Str) -> Bool { line.starts_with("#") }
+
+// Whatever lies between spaces, brackets, quotes or separators of any kind.
+fn words_of(line: Str) -> List<Str> {
+  line.split_in(word_breaks).filter(word => not word.is_empty())
 }
 
-fn with_points(line: Str) -> Text {
-  if has_decimal_commas(line) { line.replace(",", ".") } else { line }
+// A typographic minus is refused later, so that its row isn't skipped as a heading.
+fn starts_with_number(line: Str) -> Bool {
+  words_of(line).first()?.trim_prefix("\u{2212}").to_float() is not none
 }
 
-// Where semicolons or tabs part the cells, a comma is a decimal mark.
-fn has_decimal_commas(line: Str) -> Bool {
-  line.has(',')
-    and (line.has(';') or line.trim().has('\t'))
-    and not (line.starts_with("#") or line.contains(",\t") or line.contains("];"))
+fn Sheet.number_in(self, cell: Str, power: Int, line: Int) -> F64 {
+  read_scaled(@columns.separator.with_point(cell), power)
+    else fail ReadError.not_a_number(line, cell.first_bytes(24))
 }
 
-fn split_cells(line: Str) -> List<Text> {
-  var cells = List<Text>()
-  var start = line.skip(0, separators)
-  while start < line.size {
-    end = start + (line[start..].find_in(separators) else line.size - start)
-    cells.push(line[start..end])
-    start = line.skip(end, separators)
-  }
-
-  cells
-}
-
-fn first_number(line: Str) -> F64? { (try cells_of(line).first()).to_float() }
-
-fn count_numbers(line: Str) -> Size { cells_of(line).count(cell => cell.to_float() is not none) }
-
-fn number_in(cell: Str, power: Int, line: Int) -> F64 {
-  read_scaled(cell, power) else fail ReadError.not_a_number(line, cell.first_bytes(24))
-}
-
-fn sample_in(cell: Str, unit: VoltageUnit, line: Int) -> Sample {
-  from_volts(number_in(cell, unit.power, line)) else {
+fn Sheet.sample_in(self, cell: Str, unit: VoltageUnit, line: Int) -> Sample {
+  from_volts(@number_in(cell, unit.power, line)) else {
     suffix = if unit is :volts { "" } else { " {unit.symbol}" }
     fail ReadError.out_of_range(line, "{cell.first_bytes(24)}{suffix}")
   }

@@ -82,7 +82,7 @@ test "a row with a value missing is refused, whichever channel is read" {
   text = "t,a,b\n0,1,2\n{each("1,,2", "1,1,")}\n2,1,2"
   expect read_samples(text, channel: channel) fails ReadError.short_row(3)
   expect read_samples("t,a,b\n0,1,\n1,1,2", channel: 1) fails ReadError.short_row(2)
-  expect read_samples("t,a,b,c\n0,1,,3\n1,1,2,3", channel: 1) fails ReadError.shifted_row(3)
+  expect read_samples("t,a,b,c\n0,1,,3\n1,1,2,3", channel: 1) fails ReadError.short_row(2)
 }
 
 test "times may be rounded, but not missing, repeated or out of order" {
@@ -114,9 +114,37 @@ test "times aren't read as voltages because the first row is blank" {
 }
 
 test "a blank cell doesn't bring in the next channel's voltage" {
-  expect read_samples(
-    each("t,a,b\n0,,9\n1,0,9\n2,0,9", "t,a,b\n0,1,\n1,,9\n2,1,")
-  ) fails ReadError.shifted_row(3)
+  expect read_samples("t,a,b\n0,,9\n1,0,9\n2,0,9") fails ReadError.short_row(2)
+  expect read_samples("t,a,b\n0,1,\n1,,9\n2,1,") fails ReadError.short_row(3)
+  expect read_samples("t  a  b\n0     9\n1  0  9\n2  0  9") fails ReadError.shifted_row(3)
+  expect read_samples("t  a  b\n0  0  9\n1     9\n2  0  9") fails ReadError.short_row(3)
+}
+
+test "a column of values with units is a channel, and is refused" {
+  text = "t,a,b\n0,20 mV,1\n1,3.3 V,1"
+  expect channels_in(text) == ["a", "b"]
+  expect read_samples(text) fails ReadError.not_a_number(2, "20 mV")
+  expect read_samples("0 3 V\n1 20 mV") fails ReadError.not_a_number(2, "20 mV")
+}
+
+test "a comma that isn't in quotes doesn't cut a value short" {
+  text = "t,a (mV)\n0,20\n1,3,300\n2,20\n".replace("\n", each("\n", ",\n"))
+  expect read_samples(text) fails ReadError.shifted_row(3)
+}
+
+test "rows with a typographic minus aren't skipped as headings" {
+  text = "t (us);a (mV)\n\u{2212}1;900\n0;0\n1;900"
+  expect read_samples(text) fails ReadError.not_a_number(2, "\u{2212}1")
+}
+
+test "between tabs, a column with no heading doesn't take that of an empty one" {
+  expect channels_in("t\t\tb\tc\n0\t1\t2\t\n1\t1\t2\t\n2\t1\t2\t") == ["Channel 1", "b"]
+}
+
+test "a row may be in brackets, or end in any separator" {
+  text =
+    each("[[0, 1],\n [1, 2]]", "[0 1;\n 1 2];", "0, 1;\n1, 2;", "0\t1\t\n1\t2", "0,1\n1,2,done")
+  expect read_samples(text).samples == [1_000_000, 2_000_000]
 }
 
 test "a decimal comma doesn't split a sample in two, nor does a list's comma join two" {

@@ -32,6 +32,8 @@ pub live channels = if @source?.content is some(:sheet(sheet)) {
   List<Text>()
 }
 
+pub live leaves_out_text = @source?.content is some(:sheet(sheet)) and sheet.leaves_out_text()
+
 pub live channel: Size = @chosen_channel else 0
 
 pub live outcome: Outcome? = if @source is some(source) {

@@ -59,7 +59,11 @@ pub view ImportDialog() {
           <SampleField/>
         }
       </uploads.DropZone>
-      if importing.channels.size > 1 { <ChannelField/> }
+      if importing.channels.size > 1 {
+        <ChannelField/>
+      } else if importing.leaves_out_text and importing.channels.first() is some(name) {
+        <p id="only-channel" class="hint">"The only column of voltages is {name}."</p>
+      }
       match importing.outcome {
         some(:read(reading)) => <Preview reading={reading}/>
         some(:refused(message)) => <p class="alert danger" role="alert">{message}</p>

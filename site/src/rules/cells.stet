@@ -1,0 +1,80 @@
+// Splits a line into its cells.
+import ./file_units { voltage_unit_of }
+
+// These are in order of precedence, since a number may have a comma where the others part the cells.
+pub table Separator | marks: AsciiSet   | padding: AsciiSet | has_decimal_commas: Bool {
+  semicolon         | ascii_set(";")    | ascii_set(" \t")  | true
+  tab               | ascii_set("\t")   | ascii_set(" ")    | true
+  comma             | ascii_set(",")    | ascii_set(" \t")  | false
+  spaces            | ascii_set(" \t")  | ascii_set(" \t")  | false
+}
+
+// It's the one that follows a row's first number, since a later cell may have any in its text.
+pub fn separator_of(rows: [Text]) -> Separator {
+  Separator.all.first_where(separator => rows.any(row => separator.parts(row))) else :spaces
+}
+
+fn Separator.parts(self, row: Str) -> Bool {
+  filled = @cells(row).filter(cell => not cell.is_empty())
+  first = filled.first() else return false
+
+  // A semicolon that only ends the row still shows that its comma is a decimal mark.
+  is_used = filled.size > 1 or (self is :semicolon and row.has(';') and not row.contains("];"))
+  is_used and @is_number(first) and not first.ends_with(",")
+}
+
+// A row's cells, with the empty ones too. It may be in brackets, and end in another separator.
+pub fn Separator.cells(self, row: Str) -> List<Text> {
+  var end = row.size
+  while end > 0 and ending.has(row[end - 1]) and (self is :spaces or not @marks.has(row[end - 1])) {
+    end -= 1
+  }
+
+  @split(without_brackets(row[..end])).map(cell => unquoted(cell))
+}
+
+const ending = ascii_set(" \t\r,;")
+
+fn without_brackets(row: Str) -> Text { row.replace("[", " ").replace("]", " ") }
+
+// Quotes only count in a cell that starts with one, so 5" is just a length. Cells keep theirs.
+pub fn Separator.split(self, line: Str) -> List<Str> {
+  var cells = List<Str>(), at = 0
+  loop {
+    start = line.skip(at, @padding)
+    if self is :spaces and start == line.size { return cells }
+    may_quote = line.get(start) == '"'
+    var is_quoted = false
+    at = start
+    while at < line.size and (is_quoted or not @marks.has(line[at])) {
+      if may_quote and line[at] == '"' { is_quoted = not is_quoted }
+      at += 1
+    }
+
+    cells.push(line[start..at].trim())
+    if at == line.size { return cells }
+    at += 1
+  }
+}
+
+fn unquoted(cell: Str) -> Text { cell.strip_prefix("\"")?.strip_suffix("\"")?.trim() else cell }
+
+pub fn Separator.with_point(self, cell: Str) -> Text {
+  if @has_decimal_commas { cell.replace(",", ".") } else { cell }
+}
+
+pub fn Separator.is_number(self, cell: Str) -> Bool { @with_point(cell).to_float() is not none }
+
+const unit_letters = ascii_set_where(c => c is 'a'..='z' | 'A'..='Z')
+
+// Whether a cell was meant as a number, though it may be written as 20 mV, 3,300 or −1. Such a cell
+// is refused, where text is left out.
+pub fn is_numeric(cell: Str) -> Bool {
+  bare = cell.replace("\u{2212}", "-").replace("µ", "u").replace(",", "").replace(" ", "")
+  digits = bare.trim_end_chars(unit_letters)
+  unit = bare[digits.size..]
+  digits.to_float() is not none and (unit.is_empty() or voltage_unit_of(unit) is not none)
+}
+
+// A table's rows have `count` cells, and those at the places in `filled` aren't always empty.
+pub data Columns { separator: Separator, count: Size, filled: List<Size> }
