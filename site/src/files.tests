@@ -1,6 +1,6 @@
 // A file's units and channels, from the dialog to the measurements.
 import test_tabs { BrowserTab, css, role }
-import ./fixtures { open_small, statistics, text_of }
+import ./fixtures { open_small, plain_clock, statistics, text_of }
 
 with test_tabs
 
@@ -190,4 +190,21 @@ test "a cell has to be one number and nothing else, though it may be in quotes" 
 
   tab.type("Samples", "Time (us),CH1 (mV)\n0,20\n1,\"3300\"\n2,20")
   expect measure(tab) == ("0.02 V to 3.3 V", ["1.000 µs"])
+}
+
+test "a list with values missing is refused with the line, and makes up no narrow pulse" {
+  set_time_limit(2m)
+  var lines = plain_clock().map(volts => "{volts}")
+  lines[2059..2069].fill(each(`""`, "", "#N/A"))
+  tab = open_file("CH1 (V)\n{lines.join("\n")}")
+  expect tab.texts(role(:alert)) == ["Line 2061 has a value missing."]
+    and tab.is_disabled("Measure")
+}
+
+test "an empty cell in a row is refused, but a last separator and outer blank lines are harmless" {
+  tab = open_dialog()
+  tab.type("Samples", "0,0,1,,1,0")
+  expect tab.texts(role(:alert)) == ["Line 1 has a value missing."]
+  tab.type("Samples", "\n\n0, 0, 1, 1, 0,\n\n")
+  expect text_of(tab, "figcaption").starts_with("Found 5 samples.")
 }
