@@ -15,27 +15,41 @@ pub fn separator_of(rows: [Text]) -> Separator {
 }
 
 fn Separator.parts(self, row: Str) -> Bool {
-  filled = @cells(row).filter(cell => not cell.is_empty())
-  first = filled.first() else return false
+  cells = @cells(row)
+  first = cells.first_where(cell => not is_missing(cell)) else return false
+
+  // A tab that starts the row may only indent it.
+  start = if self is :tab { cells.find(first) else 0 } else { 0 }
+  has_later_cell = cells[start + 1..].any(cell => not cell.is_empty())
 
   // A semicolon that only ends the row still shows that its comma is a decimal mark.
-  is_used = filled.size > 1 or (self is :semicolon and row.has(';') and not row.contains("];"))
-  is_used and @is_number(first) and not first.ends_with(",")
+  ends_decimal = self is :semicolon and cells.size > 1 and first.has(',') and not row.contains("];")
+  (has_later_cell or ends_decimal) and @is_number(first) and not first.ends_with(",")
 }
 
-// A row's cells, with the empty ones too. It may be in brackets, and end in another separator.
+// A table's row, as its cells, with the empty ones too.
 pub fn Separator.cells(self, row: Str) -> List<Text> {
+  @split(@bare(row)).map(cell => unquoted(cell))
+}
+
+// A list's row, as the values in each cell, where spaces may part several.
+pub fn Separator.values(self, row: Str) -> List<List<Text>> {
+  plain = @with_point(@bare(row))
+  cells = if self is :tab { @split(plain) } else { Separator.comma.split(plain.replace(";", ",")) }
+  cells.map(cell => Separator.spaces.split(cell).map(value => unquoted(value)))
+}
+
+const ending = ascii_set(" \t\r,;")
+
+// A row may be in brackets, and may end in another kind of separator.
+fn Separator.bare(self, row: Str) -> Text {
   var end = row.size
   while end > 0 and ending.has(row[end - 1]) and (self is :spaces or not @marks.has(row[end - 1])) {
     end -= 1
   }
 
-  @split(without_brackets(row[..end])).map(cell => unquoted(cell))
+  row[..end].replace("[", " ").replace("]", " ")
 }
-
-const ending = ascii_set(" \t\r,;")
-
-fn without_brackets(row: Str) -> Text { row.replace("[", " ").replace("]", " ") }
 
 // Quotes only count in a cell that starts with one, so 5" is just a length. Cells keep theirs.
 pub fn Separator.split(self, line: Str) -> List<Str> {
@@ -64,6 +78,16 @@ pub fn Separator.with_point(self, cell: Str) -> Text {
 }
 
 pub fn Separator.is_number(self, cell: Str) -> Bool { @with_point(cell).to_float() is not none }
+
+// It's empty, or it's a spreadsheet's error, such as #N/A, #DIV/0! or the ##### of a narrow column.
+pub fn is_missing(cell: Str) -> Bool {
+  name = cell.strip_prefix("#") else return cell.is_empty()
+  name.starts_with("N/")
+    or name.ends_with("!")
+    or name.ends_with("?")
+    or name is "NA" | "NV" | "GETTING_DATA"
+    or (name.size >= 2 and name.count("#") == name.size)
+}
 
 const unit_letters = ascii_set_where(c => c is 'a'..='z' | 'A'..='Z')
 

@@ -1,5 +1,5 @@
 // Reads samples from text: either plain voltages, or rows that have a time and then their channels.
-import ./cells { Columns, Separator, is_numeric, separator_of }
+import ./cells { Columns, Separator, is_missing, is_numeric, separator_of }
 import ./file_units { TimeUnit, VoltageUnit, read_scaled, time_unit_of, voltage_unit_of }
 import ./headings { Heading, list_headings, table_headings }
 import ./sample { Sample, from_volts, max_volts }
@@ -122,7 +122,12 @@ table layout_of(numbers: Size, has_several_rows: Bool, is_table: Bool) -> Layout
   _     | true  | true  => :table
 }
 
-fn Sheet.headings(self) -> List<Heading> { table_headings(@lines[..@first], @columns) }
+fn Sheet.headings(self) -> List<Heading> { table_headings(@heading_lines(), @columns) }
+
+// Values may be missing before the first sample, and those lines don't stand in for the headings.
+fn Sheet.heading_lines(self) -> List<Text> {
+  @lines[..@first].filter(line => not words_of(line).all(is_missing))
+}
 
 // A heading may be several words, as in "CH1 (V)".
 fn is_heading_for(line: Str, columns: Size) -> Bool {
@@ -148,17 +153,39 @@ fn keeps_rising(rows: [Text], separator: Separator, lapses: Size) -> Bool {
 }
 
 fn Sheet.read_voltages(self) -> Reading {
-  units = list_headings(@lines[..@first]).filter_map(heading => voltage_unit_of(heading.unit))
+  units = list_headings(@heading_lines()).filter_map(heading => voltage_unit_of(heading.unit))
   voltage_unit = units.first() else :volts
-  var samples = List<Sample>()
+  var samples = List<Sample>(), missing_line: Int? = none
   for index in @first..@lines.size {
-    if is_comment(@lines[index]) { continue }
-    cells = words_of(@columns.separator.with_point(@lines[index]))
-    for cell in cells { samples.push(@sample_in(cell, voltage_unit, index + 1)) }
-    if cells.size > 1 and @layout is :one_column { fail ReadError.shifted_row(index + 1) }
+    (row, line, earlier) = (@lines[index], index + 1, samples.size)
+    if is_comment(row) { continue }
+    for value in @values_in(row) {
+      if is_missing(value) {
+        if missing_line is none and not samples.is_empty() { missing_line = line }
+        continue
+      }
+
+      if missing_line is some(missing) { fail ReadError.short_row(missing) }
+      samples.push(@sample_in(value, voltage_unit, line))
+    }
+
+    if samples.size > earlier + 1 and @layout is :one_column { fail ReadError.shifted_row(line) }
   }
 
   Reading { samples, voltage_unit, heading_lines: @first, is_wrapped: @layout is :wrapped }
+}
+
+// A list's row, with an empty value for each that it lacks. That leaves out what follows a
+// separator that ends the line, and any columns at the sides that are empty throughout.
+fn Sheet.values_in(self, row: Str) -> List<Text> {
+  var cells = @columns.separator.values(row)
+  if cells[cells.size - 1].is_empty() { _ = cells.pop() }
+  has_value = cells.map(values => values.any(value => not value.is_empty()))
+  first = has_value.find(true) else return [""]
+  last = has_value.find_last_where(it => it) else panic("there's a first")
+  from = min(first, @columns.filled[0])
+  to = max(last, min(@columns.filled[@columns.filled.size - 1], cells.size - 1))
+  cells[from..=to].flat_map(values => if values.is_empty() { [""] } else { values })
 }
 
 fn Sheet.read_rows(self, channel: Size) -> Reading {
@@ -230,7 +257,10 @@ fn first_adrift(stamps: [Stamp], step: F64) -> Int? {
   none
 }
 
-fn is_comment(line: Str) -> Bool { line.starts_with("#") }
+// A row may start with # too, if its first value is a spreadsheet's error.
+fn is_comment(line: Str) -> Bool {
+  line.starts_with("#") and not words_of(line).all(word => is_missing(word) or is_numeric(word))
+}
 
 // Whatever lies between spaces, brackets, quotes or separators of any kind.
 fn words_of(line: Str) -> List<Str> {
@@ -239,7 +269,8 @@ fn words_of(line: Str) -> List<Str> {
 
 // A typographic minus is refused later, so that its row isn't skipped as a heading.
 fn starts_with_number(line: Str) -> Bool {
-  words_of(line).first()?.trim_prefix("\u{2212}").to_float() is not none
+  first = words_of(line).first_where(word => not is_missing(word)) else return false
+  not is_comment(line) and first.trim_prefix("\u{2212}").to_float() is not none
 }
 
 fn Sheet.number_in(self, cell: Str, power: Int, line: Int) -> F64 {

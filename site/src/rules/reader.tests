@@ -6,7 +6,7 @@ type Voltage = i32 where -1_000_000_000 <= it <= 1_000_000_000
 test "voltages may be on lines of their own, in a row, or wrapped" {
   text = each(
     "0\n3.3\n-1e-3\n.5",
-    "0\r\n3.3\r\n\r\n# probe moved\r\n-0.001\r\n+0.5\r\n",
+    "0\r\n3.3\r\n# probe moved\r\n-0.001\r\n+0.5\r\n",
     "[0, 3.3, -1E-3, 0.5]",
     "0 3.3 -0.001\n0.5",
   )
@@ -158,6 +158,23 @@ test "a mistake is refused with its line, and never skipped" {
   expect read_samples("1\n2000") fails ReadError.out_of_range(2, "2000")
   expect read_samples("0,1,5\n1,1,5\n2,,5") fails ReadError.short_row(3)
   expect read_samples(each("", "hello", "5")) fails ReadError.too_few
+}
+
+test "a blank line in a list is a missing value, but a comment or an empty column isn't" {
+  expect read_samples("0\r\n3.3\r\n\r\n# probe moved\r\n0") fails ReadError.short_row(3)
+  expect read_samples("0,1,1\n0,,\n0,1,1") fails ReadError.short_row(2)
+  text = each("1\n#\n### Moved\n#2\n2", "1,,\n2,,", ",1\n,2", "[\n1,\n2\n]", "1;\n2;", `"1" "2"`)
+  expect read_samples(text).samples == [1_000_000, 2_000_000]
+}
+
+test "a quoted value in a list isn't cut at its comma" {
+  text = each("20\n\"3,300\"\n20", "20\n\"3,300\",20,0", "\n20,\"3,300\",20")
+  expect read_samples(text) fails ReadError.not_a_number(2, "3,300")
+}
+
+test "a spreadsheet's error in place of a time is refused" {
+  expect read_samples("t,a (mV)\n#N/A,1\n1,1\n2,1") fails ReadError.not_a_number(2, "#N/A")
+  expect read_samples("0,1\n#N/A,#N/A\n2,1") fails ReadError.not_a_number(2, "#N/A")
 }
 
 test "voltages read back as they were written" (
