@@ -1,5 +1,5 @@
 import test_tabs { BrowserTab, css }
-import ./fixtures { faulty_clock, open_with, points_of }
+import ./fixtures { faulty_clock, open_with, plain_clock, points_of, text_of }
 
 with test_tabs
 
@@ -33,6 +33,21 @@ test "the selection is marked where it is, and stays between the fingers of a pi
   expect place_of(tab, css(".selection")).0.is_near(211.5 / 600.0, 0.002)
   share = tab.bounding_box(css(".selection")).width / tab.bounding_box(css("#screen")).width
   expect share.is_near(4.0 / 300.0, 0.001)
+}
+
+fn is_label_whole(tab: BrowserTab) -> Bool {
+  (screen, label) = (tab.bounding_box(css(".glass")), tab.bounding_box(css(".selection span")))
+  screen.x <= label.x and label.x + label.width <= screen.x + screen.width
+}
+
+test "the width of a pulse at the screen's side is shown whole, on a laptop and on a phone" {
+  set_time_limit(2m)
+  var volts = plain_clock()
+  volts[100..104].fill(1.0)
+  tab = open_with(volts)
+  tab.resize(each(1280, 375), 800)
+  tab.click("Show the whole capture")
+  expect text_of(tab, ".selection") == "54.00 µs" and is_label_whole(tab)
 }
 
 test "a row's thumbnail is of its own pulse" {
