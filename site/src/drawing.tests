@@ -50,6 +50,24 @@ test "the width of a pulse at the screen's side is shown whole, on a laptop and 
   expect text_of(tab, ".selection") == "54.00 µs" and is_label_whole(tab)
 }
 
+test "wherever the selection is panned, its label is whole while it's in view, and gone after" {
+  set_time_limit(3m)
+  tab = open_with(faulty_clock())
+  tab.resize(each(1280, 320), 800)
+  tab.click("Narrow pulse 4.000 µs")
+  key = each(",", ".")
+  var labels = List<Int>()
+  for _ in 0..4 {
+    (screen, mark) = (tab.bounding_box(css("#screen")), tab.bounding_box(css(".selection")))
+    is_in_view = mark.x < screen.x + screen.width and mark.x + mark.width > screen.x
+    labels.push(tab.count(css(".selection span")))
+    expect if is_in_view { is_label_whole(tab) } else { labels.last() == 0 }
+    tab.press(key)
+  }
+
+  expect labels == [1, 1, 1, 0]
+}
+
 test "a row's thumbnail is of its own pulse" {
   // It shows 205.334 µs to 217.666 µs, and the pulse is at 10 V from 210 µs to 213 µs.
   points = points_of(open_with(faulty_clock()), "tr:has(.runt) + tr .finding.odd path")
