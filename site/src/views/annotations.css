@@ -32,7 +32,9 @@
   color: var(--tone, var(--trace));
   font-size: 0.75rem;
   white-space: nowrap;
-  translate: -50%;
+
+  /* It's centered, unless that would take it past a side of the screen. */
+  translate: clamp(-1 * var(--middle), -50%, 100cqw - var(--middle) - 100%);
 }
 
 .legend { position: absolute; top: 6px; right: 8px; display: flex; align-items: center; gap: 6px }

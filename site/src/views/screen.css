@@ -23,7 +23,7 @@
 
 .glass > svg { overflow: visible; cursor: grab; touch-action: pan-y }
 .glass > svg:active { cursor: grabbing }
-.overlay { position: absolute; inset: 0 var(--bezel); pointer-events: none }
+.overlay { position: absolute; inset: 0 var(--bezel); container-type: inline-size; pointer-events: none }
 .grid { stroke: var(--grid) }
 .dead-band { fill: var(--band); fill-opacity: 0.07; stroke: var(--band); stroke-opacity: 0.3 }
 .band-label { position: absolute; right: 6px; color: var(--band); font-size: 0.7rem }
