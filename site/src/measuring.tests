@@ -1,5 +1,5 @@
 import test_tabs { BrowserTab, css, role }
-import ./fixtures { open_with, paste_volts, text_of }
+import ./fixtures { open_with, paste_volts, plain_clock, statistics, text_of }
 
 with test_tabs
 
@@ -118,4 +118,14 @@ test "no panel or control moves when a level is refused, in any window" {
 fn place_of(tab: BrowserTab, selector: Str) -> (F64, F64) {
   box = tab.bounding_box(css(selector))
   ((box.y - tab.bounding_box(css("main")).y).round(), box.height.round())
+}
+
+test "a percentage is rounded to the nearest, on the page and in a download" {
+  set_time_limit(2m)
+  var clock = plain_clock()
+  clock[2075] = 1.08959
+  tab = open_with(clock)
+  expect statistics(tab, 6)[2] == "9.0%"
+  tab.click("Download this list")
+  expect tab.downloads()[0].text().contains(",1.08959,8e-7,8e-7,8.96,")
 }
