@@ -45,19 +45,23 @@ pub spec fn measured(pulse: Pulse, measure: Measure) -> Int? {
 
 pub fn Measure.show(self, value: Int?, capture: Capture) -> Text {
   known = value else return "–"
-  match self {
-    // It was rounded down to a hundredth, so what looks like a tie is at least half way.
-    :duty => units.percent((known + 5) / 10 * 10)
-    :overshoot => units.percent(known)
-    :width | :period | :rise | :fall => capture.time_text(known)
-  }
+  if @is_share() { units.percent(known) } else { capture.time_text(known) }
 }
+
+// A share is rounded down here, so that it isn't rounded up twice.
+pub fn Measure.show_deviation(self, deviation: F64?, capture: Capture) -> Text {
+  whole = deviation.map(it => if @is_share() { it.floor() } else { it.round() })
+  @show(whole?.to_int(), capture)
+}
+
+expect Measure.duty.show_deviation(894.6, Capture { name: "", samples: [0, 0], rate: 1.0 })
+  == "8.9%"
 
 pub fn frequency_text(period: Ticks?, capture: Capture) -> Text {
   period.map(ticks => units.quantity(1.0 / capture.seconds(ticks), "Hz")) else "–"
 }
 
-pub data Summary { least: Int, median: Int, most: Int, deviation: Int }
+pub data Summary { least: Int, median: Int, most: Int, deviation: F64 }
 
 // The least and the most are among the values, and no more than half are on either side of the
 // median.
@@ -89,11 +93,11 @@ pub fn summarize(values: [Int]) -> Summary? {
     least: sorted[0],
     median: (sorted[(sorted.size - 1) / 2] + sorted[sorted.size / 2]) / 2,
     most: sorted[sorted.size - 1],
-    deviation: variance.sqrt().round().to_int_clamped(),
+    deviation: variance.sqrt(),
   }
 }
 
 expect summarize([9, 4, 2, 4, 5, 5, 7, 4].map(n => n * 10))
-  == Summary { least: 20, median: 45, most: 90, deviation: 20 }
+  == Summary { least: 20, median: 45, most: 90, deviation: 20.0 }
 
 expect summarize([]) is none

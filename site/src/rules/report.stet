@@ -2,12 +2,13 @@
 import csv
 import ./capture { Capture }
 import ./findings { Finding }
+import ./gauge { Gauge }
 import ./measures { Measure }
 import ./pulses { Polarity, Pulse }
 import ./sample { Ticks, to_volts }
 import ./wording { title_of }
 
-pub fn report(findings: [Finding], capture: Capture) -> Text {
+pub fn report(findings: [Finding], capture: Capture, gauge: Gauge) -> Text {
   polarities = polarities_in(findings)
   names: List<Text> = ["what", "start_s", "width_s", "peak_v", "rise_s", "fall_s"]
   var writer = csv.Writer.for_programs(',', line_ending: :lf)
@@ -19,7 +20,7 @@ pub fn report(findings: [Finding], capture: Capture) -> Text {
   for finding in findings {
     writer.write_row(
       cells_for(finding, capture)
-        + polarities.map(it => percent_past_level(finding, it))
+        + polarities.map(it => percent_past_level(finding, it, gauge))
         + cycle_cells(finding, capture)
     )
   }
@@ -37,9 +38,9 @@ fn pulse_of(finding: Finding) -> Pulse? {
   if finding.shape is :pulse(pulse) | :gap(pulse) { pulse } else { none }
 }
 
-fn percent_past_level(finding: Finding, polarity: Polarity) -> Text {
-  pulse = pulse_of(finding) else return ""
-  if pulse.polarity() == polarity { "{F64(pulse.overshoot()) / 100.0}" } else { "" }
+fn percent_past_level(finding: Finding, polarity: Polarity, gauge: Gauge) -> Text {
+  percent = gauge.value(finding.shape, if polarity is :high { :overshoot } else { :undershoot })
+  percent.map(it => "{it.round_to(2)}") else ""
 }
 
 fn cells_for(finding: Finding, capture: Capture) -> List<Text> {

@@ -25,7 +25,8 @@ test "what's above the high level is only called overshoot, and below the low on
   var rng = random.new(seed)
   findings = Findings(analyze(ringing_clock(edit rng), plain_levels, plain_band, polarity))
   for listed in [findings.suspects, findings.pulses] {
-    rows = csv.rows(report(listed, Capture { name: "", samples: [0, 0], rate: 1.0 }), ',')
+    capture = Capture { name: "", samples: [0, 0], rate: 1.0 }
+    rows = csv.rows(report(listed, capture, Gauge { levels: plain_levels, rate: 1.0 }), ',')
     for row in rows[1..] {
       peak = ((row[3].to_float() else panic("it has a peak")) * 1e6).round()
       (name, percent) = if peak >= 100.0 {

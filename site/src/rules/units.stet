@@ -44,7 +44,8 @@ pub fn read_quantity(text: Str, unit: Str) -> F64? {
 
 pub fn volts(microvolts: Int) -> Text { quantity(to_volts(microvolts), "V") }
 
-pub fn percent(share: Share) -> Text { "{(F64(share) / 100.0).to_fixed(1)}%" }
+// A share was rounded down to a hundredth, so what looks like a tie is at least half way.
+pub fn percent(share: Share) -> Text { "{(F64((share + 5).floor_div(10)) / 10.0).to_fixed(1)}%" }
 
 // The smallest of 1, 2, 5, 10, 20 and so on, at any power of ten, that's at least `least`.
 pub fn round_step(least: F64) -> F64 {

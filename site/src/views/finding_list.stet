@@ -70,7 +70,7 @@ pub view FindingList() {
 }
 
 fn download_list() {
-  text = report(tour.route_stops, bench.capture)
+  text = report(tour.route_stops, bench.capture, bench.gauge else return)
   Files.download(Files.from_bytes("{tour.route.name}.csv", "text/csv", text))
 }
 

@@ -30,7 +30,7 @@ fn line_for(measure: Measure) -> Line {
     least: measure.show(summary?.least, bench.capture),
     median: measure.show(summary?.median, bench.capture),
     most: measure.show(summary?.most, bench.capture),
-    deviation: measure.show(summary?.deviation, bench.capture),
+    deviation: measure.show_deviation(summary?.deviation, bench.capture),
   }
 }
 
