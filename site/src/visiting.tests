@@ -1,5 +1,7 @@
-import test_tabs { css, open_blank_tab, role }
-import ./fixtures { faulty_clock, open_with, paste_volts, points_of, shown_times, text_of }
+import test_tabs { BrowserTab, css, open_blank_tab, role }
+import ./fixtures {
+  faulty_clock, open_with, paste_volts, plain_clock, points_of, shown_times, text_of,
+}
 
 with test_tabs
 
@@ -140,4 +142,14 @@ test "the list that's showing can be downloaded" {
     "Overshoot,0.0003095,0.00001,15,8e-7,8e-7,50,0.00002,50",
     "Runt,0.000509,0.000011,7,,,,,",
   ]
+}
+
+fn speaks_of_too_few(tab: BrowserTab) -> Bool {
+  tab.click("Suspects 0")
+  expect tab.has_text(css("#findings"), "Nothing stands out.")
+  tab.has_text(css("#findings"), "It takes at least eight pulses")
+}
+
+test "a hundred good pulses aren't called too few" {
+  expect not speaks_of_too_few(open_with(plain_clock()))
 }
