@@ -1,6 +1,6 @@
 import test_tabs { BrowserTab, css, open_blank_tab, role }
 import ./fixtures {
-  faulty_clock, open_with, paste_volts, plain_clock, points_of, shown_times, text_of,
+  faulty_clock, open_with, paste_volts, plain_clock, points_of, pulse_train, shown_times, text_of,
 }
 
 with test_tabs
@@ -152,4 +152,13 @@ fn speaks_of_too_few(tab: BrowserTab) -> Bool {
 
 test "a hundred good pulses aren't called too few" {
   expect not speaks_of_too_few(open_with(plain_clock()))
+}
+
+test "the list speaks of too few pulses just when a narrow one among them would be missed" {
+  set_time_limit(2m)
+  count = each(1, 7, 8, 9)
+  tab = open_with(pulse_train(List.filled(count - 1, 50) + [10], 50))
+  is_missed = text_of(tab, ".count.suspects") == "0"
+  paste_volts(tab, pulse_train(List.filled(count, 50), 50))
+  expect speaks_of_too_few(tab) == is_missed and is_missed == (count < 8)
 }
