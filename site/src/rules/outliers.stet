@@ -33,6 +33,7 @@ pub fn usual_most(values: [Int]) -> Int? {
   values.sorted().get(values.size - 1 - few_out_of(values.size))
 }
 
-// One in fifty, though a short capture may have up to three. Under eight values are too few to
-// judge.
-fn few_out_of(count: Size) -> Size { max(count / 50, min(3, count / 8)) }
+pub const fewest_to_judge = 8
+
+// One in fifty, though a short capture may have up to three.
+fn few_out_of(count: Size) -> Size { max(count / 50, min(3, count / fewest_to_judge)) }

@@ -4,6 +4,7 @@ import icons { Icon }
 import extra/data_table
 import widgets/tabs
 import ../rules/findings { Finding }
+import ../rules/outliers { fewest_to_judge }
 import ../rules/plot { Plot, Scale, columns_in, plot_height, plot_width }
 import ../rules/report { report }
 import ../rules/sample { Ticks }
@@ -22,11 +23,12 @@ const columns = [
   data_table.column("start", "At", width: 84, numeric: true),
 ]
 
-table empty_message(route: Route, way: Way) -> Str {
-  :suspects | :automatic => "Nothing stands out. It takes at least eight pulses to tell what's usual."
-  :suspects | :by_limits => "Nothing breaks your limits."
-  :runts    | _          => "No runts were found with this dead band."
-  :pulses   | _          => "There are no whole pulses here."
+table empty_message(route: Route, way: Way, has_too_few: Bool) -> Str {
+  :suspects | :automatic | true  => "Nothing stands out. It takes at least eight pulses to tell what's usual."
+  :suspects | :automatic | false => "Nothing stands out."
+  :suspects | :by_limits | _     => "Nothing breaks your limits."
+  :runts    | _          | _     => "No runts were found with this dead band."
+  :pulses   | _          | _     => "There are no whole pulses here."
 }
 
 pub view FindingList() {
@@ -103,7 +105,7 @@ view FindingTable() {
     class="readings"
     table={@table}
     label={tour.route.label}
-    empty={empty_message(tour.route, criteria.way)}
+    empty={empty_message(tour.route, criteria.way, bench.analysis.pulses.size < fewest_to_judge)}
     cards={false}
   >
     view cell(entry, field) {
