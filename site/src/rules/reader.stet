@@ -91,7 +91,7 @@ fn sheet_of(take lines: List<Text>) -> Sheet {
   // A long list of voltages may be wrapped over several lines. But then its first column won't keep
   // rising, its columns won't each have a heading, and none will be text.
   is_table = numbers == 2
-    or numbered.size < filled.size
+    or numbered.size < places_where(cells, cell => not is_missing(cell)).size
     or lines[..first].any(line => is_heading_for(line, numbers))
     or keeps_rising(opening, separator, lapses: 1)
     or keeps_rising(spread, separator, lapses: 0)

@@ -162,6 +162,7 @@ test "a mistake is refused with its line, and never skipped" {
 
 test "a blank line in a list is a missing value, but a comment or an empty column isn't" {
   expect read_samples("0\r\n3.3\r\n\r\n# probe moved\r\n0") fails ReadError.short_row(3)
+  expect read_samples("0,0,1,#N/A\n1,1,0") fails ReadError.short_row(1)
   expect read_samples("0,1,1\n0,,\n0,1,1") fails ReadError.short_row(2)
   text = each("1\n#\n### Moved\n#2\n2", "1,,\n2,,", ",1\n,2", "[\n1,\n2\n]", "1;\n2;", `"1" "2"`)
   expect read_samples(text).samples == [1_000_000, 2_000_000]
