@@ -1,6 +1,10 @@
 #!/usr/bin/env python3
-"""Takes a million rows through the built page: their units, a channel, a zoom, limits and Smooth."""
+"""Takes a million rows through the built page: their units, a channel, a zoom, limits and Smooth.
+
+Then it pastes a million values on one line.
+"""
 import sys
+import time
 
 sys.dont_write_bytecode = True
 from support.chromium import open_tab
@@ -26,11 +30,14 @@ with open_tab("/?samples=100") as tab:
         shown = use(selector, "it.textContent")
         assert shown == wanted, shown
 
-    use("h1", f"""{{
-        const clipboardData = new DataTransfer()
-        clipboardData.setData("text/plain", {text!r})
-        it.dispatchEvent(new ClipboardEvent("paste", {{ clipboardData, bubbles: true }}))
-    }}""")
+    def paste(text):
+        use("h1", f"""{{
+            const clipboardData = new DataTransfer()
+            clipboardData.setData("text/plain", {text!r})
+            it.dispatchEvent(new ClipboardEvent("paste", {{ clipboardData, bubbles: true }}))
+        }}""")
+
+    paste(text)
     use("dialog select", "{ it.value = 1; it.dispatchEvent(new Event('change', { bubbles: true })) }")
     click("dialog .primary:enabled")
     expect("#band-volts", "An edge has to cross all of 180.0 mV to 720.0 mV.")
@@ -65,3 +72,11 @@ with open_tab("/?samples=100") as tab:
     click("[aria-label='Off']")
     expect("#statistics tbody tr:nth-child(4) > :nth-child(4)", "400.0 ns")
     expect("#tally-width-min", "1,000 of 10,201 broke it")
+
+    # This takes a couple of seconds, and would take minutes if each cell were compared with the rest.
+    started = time.monotonic()
+    paste(", ".join((["0"] * 50 + ["40"] * 6 + ["12"] * 44) * 10_000))
+    click("dialog .primary:enabled")
+    expect("#band-volts", "An edge has to cross all of 2.400 V to 9.600 V.")
+    expect(".doubt", "The signal rests elsewhere too, so check the levels.")
+    assert time.monotonic() - started < 60

@@ -15,6 +15,7 @@ pub fn separator_of(rows: [Text]) -> Separator {
 }
 
 fn Separator.parts(self, row: Str) -> Bool {
+  if row.find_in(@marks) is none { return false }
   cells = @cells(row)
   first = cells.first_where(cell => not is_missing(cell)) else return false
 
@@ -94,6 +95,7 @@ const unit_letters = ascii_set_where(c => c is 'a'..='z' | 'A'..='Z')
 // Whether a cell was meant as a number, though it may be written as 20 mV, 3,300 or −1. Such a cell
 // is refused, where text is left out.
 pub fn is_numeric(cell: Str) -> Bool {
+  if cell.to_float() is not none { return true }
   bare = cell.replace("\u{2212}", "-").replace("µ", "u").replace(",", "").replace(" ", "")
   digits = bare.trim_end_chars(unit_letters)
   unit = bare[digits.size..]

@@ -46,7 +46,7 @@ pub type Sheet {
   first: Size,
   layout: Layout,
   columns: Columns,
-  numeric: List<Int>,
+  numeric: List<Size>,
 }
 
 pub fn Sheet.new(text: Str) -> Sheet {
@@ -80,36 +80,47 @@ fn sheet_of(take lines: List<Text>) -> Sheet {
   // A scope may leave its first rows blank, or round its times so that neighbors are equal.
   opening = rows[..min(rows.size, rows_to_inspect)]
   spread = rows.chunks(rows.size.ceil_div(rows_to_inspect)).map(chunk => chunk[0])
-  inspected = (opening + spread).filter(row => not is_comment(row))
+  inspected =
+    (opening + spread.filter(row => not opening.has(row))).filter(row => not is_comment(row))
   separator = separator_of(inspected)
   cells = inspected.map(row => separator.cells(row))
   filled = places_where(cells, cell => not cell.is_empty())
-  numbered = places_where(cells, is_numeric)
-  fullest = cells.max_by(row => row.count(is_numeric)) else panic("there's a first row")
-  numbers = fullest.count(is_numeric)
+  columns = Columns { separator, count: cells[0].size, filled }
+  numbers = cells.map(row => row.count(is_numeric)).max() else panic("there's a first row")
 
   // A long list of voltages may be wrapped over several lines. But then its first column won't keep
   // rising, its columns won't each have a heading, and none will be text.
-  is_table = numbers == 2
-    or numbered.size < places_where(cells, cell => not is_missing(cell)).size
-    or lines[..first].any(line => is_heading_for(line, numbers))
-    or keeps_rising(opening, separator, lapses: 1)
-    or keeps_rising(spread, separator, lapses: 0)
-  layout = layout_of(numbers, rows[1..].any(row => starts_with_number(row)), is_table)
-  Sheet {
-    lines,
-    first,
-    layout,
-    columns: Columns { separator, count: cells[0].size, filled: copy filled },
-    numeric: List.filled_by(filled.size, i => i).filter(i => i > 0 and numbered.has(filled[i])),
+  has_several_rows = rows[1..].any(row => starts_with_number(row))
+  is_table = has_several_rows
+    and (numbers == 2
+      or lines[..first].any(line => is_heading_for(line, numbers))
+      or keeps_rising(opening, separator, lapses: 1)
+      or keeps_rising(spread, separator, lapses: 0)
+      or columns.filled.any(place => is_text(cells, place)))
+  layout = layout_of(numbers, has_several_rows, is_table)
+  var numeric = List<Size>()
+  if layout is :table {
+    for column in 1..columns.filled.size {
+      if has_cell(cells, columns.filled[column], is_numeric) { numeric.push(column) }
+    }
   }
+
+  Sheet { lines, first, layout, columns, numeric }
+}
+
+fn has_cell(rows: [List<Text>], place: Size, is_wanted: fn(Str) -> Bool) -> Bool {
+  rows.any(cells => cells.get(place) is some(cell) and is_wanted(cell))
+}
+
+fn is_text(rows: [List<Text>], place: Size) -> Bool {
+  not has_cell(rows, place, is_numeric) and has_cell(rows, place, cell => not is_missing(cell))
 }
 
 // The places at which some row has such a cell.
 fn places_where(rows: [List<Text>], is_wanted: fn(Str) -> Bool) -> List<Size> {
   var places = List<Size>()
   for place in 0..(rows.map(cells => cells.size).max() else 0) {
-    if rows.any(cells => cells.get(place) is some(cell) and is_wanted(cell)) { places.push(place) }
+    if has_cell(rows, place, is_wanted) { places.push(place) }
   }
 
   places
@@ -178,6 +189,7 @@ fn Sheet.read_voltages(self) -> Reading {
 // A list's row, with an empty value for each that it lacks. That leaves out what follows a
 // separator that ends the line, and any columns at the sides that are empty throughout.
 fn Sheet.values_in(self, row: Str) -> List<Text> {
+  if row.find_in(word_breaks) is none and @layout is :one_column { return [row] }
   var cells = @columns.separator.values(row)
   if cells[cells.size - 1].is_empty() { _ = cells.pop() }
   has_value = cells.map(values => values.any(value => not value.is_empty()))
