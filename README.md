@@ -10,10 +10,6 @@ It runs in the browser, and sends and saves nothing, so a reload brings back the
     stet test --scripts    # also checks the built page, which needs Python 3.10 or later
     stet release           # writes the site to site/dist
 
-## A question for the owner
-
-**Should Smooth hide the marks of single-sample spikes too?** The brief says that such a spike shows at every zoom, and the ticket for Smooth doesn't lift that, so they're still marked as captured. In heavy noise that leaves blue specks around the smoothed trace. They change no result.
-
 ## Using it
 
 - **Bring samples** by pasting them or dropping a file anywhere on the page. They can be plain voltages, or a scope's CSV with a column of times. The dialog says which units it took, and keeps the samples until you press Measure or Cancel. **Generate** makes other signals, and `?samples=5000` in the address shortens the opening one.
@@ -31,7 +27,7 @@ It runs in the browser, and sends and saves nothing, so a reload brings back the
 
 | | |
 |-|-|
-| Levels | The two voltages where the signal rests longest, high and low, however narrow its pulses, or the usual extremes of one that doesn't rest, such as a sine. Rare excursions are glitches, unless what's under them looks like a noisy baseline. That's a guess, which can be corrected. For example, two surges of 25 swings, or of ten on a signal under 0.7 V, are taken for its pulses, as are eight smaller ones on a signal that hardly rests |
+| Levels | The two voltages where the signal rests longest, however narrow its pulses, or the usual extremes of one that doesn't rest, such as a sine. That's a guess, which can be corrected, and [Levels](#levels) gives its ties and limits |
 | Edge | The signal goes from one side of the dead band to the other. The band starts out as 20% to 80% of the swing between the levels |
 | Width | The time between two edges at 50%, or at the band's nearest limit if it leaves out 50% |
 | Period | From a pulse's leading edge to the next leading edge, timed as widths are, even if that next pulse is cut off. Without that edge it has none. The *frequency* is one over the median period |
@@ -42,22 +38,42 @@ It runs in the browser, and sends and saves nothing, so a reload brings back the
 | Suspect | Under Automatic, a runt, a dip, a pulse that crosses the band but stays short of 90%, or a pulse or gap with a measurement that few others are near. "Few" is one in fifty, or up to three in a short capture, so a fault that's commoner than that shows only in the histogram. A gap's width isn't judged if an odd pulse beside it, or the runts in it, could account for that width. Periods and duty cycles aren't judged |
 | Spike | A captured sample that's above both its neighbors, or below both, by at least a tenth of the swing between the levels in use. Being one puts it in no list. The suspect that's listed as "Spike" is an oddly narrow pulse with one sample past the band |
 
-Samples are kept to a microvolt, within ±1000 V after converting their unit. They have to be evenly spaced, so that no stretch is off by more than a sample and 1%. Times count from the first. A row with a value missing is refused. Three or more columns with neither headings nor rising times are read as one list that's wrapped, and the dialog says so.
+Samples are kept to a microvolt, within ±1000 V after converting their unit. They have to be evenly spaced, so that no stretch is off by more than a sample and 1%. Times count from the first. Percentages are rounded to the nearest tenth, and a download's overshoot and undershoot to the nearest hundredth. A median or a standard deviation comes from values that were cut to a hundredth.
+
+## Levels
+
+- **A signal rests at a voltage** if it holds still there, but for noise, for three samples or more at a time. Slopes, ringing and a sine's crests aren't rests. Pulses of one or two samples still give a level, which is where they usually are on their side of the middle.
+- **Voltages within a tenth of their whole span count as one,** and its level is the commonest of them. The span leaves out the highest and lowest twentieth of the samples, or fewer if the pulses are rare.
+- **If it rests at three or more, each for over a twentieth of the capture,** the levels are the two where it rests longest. The Levels panel and the verdict then warn that it rests elsewhere too, until a level is typed, even the one that was found. **Find again** brings the warnings back.
+- **A tie** goes to the voltage that's further from the middle of the span, and then to the lower. Between voltages that count as one, it may go either way.
+- **Rare excursions are glitches,** unless what's under them looks like a noisy baseline. For example, two surges of 25 swings, or of ten on a signal under 0.7 V, are taken for its pulses, as are eight smaller ones on a signal that hardly rests.
+
+The guess can be wrong, and then a bad board can pass. Typing the levels mends each of these:
+
+- **Runts that outlast the good pulses become High.** There's no warning if either kind takes a twentieth of the capture or less, or is under three samples wide.
+- **A swing that's under a tenth of the span is lost,** with no warning, as when a clock from 3.3 V to 3.6 V has a long dropout to 0 V.
+- **A third rest may be missed** if its noise is over about 2% of the span, if it droops, or if the signal spends over a third of its time between rests.
+- **A pulse with no flat top** may get a level on its slope, and a slow wave that spans under about twenty of a digitizer's codes may be taken for several rests.
+- **In heavy noise, one tall spike can become a level,** and Smooth then keeps it.
+
+This must always hold: a plain two-level capture gets its two levels, with no warning that it rests elsewhere.
 
 ## Smooth
 
 - **Each sample becomes the mean of 3, 5 or 9 captured samples,** centered on it, to the nearest microvolt. Beyond the ends of the capture, its first and last samples stand in for the missing ones. That slows the edges.
-- **The trace and the cursors' voltages show the smoothed signal.** The levels that are found, the edges, measurements, runts, suspects, verdict and downloads come from it too, by the same rules. The line that describes the capture then says so, as in "smoothed over 5 samples".
-- **Spikes are still marked as they were captured,** since a single-sample spike has to show at every zoom. Each is a blue stem with a white tip that stands out of the smoothed trace, and the voltage scale keeps room for it. If smoothing leaves no levels, the swing that sizes a spike is the one that's found without it.
+- **The trace and the cursors' voltages show the smoothed signal.** The edges, measurements, runts, suspects, verdict and downloads come from it too, by the same rules. The line that describes the capture then says so, as in "smoothed over 5 samples".
+- **The levels stay those that Off finds,** a sine's too, even if flattened pulses then become runts. They come from the smoothed samples only if Off calls them unclear and the noise is heavy. That's when the signal turns at least once in ten samples, and mostly moves a tenth to two thirds of Off's swing between turns.
+- **Spikes are still marked as they were captured,** since a single-sample spike has to show at every zoom. Each is a blue stem with a white tip that stands out of the smoothed trace, and the voltage scale keeps room for it.
 - **Changing it keeps** the view, the cursors' times, the dead band, the limits and each level that was typed. It ends the histogram's zoom. As with another dead band, a list that's narrowed to a bar stays so until **Show all pulses**.
-- **A level that wasn't typed is found again,** even if the other was typed. If that would leave Low less than 0.1 mV under High, or none is found, it's what it was when the other was typed.
+- **A level that wasn't typed is the one that's found,** even if the other was typed. If that would leave Low less than 0.1 mV under High, it's what it was when the other was typed.
 - **The page opens on Off.** The choice outlasts a new capture and Generate, but not a reload.
-- **A change measures the whole capture again,** which takes about as long as pressing Measure does: some 0.15 s for a million samples, and 0.5 s for four million.
+- **A change measures the whole capture again,** which takes up to as long as pressing Measure does: some 0.15 s for a million samples, and 0.5 s for four million.
 
 These must always hold:
 
 - With Smooth off, every result is exactly what it would be if Smooth had never been on.
 - Smoothing changes neither the number of samples nor their times.
+- Smooth never changes a level that Off finds clearly.
 
 ## My limits
 
@@ -79,6 +95,16 @@ These must always hold:
 - Raising a Min or lowering a Max never removes a suspect.
 - Limits change no edge, measurement, statistic or list of runts.
 
+## A file's cells
+
+- **A table's separator is the one after its times:** a semicolon, a tab, a comma, or else spaces. With semicolons or tabs, a comma is a decimal mark. A cell is all that lies between two separators, or within its quotes on one line, and belongs to the heading above it.
+- **A column of text is no channel.** That's judged from the first twenty rows and twenty more throughout. Values such as "20 mV" or "3,300" don't count as text, so their column is offered, and refused. If one channel is left, the dialog names it.
+- **A time, or a cell that's measured, has to be one number and nothing else,** or its line is refused. So is a row that lacks a value that the first row has, or that has a cell more or less and its numbers in other columns.
+- **A list is refused if it lacks a value between its first sample and its last.** That's an empty cell, a blank line, or a spreadsheet's error such as #N/A. A separator that ends a line, a column at the side that's empty throughout, and a comment that starts with # are harmless.
+- **Three or more columns with no headings, text or rising times** are read as one list that's wrapped, and the dialog says so.
+
+This must always hold: every sample is the whole value of its own cell in the chosen column, and none goes missing in between. Otherwise the file is refused.
+
 ## A file's units
 
 - **Only the last line of headings that isn't blank gives units.** A unit is in round or square brackets at the end of its column's heading, as in "CH1 (mV)" or just "[us]". A list of voltages can have one too.
@@ -99,6 +125,21 @@ These must always hold:
 - **The choices under My limits** stand as they're described above.
 - **Very busy captures are slower.** 500,000 pulses take about 2 s to open, and with 112,000 suspects a frame takes about 50 ms.
 
+## Known limits
+
+These can still give a wrong answer, as can the guess at the [levels](#levels). REVIEWS.md has inputs for most.
+
+- **A scope's settings beside the samples aren't understood.** Every line before the first that starts with a number is skipped as a heading, with any samples on it, and a start or an increment there is ignored.
+- **Indexes are taken for seconds,** so correct the rate if the first column counts samples.
+- **A paste of over 20,000 characters replaces what's in the Samples field,** including a heading with its unit.
+- **One long line is always a list,** with no warning, even if it's pairs of times and voltages, or has decimal commas between spaces.
+- **Between tabs or semicolons, 3,300 is 3.3.**
+- **A runt that starts on a slow edge's tail is in no list,** since it didn't leave the low level.
+- **Overshoot and undershoot aren't judged before the first edge or after the last.**
+- **Rounding can break a limit that's met exactly,** as when a width of 50 µs is measured as 50.001 µs.
+- **A Pass doesn't say that a limit judged nothing, or that the signal was smoothed,** though Smooth can remove a short fault.
+- **In heavy noise, a smoothed level can stay in use with Off,** if a typed level would cross the one that Off finds.
+
 ## What shows from far out
 
 A busy trace becomes a solid band, so suspects and spikes are marked inside it, at every zoom.
@@ -112,7 +153,7 @@ A busy trace becomes a solid band, so suspects and spikes are marked inside it, 
 
 The proofs are about the functions in site/src/rules that the page calls, and hold for every capture. They share these limits:
 
-- **Finding the levels isn't proved,** and it's known to go wrong, mostly with Smooth on (see REVIEWS.md). The edges, measurements, runts, suspects and verdict all follow the levels. So with wrong levels, every rule below still holds, but a bad board can pass.
+- **Finding the levels isn't proved,** and it can go wrong, as [Levels](#levels) says. The edges, measurements, runts, suspects and verdict all follow the levels. So with wrong levels, every rule below still holds, but a bad board can pass.
 - **With Smooth on, the rules are about the smoothed samples,** apart from those on spikes. A short fault that smoothing removes isn't listed or judged.
 - **The page itself is only tested:** that it gives those functions the right values, shows their answers, and draws each mark in its place and color.
 - **They don't rule out a panic.**
@@ -121,6 +162,7 @@ The proofs are about the functions in site/src/rules that the page calls, and ho
 |-|-|
 | **Each smoothed sample is the mean that's described above,** to the nearest microvolt. It's never above the highest sample that went into it, or below the lowest. **Smoothing changes neither the number of samples nor the rate,** so their times stay | That the trace, the cursors and the results use the smoothed samples, and the spikes' marks the captured ones. What a change of Smooth keeps and ends |
 | **Off leaves every sample as it was captured** | That going back to Off brings back the earlier results. It may keep a smoothed level, if a typed level would cross the one that Off finds |
+| **Smooth changes neither levels that Off finds clearly, nor whether they get a warning.** There are levels with Smooth on just if there are with Off | That a sine keeps its levels, and that under heavy noise they come from the smoothed samples |
 | **A typed level stays, whatever levels are found.** One that wasn't typed is the one that's found, if that leaves Low at least 0.1 mV under High | Which level is used when the found one is too close, or none is found |
 | **Rising and falling edges strictly alternate.** | |
 | **Noise inside the dead band never adds an edge.** Every edge crosses the whole of the chosen band, and every such crossing is an edge | |
@@ -148,10 +190,10 @@ Where a claim calls a function of the code's, such as `Gates.new` or `Viewport.h
 
 Reading and writing text, the generator, and all else that the page does are **only tested:**
 
-- **Generated tests** compare smoothed samples and rise and fall times with slow models, and the suspects and tallies under My limits with one that has no floats and is given many ties. They read paths and CSV files back, and bound the number of bars. They also look for the levels of simulated boards, though only with Smooth off, and for a stalled clock among other faults. They write one signal in any column and listed units, and want exactly the same samples and rate back. They check each "overshoot" and "undershoot" against its peak's voltage, and try every zoom of a histogram.
+- **Generated tests** compare smoothed samples and rise and fall times with slow models, and the suspects and tallies under My limits with one that has no floats and is given many ties. They read paths and CSV files back, and bound the number of bars. They also look for the levels of simulated boards, with runts, ringing, several rests and Smooth, and for a stalled clock among other faults. They write one signal in any column and listed units, and among columns of text, and want exactly the same samples back. They spoil or remove a value in a table or a list, and want a refusal. They check each "overshoot" and "undershoot" against its peak's voltage, and try every zoom of a histogram.
 - **Page tests** read back figures, lists and paths, and compare them with answers that were worked out by hand.
 - **site/test/painted_marks.py** pastes a million samples into the built page, and reads its pixels. Each kind of mark has to have its color and stand out from the band, on a phone and a laptop, and pink and amber mustn't hide each other. On the laptop it also tries every step of the zoom, a smoothed spike, heavy noise and a huge surge. It doesn't judge color blindness.
-- **site/test/million_rows.py** takes a million rows through the built page, with their units, a second channel, a bar's zoom, two limits and Smooth.
+- **site/test/million_rows.py** takes a million rows through the built page, with their units, a second channel, a bar's zoom, two limits and Smooth, and then a million values on one line.
 
 The limits on a type, such as that a capture has two samples and that the levels are 0.1 mV apart, are **checked at run time** wherever the compiler hasn't proved them.
 
