@@ -1,6 +1,6 @@
 import random
 import test_tabs { BrowserTab, css }
-import ./fixtures { bars_in, enter_limit, faulty_clock, open_with, plain_clock, points_of, text_of }
+import ./fixtures { bars_in, faulty_clock, open_with, plain_clock, points_of, text_of }
 import ./rules/plot { Plot, Scale }
 import ./rules/sample { Sample, time_of }
 import ./rules/viewport { Viewport }

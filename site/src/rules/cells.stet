@@ -1,12 +1,12 @@
 // Splits a line into its cells.
 import ./file_units { voltage_unit_of }
 
-// These are in order of precedence, since a number may have a comma where the others part the cells.
-pub table Separator | marks: AsciiSet   | padding: AsciiSet | has_decimal_commas: Bool {
-  semicolon         | ascii_set(";")    | ascii_set(" \t")  | true
-  tab               | ascii_set("\t")   | ascii_set(" ")    | true
-  comma             | ascii_set(",")    | ascii_set(" \t")  | false
-  spaces            | ascii_set(" \t")  | ascii_set(" \t")  | false
+// These are in order of precedence, since a comma may be a decimal mark between the first two.
+pub table Separator | marks: AsciiSet  | padding: AsciiSet | has_decimal_commas: Bool {
+  semicolon         | ascii_set(";")   | ascii_set(" \t")  | true
+  tab               | ascii_set("\t")  | ascii_set(" ")    | true
+  comma             | ascii_set(",")   | ascii_set(" \t")  | false
+  spaces            | ascii_set(" \t") | ascii_set(" \t")  | false
 }
 
 // It's the one that follows a row's first number, since a later cell may have any in its text.
@@ -72,7 +72,9 @@ pub fn Separator.split(self, line: Str) -> List<Str> {
   }
 }
 
-fn unquoted(cell: Str) -> Text { cell.strip_prefix("\"")?.strip_suffix("\"")?.trim() else cell }
+fn unquoted(cell: Str) -> Text {
+  cell.strip_prefix("\"")?.strip_suffix("\"")?.trim() else cell
+}
 
 pub fn Separator.with_point(self, cell: Str) -> Text {
   if @has_decimal_commas { cell.replace(",", ".") } else { cell }

@@ -35,9 +35,8 @@ pub fn longest_rests(
   // A digitizer's codes make lumps in a sine or a ramp, but those don't hold most of it.
   is_mostly_resting = 3 * rests.sum(rest => rest.size()) >= 2 * samples.size
   if rests.size < 2 or (sides is none and not is_mostly_resting) { return none }
-  stays = stays_at(rests, usual, sorted, width).sorted_by(
-    stay => (-stay.time, -(2 * Int(stay.voltage) - bottom - top).abs(), stay.voltage)
-  )
+  stays = stays_at(rests, usual, sorted, width)
+    .sorted_by(stay => (-stay.time, -(2 * Int(stay.voltage) - bottom - top).abs(), stay.voltage))
 
   (low, high) = (min(stays[0].voltage, stays[1].voltage), max(stays[0].voltage, stays[1].voltage))
   if not are_apart(low, high) { return none }
@@ -98,13 +97,15 @@ fn noise_in(samples: [Sample]) -> Int {
 
 data Stay { voltage: Sample, time: Size }
 
-// A side's usual voltage competes with the rests, since its pulses may be too narrow to count as one.
+// A side's usual voltage competes with the rests, since its pulses may be too narrow to rest.
 fn stays_at(rests: [Crowd], usual: [Sample], sorted: [Sample], width: Int) -> List<Stay> {
   restless = usual.filter(side => not rests.any(rest => rest.is_within(width, side)))
   rests.map(rest => Stay {
     voltage: usual.first_where(side => rest.is_within(0, side)) else rest.voltage(),
     time: rest.size(),
-  }) + restless.map(
-    side => Stay { voltage: side, time: Crowd(sorted, side - width / 2, side + width / 2).size() }
-  )
+  })
+    + restless.map(side => Stay {
+      voltage: side,
+      time: Crowd(sorted, side - width / 2, side + width / 2).size(),
+    })
 }

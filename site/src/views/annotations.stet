@@ -83,7 +83,9 @@ pub view Selection() {
     style.width="{(right - left) * 100.0}%"
     style.--middle="{(left + right) * 50.0}cqw"
   >
-    if right >= 0.0 and left <= 1.0 { <span>{bench.time_text(finding.end() - finding.start())}</span> }
+    if right >= 0.0 and left <= 1.0 {
+      <span>{bench.time_text(finding.end() - finding.start())}</span>
+    }
   </div>
   if not @ghost.is_empty() { <p class="legend hint">"A typical pulse"</p> }
 }
