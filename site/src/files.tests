@@ -174,6 +174,26 @@ test "a column of dates is no channel, and doesn't shift the others" {
   expect statistics(tab, 1) == List.filled(3, "20.00 µs")
 }
 
+// The clock is at 900 for the last 50 rows of each hundred, and the reset at 1.8 for the last 20.
+fn spaced_table(headings: Str) -> Text {
+  rows = List.filled_by(10_050, at => {
+    "{at}   {if at % 100 < 50 { 0 } else { 900 }}   {if at % 100 < 80 { 0.0 } else { 1.8 }}"
+  })
+
+  "{headings}\n{rows.join("\n")}"
+}
+
+test "a heading with a comma of its own names its channel, and gives its unit" {
+  set_time_limit(2m)
+  (name, high, width) = each(("CLK, pin 3 (mV)", "0.9", "50.00"), ("RESET (V)", "1.8", "20.00"))
+  tab = open_file(spaced_table(`Time (us)   "CLK, pin 3 (mV)"   RESET (V)`))
+  expect tab.texts(css("option")) == ["CLK, pin 3 (mV)", "RESET (V)"]
+  tab.type("Channel", name)
+  expect tab.value("Sample rate") == "1 MS/s"
+  expect measure(tab).0 == "0 V to {high} V" and text_of(tab, ".count.pulses") == "100"
+  expect statistics(tab, 1) == List.filled(3, "{width} µs")
+}
+
 test "the dialog names the one channel that's left when the other is text" {
   tab = open_file(csv(two_headings, [List.filled(33, "NaN"), reset()]))
   expect text_of(tab, "#only-channel") == "The only column of voltages is RESET (mV)."
