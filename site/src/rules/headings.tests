@@ -1,4 +1,5 @@
 // Headings that have commas and semicolons of their own.
+import random
 import ./reader { ReadError }
 import ./sheets { channels_in, read_samples }
 
@@ -55,4 +56,89 @@ test "a comma in quotes makes neither a table a wrapped list, nor a wrapped list
   rows = "0,5,5\n0,5,0\n5,0,0"
   expect read_samples("\"CLK, pin 3\",RESET,DATA\n{rows}") fails ReadError.uneven_times(3)
   expect read_samples("\"Probe 1, pin 3, top (mV)\"\n{rows}").samples.size == 9
+}
+
+fn one_of(choices: [Text], edit rng: random.Rng) -> Text { choices[rng.below(choices.size)] }
+
+// What may stand between two words of a heading in quotes.
+const quoted_joints: List<Text> = [
+  ",", ";", ", ", "; ", " , ", ",,", ";   ", ",\t", "), ", " (", " ",
+]
+
+// Each has a quote that's just a character.
+const lone_quotes: List<Text> = [`5" lead`, `5 " lead`, `x"`, `½" tip`, `Length(")`]
+
+// A heading as it's written, and as it's to be offered.
+data Drawn { written: Text, name: Text }
+
+fn plain_heading(name: Str, unit: Str, edit rng: random.Rng) -> Drawn {
+  whole = "{name}{one_of(["", " "], edit rng)}({unit})"
+  Drawn { written: whole, name: whole }
+}
+
+fn quoted_heading(name: Str, unit: Str, edit rng: random.Rng) -> Drawn {
+  words = List.filled_by(rng.between(1, 3), _ => "{one_of(quoted_joints, edit rng)}pin")
+  whole = "{name}{words.join("")} ({unit})"
+  Drawn { written: "\"{whole}\"", name: whole }
+}
+
+// Column 0 has the times, in microseconds, and the others are in these units by turns.
+const drawn_units: List<(Text, Int)> = [("V", 1_000_000), ("mV", 1000), ("uV", 1)]
+
+fn unit_of(column: Size) -> Text {
+  if column == 0 { "us" } else { drawn_units[column % 3].0 }
+}
+
+// Wants each channel under its own heading, with its own cells and in its own unit.
+fn expect_own_columns(headings: [Drawn], between_headings: Str, between_cells: Str) {
+  rows = List.filled_by(
+    5,
+    at => List.filled_by(headings.size, column => "{10 * column + at}").join(between_cells),
+  )
+  text = "{headings.map(it => it.written).join(between_headings)}\n{rows.join("\n")}"
+  expect channels_in(text) == headings[1..].map(it => it.name)
+  for column in 1..headings.size {
+    reading = read_samples(text, channel: column - 1)
+    expect reading.rate is some(rate) and rate.is_near(1e6, 1e-3)
+    expect reading.samples
+      == List.filled_by(5, at => i32((10 * column + at) * drawn_units[column % 3].1))
+  }
+}
+
+test "each heading names its own column, whatever is in its quotes or its neighbors'" (seed: u32) {
+  var rng = random.new(seed)
+  for between_headings in [",", ", ", ";", "\t", "   ", " "] {
+    for between_cells in [",", ";", "\t", "   ", " "] {
+      headings = List.filled_by(rng.between(2, 5), column => {
+        // Between single spaces, a bracket that ends a word ends its heading.
+        lone = one_of(lone_quotes[..if between_headings == " " { 4 } else { 5 }], edit rng)
+        match rng.below(4) {
+          0 => plain_heading("CH{column}", unit_of(column), edit rng)
+          1 => plain_heading("CH{column} {lone} A", unit_of(column), edit rng)
+          else => quoted_heading("CH{column}", unit_of(column), edit rng)
+        }
+      })
+
+      expect_own_columns(headings, between_headings, between_cells)
+    }
+  }
+}
+
+// These rows have no times, so only their headings can tell a table from a wrapped list.
+fn is_taken_for_table(headings: Str, width: Size, between_cells: Str) -> Bool {
+  rows = List.filled(4, List.filled(width, "1").join(between_cells))
+  not channels_in("{headings}\n{rows.join("\n")}").is_empty()
+}
+
+test "a comma or a semicolon in quotes counts for as much as a letter, in telling a table" (
+  seed: u32,
+) {
+  var rng = random.new(seed)
+  headings = List.filled_by(rng.between(1, 5), _ => quoted_heading("CH", "mV", edit rng).written)
+  lettered = headings.map(heading => heading.replace(",", "x").replace(";", "x"))
+  (between_headings, between_cells) = (each(",", ";", "\t", " "), each(",", " "))
+  for width in 3..12 {
+    expect is_taken_for_table(headings.join(between_headings), width, between_cells)
+      == is_taken_for_table(lettered.join(between_headings), width, between_cells)
+  }
 }
