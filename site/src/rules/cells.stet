@@ -53,7 +53,7 @@ fn Separator.bare(self, row: Str) -> Text {
 }
 
 // Quotes only count in a cell that starts with one, so 5" is just a length. Cells keep theirs.
-pub fn Separator.split(self, line: Str) -> List<Str> {
+fn Separator.split(self, line: Str) -> List<Str> {
   var cells = List<Str>(), at = 0
   loop {
     start = line.skip(at, @padding)

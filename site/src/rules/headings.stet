@@ -1,5 +1,6 @@
 // Matches a line of headings to the columns under it.
 import ./cells { Columns, Separator }
+import ./heading_line { HeadingLine }
 
 // `unit` is whatever is in the round or square brackets at the heading's end, and `name` is what
 // comes before them.
@@ -43,14 +44,14 @@ pub fn table_headings(lines: [Text], columns: Columns) -> List<Heading> {
 }
 
 fn headings_over(line: Str, columns: Columns) -> List<Heading> {
-  fields = fields_over(line.trim_prefix("#"), columns)
+  fields = fields_over(HeadingLine(line.trim_prefix("#")), columns)
   List.filled_by(columns.filled.size, column => Heading(fields.get(column) else ""))
 }
 
 // A list has no columns to match, so these are all the headings on the last line that isn't blank.
 pub fn list_headings(lines: [Text]) -> List<Heading> {
   line = last_filled(lines)
-  split_where(line, at => line[at] is ',' | ';' | '\t').map(field => Heading(field))
+  HeadingLine(line).split_where(at => line[at] is ',' | ';' | '\t').map(field => Heading(field))
 }
 
 fn last_filled(lines: [Text]) -> Text { lines.last_where(line => is_filled(line)) else "" }
@@ -58,46 +59,41 @@ fn last_filled(lines: [Text]) -> Text { lines.last_where(line => is_filled(line)
 // A spreadsheet writes a blank line as just its commas.
 fn is_filled(text: Str) -> Bool { not text.trim_prefix("#").trim_chars(padding).is_empty() }
 
-fn fields_over(line: Str, columns: Columns) -> List<Text> {
-  used = Separator.all.filter(it => it is not :spaces and it.split(line).size > 1)
+fn fields_over(line: HeadingLine, columns: Columns) -> List<Text> {
+  used = Separator.all.filter(it => it is not :spaces and line.split(it).size > 1)
   separator = used.first_where(it => it == columns.separator)
-    else (used.first() else return split_at_spaces(line.trim(), columns))
-  fields = separator.split(line)
+    else (used.first() else return split_at_spaces(line, columns))
+  fields = line.split(separator)
 
   // Tabs may be doubled just to line things up. Otherwise a blank column keeps its own heading.
   is_in_step =
     separator == columns.separator and (separator is not :tab or fields.size == columns.count)
   named = fields.filter(field => not field.is_empty())
-  if not is_in_step and named.size == columns.filled.size { return named.map(field => "{field}") }
-  columns.filled.map(place => "{fields.get(place) else ""}")
+  if not is_in_step and named.size == columns.filled.size { return named }
+  columns.filled.map(place => fields.get(place) else "")
 }
+
+const not_plain = ascii_set("([,;")
 
 // A heading may have spaces of its own, so this looks for a way to get one for each column.
-fn split_at_spaces(line: Str, columns: Columns) -> List<Text> {
+fn split_at_spaces(line: HeadingLine, columns: Columns) -> List<Text> {
+  text = line.text
+
   // Plain words over a CSV are its title, however many there are.
   is_csv = columns.separator is :comma | :semicolon
-  if is_csv and not (line.has('(') or line.has('[')) { return [line] }
-  at_wide_gaps = split_where(line, at => line[at] == ' ' and line.get(at + 1) == ' ')
+  if is_csv and text.find_in(not_plain) is none { return [text] }
+  at_wide_gaps = line.split_where(at => text[at] == ' ' and text.get(at + 1) == ' ')
   after_units =
-    split_where(line, at => line[at] == ' ' and line.get(at - 1) is some(')' | ']' | '"'))
-  before_names =
-    split_where(line, at => line[at] == ' ' and line.get(at + 1) is not some('(' | '['))
-  [at_wide_gaps, after_units, before_names]
-      .map(parts => parts.filter(part => not part.is_blank()))
+    line.split_where(at => text[at] == ' ' and text.get(at - 1) is some(')' | ']' | '"'))
+  before_names = line.split_where(at => text[at] == ' ' and text.get(at + 1) is not some('(' | '['))
+
+  // A lone quote may end a heading, as in lead 5", or be in the middle of one, as in 5" lead.
+  past_lone_quotes = line.split_where(
+    at => text[at] == ' ' and at > 0 and (text[at - 1] is ')' | ']' or line.is_enclosed[at - 1])
+  )
+
+  [at_wide_gaps, after_units, before_names, past_lone_quotes]
+      .map(parts => parts.filter(part => not part.is_empty()))
       .first_where(parts => parts.size == columns.filled.size)
-    else [line]
-}
-
-// Splits the line at each ASCII character that's chosen, unless that's between quotes.
-fn split_where(line: Str, is_cut: fn(Size) -> Bool) -> List<Text> {
-  has_paired_quotes = line.count("\"") % 2 == 0
-  var parts = List<Text>(), start = 0, is_quoted = false
-  for at, byte in line.bytes {
-    if byte == '"' and has_paired_quotes { is_quoted = not is_quoted }
-    if is_quoted or not is_cut(at) { continue }
-    parts.push(line[start..at])
-    start = at + 1
-  }
-
-  parts + [line[start..]]
+    else [text]
 }

@@ -1,6 +1,7 @@
 // Reads samples from text: either plain voltages, or rows that have a time and then their channels.
 import ./cells { Columns, Separator, is_missing, is_numeric, separator_of }
 import ./file_units { TimeUnit, VoltageUnit, read_scaled, time_unit_of, voltage_unit_of }
+import ./heading_line { HeadingLine }
 import ./headings { Heading, list_headings, table_headings }
 import ./sample { Sample, from_volts, max_volts }
 
@@ -142,7 +143,7 @@ fn Sheet.heading_lines(self) -> List<Text> {
 
 // A heading may be several words, as in "CH1 (V)".
 fn is_heading_for(line: Str, columns: Size) -> Bool {
-  names = line.strip_prefix("#") else line
+  names = HeadingLine(line.trim_prefix("#")).masked()
   fields = names.replace(";", ",").replace("\t", ",").split(',').list()
   columns == words_of(names).size or columns == fields.count(field => not field.is_blank())
 }

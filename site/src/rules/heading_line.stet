@@ -1,0 +1,79 @@
+// Splits a line of headings, but never inside one heading's quotes.
+import ./cells { Separator }
+
+// `is_enclosed` has an entry for each byte of the text. The quotes themselves count as enclosed.
+pub type HeadingLine { pub readonly text: Str, pub readonly is_enclosed: List<Bool> }
+
+pub fn HeadingLine.new(text: Str) -> HeadingLine { HeadingLine { text, is_enclosed: quoted(text) } }
+
+pub fn HeadingLine.split(self, separator: Separator) -> List<Text> {
+  @split_where(at => separator.marks.has(@text[at]))
+}
+
+// Splits it at each ASCII character that's chosen, unless that's enclosed, and trims the parts.
+pub fn HeadingLine.split_where(self, is_cut: fn(Size) -> Bool) -> List<Text> {
+  var parts = List<Text>(), start = 0
+  for at in 0..@text.size {
+    if @is_enclosed[at] or not is_cut(at) { continue }
+    parts.push(@text[start..at].trim())
+    start = at + 1
+  }
+
+  parts + [@text[start..].trim()]
+}
+
+// The text, with an underscore for each comma and semicolon that belongs to a heading.
+pub fn HeadingLine.masked(self) -> Text {
+  var bytes = @text.bytes.list()
+  for at, edit byte in bytes {
+    if @is_enclosed[at] and byte is ',' | ';' { byte = '_' }
+  }
+
+  bytes.utf8() else panic("only ASCII was replaced")
+}
+
+const word_breaks = ascii_set(" \t\r,;")
+
+// Which bytes are between a pair of quotes. Any other quote is just a character.
+fn quoted(text: Str) -> List<Bool> {
+  var is_quoted = List.filled(text.size, false), at = 0
+  while at < text.size {
+    if may_open_quotes(text, at) and closing_quote(text, at) is some(last) {
+      is_quoted[at..=last].fill(true)
+      at = last
+    }
+
+    at += 1
+  }
+
+  is_quoted
+}
+
+const before_quotes = ascii_set(" \t,;#=:([")
+
+// Inches may be written as 5", as 5 " or as (").
+fn may_open_quotes(text: Str, at: Size) -> Bool {
+  if text[at] != '"' or (at > 0 and not before_quotes.has(text[at - 1])) { return false }
+  follows_number = text.get(at - 2) is some('0'..='9') and text[at - 1] == ' '
+  match text.get(at + 1) {
+    some(')' | ']') => false
+    some(' ') => not follows_number
+    else => true
+  }
+}
+
+// The last quote of the word that starts at `first`, which runs on for as long as a quote is open.
+fn closing_quote(text: Str, first: Size) -> Size? {
+  var last = first, at = first + 1, is_open = true
+  while at < text.size and (is_open or not word_breaks.has(text[at])) {
+    if text[at] == '"' {
+      is_open = not is_open
+      last = at
+    }
+
+    at += 1
+  }
+
+  opens_another = not is_open and word_breaks.has(text[last - 1]) and last + 1 < at
+  if is_open or opens_another { none } else { last }
+}
