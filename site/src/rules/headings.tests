@@ -42,6 +42,21 @@ test "so it does over two columns, where the comma would give a heading for each
   expect_t("Time (us)   \"CLK, pin 3 (mV)\"\n{rows}", ["CLK, pin 3 (mV)"])
 }
 
+test "over columns that spaces part, a comma in round brackets belongs to its heading" {
+  (space, last) = (each("   ", " "), each("v(out)", "v(c,d)"))
+  rows = List.filled_by(rows_in_t, at => {
+    cells = row_of_t(at)
+    ["{cells[0]}e-6", cells[1].replace("900", "0.9"), cells[2]].join(space)
+  })
+
+  expect_t("time{space}v(a,b){space}{last}\n{rows.join("\n")}", ["v(a,b)", last])
+}
+
+test "spaces part the headings if they give one for each column, and a comma doesn't" {
+  text = "Time (us)   CLK, pin 3 (mV)   RESET (V)\n{table_t("   ")}"
+  expect_t(text, ["CLK, pin 3 (mV)", "RESET (V)"])
+}
+
 test "commas may part the headings over columns that spaces part" {
   headings = each("# Time (us), CLK (mV), RESET (V)", "Time (us),CLK (mV),RESET (V)")
   expect_t("{headings}\n{table_t("   ")}", ["CLK (mV)", "RESET (V)"])
