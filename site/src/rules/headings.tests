@@ -139,6 +139,48 @@ test "each heading names its own column, whatever is in its quotes or its neighb
   }
 }
 
+const bracketed: List<Text> = [
+  "(a,b)",
+  "(a;b)",
+  "(a, b)",
+  "(a , b; c)",
+  "(v(a),v(b))",
+  "(v(a,b), c)",
+  `("a)",b)`,
+]
+
+test "over columns that spaces part, whatever is in round brackets stays in its heading" (
+  seed: u32,
+) {
+  var rng = random.new(seed)
+  for between_headings in [",", ", ", ";", "\t", "   ", " "] {
+    headings = List.filled_by(rng.between(2, 5), column => {
+      whole = "v{column}{one_of(bracketed, edit rng)}({unit_of(column)})"
+      match rng.below(4) {
+        0 => plain_heading("CH{column}", unit_of(column), edit rng)
+        1 => quoted_heading("CH{column}", unit_of(column), edit rng)
+        else => Drawn { written: whole, name: whole }
+      }
+    })
+
+    expect_own_columns(headings, between_headings, one_of(["   ", " "], edit rng))
+  }
+}
+
+test "over such columns, the headings are parted by whatever alone gives one for each" (seed: u32) {
+  var rng = random.new(seed)
+  for between_headings in [",", ", ", ";", "\t", "   "] {
+    marks = [",", ";"].filter(mark => not between_headings.contains(mark))
+    headings = List.filled_by(rng.between(2, 5), column => {
+      words = List.filled_by(rng.below(3), _ => "{marks[rng.below(marks.size)]} pin")
+      plain_heading("CH{column}{words.join("")}", unit_of(column), edit rng)
+    })
+
+    is_ambiguous = marks.any(mark => headings.sum(it => it.name.count(mark)) == headings.size - 1)
+    if not is_ambiguous { expect_own_columns(headings, between_headings, "   ") }
+  }
+}
+
 // These rows have no times, so only their headings can tell a table from a wrapped list.
 fn is_taken_for_table(headings: Str, width: Size, between_cells: Str) -> Bool {
   rows = List.filled(4, List.filled(width, "1").join(between_cells))
@@ -155,5 +197,14 @@ test "a comma or a semicolon in quotes counts for as much as a letter, in tellin
   for width in 3..12 {
     expect is_taken_for_table(headings.join(between_headings), width, between_cells)
       == is_taken_for_table(lettered.join(between_headings), width, between_cells)
+  }
+}
+
+test "so does one in round brackets, over columns that spaces part" (seed: u32) {
+  var rng = random.new(seed)
+  line = List.filled_by(rng.between(1, 5), _ => "v{one_of(bracketed, edit rng)}").join(" ")
+  for width in 3..12 {
+    expect is_taken_for_table(line, width, " ")
+      == is_taken_for_table(line.replace(",", "x").replace(";", "x"), width, " ")
   }
 }
