@@ -1,10 +1,20 @@
-// Splits a line of headings, but never inside one heading's quotes.
+// Splits a line of headings, but never inside what one heading encloses.
 import ./cells { Separator }
 
-// `is_enclosed` has an entry for each byte of the text. The quotes themselves count as enclosed.
+// `is_enclosed` has an entry for each byte of the text. Quotes and brackets enclose themselves too.
 pub type HeadingLine { pub readonly text: Str, pub readonly is_enclosed: List<Bool> }
 
 pub fn HeadingLine.new(text: Str) -> HeadingLine { HeadingLine { text, is_enclosed: quoted(text) } }
+
+// Over columns that spaces part, round brackets enclose their commas and semicolons, as quotes do.
+pub fn HeadingLine.over(text: Str, between_cells: Separator) -> HeadingLine {
+  var line = HeadingLine(text)
+  if between_cells is :spaces {
+    for (opening, closing) in line.bracketed_marks() { line.is_enclosed[opening..=closing].fill(true) }
+  }
+
+  line
+}
 
 pub fn HeadingLine.split(self, separator: Separator) -> List<Text> {
   @split_where(at => separator.marks.has(@text[at]))
@@ -30,6 +40,25 @@ pub fn HeadingLine.masked(self) -> Text {
   }
 
   bytes.utf8() else panic("only ASCII was replaced")
+}
+
+// Where the outermost pairs of round brackets are that have a comma or a semicolon between them.
+fn HeadingLine.bracketed_marks(self) -> List<(Size, Size)> {
+  var pairs = List<(Size, Size)>(), unclosed = List<Size>(), last_mark = 0
+  for at, byte in @text.bytes {
+    if @is_enclosed[at] { continue }
+    match byte {
+      ',' | ';' => last_mark = at
+      '(' => unclosed.push(at)
+      ')' => if unclosed.pop() is some(opening) and opening < last_mark {
+        while pairs.last() is some((inner, _)) and inner > opening { _ = pairs.pop() }
+        pairs.push((opening, at))
+      }
+      else => {}
+    }
+  }
+
+  pairs
 }
 
 const word_breaks = ascii_set(" \t\r,;")

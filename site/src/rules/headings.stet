@@ -44,7 +44,7 @@ pub fn table_headings(lines: [Text], columns: Columns) -> List<Heading> {
 }
 
 fn headings_over(line: Str, columns: Columns) -> List<Heading> {
-  fields = fields_over(HeadingLine(line.trim_prefix("#")), columns)
+  fields = fields_over(HeadingLine.over(line.trim_prefix("#"), columns.separator), columns)
   List.filled_by(columns.filled.size, column => Heading(fields.get(column) else ""))
 }
 
@@ -61,8 +61,29 @@ fn is_filled(text: Str) -> Bool { not text.trim_prefix("#").trim_chars(padding).
 
 fn fields_over(line: HeadingLine, columns: Columns) -> List<Text> {
   used = Separator.all.filter(it => it is not :spaces and line.split(it).size > 1)
-  separator = used.first_where(it => it == columns.separator)
-    else (used.first() else return split_at_spaces(line, columns))
+
+  // Over columns that spaces part, a comma or a semicolon may just be in a heading's name.
+  if columns.separator is :spaces and used.any(it => it is not :tab) {
+    if used.first_where(it => is_one_for_each(line.split(it), columns)) is some(fitting) {
+      return split_at(fitting, line, columns)
+    }
+
+    if split_at_spaces(line, columns) is some(fields) { return fields }
+  }
+
+  match used.first_where(it => it == columns.separator) else used.first() {
+    some(separator) => split_at(separator, line, columns)
+    none => split_at_spaces(line, columns) else [line.text]
+  }
+}
+
+// A blank field may be a column's heading, unless it only follows a separator that ends the line.
+fn is_one_for_each(fields: [Text], columns: Columns) -> Bool {
+  fields.count(field => not field.is_empty()) == columns.filled.size
+    or fields.find_last_where(field => not field.is_empty()) == columns.count - 1
+}
+
+fn split_at(separator: Separator, line: HeadingLine, columns: Columns) -> List<Text> {
   fields = line.split(separator)
 
   // Tabs may be doubled just to line things up. Otherwise a blank column keeps its own heading.
@@ -76,12 +97,12 @@ fn fields_over(line: HeadingLine, columns: Columns) -> List<Text> {
 const not_plain = ascii_set("([,;")
 
 // A heading may have spaces of its own, so this looks for a way to get one for each column.
-fn split_at_spaces(line: HeadingLine, columns: Columns) -> List<Text> {
+fn split_at_spaces(line: HeadingLine, columns: Columns) -> List<Text>? {
   text = line.text
 
   // Plain words over a CSV are its title, however many there are.
   is_csv = columns.separator is :comma | :semicolon
-  if is_csv and text.find_in(not_plain) is none { return [text] }
+  if is_csv and text.find_in(not_plain) is none { return none }
   at_wide_gaps = line.split_where(at => text[at] == ' ' and text.get(at + 1) == ' ')
   after_units =
     line.split_where(at => text[at] == ' ' and text.get(at - 1) is some(')' | ']' | '"'))
@@ -93,7 +114,6 @@ fn split_at_spaces(line: HeadingLine, columns: Columns) -> List<Text> {
   )
 
   [at_wide_gaps, after_units, before_names, past_lone_quotes]
-      .map(parts => parts.filter(part => not part.is_empty()))
-      .first_where(parts => parts.size == columns.filled.size)
-    else [text]
+    .map(parts => parts.filter(part => part is not "" | "," | ";"))
+    .first_where(parts => parts.size == columns.filled.size)
 }

@@ -73,6 +73,38 @@ test "a comma in quotes makes neither a table a wrapped list, nor a wrapped list
   expect read_samples("\"Probe 1, pin 3, top (mV)\"\n{rows}").samples.size == 9
 }
 
+fn names_over(headings: Str, row: Str) -> Text {
+  channels_in("{headings}\n0{row}\n1{row}\n2{row}").join("|")
+}
+
+test names_over {
+  // Commas come before spaces, and are used too if neither gives a heading for each column.
+  "Time (us)   CLK, pin 3 (mV)", " 1"             => "pin 3 (mV)"
+  "t, a (mV), b (V), c (V)", " 1 2"               => "a (mV)|b (V)"
+  "t,v(a,b)", " 1 2"                              => "v(a,b)|Channel 2"
+  "t (us) , a (mV)", " 1 2"                       => "a (mV)|Channel 2"
+
+  // A blank between two commas is a heading, and one after the last isn't.
+  "t (us),,RESET pin 3 (V)", " 1 2"               => "Channel 1|RESET pin 3 (V)"
+  "t (us)   CLK, pin 3 (mV)   RESET (V),", " 1 2" => "CLK, pin 3 (mV)|RESET (V)"
+
+  // Brackets have to be round and closed, and to be over spaces. Without a comma they hold nothing.
+  "t (us,a (mV),b (V)", " 1 2"                    => "a (mV)|b (V)"
+  "t,v[a,b]", " 1 2"                              => "v[a|b]"
+  "t,v(a,b)", ",1,2"                              => "v(a|b)"
+  "t (x y) z", " 1 2"                             => "y)|z"
+
+  // A quote may be doubled or lone, or be around just a part of its heading.
+  `t   "5"" lead, top"   b`, " 1 2"               => `5"" lead, top|b`
+  `t,probe "A,"CLK, pin 3"`, ",1,2"               => `probe "A|CLK, pin 3`
+  `t,probe "A, B" (mV),b`, ",1,2"                 => `probe "A, B" (mV)|b`
+  `t(us) lead 5" b(V)`, " 1 2"                    => "lead 5|b(V)"
+
+  // Over a CSV, only words with no comma among them are a title.
+  `t "CLK, pin 3" RESET`, ",1,2"                  => "CLK, pin 3|RESET"
+  `My "third" capture`, ",1,2"                    => "Channel 1|Channel 2"
+}
+
 fn one_of(choices: [Text], edit rng: random.Rng) -> Text { choices[rng.below(choices.size)] }
 
 // What may stand between two words of a heading in quotes.

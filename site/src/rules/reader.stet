@@ -94,7 +94,7 @@ fn sheet_of(take lines: List<Text>) -> Sheet {
   has_several_rows = rows[1..].any(row => starts_with_number(row))
   is_table = has_several_rows
     and (numbers == 2
-      or lines[..first].any(line => is_heading_for(line, numbers))
+      or lines[..first].any(line => is_heading_for(line, numbers, separator))
       or keeps_rising(opening, separator, lapses: 1)
       or keeps_rising(spread, separator, lapses: 0)
       or columns.filled.any(place => is_text(cells, place)))
@@ -142,8 +142,8 @@ fn Sheet.heading_lines(self) -> List<Text> {
 }
 
 // A heading may be several words, as in "CH1 (V)".
-fn is_heading_for(line: Str, columns: Size) -> Bool {
-  names = HeadingLine(line.trim_prefix("#")).masked()
+fn is_heading_for(line: Str, columns: Size, separator: Separator) -> Bool {
+  names = HeadingLine.over(line.trim_prefix("#"), separator).masked()
   fields = names.replace(";", ",").replace("\t", ",").split(',').list()
   columns == words_of(names).size or columns == fields.count(field => not field.is_blank())
 }
