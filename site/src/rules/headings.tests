@@ -84,7 +84,8 @@ test names_over {
   "t,v(a,b)", " 1 2"                              => "v(a,b)|Channel 2"
   "t (us) , a (mV)", " 1 2"                       => "a (mV)|Channel 2"
 
-  // A blank between two commas is a heading, and one after the last isn't.
+  // A heading may be blank, but a comma that ends a line with wide gaps adds none.
+  "t (us), CH 1 (mV),", " 1 2"                    => "CH 1 (mV)|Channel 2"
   "t (us),,RESET pin 3 (V)", " 1 2"               => "Channel 1|RESET pin 3 (V)"
   "t (us)   CLK, pin 3 (mV)   RESET (V),", " 1 2" => "CLK, pin 3 (mV)|RESET (V)"
 
@@ -100,7 +101,12 @@ test names_over {
   `t,probe "A, B" (mV),b`, ",1,2"                 => `probe "A, B" (mV)|b`
   `t(us) lead 5" b(V)`, " 1 2"                    => "lead 5|b(V)"
 
-  // Over a CSV, only words with no comma among them are a title.
+  // Quotes set a heading off from the words before it.
+  `Sample time "CLK, pin 3 (mV)"`, " 1"           => "CLK, pin 3 (mV)"
+  `t "CLK, pin 3 (mV)" RESET pin (V)`, " 1 2"     => "CLK, pin 3 (mV)|RESET pin (V)"
+
+  // Words with no comma or bracket among them may be a title.
+  `Board A "rev 2" first run`, " 1 2"             => "Channel 1|Channel 2"
   `t "CLK, pin 3" RESET`, ",1,2"                  => "CLK, pin 3|RESET"
   `My "third" capture`, ",1,2"                    => "Channel 1|Channel 2"
 }
