@@ -219,6 +219,21 @@ test "over such columns, the headings are parted by whatever alone gives one for
   }
 }
 
+test "headings in quotes are told apart from the plain words between them" (seed: u32) {
+  var rng = random.new(seed)
+  headings = [quoted_heading("Time", "us", edit rng)] + List.filled_by(rng.between(2, 5), i => {
+    words = "CH{i}{" pin".repeat(rng.below(3))}"
+    is_plain = unit_of(i + 1) == "V"
+    if is_plain {
+      Drawn { written: words, name: words }
+    } else {
+      quoted_heading(words, unit_of(i + 1), edit rng)
+    }
+  })
+
+  expect_own_columns(headings, " ", each(",", ";", "\t", " "))
+}
+
 // These rows have no times, so only their headings can tell a table from a wrapped list.
 fn is_taken_for_table(headings: Str, width: Size, between_cells: Str) -> Bool {
   rows = List.filled(4, List.filled(width, "1").join(between_cells))
