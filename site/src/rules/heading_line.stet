@@ -2,7 +2,7 @@
 import ./cells { Separator }
 
 // `is_enclosed` has an entry for each byte of the text. Quotes and brackets enclose themselves too.
-pub type HeadingLine { pub readonly text: Str, pub readonly is_enclosed: List<Bool> }
+pub type HeadingLine { pub readonly text: Str, is_enclosed: List<Bool> }
 
 pub fn HeadingLine.new(text: Str) -> HeadingLine { HeadingLine { text, is_enclosed: quoted(text) } }
 
@@ -10,7 +10,9 @@ pub fn HeadingLine.new(text: Str) -> HeadingLine { HeadingLine { text, is_enclos
 pub fn HeadingLine.over(text: Str, between_cells: Separator) -> HeadingLine {
   var line = HeadingLine(text)
   if between_cells is :spaces {
-    for (opening, closing) in line.bracketed_marks() { line.is_enclosed[opening..=closing].fill(true) }
+    for (opening, closing) in line.bracketed_marks() {
+      line.is_enclosed[opening..=closing].fill(true)
+    }
   }
 
   line
@@ -30,6 +32,11 @@ pub fn HeadingLine.split_where(self, is_cut: fn(Size) -> Bool) -> List<Text> {
   }
 
   parts + [@text[start..].trim()]
+}
+
+// Whether there's a quote at this place, and it isn't a lone one.
+pub fn HeadingLine.is_paired_quote(self, at: Int) -> Bool {
+  @text.get(at) == '"' and @is_enclosed[at]
 }
 
 // The text, with an underscore for each comma and semicolon that belongs to a heading.

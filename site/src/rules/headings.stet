@@ -64,7 +64,7 @@ fn fields_over(line: HeadingLine, columns: Columns) -> List<Text> {
 
   // Over columns that spaces part, a comma or a semicolon may just be in a heading's name.
   if columns.separator is :spaces and used.any(it => it is not :tab) {
-    if used.first_where(it => is_one_for_each(line.split(it), columns)) is some(fitting) {
+    if used.first_where(it => gives_one_each(it, line, columns)) is some(fitting) {
       return split_at(fitting, line, columns)
     }
 
@@ -77,10 +77,13 @@ fn fields_over(line: HeadingLine, columns: Columns) -> List<Text> {
   }
 }
 
-// A blank field may be a column's heading, unless it only follows a separator that ends the line.
-fn is_one_for_each(fields: [Text], columns: Columns) -> Bool {
+// A heading may be blank. But if the line has wide gaps, a separator that ends it is just a stray.
+fn gives_one_each(separator: Separator, line: HeadingLine, columns: Columns) -> Bool {
+  fields = line.split(separator)
+  has_stray_end = fields.last() == "" and line.text.trim().contains("  ")
   fields.count(field => not field.is_empty()) == columns.filled.size
     or fields.find_last_where(field => not field.is_empty()) == columns.count - 1
+    or (fields.size == columns.count and not has_stray_end)
 }
 
 fn split_at(separator: Separator, line: HeadingLine, columns: Columns) -> List<Text> {
@@ -102,18 +105,27 @@ fn split_at_spaces(line: HeadingLine, columns: Columns) -> List<Text>? {
 
   // Plain words over a CSV are its title, however many there are.
   is_csv = columns.separator is :comma | :semicolon
-  if is_csv and text.find_in(not_plain) is none { return none }
+  is_plain = text.find_in(not_plain) is none
+  if is_csv and is_plain { return none }
   at_wide_gaps = line.split_where(at => text[at] == ' ' and text.get(at + 1) == ' ')
   after_units =
     line.split_where(at => text[at] == ' ' and text.get(at - 1) is some(')' | ']' | '"'))
-  before_names = line.split_where(at => text[at] == ' ' and text.get(at + 1) is not some('(' | '['))
+  before_names = line.split_where(at => is_before_name(text, at))
 
-  // A lone quote may end a heading, as in lead 5", or be in the middle of one, as in 5" lead.
-  past_lone_quotes = line.split_where(
-    at => text[at] == ' ' and at > 0 and (text[at - 1] is ')' | ']' or line.is_enclosed[at - 1])
-  )
+  // A pair of quotes may start a heading, and a lone one needn't end it. But plain words with
+  // quotes among them are likelier to be a title.
+  around_quotes = line.split_where(at => {
+    if is_plain or not is_before_name(text, at) { return false }
+    line.is_paired_quote(at - 1)
+      or line.is_paired_quote(at + 1)
+      or text.get(at - 1) is some(')' | ']')
+  })
 
-  [at_wide_gaps, after_units, before_names, past_lone_quotes]
+  [at_wide_gaps, after_units, before_names, around_quotes]
     .map(parts => parts.filter(part => part is not "" | "," | ";"))
     .first_where(parts => parts.size == columns.filled.size)
+}
+
+fn is_before_name(text: Str, at: Size) -> Bool {
+  text[at] == ' ' and text.get(at + 1) is not some('(' | '[')
 }

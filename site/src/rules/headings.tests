@@ -101,7 +101,8 @@ test names_over {
   `t,probe "A, B" (mV),b`, ",1,2"                 => `probe "A, B" (mV)|b`
   `t(us) lead 5" b(V)`, " 1 2"                    => "lead 5|b(V)"
 
-  // Quotes set a heading off from the words before it.
+  // Quotes set a heading off from the words before it, but not from its unit.
+  `t "CLK" (mV)`, " 1 2"                          => "Channel 1|Channel 2"
   `Sample time "CLK, pin 3 (mV)"`, " 1"           => "CLK, pin 3 (mV)"
   `t "CLK, pin 3 (mV)" RESET pin (V)`, " 1 2"     => "CLK, pin 3 (mV)|RESET pin (V)"
 
