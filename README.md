@@ -105,19 +105,33 @@ These must always hold:
 
 This must always hold: every sample is the whole value of its own cell in the chosen column, and none goes missing in between. Otherwise the file is refused.
 
+## A file's headings
+
+- **A comma or a semicolon within a heading's quotes belongs to that heading,** whatever parts the columns. A lone quote, as in `5" lead`, is just a character.
+- **Where spaces part the columns, so does one within round brackets,** as in `v(a,b)`. Such brackets are never split, even at a space.
+- **Over such columns, any other commas or semicolons part the headings if that gives one for each column,** even a blank one. Semicolons are tried first, then tabs, and then commas. If none does, but splitting at spaces does, then spaces part them. Otherwise the first of those three that's in the line parts them anyway, from the left.
+- **Headings that spaces part are split** at wide gaps, after brackets, between words, or around quotes as well as after brackets, whichever first gives one for each column. If none does and nothing else parts them, the channels go by their numbers, and the voltages are taken as volts.
+
+That's still a guess, and a wrong one puts the wrong name or unit on a channel. Quoting the heading mends each of these:
+
+- **Over just two columns, `Time (us)   CLK, pin 3 (mV)` is split at its comma.** So is any line whose commas happen to give one heading for each column.
+- **Where spaces part the headings but not the columns,** a comma that isn't in quotes is taken to part them, even the one in `v(a,b)`.
+
+This must always hold: a quoted heading names its own column and gives its unit, whatever commas or semicolons are in it.
+
 ## A file's units
 
 - **Only the last line of headings that isn't blank gives units.** A unit is in round or square brackets at the end of its column's heading, as in "CH1 (mV)" or just "[us]". A list of voltages can have one too.
 - **Times may be in s, ms, us, µs, ns or ps, and voltages in V, mV, uV or µV,** with capitals as shown. With anything else, such as "(kV)", "(mv)" or "mV" without brackets, or with nothing, a column is in seconds or volts.
 - If that line doesn't tell the channels apart by name, as with "(us),(mV),(V)", their names come from the line above.
 - A µ may also be the Greek letter, and a file that isn't in UTF-8 is read as Latin-1.
-- Headings that only spaces part are split at wide gaps, after brackets or between words, whichever first gives one for each column. If none does, the voltages are taken as volts.
 
 ## Limits that the owner has accepted
 
 - **Nothing outlasts a reload, and no capture outlasts Generate.** Either replaces the capture without asking, along with corrected levels and the cursors.
 - **A fault as common as one in twenty isn't an automatic suspect.** Look for it in the histogram, or set a limit.
 - **Nor is a clock that stops for good,** since an idle line looks the same.
+- **Rare pulses get no warning when runts outlast them,** so the runts become High, as [Levels](#levels) says. Typing High mends that, as it does a tall spike in heavy noise.
 - **Noise that reaches the dead band counts as runts,** until the band is raised.
 - **Spikes' tips are faint in heavy noise.**
 - **A phone's list doesn't follow the selection.** It scrolls there only in a window that's wide enough to have it beside the screen.
@@ -127,7 +141,7 @@ This must always hold: every sample is the whole value of its own cell in the ch
 
 ## Known limits
 
-These can still give a wrong answer, as can the guess at the [levels](#levels). REVIEWS.md has inputs for most.
+These can still give a wrong answer, as can the guesses at the [levels](#levels) and at [a file's headings](#a-files-headings). REVIEWS.md has inputs for most.
 
 - **A scope's settings beside the samples aren't understood.** Every line before the first that starts with a number is skipped as a heading, with any samples on it, and a start or an increment there is ignored.
 - **Indexes are taken for seconds,** so correct the rate if the first column counts samples.
@@ -190,7 +204,7 @@ Where a claim calls a function of the code's, such as `Gates.new` or `Viewport.h
 
 Reading and writing text, the generator, and all else that the page does are **only tested:**
 
-- **Generated tests** compare smoothed samples and rise and fall times with slow models, and the suspects and tallies under My limits with one that has no floats and is given many ties. They read paths and CSV files back, and bound the number of bars. They also look for the levels of simulated boards, with runts, ringing, several rests and Smooth, and for a stalled clock among other faults. They write one signal in any column and listed units, and among columns of text, and want exactly the same samples back. They spoil or remove a value in a table or a list, and want a refusal. They check each "overshoot" and "undershoot" against its peak's voltage, and try every zoom of a histogram.
+- **Generated tests** compare smoothed samples and rise and fall times with slow models, and the suspects and tallies under My limits with one that has no floats and is given many ties. They read paths and CSV files back, and bound the number of bars. They also look for the levels of simulated boards, with runts, ringing, several rests and Smooth, and for a stalled clock among other faults. They write one signal in any column and listed units, and among columns of text, and want exactly the same samples back. They put commas, semicolons, quotes and brackets in headings, and want each to name its own column and give its unit. They spoil or remove a value in a table or a list, and want a refusal. They check each "overshoot" and "undershoot" against its peak's voltage, and try every zoom of a histogram.
 - **Page tests** read back figures, lists and paths, and compare them with answers that were worked out by hand.
 - **site/test/painted_marks.py** pastes a million samples into the built page, and reads its pixels. Each kind of mark has to have its color and stand out from the band, on a phone and a laptop, and pink and amber mustn't hide each other. On the laptop it also tries every step of the zoom, a smoothed spike, heavy noise and a huge surge. It doesn't judge color blindness.
 - **site/test/million_rows.py** takes a million rows through the built page, with their units, a second channel, a bar's zoom, two limits and Smooth, and then a million values on one line.
