@@ -109,13 +109,14 @@ This must always hold: every sample is the whole value of its own cell in the ch
 
 - **A comma or a semicolon within a heading's quotes belongs to that heading,** whatever parts the columns. A lone quote, as in `5" lead`, is just a character.
 - **Where spaces part the columns, so does one within round brackets,** as in `v(a,b)`. Such brackets are never split, even at a space.
-- **Over such columns, any other commas or semicolons part the headings if that gives one for each column,** even a blank one. Semicolons are tried first, then tabs, and then commas. If none does, but splitting at spaces does, then spaces part them. Otherwise the first of those three that's in the line parts them anyway, from the left.
+- **Over such columns, any other commas or semicolons part the headings if that gives one for each column.** A heading may be blank, but a separator that ends a line with wide gaps adds none. Semicolons are tried first, then tabs, and then commas. If none does, but splitting at spaces does, then spaces part them. Otherwise the first of those three that's in the line parts them anyway, from the left.
 - **Headings that spaces part are split** at wide gaps, after brackets, between words, or around quotes as well as after brackets, whichever first gives one for each column. If none does and nothing else parts them, the channels go by their numbers, and the voltages are taken as volts.
 
 That's still a guess, and a wrong one puts the wrong name or unit on a channel. Quoting the heading mends each of these:
 
 - **Over just two columns, `Time (us)   CLK, pin 3 (mV)` is split at its comma.** So is any line whose commas happen to give one heading for each column.
 - **Where spaces part the headings but not the columns,** a comma that isn't in quotes is taken to part them, even the one in `v(a,b)`.
+- **Between single spaces, a heading of several words may be split in the wrong place,** as `Probe (10x) tip (mV)` may be.
 
 This must always hold: a quoted heading names its own column and gives its unit, whatever commas or semicolons are in it.
 
