@@ -228,3 +228,14 @@ test "an empty cell in a row is refused, but a last separator and outer blank li
   tab.type("Samples", "\n\n0, 0, 1, 1, 0,\n\n")
   expect text_of(tab, "figcaption").starts_with("Found 5 samples.")
 }
+
+test "a column that counts samples is taken for seconds, and the rate can be corrected" {
+  set_time_limit(2m)
+  volts = plain_clock()
+  rows = List.filled_by(volts.size, at => "{at},{volts[at]},")
+  tab = open_file("X,CH1,Start,Increment,\nSequence,Volt,-3e-6,2e-9\n{rows.join("\n")}")
+  expect tab.value("Sample rate") == "1 S/s"
+  tab.type("Sample rate", "500 MS/s")
+  tab.click("Measure")
+  expect text_of(tab, ".count.pulses") == "100" and statistics(tab, 1) == List.filled(3, "100.0 ns")
+}

@@ -1,5 +1,5 @@
 import test_tabs { BrowserTab, css, role }
-import ./fixtures { open_small, open_with, points_of, text_of }
+import ./fixtures { open_small, open_with, points_of, statistics, text_of }
 
 with test_tabs
 
@@ -127,4 +127,16 @@ test "a million pasted samples are measured, and their one spike is found" {
   expect text_of(tab, "#counts")
     == "20,001 edges and 10,000 whole pulses. Left out: 1 cut off by the capture."
   expect tab.texts(css("#findings tbody tr")) == ["Spike one sample, 5.000 V 500.0 ms"]
+}
+
+test "the example in README.md gives what it says" {
+  tab = open_small()
+  tab.click("Paste or open samples")
+  tab.paste("Samples", "0 0 0 3.3 3.3 3.3 0 0 0 1.5 1.5 0 0 0 3.3 3.3 3.3 0 0 0")
+  expect tab.value("Sample rate") == "1 MS/s"
+  tab.click("Measure")
+  expect (tab.value("Low (V)"), tab.value("High (V)")) == ("0", "3.3")
+  expect text_of(tab, "#counts") == "4 edges and 2 whole pulses."
+  expect statistics(tab, 1) == List.filled(3, "3.000 µs")
+  expect tab.texts(css(".finding")) == ["Runt 45.5% of swing"]
 }

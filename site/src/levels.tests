@@ -1,7 +1,8 @@
 // The levels that are found on faulty boards, and the verdicts that follow from them.
 import test_tabs { BrowserTab, css, open_tab, role }
 import ./fixtures {
-  enter_limit, open_with, open_with_limits, plain_clock, spiked_sine, statistics, text_of,
+  enter_limit, open_with, open_with_limits, plain_clock, pulse_train, spiked_sine, statistics,
+  text_of,
 }
 
 with test_tabs
@@ -103,4 +104,43 @@ test "a clock, a sine and the opening capture get no warning" {
 
   tab.click("My limits")
   expect warnings(tab) == [false, false]
+}
+
+test "two surges become High from 25 swings, or from ten on a small signal" {
+  set_time_limit(2m)
+  (swing, surge, high, pulses) = each(
+    (1.0, 24.9, "1", "102"),
+    (1.0, 25.0, "25", "2"),
+    (0.5, 4.9, "0.5", "102"),
+    (0.5, 5.0, "5", "2"),
+  )
+  var volts = plain_clock().map(it => swing * it)
+  for at in [2020, 4020] { volts[at..at + 5].fill(surge) }
+  tab = open_with(volts)
+  expect levels(tab) == ("0", high) and text_of(tab, ".count.pulses") == pulses
+}
+
+test "runts that outlast rare pulses become High with no warning, until High is typed" {
+  set_time_limit(2m)
+  runts = cycles([(0.0, 90), (0.3, 10)], times: 55)
+  tab = open_with_limits(runts + pulse_train(List.filled(45, 10), 90))
+  expect levels(tab) == ("0", "0.3") and text_of(tab, "#verdict") == "Pass"
+  expect warnings(tab) == [false, false]
+  enter_limit(tab, "High (V)", "1")
+  expect tab.texts(role(:tab)) == ["Suspects 55", "Runts 55", "Pulses 45"]
+  expect text_of(tab, "#verdict") == "Fail"
+}
+
+test "a smoothed relay's drive keeps its levels and warnings, and its kick fails either polarity" {
+  set_time_limit(3m)
+  tab = open_with_limits(relay_drive())
+  tab.click("9 samples")
+  enter_limit(tab, "Overshoot Max", "100")
+  expect levels(tab) == ("0", "12") and warnings(tab) == [true, true]
+  expect statistics(tab, 1) == List.filled(3, "53.15 µs")
+  expect statistics(tab, 6) == List.filled(3, "155.6%")
+  expect text_of(tab, ".count.suspects") == "100"
+  tab.click("Low pulses")
+  expect statistics(tab, 1) == List.filled(3, "46.85 µs")
+  expect tab.texts(role(:tab)) == ["Suspects 100", "Runts 0", "Pulses 99"]
 }

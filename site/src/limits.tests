@@ -157,3 +157,9 @@ test "a weak pulse fails the board, though it has no rise time to judge" {
   enter_limit(tab, "Rise time Max", "799 ns")
   expect judgment(tab) == ["Fail", "100", "99 of 99 broke it"]
 }
+
+test "a flat capture has nothing to judge" {
+  tab = open_with_limits(List.filled(100, 1.0))
+  enter_limit(tab, "Width Min", "1 µs")
+  expect judgment(tab) == ["Nothing to judge", "0", "0 of 0 broke it"]
+}

@@ -73,6 +73,13 @@ test "a comma in quotes makes neither a table a wrapped list, nor a wrapped list
   expect read_samples("\"Probe 1, pin 3, top (mV)\"\n{rows}").samples.size == 9
 }
 
+test "over columns that spaces part, semicolons come before commas, and brackets before both" {
+  rows = "0 1 1\n1 1 1\n2 1 1"
+  expect channels_in("t,a;b,c (mV);d\n{rows}") == ["b,c (mV)", "d"]
+  expect read_samples("t,a;b,c (mV);d\n{rows}").samples == [1000, 1000, 1000]
+  expect channels_in("(t, a, b)\n{rows}") == ["Channel 1", "Channel 2"]
+}
+
 fn names_over(headings: Str, row: Str) -> Text {
   channels_in("{headings}\n0{row}\n1{row}\n2{row}").join("|")
 }

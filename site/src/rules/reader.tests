@@ -85,6 +85,16 @@ test "a row with a value missing is refused, whichever channel is read" {
   expect read_samples("t,a,b,c\n0,1,,3\n1,1,2,3", channel: 1) fails ReadError.short_row(2)
 }
 
+fn read_with_fifth_line(line: Str) -> Reading { read_samples("t,a,b\n0,1,1\n1,1,1\n2,1,1\n{line}") }
+
+test "a row with several faults is refused for just one" {
+  expect read_with_fifth_line("x,,1") fails ReadError.not_a_number(5, "x")
+  expect read_with_fifth_line("9,x,") fails ReadError.short_row(5)
+  expect read_with_fifth_line("9,x,1,1") fails ReadError.shifted_row(5)
+  expect read_with_fifth_line("9,x,1") fails ReadError.uneven_times(5)
+  expect read_with_fifth_line("3,1,x").samples == List.filled(4, i32(1_000_000))
+}
+
 test "times may be rounded, but not missing, repeated or out of order" {
   expect read_samples("0,1\n0.3,1\n0.7,1\n1,1").rate == 3.0
   expect read_samples("0,1\n1,1\n2,1\n4,1") fails ReadError.uneven_times(4)
