@@ -1,5 +1,5 @@
 // Samples that are on their way in. The capture on the bench stays until they're accepted.
-import ../rules/reader { Reading, Sheet }
+import ../rules/reader/reader { Reading, Sheet }
 
 const byte_order_mark = "\u{feff}"
 

@@ -1,7 +1,7 @@
 // Writes tables as instruments and spreadsheets do, and reads them back.
 import random
 import ./reader { Reading }
-import ./sample { Sample, to_volts }
+import ../sample { Sample, to_volts }
 import ./sheets { channels_in, read_samples }
 
 table Style     | separator: Str | point: Str {

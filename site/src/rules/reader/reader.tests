@@ -1,4 +1,4 @@
-import ./sample { to_volts }
+import ../sample { to_volts }
 import ./sheets { channels_in, read_samples }
 
 type Voltage = i32 where -1_000_000_000 <= it <= 1_000_000_000

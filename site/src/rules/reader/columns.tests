@@ -1,7 +1,7 @@
 // Writes tables that have text among their channels, and wants each sample from its own cell.
 import random
 import ./reader { ReadError }
-import ./sample { Sample }
+import ../sample { Sample }
 import ./sheets { channels_in, read_samples }
 
 table Style | separator: Str | point: Str {

@@ -3,7 +3,7 @@ import ./cells { Columns, Separator, is_missing, is_numeric, separator_of }
 import ./file_units { TimeUnit, VoltageUnit, read_scaled, time_unit_of, voltage_unit_of }
 import ./heading_line { HeadingLine }
 import ./headings { Heading, list_headings, table_headings }
-import ./sample { Sample, from_volts, max_volts }
+import ../sample { Sample, from_volts, max_volts }
 
 // `rate` comes from the times, if there were any. `is_wrapped` says that several rows of columns
 // became one list.
