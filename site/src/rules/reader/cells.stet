@@ -1,4 +1,4 @@
-// Splits a line into its cells.
+// Cuts a row into its cells. words.stet says how this differs from the other ways to cut a line.
 import ./file_units { voltage_unit_of }
 
 // These are in order of precedence, since a comma may be a decimal mark between the first two.
@@ -8,6 +8,9 @@ pub table Separator | marks: AsciiSet  | padding: AsciiSet | has_decimal_commas:
   comma             | ascii_set(",")   | ascii_set(" \t")  | false
   spaces            | ascii_set(" \t") | ascii_set(" \t")  | false
 }
+
+// Every separator's marks, and what may be left of a line's ending.
+pub const any_separator = ascii_set(" \t\r,;")
 
 // It's the one that follows a row's first number, since a later cell may have any in its text.
 pub fn separator_of(rows: [Text]) -> Separator {
@@ -40,12 +43,12 @@ pub fn Separator.values(self, row: Str) -> List<List<Text>> {
   cells.map(cell => Separator.spaces.split(cell).map(value => unquoted(value)))
 }
 
-const ending = ascii_set(" \t\r,;")
-
 // A row may be in brackets, and may end in another kind of separator.
 fn Separator.bare(self, row: Str) -> Text {
   var end = row.size
-  while end > 0 and ending.has(row[end - 1]) and (self is :spaces or not @marks.has(row[end - 1])) {
+  while end > 0
+      and any_separator.has(row[end - 1])
+      and (self is :spaces or not @marks.has(row[end - 1])) {
     end -= 1
   }
 

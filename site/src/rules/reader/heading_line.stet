@@ -1,5 +1,10 @@
-// Splits a line of headings, but never inside what one heading encloses.
-import ./cells { Separator }
+// Cuts a line of headings, but never inside what one heading encloses. words.stet says how this
+// differs from the other ways to cut a line.
+import ./cells { Separator, any_separator }
+import ./words { words_of }
+
+// The marks of each separator but spaces, which a heading often has of its own.
+pub const sure_marks = ascii_set(",;\t")
 
 // `is_enclosed` has an entry for each byte of the text. Quotes and brackets enclose themselves too.
 pub type HeadingLine { pub readonly text: Str, is_enclosed: List<Bool> }
@@ -7,8 +12,9 @@ pub type HeadingLine { pub readonly text: Str, is_enclosed: List<Bool> }
 pub fn HeadingLine.new(text: Str) -> HeadingLine { HeadingLine { text, is_enclosed: quoted(text) } }
 
 // Over columns that spaces part, round brackets enclose their commas and semicolons, as quotes do.
+// A # that makes the line a comment is no part of the first heading.
 pub fn HeadingLine.over(text: Str, between_cells: Separator) -> HeadingLine {
-  var line = HeadingLine(text)
+  var line = HeadingLine(text.trim_prefix("#"))
   if between_cells is :spaces {
     for (opening, closing) in line.bracketed_marks() {
       line.is_enclosed[opening..=closing].fill(true)
@@ -39,8 +45,16 @@ pub fn HeadingLine.is_paired_quote(self, at: Int) -> Bool {
   @text.get(at) == '"' and @is_enclosed[at]
 }
 
+// Whether it could be just this many headings, of one word each or with sure marks between them.
+// That's a rough count, to tell whether the rows below are a table at all.
+pub fn HeadingLine.may_have(self, count: Size) -> Bool {
+  masked = @masked()
+  count == words_of(masked).size
+    or count == masked.split_in(sure_marks).count(field => not field.is_blank())
+}
+
 // The text, with an underscore for each comma and semicolon that belongs to a heading.
-pub fn HeadingLine.masked(self) -> Text {
+fn HeadingLine.masked(self) -> Text {
   var bytes = @text.bytes.list()
   for at, edit byte in bytes {
     if @is_enclosed[at] and byte is ',' | ';' { byte = '_' }
@@ -67,8 +81,6 @@ fn HeadingLine.bracketed_marks(self) -> List<(Size, Size)> {
 
   pairs
 }
-
-const word_breaks = ascii_set(" \t\r,;")
 
 // Which bytes are between a pair of quotes. Any other quote is just a character.
 fn quoted(text: Str) -> List<Bool> {
@@ -101,7 +113,7 @@ fn may_open_quotes(text: Str, at: Size) -> Bool {
 // The last quote of the word that starts at `first`, which runs on for as long as a quote is open.
 fn closing_quote(text: Str, first: Size) -> Size? {
   var last = first, at = first + 1, is_open = true
-  while at < text.size and (is_open or not word_breaks.has(text[at])) {
+  while at < text.size and (is_open or not any_separator.has(text[at])) {
     if text[at] == '"' {
       is_open = not is_open
       last = at
@@ -110,6 +122,6 @@ fn closing_quote(text: Str, first: Size) -> Size? {
     at += 1
   }
 
-  opens_another = not is_open and word_breaks.has(text[last - 1]) and last + 1 < at
+  opens_another = not is_open and any_separator.has(text[last - 1]) and last + 1 < at
   if is_open or opens_another { none } else { last }
 }

@@ -1,6 +1,6 @@
 // Matches a line of headings to the columns under it.
 import ./cells { Columns, Separator }
-import ./heading_line { HeadingLine }
+import ./heading_line { HeadingLine, sure_marks }
 
 // `unit` is whatever is in the round or square brackets at the heading's end, and `name` is what
 // comes before them.
@@ -44,14 +44,14 @@ pub fn table_headings(lines: [Text], columns: Columns) -> List<Heading> {
 }
 
 fn headings_over(line: Str, columns: Columns) -> List<Heading> {
-  fields = fields_over(HeadingLine.over(line.trim_prefix("#"), columns.separator), columns)
+  fields = fields_over(HeadingLine.over(line, columns.separator), columns)
   List.filled_by(columns.filled.size, column => Heading(fields.get(column) else ""))
 }
 
 // A list has no columns to match, so these are all the headings on the last line that isn't blank.
 pub fn list_headings(lines: [Text]) -> List<Heading> {
   line = last_filled(lines)
-  HeadingLine(line).split_where(at => line[at] is ',' | ';' | '\t').map(field => Heading(field))
+  HeadingLine(line).split_where(at => sure_marks.has(line[at])).map(field => Heading(field))
 }
 
 fn last_filled(lines: [Text]) -> Text { lines.last_where(line => is_filled(line)) else "" }

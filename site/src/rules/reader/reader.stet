@@ -3,6 +3,7 @@ import ./cells { Columns, Separator, is_missing, is_numeric, separator_of }
 import ./file_units { TimeUnit, VoltageUnit, read_scaled, time_unit_of, voltage_unit_of }
 import ./heading_line { HeadingLine }
 import ./headings { Heading, list_headings, table_headings }
+import ./words { has_word_break, is_comment, starts_with_number, words_of }
 import ../sample { Sample, from_volts, max_volts }
 
 // `rate` comes from the times, if there were any. `is_wrapped` says that several rows of columns
@@ -32,8 +33,6 @@ pub table ReadError.message(self) -> Text {
   :shifted_row(line)        => "Line {line} doesn't have its values in the same columns as the first row."
   :uneven_times(line)       => "Line {line}: the first column is read as times, which have to rise in even steps."
 }
-
-const word_breaks = ascii_set(" \t\r,;\"[]")
 
 // This many rows are enough to tell whether the first column is times.
 const rows_to_inspect = 20
@@ -94,7 +93,7 @@ fn sheet_of(take lines: List<Text>) -> Sheet {
   has_several_rows = rows[1..].any(row => starts_with_number(row))
   is_table = has_several_rows
     and (numbers == 2
-      or lines[..first].any(line => is_heading_for(line, numbers, separator))
+      or lines[..first].any(line => HeadingLine.over(line, separator).may_have(numbers))
       or keeps_rising(opening, separator, lapses: 1)
       or keeps_rising(spread, separator, lapses: 0)
       or columns.filled.any(place => is_text(cells, place)))
@@ -141,13 +140,6 @@ fn Sheet.heading_lines(self) -> List<Text> {
   @lines[..@first].filter(line => not words_of(line).all(is_missing))
 }
 
-// A heading may be several words, as in "CH1 (V)".
-fn is_heading_for(line: Str, columns: Size, separator: Separator) -> Bool {
-  names = HeadingLine.over(line.trim_prefix("#"), separator).masked()
-  fields = names.replace(";", ",").replace("\t", ",").split(',').list()
-  columns == words_of(names).size or columns == fields.count(field => not field.is_blank())
-}
-
 // Whether the first column rises in most of its steps, and fails to in no more than `lapses`.
 fn keeps_rising(rows: [Text], separator: Separator, lapses: Size) -> Bool {
   firsts = rows.filter_map(
@@ -190,7 +182,7 @@ fn Sheet.read_voltages(self) -> Reading {
 // A list's row, with an empty value for each that it lacks. That leaves out what follows a
 // separator that ends the line, and any columns at the sides that are empty throughout.
 fn Sheet.values_in(self, row: Str) -> List<Text> {
-  if row.find_in(word_breaks) is none and @layout is :one_column { return [row] }
+  if not has_word_break(row) and @layout is :one_column { return [row] }
   var cells = @columns.separator.values(row)
   if cells[cells.size - 1].is_empty() { _ = cells.pop() }
   has_value = cells.map(values => values.any(value => not value.is_empty()))
@@ -268,22 +260,6 @@ fn first_adrift(stamps: [Stamp], step: F64) -> Int? {
   }
 
   none
-}
-
-// A row may start with # too, if its first value is a spreadsheet's error.
-fn is_comment(line: Str) -> Bool {
-  line.starts_with("#") and not words_of(line).all(word => is_missing(word) or is_numeric(word))
-}
-
-// Whatever lies between spaces, brackets, quotes or separators of any kind.
-fn words_of(line: Str) -> List<Str> {
-  line.split_in(word_breaks).filter(word => not word.is_empty())
-}
-
-// A typographic minus is refused later, so that its row isn't skipped as a heading.
-fn starts_with_number(line: Str) -> Bool {
-  first = words_of(line).first_where(word => not is_missing(word)) else return false
-  not is_comment(line) and first.trim_prefix("\u{2212}").to_float() is not none
 }
 
 fn Sheet.number_in(self, cell: Str, power: Int, line: Int) -> F64 {
