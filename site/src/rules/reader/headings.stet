@@ -59,31 +59,41 @@ fn last_filled(lines: [Text]) -> Text { lines.last_where(line => is_filled(line)
 // A spreadsheet writes a blank line as just its commas.
 fn is_filled(text: Str) -> Bool { not text.trim_prefix("#").trim_chars(padding).is_empty() }
 
+// The tries are in README.md's order: a separator that fits, spaces, and then one that doesn't fit.
 fn fields_over(line: HeadingLine, columns: Columns) -> List<Text> {
-  used = Separator.all.filter(it => it is not :spaces and line.split(it).size > 1)
+  in_line = Separator.all.filter(it => it is not :spaces and line.split(it).size > 1)
+  if first_fitting(in_line, line, columns) is some(it) { return split_at(it, line, columns) }
+  if split_at_spaces(line, columns) is some(fields) { return fields }
+  if in_line.first() is some(it) { split_at(it, line, columns) } else { [line.text] }
+}
 
-  // Over columns that spaces part, a comma or a semicolon may just be in a heading's name.
-  if columns.separator is :spaces and used.any(it => it is not :tab) {
-    if used.first_where(it => gives_one_each(it, line, columns)) is some(fitting) {
-      return split_at(fitting, line, columns)
-    }
-
-    if split_at_spaces(line, columns) is some(fields) { return fields }
-  }
-
-  match used.first_where(it => it == columns.separator) else used.first() {
-    some(separator) => split_at(separator, line, columns)
-    none => split_at_spaces(line, columns) else [line.text]
+// Over columns that spaces part, a comma or a semicolon may just be in a heading's name, so it has
+// to give a heading for each column. Otherwise any separator fits, and the rows' own fits best.
+fn first_fitting(in_line: [Separator], line: HeadingLine, columns: Columns) -> Separator? {
+  if columns.separator is :spaces and in_line.any(it => it is :comma | :semicolon) {
+    in_line.first_where(it => gives_one_each(it, line, columns))
+  } else if in_line.has(columns.separator) {
+    columns.separator
+  } else {
+    in_line.first()
   }
 }
 
-// A heading may be blank. But if the line has wide gaps, a separator that ends it is just a stray.
+// A blank field may be a blank heading, or may come from a stray separator. Any reading will do.
 fn gives_one_each(separator: Separator, line: HeadingLine, columns: Columns) -> Bool {
   fields = line.split(separator)
+
+  // Every blank is a stray, as in "t,,a,b," over three columns.
+  fits_without_blanks = fields.count(field => not field.is_empty()) == columns.filled.size
+
+  // Only the blanks after the last name are strays, as in "t,,b,".
+  fits_to_last_name = fields.find_last_where(field => not field.is_empty()) == columns.count - 1
+
+  // None is a stray, as in "t,a,". But a separator that ends a line with wide gaps always is.
   has_stray_end = fields.last() == "" and line.text.trim().contains("  ")
-  fields.count(field => not field.is_empty()) == columns.filled.size
-    or fields.find_last_where(field => not field.is_empty()) == columns.count - 1
-    or (fields.size == columns.count and not has_stray_end)
+  fits_with_blanks = fields.size == columns.count and not has_stray_end
+
+  fits_without_blanks or fits_to_last_name or fits_with_blanks
 }
 
 fn split_at(separator: Separator, line: HeadingLine, columns: Columns) -> List<Text> {
