@@ -32,7 +32,7 @@ test "a list that lacks a value is refused with its line" (seed: u32) {
   // An empty last cell would be just a separator that ends its line.
   if width > 1 and at % width == width - 1 and blank.is_blank() { at -= 1 }
   cells[at] = blank
-  expect read_samples(written(cells, width, edit rng)) fails ReadError.short_row(2 + at / width)
+  expect read_samples(written(cells, width, edit rng)) fails ReadError.missing_value(2 + at / width)
 }
 
 test "what's missing before the first sample or after the last changes nothing" (seed: u32) {

@@ -21,7 +21,7 @@ pub type ReadError =
   | too_few
   | not_a_number(line: Int, cell: Text)
   | out_of_range(line: Int, cell: Text)
-  | short_row(line: Int)
+  | missing_value(line: Int)
   | shifted_row(line: Int)
   | uneven_times(line: Int)
 
@@ -29,7 +29,7 @@ pub table ReadError.message(self) -> Text {
   :too_few                  => "There have to be at least two samples."
   :not_a_number(line, cell) => "Line {line}: “{cell}” isn't a number."
   :out_of_range(line, cell) => "Line {line}: {cell} isn't within ±{max_volts} V."
-  :short_row(line)          => "Line {line} has a value missing."
+  :missing_value(line)      => "Line {line} has a value missing."
   :shifted_row(line)        => "Line {line} doesn't have its values in the same columns as the first row."
   :uneven_times(line)       => "Line {line}: the first column is read as times, which have to rise in even steps."
 }
@@ -169,7 +169,7 @@ fn Sheet.read_voltages(self) -> Reading {
         continue
       }
 
-      if missing_line is some(missing) { fail ReadError.short_row(missing) }
+      if missing_line is some(missing) { fail ReadError.missing_value(missing) }
       samples.push(@sample_in(value, voltage_unit, line))
     }
 
@@ -205,9 +205,9 @@ fn Sheet.read_rows(self, channel: Size) -> Reading {
     (row, line) = (@lines[index], index + 1)
     cells = separator.cells(row)
     if is_comment(row) or cells.all(cell => cell.is_empty()) { continue }
-    if cells.get(time_place) is none | some("") { fail ReadError.short_row(line) }
+    if cells.get(time_place) is none | some("") { fail ReadError.missing_value(line) }
     time = @number_in(cells[time_place], time_unit.power, line)
-    if needed.any(it => cells.get(it) is none | some("")) { fail ReadError.short_row(line) }
+    if needed.any(it => cells.get(it) is none | some("")) { fail ReadError.missing_value(line) }
 
     // A row with a cell more or less is trusted only if its numbers have stayed in their columns.
     if cells.size != @columns.count and places_where([copy cells], is_numeric) != first_numbers {

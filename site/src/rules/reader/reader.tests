@@ -80,16 +80,16 @@ test "only a table has channels, and a column of words isn't one" {
 test "a row with a value missing is refused, whichever channel is read" {
   channel = each(0, 1)
   text = "t,a,b\n0,1,2\n{each("1,,2", "1,1,")}\n2,1,2"
-  expect read_samples(text, channel: channel) fails ReadError.short_row(3)
-  expect read_samples("t,a,b\n0,1,\n1,1,2", channel: 1) fails ReadError.short_row(2)
-  expect read_samples("t,a,b,c\n0,1,,3\n1,1,2,3", channel: 1) fails ReadError.short_row(2)
+  expect read_samples(text, channel: channel) fails ReadError.missing_value(3)
+  expect read_samples("t,a,b\n0,1,\n1,1,2", channel: 1) fails ReadError.missing_value(2)
+  expect read_samples("t,a,b,c\n0,1,,3\n1,1,2,3", channel: 1) fails ReadError.missing_value(2)
 }
 
 fn read_with_fifth_line(line: Str) -> Reading { read_samples("t,a,b\n0,1,1\n1,1,1\n2,1,1\n{line}") }
 
 test "a row with several faults is refused for just one" {
   expect read_with_fifth_line("x,,1") fails ReadError.not_a_number(5, "x")
-  expect read_with_fifth_line("9,x,") fails ReadError.short_row(5)
+  expect read_with_fifth_line("9,x,") fails ReadError.missing_value(5)
   expect read_with_fifth_line("9,x,1,1") fails ReadError.shifted_row(5)
   expect read_with_fifth_line("9,x,1") fails ReadError.uneven_times(5)
   expect read_with_fifth_line("3,1,x").samples == List.filled(4, i32(1_000_000))
@@ -120,14 +120,14 @@ test "nor are they if its headings have units, or are set apart from it" {
 
 test "times aren't read as voltages because the first row is blank" {
   text = "x-axis,1,2\nsecond,Volt,Volt\n-2e-6,,\n-1e-6,0.1,5\n0,3.3,5\n1e-6,3.3,5"
-  expect read_samples(text) fails ReadError.short_row(3)
+  expect read_samples(text) fails ReadError.missing_value(3)
 }
 
 test "a blank cell doesn't bring in the next channel's voltage" {
-  expect read_samples("t,a,b\n0,,9\n1,0,9\n2,0,9") fails ReadError.short_row(2)
-  expect read_samples("t,a,b\n0,1,\n1,,9\n2,1,") fails ReadError.short_row(3)
+  expect read_samples("t,a,b\n0,,9\n1,0,9\n2,0,9") fails ReadError.missing_value(2)
+  expect read_samples("t,a,b\n0,1,\n1,,9\n2,1,") fails ReadError.missing_value(3)
   expect read_samples("t  a  b\n0     9\n1  0  9\n2  0  9") fails ReadError.shifted_row(3)
-  expect read_samples("t  a  b\n0  0  9\n1     9\n2  0  9") fails ReadError.short_row(3)
+  expect read_samples("t  a  b\n0  0  9\n1     9\n2  0  9") fails ReadError.missing_value(3)
 }
 
 test "a column of values with units is a channel, and is refused" {
@@ -158,7 +158,9 @@ test "a row may be in brackets, or end in any separator" {
 }
 
 test "a decimal comma doesn't split a sample in two, nor does a list's comma join two" {
-  expect read_samples(each("0\n0,02\n3\n3,3", "0,5\t\n1\t3,3\n1,5\t0")) fails ReadError.short_row(1)
+  expect read_samples(
+    each("0\n0,02\n3\n3,3", "0,5\t\n1\t3,3\n1,5\t0")
+  ) fails ReadError.missing_value(1)
   expect read_samples(each("[0,3,0,\n0,3];", "0.0,\t3,\t0,\n0,\t3")).samples
     == [0, 3_000_000, 0, 0, 3_000_000]
 }
@@ -166,14 +168,14 @@ test "a decimal comma doesn't split a sample in two, nor does a list's comma joi
 test "a mistake is refused with its line, and never skipped" {
   expect read_samples("volts\n1\n2\n3µV\n4") fails ReadError.not_a_number(4, "3µV")
   expect read_samples("1\n2000") fails ReadError.out_of_range(2, "2000")
-  expect read_samples("0,1,5\n1,1,5\n2,,5") fails ReadError.short_row(3)
+  expect read_samples("0,1,5\n1,1,5\n2,,5") fails ReadError.missing_value(3)
   expect read_samples(each("", "hello", "5")) fails ReadError.too_few
 }
 
 test "a blank line in a list is a missing value, but a comment or an empty column isn't" {
-  expect read_samples("0\r\n3.3\r\n\r\n# probe moved\r\n0") fails ReadError.short_row(3)
-  expect read_samples("0,0,1,#N/A\n1,1,0") fails ReadError.short_row(1)
-  expect read_samples("0,1,1\n0,,\n0,1,1") fails ReadError.short_row(2)
+  expect read_samples("0\r\n3.3\r\n\r\n# probe moved\r\n0") fails ReadError.missing_value(3)
+  expect read_samples("0,0,1,#N/A\n1,1,0") fails ReadError.missing_value(1)
+  expect read_samples("0,1,1\n0,,\n0,1,1") fails ReadError.missing_value(2)
   text = each("1\n#\n### Moved\n#2\n2", "1,,\n2,,", ",1\n,2", "[\n1,\n2\n]", "1;\n2;", `"1" "2"`)
   expect read_samples(text).samples == [1_000_000, 2_000_000]
 }
