@@ -1,5 +1,6 @@
 // Samples that are on their way in. The capture on the bench stays until they're accepted.
-import ../rules/reader/reader { Reading, Sheet }
+import ../rules/reader/reader { Sheet }
+import ../rules/reader/reading { Reading }
 
 const byte_order_mark = "\u{feff}"
 

@@ -3,7 +3,7 @@ import uploads
 import widgets/dialog
 import ../rules/capture { Capture, read_rate }
 import ../rules/plot { Plot, Scale, columns_in, plot_height, plot_width }
-import ../rules/reader/reader { Reading }
+import ../rules/reader/reading { Reading }
 import ../rules/sample { time_of }
 import ../rules/units
 import ../rules/viewport { Viewport }

@@ -1,6 +1,6 @@
 // Writes tables that have text among their channels, and wants each sample from its own cell.
 import random
-import ./reader { ReadError }
+import ./reading { ReadError }
 import ../sample { Sample }
 import ./sheets { channels_in, read_samples }
 

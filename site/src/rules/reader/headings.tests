@@ -1,6 +1,6 @@
 // Headings that have commas and semicolons of their own.
 import random
-import ./reader { ReadError }
+import ./reading { ReadError }
 import ./sheets { channels_in, read_samples }
 
 const rows_in_t = 10_050

@@ -1,6 +1,6 @@
 // Writes lists of voltages in a column, in a row or wrapped, with and without a value missing.
 import random
-import ./reader { ReadError }
+import ./reading { ReadError }
 import ./sheets { read_samples }
 
 const separators: List<Text> = [",", ", ", ";", "\t"]

@@ -1,38 +1,12 @@
 // Reads samples from text: either plain voltages, or rows that have a time and then their channels.
 import ./cells { Columns, Separator, is_missing, is_numeric, separator_of }
-import ./file_units { TimeUnit, VoltageUnit, read_scaled, time_unit_of, voltage_unit_of }
+import ./file_units { time_unit_of, voltage_unit_of }
 import ./heading_line { HeadingLine }
 import ./headings { Heading, list_headings, table_headings }
+import ./reading { ReadError, Reading, excerpt_of, number_in, sample_in }
+import ./times { Times }
 import ./words { has_word_break, is_comment, starts_with_number, words_of }
-import ../sample { Sample, from_volts, max_volts }
-
-// `rate` comes from the times, if there were any. `is_wrapped` says that several rows of columns
-// became one list.
-pub data Reading {
-  samples: List<Sample>,
-  rate: F64? = none,
-  time_unit: TimeUnit? = none,
-  voltage_unit: VoltageUnit = :volts,
-  heading_lines: Size = 0,
-  is_wrapped: Bool = false,
-}
-
-pub type ReadError =
-  | too_few
-  | not_a_number(line: Int, cell: Text)
-  | out_of_range(line: Int, cell: Text)
-  | missing_value(line: Int)
-  | shifted_row(line: Int)
-  | uneven_times(line: Int)
-
-pub table ReadError.message(self) -> Text {
-  :too_few                  => "There have to be at least two samples."
-  :not_a_number(line, cell) => "Line {line}: “{cell}” isn't a number."
-  :out_of_range(line, cell) => "Line {line}: {cell} isn't within ±{max_volts} V."
-  :missing_value(line)      => "Line {line} has a value missing."
-  :shifted_row(line)        => "Line {line} doesn't have its values in the same columns as the first row."
-  :uneven_times(line)       => "Line {line}: the first column is read as times, which have to rise in even steps."
-}
+import ../sample { Sample }
 
 // This many rows are enough to tell whether the first column is times.
 const rows_to_inspect = 20
@@ -170,7 +144,7 @@ fn Sheet.read_voltages(self) -> Reading {
       }
 
       if missing_line is some(missing) { fail ReadError.missing_value(missing) }
-      samples.push(@sample_in(value, voltage_unit, line))
+      samples.push(sample_in(value, @columns.separator, voltage_unit, line))
     }
 
     if samples.size > earlier + 1 and @layout is :one_column { fail ReadError.shifted_row(line) }
@@ -200,13 +174,13 @@ fn Sheet.read_rows(self, channel: Size) -> Reading {
   voltage_unit = voltage_unit_of(headings[column].unit) else :volts
   first_numbers = places_where([separator.cells(@lines[@first])], is_numeric)
   needed = first_numbers + [time_place, place]
-  var samples = List<Sample>(), times = Times {}, stamps = List<Stamp>()
+  var samples = List<Sample>(), times = Times()
   for index in @first..@lines.size {
     (row, line) = (@lines[index], index + 1)
     cells = separator.cells(row)
     if is_comment(row) or cells.all(cell => cell.is_empty()) { continue }
     if cells.get(time_place) is none | some("") { fail ReadError.missing_value(line) }
-    time = @number_in(cells[time_place], time_unit.power, line)
+    time = number_in(cells[time_place], separator, time_unit.power, line)
     if needed.any(it => cells.get(it) is none | some("")) { fail ReadError.missing_value(line) }
 
     // A row with a cell more or less is trusted only if its numbers have stayed in their columns.
@@ -218,58 +192,12 @@ fn Sheet.read_rows(self, channel: Size) -> Reading {
     if separator is :spaces
         and cells.get(place + 1) is some(next)
         and (voltage_unit_of(next) else voltage_unit) != voltage_unit {
-      fail ReadError.not_a_number(line, "{cells[place].first_bytes(24)} {next}")
+      fail ReadError.not_a_number(line, "{excerpt_of(cells[place])} {next}")
     }
 
-    if not times.add(time) { fail ReadError.uneven_times(line) }
-    samples.push(@sample_in(cells[place], voltage_unit, line))
-    stamps.push(Stamp { line, time })
+    times.add(time, line)
+    samples.push(sample_in(cells[place], separator, voltage_unit, line))
   }
 
-  if first_adrift(stamps, times.mean_step()) is some(line) { fail ReadError.uneven_times(line) }
-  Reading { samples, rate: 1.0 / times.mean_step(), time_unit, voltage_unit, heading_lines: @first }
-}
-
-type Times { count: Int = 0, first: F64 = 0.0, last: F64 = 0.0 }
-
-fn Times.mean_step(self) -> F64 { (@last - @first) / F64(@count - 1) }
-
-// Returns false if the time is out of step. Instruments round their times, so this lets a step be
-// off by nearly half, which still catches a missing row.
-fn Times.add(edit self, time: F64) -> Bool {
-  step = time - @last
-  if not time.is_finite() or (@count >= 1 and step <= 0.0) { return false }
-  if @count >= 2 and not step.is_near(@mean_step(), 0.45 * @mean_step()) { return false }
-  if @count == 0 { @first = time }
-  @last = time
-  @count += 1
-  true
-}
-
-data Stamp { line: Int, time: F64 }
-
-// Steps that are each nearly right can add up. This finds the line by which some stretch of the
-// capture would be measured wrongly, by more than a sample and 1%.
-fn first_adrift(stamps: [Stamp], step: F64) -> Int? {
-  var ahead = 0.0, behind = 0.0
-  for i in 1..stamps.size {
-    gained = (stamps[i].time - stamps[i - 1].time) / step - 1.0
-    ahead = max(0.0, ahead + gained - 0.01)
-    behind = max(0.0, behind - gained - 0.01)
-    if max(ahead, behind) > 1.0 { return stamps[i].line }
-  }
-
-  none
-}
-
-fn Sheet.number_in(self, cell: Str, power: Int, line: Int) -> F64 {
-  read_scaled(@columns.separator.with_point(cell), power)
-    else fail ReadError.not_a_number(line, cell.first_bytes(24))
-}
-
-fn Sheet.sample_in(self, cell: Str, unit: VoltageUnit, line: Int) -> Sample {
-  from_volts(@number_in(cell, unit.power, line)) else {
-    suffix = if unit is :volts { "" } else { " {unit.symbol}" }
-    fail ReadError.out_of_range(line, "{cell.first_bytes(24)}{suffix}")
-  }
+  Reading { samples, rate: times.rate(), time_unit, voltage_unit, heading_lines: @first }
 }

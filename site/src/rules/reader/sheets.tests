@@ -1,5 +1,6 @@
 // What the reader's tests share.
-import ./reader { Reading, Sheet }
+import ./reader { Sheet }
+import ./reading { Reading }
 
 pub fn read_samples(text: Str, channel: Size = 0) -> Reading { Sheet(text).reading(channel) }
 

@@ -1,6 +1,6 @@
 // Writes tables as instruments and spreadsheets do, and reads them back.
 import random
-import ./reader { Reading }
+import ./reading { Reading }
 import ../sample { Sample, to_volts }
 import ./sheets { channels_in, read_samples }
 
