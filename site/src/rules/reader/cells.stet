@@ -107,5 +107,20 @@ pub fn is_numeric(cell: Str) -> Bool {
   digits.to_float() is not none and (unit.is_empty() or voltage_unit_of(unit) is not none)
 }
 
-// A table's rows have `count` cells, and those at the places in `filled` aren't always empty.
+// A column goes by its *place*, which is its position among a row's cells, empty ones included.
+// The first row has `count` cells, and the columns at the places in `filled` aren't always empty.
 pub data Columns { separator: Separator, count: Size, filled: List<Size> }
+
+pub fn has_cell(rows: [List<Text>], place: Size, is_wanted: fn(Str) -> Bool) -> Bool {
+  rows.any(cells => cells.get(place) is some(cell) and is_wanted(cell))
+}
+
+// The places at which some row has such a cell.
+pub fn places_where(rows: [List<Text>], is_wanted: fn(Str) -> Bool) -> List<Size> {
+  var places = List<Size>()
+  for place in 0..(rows.map(cells => cells.size).max() else 0) {
+    if has_cell(rows, place, is_wanted) { places.push(place) }
+  }
+
+  places
+}

@@ -26,8 +26,19 @@ pub fn Heading.label(self, number: Int, all: [Heading]) -> Text {
   if is_own { @text } else { "Channel {number} {@text}" }
 }
 
-// A heading for each column that's filled, from the last of `lines` that isn't blank.
-pub fn table_headings(lines: [Text], columns: Columns) -> List<Heading> {
+pub data HeadedColumn { place: Size, heading: Heading }
+
+// Each column that's filled, with its heading.
+pub fn headed_columns(lines: [Text], columns: Columns) -> List<HeadedColumn> {
+  headings = table_headings(lines, columns)
+  List.filled_by(headings.size, i => HeadedColumn {
+    place: columns.filled[i],
+    heading: headings[i],
+  })
+}
+
+// They come from the last of `lines` that isn't blank.
+fn table_headings(lines: [Text], columns: Columns) -> List<Heading> {
   claim result.size == columns.filled.size
 
   last = lines.find_last_where(line => is_filled(line)) else return headings_over("", columns)

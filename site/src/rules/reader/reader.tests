@@ -1,3 +1,4 @@
+import ./reading { ReadError, Reading }
 import ../sample { to_volts }
 import ./sheets { channels_in, read_samples }
 
