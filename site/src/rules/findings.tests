@@ -1,6 +1,6 @@
 import ./analysis { analyze }
 import ./generator { Pattern, Recipe, generate }
-import ./levels { find_levels }
+import ./level_guess/guess { find_levels }
 import ./pulses { Polarity }
 import ./sample { Sample }
 import ./waves { plain_band, plain_levels, repeated, wave }

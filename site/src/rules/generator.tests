@@ -1,4 +1,4 @@
-import ./levels { find_levels }
+import ./level_guess/guess { find_levels }
 import ./sample { to_volts }
 
 test "a capture has the size and the levels that were asked for" {

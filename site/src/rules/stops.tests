@@ -1,5 +1,6 @@
 import ./analysis { analyze }
-import ./levels { BandSetting, find_levels }
+import ./level_guess/guess { find_levels }
+import ./levels { BandSetting }
 import ./pulses { Polarity }
 import ./waves { repeated, wave }
 

@@ -9,12 +9,13 @@ import ../rules/gauge { Gauge }
 import ../rules/generator { Recipe, generate }
 import ../rules/histogram { Bin }
 import ../rules/judging { judge }
-import ../rules/levels { BandSetting, find_levels }
+import ../rules/level_guess/guess { find_levels }
+import ../rules/level_guess/smoothed_levels { levels_when_smoothed }
+import ../rules/levels { BandSetting }
 import ../rules/own_levels { OwnLevels, levels_in_use }
 import ../rules/plot { columns_in, usual_range }
 import ../rules/pulses { Polarity }
 import ../rules/sample { Ticks }
-import ../rules/smoothed_levels { levels_when_smoothed }
 import ../rules/smoothing { Smoothing, smoothed }
 import ../rules/spikes { Spikes, find_spikes }
 import ../rules/stops { typical_pulse }

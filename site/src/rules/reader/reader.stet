@@ -1,8 +1,7 @@
 // Reads samples from text: either plain voltages, or rows that have a time and then their channels.
 //
-// lines.stet parts the headings from the rows, and layout.stet guesses what those are. That's done
-// once for a file. Then table.stet reads whichever channel is chosen, or voltage_list.stet the
-// list.
+// Once for each file, lines.stet parts the headings from the rows, and layout.stet guesses what the
+// rows are. Then table.stet reads whichever channel is chosen, or voltage_list.stet reads the list.
 import ./layout { Layout, layout_of }
 import ./lines { Lines }
 import ./reading { Reading }

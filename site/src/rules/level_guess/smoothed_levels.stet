@@ -1,6 +1,6 @@
 // Smooth keeps the levels that Off finds, unless noise hid them.
-import ./levels { FoundLevels, find_levels }
-import ./sample { Sample }
+import ./guess { FoundLevels, find_levels }
+import ../sample { Sample }
 
 // `off` is what's found in the `captured` samples.
 pub fn levels_when_smoothed(

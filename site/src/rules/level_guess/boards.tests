@@ -1,8 +1,8 @@
 // Draws boards whose levels are known, captures them as a scope would, and looks for the levels.
 import math { tau }
 import random
-import ./levels { FoundLevels, find_levels }
-import ./sample { from_volts, to_volts }
+import ./guess { FoundLevels, find_levels }
+import ../sample { from_volts, to_volts }
 
 type Shape = clock | fast_clock | sine | strobe | narrow_strobe
 

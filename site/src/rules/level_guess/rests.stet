@@ -1,8 +1,8 @@
 // Finds where a signal rests longest, and tells that from the voltages that it only passes through.
 import random
 import ./crowds { Crowd, crowds_in }
-import ./levels { Levels, are_apart }
-import ./sample { Sample }
+import ../levels { Levels, are_apart }
+import ../sample { Sample }
 
 // `rests_elsewhere` says that it rests at three voltages or more, each for over a twentieth of the
 // capture.

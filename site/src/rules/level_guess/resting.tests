@@ -1,8 +1,9 @@
 // Draws signals that rest at known voltages for known times.
 import random
-import ./levels { Levels, find_levels }
-import ./sample { Sample }
-import ./waves { repeated, wave }
+import ./guess { find_levels }
+import ../levels { Levels }
+import ../sample { Sample }
+import ../waves { repeated, wave }
 
 const volt = 1_000_000
 

@@ -1,4 +1,4 @@
-import ./sample { Sample }
+import ../sample { Sample }
 
 const digit_bits = 11
 const digit_values = 1 << digit_bits

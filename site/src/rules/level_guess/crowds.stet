@@ -1,6 +1,6 @@
 // Finds the voltages at which sorted samples gather.
-import ./edges { Direction }
-import ./sample { Sample }
+import ../edges { Direction }
+import ../sample { Sample }
 
 // The samples in some range of voltages, in order.
 pub type Crowd { samples: [Sample] }

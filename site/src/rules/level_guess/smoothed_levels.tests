@@ -1,8 +1,8 @@
 import math { tau }
 import random
-import ./capture { Capture }
-import ./sample { from_volts, to_volts }
-import ./smoothing { Smoothing, smoothed }
+import ../capture { Capture }
+import ../sample { from_volts, to_volts }
+import ../smoothing { Smoothing, smoothed }
 
 // The levels with Off, and with this choice of Smooth.
 fn before_and_after(volts: [F64], smoothing: Smoothing) -> (FoundLevels?, FoundLevels?) {
