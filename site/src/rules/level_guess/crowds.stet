@@ -1,9 +1,9 @@
 // Finds the voltages at which sorted samples gather.
-import ../edges { Direction }
+import ./proportions { trimmed_ends }
 import ../sample { Sample }
 
 // The samples in some range of voltages, in order.
-pub type Crowd { samples: [Sample] }
+pub type Crowd { pub readonly samples: [Sample] }
 
 pub fn Crowd.new(sorted: [Sample], low: Int, high: Int) -> Crowd {
   from = sorted.partition_point(sample => sample < low)
@@ -62,15 +62,18 @@ fn commonest(sorted: [Sample]) -> Sample {
   sorted[best]
 }
 
-// `usual` may be the height of runts that share one of a digitizer's codes, where more pulses
-// straddle two. So this gives the largest crowd's voltage instead, if that's further `outward`.
-pub fn past_runts(side: [Sample], usual: Sample, outward: Direction, swing: Int) -> Sample {
-  (near, width) = (Crowd(side, usual - swing, usual + swing), swing / 10)
-  crowds = crowds_in(near.samples, near.lowest(), near.highest(), width)
-  largest = crowds.max_by(
-    crowd => (crowd.size(), Int(crowd.lowest()) - crowd.highest(), outward.upright(crowd.lowest()))
-  ) else panic("`usual` is in one")
+// The range of voltages that the middle half of the samples covers.
+pub fn scatter(sorted: [Sample]) -> Int {
+  (bottom, top) = trimmed_ends(sorted, sorted.size / 4)
+  Int(top) - bottom
+}
 
-  is_beyond = outward.upright(largest.lowest()) > outward.upright(usual)
-  if is_beyond and not largest.is_within(width / 2, usual) { largest.voltage() } else { usual }
+// Whether there are this many different voltages from `low` to `high`.
+pub fn has_voltages(sorted: [Sample], low: Int, high: Int, count: Size) -> Bool {
+  var voltage = low - 1
+  for _ in 0..count {
+    voltage = Int(sorted.get(sorted.partition_point(sample => sample <= voltage)) else return false)
+  }
+
+  voltage <= high
 }

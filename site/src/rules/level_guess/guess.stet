@@ -1,7 +1,22 @@
-// Finds the two voltages at which a digital signal usually rests.
-import ./crowds { most_usual, past_runts }
+// Guesses the two voltages at which a digital signal usually rests. None of this is proved.
+//
+// A few samples that are far from the rest may be glitches, or they may be the only pulses. So the
+// guess is made several times, with fewer and fewer of them trimmed off. These are its steps:
+//
+// 1. Trim a twentieth of the samples from each end of their range (proportions.stet).
+// 2. Take the usual voltage on each side of the middle. If that's the height of some runts, take
+//    that of the good pulses beyond them (sides.stet).
+// 3. If the signal also rests at other voltages, take the two longest rests instead (rests.stet).
+// 4. If neither step gave levels, take the extremes of a wave, such as a sine (extremes.stet).
+// 5. Repeat steps 2 and 3 with each smaller trim. Each new candidate takes the place of the best so
+//    far if it beats it.
+// 6. If there's no candidate at all, take the lowest and highest samples.
+import ./crowds { has_voltages }
+import ./extremes { extremes_of_wave }
+import ./proportions { trims_for }
 import ./radix { radix_sorted }
 import ./rests { longest_rests }
+import ./sides { usual_sides }
 import ../levels { Levels, are_apart }
 import ../sample { Sample }
 
@@ -10,23 +25,19 @@ import ../sample { Sample }
 pub data FoundLevels { levels: Levels, is_clear: Bool, rests_elsewhere: Bool = false }
 
 // Returns none if the signal is flat, or very nearly.
-//
-// A few samples that are far from the rest may be a spike, or they may be the only pulses. So this
-// first ignores a twentieth at each end, and then fewer and fewer, and keeps the likeliest answer.
 pub fn find_levels(samples: [Sample]) -> FoundLevels? {
   sorted = radix_sorted(samples)
   (lowest, highest) = (try sorted.first(), try sorted.last())
   if not are_apart(lowest, highest) { return none }
 
-  var ignored = sorted.size.ceil_div(20)
-  var best = candidate_ignoring(ignored, samples, sorted, 0)
+  trims = trims_for(sorted)
+  var best = candidate_for(trims[0], samples, sorted, 0)
   if best is none and extremes_of_wave(sorted) is some(levels) {
     best = Candidate(levels, samples, sorted, is_clear: false)
   }
 
-  while ignored > 0 {
-    ignored /= 10
-    outer = candidate_ignoring(ignored, samples, sorted, best?.levels.swing() else 0) else continue
+  for trim in trims[1..] {
+    outer = candidate_for(trim, samples, sorted, best?.levels.swing() else 0) else continue
     if best.map(inner => outer.beats(inner)) else true { best = outer }
   }
 
@@ -38,65 +49,15 @@ pub fn find_levels(samples: [Sample]) -> FoundLevels? {
 }
 
 // `inner_swing` is that of the best answer so far, which this one treats as a baseline's noise.
-fn candidate_ignoring(
-  ignored: Size,
-  samples: [Sample],
-  sorted: [Sample],
-  inner_swing: Int,
-) -> Candidate? {
-  sides = clear_levels(sorted, ignored)
-  rests = longest_rests(samples, sorted, min(ignored, sorted.size / 20), inner_swing, sides)
+fn candidate_for(trim: Size, samples: [Sample], sorted: [Sample], inner_swing: Int) -> Candidate? {
+  sides = usual_sides(sorted, trim)
+  rests = longest_rests(samples, sorted, trim, inner_swing, sides)
     else return Candidate(try sides, samples, sorted)
   Candidate {
     ..Candidate(rests.levels, samples, sorted),
     is_scattered: sides is none,
     rests_elsewhere: rests.rests_elsewhere,
   }
-}
-
-// Returns none unless the samples on each side of the middle are bunched well away from the others.
-fn clear_levels(sorted: [Sample], ignored: Size) -> Levels? {
-  middle = (Int(sorted[ignored]) + Int(sorted[sorted.size - 1 - ignored])).floor_div(2)
-  split = sorted.partition_point(sample => sample <= middle)
-  if min(split, sorted.size - split) <= ignored { return none }
-  (below, above) = (sorted[..split], sorted[split..])
-  (low, high) = (most_usual(below), most_usual(above))
-  swing = Int(high) - low
-  if not are_apart(low, high) or swing <= 2 * (scatter(below) + scatter(above)) { return none }
-  Levels {
-    low: past_runts(below, low, :falling, swing),
-    high: past_runts(above, high, :rising, swing),
-  }
-}
-
-fn scatter(sorted: [Sample]) -> Int {
-  quarter = sorted.size / 4
-  Int(sorted[sorted.size - 1 - quarter]) - Int(sorted[quarter])
-}
-
-// A sine or a ramp fills its range, so whatever is far outside that is a glitch. Returns none for
-// noise, which thins out instead, or has too few voltages to tell.
-fn extremes_of_wave(sorted: [Sample]) -> Levels? {
-  ignored = sorted.size / 20
-  (bottom, top) = (Int(sorted[ignored]), Int(sorted[sorted.size - 1 - ignored]))
-  if 2 * scatter(sorted) <= top - bottom or not has_voltages(sorted, bottom, top, 16) {
-    return none
-  }
-
-  margin = (top - bottom) / 16
-  low = sorted[sorted.partition_point(sample => sample < bottom - margin)]
-  high = sorted[sorted.partition_point(sample => sample <= top + margin) - 1]
-  if are_apart(low, high) { Levels { low, high } } else { none }
-}
-
-// Whether there are this many different voltages from `low` to `high`.
-fn has_voltages(sorted: [Sample], low: Int, high: Int, count: Size) -> Bool {
-  var voltage = low - 1
-  for _ in 0..count {
-    voltage = Int(sorted.get(sorted.partition_point(sample => sample <= voltage)) else return false)
-  }
-
-  voltage <= high
 }
 
 // `visits` is how often the signal goes to the rarer level. It's steady if it stays there for three

@@ -1,6 +1,7 @@
 // Finds where a signal rests longest, and tells that from the voltages that it only passes through.
 import random
 import ./crowds { Crowd, crowds_in }
+import ./proportions { brief_count, trimmed_ends, width_within }
 import ../levels { Levels, are_apart }
 import ../sample { Sample }
 
@@ -8,23 +9,25 @@ import ../sample { Sample }
 // capture.
 pub data LongestRests { levels: Levels, rests_elsewhere: Bool }
 
-// A rest has to take more than `brief` samples. Voltages count as one if they're within
-// `least_width`, or within a tenth of their span, which leaves out `brief` samples at each end.
-//
 // `sides` are the usual voltages below and above the middle, if those are clear. Returns none if
 // there's nothing to add to them.
+//
+// A rest has to take more samples than are trimmed. Voltages count as one if they're within a tenth
+// of the trimmed span, or within `least_width`.
 pub fn longest_rests(
   samples: [Sample],
   sorted: [Sample],
-  brief: Size,
+  most_trim: Size,
   least_width: Int,
   sides: Levels?,
 ) -> LongestRests? {
-  (bottom, top) = (sorted[brief], sorted[sorted.size - 1 - brief])
+  // The first trim was rounded up, but whatever is more than brief may be a rest.
+  trim = min(most_trim, brief_count(samples))
+  (bottom, top) = trimmed_ends(sorted, trim)
   span = max(Int(top) - bottom, sides?.swing() else 0)
-  width = max(span / 10, least_width)
+  width = max(width_within(span), least_width)
   usual: List<Sample> = if sides is some(both) { [both.low, both.high] } else { [] }
-  crowds = distinct_crowds(crowds_in(sorted, bottom, top, width), sorted, brief, width)
+  crowds = distinct_crowds(crowds_in(sorted, bottom, top, width), sorted, trim, width)
   if crowds.size < 2 or crowds.all(crowd => usual.any(side => crowd.is_within(0, side))) {
     return none
   }
@@ -42,17 +45,17 @@ pub fn longest_rests(
   if not are_apart(low, high) { return none }
   LongestRests {
     levels: Levels { low, high },
-    rests_elsewhere: rests.count(rest => 20 * rest.size() > samples.size) >= 3,
+    rests_elsewhere: rests.count(rest => rest.size() > brief_count(samples)) >= 3,
   }
 }
 
 // A slope has as many samples beside any part of it, and a sine's crest has over a quarter as many.
-fn distinct_crowds(crowds: [Crowd], sorted: [Sample], brief: Size, width: Int) -> List<Crowd> {
+fn distinct_crowds(crowds: [Crowd], sorted: [Sample], trim: Size, width: Int) -> List<Crowd> {
   var distinct = List<Crowd>()
   for crowd in crowds {
     (lowest, highest) = (Int(crowd.lowest()), Int(crowd.highest()))
     overlaps = distinct.any(other => other.lowest() <= highest and lowest <= other.highest())
-    if crowd.size() <= brief or overlaps { continue }
+    if crowd.size() <= trim or overlaps { continue }
     below = Crowd(sorted, lowest - 2 * width / 3, lowest - 1)
     above = Crowd(sorted, highest + 1, highest + 2 * width / 3)
     if 6 * max(below.size(), above.size()) <= crowd.size() { distinct.push(crowd) }
