@@ -1,5 +1,6 @@
 // What the histogram shows. The bench doesn't read this, so no zoom can change a measurement.
 import ./bench
+import ./signal
 import ./tour
 import ../rules/histogram { Bin }
 import ../rules/histogram_zoom { Zoom, can_zoom_in }
@@ -8,7 +9,7 @@ import ../rules/measures { Measure }
 pub var zoom = Zoom.whole(:width)
 
 pub live measure = @zoom.measure()
-pub live bars = @zoom.bars(bench.findings.pulses, bench.capture)
+pub live bars = @zoom.bars(bench.findings.pulses, signal.shown)
 pub live outside = @zoom.outside_count(bench.findings.pulses)
 
 // The list may still be narrowed to a bar of another measure or zoom, which doesn't count.
@@ -19,7 +20,7 @@ pub live chosen: Bin? = if @bars.any(bar => bar.count > 0 and tour.bin == @zoom.
 }
 
 pub live is_zoomable =
-  @chosen is some(bin) and can_zoom_in(bin, bench.findings.pulses, bench.capture)
+  @chosen is some(bin) and can_zoom_in(bin, bench.findings.pulses, signal.shown)
 
 pub fn choose_measure(wanted: Measure) {
   if wanted != @measure { @zoom = :whole(wanted) }

@@ -1,25 +1,26 @@
 // What part of the capture the screen shows.
 import ./bench
-import ../rules/plot { Plot, Scale, columns_in }
+import ./raw_spikes
+import ./signal
+import ../rules/plot { Plot, Scale, columns_in, usual_range }
 import ../rules/sample { Ticks }
 
 pub var viewport = bench.whole_view
 
 // A Viewport stays within its own length, so that has to be this capture's.
-tested claim @viewport.length == bench.capture.length()
+tested claim @viewport.length == signal.shown.length()
 
-pub live columns = columns_in(bench.capture.samples, @viewport)
+pub live columns = columns_in(signal.shown.samples, @viewport)
 
-// The captured spikes stand out of a smoothed trace, and mustn't be off the screen.
-live covered = if bench.smoothing is :off {
-  @columns
-} else {
-  @columns + columns_in(bench.captured.samples, @viewport)
-}
+// Raw spikes stand out of a smoothed trace, so both of these leave room for the raw samples.
+pub live voltage_range =
+  usual_range(raw_spikes.columns(bench.whole_view, bench.whole_columns), bench.levels)
+
+live covered = @columns + raw_spikes.columns(@viewport, @columns)
 
 pub live plot = Plot {
   viewport: @viewport,
-  scale: Scale.covering(@covered, bench.voltage_range.0, bench.voltage_range.1),
+  scale: Scale.covering(@covered, @voltage_range.0, @voltage_range.1),
 }
 
 pub fn show_all() { @viewport = bench.whole_view }

@@ -3,6 +3,7 @@ import ./chart
 import ./criteria { Way }
 import ./cursors
 import ./display
+import ./signal
 import ./tour
 import ../rules/capture { Capture }
 import ../rules/levels { BandSetting }
@@ -13,7 +14,8 @@ import ../rules/smoothing { Smoothing }
 
 // Puts a capture on the bench, and forgets whatever was about the last one.
 pub fn open(take capture: Capture) {
-  bench.load(capture)
+  signal.load(capture)
+  bench.set_levels(none)
   chart.show_whole()
   cursors.clear()
   display.show_all()
@@ -41,8 +43,8 @@ pub fn choose_band(band: BandSetting) {
 }
 
 pub fn choose_smoothing(smoothing: Smoothing) {
-  if smoothing == bench.smoothing { return }
-  bench.set_smoothing(smoothing)
+  if smoothing == signal.smoothing { return }
+  signal.set_smoothing(smoothing)
   chart.show_whole()
 }
 

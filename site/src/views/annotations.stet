@@ -4,18 +4,20 @@ import ../rules/plot { Plot }
 import ../rules/spike_marks { brightness_of, stems_of, tips_of }
 import ../state/bench
 import ../state/display
+import ../state/raw_spikes
+import ../state/signal
 import ../state/tour
 
 live ghost = match (bench.typical, tour.selected) {
   (some(typical), some(finding)) if is_worth_comparing(finding, typical, display.viewport) =>
-    ghost_outline(bench.capture.samples, display.plot, typical, finding)
+    ghost_outline(signal.shown.samples, display.plot, typical, finding)
   else => ""
 }
 
 live odd_pulses = bench.findings.suspects.filter(suspect => not suspect.is_runt_or_dip())
 live runts_and_dips = bench.findings.suspects.filter(suspect => suspect.is_runt_or_dip())
 
-live plain_tips = tips_of(bench.captured.samples, display.plot, bench.spikes.plain)
+live plain_tips = tips_of(signal.raw.samples, display.plot, raw_spikes.by_color.plain)
 live brightness = brightness_of(@plain_tips, display.plot)
 
 pub view Ghost() {
@@ -24,8 +26,8 @@ pub view Ghost() {
 
 // From far out a busy trace is a solid band, and these colors are what shows inside it.
 pub view SuspectTraces(plot: Plot) {
-  odd = outline_of_each(bench.capture.samples, plot, @odd_pulses)
-  runts = outline_of_each(bench.capture.samples, plot, @runts_and_dips)
+  odd = outline_of_each(signal.shown.samples, plot, @odd_pulses)
+  runts = outline_of_each(signal.shown.samples, plot, @runts_and_dips)
 
   <path class="trace suspect odd" d={odd}/>
   <path class="trace suspect runt" d={runts}/>
@@ -33,7 +35,7 @@ pub view SuspectTraces(plot: Plot) {
 }
 
 pub view SpikeStems() {
-  stems = stems_of(bench.captured.samples, display.plot, bench.spikes.plain)
+  stems = stems_of(signal.raw.samples, display.plot, raw_spikes.by_color.plain)
 
   <path
     id="spikes"
@@ -44,11 +46,11 @@ pub view SpikeStems() {
 }
 
 pub view SpikeTips() {
-  (samples, plot) = (bench.captured.samples[..], display.plot)
+  (samples, plot) = (signal.raw.samples[..], display.plot)
 
   <g class="spike tips">
-    <path id="runt-tips" d={plot.bars(tips_of(samples, plot, bench.spikes.runt))}/>
-    <path id="odd-tips" d={plot.bars(tips_of(samples, plot, bench.spikes.odd))}/>
+    <path id="runt-tips" d={plot.bars(tips_of(samples, plot, raw_spikes.by_color.runt))}/>
+    <path id="odd-tips" d={plot.bars(tips_of(samples, plot, raw_spikes.by_color.odd))}/>
     <path id="plain-tips" stroke-opacity={0.2 + 0.8 * @brightness} d={plot.bars(@plain_tips)}/>
   </g>
 }

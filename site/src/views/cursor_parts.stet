@@ -4,6 +4,7 @@ import ../rules/snapping { voltage_at }
 import ../rules/units
 import ../state/bench
 import ../state/cursors { Cursor }
+import ../state/signal
 
 // A press anywhere on the rail takes hold of the nearer handle.
 pub view CursorRail() {
@@ -61,10 +62,10 @@ fn reading_of(cursor: Cursor) -> Text? {
   time = try cursors.time_of(cursor)
   what = match bench.analysis.transitions.first_where(edge => edge.time == time) {
     some(transition) => "{transition.edge.direction.name} edge"
-    none => units.volts(voltage_at(bench.capture.samples, time))
+    none => units.volts(voltage_at(signal.shown.samples, time))
   }
 
-  "{units.round_quantity(bench.capture.seconds(time), "s", digits: 7)}, {what}"
+  "{units.round_quantity(signal.shown.seconds(time), "s", digits: 7)}, {what}"
 }
 
 pub view CursorReadout() {
@@ -101,7 +102,7 @@ view Readings() {
       <div><dt>"Δt"</dt><dd>{bench.time_text(b - a)}</dd></div>
       if a != b {
         <div>
-          <dt>"1/Δt"</dt><dd>{units.quantity(1.0 / bench.capture.seconds((b - a).abs()), "Hz")}</dd>
+          <dt>"1/Δt"</dt><dd>{units.quantity(1.0 / signal.shown.seconds((b - a).abs()), "Hz")}</dd>
         </div>
       }
     }

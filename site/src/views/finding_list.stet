@@ -12,6 +12,7 @@ import ../rules/wording { evidence_for, title_of }
 import ../state/bench
 import ../state/criteria { Way }
 import ../state/display
+import ../state/signal
 import ../state/tour { Route }
 
 // `place` is the finding's position among the tour's stops.
@@ -72,7 +73,7 @@ pub view FindingList() {
 }
 
 fn download_list() {
-  text = report(tour.route_stops, bench.capture, bench.gauge else return)
+  text = report(tour.route_stops, signal.shown, bench.gauge else return)
   Files.download(Files.from_bytes("{tour.route.name}.csv", "text/csv", text))
 }
 
@@ -142,7 +143,7 @@ view FindingButton(finding: Finding, is_current: Bool) {
       if bench.breaches(finding).first() is some(breach) {
         <small class="breach">{breach}</small>
       } else {
-        <small>{evidence_for(finding, bench.capture, levels)}</small>
+        <small>{evidence_for(finding, signal.shown, levels)}</small>
       }
     </span>
   </button>
@@ -151,10 +152,10 @@ view FindingButton(finding: Finding, is_current: Bool) {
 view Thumbnail(finding: Finding) {
   (start, end) = (finding.start(), finding.end())
   viewport = bench.whole_view.framing(start, end, display.margin_around(start, end) / 6)
-  shown = columns_in(bench.capture.samples, viewport, count: 64)
+  drawn = columns_in(signal.shown.samples, viewport, count: 64)
   plot = Plot {
     viewport,
-    scale: Scale.covering(shown, bench.voltage_range.0, bench.voltage_range.1),
+    scale: Scale.covering(drawn, display.voltage_range.0, display.voltage_range.1),
   }
 
   <svg
@@ -163,6 +164,6 @@ view Thumbnail(finding: Finding) {
     preserveAspectRatio="none"
     aria-hidden="true"
   >
-    <path class="trace" d={plot.outline(shown)}/>
+    <path class="trace" d={plot.outline(drawn)}/>
   </svg>
 }

@@ -4,6 +4,7 @@ import ../rules/histogram { Bar }
 import ../rules/measures { Measure }
 import ../state/bench
 import ../state/chart
+import ../state/signal
 import ../state/tour
 
 pub view HistogramPanel() {
@@ -84,6 +85,6 @@ view BarButton(bar: Bar, tallest: Int) {
 
 view Axis(measure: Measure, low: Int, high: Int) {
   <div class="axis">
-    for value in [low, (low + high) / 2, high] { <span>{measure.show(value, bench.capture)}</span> }
+    for value in [low, (low + high) / 2, high] { <span>{measure.show(value, signal.shown)}</span> }
   </div>
 }

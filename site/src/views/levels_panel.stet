@@ -8,6 +8,7 @@ import ../rules/spikes { least_spike }
 import ../rules/units
 import ../state/bench
 import ../state/session
+import ../state/signal
 
 pub view LevelsPanel() {
   <section id="levels" class="panel">
@@ -17,7 +18,7 @@ pub view LevelsPanel() {
         <button class="small ghost" on.click={session.choose_levels(none)}>"Find again"</button>
       } else if bench.are_levels_in_doubt {
         <span class="badge warning">"A guess: it rests elsewhere too"</span>
-      } else if bench.found is some(found) {
+      } else if signal.found is some(found) {
         if found.is_clear {
           <span class="badge">"Found automatically"</span>
         } else {
@@ -43,7 +44,7 @@ view SmoothChoice() {
         <button
           class="small"
           aria-label={if smoothing is :off { "Off" } else { "{smoothing.label} samples" }}
-          aria-pressed={smoothing == bench.smoothing}
+          aria-pressed={smoothing == signal.smoothing}
           on.click={session.choose_smoothing(smoothing)}
         >
           {smoothing.label}
@@ -94,7 +95,7 @@ view LevelFields(levels: Levels) {
     } else {
       <p id="spike-limit" class="hint">
         "Spikes are marked from a tenth of the swing, {units.volts(least_spike(levels))}."
-        if bench.smoothing is not :off { " Their blue marks aren't smoothed." }
+        if signal.is_smoothed { " Their blue marks aren't smoothed." }
       </p>
     }
   </div>

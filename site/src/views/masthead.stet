@@ -3,14 +3,14 @@ import widgets/menus
 import widgets/shortcuts
 import ./generator_dialog { GeneratorDialog }
 import ../rules/units
-import ../state/bench
 import ../state/commands
 import ../state/importing
+import ../state/signal
 
 pub view Masthead() {
   var is_generating = false
 
-  capture = bench.capture
+  capture = signal.shown
 
   <header>
     <img src="/icon.svg" alt="" width="34" height="34"/>
@@ -19,7 +19,7 @@ pub view Masthead() {
       <p id="about-capture" class="hint">
         "{capture.name} · {capture.samples.size.with_commas()} samples"
         " at {units.round_quantity(capture.rate, "S/s", digits: 4)}"
-        if bench.smoothing is not :off { " · smoothed over {bench.smoothing.count()} samples" }
+        if signal.is_smoothed { " · smoothed over {signal.smoothing.count()} samples" }
       </p>
     </hgroup>
     <menus.Popover class="ghost wide-only" popup_label="Keyboard shortcuts">

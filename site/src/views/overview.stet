@@ -15,7 +15,7 @@ pub view Overview() {
 
   live whole = Plot {
     viewport: bench.whole_view,
-    scale: Scale.covering(bench.whole_columns, bench.voltage_range.0, bench.voltage_range.1),
+    scale: Scale.covering(bench.whole_columns, display.voltage_range.0, display.voltage_range.1),
   }
 
   live outline = @whole.outline(bench.whole_columns)

@@ -6,6 +6,7 @@ import ../rules/levels { Levels }
 import ../rules/plot { Mark, plot_height, plot_width, time_marks, voltage_marks }
 import ../state/bench
 import ../state/display
+import ../state/signal
 import ../state/tour
 
 // With no more samples than this in view, there's room to mark each one.
@@ -14,7 +15,7 @@ const most_dots = 120
 pub view Screen() {
   var pointers = gestures.Pointers()
 
-  live times = time_marks(bench.capture, display.viewport)
+  live times = time_marks(signal.shown, display.viewport)
   live voltages = voltage_marks(display.plot.scale)
 
   <div class="screen">

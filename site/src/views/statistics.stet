@@ -4,6 +4,7 @@ import ../rules/measures { Measure, Summary, frequency_text, statistics_of }
 import ../rules/pulses { Polarity }
 import ../state/bench
 import ../state/session
+import ../state/signal
 import ../state/tour
 
 data Line { measure: Measure, label: Text, least: Text, median: Text, most: Text, deviation: Text }
@@ -27,10 +28,10 @@ fn line_for(measure: Measure) -> Line {
   Line {
     measure,
     label: measure.label(bench.polarity),
-    least: measure.show(summary?.least, bench.capture),
-    median: measure.show(summary?.median, bench.capture),
-    most: measure.show(summary?.most, bench.capture),
-    deviation: measure.show_deviation(summary?.deviation, bench.capture),
+    least: measure.show(summary?.least, signal.shown),
+    median: measure.show(summary?.median, signal.shown),
+    most: measure.show(summary?.most, signal.shown),
+    deviation: measure.show_deviation(summary?.deviation, signal.shown),
   }
 }
 
@@ -43,7 +44,7 @@ pub view Statistics() {
     <header>
       <h2>"Statistics"</h2>
       <p id="frequency" class="hint">
-        "Frequency " <b>{frequency_text(summary_of(:period)?.median, bench.capture)}</b>
+        "Frequency " <b>{frequency_text(summary_of(:period)?.median, signal.shown)}</b>
       </p>
       <div class="segmented" role="group" aria-label="Which pulses to measure">
         for polarity in Polarity.all {
@@ -77,7 +78,7 @@ pub view Statistics() {
 view SelectedValue(measure: Measure) {
   if tour.selected is some(finding) and finding.shape is :pulse(pulse) {
     <strong class="selected" class.odd={finding.is_odd_in(measure)}>
-      {measure.show(measure.value_of(pulse), bench.capture)}
+      {measure.show(measure.value_of(pulse), signal.shown)}
     </strong>
   } else {
     <span class="selected">"–"</span>

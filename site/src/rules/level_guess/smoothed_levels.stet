@@ -1,13 +1,17 @@
 // Smooth keeps the levels that Off finds, unless noise hid them.
 import ./guess { FoundLevels, find_levels }
 import ../sample { Sample }
+import ../smoothing { Smoothing }
 
-// `off` is what's found in the `captured` samples.
+// `off` is what's found in the `raw` samples.
 pub fn levels_when_smoothed(
   off: FoundLevels?,
-  captured: [Sample],
+  smoothing: Smoothing,
+  raw: [Sample],
   smoothed: [Sample],
 ) -> FoundLevels? {
+  claim if smoothing is :off { result == off }
+
   // Smooth never changes a level that Off finds clearly, nor its warning.
   claim if off is some(found) and found.is_clear { result == off }
 
@@ -15,7 +19,8 @@ pub fn levels_when_smoothed(
   claim (result is none) == (off is none)
 
   unsmoothed = try off
-  if unsmoothed.is_clear or not is_noisy(captured, unsmoothed.levels.swing()) { return off }
+  if smoothing is :off or unsmoothed.is_clear { return off }
+  if not is_noisy(raw, unsmoothed.levels.swing()) { return off }
   find_levels(smoothed) else unsmoothed
 }
 

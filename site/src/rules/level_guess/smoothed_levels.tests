@@ -2,14 +2,14 @@ import math { tau }
 import random
 import ../capture { Capture }
 import ../sample { from_volts, to_volts }
-import ../smoothing { Smoothing, smoothed }
+import ../smoothing { smoothed }
 
 // The levels with Off, and with this choice of Smooth.
 fn before_and_after(volts: [F64], smoothing: Smoothing) -> (FoundLevels?, FoundLevels?) {
   samples = volts.map(it => from_volts(it) else panic("it's within 1000 V"))
   off = find_levels(samples)
   after = smoothed(Capture { name: "", samples: copy samples, rate: 1.0 }, smoothing).samples
-  (off, levels_when_smoothed(off, samples, after))
+  (off, levels_when_smoothed(off, smoothing, samples, after))
 }
 
 type Wave = sine | triangle | sawtooth | pulses | pointed_pulses
