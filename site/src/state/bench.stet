@@ -8,6 +8,7 @@ import ../rules/gauge { Gauge }
 import ../rules/histogram { Bin }
 import ../rules/judging { judge }
 import ../rules/levels { BandSetting }
+import ../rules/limits { Limit }
 import ../rules/own_levels { OwnLevels, levels_in_use }
 import ../rules/plot { columns_in }
 import ../rules/pulses { Polarity }
@@ -34,11 +35,19 @@ pub live analysis = match @levels {
 
 pub live gauge = @levels.map(levels => Gauge { levels, rate: signal.shown.rate })
 
-// A flat capture has no gauge, and nothing to find either way.
-pub live findings = if criteria.way is :by_limits and @gauge is some(gauge) {
-  judge(@analysis, criteria.in_force, gauge)
+data Yardstick { limits: List<Limit>, gauge: Gauge }
+
+// What My limits judges by. There's none under Automatic, nor for a flat capture, which has nothing
+// to find either way.
+live yardstick: Yardstick? = if criteria.way is :by_limits and @gauge is some(gauge) {
+  Yardstick { limits: criteria.in_force, gauge }
 } else {
-  Findings(@analysis)
+  none
+}
+
+pub live findings = match @yardstick {
+  some(it) => judge(@analysis, it.limits, it.gauge)
+  none => Findings(@analysis)
 }
 
 pub live typical = typical_pulse(@findings)
@@ -53,11 +62,7 @@ pub fn time_text(time: Ticks) -> Text { signal.shown.time_text(time) }
 
 // The limits that a finding broke, in words. Under Automatic there are none.
 pub fn breaches(finding: Finding) -> List<Text> {
-  if criteria.way is :by_limits and @gauge is some(gauge) {
-    breaches_of(finding, criteria.in_force, gauge, signal.shown)
-  } else {
-    []
-  }
+  @yardstick.map(it => breaches_of(finding, it.limits, it.gauge, signal.shown)) else []
 }
 
 pub fn bin_text(bin: Bin) -> Text {
