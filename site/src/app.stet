@@ -5,7 +5,7 @@ import ./state/criteria
 import ./state/importing
 import ./views/finding_list { FindingList }
 import ./views/histogram_panel { HistogramPanel }
-import ./views/import_dialog { ImportDialog, hold_first }
+import ./views/import_dialog { ImportDialog }
 import ./views/levels_panel { LevelsPanel }
 import ./views/limits_panel { LimitsPanel }
 import ./views/masthead { Masthead }
@@ -21,7 +21,7 @@ view Page() {
       if @listener.press(event, commands.heard) is some(command) { commands.run(command) }
     }
     on.paste={take_paste(event)}
-    on.drop={hold_first(event.files)}
+    on.drop={importing.hold_first(event.files)}
   >
     <Masthead/>
     <main class.by-limits={criteria.way is :by_limits}>

@@ -1,58 +1,19 @@
 import icons { Icon }
 import uploads
 import widgets/dialog
-import ../rules/capture { Capture, read_rate }
 import ../rules/plot { Plot, Scale, columns_in, plot_height, plot_width }
 import ../rules/reader/reading { Reading }
 import ../rules/sample { time_of }
-import ../rules/units
 import ../rules/viewport { Viewport }
 import ../state/importing
-import ../state/session
 
 const longest_paste_to_edit = 20_000
-const usual_rate = "1 MS/s"
-
-// These outlast the dialog, so that Escape or a stray click outside it loses nothing.
-var rate_text = usual_rate
-var suggested_rate = usual_rate
-
-live reading: Reading? = if importing.outcome is some(:read(found)) { found } else { none }
-live rate_from_times = @reading?.rate
-live rate = read_rate(@rate_text)
-live is_ready = @reading is not none and @rate is not none and not importing.hold_file.running
-
-// A rate that was typed gives way to a new table's times, but not to another of its channels.
-task suggest_rate {
-  restart on @rate_from_times, importing.chosen_channel
-
-  is_same_table = importing.chosen_channel is not none
-  was_typed = @rate_text != @suggested_rate
-  if is_same_table and was_typed { return }
-  @suggested_rate =
-    @rate_from_times.map(found => units.round_quantity(found, "S/s", digits: 7)) else usual_rate
-  if @rate_from_times is not none or not was_typed { @rate_text = @suggested_rate }
-}
-
-fn accept() {
-  name = importing.source?.name else return
-  samples = @reading?.samples else return
-  session.open(Capture { name, samples, rate: @rate else return })
-  finish()
-}
-
-fn finish() {
-  importing.set_typed("")
-  @rate_text = usual_rate
-  importing.discard()
-  importing.hide()
-}
 
 pub view ImportDialog() {
   <dialog.Dialog aria-label="Open samples" on.close={importing.hide()}>
-    <form on.submit={accept()}>
+    <form on.submit={importing.accept()}>
       <h3>"Open samples"</h3>
-      <uploads.DropZone class="stack" on.files={hold_first(value)}>
+      <uploads.DropZone class="stack" on.files={importing.hold_first(value)}>
         if importing.held is some(held) {
           <HeldSource name={held.name}/>
         } else {
@@ -71,21 +32,22 @@ pub view ImportDialog() {
       }
       <label>
         "Sample rate"
-        <input aria-label="Sample rate" aria-invalid={@rate is none} value={edit @rate_text}/>
-        if @rate is none {
+        <input
+          aria-label="Sample rate"
+          aria-invalid={importing.rate is none}
+          value={importing.rate_text}
+          on.input={importing.set_rate_text(value)}
+        />
+        if importing.rate is none {
           <small class="danger">"Write a rate such as 500 MS/s, 48k or 2e6."</small>
         }
       </label>
       <footer>
-        <button type="button" on.click={finish()}>"Cancel"</button>
-        <button class="primary" disabled={not @is_ready}>"Measure"</button>
+        <button type="button" on.click={importing.finish()}>"Cancel"</button>
+        <button class="primary" disabled={not importing.is_ready}>"Measure"</button>
       </footer>
     </form>
   </dialog.Dialog>
-}
-
-pub fn hold_first(files: [File]) {
-  if files.first() is some(file) { importing.hold_file(file) }
 }
 
 view SampleField() {
@@ -112,7 +74,7 @@ view SampleField() {
     </small>
   </label>
   <div class="row">
-    <uploads.FileButton multiple={false} on.files={hold_first(value)}>
+    <uploads.FileButton multiple={false} on.files={importing.hold_first(value)}>
       <Icon name={icons.folder_open}/>"Choose a file"
     </uploads.FileButton>
     <span class="hint">"or drop one here. Nothing leaves your device."</span>
