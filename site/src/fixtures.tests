@@ -1,7 +1,7 @@
 // What the page tests share.
 import math { tau }
 import test_tabs { BrowserTab, css, open_tab }
-import ./rules/paths { Bar, bars_of, corners_of }
+import ./rules/paths { Stroke, corners_of, strokes_of }
 
 // The usual million samples would add seconds to every test.
 pub fn open_small() -> BrowserTab { open_tab("/?samples=100") }
@@ -39,7 +39,9 @@ pub fn points_of(tab: BrowserTab, selector: Str) -> List<(F64, F64)> {
   corners_of(path_of(tab, selector))
 }
 
-pub fn bars_in(tab: BrowserTab, selector: Str) -> List<Bar> { bars_of(path_of(tab, selector)) }
+pub fn strokes_in(tab: BrowserTab, selector: Str) -> List<Stroke> {
+  strokes_of(path_of(tab, selector))
+}
 
 // The times at the two sides of the screen, as in "0 s to 100.0 µs".
 pub fn shown_times(tab: BrowserTab) -> Text {

@@ -1,6 +1,6 @@
 // What shows of small faults in a capture so busy that, from far out, it's a solid band.
 import test_tabs { BrowserTab, css, role }
-import ./fixtures { bars_in, open_with, text_of }
+import ./fixtures { open_with, strokes_in, text_of }
 import ./rules/paths { union_of }
 
 with test_tabs
@@ -18,8 +18,8 @@ fn open_clock(changes: [(Int, F64)]) -> BrowserTab {
 
 // The ranges of volts that a path covers near x, on the clock's scale of -0.20625 V to 3.50625 V.
 fn volts_near(tab: BrowserTab, selector: Str, x: F64) -> List<(F64, F64)> {
-  bars = bars_in(tab, selector).filter(bar => bar.x.is_near(x, 1.5))
-  union_of(bars.map(bar => (volts_at(bar.bottom), volts_at(bar.top))))
+  strokes = strokes_in(tab, selector).filter(stroke => stroke.x.is_near(x, 1.5))
+  union_of(strokes.map(stroke => (volts_at(stroke.bottom), volts_at(stroke.top))))
 }
 
 fn volts_at(y: F64) -> F64 { (3.50625 - 3.7125 * y / 400.0).round_to(2) }
@@ -29,7 +29,7 @@ fn marks_on(tab: BrowserTab) -> List<Text> {
   kinds: List<Text> = [
     "#screen .odd", "#screen .runt", "#odd-tips", "#runt-tips", "#spikes", "#plain-tips",
   ]
-  kinds.filter(kind => not bars_in(tab, kind).is_empty())
+  kinds.filter(kind => not strokes_in(tab, kind).is_empty())
 }
 
 // Zooms in by a step, and keeps what's at x where it is. Returns false at the closest zoom.
@@ -111,8 +111,8 @@ test "a spike's tip is drawn over a suspect, and takes its color only if it's th
   // A small spike beside a runt, and another in a pulse that overshoots.
   tab = open_clock([(300_100, 0.6), (300_600, 2.5), (500_300, 2.7), (500_400, 4.0)])
   expect tab.texts(role(:tab)) == ["Suspects 2", "Runts 1", "Pulses 1,999"]
-  expect bars_in(tab, "#plain-tips").map(bar => bar.x) == [300.1, 500.3]
-  expect bars_in(tab, "#runt-tips").map(bar => bar.x) == [300.6]
-  expect bars_in(tab, "#odd-tips").map(bar => bar.x) == [500.4]
+  expect strokes_in(tab, "#plain-tips").map(stroke => stroke.x) == [300.1, 500.3]
+  expect strokes_in(tab, "#runt-tips").map(stroke => stroke.x) == [300.6]
+  expect strokes_in(tab, "#odd-tips").map(stroke => stroke.x) == [500.4]
   expect tab.count(css("#signal ~ #spikes ~ .odd ~ .runt ~ .tips")) == 1
 }

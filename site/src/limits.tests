@@ -1,8 +1,6 @@
 // The cases in the ticket for My limits.
 import test_tabs { BrowserTab, css, role }
-import ./fixtures {
-  enter_limit, open_with, open_with_limits, plain_clock, pulse_train, text_of, bars_in, paste_volts,
-}
+import ./fixtures { enter_limit, open_with, open_with_limits, paste_volts, plain_clock, pulse_train, strokes_in, text_of }
 
 with test_tabs
 
@@ -118,7 +116,8 @@ test "small runts are let off, but stay in their list and are still marked as sp
   ] {
     enter_limit(tab, "Runt size Max", text)
     expect judgment(tab) == wanted.map(it => "{it}") and tab.texts(role(:tab))[1] == "Runts 101"
-    expect (bars_in(tab, "#runt-tips").size, bars_in(tab, "#plain-tips").size) == (pink, 102 - pink)
+    expect (strokes_in(tab, "#runt-tips").size, strokes_in(tab, "#plain-tips").size)
+      == (pink, 102 - pink)
   }
 
   expect rows(tab) == ["Dip Runt size 70.0%, over Max 60%"]

@@ -1,6 +1,6 @@
 import random
 import test_tabs { BrowserTab, css }
-import ./fixtures { bars_in, faulty_clock, open_with, plain_clock, points_of, text_of }
+import ./fixtures { faulty_clock, open_with, plain_clock, points_of, strokes_in, text_of }
 import ./rules/plot { Plot, Scale }
 import ./rules/sample { Sample, time_of }
 import ./rules/viewport { Viewport }
@@ -33,14 +33,16 @@ fn spikes_in(volts: [Sample], plot: Plot) -> List<Place> {
 const slack = 2.11
 
 fn expect_marked(tab: BrowserTab, spikes: [Place]) {
-  tips = ["#plain-tips", "#odd-tips", "#runt-tips"].flat_map(path => bars_in(tab, path))
+  tips = ["#plain-tips", "#odd-tips", "#runt-tips"].flat_map(path => strokes_in(tab, path))
   for spike in spikes.filter(it => 0.0 <= it.x <= 1000.0) {
-    expect tips.any(bar => bar.x.is_near(spike.x, slack) and bar.top <= spike.tip <= bar.bottom)
+    expect tips.any(
+      stroke => stroke.x.is_near(spike.x, slack) and stroke.top <= spike.tip <= stroke.bottom
+    )
   }
 
-  for bar in tips + bars_in(tab, "#spikes") {
-    near = spikes.filter(it => it.x.is_near(bar.x, slack))
-    expect bar.is_within(near.map(it => (min(it.tip, it.foot), max(it.tip, it.foot))))
+  for stroke in tips + strokes_in(tab, "#spikes") {
+    near = spikes.filter(it => it.x.is_near(stroke.x, slack))
+    expect stroke.is_within(near.map(it => (min(it.tip, it.foot), max(it.tip, it.foot))))
   }
 }
 
@@ -82,12 +84,13 @@ test "a surge that's smoothed into a suspect keeps a stem, and room on the scree
   var volts = plain_clock()
   volts[5025] = 15.0
   tab = open_with(volts)
-  expect tab.count(css(".finding")) == 1 and bars_in(tab, "#spikes").is_empty()
+  expect tab.count(css(".finding")) == 1 and strokes_in(tab, "#spikes").is_empty()
   tab.click("5 samples")
   tab.press("0")
 
   // The scale runs from a sixteenth under 0 V to a sixteenth over 15 V, and the trace gets to 3 V.
-  expect bars_in(tab, "#spikes").map(bar => (bar.x, bar.top, bar.bottom)) == [(500.0, 22.2, 377.8)]
+  expect strokes_in(tab, "#spikes").map(stroke => (stroke.x, stroke.top, stroke.bottom))
+    == [(500.0, 22.2, 377.8)]
   expect points_of(tab, "#signal").map(((_, y)) => y).min() == 306.7
 }
 
@@ -95,7 +98,7 @@ test "spikes show though smoothing has made the signal flat" {
   tab = open_with([0.0, 1.0, 0.0, 0.0, 1.0, 0.0])
   tab.click("3 samples")
   expect text_of(tab, "#counts") == "0 edges and 0 whole pulses."
-  expect bars_in(tab, "#spikes").map(bar => (bar.x, bar.top, bar.bottom))
+  expect strokes_in(tab, "#spikes").map(stroke => (stroke.x, stroke.top, stroke.bottom))
     == [(200.0, 22.2, 377.8), (800.0, 22.2, 377.8)]
 }
 
@@ -119,6 +122,6 @@ test "the spikes of noise fade, and are joined into few marks" {
   expect 0.2 <= opacity < 0.25
 
   // There are some 80,000, at the levels and on the edges, and each column gets just a few marks.
-  expect 2 * 500 <= bars_in(tab, "#spikes").size <= 4 * 500
-  expect 2 * 250 <= bars_in(tab, "#plain-tips").size <= 10 * 250
+  expect 2 * 500 <= strokes_in(tab, "#spikes").size <= 4 * 500
+  expect 2 * 250 <= strokes_in(tab, "#plain-tips").size <= 10 * 250
 }

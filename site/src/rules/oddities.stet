@@ -1,6 +1,6 @@
 // The ways in which a pulse can be unlike the others.
 import ./measures { Measure, summarize }
-import ./outliers { Limit, Nearness, find_odd }
+import ./outliers { Nearness, Tolerance, find_odd }
 import ./pulses { Pulse, whole_swing }
 import ./sample { ticks_per_sample }
 
@@ -45,12 +45,12 @@ table nearness_for(measure: Measure) -> Nearness? {
   :period or :duty => none
   :width           => time_nearness(2, 10)
   :rise or :fall   => time_nearness(25, 50)
-  :overshoot       => Nearness { least: Limit { fixed: whole_swing / 16 }, most: Limit { fixed: whole_swing / 5 } }
+  :overshoot       => Nearness { least: Tolerance { fixed: whole_swing / 16 }, most: Tolerance { fixed: whole_swing / 5 } }
 }
 
 fn time_nearness(least_percent: Int, most_percent: Int) -> Nearness {
   Nearness {
-    least: Limit { fixed: sampling_error, percent: least_percent },
-    most: Limit { fixed: sampling_error, percent: most_percent },
+    least: Tolerance { fixed: sampling_error, percent: least_percent },
+    most: Tolerance { fixed: sampling_error, percent: most_percent },
   }
 }

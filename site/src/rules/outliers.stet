@@ -4,11 +4,11 @@
 // odd if hardly any others are near it.
 
 // Values count as near each other within a distance that follows the spread of the whole lot, held
-// between these limits. Each limit is a fixed amount, plus a percentage of the value.
-pub data Nearness { least: Limit, most: Limit }
-pub data Limit { fixed: Int, percent: Int = 0 }
+// between two tolerances. Each is a fixed amount, plus a percentage of the value.
+pub data Nearness { least: Tolerance, most: Tolerance }
+pub data Tolerance { fixed: Int, percent: Int = 0 }
 
-fn Limit.around(self, value: Int) -> Int { @fixed + value.abs() * @percent / 100 }
+fn Tolerance.around(self, value: Int) -> Int { @fixed + value.abs() * @percent / 100 }
 
 // Says, for each of the values, whether it's odd. One that's missing never is.
 pub fn find_odd(values: [Int?], nearness: Nearness) -> List<Bool> {

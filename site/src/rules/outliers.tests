@@ -1,6 +1,6 @@
 const nearness = Nearness {
-  least: Limit { fixed: 2, percent: 2 },
-  most: Limit { fixed: 2, percent: 10 },
+  least: Tolerance { fixed: 2, percent: 2 },
+  most: Tolerance { fixed: 2, percent: 10 },
 }
 
 fn odd_among(values: [Int]) -> List<Int> {

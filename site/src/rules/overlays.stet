@@ -1,9 +1,9 @@
 // What's drawn over the trace to point out findings.
-import ./bars { add_bar }
 import ./envelope { Column, Span, envelope }
 import ./findings { Finding }
 import ./plot { Plot, is_narrow, step_for }
 import ./sample { Sample, Ticks, ticks_per_sample }
+import ./strokes { add_stroke }
 import ./viewport { Viewport }
 
 // The samples to draw from one time to another, once they're moved `shift` later and cut to the
@@ -74,19 +74,19 @@ fn shapes_of(samples: [Sample], viewport: Viewport, findings: [Finding]) -> List
   claim adds_none(result, samples, viewport, findings)
 
   step = step_for(viewport)
-  var wide = List<List<Column>>(), bars = List<Column>()
+  var wide = List<List<Column>>(), strokes = List<Column>()
   for finding in findings {
-    invariant every bar in bars {
-      bar.is_in_one_step(step) and is_all_found(bar, samples, findings)
+    invariant every stroke in strokes {
+      stroke.is_in_one_step(step) and is_all_found(stroke, samples, findings)
     }
 
     (from, to) = finding.extent()
     span = span_between(viewport, from, to) else continue
     columns = envelope(samples, span, step)
-    if columns is [bar] { add_bar(edit bars, bar, step) } else { wide.push(columns) }
+    if columns is [stroke] { add_stroke(edit strokes, stroke, step) } else { wide.push(columns) }
   }
 
-  wide + bars.map(bar => [bar].list())
+  wide + strokes.map(stroke => [stroke].list())
 }
 
 pub fn outline_of_each(samples: [Sample], plot: Plot, findings: [Finding]) -> Text {

@@ -1,7 +1,7 @@
 import random
 import ./analysis { analyze }
 import ./findings { Findings }
-import ./paths { bars_of }
+import ./paths { strokes_of }
 import ./plot { Scale }
 import ./sample { time_of }
 import ./waves { glitchy_clock, plain_band, plain_levels, repeated, some_views }
@@ -23,24 +23,24 @@ test "all of every suspect in view is colored, and nothing else is" (seed: u32) 
   suspects = Findings(analyze(samples, plain_levels, plain_band, :high)).suspects
   for viewport in some_views(samples, edit rng) {
     plot = Plot { viewport, scale: roomy }
-    bars = bars_of(outline_of_each(samples, plot, suspects))
+    strokes = strokes_of(outline_of_each(samples, plot, suspects))
     shapes = suspects.map(suspect => places_of(samples, plot, suspect))
     for (x, y) in shapes.flatten() {
-      if 0.0 < x < 1000.0 { expect bars.any(bar => bar.reaches(x, y)) }
+      if 0.0 < x < 1000.0 { expect strokes.any(stroke => stroke.reaches(x, y)) }
     }
 
-    for bar in bars {
-      expect bar.is_within(shapes.filter_map(places => {
-        ys = places.filter(((x, _)) => bar.is_at(x)).map(((_, y)) => y)
+    for stroke in strokes {
+      expect stroke.is_within(shapes.filter_map(places => {
+        ys = places.filter(((x, _)) => stroke.is_at(x)).map(((_, y)) => y)
         (try ys.min(), try ys.max())
       }))
     }
   }
 }
 
-test "ten thousand runts take no more than a bar for each column" {
+test "ten thousand runts take no more than a stroke for each column" {
   samples = repeated([0, 50, 0, 0, 0], 10_000)
   runts = Findings(analyze(samples, plain_levels, plain_band, :high)).runts
   plot = Plot { viewport: Viewport.whole(time_of(samples.size - 1)), scale: roomy }
-  expect runts.size == 10_000 and bars_of(outline_of_each(samples, plot, runts)).size == 1000
+  expect runts.size == 10_000 and strokes_of(outline_of_each(samples, plot, runts)).size == 1000
 }

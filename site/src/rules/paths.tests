@@ -7,13 +7,13 @@ pub fn corners_of(path: Str) -> List<(F64, F64)> {
   })
 }
 
-pub data Bar { x: F64, top: F64, bottom: F64 }
+pub data Stroke { x: F64, top: F64, bottom: F64 }
 
 // The columns of each outline, which goes out along their tops and back along their bottoms.
-pub fn bars_of(path: Str) -> List<Bar> {
+pub fn strokes_of(path: Str) -> List<Stroke> {
   path.split('M').list().flat_map(outline => {
     corners = corners_of(outline)
-    List.filled_by(corners.size / 2, i => Bar {
+    List.filled_by(corners.size / 2, i => Stroke {
       x: corners[i].0,
       top: corners[i].1,
       bottom: corners[corners.size - 1 - i].1,
@@ -36,10 +36,10 @@ pub fn union_of(ranges: [(F64, F64)]) -> List<(F64, F64)> {
 }
 
 // A column's middle is at most half a unit from its samples, and both are rounded to a tenth.
-pub fn Bar.is_at(self, x: F64) -> Bool { @x.is_near(x, 0.61) }
+pub fn Stroke.is_at(self, x: F64) -> Bool { @x.is_near(x, 0.61) }
 
-pub fn Bar.reaches(self, x: F64, y: F64) -> Bool { @is_at(x) and @top <= y <= @bottom }
+pub fn Stroke.reaches(self, x: F64, y: F64) -> Bool { @is_at(x) and @top <= y <= @bottom }
 
-pub fn Bar.is_within(self, ranges: [(F64, F64)]) -> Bool {
+pub fn Stroke.is_within(self, ranges: [(F64, F64)]) -> Bool {
   union_of(ranges).any(((top, bottom)) => top <= @top and @bottom <= bottom)
 }

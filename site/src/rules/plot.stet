@@ -102,13 +102,13 @@ pub fn Plot.dots(self, columns: [Column]) -> Text {
 }
 
 // An SVG path with an upright line for each column, which is much quicker to paint than outlines.
-pub fn Plot.bars(self, columns: [Column]) -> Text {
-  columns.map(bar => "M{@point(bar, bar.high, 0)} {@point(bar, bar.low, 0)}").join("")
+pub fn Plot.strokes(self, columns: [Column]) -> Text {
+  columns.map(it => "M{@point(it, it.high, 0)} {@point(it, it.low, 0)}").join("")
 }
 
-// One SVG path for several shapes. A shape with just one column is drawn as a bar.
+// One SVG path for several shapes. A shape with just one column is drawn as a stroke.
 pub fn Plot.shapes(self, shapes: [List<Column>]) -> Text {
-  shapes.map(shape => if shape.size == 1 { @bars(shape) } else { @outline(shape) }).join("")
+  shapes.map(shape => if shape.size == 1 { @strokes(shape) } else { @outline(shape) }).join("")
 }
 
 fn Plot.point(self, column: Column, voltage: Sample, shift: Ticks) -> Text {

@@ -1,4 +1,4 @@
-import ./paths { bars_of }
+import ./paths { strokes_of }
 import ./waves { plain_levels }
 
 test "an outline goes out along the highs and back along the lows" {
@@ -28,15 +28,19 @@ test "every column is written at its middle, from its highest voltage to its low
   viewport = Viewport(first * 1000 + Int(offset), count * 1000, 4_000_000_000)
   scale = Scale.covering(columns, 0, 0)
   plot = Plot { viewport, scale }
-  for path in [plot.shapes(shapes), plot.outline(columns), plot.bars(columns)] {
-    bars = bars_of(path)
-    expect bars.size == columns.size
+  for path in [plot.shapes(shapes), plot.outline(columns), plot.strokes(columns)] {
+    strokes = strokes_of(path)
+    expect strokes.size == columns.size
     for i, column in columns {
       middle = (column.start + column.end - 1) * 500
-      expect is_rounded(bars[i].x, 1000 * (middle - viewport.start), viewport.size)
-      expect is_rounded(bars[i].top, 400 * (scale.top - Int(column.high)), scale.top - scale.bottom)
+      expect is_rounded(strokes[i].x, 1000 * (middle - viewport.start), viewport.size)
       expect is_rounded(
-        bars[i].bottom,
+        strokes[i].top,
+        400 * (scale.top - Int(column.high)),
+        scale.top - scale.bottom,
+      )
+      expect is_rounded(
+        strokes[i].bottom,
         400 * (scale.top - Int(column.low)),
         scale.top - scale.bottom,
       )

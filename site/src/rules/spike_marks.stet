@@ -1,10 +1,10 @@
 // A spike is drawn as a stem and a tip. The stem goes under the suspects, so that noise can't bury
 // them, and the tip goes over everything, so that a suspect or a taller spike can't hide it.
-import ./bars { add_bar }
 import ./envelope { Column }
 import ./plot { Plot, is_narrow, plot_width, step_for }
 import ./sample { Sample, ticks_per_sample }
 import ./spikes { height_at }
+import ./strokes { add_stroke }
 import ./viewport { Viewport }
 
 // The signal has this voltage on its way to the sample `at`, and again on its way back.
@@ -14,16 +14,16 @@ spec fn passes(samples: [Sample], at: Int, voltage: Int) -> Bool {
     and min(samples[at + 1], samples[at]) <= voltage <= max(samples[at + 1], samples[at])
 }
 
-// The bar is at the spike's time, and has its last `length` microvolts, or all of a shorter one.
-spec fn marks(bar: Column, samples: [Sample], at: Int, length: Int) -> Bool {
+// The stroke is at the spike's time, and has its last `length` microvolts, or all of a shorter one.
+spec fn marks(stroke: Column, samples: [Sample], at: Int, length: Int) -> Bool {
   0 < at < samples.size - 1
-    and bar.shows(at, samples[at])
-    and bar.low <= max(samples[at] - length, Int(max(samples[at - 1], samples[at + 1])))
-    and bar.high >= min(samples[at] + length, Int(min(samples[at - 1], samples[at + 1])))
+    and stroke.shows(at, samples[at])
+    and stroke.low <= max(samples[at] - length, Int(max(samples[at - 1], samples[at + 1])))
+    and stroke.high >= min(samples[at] + length, Int(min(samples[at - 1], samples[at + 1])))
 }
 
 spec fn misses_none(
-  bars: [Column],
+  strokes: [Column],
   samples: [Sample],
   viewport: Viewport,
   spikes: [Size],
@@ -31,16 +31,17 @@ spec fn misses_none(
 ) -> Bool {
   every at in spikes {
     if viewport.start <= at * ticks_per_sample <= viewport.start + viewport.size {
-      any bar in bars { marks(bar, samples, at, length) }
+      any stroke in strokes { marks(stroke, samples, at, length) }
     }
   }
 }
 
-// Each of the bar's voltages is in the last `length` microvolts of a spike that's within its time.
-spec fn is_all_spike(bar: Column, samples: [Sample], spikes: [Size], length: Int) -> Bool {
-  every voltage in Int(bar.low)..=Int(bar.high) {
+// Each of the stroke's voltages is in the last `length` microvolts of a spike that's within its
+// time.
+spec fn is_all_spike(stroke: Column, samples: [Sample], spikes: [Size], length: Int) -> Bool {
+  every voltage in Int(stroke.low)..=Int(stroke.high) {
     any at in spikes {
-      bar.start <= at < bar.end
+      stroke.start <= at < stroke.end
         and passes(samples, at, voltage)
         and -length <= voltage - samples[at] <= length
     }
@@ -54,7 +55,7 @@ pub fn stems_of(samples: [Sample], plot: Plot, spikes: [Size]) -> List<Column> {
   claim every stem in result { is_all_spike(stem, samples, spikes, length) }
   claim every stem in result { is_narrow(stem, plot.viewport, 500) }
 
-  spike_bars(samples, plot.viewport, spikes, plot.scale.top - plot.scale.bottom, plot_width / 2)
+  spike_strokes(samples, plot.viewport, spikes, plot.scale.top - plot.scale.bottom, plot_width / 2)
 }
 
 // A tip is the far end of a stem. It's drawn wider, so fewer columns will do.
@@ -64,7 +65,7 @@ pub fn tips_of(samples: [Sample], plot: Plot, spikes: [Size]) -> List<Column> {
   claim every tip in result { is_all_spike(tip, samples, spikes, length) }
   claim every tip in result { is_narrow(tip, plot.viewport, 250) }
 
-  spike_bars(samples, plot.viewport, spikes, tip_length(plot), plot_width / 4)
+  spike_strokes(samples, plot.viewport, spikes, tip_length(plot), plot_width / 4)
 }
 
 fn tip_length(plot: Plot) -> Size { (plot.scale.top - plot.scale.bottom).ceil_div(80) }
@@ -79,7 +80,7 @@ pub fn brightness_of(tips: [Column], plot: Plot) -> F64 {
 }
 
 // The last `length` microvolts of each spike in view, in about `count` columns.
-fn spike_bars(
+fn spike_strokes(
   samples: [Sample],
   viewport: Viewport,
   spikes: [Size],
@@ -88,19 +89,19 @@ fn spike_bars(
 ) -> List<Column> {
   require count >= 1
   claim misses_none(result, samples, viewport, spikes, length)
-  claim every bar in result { is_all_spike(bar, samples, spikes, length) }
-  claim every bar in result { is_narrow(bar, viewport, count) }
-  claim every bar in result { bar.is_in_one_step(step_for(viewport, count: count)) }
+  claim every stroke in result { is_all_spike(stroke, samples, spikes, length) }
+  claim every stroke in result { is_narrow(stroke, viewport, count) }
+  claim every stroke in result { stroke.is_in_one_step(step_for(viewport, count: count)) }
 
   (span, step) = (viewport.span(), step_for(viewport, count: count))
-  var bars = List<Column>()
+  var strokes = List<Column>()
   for at in spikes {
     if at < span.start or at >= span.end { continue }
     tip = samples[at]
     foot = i32(Int(tip) - height_at(samples, at).clamp(-length, length))
-    bar = Column { start: at, end: at + 1, low: min(tip, foot), high: max(tip, foot) }
-    add_bar(edit bars, bar, step)
+    stroke = Column { start: at, end: at + 1, low: min(tip, foot), high: max(tip, foot) }
+    add_stroke(edit strokes, stroke, step)
   }
 
-  bars
+  strokes
 }

@@ -41,7 +41,7 @@ pub view SpikeStems() {
     id="spikes"
     class="spike"
     stroke-opacity={0.6 + 0.4 * @brightness}
-    d={display.plot.bars(stems)}
+    d={display.plot.strokes(stems)}
   />
 }
 
@@ -49,9 +49,9 @@ pub view SpikeTips() {
   (samples, plot) = (signal.raw.samples[..], display.plot)
 
   <g class="spike tips">
-    <path id="runt-tips" d={plot.bars(tips_of(samples, plot, raw_spikes.by_color.runt))}/>
-    <path id="odd-tips" d={plot.bars(tips_of(samples, plot, raw_spikes.by_color.odd))}/>
-    <path id="plain-tips" stroke-opacity={0.2 + 0.8 * @brightness} d={plot.bars(@plain_tips)}/>
+    <path id="runt-tips" d={plot.strokes(tips_of(samples, plot, raw_spikes.by_color.runt))}/>
+    <path id="odd-tips" d={plot.strokes(tips_of(samples, plot, raw_spikes.by_color.odd))}/>
+    <path id="plain-tips" stroke-opacity={0.2 + 0.8 * @brightness} d={plot.strokes(@plain_tips)}/>
   </g>
 }
 
