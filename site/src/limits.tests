@@ -1,6 +1,9 @@
 // The cases in the ticket for My limits.
 import test_tabs { BrowserTab, css, role }
-import ./fixtures { enter_limit, open_with, open_with_limits, paste_volts, plain_clock, pulse_train, strokes_in, text_of }
+import ./fixtures {
+  enter_limit, open_with, open_with_limits, paste_volts, plain_clock, pulse_train, strokes_in,
+  text_of,
+}
 
 with test_tabs
 

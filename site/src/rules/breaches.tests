@@ -1,5 +1,5 @@
 import ./analysis { analyze }
-import ./judging { judge }
+import ./judging { judge_by_limits }
 import ./levels { Levels }
 import ./limits { Quantity, Side, read_amount }
 import ./waves { plain_band, wave }
@@ -10,7 +10,8 @@ fn said_of(quantity: Quantity, side: Side, text: Str) -> List<Text> {
   capture = Capture { name: "", samples, rate: 1e6 }
   gauge = Gauge { levels: Levels { low: 0, high: 1_000_000 }, rate: capture.rate }
   limits = [Limit { quantity, side, amount: read_amount(text, quantity) else panic("it's set") }]
-  suspects = judge(analyze(samples, gauge.levels, plain_band, :high), limits, gauge).suspects
+  suspects =
+    judge_by_limits(analyze(samples, gauge.levels, plain_band, :high), limits, gauge).suspects
   suspects.flat_map(suspect => breaches_of(suspect, limits, gauge, capture))
 }
 

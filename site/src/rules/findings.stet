@@ -82,7 +82,8 @@ spec fn Finding.is_from(self, analysis: Analysis) -> Bool {
 // Each list is in order of time.
 pub data Findings { pulses: List<Finding>, runts: List<Finding>, suspects: List<Finding> }
 
-pub fn Findings.new(analysis: Analysis) -> Findings {
+// Picks the suspects under Automatic. judging.stet does the same job under My limits.
+pub fn judge_automatically(analysis: Analysis) -> Findings {
   // The lists have the whole pulses and the runts, each once, and nothing else.
   claim result.pulses.map(it => it.shape) == analysis.pulses.map(it => Shape.pulse(it))
   claim result.runts.map(it => it.shape) == analysis.runts.map(it => Shape.runt(it))

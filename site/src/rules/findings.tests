@@ -8,7 +8,7 @@ import ./wording { title_of }
 
 fn suspects_in(samples: [Sample]) -> List<Text> {
   found = find_levels(samples) else panic("it isn't flat")
-  findings = Findings(analyze(samples, found.levels, plain_band, :high))
+  findings = judge_automatically(analyze(samples, found.levels, plain_band, :high))
   findings.suspects.map(suspect => "{title_of(suspect)}")
 }
 
@@ -74,7 +74,7 @@ test "among any other faults, a gap is listed just if the clock stalls for some 
   clock = repeated(wave(steps_of(:good)), 200)
   steps = steps_of(cycles.0) + [(0, 40 * stall)] + steps_of(cycles.1) + steps_of(cycles.2)
   samples = (clock + wave(steps) + clock).map(it => if polarity is :high { it } else { 100 - it })
-  suspects = Findings(analyze(samples, plain_levels, plain_band, polarity)).suspects
+  suspects = judge_automatically(analyze(samples, plain_levels, plain_band, polarity)).suspects
   gaps = suspects.filter(it => it.shape is :gap(_)).map(gap => "{title_of(gap)}")
   expect gaps == List.filled(min(stall, 1), "Long gap")
 }

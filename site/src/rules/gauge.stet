@@ -6,7 +6,6 @@ import ./levels { Levels }
 import ./limits { Quantity }
 import ./measures { measured }
 import ./pulses { Pulse }
-import ./sample { Ticks, ticks_per_sample }
 
 pub data Gauge { levels: Levels, rate: Rate }
 
@@ -36,15 +35,15 @@ pub fn Gauge.value(self, shape: Shape, quantity: Quantity) -> F64? {
 
   match shape {
     :pulse(pulse) => match quantity {
-      :width => @seconds(pulse.width())
-      :period => @seconds(try pulse.period)
+      :width => @rate.seconds(pulse.width())
+      :period => @rate.seconds(try pulse.period)
       :duty => pulse.duty_percent()
-      :rise => @seconds(try pulse.rise_time())
-      :fall => @seconds(try pulse.fall_time())
+      :rise => @rate.seconds(try pulse.rise_time())
+      :fall => @rate.seconds(try pulse.fall_time())
       else => @past_level(pulse, quantity)
     }
     :gap(gap) => if quantity is :gap_width {
-      @seconds(gap.width())
+      @rate.seconds(gap.width())
     } else {
       @past_level(gap, quantity)
     }
@@ -61,7 +60,5 @@ fn Gauge.past_level(self, pulse: Pulse, quantity: Quantity) -> F64? {
     else => none
   }
 }
-
-fn Gauge.seconds(self, time: Ticks) -> F64 { F64(time) / (F64(ticks_per_sample) * @rate) }
 
 fn Gauge.percent(self, microvolts: Int) -> F64 { 100.0 * F64(microvolts) / F64(@levels.swing()) }

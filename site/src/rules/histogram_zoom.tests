@@ -1,10 +1,10 @@
 import random
 import ./analysis { analyze }
-import ./findings { Findings }
+import ./findings { judge_automatically }
 import ./waves { plain_band, plain_levels, wave }
 
 fn pulses_of(capture: Capture) -> List<Finding> {
-  Findings(analyze(capture.samples, plain_levels, plain_band, :high)).pulses
+  judge_automatically(analyze(capture.samples, plain_levels, plain_band, :high)).pulses
 }
 
 // Every measure ranges over a few powers of ten, and a weak pulse has no rise or fall time.

@@ -43,7 +43,7 @@ pub fn broken_by(shape: Shape, limits: [Limit], gauge: Gauge) -> List<Limit> {
   )
 }
 
-pub fn judge(analysis: Analysis, limits: [Limit], gauge: Gauge) -> Findings {
+pub fn judge_by_limits(analysis: Analysis, limits: [Limit], gauge: Gauge) -> Findings {
   // Whatever is faulty is a suspect exactly once, and nothing else is.
   claim every shape: Shape {
     result.suspects.count(it => it.shape == shape)

@@ -116,7 +116,7 @@ test "suspects and tallies agree with a slow model" (polarity: Polarity, seed: u
   model = model_of(analysis, polarity, rate, plain.any(it => it.quantity is :runt_size))
   limits = typed(plain)
 
-  findings = judge(analysis, limits, gauge)
+  findings = judge_by_limits(analysis, limits, gauge)
   wanted = model.filter(it => it.is_always_suspect or plain.any(limit => it.breaks(limit)))
   expect findings.suspects.map(it => it.start()) == wanted.map(it => it.start)
   for i, suspect in findings.suspects {
@@ -153,7 +153,7 @@ test "a percentage is judged before it's rounded to a hundredth" {
   analysis = analyze(wave(steps), levels, plain_band, :high)
   for (units, count) in [(most, 1), (most + 1, 0)] {
     limits = typed([Plain { quantity, side: :max, units }])
-    expect judge(analysis, limits, Gauge { levels, rate: 1e6 }).suspects.size == count
+    expect judge_by_limits(analysis, limits, Gauge { levels, rate: 1e6 }).suspects.size == count
   }
 }
 
@@ -161,19 +161,21 @@ test "a weak pulse is named for a limit that it breaks, if there is one" {
   analysis =
     analyze(wave([(0, 5), (85, 5), (15, 5), (100, 9), (0, 5)]), plain_levels, plain_band, :high)
   gauge = Gauge { levels: plain_levels, rate: 1e6 }
-  expect judge(analysis, [], gauge).suspects.map(it => "{title_of(it)}")
+  expect judge_by_limits(analysis, [], gauge).suspects.map(it => "{title_of(it)}")
     == ["Weak pulse", "Shallow gap"]
   limits = typed([Plain { quantity: :width, side: :min, units: 6_000_000 }])
-  expect judge(analysis, limits, gauge).suspects.map(it => "{title_of(it)}")
+  expect judge_by_limits(analysis, limits, gauge).suspects.map(it => "{title_of(it)}")
     == ["Narrow pulse", "Shallow gap"]
 }
 
 test "with no whole pulse there's nothing to judge, unless there's a suspect" {
   gauge = Gauge { levels: plain_levels, rate: 1e6 }
-  expect verdict_on(judge(analyze([0, 100], plain_levels, plain_band, :high), [], gauge))
+  expect verdict_on(judge_by_limits(analyze([0, 100], plain_levels, plain_band, :high), [], gauge))
     == :nothing
-  expect verdict_on(judge(analyze([0, 50, 0], plain_levels, plain_band, :high), [], gauge))
-    == :failed
-  expect verdict_on(judge(analyze([0, 100, 0], plain_levels, plain_band, :high), [], gauge))
-    == :passed
+  expect verdict_on(
+    judge_by_limits(analyze([0, 50, 0], plain_levels, plain_band, :high), [], gauge)
+  ) == :failed
+  expect verdict_on(
+    judge_by_limits(analyze([0, 100, 0], plain_levels, plain_band, :high), [], gauge)
+  ) == :passed
 }

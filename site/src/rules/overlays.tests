@@ -1,6 +1,6 @@
 import random
 import ./analysis { analyze }
-import ./findings { Findings }
+import ./findings { judge_automatically }
 import ./paths { strokes_of }
 import ./plot { Scale }
 import ./sample { time_of }
@@ -20,7 +20,7 @@ fn places_of(samples: [Sample], plot: Plot, finding: Finding) -> List<(F64, F64)
 test "all of every suspect in view is colored, and nothing else is" (seed: u32) {
   var rng = random.new(seed)
   samples = glitchy_clock(edit rng)
-  suspects = Findings(analyze(samples, plain_levels, plain_band, :high)).suspects
+  suspects = judge_automatically(analyze(samples, plain_levels, plain_band, :high)).suspects
   for viewport in some_views(samples, edit rng) {
     plot = Plot { viewport, scale: roomy }
     strokes = strokes_of(outline_of_each(samples, plot, suspects))
@@ -40,7 +40,7 @@ test "all of every suspect in view is colored, and nothing else is" (seed: u32) 
 
 test "ten thousand runts take no more than a stroke for each column" {
   samples = repeated([0, 50, 0, 0, 0], 10_000)
-  runts = Findings(analyze(samples, plain_levels, plain_band, :high)).runts
+  runts = judge_automatically(analyze(samples, plain_levels, plain_band, :high)).runts
   plot = Plot { viewport: Viewport.whole(time_of(samples.size - 1)), scale: roomy }
   expect runts.size == 10_000 and strokes_of(outline_of_each(samples, plot, runts)).size == 1000
 }

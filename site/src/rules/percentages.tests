@@ -1,7 +1,7 @@
 // Wants each percentage that's shown to be the nearest to its exact value.
 import ./analysis { analyze }
 import ./capture { Capture }
-import ./findings { Findings }
+import ./findings { judge_automatically }
 import ./levels { Levels }
 import ./measures { Measure }
 import ./waves { plain_band, wave }
@@ -25,7 +25,7 @@ test "an overshoot, a duty cycle and the size of a runt or a dip are shown to th
     (pulse, exact) = (analysis.pulses[0], 100.0 * F64(part) / F64(swing))
     expect is_nearest(Measure.overshoot.show(pulse.overshoot(), capture), exact)
     expect is_nearest(Measure.duty.show(pulse.duty(), capture), pulse.duty_percent() else 0.0)
-    suspects = Findings(analysis).suspects
+    suspects = judge_automatically(analysis).suspects
     expect suspects.size == 2
     expect suspects.all(suspect => is_nearest(evidence_for(suspect, capture, levels), exact))
   }

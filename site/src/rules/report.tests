@@ -1,6 +1,6 @@
 import random
 import ./analysis { analyze }
-import ./findings { Findings }
+import ./findings { judge_automatically }
 import ./pulses { Polarity }
 import ./sample { Sample }
 import ./waves { plain_band, plain_levels, wave }
@@ -23,7 +23,8 @@ test "what's above the high level is only called overshoot, and below the low on
   seed: u32,
 ) {
   var rng = random.new(seed)
-  findings = Findings(analyze(ringing_clock(edit rng), plain_levels, plain_band, polarity))
+  findings =
+    judge_automatically(analyze(ringing_clock(edit rng), plain_levels, plain_band, polarity))
   for listed in [findings.suspects, findings.pulses] {
     capture = Capture { name: "", samples: [0, 0], rate: 1.0 }
     rows = csv.rows(report(listed, capture, Gauge { levels: plain_levels, rate: 1.0 }), ',')

@@ -1,4 +1,5 @@
 import ./analysis { analyze }
+import ./findings { judge_automatically }
 import ./level_guess/guess { find_levels }
 import ./levels { BandSetting }
 import ./pulses { Polarity }
@@ -15,7 +16,7 @@ test "Next visits each suspect in turn and comes round, whatever the signal" (
   clock = repeated(wave([(0, 6), (100, 6)]), if has_clock { 30 } else { 0 })
   samples = clock + readings.map(reading => i32(reading))
   found = find_levels(samples) else return
-  findings = Findings(analyze(samples, found.levels, band, polarity))
+  findings = judge_automatically(analyze(samples, found.levels, band, polarity))
   var current: Finding? = none
   for suspect in findings.suspects {
     expect next_stop(findings.suspects, current) == suspect

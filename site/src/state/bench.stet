@@ -3,10 +3,10 @@ import ./criteria
 import ./signal
 import ../rules/analysis { Analysis, analyze }
 import ../rules/breaches { breaches_of }
-import ../rules/findings { Finding, Findings }
+import ../rules/findings { Finding, judge_automatically }
 import ../rules/gauge { Gauge }
 import ../rules/histogram { Bin }
-import ../rules/judging { judge }
+import ../rules/judging { judge_by_limits }
 import ../rules/levels { BandSetting }
 import ../rules/limits { Limit }
 import ../rules/own_levels { OwnLevels, levels_in_use }
@@ -46,8 +46,8 @@ live yardstick: Yardstick? = if criteria.way is :by_limits and @gauge is some(ga
 }
 
 pub live findings = match @yardstick {
-  some(it) => judge(@analysis, it.limits, it.gauge)
-  none => Findings(@analysis)
+  some(it) => judge_by_limits(@analysis, it.limits, it.gauge)
+  none => judge_automatically(@analysis)
 }
 
 pub live typical = typical_pulse(@findings)
