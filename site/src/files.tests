@@ -1,6 +1,7 @@
 // A file's units and channels, from the dialog to the measurements.
 import test_tabs { BrowserTab, css, role }
 import ./fixtures { open_small, plain_clock, statistics, text_of }
+import ./rules/reader/sheets { clock_and_reset, joined }
 
 with test_tabs
 
@@ -155,14 +156,10 @@ test "a typed table keeps its channel when a line is corrected, but not when it'
   expect text_of(tab, "figcaption") == "Found 3 samples. Voltages are taken as volts."
 }
 
-// CH1 is a 3.3 V clock, and CH2 is at 1.8 V for the last 20 samples of each hundred.
 fn logged_table() -> Text {
-  rows = List.filled_by(10_050, at => {
-    (one, two) = (if at % 100 < 50 { 0.0 } else { 3.3 }, if at % 100 < 80 { 0.0 } else { 1.8 })
-    "{at},2027-01-08 12:00:00,{one},{two}"
-  })
-
-  "Time (us),Logged,CH1 (V),CH2 (V)\n{rows.join("\n")}"
+  rows = clock_and_reset(clock_high: "3.3")
+    .map(cells => cells[..1] + ["2027-01-08 12:00:00"] + cells[1..])
+  "Time (us),Logged,CH1 (V),CH2 (V)\n{joined(rows, ",")}"
 }
 
 test "a column of dates is no channel, and doesn't shift the others" {
@@ -174,19 +171,11 @@ test "a column of dates is no channel, and doesn't shift the others" {
   expect statistics(tab, 1) == List.filled(3, "20.00 µs")
 }
 
-// The clock is at 900 for the last 50 rows of each hundred, and the reset at 1.8 for the last 20.
-fn spaced_table(headings: Str) -> Text {
-  rows = List.filled_by(10_050, at => {
-    "{at}   {if at % 100 < 50 { 0 } else { 900 }}   {if at % 100 < 80 { 0.0 } else { 1.8 }}"
-  })
-
-  "{headings}\n{rows.join("\n")}"
-}
-
 test "a heading with a comma of its own names its channel, and gives its unit" {
   set_time_limit(2m)
   (name, high, width) = each(("CLK, pin 3 (mV)", "0.9", "50.00"), ("RESET (V)", "1.8", "20.00"))
-  tab = open_file(spaced_table(`Time (us)   "CLK, pin 3 (mV)"   RESET (V)`))
+  headings = `Time (us)   "CLK, pin 3 (mV)"   RESET (V)`
+  tab = open_file("{headings}\n{joined(clock_and_reset(), "   ")}")
   expect tab.texts(css("option")) == ["CLK, pin 3 (mV)", "RESET (V)"]
   tab.type("Channel", name)
   expect tab.value("Sample rate") == "1 MS/s"

@@ -1,15 +1,12 @@
 // Writes tables that have text among their channels, and wants each sample from its own cell.
 import random
 import ./reading { ReadError }
+import ./sheets { channels_in, joined, read_samples }
+import ./styles { Style, rows_of }
 import ../sample { Sample }
-import ./sheets { channels_in, read_samples }
 
-table Style | separator: Str | point: Str {
-  comma     | ","            | "."
-  spaced    | ", "           | "."
-  tab       | "\t"           | "."
-  semicolon | ";"            | ","
-}
+// These can quote a cell of text, and leave one empty.
+type TextStyle = Style where it is :comma | :spaced | :tab | :semicolon
 
 const notes: List<Text> = [
   "2027-01-08 12:00:00", "Run 1", "8 Jan 2027", "1 of 5", "ok", "5\" lead", "a; b", "hot, 3, 4",
@@ -20,7 +17,7 @@ const notes: List<Text> = [
 const spoiled: List<Text> = ["3.3 V", "20mV", "1 2", "3.3.0", "1,234.5", "#N/A", "7%", "\u{2212}1"]
 
 // A spreadsheet quotes a cell if it has to, and some programs quote any.
-fn written(cell: Str, style: Style, edit rng: random.Rng) -> Text {
+fn quoted(cell: Str, style: Style, edit rng: random.Rng) -> Text {
   needs_quotes = cell.contains(style.separator.first_bytes(1))
   if needs_quotes or rng.chance(0.1) { "\"{cell.replace("\"", "\"\"")}\"" } else { cell }
 }
@@ -51,22 +48,21 @@ fn some_columns(style: Style, edit rng: random.Rng) -> List<Column> {
   [Column { cells: ["Time (us)"] + List.filled_by(rows, at => "{at}") }] + columns
 }
 
-fn file_of(columns: [Column], style: Style, edit rng: random.Rng) -> Text {
-  List
-    .filled_by(
-      columns[0].cells.size,
-      at => columns.map(it => written(it.cells[at], style, edit rng)).join(style.separator),
-    )
-    .join(if rng.chance(0.5) { "\n" } else { "\r\n" })
+// Its last line has no ending.
+fn quoted_file(columns: [Column], style: Style, edit rng: random.Rng) -> Text {
+  rows = rows_of(columns.map(column => column.cells))
+    .map(cells => cells.map(cell => quoted(cell, style, edit rng)))
+  ending = if rng.chance(0.5) { "\n" } else { "\r\n" }
+  style.file_of(rows, ending).trim_suffix(ending)
 }
 
 test "the choices are just the columns of numbers, and each gives its own" (
-  style: Style,
+  style: TextStyle,
   seed: u32,
 ) {
   var rng = random.new(seed)
   columns = some_columns(style, edit rng)
-  text = file_of(columns, style, edit rng)
+  text = quoted_file(columns, style, edit rng)
   channels = columns.filter(column => column.samples is not none)
   expect channels_in(text) == channels.map(column => column.cells[0])
   for channel, column in channels {
@@ -76,7 +72,7 @@ test "the choices are just the columns of numbers, and each gives its own" (
 }
 
 test "a cell that isn't one number is refused with its line, and only in its own channel" (
-  style: Style,
+  style: TextStyle,
   seed: u32,
 ) {
   var rng = random.new(seed)
@@ -84,7 +80,7 @@ test "a cell that isn't one number is refused with its line, and only in its own
   places = List.filled_by(columns.size, i => i).filter(i => columns[i].samples is not none)
   (bad, line) = (rng.below(places.size), rng.between(2, columns[0].cells.size))
   columns[places[bad]].cells[line - 1] = spoiled[rng.below(spoiled.size)]
-  text = file_of(columns, style, edit rng)
+  text = quoted_file(columns, style, edit rng)
   for channel, place in places {
     if channel == bad {
       cell = columns[place].cells[line - 1]
@@ -115,7 +111,7 @@ test "a row that has lost or gained a cell never gives another column's sample" 
   }
 
   headings = ["Time", "A", "Note", "B", "C", "State"].join(separator)
-  text = "{headings}\n{rows.map(cells => cells.join(separator)).join("\n")}"
+  text = "{headings}\n{joined(rows, separator)}"
   for channel in 0..max(1, channels_in(text).size) {
     expect read_samples(text, channel: channel) fails _
   }

@@ -1,70 +1,57 @@
 // Headings that have commas and semicolons of their own.
 import random
 import ./reading { ReadError }
-import ./sheets { channels_in, read_samples }
+import ./sheets { channels_in, clock_and_reset, clock_rows, joined, read_samples }
 
-const rows_in_t = 10_050
+fn clock_table(separator: Str) -> Text { joined(clock_and_reset(), separator) }
 
-// The ticket's table T has the row's number, a clock of 900 mV and a reset of 1.8 V.
-fn row_of_t(at: Int) -> List<Text> {
-  ["{at}", if at % 100 < 50 { "0" } else { "900" }, if at % 100 < 80 { "0" } else { "1.8" }]
-}
-
-fn table_t(separator: Str) -> Text {
-  List.filled_by(rows_in_t, at => row_of_t(at).join(separator)).join("\n")
-}
-
-// Wants T's channels under these names, at 1 MS/s and with each sample in its right unit.
-fn expect_t(text: Str, names: [Text]) {
+// Wants a clock of 900 mV and a reset of 1.8 V under these names, at 1 MS/s.
+fn expect_clock(text: Str, names: [Text]) {
   expect channels_in(text) == names
   for channel in 0..names.size {
     (rise, high) = [(50, 900_000), (80, 1_800_000)][channel]
     reading = read_samples(text, channel: channel)
     expect reading.rate is some(rate) and rate.is_near(1e6, 1e-3)
     expect reading.samples
-      == List.filled_by(rows_in_t, at => i32(if at % 100 < rise { 0 } else { high }))
+      == List.filled_by(clock_rows, at => i32(if at % 100 < rise { 0 } else { high }))
   }
 }
 
 test "a comma or a semicolon in quotes belongs to its heading, whatever parts the columns" {
   clock = each("CLK, pin 3 (mV)", "CLK; pin 3 (mV)")
-  rows = table_t(each("   ", "\t", ",", ";"))
-  expect_t("Time (us)   \"{clock}\"   RESET (V)\n{rows}", [clock, "RESET (V)"])
+  rows = clock_table(each("   ", "\t", ",", ";"))
+  expect_clock("Time (us)   \"{clock}\"   RESET (V)\n{rows}", [clock, "RESET (V)"])
 }
 
 test "so it does between single spaces" {
-  text = "Time(us) \"CLK, pin 3 (mV)\" RESET(V)\n{table_t(" ")}"
-  expect_t(text, ["CLK, pin 3 (mV)", "RESET(V)"])
+  text = "Time(us) \"CLK, pin 3 (mV)\" RESET(V)\n{clock_table(" ")}"
+  expect_clock(text, ["CLK, pin 3 (mV)", "RESET(V)"])
 }
 
 test "so it does over two columns, where the comma would give a heading for each" {
-  rows = List.filled_by(rows_in_t, at => row_of_t(at)[..2].join("   ")).join("\n")
-  expect_t("Time (us)   \"CLK, pin 3 (mV)\"\n{rows}", ["CLK, pin 3 (mV)"])
+  rows = joined(clock_and_reset().map(cells => cells[..2].list()), "   ")
+  expect_clock("Time (us)   \"CLK, pin 3 (mV)\"\n{rows}", ["CLK, pin 3 (mV)"])
 }
 
 test "over columns that spaces part, a comma in round brackets belongs to its heading" {
   (space, last) = (each("   ", " "), each("v(out)", "v(c,d)"))
-  rows = List.filled_by(rows_in_t, at => {
-    cells = row_of_t(at)
-    ["{cells[0]}e-6", cells[1].replace("900", "0.9"), cells[2]].join(space)
-  })
-
-  expect_t("time{space}v(a,b){space}{last}\n{rows.join("\n")}", ["v(a,b)", last])
+  rows = clock_and_reset(clock_high: "0.9").map(cells => ["{cells[0]}e-6"] + cells[1..])
+  expect_clock("time{space}v(a,b){space}{last}\n{joined(rows, space)}", ["v(a,b)", last])
 }
 
 test "spaces part the headings if they give one for each column, and a comma doesn't" {
-  text = "Time (us)   CLK, pin 3 (mV)   RESET (V)\n{table_t("   ")}"
-  expect_t(text, ["CLK, pin 3 (mV)", "RESET (V)"])
+  text = "Time (us)   CLK, pin 3 (mV)   RESET (V)\n{clock_table("   ")}"
+  expect_clock(text, ["CLK, pin 3 (mV)", "RESET (V)"])
 }
 
 test "commas may part the headings over columns that spaces part" {
   headings = each("# Time (us), CLK (mV), RESET (V)", "Time (us),CLK (mV),RESET (V)")
-  expect_t("{headings}\n{table_t("   ")}", ["CLK (mV)", "RESET (V)"])
+  expect_clock("{headings}\n{clock_table("   ")}", ["CLK (mV)", "RESET (V)"])
 }
 
 test "a CSV's heading may be in quotes, or have a lone one" {
   (written, name) = each((`"CLK, pin 3 (mV)"`, "CLK, pin 3 (mV)"), (`5" lead (mV)`, `5" lead (mV)`))
-  expect_t("Time (us),{written},RESET (V)\n{table_t(",")}", [name, "RESET (V)"])
+  expect_clock("Time (us),{written},RESET (V)\n{clock_table(",")}", [name, "RESET (V)"])
 }
 
 test "a comma in quotes makes neither a table a wrapped list, nor a wrapped list a table" {

@@ -2,8 +2,9 @@
 import random
 import ./reading { ReadError }
 import ./sheets { read_samples }
+import ./styles { Style }
 
-const separators: List<Text> = [",", ", ", ";", "\t"]
+const list_styles: List<Style> = [:comma, :spaced, :semicolon, :tab]
 const blanks: List<Text> = ["", " ", `""`, "#N/A", "#DIV/0!", "#VALUE!", "#NAME?", "#####"]
 
 // Two to a row would be a table.
@@ -18,9 +19,9 @@ fn some_millivolts(edit rng: random.Rng) -> List<Int> {
 
 // The first row is on line 2.
 fn written(cells: [Text], width: Size, edit rng: random.Rng) -> Text {
-  separator = separators[rng.below(separators.size)]
-  ending = ["\n", "\r\n", "{separator}\n"][rng.below(3)]
-  "Probe (mV)\n{cells.chunks(width).map(row => row.join(separator) + ending).join("")}"
+  style = list_styles[rng.below(list_styles.size)]
+  ending = ["\n", "\r\n", "{style.separator}\n"][rng.below(3)]
+  style.file_of(cells.chunks(width).map(row => row.list()), ending, above: "Probe (mV)\n")
 }
 
 test "a list that lacks a value is refused with its line" (seed: u32) {

@@ -1,6 +1,6 @@
 import ./reading { ReadError, Reading }
-import ../sample { to_volts }
 import ./sheets { channels_in, read_samples }
+import ../sample { to_volts }
 
 type Voltage = i32 where -1_000_000_000 <= it <= 1_000_000_000
 

@@ -2,6 +2,7 @@
 // have to come back exactly the same.
 import random
 import ./sheets { read_samples }
+import ./styles { Style, rows_of }
 
 // Each unit has its power of ten. Those that aren't listed count as seconds or volts.
 const time_units: List<(Text, Int)> = [
@@ -15,18 +16,6 @@ const voltage_units: List<(Text, Int)> = [
 ]
 
 const names: List<Text> = ["", "CH1", "Channel A", "V(out)", "Probe (10x) tip", "mV", "ms"]
-
-table Style     | separator: Str | point: Str {
-  comma         | ","            | "."
-  spaced        | ", "           | "."
-  tabbed        | ",\t"          | "."
-  tab           | "\t"           | "."
-  two_tabs      | "\t\t"         | "."
-  tab_and_comma | "\t"           | ","
-  semicolon     | ";"            | ","
-  space         | " "            | "."
-  aligned       | "   "          | "."
-}
 
 // Writes `digits` times ten to the `power` exactly, with or without an exponent.
 fn decimal(digits: Int, power: Int, edit rng: random.Rng) -> Text {
@@ -54,23 +43,18 @@ fn column(
   edit rng: random.Rng,
 ) -> List<Text> {
   (unit, unit_power) = units[rng.below(units.size)]
-  cells =
-    values.map(value => decimal(value, power - unit_power, edit rng).replace(".", style.point))
+  cells = values.map(value => style.number(decimal(value, power - unit_power, edit rng)))
   [heading(unit, style, edit rng)] + cells
 }
 
-fn file_of(columns: [List<Text>], style: Style, edit rng: random.Rng) -> Text {
+fn untidy_file(columns: [List<Text>], style: Style, edit rng: random.Rng) -> Text {
   [notes, mark, trailer, space] = [
     "Delay (ms),Offset (uV)\n",
     "# ",
     "{style.separator}\r",
     " \n",
   ].map(it => if rng.chance(0.3) { it } else { "" }) else panic("there are four")
-  lines = List.filled_by(
-    columns[0].size,
-    at => "{columns.map(cells => cells[at]).join(style.separator)}{trailer}\n",
-  )
-  "{notes}{mark}{lines[0]}{space}{lines[1..].join("")}"
+  style.file_of(rows_of(columns), "{trailer}\n", above: "{notes}{mark}", below: space)
 }
 
 // Half of them are half way between two microvolts, where a product's rounding would show.
@@ -95,7 +79,7 @@ test "a table reads the same in any column and any listed units" (style: Style, 
   )
   channel = rng.below(channels.size + 1)
   channels.insert(channel, column(nanovolts, -9, voltage_units, style, edit rng))
-  text = file_of([times] + channels, style, edit rng)
+  text = untidy_file([times] + channels, style, edit rng)
   expect read_samples(text, channel: channel) succeeds
   reading = read_samples(text, channel: channel)
   expect (reading.samples, reading.rate) == (plain.samples, plain.rate)
@@ -104,7 +88,7 @@ test "a table reads the same in any column and any listed units" (style: Style, 
 test "a single column reads the same in any of the listed units" (seed: u32) {
   var rng = random.new(seed)
   nanovolts = some_nanovolts(edit rng)
-  text = file_of([column(nanovolts, -9, voltage_units, :comma, edit rng)], :comma, edit rng)
+  text = untidy_file([column(nanovolts, -9, voltage_units, :comma, edit rng)], :comma, edit rng)
   expect read_samples(text) succeeds
   expect read_samples(text).samples
     == read_samples(nanovolts.map(it => "{it}e-9").join("\n")).samples

@@ -1,33 +1,28 @@
 // Writes tables as instruments and spreadsheets do, and reads them back.
 import random
 import ./reading { Reading }
-import ../sample { Sample, to_volts }
 import ./sheets { channels_in, read_samples }
+import ./styles { Style }
+import ../sample { Sample, to_volts }
 
-table Style     | separator: Str | point: Str {
-  comma         | ","            | "."
-  spaced        | ", "           | "."
-  tabbed        | ",\t"          | "."
-  tab           | "\t"           | "."
-  tab_and_comma | "\t"           | ","
-  semicolon     | ";"            | ","
-}
+// An empty cell keeps its place in these.
+type BlankStyle = Style where it is not :two_tabs | :space | :aligned
 
 type Damage = nothing | blank_start | blank_cells | coarse_times | no_times
 
-fn written(rows: [List<Text>], style: Style, has_headings: Bool, edit rng: random.Rng) -> Text {
+fn scope_file(rows: [List<Text>], style: Style, has_headings: Bool, edit rng: random.Rng) -> Text {
   ending = if rng.chance(0.3) { "{style.separator}\r\n" } else { "\n" }
-  body = rows.map(row => row.join(style.separator).replace(".", style.point) + ending).join("")
-  if not has_headings { return body }
+  body = rows.map(row => row.map(cell => style.number(cell)))
+  if not has_headings { return style.file_of(body, ending) }
 
   [mark, unit, space] = ["# ", " (V)", "\n"].map(it => if rng.chance(0.5) { it } else { "" })
     else panic("there are three")
-  headings = List.filled_by(rows[0].size, i => "CH{i}{unit}").join(style.separator)
-  "Scope 1\n{mark}{headings}{ending}{space}{body}"
+  headings = List.filled_by(rows[0].size, i => "CH{i}{unit}")
+  style.file_of([headings] + body, ending, above: "Scope 1\n{mark}", below: space)
 }
 
 test "a table gives just the chosen channel, or is refused if it's damaged" (
-  style: Style,
+  style: BlankStyle,
   damage: Damage,
   seed: u32,
 ) {
@@ -49,7 +44,7 @@ test "a table gives just the chosen channel, or is refused if it's damaged" (
   }
 
   // Without times or headings, a table looks just like a list that's wrapped.
-  text = written(rows, style, damage is :no_times or rng.chance(0.7), edit rng)
+  text = scope_file(rows, style, damage is :no_times or rng.chance(0.7), edit rng)
   offered = channels_in(text).size
   expect offered == channels or damage is not :nothing
   for channel in 0..max(1, offered) {
