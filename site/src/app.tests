@@ -1,5 +1,5 @@
 import test_tabs { css, open_tab, role }
-import ./fixtures { faulty_clock, open_small, open_with, text_of }
+import ./fixtures { faulty_clock, levels, open_small, open_with, text_of }
 
 with test_tabs
 
@@ -21,7 +21,7 @@ test "the generator makes the capture that's asked for" {
   tab.type("Noise", "0")
   tab.click("Generate")
   expect text_of(tab, "#about-capture") == "Generated 12 V motor drive · 100,000 samples at 16 MS/s"
-  expect (tab.value("Low (V)"), tab.value("High (V)")) == ("0", "12")
+  expect levels(tab) == ("0", "12")
 
   // Of its 125 cycles, one has the runt and the last is cut off.
   expect tab.texts(role(:tab)) == ["Suspects 1", "Runts 1", "Pulses 123"]

@@ -1,7 +1,7 @@
 // What editing a limit changes, what it leaves alone, and how that goes in each size of window.
 import test_tabs { BrowserTab, css, open_blank_tab, role }
 import ./fixtures {
-  enter_limit, faulty_clock, open_with, open_with_limits, paste_volts, path_of, points_of,
+  download, enter_limit, faulty_clock, open_with, open_with_limits, paste_volts, path_of, points_of,
   pulse_train, shown_times, text_of,
 }
 
@@ -43,8 +43,7 @@ test "the marks, the download and the amber bars follow the limits" {
     expect runts.size > 0 and runts.all(((x, _)) => 848.0 < x < 867.0)
   }
 
-  tab.click("Download this list")
-  expect tab.downloads()[0].text().lines()[1..]
+  expect download(tab).text().lines()[1..]
     == ["Overshoot,0.0003095,0.00001,15,8e-7,8e-7,50,0.00002,50", "Runt,0.000509,0.000011,7,,,,,"]
   expect tab.count(css(".bar.odd")) == 0
   tab.click(role(:button, "Overshoot"))

@@ -1,6 +1,6 @@
 // A file's units and channels, from the dialog to the measurements.
 import test_tabs { BrowserTab, css, role }
-import ./fixtures { open_small, plain_clock, statistics, text_of }
+import ./fixtures { levels, open_small, plain_clock, statistics, text_of }
 import ./rules/reader/sheets { clock_and_reset, joined }
 
 with test_tabs
@@ -36,7 +36,8 @@ fn open_file(bytes: [u8]) -> BrowserTab {
 // Presses Measure, and gives the levels and each pulse's width.
 fn measure(tab: BrowserTab) -> (Text, List<Text>) {
   tab.click("Measure")
-  ("{tab.value("Low (V)")} V to {tab.value("High (V)")} V", tab.texts(css(".finding small")))
+  (low, high) = levels(tab)
+  ("{low} V to {high} V", tab.texts(css(".finding small")))
 }
 
 fn five(width: Str) -> List<Text> { List.filled(5, "{width}") }

@@ -1,13 +1,13 @@
 // What shows of small faults in a capture so busy that, from far out, it's a solid band.
 import test_tabs { BrowserTab, css, role }
-import ./fixtures { open_with, strokes_in, text_of }
+import ./fixtures { cycles, open_with, strokes_in, text_of }
 import ./rules/paths { union_of }
 
 with test_tabs
 
 // Shows the whole of a million samples, which are 250 at 0 V and 250 at 3.3 V, but for the changes.
 fn open_clock(changes: [(Int, F64)]) -> BrowserTab {
-  var volts = List.filled_by(1_000_000, at => if at % 500 < 250 { 0.0 } else { 3.3 })
+  var volts = cycles([(0.0, 250), (3.3, 250)], times: 2000)
   for (at, value) in changes { volts[at] = value }
   tab = open_with(volts)
   tab.press("0")

@@ -1,18 +1,16 @@
 import test_tabs { css, role }
-import ./fixtures { faulty_clock, open_with, paste_volts, text_of }
+import ./fixtures { faulty_clock, open_with, paste_volts, pulse_train, text_of }
 
 with test_tabs
 
-// Each pulse follows 10 µs at 0 V.
-fn pulses_of(sizes: [Int]) -> List<F64> {
-  sizes.flat_map(width => List.filled(10, 0.0) + List.filled(width, 10.0)) + [0.0]
+fn three_widths() -> List<F64> {
+  pulse_train([10, 30, 10, 50, 30, 10], 10, high: 10.0, last_gap: 1)
 }
 
-const widths = [10, 30, 10, 50, 30, 10]
 const middle_bar = "Width 30.00 µs to 31.00 µs: 2 pulses"
 
 test "the bars count the pulses of each width" {
-  tab = open_with(pulses_of(widths))
+  tab = open_with(three_widths())
   expect tab.count(css("button.slot")) == 3
   expect tab.name_of(css(".slot:first-child")) == "Width 10.00 µs to 11.00 µs: 3 pulses"
   expect tab.name_of(css(".slot:nth-child(21)")) == middle_bar
@@ -22,7 +20,7 @@ test "the bars count the pulses of each width" {
 }
 
 test "clicking a bar visits its pulses, and no others" {
-  tab = open_with(pulses_of(widths))
+  tab = open_with(three_widths())
   tab.click(middle_bar)
   expect tab.texts(css("#findings tbody tr"))
     == ["Pulse 30.00 µs 29.50 µs", "Pulse 30.00 µs 149.5 µs"]
@@ -36,12 +34,12 @@ test "clicking a bar visits its pulses, and no others" {
 }
 
 test "a chosen bar is forgotten with its polarity or its capture" {
-  tab = open_with(pulses_of(widths))
+  tab = open_with(three_widths())
   tab.click(middle_bar)
   if each(true, false) {
     tab.click("Low pulses")
   } else {
-    paste_volts(tab, pulses_of([4, 4, 4, 4, 4]))
+    paste_volts(tab, pulse_train([4, 4, 4, 4, 4], 10, high: 10.0, last_gap: 1))
   }
 
   expect tab.texts(role(:tab))[2] == "Pulses 5"

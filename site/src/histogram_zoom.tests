@@ -1,18 +1,20 @@
 import test_tabs { BrowserTab, css, open_blank_tab, role }
-import ./fixtures { open_with, paste_volts, text_of }
+import ./fixtures { open_with, paste_volts, pulse_train, text_of }
 
 with test_tabs
 
-// Each group is a number of pulses and their width. There are 50 µs at 0 V around each pulse.
-fn pulses_of(groups: [(Int, Int)]) -> List<F64> {
-  widths = groups.flat_map(((count, width)) => List.filled(count, width))
-  widths.flat_map(width => List.filled(50, 0.0) + List.filled(width, 3.3)) + List.filled(50, 0.0)
+fn stalled() -> List<F64> {
+  pulse_train(
+    List.filled(100, 50) + List.filled(10, 10) + [20_000] + List.filled(89, 50),
+    50,
+    high: 3.3,
+  )
 }
 
-fn stalled() -> List<F64> { pulses_of([(100, 50), (10, 10), (1, 20_000), (89, 50)]) }
-
 // Its bars have 21 pulses and 1, and the first of them has an odd one among 20 good ones.
-fn short_stall() -> List<F64> { pulses_of([(10, 30), (1, 10), (1, 2000), (10, 30)]) }
+fn short_stall() -> List<F64> {
+  pulse_train(List.filled(10, 30) + [10, 2000] + List.filled(10, 30), 50, high: 3.3)
+}
 
 fn bar_of(count: Int) -> Text {
   css("button.slot[aria-label$=': {count.with_noun("pulse", "pulses")}']")
@@ -59,7 +61,9 @@ test "zooming in parts the narrow pulses from the good ones, and changes nothing
 
 test "it zooms in again for as long as that parts the pulses, and one press goes back" {
   set_time_limit(5m)
-  tab = open_with(pulses_of([(5, 52), (193, 54), (1, 1000), (1, 500_000)]))
+  tab = open_with(
+    pulse_train(List.filled(5, 52) + List.filled(193, 54) + [1000, 500_000], 50, high: 3.3)
+  )
   expect has_bars(tab, [199, 1])
   zoom_in_on(tab, 199)
   expect has_bars(tab, [198, 1])
@@ -78,7 +82,9 @@ test "it zooms in again for as long as that parts the pulses, and one press goes
 }
 
 test "a bar that sticks out of the zoom visits no pulse that's outside" {
-  tab = open_with(pulses_of([(1, 1500), (2, 1504), (4, 1505), (1, 1700)]))
+  tab = open_with(
+    pulse_train([1500] + List.filled(2, 1504) + List.filled(4, 1505) + [1700], 50, high: 3.3)
+  )
   zoom_in_on(tab, 3)
   tab.click("Width 1.504 ms to 1.506 ms: 2 pulses")
   expect tab.texts(css(".finding small")) == ["1.504 ms", "1.504 ms"]
@@ -103,7 +109,7 @@ test "a finger zooms in on a phone, by another measure" {
   tab.add_touch_screen()
   tab.resize(375, 800)
   tab.visit("/?samples=100")
-  var volts = pulses_of([(12, 50)])
+  var volts = pulse_train(List.filled(12, 50), 50, high: 3.3)
   volts[120] = -0.033
   volts[220] = -3.0
   paste_volts(tab, volts)

@@ -1,5 +1,5 @@
 import test_tabs { BrowserTab, css, role }
-import ./fixtures { open_small, open_with, points_of, statistics, text_of }
+import ./fixtures { levels, open_small, open_with, points_of, statistics, text_of }
 
 with test_tabs
 
@@ -135,7 +135,7 @@ test "the example in README.md gives what it says" {
   tab.paste("Samples", "0 0 0 3.3 3.3 3.3 0 0 0 1.5 1.5 0 0 0 3.3 3.3 3.3 0 0 0")
   expect tab.value("Sample rate") == "1 MS/s"
   tab.click("Measure")
-  expect (tab.value("Low (V)"), tab.value("High (V)")) == ("0", "3.3")
+  expect levels(tab) == ("0", "3.3")
   expect text_of(tab, "#counts") == "4 edges and 2 whole pulses."
   expect statistics(tab, 1) == List.filled(3, "3.000 µs")
   expect tab.texts(css(".finding")) == ["Runt 45.5% of swing"]

@@ -1,41 +1,31 @@
 // The levels that are found on faulty boards, and the verdicts that follow from them.
 import test_tabs { BrowserTab, css, open_tab, role }
 import ./fixtures {
-  enter_limit, open_with, open_with_limits, plain_clock, pulse_train, spiked_sine, statistics,
-  text_of,
+  cycles, enter_limit, levels, open_with, open_with_limits, plain_clock, pulse_train, spiked_sine,
+  statistics, text_of,
 }
 
 with test_tabs
 
-// A hundred pulses of this width, one in every 100 samples. The first `runts` stop at 0.7 V.
-fn runty_clock(runts: Int, width: Int = 50) -> List<F64> {
-  List.filled_by(10_100 - width, at => {
-    height = if at / 100 < runts { 0.7 } else { 1.0 }
-    if at % 100 < 100 - width { 0.0 } else { height }
-  })
+// A hundred pulses of this width, one in every 100 samples. The first `runts` stop at `height`.
+fn with_runts(runts: Int, width: Int = 50, height: F64 = 0.7) -> List<F64> {
+  pulse_train(List.filled(runts, width), 100 - width, high: height, last_gap: 0)
+    + pulse_train(List.filled(100 - runts, width), 100 - width)
 }
-
-fn levels(tab: BrowserTab) -> (Text, Text) { (tab.value("Low (V)"), tab.value("High (V)")) }
 
 test "a board with many runts keeps its high level, and fails" {
   set_time_limit(2m)
   (runts, width) = each((26, 50), (30, 10))
-  tab = open_with_limits(runty_clock(runts, width: width))
+  tab = open_with_limits(with_runts(runts, width: width))
   expect levels(tab) == ("0", "1") and text_of(tab, "#verdict") == "Fail"
   expect tab.texts(role(:tab)) == ["Suspects {runts}", "Runts {runts}", "Pulses {100 - runts}"]
 }
 
 test "upside down, it has the same levels, and as many dips" {
   set_time_limit(2m)
-  tab = open_with_limits(runty_clock(26).map(volts => 1.0 - volts))
+  tab = open_with_limits(with_runts(26).map(volts => 1.0 - volts))
   expect levels(tab) == ("0", "1") and text_of(tab, "#verdict") == "Fail"
   expect text_of(tab, "#stop") == "Dip at 49.00 µs 1 of 26 suspects"
-}
-
-// Each step is a voltage, and how many samples it lasts.
-fn cycles(steps: [(F64, Int)], times: Int = 1) -> List<F64> {
-  cycle = steps.flat_map(((volts, count)) => List.filled(count, volts))
-  List.filled_by(times * cycle.size, at => cycle[at % cycle.size])
 }
 
 // Whether the Levels panel and the verdict say that the signal rests elsewhere too.
@@ -89,7 +79,7 @@ test "a long dropout isn't the low level" {
 
 test "a board that's mostly runts passes, but with both warnings" {
   set_time_limit(2m)
-  tab = open_with_limits(runty_clock(74))
+  tab = open_with_limits(with_runts(74))
   expect levels(tab) == ("0", "0.7") and text_of(tab, "#verdict") == "Pass"
   expect warnings(tab) == [true, true]
 }
@@ -122,8 +112,7 @@ test "two surges become High from 25 swings, or from ten on a small signal" {
 
 test "runts that outlast rare pulses become High with no warning, until High is typed" {
   set_time_limit(2m)
-  runts = cycles([(0.0, 90), (0.3, 10)], times: 55)
-  tab = open_with_limits(runts + pulse_train(List.filled(45, 10), 90))
+  tab = open_with_limits(with_runts(55, width: 10, height: 0.3))
   expect levels(tab) == ("0", "0.3") and text_of(tab, "#verdict") == "Pass"
   expect warnings(tab) == [false, false]
   enter_limit(tab, "High (V)", "1")

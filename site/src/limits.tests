@@ -1,4 +1,4 @@
-// The cases in the ticket for My limits.
+// The suspects, tallies and verdicts under My limits.
 import test_tabs { BrowserTab, css, role }
 import ./fixtures {
   enter_limit, open_with, open_with_limits, paste_volts, plain_clock, pulse_train, strokes_in,

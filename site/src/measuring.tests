@@ -1,5 +1,5 @@
 import test_tabs { BrowserTab, css, role }
-import ./fixtures { open_with, paste_volts, plain_clock, statistics, text_of }
+import ./fixtures { download, levels, open_with, paste_volts, plain_clock, statistics, text_of }
 
 with test_tabs
 
@@ -34,8 +34,7 @@ test "the list, its download and the histogram leave out the pulses that are cut
     == ["Pulse 2.000 µs 10.50 µs", "Pulse 3.100 µs 15.40 µs", "Pulse 4.500 µs 23.00 µs"]
   expect tab.count(css("button.slot")) == 3
   expect tab.count(css("button.slot[aria-label$=': 1 pulse']")) == 3
-  tab.click("Download this list")
-  expect tab.downloads()[0].text().lines()[1..] == [
+  expect download(tab).text().lines()[1..] == [
     "Pulse,0.0000105,0.000002,10,8e-7,8e-7,0,0.0000049,40.816326530612244",
     "Pulse,0.0000154,0.0000031,12.5,6.4e-7,8e-7,25,0.0000076,40.78947368421053",
     "Pulse,0.000023,0.0000045,10,0.0000016,8e-7,0,0.0000065,69.23076923076923",
@@ -58,7 +57,7 @@ test "a flat capture has nothing to measure" {
 
 test "noise on an edge adds edges only once the dead band is narrower than it" {
   tab = open_with([0.0, 0.0, 0.0, 0.0, 10.0, 6.0, 10.0, 6.0, 16.0, 16.0, 16.0, 16.0, 0.0])
-  expect (tab.value("Low (V)"), tab.value("High (V)")) == ("0", "16")
+  expect levels(tab) == ("0", "16")
   expect text_of(tab, "#counts") == "2 edges and 1 whole pulse."
   tab.type("Bottom of the dead band", "40")
   expect text_of(tab, "#counts") == "2 edges and 1 whole pulse."
@@ -126,6 +125,5 @@ test "a percentage is rounded to the nearest, on the page and in a download" {
   clock[2075] = 1.08959
   tab = open_with(clock)
   expect statistics(tab, 6)[2] == "9.0%"
-  tab.click("Download this list")
-  expect tab.downloads()[0].text().contains(",1.08959,8e-7,8e-7,8.96,")
+  expect download(tab).text().contains(",1.08959,8e-7,8e-7,8.96,")
 }

@@ -1,11 +1,11 @@
 // Above the high level is overshoot, and below the low level is undershoot.
 import test_tabs { BrowserTab, css, role }
-import ./fixtures { open_with, text_of }
+import ./fixtures { download, open_with, plain_clock, text_of }
 
 with test_tabs
 
 fn open_ringing() -> BrowserTab {
-  var volts = List.filled_by(10_050, at => if at % 100 < 50 { 0.0 } else { 1.0 })
+  var volts = plain_clock()
   volts[2075] = 1.5
   volts[6025] = -0.4
   open_with(volts)
@@ -21,8 +21,7 @@ test "a peak has one name in the list, on the screen and in a download, for eith
   expect tab.texts(css(".finding")) == ["Overshoot 50.0%", "Undershoot 40.0%"]
   tab.click("Undershoot 40.0%")
   expect text_of(tab, "#stop strong") == "Undershoot"
-  tab.click("Download this list")
-  expect tab.downloads()[0].text().lines() == [
+  expect download(tab).text().lines() == [
     "what,start_s,width_s,peak_v,rise_s,fall_s,overshoot_percent,undershoot_percent,period_s,duty_percent",
     "Overshoot,0.0020495,0.00005,1.5,8e-7,8e-7,50,,{high_cycle}",
     "Undershoot,0.0059995,0.00005,-0.4,8e-7,8e-7,,40,{low_cycle}",
@@ -41,7 +40,6 @@ test "the statistics, the histogram and its download name their measure by the p
   tab.click(role(:button, name))
   tab.click("{name} {bar}: 1 pulse")
   expect text_of(tab, ".note span") == "{name} {bar}"
-  tab.click("Download this list")
-  expect tab.downloads()[0].text().lines()[0]
+  expect download(tab).text().lines()[0]
     == "what,start_s,width_s,peak_v,rise_s,fall_s,{name.lower_ascii()}_percent,period_s,duty_percent"
 }

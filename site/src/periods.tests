@@ -1,5 +1,5 @@
 import test_tabs { BrowserTab, css, role }
-import ./fixtures { open_with, pulse_train, text_of }
+import ./fixtures { download, open_with, pulse_train, text_of }
 
 with test_tabs
 
@@ -54,8 +54,7 @@ test "the histogram zooms in on periods" {
 
 test "a download has a period and a duty cycle for each pulse but the last" {
   tab = open_with(pulse_train([10, 20, 10], 30))
-  tab.click("Download this list")
-  expect tab.downloads()[0].text().lines() == [
+  expect download(tab).text().lines() == [
     "what,start_s,width_s,peak_v,rise_s,fall_s,overshoot_percent,period_s,duty_percent",
     "Pulse,0.0000295,0.00001,1,8e-7,8e-7,0,0.00004,25",
     "Pulse,0.0000695,0.00002,1,8e-7,8e-7,0,0.00005,40",

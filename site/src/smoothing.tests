@@ -1,8 +1,8 @@
-// The cases in the ticket for Smooth, and what the choice outlasts.
+// What Smooth does to the measurements and the levels, and what the choice outlasts.
 import test_tabs { BrowserTab, css, open_blank_tab, role }
 import ./fixtures {
-  enter_limit, faulty_clock, open_with, open_with_limits, paste_volts, path_of, plain_clock,
-  pulse_train, shown_times, spiked_sine, statistics, text_of,
+  download, enter_limit, faulty_clock, levels, open_with, open_with_limits, paste_volts, path_of,
+  plain_clock, pulse_train, shown_times, spiked_sine, statistics, text_of,
 }
 
 with test_tabs
@@ -14,7 +14,7 @@ test "a clean clock keeps its samples, edges and widths, and only rises more slo
   tab = open_with(plain_clock())
   expect chosen(tab) == "Off"
 
-  // Thirds and ninths of a volt are rounded, which costs a nanosecond. The ticket allows two.
+  // Thirds and ninths of a volt are rounded, which costs a nanosecond.
   for (choice, rise_time, note) in [
     ("Off", "800.0 ns", ""),
     ("3 samples", "2.399 µs", " · smoothed over 3 samples"),
@@ -40,17 +40,13 @@ fn furry_clock() -> List<F64> {
   volts
 }
 
-// Chromium drops downloads after ten in a burst, so this checks that one came.
-fn download(tab: BrowserTab, list: Str) -> Text {
-  earlier = tab.downloads().size
+fn download_list(tab: BrowserTab, list: Str) -> Text {
   tab.click(css(".count.{list}"))
-  tab.click("Download this list")
-  expect tab.downloads().size == earlier + 1
-  tab.downloads()[earlier].text()
+  download(tab).text()
 }
 
 fn download_each_list(tab: BrowserTab) -> List<Text> {
-  [download(tab, "suspects"), download(tab, "runts"), download(tab, "pulses")]
+  [download_list(tab, "suspects"), download_list(tab, "runts"), download_list(tab, "pulses")]
 }
 
 test "smoothing leaves the one real runt, and Off brings back the very same downloads" {
@@ -65,7 +61,7 @@ test "smoothing leaves the one real runt, and Off brings back the very same down
   ] {
     tab.click(choice)
     expect tab.texts(role(:tab)) == ["Suspects 1", "Runts 1", "Pulses 100"]
-    expect download(tab, "suspects").lines()[1..] == [row]
+    expect download_list(tab, "suspects").lines()[1..] == [row]
   }
 
   tab.click("Off")
@@ -153,8 +149,6 @@ test "it can be turned off when it has made the signal flat" {
   expect text_of(tab, "#counts") == "4 edges and 2 whole pulses." and tab.value("High (V)") == "1"
 }
 
-fn levels(tab: BrowserTab) -> (Text, Text) { (tab.value("Low (V)"), tab.value("High (V)")) }
-
 test "narrow pulses keep their levels and widths, and still break a limit" {
   set_time_limit(2m)
   tab = open_with_limits(pulse_train(List.filled(100, 10), 90))
@@ -208,14 +202,14 @@ test "only a level that was typed stays, so the other leaves nothing smoothed be
   )
   tab = open_with(drowned_clock())
   enter_limit(tab, field, typed)
-  never_smoothed = download(tab, "pulses")
+  never_smoothed = download_list(tab, "pulses")
   tab.click("9 samples")
   expect levels(tab) == smoothed
   tab.click("Find again")
   expect levels(tab) == ("0", "1")
   enter_limit(tab, field, typed)
   tab.click("Off")
-  expect levels(tab) == plain and download(tab, "pulses") == never_smoothed
+  expect levels(tab) == plain and download_list(tab, "pulses") == never_smoothed
 }
 
 test "two typed levels both stay" {

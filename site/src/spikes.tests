@@ -1,6 +1,6 @@
 import random
 import test_tabs { BrowserTab, css }
-import ./fixtures { faulty_clock, open_with, plain_clock, points_of, strokes_in, text_of }
+import ./fixtures { faulty_clock, levels, open_with, plain_clock, points_of, strokes_in, text_of }
 import ./rules/plot { Plot, Scale }
 import ./rules/sample { Sample, time_of }
 import ./rules/viewport { Viewport }
@@ -68,7 +68,7 @@ fn follow_spikes_in(seed: Int, smoothing: Str) {
 
   tab = open_with(volts.map(value => F64(value)))
   if smoothing != "Off" { tab.click(smoothing) }
-  expect (tab.value("Low (V)"), tab.value("High (V)")) == ("0", "100")
+  expect levels(tab) == ("0", "100")
   tab.click("Show the whole capture")
   var viewport = Viewport.whole(time_of(volts.size - 1))
   for _ in 0..6 {

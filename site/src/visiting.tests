@@ -1,6 +1,7 @@
 import test_tabs { BrowserTab, css, open_blank_tab, role }
 import ./fixtures {
-  faulty_clock, open_with, paste_volts, plain_clock, points_of, pulse_train, shown_times, text_of,
+  download, faulty_clock, open_with, paste_volts, plain_clock, points_of, pulse_train, shown_times,
+  text_of,
 }
 
 with test_tabs
@@ -132,8 +133,7 @@ test "the statistics show the selected pulse beside the rest" {
 
 test "the list that's showing can be downloaded" {
   tab = open_with(faulty_clock())
-  tab.click("Download this list")
-  [file] = tab.downloads() else panic("there's one download")
+  file = download(tab)
   expect file.name == "suspects.csv"
   expect file.text().lines() == [
     "what,start_s,width_s,peak_v,rise_s,fall_s,overshoot_percent,period_s,duty_percent",

@@ -19,7 +19,7 @@ fn typed(plain: [Plain]) -> List<Limit> {
   })
 }
 
-// A slow model, from the ticket's words and with no floats. A value is a fraction, in a Plain's
+// A slow model, from README.md's words and with no floats. A value is a fraction, in a Plain's
 // units.
 type Fraction { above: Int, below: Int }
 type Judged { start: Int, values: Map<Quantity, Fraction>, is_always_suspect: Bool }
